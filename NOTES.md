@@ -1,0 +1,39 @@
+# Notes
+
+## Open questions for the owner
+- **A small loss may never become "missing".** Returns settle the oldest bag, so two lost sheets are made up from the next bag, and then from the one after. While deliveries keep coming, those two never grow old. The app follows the brief, but warns when deliveries keep leaving a bag short, and lets any shortage be written off, however young. Should only missing pieces be written off?
+- **Who agrees the number of days?** The head housekeeper enters it, and the laundry can read it. Should the laundry confirm it in the app too?
+- **Are there more than three kinds?** The app has the brief's sheets, towels and pillowcases, for one guesthouse and one laundry.
+
+## Rules that must always hold
+### Who may see and do what
+| | Housekeeper | Head housekeeper | Laundry contact |
+|-|-|-|-|
+| See the figures, the log, write-offs and statements | yes | yes | yes |
+| Count a bag out or a delivery in | yes | yes | no |
+| Correct or cancel a count | their own | any | no |
+| Read and write the guesthouse's notes | yes | yes | no |
+| Propose, agree to or decline a write-off | no | for the guesthouse | for the laundry |
+| Set the agreed days, see email addresses, invite people and give roles | no | yes | no |
+
+Nobody joins without an invitation, and a visitor sees nothing.
+
+### Returns
+- A return always settles the oldest bag that's still owed that kind. A towel never settles a sheet.
+- What comes back beyond what was owed is shown separately, as extra. It never settles a bag that's sent later.
+- Every piece that was sent is back, written off or still out, and is only counted once.
+- A piece is missing once it has been out for more than the agreed number of days.
+
+### Write-offs
+- A write-off counts only when the laundry and the head housekeeper have agreed to the same quantity.
+- Nobody agrees in someone else's name, and one person can't agree for both sides.
+- Nobody writes off more than a bag is still owed.
+- An agreed write-off is never changed or removed, and its bag can't be canceled or corrected to fewer pieces than were written off.
+
+### The log
+- No count is ever erased. A correction or a cancellation keeps what was there, and says who changed it and why.
+- No count is empty, or dated in the future.
+
+## Other rules that a user would notice
+- Counts take effect in the order of their dates, and within a day in the order that they were entered.
+- A bag's age is in calendar days, in the guesthouse's time zone.
