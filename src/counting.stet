@@ -2,17 +2,19 @@
 import calls
 import server/backend { Tx, User }
 import ../share/linen { Direction }
+import ./access
 import ./entry { Entry, Stamp, Tally }
 import ./state { State }
 
 // Returns the new entry's id.
 export mutation record(
-  _user: User,
+  user: User,
   edit db: State,
   edit tx: Tx,
   direction: Direction,
   tally: Tally,
 ) -> Int {
+  access.permit(user, :count)
   if tally.counts.total() == 0 { fail calls.invalid("Count at least one piece.") }
 
   // Entries are never removed, so counting them gives a number that hasn't been used.

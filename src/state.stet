@@ -3,8 +3,8 @@
 import server/members
 import server/saved_state
 import server/store
+import ../share/roles { Role }
 import ./entry { Entry }
-import ./roles { Role }
 
 // A form shows the message that follows each `where`.
 pub type UserName = Text
@@ -32,16 +32,15 @@ pub const store_options: saved_state.Options = saved_state.Options {
   members: members.Options {
     token_transport: :cookie,
     names: :confirmed_emails,
-    // So that an admin who leaves can be removed by another. Any admin can then demote or disable
-    // the rest, so say that in your README.
-    top_role: Role.admin.rank(),
+    // So that a head housekeeper who leaves can be removed by the next.
+    top_role: Role.head.rank,
   },
 }
 
 pub State is saved_state.Stored {
   keeps_members = true
   keeps_jobs = true
-  staff_role = Role.staff.rank()  // The lowest rank for an export that takes `Staff`.
+  staff_role = Role.head.rank  // The lowest rank for an export that takes `Staff`.
 
   // This runs after every change, whichever mutation, job or sign-up made it. If a rule is broken,
   // nothing is saved. To add a rule, copy one of these, and test it in state.tests.
@@ -51,13 +50,17 @@ pub State is saved_state.Stored {
 
     only_own_name = names.all_changes(before.names, (member_id, _, _) => member_id == tx.user_id)
     tx.guard_rule(
-      "only staff can set someone else's name",
-      only_own_name or tx.role >= Role.staff.rank(),
+      "only the head housekeeper can set someone else's name",
+      only_own_name or tx.role >= Role.head.rank,
     )
 
     is_own_count =
       entries.all_new_values(before.entries, it => it.counted.user_id, id => id == tx.user_id)
     kept_own_counts = tx.keeps_rule("nobody counts in someone else's name", is_own_count)
     proved require kept_own_counts
+
+    is_from_guesthouse = tx.user_id != "" and tx.role != Role.laundry.rank
+    only_guesthouse_counts = entries.all_changes(before.entries, (_, _, _) => is_from_guesthouse)
+    tx.guard_rule("only the guesthouse enters or changes a count", only_guesthouse_counts)
   }
 }
