@@ -1,7 +1,20 @@
 @import "stet/look";
 
-/* The build works out the page's colors from this one. `stet doc PAGE-PARTS.look` has the other settings, and the classes. */
-@palette { color: #0f766e }
+/* The blue of a ticking stripe, on unbleached linen. */
+@palette { color: #2f5d8a; gray: warm }
+
+:root {
+  --radius: 10px;
+  --font-size: 15px;
+  --font-heading: "Iowan Old Style", "Palatino Linotype", Palatino, Georgia, serif;
+}
+
+.brand { font-family: var(--font-heading) }
+.short-form { max-width: 34rem }
+
+.porch { --gap: 1.5rem; max-width: 26rem; margin-inline: auto; padding: 10vh 1rem 2rem }
+.porch > hgroup { justify-items: center; text-align: center }
+.porch > hgroup > svg { width: 3.5rem; height: 3.5rem; color: var(--primary-text); stroke-width: 1.25 }
 
 .sign-in { width: 100%; max-width: 24rem; margin-inline: auto }
 .signed-out { visibility: hidden }

@@ -6,21 +6,17 @@ import ./state { database, State }
 
 pub type UserName = state.UserName
 
-pub fn name_of(db: State, user_id: Str) -> Text { db.names.get(user_id) else "" }
+pub fn name_of(db: State, user_id: Str) -> UserName { db.names.get(user_id) else "Someone" }
 
 // The page only offers what's in `allowed`.
 pub data Me { name: UserName, role: Role, allowed: List<Action> }
 
 export query me(user: User, db: State) -> Me {
   Me {
-    name: own_name(db, user),
+    name: name_of(db, user.id),
     role: roles.with_rank(user.role),
     allowed: Action.all.filter(action => access.may(user, action)),
   }
-}
-
-fn own_name(db: State, user: User) -> UserName {
-  db.names.get(user.id) else panic("every account is made with a name")
 }
 
 export mutation sign_in(edit session: Session, email: Text, password: Password) by anyone {

@@ -26,6 +26,7 @@ pub fn Ledger.new(movements: [Movement]) -> Ledger {
     invariant ledger.credited() + ledger.excess() == moved(in_order[..at], :delivery)
     invariant is_oldest_first(ledger.shortages)
     invariant at == in_order.size or were_sent_by(ledger.shortages, in_order[at].label)
+
     if movement.quantity == 0 { continue }
     match movement.direction {
       :bag => ledger.shortages.push(Share { bag: movement.label, quantity: movement.quantity })

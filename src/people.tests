@@ -1,5 +1,5 @@
 // Scenes get their people from `head`, `housekeeper` and `laundry`.
-import test_tabs { open_tab }
+import test_tabs { css, open_tab }
 import server/scenarios { TestClient, anonymous, checkpoint }
 import ./account { mailed_code, signed_in }
 import ./main { play }
@@ -28,6 +28,7 @@ test "the head housekeeper invites a deputy, demotes them, and disables them"
     with scenarios, test_tabs {
   play(() => {
     (office, since) = (head().open_tab("/people"), checkpoint())
+    office.click("Invite someone")
     office.type("Their name", "Ann")
     office.type("Their email", "ann@example.com")
     office.type("Their role", "Head housekeeper")
@@ -36,9 +37,11 @@ test "the head housekeeper invites a deputy, demotes them, and disables them"
 
     ann = signed_in("ann")
     expect ann.send(Server.people.list()).size == 2
-    office.click("Make ann@example.com Housekeeper")
+    office.click("Change ann@example.com")
+    office.click("Make housekeeper")
     expect ann.send(Server.people.list()) fails e and e.kind is :forbidden
-    office.click("Disable ann@example.com")
+    office.click("Change ann@example.com")
+    office.click("Disable")
     expect ann.send(Server.people.list()) fails e and e.kind is :signed_out
   })
 }
@@ -60,5 +63,18 @@ test "a head housekeeper can disable another, even the first, but not themselves
     ann.send(Server.people.set_disabled(id_of(ann, "hana"), true))
     expect first.send(Server.people.list()) fails e and e.kind is :signed_out
     expect ann.send(Server.people.set_disabled(ann_id, true)) fails e and e.kind is :forbidden
+  })
+}
+
+test "the first head housekeeper puts in their own name" with scenarios, test_tabs {
+  play(() => {
+    office = head().open_tab("/")
+    office.click("Account menu")
+    office.click("People")
+    office.click("Change hana@example.com")
+    office.click("Rename")
+    office.type("Their name", "Hana Brandt")
+    office.click("Save")
+    expect office.has_text(css("tbody"), "Hana Brandt")
   })
 }

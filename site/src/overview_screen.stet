@@ -1,12 +1,4 @@
 // The first screen.
-import ../../src/account
-import ./layout { Layout }
+import ./layout { Shell }
 
-view OverviewScreen() at "/" in Layout {
-  live me = await Server.account.me()
-
-  <header>
-    <h1><a href="/account">{@me.name}</a></h1>
-    <button on.click={Server.sign_out("/")}>"Sign out"</button>
-  </header>
-}
+view OverviewScreen() at "/" in Shell { <h1>"At the laundry"</h1> }
