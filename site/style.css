@@ -11,6 +11,7 @@
 
 .brand { font-family: var(--font-heading) }
 .short-form { max-width: 34rem }
+.days-input { width: 8rem }
 
 .porch { --gap: 1.5rem; max-width: 26rem; margin-inline: auto; padding: 10vh 1rem 2rem }
 .porch > hgroup { justify-items: center; text-align: center }

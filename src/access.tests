@@ -37,7 +37,7 @@ fn set_up_users(name: Str) -> Customer {
   Customer {
     people: [copy ann, copy lee],
     staff: [copy hana],
-    staff_only: ["/_calls/people/*"],
+    staff_only: ["/_calls/people/*", "/_calls/agreement/change"],
     refused: [(signed_out, "/_calls/account/me"), (lee, not_for_laundry)],
     leavers: [(leaver, hana.new_call(Server.people.set_disabled(leaver_id, true)))],
   }

@@ -2,11 +2,19 @@
 import server/backend { Password, Session, User }
 import ../share/roles { Role }
 import ./access { Action }
+import ./entry { Stamp }
 import ./state { database, State }
 
 pub type UserName = state.UserName
 
 pub fn name_of(db: State, user_id: Str) -> UserName { db.names.get(user_id) else "Someone" }
+
+// A Stamp, as it's shown.
+pub data Byline { name: Text, at: Moment }
+
+pub fn Byline.new(db: State, stamp: Stamp) -> Byline {
+  Byline { name: name_of(db, stamp.user_id), at: stamp.at }
+}
 
 // The page only offers what's in `allowed`.
 pub data Me { name: UserName, role: Role, allowed: List<Action> }

@@ -4,11 +4,15 @@ import server/members
 import server/saved_state
 import server/store
 import ../share/roles { Role }
-import ./entry { Entry }
+import ../share/terms { Terms }
+import ./entry { Entry, Stamp }
 
 // A form shows the message that follows each `where`.
 pub type UserName = Text
   where not it.is_blank() and it.char_count() <= 100, "Enter a name of up to 100 characters."
+
+// `last_set` is none until the head housekeeper has first saved the terms.
+pub data Agreement { terms: Terms = Terms {}, last_set: Stamp? = none }
 
 pub data EntryIndexes { direction: store.Index<Text> }
 
@@ -21,6 +25,7 @@ pub type State {
   pub names: store.Table<Text, UserName> = store.Table(),
   // By id, which is the order that they were entered in.
   pub entries: store.Table<Int, Entry, store.InMemory, EntryIndexes> = store.Table(),
+  pub agreement: Agreement = Agreement {},
 }
 
 pub State is store.Tables
@@ -46,12 +51,17 @@ pub State is saved_state.Stored {
   // nothing is saved. To add a rule, copy one of these, and test it in state.tests.
   fn rules(before: State, after: State, edit tx: saved_state.Tx) {
     // A new table won't compile until it's listed here. Give it a rule, or write `name: _`.
-    State { names, entries } = after
+    State { names, entries, agreement } = after
 
     only_own_name = names.all_changes(before.names, (member_id, _, _) => member_id == tx.user_id)
     tx.guard_rule(
       "only the head housekeeper can set someone else's name",
       only_own_name or tx.role >= Role.head.rank,
+    )
+
+    tx.guard_rule(
+      "only the head housekeeper sets the terms",
+      agreement == before.agreement or tx.role == Role.head.rank,
     )
 
     is_own_count =

@@ -34,3 +34,9 @@ test "only the guesthouse enters or changes a count" {
   expect not is_allowed("lee", Role.laundry.rank, current => current.entries.put(2, bag_by("lee")))
   expect not is_allowed("", current => current.entries.put(2, bag_by("")))
 }
+
+test "only the head housekeeper sets the terms" {
+  role = each(Role.all)
+  expect is_allowed("bo", role.rank, current => { current.agreement.terms.missing_days = 30 })
+    == (role is :head)
+}

@@ -58,6 +58,7 @@ view AccountMenu(me: Me) {
       <Avatar name={me.name}/>
       <span class="wide-only">{me.name}</span>
     }
+    <menus.MenuLink href="/terms">"Terms with the laundry"</menus.MenuLink>
     if me.allowed.has(:manage) {
       <menus.MenuLink href="/people">"People"</menus.MenuLink>
     }
