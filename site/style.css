@@ -13,6 +13,20 @@
 .short-form { max-width: 34rem }
 .days-input { width: 8rem }
 
+/* Each kind of linen has its own color, wherever it's shown. */
+.sheets { --cloth: light-dark(#c3daf0, #2c4d6e); --hem: #4f86ba }
+.towels { --cloth: light-dark(#c9e4d6, #2a5344); --hem: #4c9a78 }
+.pillowcases { --cloth: light-dark(#e2d6ef, #4c3c66); --hem: #9576bd }
+.kind::before {
+  content: "";
+  display: inline-block;
+  width: .7em;
+  height: .7em;
+  margin-inline-end: .5em;
+  border-radius: 3px;
+  background: var(--hem);
+}
+
 .porch { --gap: 1.5rem; max-width: 26rem; margin-inline: auto; padding: 10vh 1rem 2rem }
 .porch > hgroup { justify-items: center; text-align: center }
 .porch > hgroup > svg { width: 3.5rem; height: 3.5rem; color: var(--primary-text); stroke-width: 1.25 }

@@ -1,14 +1,24 @@
-import time
-import server/scenarios { anonymous, kill, start }
-import ../share/linen { Counts }
+import calls { Edit }
+import test_tabs { css }
+import server/scenarios { TestClient, anonymous, kill, start, wait }
+import ../share/terms { Terms }
+import ./agreement
 import ./main { play }
-import ./people { housekeeper, laundry }
+import ./people { head, housekeeper, laundry }
 
 // A scene starts on this day.
 pub fn days_ago(days: Int) -> time.Date { time.Date.of(2027, 3, 1)?.plus_days(-days) else never }
 
 pub fn tally(age: Int, sheets: Int = 0, towels: Int = 0, pillowcases: Int = 0) -> Tally {
   Tally { date: days_ago(age), counts: Counts { sheets, towels, pillowcases } }
+}
+
+pub fn send(counter: TestClient, counted: Tally) -> Int {
+  counter.send(Server.counting.record(:bag, counted))
+}
+
+pub fn receive(counter: TestClient, counted: Tally) -> Int {
+  counter.send(Server.counting.record(:delivery, counted))
 }
 
 test "a bag is logged once, even if it's sent again after the server is killed" with scenarios {
@@ -35,5 +45,60 @@ test "the laundry can't count" with scenarios {
   play(() => {
     expect laundry().send(Server.counting.record(:delivery, tally(0, sheets: 4))) fails e
       and e.message == "Only the guesthouse's housekeepers can enter or change a count."
+  })
+}
+
+test "a count is dated from 90 days ago to today, in the guesthouse's time zone" with scenarios {
+  play(() => {
+    hana = head()
+    _ = send(hana, tally(90, sheets: 1))
+    expect send(hana, tally(91, sheets: 1)) fails e and e.message.contains("more than 90 days ago")
+    expect send(hana, tally(-1, sheets: 1)) fails e and e.message == "That day hasn't come yet."
+
+    // It's still eleven last night there.
+    _ = hana.send(
+      Server.agreement.change(Edit.of(Terms {}, Terms { time_zone: "Pacific/Honolulu" }))
+    )
+    expect send(hana, tally(0, sheets: 1)) fails e and e.message == "That day hasn't come yet."
+    wait(1h)
+    _ = send(hana, tally(0, sheets: 1))
+  })
+}
+
+// ## Through the page
+
+test "a housekeeper taps out a bag, which is logged once on a bad network"
+    with scenarios, test_tabs {
+  play(() => {
+    tab = housekeeper("Ann").open_tab("/send")
+    tab.click("One towel fewer")
+    for _ in 0..3 { tab.click("One more sheet") }
+    tab.click("One sheet fewer")
+    tab.type("Pillowcases", "1200")
+    tab.click("Log this bag")
+    expect tab.is_visible("Enter a whole number from 0 to 999.")
+    tab.type("Pillowcases", "12")
+    tab.set_network(each(:lost_request(1), :lost_reply(1), :repeat(5s)))
+    tab.click("Log this bag")
+    wait(45s)
+    expect housekeeper("Bo").open_tab("/send").texts(css(".alert"))
+      == ["Ann has already logged Bag 1 for this day: 2 sheets, 12 pillowcases."]
+  })
+}
+
+test "the delivery form shows where the pieces will go, as of its date" with scenarios, test_tabs {
+  play(() => {
+    ann = housekeeper("Ann")
+    _ = send(ann, tally(5, sheets: 2, towels: 4))
+    _ = send(ann, tally(2, sheets: 10))
+    tab = ann.open_tab("/receive")
+    tab.type("Sheets", "9")
+    tab.type("Towels", "5")
+    expect tab.texts(css(".counter small"))
+      == ["2 to Bag 1 · 7 to Bag 2 · 3 still owed", "4 to Bag 1 · 1 extra", "None owed"]
+    tab.type("Delivered on", "{days_ago(3)}")
+    expect tab.texts(css(".counter small"))[0] == "2 to Bag 1 · 7 extra"
+    tab.type("Delivered on", "{days_ago(2)}")
+    expect tab.texts(css(".counter small"))[0] == "2 to Bag 1 · 7 to Bag 2 · 3 still owed"
   })
 }

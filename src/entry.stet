@@ -1,6 +1,7 @@
 // An entry in the log: one bag that went out, or one delivery that came back.
 import time
 import ../share/linen { Counts, Direction }
+import ../share/settling { Label }
 
 // Who did something, and when.
 pub data Stamp { user_id: Text, at: Moment }
@@ -13,3 +14,5 @@ pub data Entry { direction: Direction, number: Int, tally: Tally, counted: Stamp
   where tally.counts.total() > 0
 
 pub fn Entry.title(self) -> Text { "{@direction.title} {@number}" }
+
+pub fn Entry.label(self, id: Int) -> Label { Label { id, number: @number, date: @tally.date } }

@@ -5,6 +5,7 @@ import server/saved_state
 import server/store
 import ../share/roles { Role }
 import ../share/terms { Terms }
+import ./books
 import ./entry { Entry, Stamp }
 
 // A form shows the message that follows each `where`.
@@ -72,5 +73,12 @@ pub State is saved_state.Stored {
     is_from_guesthouse = tx.user_id != "" and tx.role != Role.laundry.rank
     only_guesthouse_counts = entries.all_changes(before.entries, (_, _, _) => is_from_guesthouse)
     tx.guard_rule("only the guesthouse enters or changes a count", only_guesthouse_counts)
+
+    is_past = entries.all_new_values(
+      before.entries,
+      it => it.tally.date,
+      date => date <= books.today(before, tx.now),
+    )
+    tx.guard_rule("no count is dated in the future", is_past)
   }
 }

@@ -1,6 +1,6 @@
 // These tests break each rule in `State.rules` on purpose. The mutations never do, so nothing else
 // would notice if a rule were weakened or removed.
-import ./counting { tally }
+import ./counting { days_ago, tally }
 import ./entry { Stamp }
 
 fn bag_by(user_id: Str) -> Entry {
@@ -13,7 +13,7 @@ fn bag_by(user_id: Str) -> Entry {
 fn is_allowed(user_id: Str, role: Int = 0, make_edit: fn(edit State)) -> Bool {
   var before = State {}
   before.entries.insert(1, bag_by("ann"))
-  var after = copy before, tx = saved_state.fake_tx(user_id, Moment.epoch(), role)
+  var after = copy before, tx = saved_state.fake_tx(user_id, days_ago(0).start_of_day(), role)
   make_edit(edit after)
   saved_state.run_rules(before, after, edit tx)
   tx.broken_rule is none  // It's an Error, whose text() is the rule's message, or else its name.
@@ -39,4 +39,9 @@ test "only the head housekeeper sets the terms" {
   role = each(Role.all)
   expect is_allowed("bo", role.rank, current => { current.agreement.terms.missing_days = 30 })
     == (role is :head)
+}
+
+test "no count is dated in the future" {
+  tomorrows = Entry { ..bag_by("ann"), tally: tally(-1, sheets: 5) }
+  expect not is_allowed("ann", current => current.entries.put(2, tomorrows))
 }
