@@ -22,6 +22,18 @@ pub fn Counts.get(self, kind: Kind) -> Pieces {
   }
 }
 
+pub fn Counts.set(edit self, kind: Kind, quantity: Pieces) {
+  claim every other: Kind {
+    @get(other) == if other == kind { quantity } else { (old self).get(other) }
+  }
+
+  match kind {
+    :sheets => @sheets = quantity
+    :towels => @towels = quantity
+    :pillowcases => @pillowcases = quantity
+  }
+}
+
 pub fn Counts.total(self) -> Int { @sheets + @towels + @pillowcases }
 
 // Gives "12 sheets, 1 towel", leaving out the kinds that there are none of.

@@ -11,6 +11,7 @@
 
 .brand { font-family: var(--font-heading) }
 .short-form { max-width: 34rem }
+.figure.sum { font-weight: 700 }
 .days-input { width: 8rem }
 
 /* Each kind of linen has its own color, wherever it's shown. */

@@ -51,11 +51,7 @@ fn Ledger.receive(edit self, delivery: Label, quantity: Pieces) {
 }
 
 // Counts go by their dates, and within a day by the order that they were entered in.
-fn place(label: Label) -> (Int, Int) { (label.date.day_number(), label.id) }
-
-pub fn Ledger.owed_to(self, bag_id: Int) -> Pieces {
-  @shortages.first_where(shortage => shortage.bag.id == bag_id)?.quantity else 0
-}
+pub fn place(label: Label) -> (Int, Int) { (label.date.day_number(), label.id) }
 
 // ## For the claims
 

@@ -1,4 +1,89 @@
-// The first screen.
+// The first screen: what's at the laundry, and how worried to be about it.
+import icons { Icon }
+import locale
+import extra/data_table
+import ../../src/account
+import ../../src/agreement
+import ../../src/figures { Extra, KindRow }
 import ./layout { Shell }
+import ./parts { Figure, KindName }
+import ./washing_line { WashingLine }
 
-view OverviewScreen() at "/" in Shell { <h1>"At the laundry"</h1> }
+view OverviewScreen() at "/" in Shell {
+  live me = await Server.account.me()
+  live agreed = await Server.agreement.current()
+  live overview = await Server.figures.overview()
+
+  <header>
+    <hgroup>
+      <h1>"At the laundry"</h1>
+      <p>{locale.date(@overview.today, :full)}</p>
+    </hgroup>
+    if @me.allowed.has(:count) {
+      <a class="button" href="/send"><Icon name={icons.arrow_up_right}/>"Send a bag"</a>
+      <a class="button primary" href="/receive">
+        <Icon name={icons.arrow_down_left}/>"Count a delivery"
+      </a>
+    }
+  </header>
+  if @agreed.last_set is none and @me.allowed.has(:manage) {
+    <p class="alert primary">
+      <span>
+        "To begin, "
+        <a href="/terms">"enter the days that you've agreed with the laundry"</a>
+        ", and "
+        <a href="/people">"invite your people"</a> "."
+      </span>
+    </p>
+  }
+  <WashingLine bags={@overview.bags} terms={@agreed.terms}/>
+  <div class="columns">
+    <section class="wide"><h2>"By kind"</h2><KindTable rows={@overview.kinds}/></section>
+    <section class="extras">
+      <h2>"Latest extras"</h2><Extras extras={@overview.latest_extras}/>
+    </section>
+  </div>
+}
+
+view KindTable(rows: List<KindRow>) {
+  live columns = [
+    data_table.column("kind", "Kind", sortable: false),
+    parts.figure_column("washing", "In the wash"),
+    parts.figure_column("late", "Late"),
+    parts.figure_column("missing", "Missing"),
+    parts.figure_column("owed", "Total owed"),
+    parts.figure_column("extra", "Extra to date"),
+  ]
+  live table = data_table.table(rows, row => row.kind.name, @columns)
+
+  <data_table.Table table={@table} label="By kind">
+    view cell(row, field) {
+      if field == "kind" {
+        <KindName kind={row.kind}/>
+      } else {
+        <Figure text={@table.cell_text(row, field)} is_total={field == "owed"}/>
+      }
+    }
+  </data_table.Table>
+}
+
+view Extras(extras: List<Extra>) {
+  if extras.is_empty() {
+    <p class="empty">"No delivery has brought more than was owed."</p>
+  } else {
+    <ul class="list">
+      for extra in extras key extra.delivery.id {
+        <li>
+          <div>
+            <strong>{extra.counts.in_words()}</strong>
+            <small>{locale.date(extra.delivery.date)}</small>
+          </div>
+          <a href="/log/{extra.delivery.id}">"Delivery {extra.delivery.number}"</a>
+        </li>
+      }
+    </ul>
+    <small class="muted">
+      "These came back when none were owed. They aren't set against later bags."
+    </small>
+  }
+}

@@ -4,6 +4,7 @@ import icons { Icon }
 import ../../share/linen { Direction, Kind, Pieces }
 import ../../src/entry { Tally }
 import ./layout { Field }
+import ./parts { KindName }
 
 // `hint` is drawn under each kind's name.
 pub view TallyFields(edit tally: Draft<Tally>, direction: Direction, hint: view(Kind)) {
@@ -40,7 +41,7 @@ view Counter(kind: Kind, edit pieces: Draft<Pieces>, children: view()) {
 
   <div class="counter">
     <div>
-      <strong class="kind {kind.name}">{kind.title}</strong>
+      <KindName kind={kind}/>
       <small class="muted">children()</small>
     </div>
     <button type="button" class="icon" aria-label="One {kind.singular} fewer" on.click={step(-1)}>

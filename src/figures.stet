@@ -1,0 +1,67 @@
+// What's at the laundry now, by age and by kind.
+import fields
+import time
+import server/backend { Now, User }
+import ../share/linen { Counts, Kind }
+import ../share/settling { Label }
+import ../share/terms { Standing }
+import ./books { Books }
+import ./state { State }
+
+pub data OpenBag { label: Label, age: Int, standing: Standing, owed: Counts }
+pub data Extra { delivery: Label, counts: Counts }
+
+// `owed` is the sum of the three before it. `extra` is since the log began, and isn't part of that.
+pub data KindRow { kind: Kind, washing: Int, late: Int, missing: Int, owed: Int, extra: Int }
+
+pub KindRow is fields.Fields
+
+// The bags are oldest first, and the extras newest first.
+pub data Overview {
+  today: time.Date,
+  bags: List<OpenBag>,
+  kinds: List<KindRow>,
+  latest_extras: List<Extra>,
+}
+
+const extras_shown = 5
+
+export query overview(_user: User, db: State, now: Now) -> Overview {
+  (today, current) = (books.today(db, now), Books(db))
+  bags = current.open_bags().map(label => {
+    age = books.age(label, today)
+    OpenBag {
+      label,
+      age,
+      standing: db.agreement.terms.standing(age),
+      owed: current.owed_to(label.id),
+    }
+  })
+
+  var latest = current.overfull_deliveries().reversed()
+  latest.truncate(extras_shown)
+  Overview {
+    today,
+    kinds: Kind.all.map(kind => kind_row(current, bags, kind)),
+    bags,
+    latest_extras: latest.map(delivery => Extra {
+      delivery,
+      counts: current.excess_in(delivery.id),
+    }),
+  }
+}
+
+fn kind_row(current: Books, bags: [OpenBag], kind: Kind) -> KindRow {
+  KindRow {
+    kind,
+    washing: owed_with(bags, kind, :washing),
+    late: owed_with(bags, kind, :late),
+    missing: owed_with(bags, kind, :missing),
+    owed: bags.sum(bag => Int(bag.owed.get(kind))),
+    extra: current.ledger(kind).receipts.sum(receipt => Int(receipt.excess)),
+  }
+}
+
+fn owed_with(bags: [OpenBag], kind: Kind, standing: Standing) -> Int {
+  bags.filter(bag => bag.standing == standing).sum(bag => Int(bag.owed.get(kind)))
+}

@@ -1,0 +1,70 @@
+import calls { Edit }
+import test_tabs { BrowserTab, css }
+import server/scenarios { TestClient, becomes_true, wait }
+import ../share/terms { Terms }
+import ./agreement
+import ./counting { receive, send, tally }
+import ./main { play }
+import ./people { head, housekeeper, laundry }
+
+// With 3 days to come back and 14 until they're missing, this leaves a bag on each side of both
+// limits, and 2 extra pillowcases that don't settle Bag 4. The deliveries' ids are 3 and 5.
+pub fn log_a_fortnight(ann: TestClient) {
+  _ = send(ann, tally(15, sheets: 10, towels: 8))
+  _ = send(ann, tally(14, sheets: 6, towels: 7, pillowcases: 4))
+  _ = receive(ann, tally(10, sheets: 11, towels: 4, pillowcases: 1))
+  _ = send(ann, tally(4, sheets: 20))
+  _ = receive(ann, tally(4, towels: 1, pillowcases: 5))
+  _ = send(ann, tally(3, sheets: 1, pillowcases: 30))
+}
+
+// The figures in one row of the screen's table, counting from 1.
+pub fn row_figures(tab: BrowserTab, row: Int) -> Text {
+  tab.texts(css("tbody tr:nth-of-type({row}) .figure")).join(" ")
+}
+
+test "the overview sorts what's owed by age, and keeps the extras apart" with scenarios, test_tabs {
+  play(() => {
+    log_a_fortnight(housekeeper("Ann"))
+    tab = laundry().open_tab("/")
+    expect tab.texts(css(".zone .total")) == ["31", "32", "3"]
+    expect tab.texts(css(".zone .ages"))
+      == ["Out up to 3 days", "Out 4 to 14 days", "Out over 14 days"]
+    expect tab.texts(css(".bag strong")) == ["3 days", "4 days", "14 days", "15 days"]
+    expect tab.texts(css(".bag small")) == ["Bag 4", "Bag 3", "Bag 2", "Bag 1"]
+    expect tab.texts(css(".washing .cloth")) == ["1 sheet", "30 pillowcases"]
+    expect tab.texts(css(".late .cloth")) == ["20 sheets", "5 sheets", "7 towels"]
+    expect tab.texts(css(".missing .cloth")) == ["3 towels"]
+    expect row_figures(tab, 1) == "1 25 0 26 0"
+    expect row_figures(tab, 2) == "0 7 3 10 0"
+    expect row_figures(tab, 3) == "30 0 0 30 2"
+    expect tab.texts(css(".extras strong")) == ["2 pillowcases"]
+    expect not tab.is_visible("Send a bag") and not tab.is_visible("Count a delivery")
+  })
+}
+
+test "an open overview follows other people's counts, and new terms" with scenarios, test_tabs {
+  play(() => {
+    (tab, hana) = (housekeeper("Ann").open_tab("/"), head())
+    expect tab.texts(css(".zone .total")) == ["0", "0", "0"] and tab.is_visible("Send a bag")
+    _ = send(hana, tally(8, towels: 6))
+    expect becomes_true(5s, () => tab.texts(css(".zone .total")) == ["0", "6", "0"])
+    _ = hana.send(Server.agreement.change(Edit.of(Terms {}, Terms { missing_days: 7 })))
+    expect becomes_true(5s, () => tab.texts(css(".zone .total")) == ["0", "0", "6"])
+  })
+}
+
+test "a bag goes missing at midnight, and a late return still settles it first" with scenarios {
+  play(() => {
+    ann = housekeeper("Ann")
+    _ = send(ann, tally(14, sheets: 3))
+    _ = send(ann, tally(0, sheets: 5))
+    wait(14h)
+    expect ann.send(Server.figures.overview()).kinds[0].missing == 0
+    wait(1h)
+    expect ann.send(Server.figures.overview()).kinds[0].missing == 3
+    _ = receive(ann, tally(-1, sheets: 4))
+    sheets = copy ann.send(Server.figures.overview()).kinds[0]
+    expect sheets.missing == 0 and sheets.washing == 4
+  })
+}
