@@ -10,7 +10,8 @@
 }
 
 .brand { font-family: var(--font-heading) }
-.short-form { max-width: 34rem }
+main > .alert { max-width: none }
+main:has(> .short-form) { width: 100%; max-width: 38rem; margin-inline: auto; padding-inline: 1rem }
 .figure.sum { font-weight: 700 }
 .days-input { width: 8rem }
 
@@ -26,6 +27,12 @@
   margin-inline-end: .5em;
   border-radius: 3px;
   background: var(--hem);
+}
+
+/* A small table of figures stays a table on a phone. */
+@media (width < 40rem) {
+  .compact :is(th, td) { padding-inline: .25rem; font-size: .85rem }
+  .compact th, .compact th * { font-size: .75rem; white-space: normal }
 }
 
 .porch { --gap: 1.5rem; max-width: 26rem; margin-inline: auto; padding: 10vh 1rem 2rem }

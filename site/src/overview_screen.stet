@@ -56,7 +56,7 @@ view KindTable(rows: List<KindRow>) {
   ]
   live table = data_table.table(rows, row => row.kind.name, @columns)
 
-  <data_table.Table table={@table} label="By kind">
+  <data_table.Table table={@table} label="By kind" class="compact" cards={false}>
     view cell(row, field) {
       if field == "kind" {
         <KindName kind={row.kind}/>

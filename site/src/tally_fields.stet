@@ -1,4 +1,5 @@
 // The fields of a count, with buttons that are large enough to tap while holding a sheet.
+import browser
 import editing { Draft }
 import icons { Icon }
 import ../../share/linen { Direction, Kind, Pieces }
@@ -40,10 +41,7 @@ view Counter(kind: Kind, edit pieces: Draft<Pieces>, children: view()) {
   }
 
   <div class="counter">
-    <div>
-      <KindName kind={kind}/>
-      <small class="muted">children()</small>
-    </div>
+    <KindName kind={kind}/>
     <button type="button" class="icon" aria-label="One {kind.singular} fewer" on.click={step(-1)}>
       <Icon name={icons.minus}/>
     </button>
@@ -51,11 +49,16 @@ view Counter(kind: Kind, edit pieces: Draft<Pieces>, children: view()) {
       aria-label={kind.title}
       inputmode="numeric"
       autocomplete="off"
+      on.mount={select_on_focus(element)}
       value={edit @pieces}
       required
     />
     <button type="button" class="icon" aria-label="One more {kind.singular}" on.click={step(1)}>
       <Icon name={icons.plus}/>
     </button>
+    <small class="muted">children()</small>
   </div>
 }
+
+// Otherwise, typing 12 in front of the field's 0 would make it 120.
+fn select_on_focus(field: HTMLInputElement) { field.on_focus(_ => field.select()) }

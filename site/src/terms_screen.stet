@@ -55,7 +55,8 @@ view DaysField(label: Str, edit days: Draft<Days>, children: view()) {
     <label>
       {label}
       <span class="input days-input">
-        <input aria-label={label} inputmode="numeric" value={edit @days} required/>"days"
+        <input aria-label={label} inputmode="numeric" value={edit @days} required/>
+        <span>"days"</span>
       </span>
       <small>children()</small>
     </label>

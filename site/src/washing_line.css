@@ -8,7 +8,7 @@
   border-radius: calc(var(--radius) * 1.4);
   background: color-mix(in oklab, var(--wash) 9%, var(--background));
 }
-.washing { --tone: var(--primary-text); --wash: #6f93b5 }
+.washing { --tone: var(--primary-text); --wash: #3f8ad6 }
 .late { --tone: light-dark(#8a5a00, #e9b85a); --wash: #e0a020 }
 .missing { --tone: light-dark(#b02a2a, #f29a92); --wash: #dc4a3d }
 
@@ -17,7 +17,7 @@
 
 .heading { display: flex; gap: .75rem; align-items: center; padding: 0 1.1rem 1.1rem }
 .total { color: var(--tone); font-size: 2.6rem; font-weight: 600; line-height: 1 }
-.ages { color: var(--muted-foreground); font-size: .85rem }
+.ages { margin: 0; color: var(--muted-foreground); font-size: .85rem }
 .bare { margin-top: 2.7rem; padding-top: 1.25rem; border-top: var(--rope); color: var(--muted-foreground); text-align: center }
 
 ul { display: flex; flex-wrap: wrap; row-gap: 1rem; margin: 0; padding: 0; list-style: none }
@@ -37,7 +37,7 @@ li { flex: 1 0 6.9rem }
 .cloth:last-child { border-radius: 0 0 5px 5px }
 
 @media (width < 52rem) {
-  .washing-line { flex-direction: column }
+  .washing-line { flex-direction: column-reverse }
   .zone { flex-basis: auto }
   .bare { margin-top: 0 }
 }
