@@ -6,6 +6,7 @@ import ./account_mail
 import ./agreement
 import ./counting
 import ./figures
+import ./log
 import ./people
 import ./reset
 import ./state { database }
@@ -23,6 +24,7 @@ pub fn add(edit router: backend.Router) {
   agreement.add_routes(edit router)
   counting.add_routes(edit router)
   figures.add_routes(edit router)
+  log.add_routes(edit router)
   people.add_routes(edit router)
   reset.add_routes(edit router)
   backend.add_sign_out(edit router, database)

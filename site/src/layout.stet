@@ -31,6 +31,7 @@ pub view Shell(children: view()) in Layout {
       <Brand/>
       <nav>
         <SectionLink section=""><Icon name={icons.layout_dashboard}/>"Overview"</SectionLink>
+        <SectionLink section="log"><Icon name={icons.notebook_text}/>"Log"</SectionLink>
       </nav>
       <div class="row"><AccountMenu me={@me}/></div>
     </header>

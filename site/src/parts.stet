@@ -1,15 +1,46 @@
 // Small pieces that several screens draw.
 import extra/data_table { Column }
 import ../../share/linen { Kind }
+import ../../src/log { LogRow, Status }
 
 pub view KindName(kind: Kind) { <strong class="kind {kind.name}">{kind.title}</strong> }
 
-// A column of a table that has a row for each kind, which is too short to need sorting.
 pub fn figure_column(field: Str, label: Str) -> Column {
   data_table.column(field, label, sortable: false)
+}
+
+// A column for each kind, for rows that have `counts`.
+pub fn count_columns() -> List<Column> {
+  Kind.all.map(kind => figure_column("counts.{kind.name}", kind.title))
 }
 
 // Zeros fade, so that the numbers that matter stand out.
 pub view Figure(text: Str, is_total: Bool = false) {
   <span class="figure" class.muted={text == "0"} class.sum={is_total}>{text}</span>
+}
+
+pub table status_title(status: Status) -> Str {
+  :washing  => "In the wash"
+  :late     => "Late"
+  :missing  => "Missing"
+  :settled  => "Settled"
+  :credited => "All credited"
+  :extra    => "Extra"
+}
+
+table tone(status: Status) -> Literal {
+  :washing => "primary"
+  :late    => "warning"
+  :missing => "danger"
+  :extra   => "success"
+  _        => ""
+}
+
+pub view StatusBadge(row: LogRow) {
+  live pieces = row.remainder.total()
+  live title: Text = status_title(row.status)
+
+  <span class="badge {tone(row.status)}">
+    if @pieces > 0 { "{@pieces} {@title.lower_ascii()}" } else { "{@title}" }
+  </span>
 }

@@ -1,0 +1,89 @@
+// Every bag and delivery. The server does the paging, since the log grows for years.
+import extra/data_table { Column, DataTable, FilterOption, Query }
+import ../../share/linen { Direction }
+import ../../src/log { Status }
+import ./layout { Shell }
+import ./parts { Figure, StatusBadge }
+
+view LogScreen(
+  edit search: Text = "",
+  edit filter: Text = "",
+  edit sort: Text = "",
+  edit page: Int = 1,
+  edit page_size: Int = 25,
+) at "/log" in Shell {
+  live found = await Server.log.page(Query {
+    search: @search,
+    filter: @filter,
+    sort: @sort,
+    page: @page,
+    page_size: @page_size,
+  })
+
+  live query = Query {
+    search: @search,
+    filter: @filter,
+    sort: @sort,
+    page: @page,
+    page_size: @page_size,
+  }
+
+  live table = data_table.table(
+    @found.rows,
+    row => row.title,
+    columns(),
+    @query,
+    default_sort: "-date",
+    server_total: @found.total,
+    is_loading: @found.query != @query,
+    on.query: (@search, @filter, @sort, @page, @page_size) = value.parts(),
+  )
+
+  <title>"Log"</title>
+  <header>
+    <hgroup>
+      <h1>"Log"</h1><p>"Every bag that went out, and every delivery that came back."</p>
+    </hgroup>
+  </header>
+  <DataTable table={@table} label="Log" empty="No bags have been sent yet.">
+    view cell(row, field) {
+      match field {
+        "title" => <a class="row-link" href="/log/{row.id}">{row.title}</a>
+        "direction" => "{way(row.direction)}"
+        "status" => <StatusBadge row={row}/>
+        "date" | "counter" => "{@table.cell_text(row, field)}"
+        else => <Figure text={@table.cell_text(row, field)}/>
+      }
+    }
+  </DataTable>
+}
+
+fn way(direction: Direction) -> Text {
+  if direction is :bag { "Out" } else { "Back" }
+}
+
+fn columns() -> List<Column> {
+  ways = Direction.all.map(it => FilterOption { value: it.name, label: way(it) })
+  statuses = Status.all.map(it => FilterOption { value: it.name, label: parts.status_title(it) })
+  var all: List<Column> = [
+    data_table.column("title", "Entry", sortable: false),
+    data_table.column(
+      "direction",
+      "Direction",
+      sortable: false,
+      options: ways,
+      cell_class: "wide-only",
+    ),
+    data_table.column("date", "Date"),
+    data_table.column(
+      "status",
+      "Status",
+      sortable: false,
+      options: statuses,
+      cell_class: "card-top",
+    ),
+    data_table.column("counter", "Counted by", sortable: false, cell_class: "wide-only"),
+  ]
+  all.append(parts.count_columns())
+  all
+}

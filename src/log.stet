@@ -1,0 +1,72 @@
+// The list of every bag and delivery.
+import fields
+import text_search
+import time
+import extra/data_table { Query, ServerPage }
+import server/backend { Now, User }
+import ../share/linen { Counts, Direction }
+import ../share/terms { Standing }
+import ./account
+import ./books { Books }
+import ./entry { Entry }
+import ./state { State }
+
+// The first four are for bags, and the next two for deliveries.
+pub type Status = washing | late | missing | settled | credited | extra
+
+// `remainder` is what a bag is still owed, or what a delivery brought beyond what was owed.
+pub data LogRow {
+  id: Int,
+  title: Text,
+  direction: Direction,
+  date: time.Date,
+  counts: Counts,
+  counter: Text,
+  status: Status,
+  remainder: Counts,
+}
+
+pub LogRow is fields.Fields
+
+pub fn LogRow.new(db: State, current: Books, today: time.Date, id: Int, entry: Entry) -> LogRow {
+  remainder = if entry.direction is :bag { current.owed_to(id) } else { current.excess_in(id) }
+  standing = db.agreement.terms.standing(books.age(entry.label(id), today))
+  LogRow {
+    id,
+    title: entry.title(),
+    direction: entry.direction,
+    date: entry.tally.date,
+    counts: entry.tally.counts,
+    counter: account.name_of(db, entry.counted.user_id),
+    status: status_of(entry.direction, has_remainder: remainder.total() > 0, standing),
+    remainder,
+  }
+}
+
+table status_of(direction: Direction, has_remainder: Bool, standing: Standing) -> Status {
+  :delivery | false | _        => :credited
+  :delivery | true  | _        => :extra
+  :bag      | false | _        => :settled
+  :bag      | true  | :washing => :washing
+  :bag      | true  | :late    => :late
+  :bag      | true  | :missing => :missing
+}
+
+// Returns the whole log, oldest first.
+pub fn all_rows(db: State, now: Moment) -> List<LogRow> {
+  (current, today) = (Books(db), books.today(db, now))
+  var rows = db.entries.all().map(row => LogRow(db, current, today, row.key(), row.value()))
+  rows.sort_by(row => (row.date, row.id))
+  rows
+}
+
+export query page(_user: User, db: State, now: Now, query: Query) -> ServerPage<LogRow> {
+  (words, directions, statuses) =
+    (query.search_words(), query.filter_values("direction"), query.filter_values("status"))
+  var rows = all_rows(db, now)
+  rows.retain(row => words.all(word => text_search.contains("{row.title} {row.counter}", word)))
+  rows.retain(row => directions.is_empty() or directions.has(row.direction.name))
+  rows.retain(row => statuses.is_empty() or statuses.has(row.status.name))
+  if query.order("-date").is_descending { rows.reverse() }
+  query.page_of(rows)
+}
