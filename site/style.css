@@ -12,7 +12,8 @@
 .brand { font-family: var(--font-heading) }
 main > .alert { max-width: none }
 main:has(> .short-form) { width: 100%; max-width: 38rem; margin-inline: auto; padding-inline: 1rem }
-.figure.sum { font-weight: 700 }
+h1 .badge { font-family: var(--font-sans); letter-spacing: normal }
+.sum { font-weight: 700 }
 .days-input { width: 8rem }
 
 /* Each kind of linen has its own color, wherever it's shown. */
@@ -34,6 +35,9 @@ main:has(> .short-form) { width: 100%; max-width: 38rem; margin-inline: auto; pa
   .compact :is(th, td) { padding-inline: .25rem; font-size: .85rem }
   .compact th, .compact th * { font-size: .75rem; white-space: normal }
 }
+
+@media screen { .print-only { display: none } }
+@media print { main :is(button, .button) { display: none } main th button { display: revert } }
 
 .porch { --gap: 1.5rem; max-width: 26rem; margin-inline: auto; padding: 10vh 1rem 2rem }
 .porch > hgroup { justify-items: center; text-align: center }

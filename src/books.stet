@@ -1,9 +1,10 @@
 // Reads the saved log as a ledger for each kind.
 import time
 import tzdata
-import ../share/linen { Counts, Kind }
+import ../share/linen { Kind }
 import ../share/settling { Label }
-import ./ledger { Ledger, Movement, place }
+import ./ledger { Ledger, Movement }
+import ./portions { Portions }
 import ./state { State }
 
 // The date at the guesthouse.
@@ -15,49 +16,23 @@ pub fn today(db: State, now: Moment) -> time.Date {
 // A change of time zone can put the guesthouse back before a bag's date, so this stops at 0.
 pub fn age(bag: Label, on: time.Date) -> Int { max(0, on.day_number() - bag.date.day_number()) }
 
-// Every kind's ledger. The maps have the bags that are still short, and the deliveries that brought
-// too much, by id.
-pub type Books {
-  ledgers: List<Ledger> = [],
-  owed: Map<Int, Remainder> = Map(),
-  excess: Map<Int, Remainder> = Map(),
-}
-
-data Remainder { label: Label, counts: Counts = Counts {} }
+// Every kind's ledger, with the bags that are still short and the deliveries that brought too much.
+pub type Books { ledgers: List<Ledger>, pub owed: Portions, pub excess: Portions }
 
 pub fn Books.new(db: State) -> Books {
-  var books = Books {}
-  for kind in Kind.all { books.add(kind, Ledger(movements(db, kind))) }
-  books
-}
-
-fn Books.add(edit self, kind: Kind, take account: Ledger) {
-  for shortage in account.shortages {
-    label = shortage.bag
-    @owed.get_or_insert(label.id, Remainder { label }).counts.set(kind, shortage.quantity)
+  ledgers = Kind.all.map(kind => Ledger(movements(db, kind)))
+  var owed = Portions {}, excess = Portions {}
+  for i, kind in Kind.all {
+    for shortage in ledgers[i].shortages { owed.set(shortage.bag, kind, shortage.quantity) }
+    for receipt in ledgers[i].receipts {
+      if receipt.excess > 0 { excess.set(receipt.delivery, kind, receipt.excess) }
+    }
   }
 
-  for receipt in account.receipts.filter(it => it.excess > 0) {
-    label = receipt.delivery
-    @excess.get_or_insert(label.id, Remainder { label }).counts.set(kind, receipt.excess)
-  }
-
-  @ledgers.push(account)
+  Books { ledgers, owed, excess }
 }
 
 pub fn Books.ledger(self, kind: Kind) -> read Ledger { @ledgers[Int(kind)] }
-pub fn Books.owed_to(self, bag_id: Int) -> Counts { @owed.get(bag_id)?.counts else Counts {} }
-
-pub fn Books.excess_in(self, delivery_id: Int) -> Counts {
-  @excess.get(delivery_id)?.counts else Counts {}
-}
-
-pub fn Books.open_bags(self) -> List<Label> { oldest_first(@owed) }
-pub fn Books.overfull_deliveries(self) -> List<Label> { oldest_first(@excess) }
-
-fn oldest_first(remainders: Map<Int, Remainder>) -> List<Label> {
-  remainders.values().map(remainder => remainder.label).sorted_by(place)
-}
 
 // Leaves out the counts that are dated after `last_day`.
 pub fn ledger_through(db: State, kind: Kind, last_day: time.Date) -> Ledger {

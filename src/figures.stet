@@ -6,10 +6,10 @@ import ../share/linen { Counts, Kind }
 import ../share/settling { Label }
 import ../share/terms { Standing }
 import ./books { Books }
+import ./portions { Portion }
 import ./state { State }
 
 pub data OpenBag { label: Label, age: Int, standing: Standing, owed: Counts }
-pub data Extra { delivery: Label, counts: Counts }
 
 // `owed` is the sum of the three before it. `extra` is since the log began, and isn't part of that.
 pub data KindRow { kind: Kind, washing: Int, late: Int, missing: Int, owed: Int, extra: Int }
@@ -21,33 +21,25 @@ pub data Overview {
   today: time.Date,
   bags: List<OpenBag>,
   kinds: List<KindRow>,
-  latest_extras: List<Extra>,
+  latest_extras: List<Portion>,
 }
 
 const extras_shown = 5
 
 export query overview(_user: User, db: State, now: Now) -> Overview {
   (today, current) = (books.today(db, now), Books(db))
-  bags = current.open_bags().map(label => {
-    age = books.age(label, today)
-    OpenBag {
-      label,
-      age,
-      standing: db.agreement.terms.standing(age),
-      owed: current.owed_to(label.id),
-    }
+  bags = current.owed.oldest_first().map(bag => {
+    age = books.age(bag.label, today)
+    OpenBag { label: bag.label, age, standing: db.agreement.terms.standing(age), owed: bag.counts }
   })
 
-  var latest = current.overfull_deliveries().reversed()
-  latest.truncate(extras_shown)
+  var latest_extras = current.excess.oldest_first().reversed()
+  latest_extras.truncate(extras_shown)
   Overview {
     today,
     kinds: Kind.all.map(kind => kind_row(current, bags, kind)),
     bags,
-    latest_extras: latest.map(delivery => Extra {
-      delivery,
-      counts: current.excess_in(delivery.id),
-    }),
+    latest_extras,
   }
 }
 

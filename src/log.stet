@@ -29,7 +29,12 @@ pub data LogRow {
 pub LogRow is fields.Fields
 
 pub fn LogRow.new(db: State, current: Books, today: time.Date, id: Int, entry: Entry) -> LogRow {
-  remainder = if entry.direction is :bag { current.owed_to(id) } else { current.excess_in(id) }
+  remainder = if entry.direction is :bag {
+    current.owed.counts_for(id)
+  } else {
+    current.excess.counts_for(id)
+  }
+
   standing = db.agreement.terms.standing(books.age(entry.label(id), today))
   LogRow {
     id,

@@ -4,6 +4,7 @@ import site
 import ./layout { Layout, Porch }
 import ./account_screen
 import ./count_screens
+import ./entry_screen
 import ./log_screen
 import ./overview_screen
 import ./people_screen

@@ -39,10 +39,10 @@ view CountForm(direction: Direction, today: time.Date) {
     edits={edit @draft}
     key={direction}
     on.submit={
-      _ = await Server.counting.record(direction, form)
+      id = await Server.counting.record(direction, form)
       form.reset()
       toasts.show("The {direction.name} has been logged.", kind: :success)
-      router.push("/")
+      router.push("/log/{id}")
     }
   >
     if @day is some(day) {

@@ -4,7 +4,8 @@ import locale
 import extra/data_table
 import ../../src/account
 import ../../src/agreement
-import ../../src/figures { Extra, KindRow }
+import ../../src/figures { KindRow }
+import ../../src/portions { Portion }
 import ./layout { Shell }
 import ./parts { Figure, KindName }
 import ./washing_line { WashingLine }
@@ -67,18 +68,18 @@ view KindTable(rows: List<KindRow>) {
   </data_table.Table>
 }
 
-view Extras(extras: List<Extra>) {
+view Extras(extras: List<Portion>) {
   if extras.is_empty() {
     <p class="empty">"No delivery has brought more than was owed."</p>
   } else {
     <ul class="list">
-      for extra in extras key extra.delivery.id {
+      for extra in extras key extra.label.id {
         <li>
           <div>
             <strong>{extra.counts.in_words()}</strong>
-            <small>{locale.date(extra.delivery.date)}</small>
+            <small>{locale.date(extra.label.date)}</small>
           </div>
-          <a href="/log/{extra.delivery.id}">"Delivery {extra.delivery.number}"</a>
+          <a href="/log/{extra.label.id}">"Delivery {extra.label.number}"</a>
         </li>
       }
     </ul>
