@@ -14,6 +14,8 @@ main > .alert { max-width: none }
 main:has(> .short-form) { width: 100%; max-width: 38rem; margin-inline: auto; padding-inline: 1rem }
 h1 .badge { font-family: var(--font-sans); letter-spacing: normal }
 .sum { font-weight: 700 }
+tr:has(.canceled) :is(.canceled, .figure), .canceled .figure { color: var(--muted-foreground); text-decoration: line-through }
+.amendments p { margin: 0; overflow-wrap: anywhere }
 .days-input { width: 8rem }
 
 /* Each kind of linen has its own color, wherever it's shown. */

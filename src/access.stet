@@ -3,6 +3,8 @@
 import calls
 import server/backend { User }
 import ../share/roles { Role }
+import ./entry { Entry }
+import ./state { State }
 
 pub table Action | refusal: Str {
   count          | "Only the guesthouse's housekeepers can enter or change a count."
@@ -20,4 +22,24 @@ pub fn may(user: User, action: Action) -> Bool { role_may(roles.with_rank(user.r
 
 pub fn permit(user: User, action: Action) {
   if not may(user, action) { fail calls.forbidden(action.refusal) }
+}
+
+pub fn entry_to_read(db: State, _user: User, id: Int) -> Entry {
+  db.entries.get(id) else fail calls.not_found("There's no such bag or delivery.")
+}
+
+pub fn may_amend(user: User, saved: Entry) -> Bool {
+  may(user, :manage) or (may(user, :count) and saved.counted.user_id == user.id)
+}
+
+pub fn entry_to_amend(db: State, user: User, id: Int) -> Entry {
+  permit(user, :count)
+  saved = entry_to_read(db, user, id)
+  if not may_amend(user, saved) {
+    fail calls.forbidden(
+      "Someone else counted that. Ask them or the head housekeeper to change it."
+    )
+  }
+
+  saved
 }

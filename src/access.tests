@@ -27,7 +27,7 @@ test "only the head housekeeper can tell what someone's email address is" with s
 }
 
 // What a role may use is listed after `except`, so that a route that's added later is refused too.
-const not_for_laundry = "/_calls/counting/*"
+const not_for_laundry = "/_calls/counting/* /_calls/amending/*"
 
 fn set_up_users(name: Str) -> Customer {
   (ann, signed_out, hana) = (housekeeper(name), housekeeper("old-{name}"), head())

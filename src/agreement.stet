@@ -28,6 +28,6 @@ export mutation change(user: User, edit db: State, edit tx: Tx, change: Edit<Ter
     fail calls.invalid("Choose a time zone from the list.", field: "time_zone")
   }
 
-  db.agreement = Agreement { terms: wanted, last_set: Stamp { user_id: tx.user_id, at: tx.now } }
+  db.agreement = Agreement { terms: wanted, last_set: Stamp(tx) }
   wanted
 }

@@ -43,6 +43,7 @@ fn movements(db: State, kind: Kind) -> List<Movement> {
   var found = List<Movement>()
   for row in db.entries.all() {
     (id, entry) = (row.key(), row.value())
+    if entry.is_canceled() { continue }
     quantity = entry.tally.counts.get(kind)
     found.push(Movement { label: entry.label(id), direction: entry.direction, quantity })
   }

@@ -25,8 +25,7 @@ export mutation record(
   // Entries are never removed, so counting them gives a number that hasn't been used.
   id = db.entries.size() + 1
   number = db.entries.count_by(it => it.direction, direction.name) + 1
-  counted = Stamp { user_id: tx.user_id, at: tx.now }
-  db.entries.insert(id, Entry { direction, number, tally, counted })
+  db.entries.insert(id, Entry { direction, number, tally, counted: Stamp(tx) })
   id
 }
 
@@ -62,11 +61,13 @@ export query day_so_far(user: User, db: State, direction: Direction, date: time.
   access.permit(user, :count)
   alike = db.entries.all_with_key(it => it.direction, direction.name).values()
   DaySoFar {
-    logged: alike.filter(it => it.tally.date == date).map(it => SameDayEntry {
-      title: it.title(),
-      counter: account.name_of(db, it.counted.user_id),
-      counts: it.tally.counts,
-    }),
+    logged: alike
+      .filter(it => it.tally.date == date and not it.is_canceled())
+      .map(it => SameDayEntry {
+        title: it.title(),
+        counter: account.name_of(db, it.counted.user_id),
+        counts: it.tally.counts,
+      }),
     owed: Kind.all.map(kind => books.ledger_through(db, kind, date).shortages),
   }
 }

@@ -12,7 +12,7 @@ import ./entry { Entry }
 import ./state { State }
 
 // The first four are for bags, and the next two for deliveries.
-pub type Status = washing | late | missing | settled | credited | extra
+pub type Status = washing | late | missing | settled | credited | extra | canceled
 
 // `remainder` is what a bag is still owed, or what a delivery brought beyond what was owed.
 pub data LogRow {
@@ -36,6 +36,7 @@ pub fn LogRow.new(db: State, current: Books, today: time.Date, id: Int, entry: E
   }
 
   standing = db.agreement.terms.standing(books.age(entry.label(id), today))
+  status = status_of(entry.direction, has_remainder: remainder.total() > 0, standing)
   LogRow {
     id,
     title: entry.title(),
@@ -43,7 +44,7 @@ pub fn LogRow.new(db: State, current: Books, today: time.Date, id: Int, entry: E
     date: entry.tally.date,
     counts: entry.tally.counts,
     counter: account.name_of(db, entry.counted.user_id),
-    status: status_of(entry.direction, has_remainder: remainder.total() > 0, standing),
+    status: if entry.is_canceled() { :canceled } else { status },
     remainder,
   }
 }

@@ -4,6 +4,7 @@ import server/http
 import ./account
 import ./account_mail
 import ./agreement
+import ./amending
 import ./counting
 import ./figures
 import ./log
@@ -23,6 +24,7 @@ pub fn config() -> http.Config {
 pub fn add(edit router: backend.Router) {
   account.add_routes(edit router)
   agreement.add_routes(edit router)
+  amending.add_routes(edit router)
   counting.add_routes(edit router)
   figures.add_routes(edit router)
   log.add_routes(edit router)

@@ -80,5 +80,19 @@ pub State is saved_state.Stored {
       date => date <= books.today(before, tx.now),
     )
     tx.guard_rule("no count is dated in the future", is_past)
+
+    only_own_counts = entries.all_old_rows(
+      before.entries,
+      it => it.counted.user_id == tx.user_id or tx.role == Role.head.rank,
+    )
+    tx.guard_rule("only the head housekeeper changes someone else's count", only_own_counts)
+
+    is_all_kept = entries.all_changes(before.entries, (_, old_entry, new_entry) => {
+      previous = old_entry else return true
+      new_entry is some(next) and next.amends(previous, tx.user_id)
+    })
+
+    kept_history = tx.keeps_rule("no count is ever erased", is_all_kept)
+    proved require kept_history
   }
 }

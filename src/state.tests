@@ -1,7 +1,7 @@
 // These tests break each rule in `State.rules` on purpose. The mutations never do, so nothing else
 // would notice if a rule were weakened or removed.
 import ./counting { days_ago, tally }
-import ./entry { Stamp }
+import ./entry { Amendment }
 
 fn bag_by(user_id: Str) -> Entry {
   counted = Stamp { user_id, at: Moment.epoch() }
@@ -44,4 +44,26 @@ test "only the head housekeeper sets the terms" {
 test "no count is dated in the future" {
   tomorrows = Entry { ..bag_by("ann"), tally: tally(-1, sheets: 5) }
   expect not is_allowed("ann", current => current.entries.put(2, tomorrows))
+}
+
+fn corrected_by(user_id: Str, was: Int = 5) -> Entry {
+  stamp = Stamp { user_id, at: Moment.epoch() }
+  amendment = Amendment { change: :corrected, was: tally(20, sheets: was), reason: "Oops", stamp }
+  Entry { ..bag_by("ann"), tally: tally(20, sheets: 1), amendments: [amendment] }
+}
+
+test "only the head housekeeper changes someone else's count" {
+  expect is_allowed("hana", Role.head.rank, current => current.entries.put(1, corrected_by("hana")))
+  expect not is_allowed("bo", current => current.entries.put(1, corrected_by("bo")))
+}
+
+test "no count is ever erased" {
+  expect is_allowed("ann", current => current.entries.put(1, corrected_by("ann")))
+  expect not is_allowed("ann", current => current.entries.remove(1))
+  forged = each(
+    Entry { ..corrected_by("ann"), amendments: [] },
+    corrected_by("ann", was: 2),
+    corrected_by("bo"),
+  )
+  expect not is_allowed("ann", current => current.entries.put(1, forged))
 }

@@ -1,12 +1,13 @@
 // What became of one bag's pieces, or where one delivery's went.
-import calls
 import fields
 import time
 import server/backend { Now, User }
-import ../share/linen { Counts, Kind }
+import ../share/linen { Counts, Direction, Kind }
+import ./access
 import ./account { Byline }
+import ./amending { Revision }
 import ./books { Books }
-import ./entry { Entry }
+import ./entry { Change, Tally }
 import ./log { LogRow }
 import ./portions { Portions }
 import ./state { State }
@@ -16,26 +17,52 @@ pub data Line { what: Text, link_id: Int? = none, date: time.Date? = none, count
 
 pub Line is fields.Fields
 
-pub data Story { row: LogRow, counted: Byline, lines: List<Line> }
+pub data ShownAmendment { change: Change, was: Tally, reason: Text, by: Byline }
 
-export query of_entry(_user: User, db: State, now: Now, id: Int) -> Story {
-  entry = db.entries.get(id) else fail calls.not_found("There's no such bag or delivery.")
+pub data Story {
+  row: LogRow,
+  counted: Byline,
+  lines: List<Line>,
+  amendments: List<ShownAmendment>,
+  revision: Revision,
+  may_amend: Bool,
+}
+
+export query of_entry(user: User, db: State, now: Now, id: Int) -> Story {
+  entry = access.entry_to_read(db, user, id)
   current = Books(db)
   row = LogRow(db, current, books.today(db, now), id, entry)
-  (first, last) = if entry.direction is :bag {
+  Story {
+    lines: lines_of(current, row),
+    row,
+    counted: Byline(db, entry.counted),
+    amendments: entry.amendments.map(it => ShownAmendment {
+      change: it.change,
+      was: it.was,
+      reason: it.reason,
+      by: Byline(db, it.stamp),
+    }),
+    revision: Revision(id, entry),
+    may_amend: access.may_amend(user, entry),
+  }
+}
+
+fn lines_of(current: Books, row: LogRow) -> List<Line> {
+  (first, last) = if row.direction is :bag {
     ("Sent", "Still owed")
   } else {
     ("Delivered", "Extra")
   }
 
   var lines: List<Line> = [Line { what: first, date: row.date, counts: row.counts }]
-  lines.append(credit_lines(current, id, entry))
+  if row.status is :canceled { return lines }
+  lines.append(credit_lines(current, row.id, row.direction))
   lines.push(Line { what: last, counts: row.remainder })
-  Story { row, counted: Byline(db, entry.counted), lines }
+  lines
 }
 
 // A line for each delivery that this bag was credited from, or each bag that this delivery settled.
-fn credit_lines(current: Books, id: Int, entry: Entry) -> List<Line> {
+fn credit_lines(current: Books, id: Int, direction: Direction) -> List<Line> {
   var credited = Portions {}
   for kind in Kind.all {
     for receipt in current.ledger(kind).receipts {
@@ -46,7 +73,7 @@ fn credit_lines(current: Books, id: Int, entry: Entry) -> List<Line> {
     }
   }
 
-  lead = if entry.direction is :bag { "Back in Delivery" } else { "Credited to Bag" }
+  lead = if direction is :bag { "Back in Delivery" } else { "Credited to Bag" }
   credited.oldest_first().map(other => Line {
     what: "{lead} {other.label.number}",
     link_id: other.label.id,

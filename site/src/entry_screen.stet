@@ -3,6 +3,7 @@ import icons { Icon }
 import extra/data_table
 import ../../src/agreement
 import ../../src/story { Line }
+import ./amendments { AmendmentList, CancelButton, CorrectButton }
 import ./layout { Shell }
 import ./parts { Figure, StatusBadge }
 import ./wording
@@ -21,8 +22,17 @@ view EntryScreen(id: Int) at "/log/{id}" in Shell {
     <button class="ghost wide-only" on.click={Window.print()}>
       <Icon name={icons.printer}/>"Print"
     </button>
+    if @told.may_amend {
+      <CancelButton told={@told}/>
+      if @told.row.status is not :canceled { <CorrectButton row={@told.row}/> }
+    }
   </header>
-  <LineTable lines={@told.lines}/>
+  <div class.canceled={@told.row.status is :canceled}><LineTable lines={@told.lines}/></div>
+  if not @told.amendments.is_empty() {
+    <section>
+      <h2>"Changes to this count"</h2><AmendmentList amendments={@told.amendments}/>
+    </section>
+  }
 }
 
 view LineTable(lines: List<Line>) {

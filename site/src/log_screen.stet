@@ -48,7 +48,13 @@ view LogScreen(
   <DataTable table={@table} label="Log" empty="No bags have been sent yet.">
     view cell(row, field) {
       match field {
-        "title" => <a class="row-link" href="/log/{row.id}">{row.title}</a>
+        "title" => <a
+          class="row-link"
+          class.canceled={row.status is :canceled}
+          href="/log/{row.id}"
+        >
+          {row.title}
+        </a>
         "direction" => "{way(row.direction)}"
         "status" => <StatusBadge row={row}/>
         "date" | "counter" => "{@table.cell_text(row, field)}"

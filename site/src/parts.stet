@@ -26,6 +26,7 @@ pub table status_title(status: Status) -> Str {
   :settled  => "Settled"
   :credited => "All credited"
   :extra    => "Extra"
+  :canceled => "Canceled"
 }
 
 table tone(status: Status) -> Literal {

@@ -1,0 +1,61 @@
+// Putting a wrong count right. The entry keeps what it said before.
+import calls { Edit, Seen }
+import server/backend { Tx, User }
+import ./access
+import ./books
+import ./counting
+import ./entry { Amendment, Change, Entry, Reason, Stamp, Tally }
+import ./state { State }
+
+export mutation correct(
+  user: User,
+  edit db: State,
+  edit tx: Tx,
+  id: Int,
+  change: Edit<Tally>,
+  reason: Reason,
+) -> Tally {
+  saved = access.entry_to_amend(db, user, id)
+  if saved.is_canceled() {
+    fail calls.invalid("{saved.title()} has been canceled. Restore it first.")
+  }
+
+  tally = change.over(saved.tally)
+  if tally == saved.tally { fail calls.invalid("Change a number or the date first.") }
+  if tally.counts.total() == 0 {
+    fail calls.invalid("That leaves no pieces. Cancel the count instead.")
+  }
+
+  if tally.date != saved.tally.date { counting.check_date(tally.date, books.today(db, tx.now)) }
+  db.entries.put(id, amended(saved, tx, :corrected, tally, reason))
+  tally
+}
+
+// An entry as someone saw it. Every amendment adds 1 to `number`.
+pub data Revision { id: Int, number: Int }
+
+pub fn Revision.new(id: Int, entry: Entry) -> Revision {
+  Revision { id, number: entry.amendments.size }
+}
+
+export mutation set_canceled(
+  user: User,
+  edit db: State,
+  edit tx: Tx,
+  seen: Seen<Revision>,
+  is_canceled: Bool,
+  reason: Reason,
+) {
+  id = seen.value.id
+  saved = access.entry_to_amend(db, user, id)
+  seen.check_unchanged(Revision(id, saved))
+  if saved.is_canceled() == is_canceled { return }
+  change: Change = if is_canceled { :canceled } else { :restored }
+  db.entries.put(id, amended(saved, tx, change, saved.tally, reason))
+}
+
+fn amended(saved: Entry, tx: Tx, change: Change, tally: Tally, reason: Reason) -> Entry {
+  var amendments = copy saved.amendments
+  amendments.push(Amendment { change, was: saved.tally, reason, stamp: Stamp(tx) })
+  Entry { ..saved, tally, amendments }
+}

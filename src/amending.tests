@@ -1,0 +1,96 @@
+import test_tabs { css }
+import server/scenarios { TestClient, wait }
+import ./counting { receive, send, tally }
+import ./figures
+import ./main { play }
+import ./people { head, housekeeper, laundry }
+import ./story { story_lines }
+
+pub fn recount(person: TestClient, id: Int, counted: Tally) {
+  row = person.send(Server.story.of_entry(id)).row
+  change = Edit.of(Tally { date: row.date, counts: row.counts }, counted)
+  _ = person.send(Server.amending.correct(id, change, "Miscounted"))
+}
+
+pub fn cancel(person: TestClient, id: Int) {
+  seen = Seen.of(person.send(Server.story.of_entry(id)).revision)
+  person.send(Server.amending.set_canceled(seen, true, "Logged twice"))
+}
+
+test "a correction changes the credits, and the laundry sees what it was"
+    with scenarios, test_tabs {
+  play(() => {
+    ann = housekeeper("Ann")
+    _ = send(ann, tally(5, sheets: 10))
+    tab = ann.open_tab("/log/{receive(ann, tally(1, sheets: 80))}")
+    tab.click("Correct")
+    tab.type("Sheets", "8")
+    tab.type("Reason", "Typed an extra 0")
+    tab.click("Save the correction")
+    expect story_lines(tab) == ["Delivered: 8 0 0", "Credited to Bag 1: 8 0 0", "Extra: 0 0 0"]
+
+    theirs = laundry().open_tab("/log/2")
+    expect theirs.texts(css(".amendments p"))
+      == ["Corrected: Typed an extra 0", "Before this, it was 80 sheets on Feb 28, 2027."]
+    expect not theirs.is_visible("Correct") and not theirs.is_visible("Cancel count")
+  })
+}
+
+test "a canceled delivery settles nothing until it's restored" with scenarios, test_tabs {
+  play(() => {
+    ann = housekeeper("Ann")
+    _ = send(ann, tally(5, sheets: 10))
+    tab = ann.open_tab("/log/{receive(ann, tally(0, sheets: 6))}")
+    tab.click("Cancel count")
+    tab.type("Reason", "Logged twice")
+    tab.click("Cancel Delivery 1")
+    expect tab.texts(css("h1 .badge")) == ["Canceled"]
+    expect ann.send(Server.figures.overview()).kinds[0].owed == 10
+    expect recount(ann, 2, tally(0, sheets: 5)) fails e and e.message.contains("Restore it first")
+
+    tab.click("Restore count")
+    tab.type("Reason", "It did come")
+    tab.click("Restore Delivery 1")
+    expect ann.send(Server.figures.overview()).kinds[0].owed == 4
+  })
+}
+
+test "only its counter or the head housekeeper can amend a count" with scenarios {
+  play(() => {
+    bag = send(housekeeper("Ann"), tally(5, sheets: 10))
+    for other in [housekeeper("Bo"), laundry()] {
+      expect not other.send(Server.story.of_entry(bag)).may_amend
+      expect recount(other, bag, tally(5, sheets: 9)) fails e and e.kind is :forbidden
+      expect cancel(other, bag) fails e and e.kind is :forbidden
+    }
+
+    recount(head(), bag, tally(5, sheets: 9))
+    cancel(head(), bag)
+  })
+}
+
+test "a screen that's out of date can't undo someone else's correction" with scenarios {
+  play(() => {
+    ann = housekeeper("Ann")
+    bag = send(ann, tally(5, sheets: 10))
+    recount(head(), bag, tally(5, sheets: 12))
+    stale = Edit.of(tally(5, sheets: 10), tally(5, sheets: 11))
+    expect ann.send(Server.amending.correct(bag, stale, "One more")) fails e
+      and e.code == "changed_elsewhere"
+    canceling =
+      Server.amending.set_canceled(Seen.of(Revision { id: bag, number: 0 }), true, "Wrong")
+    expect ann.send(canceling) fails e and e.code == "changed_elsewhere"
+  })
+}
+
+test "a correction can keep an old date, but can't be empty or in the future" with scenarios {
+  play(() => {
+    ann = housekeeper("Ann")
+    bag = send(ann, tally(90, sheets: 10))
+    wait(24h)
+    recount(ann, bag, tally(90, sheets: 9))
+    expect recount(ann, bag, tally(90, sheets: 9)) fails e and e.message.contains("Change a number")
+    expect recount(ann, bag, tally(90)) fails e and e.message.contains("Cancel the count instead")
+    expect recount(ann, bag, tally(-2, sheets: 9)) fails e and e.message.contains("hasn't come yet")
+  })
+}
