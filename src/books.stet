@@ -39,12 +39,18 @@ pub fn ledger_through(db: State, kind: Kind, last_day: time.Date) -> Ledger {
   Ledger(movements(db, kind).filter(movement => movement.label.date <= last_day))
 }
 
+pub fn owed_to(db: State, bag_id: Int, kind: Kind) -> Int {
+  shortages = Ledger(movements(db, kind)).shortages
+  shortages.first_where(shortage => shortage.bag.id == bag_id)?.quantity else 0
+}
+
+// A bag isn't due the pieces that were written off, so returns pass on to the next.
 fn movements(db: State, kind: Kind) -> List<Movement> {
   var found = List<Movement>()
   for row in db.entries.all() {
     (id, entry) = (row.key(), row.value())
     if entry.is_canceled() { continue }
-    quantity = entry.tally.counts.get(kind)
+    quantity = entry.tally.counts.get(kind) - db.written_off(id, kind)
     found.push(Movement { label: entry.label(id), direction: entry.direction, quantity })
   }
 

@@ -2,21 +2,29 @@
 // would notice if a rule were weakened or removed.
 import ./counting { days_ago, tally }
 import ./entry { Amendment }
+import ./write_off { Consent, Proposal, Refusal, Side }
 
 fn bag_by(user_id: Str) -> Entry {
   counted = Stamp { user_id, at: Moment.epoch() }
   Entry { direction: :bag, number: 1, tally: tally(20, sheets: 5), counted }
 }
 
-// Returns whether the rules let `user_id` make this edit, starting from a State in which Ann has
-// sent one bag.
+// Ann has sent one bag, of 5 sheets.
+fn one_bag() -> State {
+  var sample = State {}
+  sample.entries.insert(1, bag_by("ann"))
+  sample
+}
+
 fn is_allowed(user_id: Str, role: Int = 0, make_edit: fn(edit State)) -> Bool {
-  var before = State {}
-  before.entries.insert(1, bag_by("ann"))
+  is_allowed_in(one_bag(), user_id, role, make_edit)
+}
+
+fn is_allowed_in(before: State, user_id: Str, role: Int, make_edit: fn(edit State)) -> Bool {
   var after = copy before, tx = saved_state.fake_tx(user_id, days_ago(0).start_of_day(), role)
   make_edit(edit after)
   saved_state.run_rules(before, after, edit tx)
-  tx.broken_rule is none  // It's an Error, whose text() is the rule's message, or else its name.
+  tx.broken_rule is none
 }
 
 test "only the head housekeeper can set someone else's name" {
@@ -66,4 +74,75 @@ test "no count is ever erased" {
     corrected_by("bo"),
   )
   expect not is_allowed("ann", current => current.entries.put(1, forged))
+}
+
+// ## Write-offs
+
+fn consent(user_id: Str, side: Side, quantity: Int) -> Consent {
+  Consent { side, quantity, remark: "", stamp: Stamp { user_id, at: Moment.epoch() } }
+}
+
+fn hanas_proposal(quantity: Int) -> Proposal {
+  Proposal { id: "p", bag_id: 1, kind: :sheets, consent: consent("hana", :guesthouse, quantity) }
+}
+
+fn propose(edit current: State, quantity: Int, refusal: Refusal? = none) {
+  current.pending.put((1, "sheets"), Pending { proposal: hanas_proposal(quantity), refusal })
+}
+
+fn proposed(quantity: Int, refusal: Refusal? = none) -> State {
+  var sample = one_bag()
+  propose(edit sample, quantity, refusal)
+  sample
+}
+
+// Records that Hana proposed this many and Lee agreed, whether or not they did.
+fn accept(edit current: State, quantity: Int) {
+  acceptance = consent("lee", :laundry, quantity)
+  current.write_offs.put((1, "p"), WriteOff {
+    proposal: hanas_proposal(quantity),
+    acceptance,
+    date: days_ago(0),
+  })
+
+  current.pending.remove((1, "sheets"))
+}
+
+fn lee_may(before: State, make_edit: fn(edit State)) -> Bool {
+  is_allowed_in(before, "lee", Role.laundry.rank, make_edit)
+}
+
+test "people only agree in their own name, for their own side" {
+  (user_id, role) = (each("hana", "lee"), each(Role.all))
+  expect is_allowed(user_id, role.rank, current => propose(edit current, 2))
+    == (user_id == "hana" and role is :head)
+  expect is_allowed_in(proposed(2), user_id, role.rank, current => accept(edit current, 2))
+    == (user_id == "lee" and role is :laundry)
+}
+
+test "a write-off uses up the other side's open proposal" {
+  declined =
+    proposed(2, Refusal { reason: "No", stamp: Stamp { user_id: "lee", at: Moment.epoch() } })
+  for before in [one_bag(), proposed(3), declined] {
+    expect not lee_may(before, current => accept(edit current, 2))
+  }
+
+  expect not lee_may(proposed(2), current => {
+    accept(edit current, 2)
+    propose(edit current, 2)
+  })
+}
+
+test "nobody writes off more than a bag is still owed" {
+  quantity = each(2, 3)
+  var before = proposed(quantity)
+  before.entries.put(2, Entry { ..bag_by("ann"), direction: :delivery, tally: tally(1, sheets: 3) })
+  expect lee_may(before, current => accept(edit current, quantity)) == (quantity == 2)
+}
+
+test "an agreed write-off stays, and so do the pieces that it's for" {
+  var before = one_bag()
+  accept(edit before, 2)
+  expect not lee_may(before, current => current.write_offs.remove((1, "p")))
+  expect not is_allowed_in(before, "ann", 0, current => current.entries.put(1, corrected_by("ann")))
 }

@@ -1,0 +1,45 @@
+// A write-off, and the two consents that make one.
+import time
+import ../share/linen { Kind }
+import ../share/roles { Role }
+import ./entry { Reason, Stamp }
+
+pub type Side = guesthouse | laundry
+
+// The side that someone of this rank speaks for. A housekeeper speaks for neither.
+pub fn side_of(rank: Int) -> Side? {
+  claim (result == :guesthouse) == (rank == Role.head.rank)
+  claim (result == :laundry) == (rank == Role.laundry.rank)
+
+  match roles.with_rank(rank) {
+    :head => :guesthouse
+    :laundry => :laundry
+    :housekeeper => none
+  }
+}
+
+pub type Quantity = Int where 1 <= it <= 999, "Enter a whole number from 1 to 999."
+pub type Remark = Text where it.char_count() <= 200, "Keep the message to 200 characters."
+
+// One person's word, for their side, that this many pieces may be written off.
+pub data Consent { side: Side, quantity: Quantity, remark: Remark, stamp: Stamp }
+
+pub fn Consent.is_from(self, user_id: Str, rank: Int) -> Bool {
+  @stamp.user_id == user_id and side_of(rank) == @side
+}
+
+// The first side's consent, for one bag's shortage of one kind. It changes no figure by itself.
+pub data Proposal { id: Text, bag_id: Int, kind: Kind, consent: Consent }
+
+pub data Refusal { reason: Reason, stamp: Stamp }
+
+// A shortage's latest proposal. One that's declined stays, so that its side can read why.
+pub data Pending { proposal: Proposal, refusal: Refusal? = none }
+
+pub fn shortage_key(bag_id: Int, kind: Kind) -> (Int, Text) { (bag_id, kind.name) }
+
+// `date` is the day that the second side agreed.
+pub data WriteOff { proposal: Proposal, acceptance: Consent, date: time.Date }
+  where acceptance.quantity == proposal.consent.quantity
+    and acceptance.side != proposal.consent.side
+    and acceptance.stamp.user_id != proposal.consent.stamp.user_id
