@@ -1,10 +1,11 @@
 // Who may do what. Queries and mutations ask these functions, and don't test the user themselves.
 // Everyone who is signed in has been invited, and may see the figures.
 import calls
-import server/backend { User }
+import server/backend { Tx, User }
 import ../share/roles { Role }
 import ./entry { Entry }
 import ./state { State }
+import ./write_off { Side }
 
 pub table Action | refusal: Str {
   count          | "Only the guesthouse's housekeepers can enter or change a count."
@@ -42,4 +43,9 @@ pub fn entry_to_amend(db: State, user: User, id: Int) -> Entry {
   }
 
   saved
+}
+
+pub fn own_side(tx: Tx) -> Side {
+  write_off.side_of(tx.role)
+    else fail calls.forbidden("Write-offs are for the head housekeeper and the laundry to agree.")
 }

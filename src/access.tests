@@ -26,7 +26,7 @@ test "only the head housekeeper can tell what someone's email address is" with s
   })
 }
 
-// What a role may use is listed after `except`, so that a route that's added later is refused too.
+const not_for_housekeepers = "/_calls/writing_off/*"
 const not_for_laundry = "/_calls/counting/* /_calls/amending/*"
 
 fn set_up_users(name: Str) -> Customer {
@@ -38,7 +38,11 @@ fn set_up_users(name: Str) -> Customer {
     people: [copy ann, copy lee],
     staff: [copy hana],
     staff_only: ["/_calls/people/*", "/_calls/agreement/change"],
-    refused: [(signed_out, "/_calls/account/me"), (lee, not_for_laundry)],
+    refused: [
+      (signed_out, "/_calls/account/me"),
+      (ann, not_for_housekeepers),
+      (lee, not_for_laundry),
+    ],
     leavers: [(leaver, hana.new_call(Server.people.set_disabled(leaver_id, true)))],
   }
 }

@@ -1,6 +1,7 @@
 // Putting a wrong count right. The entry keeps what it said before.
 import calls { Edit, Seen }
 import server/backend { Tx, User }
+import ../share/linen { Kind }
 import ./access
 import ./books
 import ./counting
@@ -27,7 +28,7 @@ export mutation correct(
   }
 
   if tally.date != saved.tally.date { counting.check_date(tally.date, books.today(db, tx.now)) }
-  db.entries.put(id, amended(saved, tx, :corrected, tally, reason))
+  save(edit db, id, amended(saved, tx, :corrected, tally, reason))
   tally
 }
 
@@ -51,11 +52,26 @@ export mutation set_canceled(
   seen.check_unchanged(Revision(id, saved))
   if saved.is_canceled() == is_canceled { return }
   change: Change = if is_canceled { :canceled } else { :restored }
-  db.entries.put(id, amended(saved, tx, change, saved.tally, reason))
+  save(edit db, id, amended(saved, tx, change, saved.tally, reason))
 }
 
 fn amended(saved: Entry, tx: Tx, change: Change, tally: Tally, reason: Reason) -> Entry {
   var amendments = copy saved.amendments
   amendments.push(Amendment { change, was: saved.tally, reason, stamp: Stamp(tx) })
   Entry { ..saved, tally, amendments }
+}
+
+fn save(edit db: State, id: Int, entry: Entry) {
+  for kind in Kind.all {
+    agreed = db.written_off(id, kind)
+    kept = if entry.is_canceled() { 0 } else { entry.tally.counts.get(kind) }
+    if kept < agreed {
+      fail calls.invalid(
+        "Both sides have agreed to write off {kind.counted(agreed)} from {entry.title()}, so it has to keep at least that many."
+      )
+    }
+  }
+
+  db.entries.put(id, entry)
+  books.drop_overtaken_proposals(edit db)
 }

@@ -26,6 +26,7 @@ export mutation record(
   id = db.entries.size() + 1
   number = db.entries.count_by(it => it.direction, direction.name) + 1
   db.entries.insert(id, Entry { direction, number, tally, counted: Stamp(tx) })
+  books.drop_overtaken_proposals(edit db)
   id
 }
 

@@ -28,11 +28,7 @@ const extras_shown = 5
 
 export query overview(_user: User, db: State, now: Now) -> Overview {
   (today, current) = (books.today(db, now), Books(db))
-  bags = current.owed.oldest_first().map(bag => {
-    age = books.age(bag.label, today)
-    OpenBag { label: bag.label, age, standing: db.agreement.terms.standing(age), owed: bag.counts }
-  })
-
+  bags = open_bags(db, current, today)
   var latest_extras = current.excess.oldest_first().reversed()
   latest_extras.truncate(extras_shown)
   Overview {
@@ -41,6 +37,13 @@ export query overview(_user: User, db: State, now: Now) -> Overview {
     bags,
     latest_extras,
   }
+}
+
+pub fn open_bags(db: State, current: Books, today: time.Date) -> List<OpenBag> {
+  current.owed.oldest_first().map(bag => {
+    age = books.age(bag.label, today)
+    OpenBag { label: bag.label, age, standing: db.agreement.terms.standing(age), owed: bag.counts }
+  })
 }
 
 fn kind_row(current: Books, bags: [OpenBag], kind: Kind) -> KindRow {

@@ -10,8 +10,10 @@ import ./figures
 import ./log
 import ./people
 import ./reset
+import ./shortages
 import ./state { database }
 import ./story
+import ./writing_off
 
 // To keep one user from filling the server, add `calls_per_tenant` (`stet doc OVERLOAD`).
 pub fn config() -> http.Config {
@@ -30,7 +32,9 @@ pub fn add(edit router: backend.Router) {
   log.add_routes(edit router)
   people.add_routes(edit router)
   reset.add_routes(edit router)
+  shortages.add_routes(edit router)
   story.add_routes(edit router)
+  writing_off.add_routes(edit router)
   backend.add_sign_out(edit router, database)
   router.background(() => account_mail.send_links(database))
 }

@@ -8,7 +8,7 @@ import ../share/roles { Role }
 import ../share/terms { Terms }
 import ./books
 import ./entry { Entry, Stamp }
-import ./write_off { Pending, WriteOff, shortage_key }
+import ./write_off { Pending, Proposal, WriteOff, shortage_key }
 
 // A form shows the message that follows each `where`.
 pub type UserName = Text
@@ -40,6 +40,21 @@ pub State is store.Tables
 pub fn State.written_off(self, bag_id: Int, kind: Kind) -> Int {
   agreed = @write_offs.all().under(bag_id).values()
   agreed.filter(it => it.proposal.kind == kind).sum(it => Int(it.acceptance.quantity))
+}
+
+pub fn State.open_proposal(self, bag_id: Int, kind: Kind) -> Proposal? {
+  Pending { proposal, refusal } = try @pending.get(shortage_key(bag_id, kind))
+  if proposal.bag_id != bag_id or proposal.kind != kind {
+    panic("it's saved under its own shortage")
+  }
+
+  if refusal is none { proposal } else { none }
+}
+
+pub fn State.drop_proposals(edit self, has_lapsed: fn(Proposal) -> Bool) {
+  for (key, pending) in @pending.all().to_list() {
+    if has_lapsed(pending.proposal) { @pending.remove(key) }
+  }
 }
 
 pub const database = saved_state.Database<State>.new()

@@ -1,0 +1,44 @@
+// The shortages that could be written off, and where each one stands.
+import server/backend { Now, User }
+import ../share/linen { Kind }
+import ./account { Byline }
+import ./books { Books }
+import ./figures { OpenBag }
+import ./state { State }
+import ./write_off { Pending, Side, shortage_key }
+import ./writing_off { Position }
+
+pub data ShownRefusal { reason: Text, by: Byline }
+pub data Offer { side: Side, quantity: Int, remark: Text, by: Byline, refusal: ShownRefusal? }
+pub data Shortage { bag: OpenBag, position: Position, offer: Offer? }
+
+// The oldest come first.
+export query list(_user: User, db: State, now: Now) -> List<Shortage> {
+  figures.open_bags(db, Books(db), books.today(db, now)).flat_map(bag => {
+    Kind.all.filter(kind => bag.owed.get(kind) > 0).map(kind => Shortage(db, bag, kind))
+  })
+}
+
+fn Shortage.new(db: State, bag: OpenBag, kind: Kind) -> Shortage {
+  bag_id = bag.label.id
+  proposal_id = db.open_proposal(bag_id, kind)?.id
+  Shortage {
+    bag,
+    position: Position { bag_id, kind, owed: bag.owed.get(kind), proposal_id },
+    offer: db.pending.get(shortage_key(bag_id, kind)).map(pending => Offer(db, pending)),
+  }
+}
+
+fn Offer.new(db: State, pending: Pending) -> Offer {
+  consent = pending.proposal.consent
+  Offer {
+    side: consent.side,
+    quantity: consent.quantity,
+    remark: consent.remark,
+    by: Byline(db, consent.stamp),
+    refusal: pending.refusal.map(it => ShownRefusal {
+      reason: it.reason,
+      by: Byline(db, it.stamp),
+    }),
+  }
+}

@@ -1,0 +1,144 @@
+import calls { ExportCall }
+import tasks
+import server/scenarios { TestClient }
+import ./amending { cancel, recount }
+import ./counting { receive, send, tally }
+import ./figures
+import ./main { play }
+import ./people { head, housekeeper, invited, laundry }
+import ./shortages
+
+with scenarios
+
+// Sends 5 sheets 20 days ago, and returns the head housekeeper and the laundry's contact.
+pub fn five_missing() -> (TestClient, TestClient) {
+  hana = head()
+  _ = send(hana, tally(20, sheets: 5))
+  (hana, laundry())
+}
+
+pub fn oldest_shortage(person: TestClient) -> Seen<Position> {
+  Seen.of(person.send(Server.shortages.list())[0].position)
+}
+
+fn agreeing(person: TestClient, quantity: Int) -> ExportCall<Bool> {
+  Server.writing_off.agree(oldest_shortage(person), quantity)
+}
+
+pub fn says(person: TestClient, quantity: Int) { _ = person.send(agreeing(person, quantity)) }
+
+fn sheets_owed(person: TestClient) -> Int { person.send(Server.figures.overview()).kinds[0].owed }
+
+test "nothing is written off until both sides name the same quantity" {
+  play(() => {
+    (hana, lee) = five_missing()
+    says(hana, 5)
+    says(invited("Deputy", :head).0, 5)
+    says(lee, 2)
+    says(hana, 3)
+    says(lee, 5)  // Hana no longer stands by that.
+    says(lee, 3)  // Nor by this, which Lee has answered.
+    expect sheets_owed(hana) == 5
+    says(hana, 3)
+    expect sheets_owed(hana) == 2
+    expect says(lee, 3) fails e and e.message == "That bag is only owed 2 sheets."
+  })
+}
+
+test "returns pass over what's written off, and pieces that turn up after all are extra" {
+  play(() => {
+    (hana, lee) = five_missing()
+    says(lee, 3)
+    says(hana, 3)
+    newer = send(hana, tally(2, sheets: 10))
+    _ = receive(hana, tally(0, sheets: 6))
+    expect oldest_shortage(hana).value
+      == Position { bag_id: newer, kind: :sheets, owed: 6, proposal_id: none }
+    _ = receive(hana, tally(0, sheets: 9))
+    expect hana.send(Server.figures.overview()).kinds[0].extra == 3
+  })
+}
+
+test "a housekeeper has no say, and each side only withdraws its own or declines the other's" {
+  play(() => {
+    ((hana, lee), ann) = (five_missing(), housekeeper("Ann"))
+    says(lee, 3)
+    seen = oldest_shortage(ann)
+    (declining, withdrawing) =
+      (Server.writing_off.decline(seen, "No"), Server.writing_off.withdraw(seen))
+    expect says(ann, 3) fails e and e.kind is :forbidden
+    for person in [copy ann, copy lee] {
+      expect person.send(declining) fails e and e.kind is :forbidden
+    }
+
+    for person in [copy ann, copy hana] {
+      expect person.send(withdrawing) fails e and e.kind is :forbidden
+    }
+  })
+}
+
+type Meanwhile = withdrawn | declined | changed | came_back | recounted | demoted | disabled
+
+test "a proposal that no longer stands can't be agreed to" {
+  play(() => {
+    (hana, lee) = five_missing()
+    says(lee, 4)
+    (stale, lee_id) = (agreeing(hana, 4), people.id_of(hana, "lee"))
+    match each(Meanwhile.all) {
+      :withdrawn => lee.send(Server.writing_off.withdraw(oldest_shortage(lee)))
+      :declined => hana.send(Server.writing_off.decline(oldest_shortage(hana), "Look again"))
+      :changed => says(lee, 1)
+      :came_back => _ = receive(hana, tally(0, sheets: 2))
+      :recounted => recount(hana, 1, tally(20, sheets: 3))
+      :demoted => hana.send(Server.people.set_role(lee_id, :housekeeper))
+      :disabled => hana.send(Server.people.set_disabled(lee_id, true))
+    }
+
+    expect hana.send(stale) fails e and e.code == "changed_elsewhere"
+    offer = copy hana.send(Server.shortages.list())[0].offer
+    expect offer?.quantity != 4 or offer?.refusal is not none
+  })
+}
+
+test "a bag with a write-off can't be canceled, or corrected to fewer pieces than that" {
+  play(() => {
+    (hana, lee) = five_missing()
+    says(hana, 3)
+    says(lee, 3)
+    refusal = "Both sides have agreed to write off 3 sheets from Bag 1, so it has to keep at least that many."
+    expect cancel(hana, 1) fails e and e.message == refusal
+    expect recount(hana, 1, tally(20, sheets: 2)) fails e and e.message == refusal
+    recount(hana, 1, tally(20, sheets: 3))
+    expect sheets_owed(hana) == 0
+  })
+}
+
+test "if two contacts agree just as a delivery is counted, no sheet is settled twice" {
+  set_time_limit(2m)
+  play(() => {
+    (hana, lee) = five_missing()
+    contacts = [lee, invited("Max", :laundry).0]
+    says(hana, 2)
+    call = agreeing(hana, 2)
+    statuses = simulate(only: [], () => tasks.map_index(3, i => {
+      if i < 2 { return contacts[i].post_call(call).status() }
+      hana.post_call(Server.counting.record(:delivery, tally(0, sheets: 4))).status()
+    }))
+
+    sheets = copy hana.send(Server.figures.overview()).kinds[0]
+    agreements = statuses[..2].count(status => status == 200)
+    expect (agreements, sheets.owed, sheets.extra) is (0, 1, 0) | (1, 0, 1)
+  })
+}
+
+test "a write-off is made once, even if the server crashes or its disk fails" {
+  set_time_limit(2m)
+  play(() => {
+    (hana, lee) = five_missing()
+    says(hana, 2)
+    (same_call, call) = (lee.with_header("idempotency-key", "agreeing"), agreeing(lee, 2))
+    _ = simulate(() => same_call.post_call(call))
+    expect same_call.send(call)
+    expect sheets_owed(hana) == 3 and oldest_shortage(hana).value.proposal_id is none
+  })
+}
