@@ -6,8 +6,8 @@ import server/store
 import ../share/linen { Kind }
 import ../share/roles { Role }
 import ../share/terms { Terms }
-import ./books
 import ./entry { Entry, Stamp }
+import ./house_rules
 import ./write_off { Pending, Proposal, WriteOff, shortage_key }
 
 // A form shows the message that follows each `where`.
@@ -78,7 +78,7 @@ pub State is saved_state.Stored {
   // nothing is saved. Those that say `keeps_rule` are also proved for every mutation.
   fn rules(before: State, after: State, edit tx: saved_state.Tx) {
     // A new table won't compile until it's listed here. Give it a rule, or write `name: _`.
-    State { names, agreement, entries: _, pending: _, write_offs: _ } = after
+    State { names, agreement, entries: _, pending: _, write_offs } = after
 
     only_own_name = names.all_changes(before.names, (member_id, _, _) => member_id == tx.user_id)
     tx.guard_rule(
@@ -91,96 +91,42 @@ pub State is saved_state.Stored {
       agreement == before.agreement or tx.role == Role.head.rank,
     )
 
-    count_rules(before, after, edit tx)
-    write_off_rules(before, after, edit tx)
+    tx.guard_rule(
+      "only the guesthouse counts, and only its head changes someone else's count",
+      house_rules.counter_is_allowed(before, after, tx),
+    )
+
+    tx.guard_rule("no count is dated in the future", house_rules.dates_have_come(before, after, tx))
+
+    is_own_count = house_rules.counts_are_own(before, after, tx)
+    kept_own_counts = tx.keeps_rule("nobody counts in someone else's name", is_own_count)
+    proved require kept_own_counts
+
+    is_all_kept = house_rules.counts_are_kept(before, after, tx)
+    kept_history = tx.keeps_rule("no count is ever erased", is_all_kept)
+    proved require kept_history
+
+    is_own_word = house_rules.consents_are_own(before, after, tx)
+    kept_own_word =
+      tx.keeps_rule("people only agree in their own name, for their own side", is_own_word)
+    proved require kept_own_word
+
+    was_proposed = house_rules.write_offs_were_proposed(before, after)
+    kept_proposed =
+      tx.keeps_rule("a write-off uses up the other side's open proposal", was_proposed)
+    proved require kept_proposed
+
+    was_owed = house_rules.write_offs_were_owed(before, after)
+    kept_owed = tx.keeps_rule("nobody writes off more than a bag is still owed", was_owed)
+    proved require kept_owed
+
+    is_final = write_offs.all_old_rows(before.write_offs, _ => false)
+    kept_final = tx.keeps_rule("an agreed write-off is never changed or removed", is_final)
+    proved require kept_final
   }
 
   fn invariants(before: State, after: State, edit checks: saved_state.Checks) {
-    is_covered = after.write_offs.all_changes(
-      before.write_offs,
-      (key, _, _) => after.covers_write_offs(key.0),
-    ) and after.entries.all_changes(before.entries, (id, _, _) => after.covers_write_offs(id))
+    is_covered = house_rules.write_offs_are_covered(before, after)
     checks.guard_rule("a bag had at least as many pieces as were written off", is_covered)
   }
-}
-
-fn count_rules(before: State, after: State, edit tx: saved_state.Tx) {
-  entries = after.entries
-  is_own_count =
-    entries.all_new_values(before.entries, it => it.counted.user_id, id => id == tx.user_id)
-  kept_own_counts = tx.keeps_rule("nobody counts in someone else's name", is_own_count)
-  proved require kept_own_counts
-
-  is_from_guesthouse = tx.user_id != "" and tx.role != Role.laundry.rank
-  only_guesthouse_counts = entries.all_changes(before.entries, (_, _, _) => is_from_guesthouse)
-  tx.guard_rule("only the guesthouse enters or changes a count", only_guesthouse_counts)
-
-  is_past = entries.all_new_values(
-    before.entries,
-    it => it.tally.date,
-    date => date <= books.today(before, tx.now),
-  )
-  tx.guard_rule("no count is dated in the future", is_past)
-
-  only_own_counts = entries.all_old_rows(
-    before.entries,
-    it => it.counted.user_id == tx.user_id or tx.role == Role.head.rank,
-  )
-  tx.guard_rule("only the head housekeeper changes someone else's count", only_own_counts)
-
-  is_all_kept = entries.all_changes(before.entries, (_, old_entry, new_entry) => {
-    previous = old_entry else return true
-    new_entry is some(next) and next.amends(previous, tx.user_id)
-  })
-
-  kept_history = tx.keeps_rule("no count is ever erased", is_all_kept)
-  proved require kept_history
-}
-
-// WriteOff's own `where` says that its two consents are from different sides, for one quantity.
-fn write_off_rules(before: State, after: State, edit tx: saved_state.Tx) {
-  State { pending, write_offs, .. } = after
-  is_own_word = pending.all_new_values(
-    before.pending,
-    it => it.proposal,
-    it => it.consent.is_from(tx.user_id, tx.role),
-  )
-    and write_offs.all_new_values(
-      before.write_offs,
-      it => it.acceptance,
-      it => it.is_from(tx.user_id, tx.role),
-    )
-  kept_own_word =
-    tx.keeps_rule("people only agree in their own name, for their own side", is_own_word)
-  proved require kept_own_word
-
-  was_proposed = write_offs.all_changes(before.write_offs, (key, _, agreed) => {
-    proposal = agreed?.proposal else return true
-    shortage = shortage_key(proposal.bag_id, proposal.kind)
-    key == (proposal.bag_id, proposal.id)
-      and before.pending.get(shortage) == Pending { proposal }
-      and not pending.has(shortage)
-  })
-
-  kept_proposed = tx.keeps_rule("a write-off uses up the other side's open proposal", was_proposed)
-  proved require kept_proposed
-
-  is_final = write_offs.all_old_rows(before.write_offs, _ => false)
-  kept_final = tx.keeps_rule("an agreed write-off is never changed or removed", is_final)
-  proved require kept_final
-
-  was_owed = write_offs.all_new_values(
-    before.write_offs,
-    it => it.proposal,
-    it => it.consent.quantity <= books.owed_to(before, it.bag_id, it.kind),
-  )
-  tx.guard_rule("nobody writes off more than a bag is still owed", was_owed)
-}
-
-fn State.covers_write_offs(self, id: Int) -> Bool {
-  if @write_offs.count_under(id) == 0 { return true }
-  bag = @entries.get(id) else return false
-  bag.direction is :bag
-    and not bag.is_canceled()
-    and Kind.all.all(kind => @written_off(id, kind) <= bag.tally.counts.get(kind))
 }

@@ -1,0 +1,82 @@
+// What each of the longer rules in `State.rules` tests, given the State before and after a change.
+import server/saved_state { Tx }
+import ../share/linen { Kind }
+import ../share/roles { Role }
+import ./books
+import ./state { State }
+import ./write_off { Pending, shortage_key }
+
+// ## Counts
+
+pub fn counts_are_own(before: State, after: State, tx: Tx) -> Bool {
+  after.entries.all_new_values(before.entries, it => it.counted.user_id, id => id == tx.user_id)
+}
+
+pub fn counts_are_kept(before: State, after: State, tx: Tx) -> Bool {
+  after.entries.all_changes(before.entries, (_, old_entry, new_entry) => {
+    previous = old_entry else return true
+    new_entry is some(next) and next.amends(previous, tx.user_id)
+  })
+}
+
+pub fn counter_is_allowed(before: State, after: State, tx: Tx) -> Bool {
+  if tx.role == Role.head.rank { return true }
+  is_housekeeper = tx.user_id != "" and tx.role == Role.housekeeper.rank
+  after.entries.all_changes(before.entries, (_, _, _) => is_housekeeper)
+    and after.entries.all_old_rows(before.entries, it => it.counted.user_id == tx.user_id)
+}
+
+pub fn dates_have_come(before: State, after: State, tx: Tx) -> Bool {
+  after.entries.all_new_values(
+    before.entries,
+    it => it.tally.date,
+    date => date <= books.today(before, tx.now),
+  )
+}
+
+// ## Write-offs
+// WriteOff's own `where` says that its two consents are from different sides, for one quantity.
+
+pub fn consents_are_own(before: State, after: State, tx: Tx) -> Bool {
+  after.pending.all_new_values(
+    before.pending,
+    it => it.proposal,
+    it => it.consent.is_from(tx.user_id, tx.role),
+  )
+    and after.write_offs.all_new_values(
+      before.write_offs,
+      it => it.acceptance,
+      it => it.is_from(tx.user_id, tx.role),
+    )
+}
+
+pub fn write_offs_were_proposed(before: State, after: State) -> Bool {
+  after.write_offs.all_changes(before.write_offs, (key, _, agreed) => {
+    proposal = agreed?.proposal else return true
+    shortage = shortage_key(proposal.bag_id, proposal.kind)
+    key == (proposal.bag_id, proposal.id)
+      and before.pending.get(shortage) == Pending { proposal }
+      and not after.pending.has(shortage)
+  })
+}
+
+pub fn write_offs_were_owed(before: State, after: State) -> Bool {
+  after.write_offs.all_new_values(
+    before.write_offs,
+    it => it.proposal,
+    it => it.consent.quantity <= books.owed_to(before, it.bag_id, it.kind),
+  )
+}
+
+pub fn write_offs_are_covered(before: State, after: State) -> Bool {
+  after.write_offs.all_changes(before.write_offs, (key, _, _) => covers_write_offs(after, key.0))
+    and after.entries.all_changes(before.entries, (id, _, _) => covers_write_offs(after, id))
+}
+
+fn covers_write_offs(db: State, id: Int) -> Bool {
+  if db.write_offs.count_under(id) == 0 { return true }
+  bag = db.entries.get(id) else return false
+  bag.direction is :bag
+    and not bag.is_canceled()
+    and Kind.all.all(kind => db.written_off(id, kind) <= bag.tally.counts.get(kind))
+}
