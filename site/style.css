@@ -16,6 +16,7 @@ h1 .badge { font-family: var(--font-sans); letter-spacing: normal }
 .sum { font-weight: 700 }
 tr:has(.canceled) :is(.canceled, .figure), .canceled .figure { color: var(--muted-foreground); text-decoration: line-through }
 .amendments p { margin: 0; overflow-wrap: anywhere }
+.shortages { display: grid; grid-template-columns: repeat(auto-fill, minmax(min(100%, 26rem), 1fr)); gap: 1rem }
 .days-input { width: 8rem }
 
 /* Each kind of linen has its own color, wherever it's shown. */

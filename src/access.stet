@@ -45,6 +45,8 @@ pub fn entry_to_amend(db: State, user: User, id: Int) -> Entry {
   saved
 }
 
+pub fn side(user: User) -> Side? { write_off.side_of(user.role) }
+
 pub fn own_side(tx: Tx) -> Side {
   write_off.side_of(tx.role)
     else fail calls.forbidden("Write-offs are for the head housekeeper and the laundry to agree.")

@@ -4,6 +4,7 @@ import ../share/roles { Role }
 import ./access { Action }
 import ./entry { Stamp }
 import ./state { database, State }
+import ./write_off { Side }
 
 pub type UserName = state.UserName
 
@@ -16,14 +17,15 @@ pub fn Byline.new(db: State, stamp: Stamp) -> Byline {
   Byline { name: name_of(db, stamp.user_id), at: stamp.at }
 }
 
-// The page only offers what's in `allowed`.
-pub data Me { name: UserName, role: Role, allowed: List<Action> }
+// The page only offers what's in `allowed`, and only offers write-offs to someone who has a `side`.
+pub data Me { name: UserName, role: Role, allowed: List<Action>, side: Side? }
 
 export query me(user: User, db: State) -> Me {
   Me {
     name: name_of(db, user.id),
     role: roles.with_rank(user.role),
     allowed: Action.all.filter(action => access.may(user, action)),
+    side: access.side(user),
   }
 }
 

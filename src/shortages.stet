@@ -1,6 +1,7 @@
 // The shortages that could be written off, and where each one stands.
 import server/backend { Now, User }
 import ../share/linen { Kind }
+import ./access
 import ./account { Byline }
 import ./books { Books }
 import ./figures { OpenBag }
@@ -17,6 +18,12 @@ export query list(_user: User, db: State, now: Now) -> List<Shortage> {
   figures.open_bags(db, Books(db), books.today(db, now)).flat_map(bag => {
     Kind.all.filter(kind => bag.owed.get(kind) > 0).map(kind => Shortage(db, bag, kind))
   })
+}
+
+// How many proposals are waiting for this user's answer.
+export query awaiting_me(user: User, db: State) -> Int {
+  side = access.side(user) else return 0
+  db.pending.all().values().count(it => it.refusal is none and it.proposal.consent.side != side)
 }
 
 fn Shortage.new(db: State, bag: OpenBag, kind: Kind) -> Shortage {

@@ -6,6 +6,7 @@ import widgets/dialog
 import widgets/menus
 import widgets/toasts
 import ../../src/account { Me }
+import ../../src/shortages
 import ./sign_in { SignInAgain }
 
 // Goes around every screen, including those that a visitor sees.
@@ -23,6 +24,7 @@ pub view Layout(children: view()) {
 // Goes around the screens that need an account.
 pub view Shell(children: view()) in Layout {
   live me = await Server.account.me()
+  live awaiting = await Server.shortages.awaiting_me()
 
   task live { await Server.follow_changes() }
 
@@ -32,6 +34,11 @@ pub view Shell(children: view()) in Layout {
       <nav>
         <SectionLink section=""><Icon name={icons.layout_dashboard}/>"Overview"</SectionLink>
         <SectionLink section="log"><Icon name={icons.notebook_text}/>"Log"</SectionLink>
+        <SectionLink section="write-offs">
+          <Icon name={icons.handshake}/>
+          "Write-offs"
+          if @awaiting > 0 { <span class="badge warning">"{@awaiting}"</span> }
+        </SectionLink>
       </nav>
       <div class="row"><AccountMenu me={@me}/></div>
     </header>

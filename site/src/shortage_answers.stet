@@ -1,0 +1,132 @@
+// The buttons with which one side proposes a write-off, or answers the other's.
+import calls
+import widgets/dialog
+import widgets/toasts
+import ../../src/shortages { Shortage }
+import ../../src/write_off { Side }
+import ../../src/writing_off { Position }
+import ./layout { Field }
+
+type Asking = quantity | reason
+
+pub view Answers(shortage: Shortage, my_side: Side) {
+  live position = shortage.position
+  live decision = calls.deciding_on(@position)
+  live subject: Text = "{@position.kind.name} from Bag {shortage.bag.label.number}"
+  live open_offer = if @position.proposal_id is none { none } else { shortage.offer }
+  var asking: Asking? = none
+
+  fn accept(quantity: Int) {
+    question = "Write off {@position.kind.counted(quantity)} from Bag {shortage.bag.label.number}?"
+    if await dialog.confirm(question, detail: "This can't be undone.", accept: "Write off") {
+      announce(await Server.writing_off.agree(@decision.seen, quantity))
+    }
+  }
+
+  <div class="row">
+    match @open_offer {
+      none => <button aria-label="Propose a write-off of {@subject}" on.click={@asking = :quantity}>
+        "Propose a write-off"
+      </button>
+      some(offer) if offer.side == my_side => {
+        <button aria-label="Change the proposal for {@subject}" on.click={@asking = :quantity}>
+          "Change"
+        </button>
+        <button
+          class="ghost"
+          aria-label="Withdraw the proposal for {@subject}"
+          on.click={await Server.writing_off.withdraw(@decision.seen)}
+        >
+          "Withdraw"
+        </button>
+      }
+      some(offer) => {
+        <button
+          class="primary"
+          aria-label="Agree to {offer.quantity} of the {@subject}"
+          on.click={await accept(offer.quantity)}
+        >
+          "Agree to {offer.quantity}"
+        </button>
+        <button aria-label="Another number of {@subject}" on.click={@asking = :quantity}>
+          "Another number"
+        </button>
+        <button
+          class="ghost"
+          aria-label="Decline the proposal for {@subject}"
+          on.click={@asking = :reason}
+        >
+          "Decline"
+        </button>
+      }
+    }
+  </div>
+  if @asking == :quantity {
+    <ProposeDialog position={@position} subject={@subject} on.close={@asking = none}/>
+  }
+  if @asking == :reason {
+    <DeclineDialog position={@position} subject={@subject} on.close={@asking = none}/>
+  }
+}
+
+// The person names their own number here, so only a change since this opened has to stop them.
+view ProposeDialog(position: Position, subject: Str, on.close) {
+  live decision = calls.deciding_on(position)
+
+  <dialog.Dialog aria-label="Proposal" on.close={on.close()}>
+    <form
+      on.submit={
+        announce(await Server.writing_off.agree(@decision.seen, form))
+        await on.close()
+      }
+    >
+      <h2>"Write off {subject}"</h2>
+      <Field
+        label="How many, out of {position.owed}"
+        name="quantity"
+        inputmode="numeric"
+        value="{position.owed}"
+        required
+      />
+      <Field label="Message (optional)" name="remark" autocomplete="off"/>
+      <small class="muted">
+        "This is your side's word. It's final once both sides have named the same number, and lapses if the pieces come back first."
+      </small>
+      <DialogButtons send="Propose" on.cancel={on.close()}/>
+    </form>
+  </dialog.Dialog>
+}
+
+view DeclineDialog(position: Position, subject: Str, on.close) {
+  live decision = calls.deciding_on(position)
+
+  <dialog.Dialog aria-label="Decline" on.close={on.close()}>
+    <form
+      on.submit={
+        await Server.writing_off.decline(@decision.seen, form)
+        await on.close()
+      }
+    >
+      <h2>"Decline to write off {subject}"</h2>
+      <Field label="Reason" name="reason" autocomplete="off" required/>
+      <DialogButtons send="Send answer" on.cancel={on.close()}/>
+    </form>
+  </dialog.Dialog>
+}
+
+view DialogButtons(send: Str, on.cancel) {
+  <footer>
+    <button type="button" on.click={on.cancel()}>"Cancel"</button>
+    <button class="primary">{send}</button>
+  </footer>
+}
+
+fn announce(is_written_off: Bool) {
+  text = if is_written_off {
+    "Both sides agree, so that's written off."
+  } else {
+    "Proposed. It's now for the other side to answer."
+  }
+
+  toasts.show(text, kind: :success)
+}

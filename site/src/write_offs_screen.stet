@@ -1,0 +1,50 @@
+// Where the head housekeeper and the laundry settle what isn't coming back.
+import widgets/tabs
+import ../../src/account
+import ../../src/agreement
+import ../../src/shortages { Shortage }
+import ./layout { Shell }
+import ./shortage_card { ShortageCard }
+
+table Shelf | title: Str        | when_empty: Str {
+  open      | "To settle"       | "Nothing is missing, and no proposal is waiting."
+  early     | "Not missing yet" | "There are no other shortages."
+}
+
+fn shelf_of(shortage: Shortage) -> Shelf {
+  if shortage.bag.standing is :missing or shortage.offer is not none { :open } else { :early }
+}
+
+view WriteOffsScreen(edit show: Shelf = :open) at "/write-offs" in Shell {
+  live me = await Server.account.me()
+  live agreed = await Server.agreement.current()
+  live all = await Server.shortages.list()
+  live shown = @all.filter(shortage => shelf_of(shortage) == @show)
+
+  <title>"Write-offs"</title>
+  <header>
+    <hgroup>
+      <h1>"Write-offs"</h1>
+      <p>"One only counts when the laundry and the head housekeeper agree to the same quantity."</p>
+    </hgroup>
+  </header>
+  <tabs.Tabs
+    id="shelves"
+    aria-label="Write-offs"
+    items={Shelf.all}
+    selected={@show}
+    on.select={@show = value}
+  >
+    view label(shelf) {
+      "{shelf.title} ({@all.count(shortage => shelf_of(shortage) == shelf)})"
+    }
+  </tabs.Tabs>
+  <tabs.Panel id="shelves">
+    if @shown.is_empty() { <p class="empty">{@show.when_empty}</p> }
+    <div class="shortages">
+      for shortage in @shown key "{shortage.position.bag_id} {shortage.position.kind.name}" {
+        <ShortageCard shortage={shortage} my_side={@me.side} terms={@agreed.terms}/>
+      }
+    </div>
+  </tabs.Panel>
+}

@@ -1,0 +1,88 @@
+import test_tabs { css }
+import server/scenarios { becomes_true, wait }
+import ./figures { log_a_fortnight }
+import ./main { play }
+import ./people { housekeeper, laundry }
+import ./writing_off { five_missing, says }
+
+with scenarios
+
+test "missing pieces and proposals are listed apart from other shortages" with test_tabs {
+  play(() => {
+    (ann, lee) = (housekeeper("Ann"), laundry())
+    tab = ann.open_tab("/write-offs")
+    expect tab.is_visible("Nothing is missing, and no proposal is waiting.")
+    log_a_fortnight(ann)
+    theirs = lee.open_tab("/write-offs?show=early")
+    theirs.click("Propose a write-off of sheets from Bag 4")
+    theirs.click("Propose")
+
+    tab.reload()
+    expect tab.texts(css(".shortage h2")) == ["3 towels", "1 sheet"]
+    expect tab.texts(css(".shortage small.muted"))[0] == "Bag 1 · sent Feb 14 · out 15 days"
+    expect tab.count(css(".shortage button")) == 0 and tab.count(css("nav .badge")) == 0
+    tab.click("Not missing yet (4)")
+    expect tab.texts(css(".shortage h2")) == ["5 sheets", "7 towels", "20 sheets", "30 pillowcases"]
+  })
+}
+
+test "the two sides haggle until they agree" with test_tabs {
+  play(() => {
+    (hana, lee) = five_missing()
+    (ours, theirs) = (hana.open_tab("/write-offs"), lee.open_tab("/write-offs"))
+    ours.click("Propose a write-off of sheets from Bag 1")
+    ours.click("Propose")
+    wait(3s)
+    expect theirs.texts(css(".word strong")) == ["Proposed 5", "Yet to answer"]
+    expect theirs.texts(css("nav .badge")) == ["1"] and ours.count(css("nav .badge")) == 0
+
+    theirs.click("Another number of sheets from Bag 1")
+    theirs.type("How many, out of 5", "3")
+    theirs.type("Message (optional)", "We found two")
+    theirs.click("Propose")
+    wait(3s)
+    expect ours.texts(css(".word strong")) == ["Yet to answer", "Proposed 3"]
+    expect ours.is_visible("We found two") and ours.texts(css(".shortage h2")) == ["5 sheets"]
+
+    ours.click("Agree to 3 of the sheets from Bag 1")
+    ours.set_network(each(:ok, :lost_reply(1)))
+    ours.click("Write off")
+    wait(45s)
+    expect theirs.texts(css(".shortage h2")) == ["2 sheets"]
+    expect ours.texts(css(".word strong")) == ["No proposal", "No proposal"]
+  })
+}
+
+test "a side reads why it was declined, and can propose again or withdraw" with test_tabs {
+  play(() => {
+    (hana, lee) = five_missing()
+    says(hana, 5)
+    theirs = lee.open_tab("/write-offs")
+    theirs.click("Decline the proposal for sheets from Bag 1")
+    theirs.type("Reason", "They're on Friday's van")
+    theirs.click("Send answer")
+    expect theirs.count(css("nav .badge")) == 0
+
+    ours = hana.open_tab("/write-offs")
+    expect ours.texts(css(".word strong")) == ["Proposed 5", "Declined"]
+    expect ours.is_visible("They're on Friday's van")
+    ours.click("Propose a write-off of sheets from Bag 1")
+    ours.click("Propose")
+    ours.click("Withdraw the proposal for sheets from Bag 1")
+    expect ours.texts(css(".word strong")) == ["No proposal", "No proposal"]
+  })
+}
+
+test "nothing is agreed if the number changes while the question is open" with test_tabs {
+  play(() => {
+    (hana, lee) = five_missing()
+    says(hana, 1)
+    tab = lee.open_tab("/write-offs")
+    tab.click("Agree to 1 of the sheets from Bag 1")
+    says(hana, 5)
+    wait(3s)
+    tab.click("Write off")
+    expect becomes_true(3s, () => tab.has_text(css("body"), "has changed since"))
+    expect tab.texts(css(".word strong")) == ["Proposed 5", "Yet to answer"]
+  })
+}
