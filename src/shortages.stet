@@ -1,4 +1,6 @@
-// The shortages that could be written off, and where each one stands.
+// The shortages that could be written off, and those that have been.
+import fields
+import time
 import server/backend { Now, User }
 import ../share/linen { Kind }
 import ./access
@@ -6,7 +8,7 @@ import ./account { Byline }
 import ./books { Books }
 import ./figures { OpenBag }
 import ./state { State }
-import ./write_off { Pending, Side, shortage_key }
+import ./write_off { Pending, Side, WriteOff, shortage_key }
 import ./writing_off { Position }
 
 pub data ShownRefusal { reason: Text, by: Byline }
@@ -47,5 +49,41 @@ fn Offer.new(db: State, pending: Pending) -> Offer {
       reason: it.reason,
       by: Byline(db, it.stamp),
     }),
+  }
+}
+
+pub data AgreedRow {
+  id: Text,
+  date: time.Date,
+  bag_id: Int,
+  bag: Text,
+  kind: Kind,
+  pieces: Text,
+  for_guesthouse: Text,
+  for_laundry: Text,
+  remarks: Text,
+}
+
+pub AgreedRow is fields.Fields
+
+// The newest come first.
+export query written_off(_user: User, db: State) -> List<AgreedRow> {
+  in_order = db.write_offs.all().values().sorted_by(it => it.acceptance.stamp.at)
+  in_order.reversed().map(agreed => AgreedRow(db, agreed))
+}
+
+fn AgreedRow.new(db: State, agreed: WriteOff) -> AgreedRow {
+  proposal = agreed.proposal
+  remarks: List<Text> = [proposal.consent.remark, agreed.acceptance.remark]
+  AgreedRow {
+    id: proposal.id,
+    date: agreed.date,
+    bag_id: proposal.bag_id,
+    bag: db.bag_of(agreed).title(),
+    kind: proposal.kind,
+    pieces: proposal.kind.counted(agreed.acceptance.quantity),
+    for_guesthouse: account.name_of(db, agreed.signer(:guesthouse)),
+    for_laundry: account.name_of(db, agreed.signer(:laundry)),
+    remarks: remarks.filter(remark => not remark.is_blank()).join(" · "),
   }
 }

@@ -3,6 +3,7 @@ import server/scenarios { becomes_true, wait }
 import ./figures { log_a_fortnight }
 import ./main { play }
 import ./people { housekeeper, laundry }
+import ./story { story_lines }
 import ./writing_off { five_missing, says }
 
 with scenarios
@@ -84,5 +85,20 @@ test "nothing is agreed if the number changes while the question is open" with t
     tab.click("Write off")
     expect becomes_true(3s, () => tab.has_text(css("body"), "has changed since"))
     expect tab.texts(css(".word strong")) == ["Proposed 5", "Yet to answer"]
+  })
+}
+
+test "only agreed write-offs are on record, with who agreed for each side" with test_tabs {
+  play(() => {
+    (hana, lee) = five_missing()
+    for person in [copy hana, copy lee] { says(person, 1) }
+    for person in [copy lee, copy hana] { says(person, 2) }
+    says(hana, 2)
+    tab = lee.open_tab("/write-offs")
+    expect tab.texts(css("tbody .kind")) == ["2 sheets", "1 sheet"]
+    expect tab.texts(css("tbody tr > :nth-child(4)")) == ["Head housekeeper", "Head housekeeper"]
+    expect tab.texts(css("tbody tr > :nth-child(5)")) == ["Lee", "Lee"]
+    tab.visit("/log/1")
+    expect story_lines(tab) == ["Sent: 5 0 0", "Written off: 3 0 0", "Still owed: 2 0 0"]
   })
 }

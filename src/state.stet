@@ -42,6 +42,10 @@ pub fn State.written_off(self, bag_id: Int, kind: Kind) -> Int {
   agreed.filter(it => it.proposal.kind == kind).sum(it => Int(it.acceptance.quantity))
 }
 
+pub fn State.bag_of(self, agreed: WriteOff) -> Entry {
+  @entries.get(agreed.proposal.bag_id) else panic("an invariant says that it exists")
+}
+
 pub fn State.open_proposal(self, bag_id: Int, kind: Kind) -> Proposal? {
   Pending { proposal, refusal } = try @pending.get(shortage_key(bag_id, kind))
   if proposal.bag_id != bag_id or proposal.kind != kind {

@@ -33,7 +33,7 @@ export query of_entry(user: User, db: State, now: Now, id: Int) -> Story {
   current = Books(db)
   row = LogRow(db, current, books.today(db, now), id, entry)
   Story {
-    lines: lines_of(current, row),
+    lines: lines_of(db, current, row),
     row,
     counted: Byline(db, entry.counted),
     amendments: entry.amendments.map(it => ShownAmendment {
@@ -47,7 +47,7 @@ export query of_entry(user: User, db: State, now: Now, id: Int) -> Story {
   }
 }
 
-fn lines_of(current: Books, row: LogRow) -> List<Line> {
+fn lines_of(db: State, current: Books, row: LogRow) -> List<Line> {
   (first, last) = if row.direction is :bag {
     ("Sent", "Still owed")
   } else {
@@ -57,6 +57,7 @@ fn lines_of(current: Books, row: LogRow) -> List<Line> {
   var lines: List<Line> = [Line { what: first, date: row.date, counts: row.counts }]
   if row.status is :canceled { return lines }
   lines.append(credit_lines(current, row.id, row.direction))
+  if write_off_line(db, row.id) is some(line) { lines.push(line) }
   lines.push(Line { what: last, counts: row.remainder })
   lines
 }
@@ -80,4 +81,12 @@ fn credit_lines(current: Books, id: Int, direction: Direction) -> List<Line> {
     date: other.label.date,
     counts: other.counts,
   })
+}
+
+// All of a bag's write-offs share one line, which has the date of the latest.
+fn write_off_line(db: State, id: Int) -> Line? {
+  date = try db.write_offs.all().under(id).values().map(agreed => agreed.date).max()
+  var counts = Counts {}
+  for kind in Kind.all { counts.set(kind, db.written_off(id, kind)) }
+  Line { what: "Written off", date, counts }
 }

@@ -43,3 +43,8 @@ pub data WriteOff { proposal: Proposal, acceptance: Consent, date: time.Date }
   where acceptance.quantity == proposal.consent.quantity
     and acceptance.side != proposal.consent.side
     and acceptance.stamp.user_id != proposal.consent.stamp.user_id
+
+// The id of the person who agreed for this side.
+pub fn WriteOff.signer(self, side: Side) -> Text {
+  if @acceptance.side == side { @acceptance.stamp.user_id } else { @proposal.consent.stamp.user_id }
+}

@@ -3,6 +3,7 @@ import widgets/tabs
 import ../../src/account
 import ../../src/agreement
 import ../../src/shortages { Shortage }
+import ./agreed_table { AgreedTable }
 import ./layout { Shell }
 import ./shortage_card { ShortageCard }
 
@@ -19,6 +20,7 @@ view WriteOffsScreen(edit show: Shelf = :open) at "/write-offs" in Shell {
   live me = await Server.account.me()
   live agreed = await Server.agreement.current()
   live all = await Server.shortages.list()
+  live written_off = await Server.shortages.written_off()
   live shown = @all.filter(shortage => shelf_of(shortage) == @show)
 
   <title>"Write-offs"</title>
@@ -47,4 +49,5 @@ view WriteOffsScreen(edit show: Shelf = :open) at "/write-offs" in Shell {
       }
     </div>
   </tabs.Panel>
+  <section><h2>"Written off"</h2><AgreedTable rows={@written_off}/></section>
 }

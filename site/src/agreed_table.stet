@@ -1,0 +1,26 @@
+// The write-offs that both sides have agreed to.
+import extra/data_table
+import ../../src/shortages { AgreedRow }
+
+pub view AgreedTable(rows: List<AgreedRow>) {
+  live columns = [
+    data_table.column("pieces", "Pieces", sortable: false),
+    data_table.column("bag", "From", sortable: false),
+    data_table.column("date", "Agreed on"),
+    data_table.column("for_guesthouse", "For the guesthouse"),
+    data_table.column("for_laundry", "For the laundry"),
+    data_table.column("remarks", "Messages", sortable: false, cell_class: "wrap"),
+  ]
+  live table = data_table.table(rows, row => row.id, @columns)
+
+  <data_table.Table table={@table} label="Written off" empty="Nothing has been written off.">
+    view cell(row, field) {
+      match field {
+        "pieces" => <strong class="kind {row.kind.name}">{row.pieces}</strong>
+        "bag" => <a href="/log/{row.bag_id}">{row.bag}</a>
+        else => "{@table.cell_text(row, field)}"
+      }
+    }
+  </data_table.Table>
+  if @table.page_count > 1 { <data_table.Footer table={@table}/> }
+}
