@@ -11,7 +11,11 @@
 
 .brand { font-family: var(--font-heading) }
 main > .alert { max-width: none }
-main:has(> .short-form) { width: 100%; max-width: 38rem; margin-inline: auto; padding-inline: 1rem }
+main:has(> .short-form, > .docket) { width: 100%; margin-inline: auto; padding-inline: 1rem }
+main:has(> .short-form) { max-width: 38rem }
+main:has(> .docket) { max-width: 50rem }
+nav .badge { background: var(--primary); color: var(--primary-foreground) }
+.when { display: block }
 h1 .badge { font-family: var(--font-sans); letter-spacing: normal }
 .sum { font-weight: 700 }
 tr:has(.canceled) :is(.canceled, .figure), .canceled .figure { color: var(--muted-foreground); text-decoration: line-through }
@@ -34,7 +38,9 @@ tr:has(.canceled) :is(.canceled, .figure), .canceled .figure { color: var(--mute
 }
 
 /* A small table of figures stays a table on a phone. */
+.compact table { min-width: 0 !important; table-layout: auto !important }
 @media (width < 40rem) {
+  .docket { padding-inline: .5rem }
   .compact :is(th, td) { padding-inline: .25rem; font-size: .85rem }
   .compact th, .compact th * { font-size: .75rem; white-space: normal }
 }

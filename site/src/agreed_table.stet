@@ -1,4 +1,5 @@
 // The write-offs that both sides have agreed to.
+import locale
 import extra/data_table
 import ../../src/shortages { AgreedRow }
 
@@ -18,6 +19,7 @@ pub view AgreedTable(rows: List<AgreedRow>) {
       match field {
         "pieces" => <strong class="kind {row.kind.name}">{row.pieces}</strong>
         "bag" => <a href="/log/{row.bag_id}">{row.bag}</a>
+        "date" => "{locale.date(row.date)}"
         else => "{@table.cell_text(row, field)}"
       }
     }

@@ -51,7 +51,7 @@ pub view CancelButton(told: Story) {
   live verb: Text = if @is_canceling { "Cancel" } else { "Restore" }
   var is_open = false
 
-  <button class="ghost" on.click={@is_open = true}>"{@verb} count"</button>
+  <button on.click={@is_open = true}>"{@verb} count"</button>
   if @is_open {
     <dialog.Dialog aria-label="{@verb} this count?" on.close={@is_open = false}>
       <form

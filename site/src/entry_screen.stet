@@ -1,5 +1,6 @@
 // One bag or delivery. A bag's printout can go in with the linen, as its docket.
 import icons { Icon }
+import locale
 import extra/data_table
 import ../../src/agreement
 import ../../src/story { Line }
@@ -19,7 +20,7 @@ view EntryScreen(id: Int) at "/log/{id}" in Shell {
       <p>"Counted by {wording.byline(@told.counted)}"</p>
       <p class="print-only">"{@agreed.terms.guesthouse} · {@agreed.terms.laundry}"</p>
     </hgroup>
-    <button class="ghost wide-only" on.click={Window.print()}>
+    <button class="wide-only" on.click={Window.print()}>
       <Icon name={icons.printer}/>"Print"
     </button>
     if @told.may_amend {
@@ -27,7 +28,9 @@ view EntryScreen(id: Int) at "/log/{id}" in Shell {
       if @told.row.status is not :canceled { <CorrectButton row={@told.row}/> }
     }
   </header>
-  <div class.canceled={@told.row.status is :canceled}><LineTable lines={@told.lines}/></div>
+  <div class="card docket" class.canceled={@told.row.status is :canceled}>
+    <LineTable lines={@told.lines}/>
+  </div>
   if not @told.amendments.is_empty() {
     <section>
       <h2>"Changes to this count"</h2><AmendmentList amendments={@told.amendments}/>
@@ -36,21 +39,24 @@ view EntryScreen(id: Int) at "/log/{id}" in Shell {
 }
 
 view LineTable(lines: List<Line>) {
-  live columns = [
-    data_table.column("what", "Pieces", sortable: false, cell_class: "wrap"),
-    data_table.column("date", "Date", sortable: false),
-  ] + parts.count_columns()
-  live table = data_table.table(lines, line => line.what, @columns, is_paged: false)
+  live table = data_table.table(lines, line => line.what, parts.line_columns(), is_paged: false)
 
   <data_table.Table table={@table} label="Pieces" class="compact" cards={false}>
     view cell(line, field) {
-      is_total = line.date is none
-      match (field, line.link_id) {
-        ("what", some(other)) => <a class="what" href="/log/{other}">{line.what}</a>
-        ("what", none) => <span class="what" class.sum={is_total}>{line.what}</span>
-        ("date", _) => "{@table.cell_text(line, field)}"
-        else => <Figure text={@table.cell_text(line, field)} is_total={is_total}/>
+      if field == "what" {
+        <LineName line={line}/>
+      } else {
+        <Figure text={@table.cell_text(line, field)} is_total={line.date is none}/>
       }
     }
   </data_table.Table>
+}
+
+view LineName(line: Line) {
+  if line.link_id is some(other) {
+    <a class="what" href="/log/{other}">{line.what}</a>
+  } else {
+    <span class="what" class.sum={line.date is none}>{line.what}</span>
+  }
+  if line.date is some(date) { <small class="when muted">{locale.date(date)}</small> }
 }

@@ -37,7 +37,7 @@ pub view Shell(children: view()) in Layout {
         <SectionLink section="write-offs">
           <Icon name={icons.handshake}/>
           "Write-offs"
-          if @awaiting > 0 { <span class="badge warning">"{@awaiting}"</span> }
+          if @awaiting > 0 { <span class="badge">"{@awaiting}"</span> }
         </SectionLink>
       </nav>
       <div class="row"><AccountMenu me={@me}/></div>

@@ -1,4 +1,6 @@
 // Every bag and delivery. The server does the paging, since the log grows for years.
+import icons { Icon }
+import locale
 import extra/data_table { Column, DataTable, FilterOption, Query }
 import ../../share/linen { Direction }
 import ../../src/log { Status }
@@ -55,13 +57,21 @@ view LogScreen(
         >
           {row.title}
         </a>
-        "direction" => "{way(row.direction)}"
+        "direction" => <Way direction={row.direction}/>
         "status" => <StatusBadge row={row}/>
-        "date" | "counter" => "{@table.cell_text(row, field)}"
+        "date" => "{locale.date(row.date)}"
+        "counter" => "{row.counter}"
         else => <Figure text={@table.cell_text(row, field)}/>
       }
     }
   </DataTable>
+}
+
+view Way(direction: Direction) {
+  <span class="row">
+    <Icon name={if direction is :bag { icons.arrow_up_right } else { icons.arrow_down_left }}/>
+    {way(direction)}
+  </span>
 }
 
 fn way(direction: Direction) -> Text {

@@ -14,6 +14,11 @@ pub fn count_columns() -> List<Column> {
   Kind.all.map(kind => figure_column("counts.{kind.name}", kind.title))
 }
 
+// The same, after a column that says `what` each row is.
+pub fn line_columns() -> List<Column> {
+  [data_table.column("what", "Pieces", sortable: false)] + count_columns()
+}
+
 // Zeros fade, so that the numbers that matter stand out.
 pub view Figure(text: Str, is_total: Bool = false) {
   <span class="figure" class.muted={text == "0"} class.sum={is_total}>{text}</span>

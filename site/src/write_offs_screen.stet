@@ -27,7 +27,9 @@ view WriteOffsScreen(edit show: Shelf = :open) at "/write-offs" in Shell {
   <header>
     <hgroup>
       <h1>"Write-offs"</h1>
-      <p>"One only counts when the laundry and the head housekeeper agree to the same quantity."</p>
+      <p>
+        "Pieces are only written off when the laundry and the head housekeeper agree to the same quantity."
+      </p>
     </hgroup>
   </header>
   <tabs.Tabs
