@@ -46,7 +46,7 @@ tr:has(.canceled) :is(.canceled, .figure), .canceled .figure { color: var(--mute
 }
 
 @media screen { .print-only { display: none } }
-@media print { main :is(button, .button) { display: none } main th button { display: revert } }
+@media print { main :is(button, .button, .screen-only) { display: none } main th button { display: revert } }
 
 .porch { --gap: 1.5rem; max-width: 26rem; margin-inline: auto; padding: 10vh 1rem 2rem }
 .porch > hgroup { justify-items: center; text-align: center }

@@ -2,21 +2,23 @@
 // Everyone who is signed in has been invited, and may see the figures.
 import calls
 import server/backend { Tx, User }
+import server/private_rows { Private }
 import ../share/roles { Role }
 import ./entry { Entry }
-import ./state { State }
+import ./state { Note, State }
 import ./write_off { Side }
 
 pub table Action | refusal: Str {
   count          | "Only the guesthouse's housekeepers can enter or change a count."
+  use_notes      | "The notes are only for the guesthouse."
   manage         | "Only the head housekeeper can do that."
 }
 
 // The first row that matches wins.
 table role_may(role: Role, action: Action) -> Bool {
-  :head        | _      => true
-  :housekeeper | :count => true
-  _            | _      => false
+  :head        | _                    => true
+  :housekeeper | :count or :use_notes => true
+  _            | _                    => false
 }
 
 pub fn may(user: User, action: Action) -> Bool { role_may(roles.with_rank(user.role), action) }
@@ -50,4 +52,13 @@ pub fn side(user: User) -> Side? { write_off.side_of(user.role) }
 pub fn own_side(tx: Tx) -> Side {
   write_off.side_of(tx.role)
     else fail calls.forbidden("Write-offs are for the head housekeeper and the laundry to agree.")
+}
+
+pub fn open_note(user: User, stored: Private<Note>) -> read Note? {
+  from stored
+
+  claim if user.role == Role.laundry.rank { result is none }
+
+  if not may(user, :use_notes) { return none }
+  stored.read(private_rows.read_as(stored.owner))
 }

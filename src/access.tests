@@ -27,7 +27,7 @@ test "only the head housekeeper can tell what someone's email address is" with s
 }
 
 const not_for_housekeepers = "/_calls/writing_off/*"
-const not_for_laundry = "/_calls/counting/* /_calls/amending/*"
+const not_for_laundry = "/_calls/counting/* /_calls/amending/* /_calls/notes/write"
 
 fn set_up_users(name: Str) -> Customer {
   (ann, signed_out, hana) = (housekeeper(name), housekeeper("old-{name}"), head())

@@ -6,6 +6,9 @@ import ./books
 import ./state { State }
 import ./write_off { Pending, shortage_key }
 
+// A job or a visitor has no user id, but has a housekeeper's rank.
+pub fn is_from_guesthouse(tx: Tx) -> Bool { tx.user_id != "" and tx.role != Role.laundry.rank }
+
 // ## Counts
 
 pub fn counts_are_own(before: State, after: State, tx: Tx) -> Bool {
@@ -21,8 +24,7 @@ pub fn counts_are_kept(before: State, after: State, tx: Tx) -> Bool {
 
 pub fn counter_is_allowed(before: State, after: State, tx: Tx) -> Bool {
   if tx.role == Role.head.rank { return true }
-  is_housekeeper = tx.user_id != "" and tx.role == Role.housekeeper.rank
-  after.entries.all_changes(before.entries, (_, _, _) => is_housekeeper)
+  after.entries.all_changes(before.entries, (_, _, _) => is_from_guesthouse(tx))
     and after.entries.all_old_rows(before.entries, it => it.counted.user_id == tx.user_id)
 }
 

@@ -8,6 +8,7 @@ import ./amending
 import ./counting
 import ./figures
 import ./log
+import ./notes
 import ./people
 import ./reset
 import ./shortages
@@ -30,6 +31,7 @@ pub fn add(edit router: backend.Router) {
   counting.add_routes(edit router)
   figures.add_routes(edit router)
   log.add_routes(edit router)
+  notes.add_routes(edit router)
   people.add_routes(edit router)
   reset.add_routes(edit router)
   shortages.add_routes(edit router)

@@ -1,6 +1,7 @@
 // What the server saves, and the rules that it follows. Rows are held in memory, and each change is
 // synced to a log on disk before the reply is sent.
 import server/members
+import server/private_rows { Private }
 import server/saved_state
 import server/store
 import ../share/linen { Kind }
@@ -17,6 +18,10 @@ pub type UserName = Text
 // `last_set` is none until the head housekeeper has first saved the terms.
 pub data Agreement { terms: Terms = Terms {}, last_set: Stamp? = none }
 
+pub type NoteText = Text where it.char_count() <= 1_000, "Keep the note to 1,000 characters."
+
+pub data Note { text: NoteText }
+
 pub data EntryIndexes { direction: store.Index<Text> }
 
 pub EntryIndexes is store.Indexes<Int, Entry> {
@@ -28,6 +33,7 @@ pub type State {
   pub names: store.Table<Text, UserName> = store.Table(),
   // By id, which is the order that they were entered in.
   pub entries: store.Table<Int, Entry, store.InMemory, EntryIndexes> = store.Table(),
+  pub notes: store.Table<Int, Private<Note>> = store.Table(),  // by entry id
   pub agreement: Agreement = Agreement {},
   // By `shortage_key`.
   pub pending: store.Table<(Int, Text), Pending> = store.Table(),
@@ -82,7 +88,7 @@ pub State is saved_state.Stored {
   // nothing is saved. Those that say `keeps_rule` are also proved for every mutation.
   fn rules(before: State, after: State, edit tx: saved_state.Tx) {
     // A new table won't compile until it's listed here. Give it a rule, or write `name: _`.
-    State { names, agreement, entries: _, pending: _, write_offs } = after
+    State { names, notes, agreement, entries: _, pending: _, write_offs } = after
 
     only_own_name = names.all_changes(before.names, (member_id, _, _) => member_id == tx.user_id)
     tx.guard_rule(
@@ -101,6 +107,10 @@ pub State is saved_state.Stored {
     )
 
     tx.guard_rule("no count is dated in the future", house_rules.dates_have_come(before, after, tx))
+
+    only_house_notes =
+      notes.all_changes(before.notes, (_, _, _) => house_rules.is_from_guesthouse(tx))
+    tx.guard_rule("only the guesthouse writes its notes", only_house_notes)
 
     is_own_count = house_rules.counts_are_own(before, after, tx)
     kept_own_counts = tx.keeps_rule("nobody counts in someone else's name", is_own_count)

@@ -76,6 +76,12 @@ test "no count is ever erased" {
   expect not is_allowed("ann", current => current.entries.put(1, forged))
 }
 
+test "only the guesthouse writes its notes" {
+  (role, note) = (each(Role.all), Private("guesthouse", Note { text: "Torn" }))
+  expect is_allowed("bo", role.rank, current => current.notes.put(1, note))
+    == (role is not :laundry)
+}
+
 // ## Write-offs
 
 fn consent(user_id: Str, side: Side, quantity: Int) -> Consent {

@@ -1,8 +1,12 @@
 // One bag or delivery. A bag's printout can go in with the linen, as its docket.
+import editing { Draft }
 import icons { Icon }
 import locale
 import extra/data_table
+import widgets/toasts
 import ../../src/agreement
+import ../../src/notes
+import ../../src/state { NoteText }
 import ../../src/story { Line }
 import ./amendments { AmendmentList, CancelButton, CorrectButton }
 import ./layout { Shell }
@@ -12,6 +16,7 @@ import ./wording
 view EntryScreen(id: Int) at "/log/{id}" in Shell {
   live agreed = await Server.agreement.current()
   live told = await Server.story.of_entry(id)
+  live note = await Server.notes.of_entry(id)
 
   <title>{@told.row.title}</title>
   <header>
@@ -31,6 +36,7 @@ view EntryScreen(id: Int) at "/log/{id}" in Shell {
   <div class="card docket" class.canceled={@told.row.status is :canceled}>
     <LineTable lines={@told.lines}/>
   </div>
+  if @note is some(note) { <NoteForm id={id} note={note}/> }
   if not @told.amendments.is_empty() {
     <section>
       <h2>"Changes to this count"</h2><AmendmentList amendments={@told.amendments}/>
@@ -59,4 +65,28 @@ view LineName(line: Line) {
     <span class="what" class.sum={line.date is none}>{line.what}</span>
   }
   if line.date is some(date) { <small class="when muted">{locale.date(date)}</small> }
+}
+
+view NoteForm(id: Int, note: NoteText) {
+  var draft = Draft.of(note)
+
+  // The printout may go to the laundry, so it leaves this out.
+  <form
+    class="screen-only"
+    edits={edit @draft}
+    key={id}
+    on.submit={
+      await Server.notes.write(id, form)
+      toasts.show("The note has been saved.", kind: :success)
+    }
+  >
+    <label>
+      "House note"
+      <textarea
+        value={edit @draft}
+        placeholder="Rooms, stains or damage. The laundry can't see this."
+      ></textarea>
+    </label>
+    if @draft.text() != note { <div><button class="primary">"Save the note"</button></div> }
+  </form>
 }

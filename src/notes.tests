@@ -1,0 +1,34 @@
+import test_tabs
+import server/scenarios { anonymous }
+import server/two_worlds
+import ./counting { send, tally }
+import ./main { play }
+import ./people { head, housekeeper, laundry }
+
+test "housekeepers share a note on a bag, and the laundry isn't offered it"
+    with scenarios, test_tabs {
+  play(() => {
+    (hana, lee) = (head(), laundry())
+    bag = send(hana, tally(0, towels: 3))
+    tab = housekeeper("Ann").open_tab("/log/{bag}")
+    tab.type("House note", "Room 4, wine stain")
+    tab.click("Save the note")
+    expect hana.open_tab("/log/{bag}").value("House note") == "Room 4, wine stain"
+    expect not lee.open_tab("/log/{bag}").is_visible("Save the note")
+
+    overwriting = Server.notes.write(bag, Edit.of("", "All fine"))
+    expect hana.send(overwriting) fails e and e.code == "changed_elsewhere"
+    expect lee.send(overwriting) fails e and e.kind is :forbidden
+  })
+}
+
+test "nothing tells the laundry that there's a note" with scenarios {
+  set_time_limit(5m)
+  two_worlds.run(play, worlds => {
+    (hana, lee) = (head(), laundry())
+    bag = send(hana, tally(0, towels: 3))
+    _ = worlds.secretly(owner: hana, outsiders: [lee, anonymous()], () => {
+      hana.post_call(Server.notes.write(bag, Edit.of("", "Lipstick")))
+    })
+  })
+}
