@@ -13,6 +13,7 @@ import ./people
 import ./reset
 import ./shortages
 import ./state { database }
+import ./statements
 import ./story
 import ./writing_off
 
@@ -35,6 +36,7 @@ pub fn add(edit router: backend.Router) {
   people.add_routes(edit router)
   reset.add_routes(edit router)
   shortages.add_routes(edit router)
+  statements.add_routes(edit router)
   story.add_routes(edit router)
   writing_off.add_routes(edit router)
   backend.add_sign_out(edit router, database)

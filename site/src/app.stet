@@ -10,6 +10,7 @@ import ./overview_screen
 import ./people_screen
 import ./reset_screens
 import ./sign_in { SignInForm }
+import ./statement_screen
 import ./terms_screen
 import ./write_offs_screen
 

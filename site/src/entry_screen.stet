@@ -1,6 +1,5 @@
 // One bag or delivery. A bag's printout can go in with the linen, as its docket.
 import editing { Draft }
-import icons { Icon }
 import locale
 import extra/data_table
 import widgets/toasts
@@ -10,7 +9,7 @@ import ../../src/state { NoteText }
 import ../../src/story { Line }
 import ./amendments { AmendmentList, CancelButton, CorrectButton }
 import ./layout { Shell }
-import ./parts { Figure, StatusBadge }
+import ./parts { Figure, PrintButton, StatusBadge }
 import ./wording
 
 view EntryScreen(id: Int) at "/log/{id}" in Shell {
@@ -25,9 +24,7 @@ view EntryScreen(id: Int) at "/log/{id}" in Shell {
       <p>"Counted by {wording.byline(@told.counted)}"</p>
       <p class="print-only">"{@agreed.terms.guesthouse} · {@agreed.terms.laundry}"</p>
     </hgroup>
-    <button class="wide-only" on.click={Window.print()}>
-      <Icon name={icons.printer}/>"Print"
-    </button>
+    <PrintButton/>
     if @told.may_amend {
       <CancelButton told={@told}/>
       if @told.row.status is not :canceled { <CorrectButton row={@told.row}/> }

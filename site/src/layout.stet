@@ -39,6 +39,7 @@ pub view Shell(children: view()) in Layout {
           "Write-offs"
           if @awaiting > 0 { <span class="badge">"{@awaiting}"</span> }
         </SectionLink>
+        <SectionLink section="statement"><Icon name={icons.receipt_text}/>"Statement"</SectionLink>
       </nav>
       <div class="row"><AccountMenu me={@me}/></div>
     </header>

@@ -1,4 +1,5 @@
 // Small pieces that several screens draw.
+import icons { Icon }
 import extra/data_table { Column }
 import ../../share/linen { Kind }
 import ../../src/log { LogRow, Status }
@@ -49,4 +50,8 @@ pub view StatusBadge(row: LogRow) {
   <span class="badge {tone(row.status)}">
     if @pieces > 0 { "{@pieces} {@title.lower_ascii()}" } else { "{@title}" }
   </span>
+}
+
+pub view PrintButton() {
+  <button class="wide-only" on.click={Window.print()}><Icon name={icons.printer}/>"Print"</button>
 }

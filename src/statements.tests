@@ -1,0 +1,30 @@
+import test_tabs { BrowserTab, css }
+import server/scenarios
+import ./amending { cancel }
+import ./counting { receive, send, tally }
+import ./figures { log_a_fortnight, row_figures }
+import ./main { play }
+import ./people { head, laundry }
+import ./writing_off { says }
+
+// These are what was owed, sent, returned, written off and owed in the end, and then the extras.
+fn rows(tab: BrowserTab) -> List<Text> { List.filled_by(6, i => row_figures(tab, i + 1)) }
+
+test "each month begins where the last one ended" with scenarios, test_tabs {
+  play(() => {
+    (hana, lee) = (head(), laundry())
+    log_a_fortnight(hana)
+    _ = send(hana, tally(1, sheets: 999))
+    cancel(hana, send(hana, tally(0, sheets: 50)))
+    _ = send(hana, tally(0, towels: 9))
+    for person in [copy hana, copy lee] { says(person, 2) }
+    _ = receive(hana, tally(0, sheets: 5, pillowcases: 34))
+
+    tab = lee.open_tab("/statement")
+    expect tab.texts(css("h1")) == ["March 2027"] and not tab.is_visible("Next month")
+    expect rows(tab) == ["1025 10 30", "0 9 0", "5 0 30", "0 2 0", "1020 17 0", "0 0 4"]
+    tab.click("Previous month")
+    expect tab.texts(css("h1")) == ["February 2027"] and not tab.is_visible("Previous month")
+    expect rows(tab) == ["0 0 0", "1036 15 34", "11 5 4", "0 0 0", "1025 10 30", "0 0 2"]
+  })
+}
