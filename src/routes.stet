@@ -12,6 +12,7 @@ import ./notes
 import ./people
 import ./reset
 import ./shortages
+import ./spreadsheet
 import ./state { database }
 import ./statements
 import ./story
@@ -36,6 +37,7 @@ pub fn add(edit router: backend.Router) {
   people.add_routes(edit router)
   reset.add_routes(edit router)
   shortages.add_routes(edit router)
+  spreadsheet.add_routes(edit router)
   statements.add_routes(edit router)
   story.add_routes(edit router)
   writing_off.add_routes(edit router)

@@ -1,0 +1,21 @@
+import server/scenarios { anonymous }
+import ./amending { cancel }
+import ./counting { receive, send, tally }
+import ./main { play }
+import ./writing_off { five_missing, says }
+
+test "the spreadsheet has each count and write-off that stands, by date" with scenarios {
+  play(() => {
+    (hana, lee) = five_missing()
+    for person in [copy lee, copy hana] { says(person, 2) }
+    _ = receive(hana, tally(21, towels: 4, pillowcases: 1))
+    cancel(hana, send(hana, tally(0, towels: 9)))
+    expect lee.get("/linen-log.csv").body.replace("\"", "").lines() == [
+      "Date,What,Entry,Sheets,Towels,Pillowcases,By",
+      "2027-02-08,Delivered,Delivery 1,0,4,1,Head housekeeper",
+      "2027-02-09,Sent,Bag 1,5,0,0,Head housekeeper",
+      "2027-03-01,Written off,Bag 1,2,0,0,Head housekeeper and Lee",
+    ]
+    expect anonymous().get("/linen-log.csv").status() == 401
+  })
+}
