@@ -16,15 +16,20 @@ pub data KindRow { kind: Kind, washing: Int, late: Int, missing: Int, owed: Int,
 
 pub KindRow is fields.Fields
 
+// Each of the last `bags` bags to come back was left at least `quantity` short.
+pub data Carried { key kind: Kind, quantity: Int, bags: Int }
+
 // The bags are oldest first, and the extras newest first.
 pub data Overview {
   today: time.Date,
   bags: List<OpenBag>,
   kinds: List<KindRow>,
   latest_extras: List<Portion>,
+  carried: List<Carried>,
 }
 
 const extras_shown = 5
+const short_bags_for_warning = 3
 
 export query overview(_user: User, db: State, now: Now) -> Overview {
   (today, current) = (books.today(db, now), Books(db))
@@ -36,7 +41,13 @@ export query overview(_user: User, db: State, now: Now) -> Overview {
     kinds: Kind.all.map(kind => kind_row(current, bags, kind)),
     bags,
     latest_extras,
+    carried: Kind.all.filter_map(kind => carried(current, kind)),
   }
+}
+
+fn carried(current: Books, kind: Kind) -> Carried? {
+  quantity = current.ledger(kind).carried_shortfall(short_bags_for_warning)
+  if quantity == 0 { none } else { Carried { kind, quantity, bags: short_bags_for_warning } }
 }
 
 pub fn open_bags(db: State, current: Books, today: time.Date) -> List<OpenBag> {

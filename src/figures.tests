@@ -6,6 +6,7 @@ import ./agreement
 import ./counting { receive, send, tally }
 import ./main { play }
 import ./people { head, housekeeper, laundry }
+import ./writing_off { says }
 
 // With 3 days to come back and 14 until they're missing, this leaves a bag on each side of both
 // limits, and 2 extra pillowcases that don't settle Bag 4. The deliveries' ids are 3 and 5.
@@ -66,5 +67,22 @@ test "a bag goes missing at midnight, and a late return still settles it first" 
     _ = receive(ann, tally(-1, sheets: 4))
     sheets = copy ann.send(Server.figures.overview()).kinds[0]
     expect sheets.missing == 0 and sheets.washing == 4
+  })
+}
+
+test "a loss that never grows old gets a warning, until it's written off"
+    with scenarios, test_tabs {
+  play(() => {
+    hana = head()
+    for age in [9, 6, 3] {
+      _ = send(hana, tally(age, sheets: 5, towels: 10))
+      _ = receive(hana, tally(age - 2, sheets: 5, towels: if age == 9 { 8 } else { 10 }))
+    }
+
+    tab = hana.open_tab("/")
+    expect tab.texts(css(".zone .total")) == ["2", "0", "0"]
+    expect tab.texts(css(".alert strong")) == ["2 towels may be lost."]
+    for person in [hana, laundry()] { says(person, 2) }
+    expect becomes_true(5s, () => tab.count(css(".alert strong")) == 0)
   })
 }

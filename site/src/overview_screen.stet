@@ -4,7 +4,7 @@ import locale
 import extra/data_table
 import ../../src/account
 import ../../src/agreement
-import ../../src/figures { KindRow }
+import ../../src/figures { Carried, KindRow }
 import ../../src/portions { Portion }
 import ./layout { Shell }
 import ./parts { Figure, KindName }
@@ -37,6 +37,7 @@ view OverviewScreen() at "/" in Shell {
       </span>
     </p>
   }
+  for carried in @overview.carried { <CarriedWarning carried={carried}/> }
   <WashingLine bags={@overview.bags} terms={@agreed.terms}/>
   <div class="columns">
     <section class="wide"><h2>"By kind"</h2><KindTable rows={@overview.kinds}/></section>
@@ -44,6 +45,16 @@ view OverviewScreen() at "/" in Shell {
       <h2>"Latest extras"</h2><Extras extras={@overview.latest_extras}/>
     </section>
   </div>
+}
+
+view CarriedWarning(carried: Carried) {
+  <p class="alert warning">
+    <span>
+      <strong>"{carried.kind.counted(carried.quantity)} may be lost."</strong>
+      " The last {carried.bags} bags to come back were each left at least that short, and newer linen keeps covering the gap. "
+      <a href="/write-offs?show=early">"See the shortages"</a>
+    </span>
+  </p>
 }
 
 view KindTable(rows: List<KindRow>) {

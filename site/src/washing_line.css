@@ -20,6 +20,8 @@
 .ages { margin: 0; color: var(--muted-foreground); font-size: .85rem }
 .bare { margin-top: 2.7rem; padding-top: 1.25rem; border-top: var(--rope); color: var(--muted-foreground); text-align: center }
 
+.settle { display: block; margin-top: 1.25rem; color: var(--tone); text-align: center }
+
 ul { display: flex; flex-wrap: wrap; row-gap: 1rem; margin: 0; padding: 0; list-style: none }
 li { flex: 1 0 6.9rem }
 
