@@ -16,6 +16,7 @@ import ./spreadsheet
 import ./state { database }
 import ./statements
 import ./story
+import ./write_off_mail
 import ./writing_off
 
 // To keep one user from filling the server, add `calls_per_tenant` (`stet doc OVERLOAD`).
@@ -43,6 +44,7 @@ pub fn add(edit router: backend.Router) {
   writing_off.add_routes(edit router)
   backend.add_sign_out(edit router, database)
   router.background(() => account_mail.send_links(database))
+  router.background(() => write_off_mail.send_queued())
 }
 
 // Says who sent each request.

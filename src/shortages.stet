@@ -79,7 +79,7 @@ fn AgreedRow.new(db: State, agreed: WriteOff) -> AgreedRow {
     id: proposal.id,
     date: agreed.date,
     bag_id: proposal.bag_id,
-    bag: db.bag_of(agreed).title(),
+    bag: db.bag_of(proposal).title(),
     kind: proposal.kind,
     pieces: proposal.kind.counted(agreed.acceptance.quantity),
     for_guesthouse: account.name_of(db, agreed.signer(:guesthouse)),

@@ -47,7 +47,7 @@ fn write_off_row(db: State, agreed: WriteOff) -> Row {
   counts.set(agreed.proposal.kind, agreed.acceptance.quantity)
   Row {
     what: "Written off",
-    title: db.bag_of(agreed).title(),
+    title: db.bag_of(agreed.proposal).title(),
     tally: Tally { date: agreed.date, counts },
     by: Side.all.map(side => Text(account.name_of(db, agreed.signer(side)))).join(" and "),
   }

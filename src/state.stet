@@ -48,8 +48,8 @@ pub fn State.written_off(self, bag_id: Int, kind: Kind) -> Int {
   agreed.filter(it => it.proposal.kind == kind).sum(it => Int(it.acceptance.quantity))
 }
 
-pub fn State.bag_of(self, agreed: WriteOff) -> Entry {
-  @entries.get(agreed.proposal.bag_id) else panic("an invariant says that it exists")
+pub fn State.bag_of(self, proposal: Proposal) -> Entry {
+  @entries.get(proposal.bag_id) else panic("a bag is never removed")
 }
 
 pub fn State.open_proposal(self, bag_id: Int, kind: Kind) -> Proposal? {

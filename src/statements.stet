@@ -72,7 +72,7 @@ fn flows_of(db: State, account: Ledger, kind: Kind) -> List<Flow> {
 
   for agreed in db.write_offs.all().values().filter(it => it.proposal.kind == kind) {
     // If the bag has since been given a later date, the months between would owe less than nothing.
-    date = max(agreed.date, db.bag_of(agreed).tally.date)
+    date = max(agreed.date, db.bag_of(agreed.proposal).tally.date)
     flows.push(Flow { heading: :written_off, date, quantity: agreed.acceptance.quantity })
   }
 

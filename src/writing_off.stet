@@ -7,6 +7,7 @@ import ./books
 import ./entry { Reason, Stamp }
 import ./state { State }
 import ./write_off { Consent, Pending, Proposal, Quantity, Refusal, Remark, WriteOff, shortage_key }
+import ./write_off_mail { tell_other_side }
 
 // All that a decision about a shortage depends on. A proposal never changes, so its id is enough.
 pub data Position { bag_id: Int, kind: Kind, owed: Int, proposal_id: Text? }
@@ -43,11 +44,13 @@ export mutation agree(
       and theirs.consent.side != consent.side
       and theirs.consent.quantity == quantity {
     conclude(edit db, theirs, consent)
+    tell_other_side(db, edit tx, :agreed, theirs)
     return true
   }
 
   proposal = Proposal { id: tx.new_id(), bag_id, kind, consent }
   db.pending.put(shortage_key(bag_id, kind), Pending { proposal })
+  tell_other_side(db, edit tx, :proposed, proposal)
   false
 }
 
@@ -76,6 +79,7 @@ export mutation decline(
 
   refusal = Refusal { reason, stamp: Stamp(tx) }
   db.pending.put(shortage_key(proposal.bag_id, proposal.kind), Pending { proposal, refusal })
+  tell_other_side(db, edit tx, :declined, proposal)
 }
 
 export mutation withdraw(_user: User, edit db: State, edit tx: Tx, seen: Seen<Position>) {

@@ -46,7 +46,9 @@ view LogScreen(
     <hgroup>
       <h1>"Log"</h1><p>"Every bag that went out, and every delivery that came back."</p>
     </hgroup>
-    <a class="button" href="/linen-log.csv" download="linen-log.csv"><Icon name={icons.download}/>"Spreadsheet"</a>
+    <a class="button" href="/linen-log.csv" download="linen-log.csv">
+      <Icon name={icons.download}/>"Spreadsheet"
+    </a>
   </header>
   <DataTable table={@table} label="Log" empty="No bags have been sent yet.">
     view cell(row, field) {
