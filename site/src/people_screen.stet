@@ -49,12 +49,19 @@ view NameAndStatus(person: Person) {
 view PersonMenu(person: Person) {
   var is_renaming = false
 
+  fn give_role(role: Role) {
+    detail = "Any write-off that they've proposed will be withdrawn."
+    if await dialog.confirm("Make {person.name} a {role.title.lower_ascii()}?", detail: detail, accept: "Change role") {
+      await Server.people.set_role(person.id, role)
+    }
+  }
+
   <menus.Menu class="ghost icon small" aria-label="Change {person.email}">
     view label() { <Icon name={icons.ellipsis}/> }
     <menus.MenuItem on.click={@is_renaming = true}>"Rename"</menus.MenuItem>
     if person.may_change {
       for role in Role.all if role != person.role {
-        <menus.MenuItem on.click={await Server.people.set_role(person.id, role)}>
+        <menus.MenuItem on.click={await give_role(role)}>
           "Make {role.title.lower_ascii()}"
         </menus.MenuItem>
       }
