@@ -1,10 +1,12 @@
 import calls { Edit }
+import tasks
 import test_tabs { css }
 import server/scenarios { TestClient, anonymous, kill, start, wait }
 import ../share/terms { Terms }
 import ./agreement
 import ./main { play }
 import ./people { head, housekeeper, laundry }
+import ./story
 
 // A scene starts on this day.
 pub fn days_ago(days: Int) -> time.Date { time.Date.of(2027, 3, 1)?.plus_days(-days) else never }
@@ -65,6 +67,21 @@ test "a count is dated from 90 days ago to today, in the guesthouse's time zone"
   })
 }
 
+test "deliveries that are counted at once get their own numbers, and share what's owed"
+    with scenarios {
+  play(() => {
+    counters = [head(), housekeeper("Ann"), housekeeper("Bo")]
+    _ = send(counters[0], tally(2, towels: 10))
+    ids = simulate(
+      only: [],
+      () => tasks.map_index(3, i => receive(counters[i], tally(0, towels: 4))),
+    )
+    rows = ids.sorted().map(id => counters[0].send(Server.story.of_entry(id)).row)
+    expect rows.map(row => row.title) == ["Delivery 1", "Delivery 2", "Delivery 3"]
+    expect rows.map(row => row.remainder.total()) == [0, 0, 2]
+  })
+}
+
 // ## Through the page
 
 test "a housekeeper taps out a bag, which is logged once on a bad network"
@@ -100,5 +117,16 @@ test "the delivery form shows where the pieces will go, as of its date" with sce
     expect tab.texts(css(".counter small"))[0] == "2 to Bag 1 · 7 extra"
     tab.type("Delivered on", "{days_ago(2)}")
     expect tab.texts(css(".counter small"))[0] == "2 to Bag 1 · 7 to Bag 2 · 3 still owed"
+  })
+}
+
+test "a form that was left open overnight logs the new day" with scenarios, test_tabs {
+  play(() => {
+    ann = housekeeper("Ann")
+    wait(14h + 59m)
+    tab = ann.open_tab("/send")
+    expect tab.value("Sent on") == "2027-03-01"
+    wait(70s)
+    expect tab.value("Sent on") == "2027-03-02"
   })
 }

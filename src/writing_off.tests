@@ -77,6 +77,25 @@ test "a housekeeper has no say, and each side only withdraws its own or declines
   })
 }
 
+test "someone who changes sides can't agree to their own proposal" {
+  play(() => {
+    (hana, lee) = five_missing()
+    says(lee, 5)
+    hana.send(Server.people.set_role(people.id_of(hana, "lee"), :head))
+    says(lee, 5)
+    expect sheets_owed(hana) == 5
+  })
+}
+
+test "a write-off stands if an earlier delivery is only entered afterward" {
+  play(() => {
+    (hana, lee) = five_missing()
+    for person in [copy hana, lee] { says(person, 3) }
+    _ = receive(hana, tally(15, sheets: 5))
+    expect sheets_owed(hana) == 0 and hana.send(Server.figures.overview()).kinds[0].extra == 3
+  })
+}
+
 type Meanwhile = withdrawn | declined | changed | came_back | recounted | demoted | disabled
 
 test "a proposal that no longer stands can't be agreed to" {
