@@ -46,6 +46,7 @@ pub fn owed_to(db: State, bag_id: Int, kind: Kind) -> Int {
 
 // A proposal lapses once its bag is owed less than that. Call this after any change to the log.
 pub fn drop_overtaken_proposals(edit db: State) {
+  if db.pending.size() == 0 { return }  // This saves going through the log for nothing.
   current = Books(db)
   db.drop_proposals(it => it.consent.quantity > current.owed.counts_for(it.bag_id).get(it.kind))
 }

@@ -1,0 +1,73 @@
+#!/usr/bin/env python3
+"""Gives the built server as many full bags as ten years would, restarts it, and reads the figures."""
+import datetime
+import http.cookiejar
+import json
+import os
+import subprocess
+import tempfile
+import time
+import urllib.request
+import uuid
+from contextlib import contextmanager
+
+BAGS = 3650
+URL = os.environ["URL"]
+HEAD = {"email": "hana@example.com", "password": "a-long-enough-password"}
+browser = urllib.request.build_opener(urllib.request.HTTPCookieProcessor(http.cookiejar.CookieJar()))
+
+
+def call(export, **arguments):
+    headers = {"Content-Type": "application/json", "Idempotency-Key": str(uuid.uuid4()), "Origin": URL}
+    request = urllib.request.Request(f"{URL}/_calls/{export}", json.dumps(arguments).encode(), headers)
+    return json.loads(browser.open(request, timeout=30).read() or "null")
+
+
+def wait_until_up():
+    for _ in range(300):
+        try:
+            return browser.open(f"{URL}/healthz", timeout=5).close()
+        except OSError:
+            time.sleep(0.1)
+    raise TimeoutError("the server didn't start")
+
+
+@contextmanager
+def server(data):
+    settings = {"DATA": data, "ADMIN_EMAIL": HEAD["email"], "ADMIN_PASSWORD": HEAD["password"]}
+    process = subprocess.Popen([os.environ["PROGRAM"]], env=os.environ | settings, stderr=subprocess.DEVNULL)
+    try:
+        wait_until_up()
+        call("account/sign_in", **HEAD)
+        yield
+    finally:
+        process.terminate()
+        process.wait()
+
+
+def fill_the_log():
+    """Each bag comes back one towel short."""
+    first_day = datetime.date.today() - datetime.timedelta(days=80)
+    for bag in range(BAGS):
+        date = str(first_day + datetime.timedelta(days=bag // 50))
+        for direction, towels in [("bag", 999), ("delivery", 998)]:
+            counts = {"sheets": 999, "towels": towels, "pillowcases": 999}
+            call("counting/record", direction=direction, tally={"date": date, "counts": counts})
+
+
+def check_the_figures():
+    overview = call("figures/overview")
+    assert [row["owed"] for row in overview["kinds"]] == [0, BAGS, 0]
+    assert [bag["owed"]["towels"] for bag in overview["bags"]] == [653, 999, 999, 999]
+    assert call("statements/of_month", wanted=None)["lines"][4]["counts"]["towels"] == BAGS
+    assert call("log/page", query={})["total"] == 2 * BAGS
+    assert len(browser.open(f"{URL}/linen-log.csv", timeout=30).readlines()) == 2 * BAGS + 1
+
+
+with tempfile.TemporaryDirectory() as folder:
+    with server(folder):
+        fill_the_log()
+    with server(folder):
+        started = time.monotonic()
+        check_the_figures()
+        print(f"Three screens and the spreadsheet took {time.monotonic() - started:.2f} s.")
