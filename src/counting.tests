@@ -4,6 +4,7 @@ import test_tabs { css }
 import server/scenarios { TestClient, anonymous, kill, start, wait }
 import ../share/terms { Terms }
 import ./agreement
+import ./amending { cancel }
 import ./main { play }
 import ./people { head, housekeeper, laundry }
 import ./story
@@ -128,5 +129,15 @@ test "a form that was left open overnight logs the new day" with scenarios, test
     expect tab.value("Sent on") == "2027-03-01"
     wait(70s)
     expect tab.value("Sent on") == "2027-03-02"
+  })
+}
+
+test "the form only mentions that day's bags that still stand" with scenarios, test_tabs {
+  play(() => {
+    hana = head()
+    _ = send(hana, tally(1, sheets: 2))
+    _ = receive(hana, tally(0, sheets: 2))
+    cancel(hana, send(hana, tally(0, sheets: 2)))
+    expect hana.open_tab("/send").count(css(".alert")) == 0
   })
 }

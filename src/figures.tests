@@ -36,6 +36,9 @@ test "the overview sorts what's owed by age, and keeps the extras apart" with sc
     expect tab.texts(css(".washing .cloth")) == ["1 sheet", "30 pillowcases"]
     expect tab.texts(css(".late .cloth")) == ["20 sheets", "5 sheets", "7 towels"]
     expect tab.texts(css(".missing .cloth")) == ["3 towels"]
+
+    // The fullest bag has 31 pieces and hangs by 120 pixels.
+    expect tab.attribute(css(".late .towels"), "style") == "padding-bottom: 27px;"
     expect row_figures(tab, 1) == "1 25 0 26 0"
     expect row_figures(tab, 2) == "0 7 3 10 0"
     expect row_figures(tab, 3) == "30 0 0 30 2"
@@ -84,5 +87,19 @@ test "a loss that never grows old gets a warning, until it's written off"
     expect tab.texts(css(".alert strong")) == ["2 towels may be lost."]
     for person in [hana, laundry()] { says(person, 2) }
     expect becomes_true(5s, () => tab.count(css(".alert strong")) == 0)
+  })
+}
+
+test "the newest five extras are listed, and the log has the rest" with scenarios, test_tabs {
+  play(() => {
+    hana = head()
+    for age in 2..=7 { _ = receive(hana, tally(age, towels: age)) }
+    _ = send(hana, tally(0, towels: 1))
+    tab = hana.open_tab("/")
+    expect tab.texts(css(".extras strong"))
+      == ["2 towels", "3 towels", "4 towels", "5 towels", "6 towels"]
+    expect row_figures(tab, 2) == "1 0 0 1 27"
+    tab.click("See all extras")
+    expect tab.count(css(".row-link")) == 6
   })
 }

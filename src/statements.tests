@@ -1,11 +1,14 @@
+import calls { Edit }
 import test_tabs { BrowserTab, css }
 import server/scenarios
-import ./amending { cancel }
+import ../share/terms { Terms }
+import ./agreement
+import ./amending { cancel, recount }
 import ./counting { receive, send, tally }
 import ./figures { log_a_fortnight, row_figures }
 import ./main { play }
 import ./people { head, laundry }
-import ./writing_off { says }
+import ./writing_off { five_missing, says }
 
 // These are what was owed, sent, returned, written off and owed in the end, and then the extras.
 fn rows(tab: BrowserTab) -> List<Text> { List.filled_by(6, i => row_figures(tab, i + 1)) }
@@ -26,5 +29,21 @@ test "each month begins where the last one ended" with scenarios, test_tabs {
     tab.click("Previous month")
     expect tab.texts(css("h1")) == ["February 2027"] and not tab.is_visible("Previous month")
     expect rows(tab) == ["0 0 0", "1036 15 34", "11 5 4", "0 0 0", "1025 10 30", "0 0 2"]
+  })
+}
+
+test "a write-off moves with its bag if that's given a date in a later month" with scenarios {
+  play(() => {
+    (hana, lee) = five_missing()
+
+    // It's February 28 there for one more hour.
+    _ = hana.send(
+      Server.agreement.change(Edit.of(Terms {}, Terms { time_zone: "Pacific/Honolulu" }))
+    )
+    for person in [copy hana, lee] { says(person, 2) }
+    scenarios.wait(1h)
+    recount(hana, 1, tally(0, sheets: 5))
+    march = hana.send(Server.statements.of_month(none))
+    expect march.lines.map(line => line.counts.sheets) == [0, 5, 0, 2, 3, 0]
   })
 }

@@ -96,6 +96,17 @@ test "a write-off stands if an earlier delivery is only entered afterward" {
   })
 }
 
+test "a proposal stands while its bag is owed that many, and its author keeps their role" {
+  play(() => {
+    (hana, lee) = five_missing()
+    says(lee, 3)
+    _ = receive(hana, tally(0, sheets: 2))
+    hana.send(Server.people.set_disabled(invited("Max", :laundry).1, true))
+    says(hana, 3)
+    expect sheets_owed(hana) == 0
+  })
+}
+
 type Meanwhile = withdrawn | declined | changed | came_back | recounted | demoted | disabled
 
 test "a proposal that no longer stands can't be agreed to" {

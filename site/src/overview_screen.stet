@@ -95,7 +95,8 @@ view Extras(extras: List<Portion>) {
       }
     </ul>
     <small class="muted">
-      "These came back when none were owed. They aren't set against later bags."
+      "These came back when none were owed. They aren't set against later bags. "
+      <a href="/log?filter=status:extra">"See all extras"</a>
     </small>
   }
 }

@@ -51,7 +51,11 @@ view PersonMenu(person: Person) {
 
   fn give_role(role: Role) {
     detail = "Any write-off that they've proposed will be withdrawn."
-    if await dialog.confirm("Make {person.name} a {role.title.lower_ascii()}?", detail: detail, accept: "Change role") {
+    if await dialog.confirm(
+      "Make {person.name} a {role.title.lower_ascii()}?",
+      detail: detail,
+      accept: "Change role",
+    ) {
       await Server.people.set_role(person.id, role)
     }
   }
