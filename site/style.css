@@ -9,19 +9,34 @@
   --font-heading: "Iowan Old Style", "Palatino Linotype", Palatino, Georgia, serif;
 }
 
+/* The frame. */
 .brand { font-family: var(--font-heading) }
+nav .badge { background: var(--primary); color: var(--primary-foreground) }
+h1 .badge { font-family: var(--font-sans); letter-spacing: normal }
 main > .alert { max-width: none }
+@media (width < 64rem) { .own-name { display: none } }
+
+/* A screen that's one form or one small table is kept narrow. */
 main:has(> .short-form, > .docket) { width: 100%; margin-inline: auto; padding-inline: 1rem }
 main:has(> .short-form) { max-width: 38rem }
 main:has(> .docket) { max-width: 50rem }
-nav .badge { background: var(--primary); color: var(--primary-foreground) }
-.when { display: block }
-h1 .badge { font-family: var(--font-sans); letter-spacing: normal }
-.sum { font-weight: 700 }
-tr:has(.canceled) :is(.canceled, .figure), .canceled .figure { color: var(--muted-foreground); text-decoration: line-through }
-.amendments p { margin: 0; overflow-wrap: anywhere }
-.shortages { display: grid; grid-template-columns: repeat(auto-fill, minmax(min(100%, 26rem), 1fr)); gap: 1rem }
+.docket + form, .docket + form textarea { max-width: none }
+
 .days-input { width: 8rem }
+.amendments p { margin: 0; overflow-wrap: anywhere }
+.shortages {
+  display: grid;
+  grid-template-columns: repeat(auto-fill, minmax(min(100%, 26rem), 1fr));
+  gap: 1rem;
+}
+
+/* What's in a table's cells. */
+.when { display: block }
+.sum { font-weight: 700 }
+tr:has(.canceled) :is(.canceled, .figure), .canceled .figure {
+  color: var(--muted-foreground);
+  text-decoration: line-through;
+}
 
 /* Each kind of linen has its own color, wherever it's shown. */
 .sheets { --cloth: light-dark(#c3daf0, #2c4d6e); --hem: #4f86ba }
@@ -46,11 +61,18 @@ tr:has(.canceled) :is(.canceled, .figure), .canceled .figure { color: var(--mute
 }
 
 @media screen { .print-only { display: none } }
-@media print { main :is(button, .button, .screen-only) { display: none } main th button { display: revert } }
+@media print {
+  header :is(button, .button), .screen-only { display: none }
+}
 
 .porch { --gap: 1.5rem; max-width: 26rem; margin-inline: auto; padding: 10vh 1rem 2rem }
 .porch > hgroup { justify-items: center; text-align: center }
-.porch > hgroup > svg { width: 3.5rem; height: 3.5rem; color: var(--primary-text); stroke-width: 1.25 }
+.porch > hgroup > svg {
+  width: 3.5rem;
+  height: 3.5rem;
+  color: var(--primary-text);
+  stroke-width: 1.25;
+}
 
 .sign-in { width: 100%; max-width: 24rem; margin-inline: auto }
 .signed-out { visibility: hidden }

@@ -65,7 +65,7 @@ view AccountMenu(me: Me) {
   <menus.Menu class="ghost" aria-label="Account menu">
     view label() {
       <Avatar name={me.name}/>
-      <span class="wide-only">{me.name}</span>
+      <span class="own-name">{me.name}</span>
     }
     <menus.MenuLink href="/terms">"Terms with the laundry"</menus.MenuLink>
     if me.allowed.has(:manage) {

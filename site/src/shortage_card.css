@@ -11,6 +11,9 @@ h2 { font-size: 1.25rem }
   border-radius: var(--radius);
   overflow-wrap: anywhere;
 }
-.word.given { border-color: transparent; background: color-mix(in oklab, var(--primary) 12%, var(--card)) }
+.word.given {
+  border-color: transparent;
+  background: color-mix(in oklab, var(--primary) 12%, var(--card));
+}
 .word small { color: var(--muted-foreground) }
 .word q { font-size: .9rem }

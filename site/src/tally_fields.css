@@ -11,5 +11,11 @@
 .counter small { grid-column: 1 / -1 }
 .counter small:empty { display: none }
 .counter button { width: 3rem; height: 3rem; touch-action: manipulation }
-.counter input { height: 3rem; padding-inline: 0; font-size: 1.4rem; font-weight: 600; text-align: center }
+.counter input {
+  height: 3rem;
+  padding-inline: 0;
+  font-size: 1.4rem;
+  font-weight: 600;
+  text-align: center;
+}
 .counter :global(.field-error) { grid-column: 1 / -1; order: 1 }

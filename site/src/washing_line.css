@@ -3,7 +3,7 @@
 .zone {
   --rope: 2px solid color-mix(in oklab, var(--tone) 55%, transparent);
   flex-basis: 0;
-  min-width: 0;
+  min-width: 15rem;
   padding-block: 1.1rem 1.25rem;
   border-radius: calc(var(--radius) * 1.4);
   background: color-mix(in oklab, var(--wash) 9%, var(--background));
@@ -16,9 +16,16 @@
 .zone:has(.bare) { --tone: var(--muted-foreground); --wash: #999 }
 
 .heading { display: flex; gap: .75rem; align-items: center; padding: 0 1.1rem 1.1rem }
+.heading h2 { margin: 0 }
 .total { color: var(--tone); font-size: 2.6rem; font-weight: 600; line-height: 1 }
 .ages { margin: 0; color: var(--muted-foreground); font-size: .85rem }
-.bare { margin-top: 2.7rem; padding-top: 1.25rem; border-top: var(--rope); color: var(--muted-foreground); text-align: center }
+.bare {
+  margin-top: 2.7rem;
+  padding-top: 1.25rem;
+  border-top: var(--rope);
+  color: var(--muted-foreground);
+  text-align: center;
+}
 
 .settle { display: block; margin-top: 1.25rem; color: var(--tone); text-align: center }
 
@@ -29,13 +36,38 @@ li { flex: 1 0 6.9rem }
 .bag:hover .cloth { filter: brightness(1.05) }
 .bag:hover small { text-decoration: underline }
 
-.tag { position: relative; display: grid; align-content: start; width: 100%; height: calc(2.7rem + 2px); border-bottom: var(--rope); line-height: 1.15; text-align: center }
+.tag {
+  position: relative;
+  display: grid;
+  align-content: start;
+  width: 100%;
+  height: calc(2.7rem + 2px);
+  border-bottom: var(--rope);
+  line-height: 1.15;
+  text-align: center;
+}
 .tag small { color: var(--muted-foreground) }
 
 /* The two pegs. */
-.tag::after { content: ""; position: absolute; inset: auto calc(50% - 2.6rem) -7px; height: 14px; border-inline: 4px solid #b98d5a }
+.tag::after {
+  content: "";
+  position: absolute;
+  inset: auto calc(50% - 2.6rem) -7px;
+  height: 14px;
+  border-inline: 4px solid #b98d5a;
+}
 
-.cloth { width: 6.3rem; border-bottom: 3px solid var(--hem); background: var(--cloth); font-size: .78rem; font-weight: 500; line-height: 1.7rem; text-align: center; white-space: nowrap; print-color-adjust: exact }
+.cloth {
+  width: 6.3rem;
+  border-bottom: 3px solid var(--hem);
+  background: var(--cloth);
+  font-size: .78rem;
+  font-weight: 500;
+  line-height: 1.7rem;
+  text-align: center;
+  white-space: nowrap;
+  print-color-adjust: exact;
+}
 .cloth:last-child { border-radius: 0 0 5px 5px }
 
 @media (width < 52rem) {
