@@ -55,6 +55,9 @@ export mutation agree(
 }
 
 fn conclude(edit db: State, proposal: Proposal, acceptance: Consent) {
+  proved require acceptance.quantity == proposal.consent.quantity
+  proved require acceptance.side != proposal.consent.side
+
   if acceptance.stamp.user_id == proposal.consent.stamp.user_id {
     fail calls.forbidden("You can't agree for both sides.")
   }
