@@ -25,6 +25,8 @@ pub fn Ledger.new(movements: [Movement]) -> Ledger {
   for at, movement in in_order {
     invariant pieces_in(ledger.shortages) + ledger.credited() == moved(in_order[..at], :bag)
     invariant ledger.credited() + ledger.excess() == moved(in_order[..at], :delivery)
+
+    // The shortages stay in order, since none of them is newer than the next movement.
     invariant is_oldest_first(ledger.shortages)
     invariant at == in_order.size or were_sent_by(ledger.shortages, in_order[at].label)
 
