@@ -3,6 +3,7 @@
 ## Open questions for the owner
 - **A small loss may never become "missing".** Returns settle the oldest bag, so two lost sheets are made up from the next bag, and then from the one after. While deliveries keep coming, those two never grow old. The app follows the brief, but warns when deliveries keep leaving a bag short, and lets any shortage be written off, however young. Should only missing pieces be written off?
 - **Who agrees the number of days?** The head housekeeper enters it, and the laundry can read it. Should the laundry confirm it in the app too?
+- **Should a write-off be undone if its pieces turn up?** Today it's final, and they're credited like any other return.
 - **Are there more than three kinds?** The app has the brief's sheets, towels and pillowcases, for one guesthouse and one laundry.
 
 ## Rules that must always hold
@@ -37,3 +38,12 @@ Nobody joins without an invitation, and a visitor sees nothing.
 ## Other rules that a user would notice
 - Counts take effect in the order of their dates, and within a day in the order that they were entered.
 - A bag's age is in calendar days, in the guesthouse's time zone.
+- Pieces are in the wash until the laundry's usual days have passed, and then running late until they're missing. Those limits start at 3 and 14 days, and a change also applies to bags that are already out.
+- A count has up to 999 of each kind, and can be dated up to 90 days back. Entering or correcting one late changes the credits and statements that follow it.
+- Either side can propose a write-off, for one bag's shortage of one kind. A different number from either side replaces the proposal.
+- A proposal lapses if its bag is no longer owed that many, or if its author is disabled or given another role.
+- A write-off stands even if an earlier delivery is entered afterward. Those pieces settle the next bag, or are extra.
+- A statement puts a write-off in the month that it was agreed, but never before its bag's date.
+- The overview warns of a likely loss when the last three bags to get a kind back were each left short of it.
+- The other side is emailed when a write-off is proposed, agreed or declined, but not when a proposal is withdrawn or lapses.
+- The spreadsheet leaves out canceled counts, and a printout leaves out the house note.
