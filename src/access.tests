@@ -3,6 +3,7 @@ import server/scenarios { anonymous }
 import server/two_worlds
 import ./main { play }
 import ./people { head, housekeeper, invited, laundry }
+import ./writing_off { haggle }
 
 // Everyone works on the same log, so this doesn't keep users apart. It finds each export by itself,
 // and fails if a role can use one that isn't meant for it, or if someone who has left still can.
@@ -16,13 +17,15 @@ test "each role is kept to its own routes" with scenarios {
 test "only the head housekeeper can tell what someone's email address is" with scenarios {
   set_time_limit(5m)
   two_worlds.run(play, worlds => {
-    hana = head()
+    (hana, lee) = (head(), laundry())
     _ = worlds.secretly_either(
       owner: hana,
-      outsiders: [housekeeper("bo"), laundry(), anonymous()],
+      outsiders: [housekeeper("bo"), copy lee, anonymous()],
       () => hana.post_call(Server.people.invite("Ann", "ann@example.com", :housekeeper)),
       () => hana.post_call(Server.people.invite("Ann", "amy@example.com", :housekeeper)),
     )
+
+    haggle(hana, lee)
   })
 }
 

@@ -87,6 +87,7 @@ test "deliveries that are counted at once get their own numbers, and share what'
 
 test "a housekeeper taps out a bag, which is logged once on a bad network"
     with scenarios, test_tabs {
+  set_time_limit(2m)
   play(() => {
     tab = housekeeper("Ann").open_tab("/send")
     tab.click("One towel fewer")

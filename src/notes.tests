@@ -4,6 +4,7 @@ import server/two_worlds
 import ./counting { send, tally }
 import ./main { play }
 import ./people { head, housekeeper, laundry }
+import ./writing_off { haggle }
 
 test "housekeepers share a note on a bag, and the laundry isn't offered it"
     with scenarios, test_tabs {
@@ -30,5 +31,7 @@ test "nothing tells the laundry that there's a note" with scenarios {
     _ = worlds.secretly(owner: hana, outsiders: [lee, anonymous()], () => {
       hana.post_call(Server.notes.write(bag, Edit.of("", "Lipstick")))
     })
+
+    haggle(hana, lee)
   })
 }

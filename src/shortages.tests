@@ -28,6 +28,7 @@ test "missing pieces and proposals are listed apart from other shortages" with t
 }
 
 test "the two sides haggle until they agree" with test_tabs {
+  set_time_limit(2m)
   play(() => {
     (hana, lee) = five_missing()
     (ours, theirs) = (hana.open_tab("/write-offs"), lee.open_tab("/write-offs"))

@@ -27,6 +27,15 @@ fn agreeing(person: TestClient, quantity: Int) -> ExportCall<Bool> {
 
 pub fn says(person: TestClient, quantity: Int) { _ = person.send(agreeing(person, quantity)) }
 
+// Has the laundry make each of its calls, which the tests for leaks can't make up by themselves.
+pub fn haggle(hana: TestClient, lee: TestClient) {
+  _ = send(hana, tally(20, sheets: 5))
+  says(hana, 5)
+  lee.send(Server.writing_off.decline(oldest_shortage(lee), "No"))
+  says(lee, 1)
+  lee.send(Server.writing_off.withdraw(oldest_shortage(lee)))
+}
+
 fn sheets_owed(person: TestClient) -> Int { person.send(Server.figures.overview()).kinds[0].owed }
 
 test "nothing is written off until both sides name the same quantity" {
