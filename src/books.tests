@@ -1,0 +1,278 @@
+// Plays drawn histories through the real mutations and through the model, and compares every figure
+// that the app can show. There's no server in between, so that many histories can be tried.
+import calls { Edit, Seen }
+import server/backend { User }
+import server/saved_state
+import ../share/linen { Counts }
+import ../share/roles { Role }
+import ../share/terms { Standing }
+import ./amending { Revision }
+import ./counting { days_ago }
+import ./entry { Tally }
+import ./figures { KindRow }
+import ./model { Count, Fate, Model, Request, Target, counts_with, other }
+import ./shortages
+import ./story
+import ./write_off { Side }
+import ./writing_off { Position }
+
+test "whatever is counted, corrected and agreed, every figure is the model's" (steps: [Step; 24]) {
+  set_time_limit(2m)
+  var app = App {}, expected = Model { today: days_ago(0) }
+  for step in steps {
+    if step is :wait(span) {
+      app.now += 24h * span.days
+      expected.today = expected.today.plus_days(span.days) else panic("too far")
+    }
+
+    for request in requests_for(step, expected) {
+      expect app.accepts(request) == expected.accepts(request)
+    }
+
+    check_overview(app, expected)
+  }
+
+  check_shortages(app, expected)
+  for count in expected.counts { check_story(app, expected, count) }
+  for span in Span.all { check_preview(app, expected, span.before(expected.today)) }
+}
+
+// ## Drawing a history
+
+// These fall on each side of the terms' limits, and of a month's end.
+table Span       | days: Int {
+  no_time        | 0
+  a_day          | 1
+  due            | 3
+  just_late      | 4
+  nearly_missing | 14
+  just_missing   | 15
+  a_month        | 31
+}
+
+fn Span.before(self, day: time.Date) -> time.Date { day.plus_days(-@days) else panic("too far") }
+
+type Few = Int where 0 <= it <= 5
+type Asked = Int where 1 <= it <= 3
+data Drawn { age: Span, sheets: Few, towels: Few, pillowcases: Few }
+
+// `pick` chooses among the counts, the pieces that are out or the proposals.
+type Step =
+  | send(Drawn)
+  | receive(Drawn)
+  | correct(pick: u8, Drawn)
+  | cancel_or_restore(pick: u8)
+  | propose(pick: u8, Side, Asked)
+  | write_off(pick: u8, Side, Asked)
+  | answer(pick: u8, Side, Answer)
+  | wait(Span)
+
+type Answer = agree | counter(Asked) | decline | withdraw
+
+fn Drawn.on(self, today: time.Date) -> Tally {
+  Drawn { age, sheets, towels, pillowcases } = self
+  Tally { date: age.before(today), counts: Counts { sheets, towels, pillowcases } }
+}
+
+fn picked<T: Copy + Owned>(choices: [T], pick: u8) -> T? {
+  if choices.is_empty() { none } else { choices[pick % choices.size] }
+}
+
+fn requests_for(step: Step, so_far: Model) -> List<Request> {
+  match step {
+    :send(drawn) => [:record(:bag, drawn.on(so_far.today))]
+    :receive(drawn) => [:record(:delivery, drawn.on(so_far.today))]
+    :correct(pick, drawn) => {
+      count = picked(so_far.counts, pick) else return []
+      [:correct(count.id, drawn.on(so_far.today))]
+    }
+    :cancel_or_restore(pick) => {
+      count = picked(so_far.counts, pick) else return []
+      [:set_canceled(count.id, not count.is_canceled)]
+    }
+    :propose(pick, side, quantity) => {
+      target = picked(short_targets(so_far), pick) else return []
+      [:agree(side, target, quantity)]
+    }
+    :write_off(pick, side, quantity) => {
+      target = picked(short_targets(so_far), pick) else return []
+      [:agree(side, target, quantity), :agree(other(side), target, quantity)]
+    }
+    :answer(pick, side, answer) => {
+      word = picked(so_far.words, pick) else return []
+      match answer {
+        :agree => [:agree(side, word.target, word.quantity)]
+        :counter(quantity) => [:agree(side, word.target, quantity)]
+        :decline => [:decline(side, word.target)]
+        :withdraw => [:withdraw(side, word.target)]
+      }
+    }
+    :wait(_) => []
+  }
+}
+
+// The oldest come first.
+fn short_targets(expected: Model) -> List<Target> {
+  var targets = List<Target>()
+  for piece in expected.pieces() {
+    :out(bag) = piece.fate else continue
+    target = Target { bag, kind: piece.kind }
+    if not targets.has(target) { targets.push(target) }
+  }
+
+  targets
+}
+
+// ## The app
+
+data App { db: State = State {}, now: Moment = days_ago(0).start_of_day() + 9h }
+
+fn ann() -> User { backend.fake_user("ann") }
+
+// Makes one change as the store would, and expects it to keep every rule.
+fn App.accepts(edit self, request: Request) -> Bool {
+  (name, role) = match request {
+    :agree(side, _, _) | :decline(side, _) | :withdraw(side, _) => if side is :laundry {
+      ("lee", Role.laundry)
+    } else {
+      ("hana", Role.head)
+    }
+    else => ("ann", Role.housekeeper)
+  }
+
+  @now += 1s  // A fake Tx has no counter, so only the time keeps its ids apart.
+  var db = copy @db, tx = saved_state.fake_tx(name, @now, role.rank)
+  mutate(backend.fake_user(name), edit db, edit tx, request) catch _ { return false }
+  saved_state.run_rules(@db, db, edit tx)
+  expect tx.broken_rule is none
+  @db = db
+  true
+}
+
+fn mutate(user: User, edit db: State, edit tx: saved_state.Tx, request: Request) {
+  match request {
+    :record(direction, tally) => _ = counting.record(user, edit db, edit tx, direction, tally)
+    :correct(id, tally) => {
+      change = Edit.of(db.entries.get(id)?.tally else panic("no such count"), tally)
+      _ = amending.correct(user, edit db, edit tx, id, change, "Miscounted")
+    }
+    :set_canceled(id, is_canceled) => {
+      seen = Seen.of(Revision(id, db.entries.get(id) else panic("no such count")))
+      amending.set_canceled(user, edit db, edit tx, seen, is_canceled, "A slip")
+    }
+    :agree(_, target, quantity) => {
+      seen = seen_now(db, target)
+      _ = writing_off.agree(user, edit db, edit tx, seen, quantity)
+    }
+    :decline(_, target) => {
+      seen = seen_now(db, target)
+      writing_off.decline(user, edit db, edit tx, seen, "No")
+    }
+    :withdraw(_, target) => {
+      seen = seen_now(db, target)
+      writing_off.withdraw(user, edit db, edit tx, seen)
+    }
+  }
+}
+
+fn seen_now(db: State, target: Target) -> Seen<Position> {
+  Target { bag: bag_id, kind } = target
+  owed = Books(db).owed.counts_for(bag_id).get(kind)
+  Seen.of(Position { bag_id, kind, owed, proposal_id: db.open_proposal(bag_id, kind)?.id })
+}
+
+// ## What it shows
+
+fn standing_of(expected: Model, bag: Int) -> Standing {
+  days_out = expected.today.day_number() - expected.date_of(bag).day_number()
+  if days_out <= 3 { :washing } else if days_out <= 14 { :late } else { :missing }
+}
+
+fn check_overview(app: App, expected: Model) {
+  (shown, pieces) = (figures.overview(ann(), app.db, app.now), expected.pieces())
+  expect shown.bags.map(bag => (bag.label.id, bag.standing, bag.owed))
+    == expected.standing_counts()
+      .map(bag => (bag.id, standing_of(expected, bag.id), counts_with(pieces, :out(bag.id))))
+      .filter(bag => bag.2 != Counts {})
+
+  expect shown.kinds == Kind.all.map(kind => {
+    fates = pieces.filter(piece => piece.kind == kind).map(piece => piece.fate)
+    out = fates.filter_map(fate => if fate is :out(bag) {
+      some(standing_of(expected, bag))
+    } else {
+      none
+    })
+
+    KindRow {
+      kind,
+      washing: out.count(it => it is :washing),
+      late: out.count(it => it is :late),
+      missing: out.count(it => it is :missing),
+      owed: out.size,
+      extra: fates.count(fate => fate is :extra(_)),
+    }
+  })
+}
+
+fn check_shortages(app: App, expected: Model) {
+  shown = shortages.list(ann(), app.db, app.now)
+  expect shown.map(it => Target { bag: it.position.bag_id, kind: it.position.kind })
+    == short_targets(expected)
+  for i, target in short_targets(expected) {
+    expect shown[i].position.owed == expected.owed(target)
+    word = expected.words.first_where(it => it.target == target)
+    expect (shown[i].position.proposal_id is none) == (word is none)
+    if word is some(open) {
+      expect shown[i].offer?.side == open.side and shown[i].offer?.quantity == open.quantity
+    }
+  }
+
+  for count in expected.counts {
+    for kind in Kind.all {
+      expect owed_to(app.db, count.id, kind) == expected.owed(Target { bag: count.id, kind })
+    }
+  }
+}
+
+fn check_story(app: App, expected: Model, count: Count) {
+  (shown, pieces, id) =
+    (story.of_entry(ann(), app.db, app.now, count.id), expected.pieces(), count.id)
+  is_bag = count.direction is :bag
+  remainder = counts_with(pieces, if is_bag { :out(id) } else { :extra(id) })
+
+  var lines: List<(Int?, Counts)> = [(none, count.tally.counts)]
+  for it in expected.standing_counts() {
+    fate: Fate = if is_bag { :back(id, it.id) } else { :back(it.id, id) }
+    lines.push((it.id, counts_with(pieces, fate)))
+  }
+
+  lines.push((none, counts_with(pieces, :written_off(id))))
+  lines.retain(line => line.1 != Counts {})
+  if not count.is_canceled { lines.push((none, remainder)) }
+  expect shown.lines.map(line => (line.link_id, line.counts)) == lines
+
+  expect shown.row.status.name == match (count.is_canceled, is_bag, remainder == Counts {}) {
+    (true, _, _) => "canceled"
+    (_, true, true) => "settled"
+    (_, true, false) => standing_of(expected, id).name
+    (_, false, true) => "credited"
+    (_, false, false) => "extra"
+  }
+}
+
+// The delivery form shows what was owed at the end of its day.
+fn check_preview(app: App, expected: Model, day: time.Date) {
+  shown = counting.day_so_far(ann(), app.db, :delivery, day)
+  for i, kind in Kind.all {
+    bags = expected.pieces()
+      .filter(piece => piece.kind == kind)
+      .filter_map(piece => match piece.fate {
+        :out(bag) => some(bag)
+        :back(bag, delivery) if expected.date_of(delivery) > day => some(bag)
+        else => none
+      })
+
+    expect shown.owed[i].flat_map(share => List.filled(share.quantity, share.bag.id))
+      == bags.filter(bag => expected.date_of(bag) <= day)
+  }
+}

@@ -1,0 +1,144 @@
+// A slow, plain version of the app, written from SPEC.md and NOTES.md. It follows each piece by
+// itself, with all the kinds in one heap. Keep it apart from the code that it checks.
+import time
+import ../share/linen { Counts, Direction, Kind }
+import ./entry { Tally }
+import ./write_off { Side }
+
+// One bag's shortage of one kind.
+pub data Target { bag: Int, kind: Kind }
+
+pub type Request =
+  | record(Direction, Tally)
+  | correct(id: Int, Tally)
+  | set_canceled(id: Int, Bool)
+  | agree(Side, Target, quantity: Int)
+  | decline(Side, Target)
+  | withdraw(Side, Target)
+
+pub data Count { id: Int, direction: Direction, tally: Tally, is_canceled: Bool = false }
+pub data Word { target: Target, side: Side, quantity: Int }
+pub data Loss { target: Target, quantity: Int, date: time.Date }
+
+// `words` are the open proposals, and `losses` the agreed write-offs.
+pub data Model {
+  today: time.Date,
+  counts: List<Count> = [],
+  words: List<Word> = [],
+  losses: List<Loss> = [],
+}
+
+pub fn Model.date_of(self, id: Int) -> time.Date { @counts[id - 1].tally.date }
+
+// ## What became of each piece
+
+pub type Fate =
+  | out(bag: Int)
+  | back(bag: Int, delivery: Int)
+  | written_off(bag: Int)
+  | extra(delivery: Int)
+
+pub data Piece { kind: Kind, fate: Fate }
+
+pub fn Model.standing_counts(self) -> List<Count> {
+  @counts.filter(count => not count.is_canceled).sorted_by(count => count.tally.date)
+}
+
+// Lists the pieces in the order that they left, or that they came if they're extra.
+pub fn Model.pieces(self) -> List<Piece> {
+  var pieces = List<Piece>()
+  for count in @standing_counts() {
+    for kind in one_by_one(count.tally.counts) {
+      if count.direction is :bag {
+        lost = Piece { kind, fate: :written_off(count.id) }
+        is_lost = pieces.count(it => it == lost) < @lost(Target { bag: count.id, kind })
+        pieces.push(if is_lost { lost } else { Piece { kind, fate: :out(count.id) } })
+      } else if pieces.find_where(it => it.kind == kind and it.fate is :out(_)) is some(oldest) {
+        :out(bag) = pieces[oldest].fate else panic("it was found to be out")
+        pieces[oldest].fate = :back(bag, count.id)
+      } else {
+        pieces.push(Piece { kind, fate: :extra(count.id) })
+      }
+    }
+  }
+
+  pieces
+}
+
+pub fn one_by_one(counts: Counts) -> List<Kind> {
+  List.filled(counts.sheets, Kind.sheets)
+    + List.filled(counts.towels, Kind.towels)
+    + List.filled(counts.pillowcases, Kind.pillowcases)
+}
+
+// How many of each kind have this fate.
+pub fn counts_with(pieces: [Piece], fate: Fate) -> Counts {
+  kinds = pieces.filter(piece => piece.fate == fate).map(piece => piece.kind)
+  Counts {
+    sheets: kinds.count(kind => kind is :sheets),
+    towels: kinds.count(kind => kind is :towels),
+    pillowcases: kinds.count(kind => kind is :pillowcases),
+  }
+}
+
+pub fn Model.owed(self, target: Target) -> Int {
+  @pieces().count(piece => piece == Piece { kind: target.kind, fate: :out(target.bag) })
+}
+
+fn Model.lost(self, target: Target) -> Int {
+  @losses.filter(loss => loss.target == target).sum(loss => loss.quantity)
+}
+
+// ## Requests
+
+// Carries out the request, or returns false if the app should refuse it.
+pub fn Model.accepts(edit self, request: Request) -> Bool {
+  match request {
+    :record(direction, tally) => {
+      if tally.counts == Counts {} or not @is_recent(tally.date) { return false }
+      @counts.push(Count { id: @counts.size + 1, direction, tally })
+    }
+    :correct(id, tally) => {
+      was = copy @counts[id - 1]
+      if was.is_canceled or tally == was.tally or tally.counts == Counts {} { return false }
+      if tally.date != was.tally.date and not @is_recent(tally.date) { return false }
+      if not @would_keep_losses(id, tally.counts) { return false }
+      @counts[id - 1].tally = tally
+    }
+    :set_canceled(id, is_canceled) => {
+      if is_canceled and not @would_keep_losses(id, Counts {}) { return false }
+      @counts[id - 1].is_canceled = is_canceled
+    }
+    :agree(side, target, quantity) => {
+      if quantity > @owed(target) { return false }
+      is_agreed = @words.has(Word { target, side: other(side), quantity })
+      @words.retain(word => word.target != target)
+      if is_agreed {
+        @losses.push(Loss { target, quantity, date: @today })
+      } else {
+        @words.push(Word { target, side, quantity })
+      }
+    }
+    :decline(side, target) => return @strikes_word(other(side), target)
+    :withdraw(side, target) => return @strikes_word(side, target)
+  }
+
+  @words = @words.filter(word => word.quantity <= @owed(word.target))
+  true
+}
+
+pub fn other(side: Side) -> Side { if side is :laundry { :guesthouse } else { :laundry } }
+
+fn Model.is_recent(self, date: time.Date) -> Bool {
+  0 <= @today.day_number() - date.day_number() <= 90
+}
+
+fn Model.would_keep_losses(self, bag: Int, counts: Counts) -> Bool {
+  Kind.all.all(kind => @lost(Target { bag, kind }) <= one_by_one(counts).count(it => it == kind))
+}
+
+fn Model.strikes_word(edit self, side: Side, target: Target) -> Bool {
+  at = @words.find_where(word => word.target == target and word.side == side) else return false
+  @words.remove(at)
+  true
+}
