@@ -3,7 +3,8 @@ import time
 import tzdata
 import ../share/linen { Kind }
 import ../share/settling { Label }
-import ./ledger { Ledger, Movement }
+import ./ledger { Ledger, Movement, moved_by, only_listing_is_its_share, share_of, times_listed }
+import ./on_record { counted, covers_write_offs, is_logged, written_off }
 import ./portions { Portions }
 import ./state { State }
 
@@ -20,7 +21,7 @@ pub fn age(bag: Label, on: time.Date) -> Int { max(0, on.day_number() - bag.date
 pub type Books { ledgers: List<Ledger>, pub owed: Portions, pub excess: Portions }
 
 pub fn Books.new(db: State) -> Books {
-  ledgers = Kind.all.map(kind => Ledger(movements(db, kind)))
+  ledgers = Kind.all.map(kind => ledger_of(db, kind))
   var owed = Portions {}, excess = Portions {}
   for i, kind in Kind.all {
     for shortage in ledgers[i].shortages { owed.set(shortage.bag, kind, shortage.quantity) }
@@ -34,13 +35,53 @@ pub fn Books.new(db: State) -> Books {
 
 pub fn Books.ledger(self, kind: Kind) -> read Ledger { @ledgers[Int(kind)] }
 
+pub fn ledger_of(db: State, kind: Kind) -> Ledger {
+  // Each of a bag's pieces of this kind is back, written off or still out.
+  claim if covers_write_offs(db) {
+    every id: Int {
+      result.credited_to(id) + written_off(db, id, kind) + share_of(result.shortages, id)
+        == counted(db, :bag, id, kind)
+    }
+  }
+
+  // A delivery's credits and excess come to just what it brought of this kind.
+  claim if covers_write_offs(db) {
+    every id: Int { result.brought_by(id) == counted(db, :delivery, id, kind) }
+  }
+
+  // The oldest bag is settled first, by the dates that the log has now.
+  claim result.settles_oldest_first()
+  claim every shortage in result.shortages { is_logged(db, shortage.bag) }
+  claim every receipt in result.receipts {
+    is_logged(db, receipt.delivery)
+      and every credit in receipt.credits { is_logged(db, credit.bag) }
+  }
+
+  claim every id: Int { times_listed(result.shortages, id) <= 1 }
+
+  Ledger(movements(db, kind))
+}
+
+// What a bag took, less what has been written off and what has come back.
+pub spec fn still_out(db: State, id: Int, kind: Kind) -> Int {
+  counted(db, :bag, id, kind) - written_off(db, id, kind) - ledger_of(db, kind).credited_to(id)
+}
+
 // Leaves out the counts that are dated after `last_day`.
 pub fn ledger_through(db: State, kind: Kind, last_day: time.Date) -> Ledger {
   Ledger(movements(db, kind).filter(movement => movement.label.date <= last_day))
 }
 
 pub fn owed_to(db: State, bag_id: Int, kind: Kind) -> Int {
-  shortages = Ledger(movements(db, kind)).shortages
+  claim if covers_write_offs(db) { result == still_out(db, bag_id, kind) }
+
+  // So no piece can be written off twice, or without having been sent.
+  claim if covers_write_offs(db) {
+    result + written_off(db, bag_id, kind) <= counted(db, :bag, bag_id, kind)
+  }
+
+  shortages = ledger_of(db, kind).shortages
+  proof only_listing_is_its_share(shortages, bag_id)
   shortages.first_where(shortage => shortage.bag.id == bag_id)?.quantity else 0
 }
 
@@ -53,8 +94,21 @@ pub fn drop_overtaken_proposals(edit db: State) {
 
 // A bag isn't due the pieces that were written off, so returns pass on to the next.
 fn movements(db: State, kind: Kind) -> List<Movement> {
+  claim every id: Int { has_entry_once(result, db, id, kind) }
+  claim every movement in result { is_logged(db, movement.label) }
+
   var found = List<Movement>()
   for row in db.entries.all() {
+    invariant every other: Int {
+      if _rest.rows_left().has(other) {
+        every movement in found { movement.label.id != other }
+      } else {
+        has_entry_once(found, db, other, kind)
+      }
+    }
+
+    invariant every movement in found { is_logged(db, movement.label) }
+
     (id, entry) = (row.key(), row.value())
     if entry.is_canceled() { continue }
     quantity = entry.tally.counts.get(kind) - db.written_off(id, kind)
@@ -62,4 +116,12 @@ fn movements(db: State, kind: Kind) -> List<Movement> {
   }
 
   found
+}
+
+spec fn has_entry_once(found: [Movement], db: State, id: Int, kind: Kind) -> Bool {
+  found.count(it => it.label.id == id) <= 1
+    and if covers_write_offs(db) {
+      moved_by(found, :bag, id) == counted(db, :bag, id, kind) - written_off(db, id, kind)
+        and moved_by(found, :delivery, id) == counted(db, :delivery, id, kind)
+    }
 }

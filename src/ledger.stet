@@ -26,6 +26,9 @@ pub fn Ledger.new(movements: [Movement]) -> Ledger {
   // one of those was short.
   claim result.settles_oldest_first()
   claim result.takes_labels_from(movements)
+  claim every id: Int {
+    times_listed(result.shortages, id) <= movements.count(it => it.label.id == id)
+  }
 
   var ledger = Ledger {}
   in_order = movements.sorted_by(movement => place(movement.label))
@@ -34,6 +37,9 @@ pub fn Ledger.new(movements: [Movement]) -> Ledger {
     invariant ledger.credited() + ledger.excess() == moved(in_order[..at], :delivery)
     invariant ledger.balances_each_of(in_order[..at])
     invariant ledger.takes_labels_from(movements)
+    invariant every id: Int {
+      times_listed(ledger.shortages, id) <= in_order[..at].count(it => it.label.id == id)
+    }
 
     // The ledger stays in order, since nothing in it is newer than the next movement.
     invariant ledger.settles_oldest_first()
@@ -153,6 +159,17 @@ spec fn Ledger.balances_each_of(self, movements: [Movement]) -> Bool {
 // How many of these pieces belong to the bag with this id.
 pub spec fn share_of(shares: [Share], id: Int) -> Int {
   shares.sum(share => if share.bag.id == id { share.quantity } else { 0 })
+}
+
+pub spec fn times_listed(shares: [Share], id: Int) -> Int {
+  shares.count(share => share.bag.id == id)
+}
+
+pub proof fn only_listing_is_its_share(shares: [Share], id: Int) {
+  require times_listed(shares, id) <= 1
+  claim share_of(shares, id) == (shares.first_where(share => share.bag.id == id)?.quantity else 0)
+
+  if shares.size > 0 { only_listing_is_its_share(shares[1..], id) }
 }
 
 pub spec fn moved_by(movements: [Movement], direction: Direction, id: Int) -> Int {

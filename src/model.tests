@@ -127,7 +127,9 @@ pub fn Model.accepts(edit self, request: Request) -> Bool {
   true
 }
 
-pub fn other(side: Side) -> Side { if side is :laundry { :guesthouse } else { :laundry } }
+pub fn other(side: Side) -> Side {
+  if side is :laundry { :guesthouse } else { :laundry }
+}
 
 fn Model.is_recent(self, date: time.Date) -> Bool {
   0 <= @today.day_number() - date.day_number() <= 90

@@ -9,6 +9,7 @@ import ../share/roles { Role }
 import ../share/terms { Terms }
 import ./entry { Entry, Stamp }
 import ./house_rules
+import ./on_record
 import ./write_off { Pending, Proposal, WriteOff, shortage_key }
 
 // A form shows the message that follows each `where`.
@@ -44,8 +45,29 @@ pub type State {
 pub State is store.Tables
 
 pub fn State.written_off(self, bag_id: Int, kind: Kind) -> Int {
-  agreed = @write_offs.all().under(bag_id).values()
-  agreed.filter(it => it.proposal.kind == kind).sum(it => Int(it.acceptance.quantity))
+  claim result == on_record.written_off(self, bag_id, kind)
+
+  rows = @write_offs.all().under(bag_id).to_list()
+
+  // The walk finds just this bag's rows, in the table's order.
+  spec its_rows = @write_offs.entries().filter(row => row.0.0 == bag_id)
+  prove identical(rows, its_rows) by {
+    prove every row in rows {
+      row.0.0 == bag_id and any it in @write_offs.entries() { identical(it, row) }
+    }
+
+    prove every row in rows {
+      any it in its_rows { identical(it, row) }
+    }
+
+    prove every it in its_rows {
+      any row in rows { identical(it, row) }
+    }
+
+    same_members_sorted(rows, its_rows, (a, b) => a.0 < b.0)
+  }
+
+  rows.sum(((_, it)) => if it.proposal.kind == kind { Int(it.acceptance.quantity) } else { 0 })
 }
 
 pub fn State.bag_of(self, proposal: Proposal) -> Entry {

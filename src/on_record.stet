@@ -1,0 +1,42 @@
+// What the saved rows say, in the plainest terms. Claims compare the app's figures with these, so
+// they mustn't call the code that works those out.
+import ../share/linen { Direction, Kind }
+import ../share/settling { Label }
+import ./entry { Entry }
+import ./state { State }
+import ./write_off { WriteOff }
+
+// How many of this kind an entry sent out or brought back.
+pub spec fn pieces_of(entry: Entry, direction: Direction, kind: Kind) -> Int {
+  if entry.direction != direction { return 0 }
+  if entry.amendments.last() is some(latest) and latest.change is :canceled { return 0 }
+  match kind {
+    :sheets => entry.tally.counts.sheets
+    :towels => entry.tally.counts.towels
+    :pillowcases => entry.tally.counts.pillowcases
+  }
+}
+
+pub spec fn counted(db: State, direction: Direction, id: Int, kind: Kind) -> Int {
+  if db.entries.row(id) is some(entry) { pieces_of(entry, direction, kind) } else { 0 }
+}
+
+pub spec fn is_logged(db: State, label: Label) -> Bool {
+  db.entries.row(label.id) is some(entry) and entry.tally.date == label.date
+}
+
+pub spec fn lost_in(agreed: WriteOff, kind: Kind) -> Int {
+  if agreed.proposal.kind == kind { agreed.acceptance.quantity } else { 0 }
+}
+
+pub spec fn written_off(db: State, bag_id: Int, kind: Kind) -> Int {
+  db.write_offs.entries()
+    .sum(((key, agreed)) => if key.0 == bag_id { lost_in(agreed, kind) } else { 0 })
+}
+
+// Pieces are only written off from a bag that stands, and had at least that many of that kind.
+pub spec fn covers_write_offs(db: State) -> Bool {
+  every id: Int {
+    every kind: Kind { written_off(db, id, kind) <= counted(db, :bag, id, kind) }
+  }
+}
