@@ -3,6 +3,7 @@ import server/saved_state { Tx }
 import ../share/linen { Kind }
 import ../share/roles { Role }
 import ./books
+import ./on_record
 import ./state { State }
 import ./write_off { Pending, shortage_key }
 
@@ -71,11 +72,24 @@ pub fn write_offs_were_owed(before: State, after: State) -> Bool {
 }
 
 pub fn write_offs_are_covered(before: State, after: State) -> Bool {
-  after.write_offs.all_changes(before.write_offs, (key, _, _) => covers_write_offs(after, key.0))
-    and after.entries.all_changes(before.entries, (id, _, _) => covers_write_offs(after, id))
+  // At a start `before` is empty, so the server only starts on rows that its proofs hold for.
+  claim if result and before.write_offs.size() == 0 { on_record.covers_write_offs(after) }
+
+  if before.write_offs.size() == 0 {
+    return after.write_offs.all().keys().all(key => bag_has_enough(after, key.0))
+  }
+
+  after.write_offs.all_changes(before.write_offs, (key, _, _) => bag_has_enough(after, key.0))
+    and after.entries.all_changes(before.entries, (id, _, _) => bag_has_enough(after, id))
 }
 
-fn covers_write_offs(db: State, id: Int) -> Bool {
+fn bag_has_enough(db: State, id: Int) -> Bool {
+  claim if result {
+    every kind: Kind {
+      on_record.written_off(db, id, kind) <= on_record.counted(db, :bag, id, kind)
+    }
+  }
+
   if db.write_offs.count_under(id) == 0 { return true }
   bag = db.entries.get(id) else return false
   bag.direction is :bag

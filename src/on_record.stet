@@ -30,6 +30,9 @@ pub spec fn lost_in(agreed: WriteOff, kind: Kind) -> Int {
 }
 
 pub spec fn written_off(db: State, bag_id: Int, kind: Kind) -> Int {
+  claim result >= 0
+  claim result == 0 or any (key, _) in db.write_offs.entries() { key.0 == bag_id }
+
   db.write_offs.entries()
     .sum(((key, agreed)) => if key.0 == bag_id { lost_in(agreed, kind) } else { 0 })
 }

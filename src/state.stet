@@ -9,7 +9,7 @@ import ../share/roles { Role }
 import ../share/terms { Terms }
 import ./entry { Entry, Stamp }
 import ./house_rules
-import ./on_record
+import ./on_record { covers_write_offs }
 import ./write_off { Pending, Proposal, WriteOff, shortage_key }
 
 // A form shows the message that follows each `where`.
@@ -159,6 +159,11 @@ pub State is saved_state.Stored {
     is_final = write_offs.all_old_rows(before.write_offs, _ => false)
     kept_final = tx.keeps_rule("an agreed write-off is never changed or removed", is_final)
     proved require kept_final
+
+    // A bag keeps the pieces that were written off. `invariants` guards that.
+    if not tx.skips_proof {
+      proved require if covers_write_offs(before) { covers_write_offs(after) }
+    }
   }
 
   fn invariants(before: State, after: State, edit checks: saved_state.Checks) {
@@ -166,3 +171,5 @@ pub State is saved_state.Stored {
     checks.guard_rule("a bag had at least as many pieces as were written off", is_covered)
   }
 }
+
+pub proof fn a_new_state_covers_its_write_offs() { claim covers_write_offs(State {}) }

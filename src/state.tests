@@ -152,3 +152,19 @@ test "an agreed write-off stays, and so do the pieces that it's for" {
   expect not lee_may(before, current => current.write_offs.remove((1, "p")))
   expect not is_allowed_in(before, "ann", 0, current => current.entries.put(1, corrected_by("ann")))
 }
+
+test "a write-off's bag stands, and has that many of its kind" {
+  var before = one_bag()
+  accept(edit before, 2)
+  var canceled = Entry { ..corrected_by("ann"), tally: tally(20, sheets: 5) }
+  canceled.amendments[0].change = :canceled
+  (just_enough, other_kinds) = (tally(20, sheets: 2), tally(20, towels: 5, pillowcases: 5))
+  for next in [
+    Entry { ..corrected_by("ann"), tally: just_enough },
+    Entry { ..corrected_by("ann"), tally: other_kinds },
+    canceled,
+  ] {
+    expect is_allowed_in(before, "ann", 0, current => current.entries.put(1, next))
+      == (next.tally == just_enough)
+  }
+}

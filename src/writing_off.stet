@@ -5,6 +5,7 @@ import ../share/linen { Kind }
 import ./access
 import ./books
 import ./entry { Reason, Stamp }
+import ./on_record { covers_write_offs, written_off }
 import ./state { State }
 import ./write_off { Consent, Pending, Proposal, Quantity, Refusal, Remark, WriteOff, shortage_key }
 import ./write_off_mail { tell_other_side }
@@ -34,6 +35,8 @@ export mutation agree(
   quantity: Quantity,
   remark: Remark = "",
 ) -> Bool {
+  claim if covers_write_offs(old db) { covers_write_offs(db) }
+
   consent = Consent { side: access.own_side(tx), quantity, remark, stamp: Stamp(tx) }
   Position { bag_id, kind, owed, .. } = check_position(db, seen)
   if quantity > owed {
@@ -57,6 +60,20 @@ export mutation agree(
 fn conclude(edit db: State, proposal: Proposal, acceptance: Consent) {
   proved require acceptance.quantity == proposal.consent.quantity
   proved require acceptance.side != proposal.consent.side
+
+  // It writes off just what was proposed.
+  claim if succeeds {
+    every id: Int {
+      every kind: Kind {
+        written_off(db, id, kind) - written_off(old db, id, kind)
+          == if id == proposal.bag_id and kind == proposal.kind {
+            proposal.consent.quantity
+          } else {
+            0
+          }
+      }
+    }
+  }
 
   if acceptance.stamp.user_id == proposal.consent.stamp.user_id {
     fail calls.forbidden("You can't agree for both sides.")
