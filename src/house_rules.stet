@@ -53,6 +53,14 @@ pub fn consents_are_own(before: State, after: State, tx: Tx) -> Bool {
     )
 }
 
+pub fn proposals_were_someone_elses(before: State, after: State, tx: Tx) -> Bool {
+  after.write_offs.all_new_values(
+    before.write_offs,
+    it => it.proposal.consent.stamp.user_id,
+    id => id != tx.user_id,
+  )
+}
+
 pub fn write_offs_were_proposed(before: State, after: State) -> Bool {
   after.write_offs.all_changes(before.write_offs, (key, _, agreed) => {
     proposal = agreed?.proposal else return true

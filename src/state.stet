@@ -147,6 +147,10 @@ pub State is saved_state.Stored {
       tx.keeps_rule("people only agree in their own name, for their own side", is_own_word)
     proved require kept_own_word
 
+    took_two = house_rules.proposals_were_someone_elses(before, after, tx)
+    kept_two = tx.keeps_rule("nobody concludes their own proposal", took_two)
+    proved require kept_two
+
     was_proposed = house_rules.write_offs_were_proposed(before, after)
     kept_proposed =
       tx.keeps_rule("a write-off uses up the other side's open proposal", was_proposed)

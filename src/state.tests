@@ -126,6 +126,15 @@ test "people only agree in their own name, for their own side" {
     == (user_id == "lee" and role is :laundry)
 }
 
+// WriteOff's `where` keeps this rule from being broken alone, so it's called by itself.
+test "nobody concludes their own proposal" {
+  (before, user_id) = (proposed(2), each("hana", "lee"))
+  var after = copy before
+  accept(edit after, 2)
+  tx = saved_state.fake_tx(user_id, Moment.epoch())
+  expect house_rules.proposals_were_someone_elses(before, after, tx) == (user_id == "lee")
+}
+
 test "a write-off uses up the other side's open proposal" {
   declined =
     proposed(2, Refusal { reason: "No", stamp: Stamp { user_id: "lee", at: Moment.epoch() } })

@@ -44,6 +44,15 @@ pub data WriteOff { proposal: Proposal, acceptance: Consent, date: time.Date }
     and acceptance.side != proposal.consent.side
     and acceptance.stamp.user_id != proposal.consent.stamp.user_id
 
+// Callers prove what the `where` tests, so a user is refused before it could panic.
+pub fn WriteOff.new(proposal: Proposal, acceptance: Consent, date: time.Date) -> WriteOff {
+  proved require acceptance.quantity == proposal.consent.quantity
+  proved require acceptance.side != proposal.consent.side
+  proved require acceptance.stamp.user_id != proposal.consent.stamp.user_id
+
+  WriteOff { proposal, acceptance, date }
+}
+
 // The id of the person who agreed for this side.
 pub fn WriteOff.signer(self, side: Side) -> Text {
   if @acceptance.side == side { @acceptance.stamp.user_id } else { @proposal.consent.stamp.user_id }

@@ -80,7 +80,7 @@ fn conclude(edit db: State, proposal: Proposal, acceptance: Consent) {
   }
 
   date = books.today(db, acceptance.stamp.at)
-  db.write_offs.insert((proposal.bag_id, proposal.id), WriteOff { proposal, acceptance, date })
+  db.write_offs.insert((proposal.bag_id, proposal.id), WriteOff(proposal, acceptance, date))
   db.pending.remove(shortage_key(proposal.bag_id, proposal.kind))
 }
 

@@ -1,6 +1,8 @@
 import calls { ExportCall }
 import tasks
+import server/saved_state
 import server/scenarios { TestClient }
+import ../share/roles { Role }
 import ./amending { cancel, recount }
 import ./counting { receive, send, tally }
 import ./figures
@@ -180,4 +182,18 @@ test "a write-off is made once, even if the server crashes or its disk fails" {
     expect same_call.send(call)
     expect sheets_owed(hana) == 3 and oldest_shortage(hana).value.proposal_id is none
   })
+}
+
+// A change of role drops a person's proposals, so no scene gets this far.
+test "one account can't agree for both sides, even if its proposal outlives its role" {
+  (user, now) = (backend.fake_user("lee"), Clock.now())
+  var db = State {}, as_head = saved_state.fake_tx("lee", now, Role.head.rank)
+  var as_laundry = saved_state.fake_tx("lee", now, Role.laundry.rank)
+  bag_id = counting.record(user, edit db, edit as_head, :bag, tally(20, sheets: 5))
+  unanswered = Position { bag_id, kind: :sheets, owed: 5, proposal_id: none }
+  expect not agree(user, edit db, edit as_head, Seen.of(unanswered), 5)
+
+  proposed = Position { ..unanswered, proposal_id: db.open_proposal(bag_id, :sheets)?.id }
+  expect agree(user, edit db, edit as_laundry, Seen.of(proposed), 5) fails calls.CallError(e)
+    and e.message == "You can't agree for both sides."
 }
