@@ -1,10 +1,14 @@
 // Reads the saved log as a ledger for each kind.
 import time
 import tzdata
-import ../share/linen { Kind }
-import ../share/settling { Label }
-import ./ledger { Ledger, Movement, moved_by, only_listing_is_its_share, share_of, times_listed }
-import ./on_record { counted, covers_write_offs, is_logged, written_off }
+import ../share/linen { Direction, Kind }
+import ../share/settling { Label, pieces_in }
+import ./ledger {
+  Ledger, Movement, moved, moved_by, only_listing_is_its_share, share_of, times_listed,
+}
+import ./on_record {
+  all_counted, all_written_off, counted, covers_write_offs, is_logged, written_off,
+}
 import ./portions { Portions }
 import ./state { State }
 
@@ -21,10 +25,18 @@ pub fn age(bag: Label, on: time.Date) -> Int { max(0, on.day_number() - bag.date
 pub type Books { ledgers: List<Ledger>, pub owed: Portions, pub excess: Portions }
 
 pub fn Books.new(db: State) -> Books {
+  claim result.are_of(db)
+
   ledgers = Kind.all.map(kind => ledger_of(db, kind))
-  var owed = Portions {}, excess = Portions {}
+  var owed = Portions(), excess = Portions()
   for i, kind in Kind.all {
-    for shortage in ledgers[i].shortages { owed.set(shortage.bag, kind, shortage.quantity) }
+    invariant every other: Kind {
+      owed.holds(other, if Int(other) < i { ledgers[Int(other)].shortages } else { [] })
+    }
+
+    invariant every _, bag in owed.by_id { is_logged(db, bag.label) }
+
+    owed.set_all(kind, ledgers[i].shortages)
     for receipt in ledgers[i].receipts {
       if receipt.excess > 0 { excess.set(receipt.delivery, kind, receipt.excess) }
     }
@@ -49,6 +61,13 @@ pub fn ledger_of(db: State, kind: Kind) -> Ledger {
     every id: Int { result.brought_by(id) == counted(db, :delivery, id, kind) }
   }
 
+  // So the same is true of the whole log.
+  claim if covers_write_offs(db) {
+    result.credited() + all_written_off(db, kind) + pieces_in(result.shortages)
+        == all_counted(db, :bag, kind)
+      and result.credited() + result.excess() == all_counted(db, :delivery, kind)
+  }
+
   // The oldest bag is settled first, by the dates that the log has now.
   claim result.settles_oldest_first()
   claim every shortage in result.shortages { is_logged(db, shortage.bag) }
@@ -59,7 +78,12 @@ pub fn ledger_of(db: State, kind: Kind) -> Ledger {
 
   claim every id: Int { times_listed(result.shortages, id) <= 1 }
 
-  Ledger(movements(db, kind))
+  found = movements(db, kind)
+  proof {
+    if covers_write_offs(db) { movements_add_up(found, db, kind) }
+  }
+
+  Ledger(found)
 }
 
 // What a bag took, less what has been written off and what has come back.
@@ -124,4 +148,51 @@ spec fn has_entry_once(found: [Movement], db: State, id: Int, kind: Kind) -> Boo
       moved_by(found, :bag, id) == counted(db, :bag, id, kind) - written_off(db, id, kind)
         and moved_by(found, :delivery, id) == counted(db, :delivery, id, kind)
     }
+}
+
+pub spec fn Books.are_of(self, db: State) -> Bool {
+  @ledgers.size == 3
+    and every kind: Kind {
+      identical(@ledgers[Int(kind)], ledger_of(db, kind))
+        and @owed.holds(kind, @ledgers[Int(kind)].shortages)
+    }
+    and every _, bag in @owed.by_id { is_logged(db, bag.label) }
+}
+
+proof fn movements_add_up(found: [Movement], db: State, kind: Kind) {
+  require covers_write_offs(db)
+  require every id: Int { has_entry_once(found, db, id, kind) }
+  require every movement in found { is_logged(db, movement.label) }
+  claim moved(found, :bag) == all_counted(db, :bag, kind) - all_written_off(db, kind)
+  claim moved(found, :delivery) == all_counted(db, :delivery, kind)
+
+  rows = db.entries.entries()
+  prove every direction: Direction {
+    moved(found, direction) == rows.sum(row => moved_by(found, direction, row.0))
+  } by {
+    on_record.sum_by_entry(
+      db,
+      found,
+      it => it.label.id,
+      it => if it.direction == direction { it.quantity } else { 0 },
+    )
+  }
+
+  prove all_written_off(db, kind) == rows.sum(row => written_off(db, row.0, kind)) by {
+    prove every (key, agreed) in db.write_offs.entries() {
+      on_record.lost_in(agreed, kind) <= written_off(db, key.0, kind)
+    }
+
+    on_record.sum_by_entry(
+      db,
+      db.write_offs.entries(),
+      row => row.0.0,
+      row => on_record.lost_in(row.1, kind),
+    )
+  }
+
+  prove every (id, entry) in rows {
+    moved_by(found, :bag, id) + written_off(db, id, kind) == on_record.pieces_of(entry, :bag, kind)
+      and moved_by(found, :delivery, id) == on_record.pieces_of(entry, :delivery, kind)
+  }
 }

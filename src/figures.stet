@@ -6,6 +6,7 @@ import ../share/linen { Counts, Kind }
 import ../share/settling { Label }
 import ../share/terms { Standing }
 import ./books { Books }
+import ./on_record { all_counted, all_written_off, covers_write_offs, is_logged }
 import ./portions { Portion }
 import ./state { State }
 
@@ -32,7 +33,40 @@ const extras_shown = 5
 const short_bags_for_warning = 3
 
 export query overview(_user: User, db: State, now: Now) -> Overview {
-  (today, current) = (books.today(db, now), Books(db))
+  Overview(db, books.today(db, now))
+}
+
+pub fn Overview.new(db: State, today: time.Date) -> Overview {
+  claim result.kinds.map(row => row.kind) == Kind.all
+
+  // Every piece that was sent is back, written off or shown as owed, and every piece that was
+  // delivered is back or shown as extra.
+  claim if covers_write_offs(db) {
+    every row in result.kinds {
+      back = books.ledger_of(db, row.kind).credited()
+      back + all_written_off(db, row.kind) + row.owed == all_counted(db, :bag, row.kind)
+        and back + row.extra == all_counted(db, :delivery, row.kind)
+    }
+  }
+
+  // Each bag is shown with what it's still owed.
+  claim if covers_write_offs(db) {
+    every bag in result.bags {
+      every kind: Kind {
+        bag.owed.get(kind) == books.still_out(db, bag.label.id, kind)
+      }
+    }
+  }
+
+  // The missing pieces are just those whose bags were logged more than the agreed days ago.
+  claim every bag in result.bags {
+    is_logged(db, bag.label)
+      and (bag.standing is :missing) == is_overdue(db, bag.label, result.today)
+  }
+
+  claim every row in result.kinds { row.sums_up(result.bags) }
+
+  current = Books(db)
   bags = open_bags(db, current, today)
   var latest_extras = current.excess.oldest_first().reversed()
   latest_extras.truncate(extras_shown)
@@ -51,6 +85,21 @@ fn carried(current: Books, kind: Kind) -> Carried? {
 }
 
 pub fn open_bags(db: State, current: Books, today: time.Date) -> List<OpenBag> {
+  claim every kind: Kind {
+    result.sum(bag => bag.owed.get(kind)) == current.owed.total(kind)
+  }
+
+  claim every bag in result {
+    identical(
+      current.owed.by_id.get(bag.label.id),
+      some(Portion { label: bag.label, counts: bag.owed }),
+    )
+  }
+
+  claim every bag in result {
+    (bag.standing is :missing) == is_overdue(db, bag.label, today)
+  }
+
   current.owed.oldest_first().map(bag => {
     age = books.age(bag.label, today)
     OpenBag { label: bag.label, age, standing: db.agreement.terms.standing(age), owed: bag.counts }
@@ -58,6 +107,9 @@ pub fn open_bags(db: State, current: Books, today: time.Date) -> List<OpenBag> {
 }
 
 fn kind_row(current: Books, bags: [OpenBag], kind: Kind) -> KindRow {
+  claim result.kind == kind and result.sums_up(bags)
+  claim result.extra == current.ledger(kind).excess()
+
   KindRow {
     kind,
     washing: owed_with(bags, kind, :washing),
@@ -70,4 +122,16 @@ fn kind_row(current: Books, bags: [OpenBag], kind: Kind) -> KindRow {
 
 fn owed_with(bags: [OpenBag], kind: Kind, standing: Standing) -> Int {
   bags.filter(bag => bag.standing == standing).sum(bag => Int(bag.owed.get(kind)))
+}
+
+// ## For the claims
+
+spec fn is_overdue(db: State, bag: Label, today: time.Date) -> Bool {
+  today.day_number() - bag.date.day_number() > db.agreement.terms.missing_days
+}
+
+spec fn KindRow.sums_up(self, bags: [OpenBag]) -> Bool {
+  @owed == bags.sum(bag => bag.owed.get(@kind))
+    and @missing == bags.sum(bag => if bag.standing is :missing { bag.owed.get(@kind) } else { 0 })
+    and @washing + @late + @missing == @owed
 }

@@ -101,12 +101,12 @@ pub fn Ledger.carried_shortfall(self, bags_in_a_row: Int) -> Int {
 
 // ## For the claims
 
-spec fn moved(movements: [Movement], direction: Direction) -> Int {
+pub spec fn moved(movements: [Movement], direction: Direction) -> Int {
   movements.sum(movement => if movement.direction == direction { movement.quantity } else { 0 })
 }
 
-spec fn Ledger.credited(self) -> Int { @receipts.sum(receipt => pieces_in(receipt.credits)) }
-spec fn Ledger.excess(self) -> Int { @receipts.sum(receipt => receipt.excess) }
+pub spec fn Ledger.credited(self) -> Int { @receipts.sum(receipt => pieces_in(receipt.credits)) }
+pub spec fn Ledger.excess(self) -> Int { @receipts.sum(receipt => receipt.excess) }
 
 spec fn is_no_newer(a: Label, b: Label) -> Bool {
   a.date.day_number() < b.date.day_number()

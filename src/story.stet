@@ -64,7 +64,7 @@ fn lines_of(db: State, current: Books, row: LogRow) -> List<Line> {
 
 // A line for each delivery that this bag was credited from, or each bag that this delivery settled.
 fn credit_lines(current: Books, id: Int, direction: Direction) -> List<Line> {
-  var credited = Portions {}
+  var credited = Portions()
   for kind in Kind.all {
     for receipt in current.ledger(kind).receipts {
       for credit in receipt.credits {
