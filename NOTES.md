@@ -33,7 +33,7 @@ Nobody joins without an invitation, and a visitor sees nothing.
 
 ### The log
 - No count is ever erased. A correction or a cancellation keeps what was there, and says who changed it and why.
-- No count is empty, or dated in the future.
+- No count is empty, or given a date that hasn't come yet.
 
 ## Other rules that a user would notice
 - Counts take effect in the order of their dates, and within a day in the order that they were entered.
@@ -44,6 +44,7 @@ Nobody joins without an invitation, and a visitor sees nothing.
 - A proposal lapses if its bag is no longer owed that many, or if its author is disabled or given another role.
 - A write-off stands even if an earlier delivery is entered afterward. Those pieces settle the next bag, or are extra.
 - A statement puts a write-off in the month that it was agreed, but never before its bag's date.
+- The latest statement ends at the overview's total. If a change of time zone takes the guesthouse back into last month, it's still for the newest month that has a count or a write-off.
 - The overview warns of a likely loss when the last three bags to get a kind back were each left short of it.
 - The other side is emailed when a write-off is proposed, agreed or declined, but not when a proposal is withdrawn or lapses.
 - The spreadsheet leaves out canceled counts, and a printout leaves out the house note.

@@ -12,6 +12,7 @@ import ./entry { Tally }
 import ./figures { KindRow }
 import ./model { Count, Fate, Model, Request, Target, counts_with, other }
 import ./shortages
+import ./statements
 import ./story
 import ./write_off { Side }
 import ./writing_off { Position }
@@ -25,13 +26,23 @@ test "whatever is counted, corrected and agreed, every figure is the model's" (s
       expected.today = expected.today.plus_days(span.days) else panic("too far")
     }
 
+    if step is :change_zone {
+      // At nine in the morning in UTC, it's still the day before in Honolulu.
+      is_going_west = app.db.agreement.terms.time_zone == "UTC"
+      app.db.agreement.terms.time_zone = if is_going_west { "Pacific/Honolulu" } else { "UTC" }
+      expected.today =
+        expected.today.plus_days(if is_going_west { -1 } else { 1 }) else panic("too far")
+    }
+
     for request in requests_for(step, expected) {
       expect app.accepts(request) == expected.accepts(request)
     }
 
     check_overview(app, expected)
+    check_latest_statement(app)
   }
 
+  check_statements(app, expected)
   check_shortages(app, expected)
   for count in expected.counts { check_story(app, expected, count) }
   for span in Span.all { check_preview(app, expected, span.before(expected.today)) }
@@ -66,6 +77,7 @@ type Step =
   | write_off(pick: u8, Side, Asked)
   | answer(pick: u8, Side, Answer)
   | wait(Span)
+  | change_zone
 
 type Answer = agree | counter(Asked) | decline | withdraw
 
@@ -107,7 +119,7 @@ fn requests_for(step: Step, so_far: Model) -> List<Request> {
         :withdraw => [:withdraw(side, word.target)]
       }
     }
-    :wait(_) => []
+    :wait(_) | :change_zone => []
   }
 }
 
@@ -274,5 +286,29 @@ fn check_preview(app: App, expected: Model, day: time.Date) {
 
     expect shown.owed[i].flat_map(share => List.filled(share.quantity, share.bag.id))
       == bags.filter(bag => expected.date_of(bag) <= day)
+  }
+}
+
+fn check_latest_statement(app: App) {
+  closing = copy statements.of_month(ann(), app.db, app.now, none).lines[4].counts
+  expect figures.overview(ann(), app.db, app.now).kinds.map(row => row.owed)
+    == [closing.sheets, closing.towels, closing.pillowcases]
+}
+
+// Pages back from the latest statement, which has to lead to every month that has a count.
+fn check_statements(app: App, expected: Model) {
+  var shown = statements.of_month(ann(), app.db, app.now, none)
+  expect shown.month >= expected.today.year_month() and shown.next is none
+  loop {
+    month = shown.month
+    expect shown.lines.map(line => line.counts.sheets) == expected.statement(:sheets, month)
+    expect shown.lines.map(line => line.counts.towels) == expected.statement(:towels, month)
+    expect shown.lines.map(line => line.counts.pillowcases)
+      == expected.statement(:pillowcases, month)
+    expect (shown.previous is not none)
+      == expected.standing_counts().any(it => it.tally.date.year_month() < month)
+    if shown.previous is none { return }
+    shown = statements.of_month(ann(), app.db, app.now, shown.previous)
+    expect shown.next == month
   }
 }

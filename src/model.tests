@@ -89,6 +89,39 @@ fn Model.lost(self, target: Target) -> Int {
   @losses.filter(loss => loss.target == target).sum(loss => loss.quantity)
 }
 
+// The pieces that were owed at the month's start, sent, returned, written off and owed at its end,
+// and then the extras. A balance counts the pieces that were out, and isn't worked out from the rest.
+pub fn Model.statement(self, kind: Kind, month: time.YearMonth) -> List<Int> {
+  var trips = List<Trip>(), extra = 0
+  for piece in @pieces().filter(piece => piece.kind == kind) {
+    match piece.fate {
+      :out(bag) => trips.push(Trip { began: @month_of(bag), ended: none })
+      :back(bag, delivery) => trips.push(Trip { began: @month_of(bag), ended: @month_of(delivery) })
+      :extra(delivery) => if @month_of(delivery) == month { extra += 1 }
+      :written_off(_) => {}
+    }
+  }
+
+  for loss in @losses.filter(loss => loss.target.kind == kind) {
+    began = @month_of(loss.target.bag)
+    trips.grow_by(loss.quantity, Trip { began, ended: max(began, loss.date.year_month()), is_lost: true })
+  }
+
+  [
+    trips.count(it => it.began < month and not (it.ended is some(ended) and ended < month)),
+    trips.count(it => it.began == month),
+    trips.count(it => it.ended == month and not it.is_lost),
+    trips.count(it => it.ended == month and it.is_lost),
+    trips.count(it => it.began <= month and not (it.ended is some(ended) and ended <= month)),
+    extra,
+  ]
+}
+
+// One piece's time at the laundry.
+data Trip { began: time.YearMonth, ended: time.YearMonth?, is_lost: Bool = false }
+
+fn Model.month_of(self, id: Int) -> time.YearMonth { @date_of(id).year_month() }
+
 // ## Requests
 
 // Carries out the request, or returns false if the app should refuse it.

@@ -31,9 +31,10 @@ table Heading | title: Str {
 }
 
 export query of_month(_user: User, db: State, now: Now, wanted: YearMonth?) -> Statement {
-  this_month = books.today(db, now).year_month()
-  (month, current) = (wanted else this_month, Books(db))
+  current = Books(db)
   by_kind = Kind.all.map(kind => flows_of(db, current.ledger(kind), kind))
+  this_month = latest_date(by_kind, books.today(db, now)).year_month()
+  month = wanted else this_month
   has_earlier = by_kind.any(flows => flows.any(flow => flow.date < month.first_day()))
   Statement {
     month,
@@ -77,6 +78,16 @@ fn flows_of(db: State, account: Ledger, kind: Kind) -> List<Flow> {
   }
 
   flows
+}
+
+// A change of time zone can put the guesthouse back before a date that's already in the log.
+fn latest_date(by_kind: [List<Flow>], today: time.Date) -> time.Date {
+  var latest = today
+  for flows in by_kind {
+    for flow in flows { latest = max(latest, flow.date) }
+  }
+
+  latest
 }
 
 fn amount(flows: [Flow], heading: Heading, month: YearMonth) -> Int {

@@ -47,3 +47,16 @@ test "a write-off moves with its bag if that's given a date in a later month" wi
     expect march.lines.map(line => line.counts.sheets) == [0, 5, 0, 2, 3, 0]
   })
 }
+
+test "a new month's bag stays on the latest statement if the time zone goes back" with scenarios {
+  play(() => {
+    hana = head()
+    _ = send(hana, tally(0, sheets: 5))
+    _ = hana.send(
+      Server.agreement.change(Edit.of(Terms {}, Terms { time_zone: "Pacific/Honolulu" }))
+    )
+    latest = hana.send(Server.statements.of_month(none))
+    expect latest.month.text() == "2027-03"
+    expect latest.lines.map(line => line.counts.sheets) == [0, 5, 0, 0, 5, 0]
+  })
+}
