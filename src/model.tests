@@ -90,7 +90,8 @@ fn Model.lost(self, target: Target) -> Int {
 }
 
 // The pieces that were owed at the month's start, sent, returned, written off and owed at its end,
-// and then the extras. A balance counts the pieces that were out, and isn't worked out from the rest.
+// and then the extras. A balance counts the pieces that were out, and isn't worked out from the
+// rest.
 pub fn Model.statement(self, kind: Kind, month: time.YearMonth) -> List<Int> {
   var trips = List<Trip>(), extra = 0
   for piece in @pieces().filter(piece => piece.kind == kind) {
@@ -104,7 +105,11 @@ pub fn Model.statement(self, kind: Kind, month: time.YearMonth) -> List<Int> {
 
   for loss in @losses.filter(loss => loss.target.kind == kind) {
     began = @month_of(loss.target.bag)
-    trips.grow_by(loss.quantity, Trip { began, ended: max(began, loss.date.year_month()), is_lost: true })
+    trips.grow_by(loss.quantity, Trip {
+      began,
+      ended: max(began, loss.date.year_month()),
+      is_lost: true,
+    })
   }
 
   [

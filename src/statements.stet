@@ -3,9 +3,13 @@ import fields
 import time { YearMonth }
 import server/backend { Now, User }
 import ../share/linen { Kind }
-import ./books { Books }
-import ./ledger { Ledger }
+import ../share/settling { pieces_in }
+import ./books { ledger_of }
+import ./figures { Overview }
+import ./on_record { all_counted, all_written_off, covers_write_offs, lost_in, pieces_of }
 import ./state { State }
+
+part proofs/statements
 
 // Unlike Counts, these can be more than fits in a bag.
 pub data Totals { sheets: Int, towels: Int, pillowcases: Int }
@@ -31,10 +35,49 @@ table Heading | title: Str {
 }
 
 export query of_month(_user: User, db: State, now: Now, wanted: YearMonth?) -> Statement {
-  current = Books(db)
-  by_kind = Kind.all.map(kind => flows_of(db, current.ledger(kind), kind))
-  this_month = latest_date(by_kind, books.today(db, now)).year_month()
+  Statement(db, books.today(db, now), wanted)
+}
+
+fn Statement.new(db: State, today: time.Date, wanted: YearMonth?) -> Statement {
+  claim result.lines.size == Heading.all.size
+
+  // Each kind's column adds up.
+  claim every kind: Kind {
+    result.figure(:opening, kind)
+        + result.figure(:sent, kind)
+        - result.figure(:back, kind)
+        - result.figure(:written_off, kind)
+      == result.figure(:closing, kind)
+  }
+
+  // It's for the month that was wanted, and each figure has just the flows that belong there.
+  claim if wanted is some(month) { result.month == month } else { result.next is none }
+  claim every kind: Kind {
+    every heading: Heading {
+      result.figure(heading, kind) == total_under(flows_of(db, kind), heading, result.month)
+    }
+  }
+
+  // The latest one leaves nothing out.
+  claim if wanted is none {
+    every kind: Kind { result.figure(:closing, kind) == all_still_out(db, kind) }
+  }
+
+  by_kind = Kind.all.map(kind => flows_of(db, kind))
+  this_month = latest_date(by_kind, today).year_month()
   month = wanted else this_month
+  prove every kind: Kind { adds_up(by_kind[Int(kind)], month) } by {
+    any_flows_add_up(by_kind[Int(kind)], month)
+  }
+
+  prove every kind: Kind {
+    total_under(by_kind[Int(kind)], :closing, this_month) == by_kind[Int(kind)].sum(change_in_debt)
+  } by {
+    prove every flow in by_kind[Int(kind)] {
+      part_under(flow, :closing, this_month) == change_in_debt(flow)
+    }
+  }
+
   has_earlier = by_kind.any(flows => flows.any(flow => flow.date < month.first_day()))
   Statement {
     month,
@@ -52,11 +95,16 @@ export query of_month(_user: User, db: State, now: Now, wanted: YearMonth?) -> S
   }
 }
 
-data Flow { heading: Heading, date: time.Date, quantity: Int }
+data Flow { heading: Heading, date: time.Date, quantity: Size }
 
-fn flows_of(db: State, account: Ledger, kind: Kind) -> List<Flow> {
+fn flows_of(db: State, kind: Kind) -> List<Flow> {
+  claim result.sum(change_in_debt) == all_still_out(db, kind)
+
   var flows = List<Flow>()
-  for entry in db.entries.all().values() {
+  entries = db.entries.all().values()
+  for at, entry in entries {
+    invariant flows.sum(change_in_debt) == entries[..at].sum(it => pieces_of(it, :bag, kind))
+
     if entry.direction is :delivery or entry.is_canceled() { continue }
     flows.push(Flow {
       heading: :sent,
@@ -65,13 +113,24 @@ fn flows_of(db: State, account: Ledger, kind: Kind) -> List<Flow> {
     })
   }
 
-  for receipt in account.receipts {
+  spec sent = flows.sum(change_in_debt)
+  account = ledger_of(db, kind)
+  for at, receipt in account.receipts {
+    invariant flows.sum(change_in_debt)
+      == sent - account.receipts[..at].sum(it => pieces_in(it.credits))
+
     (date, credited) = (receipt.delivery.date, receipt.credits.sum(it => Int(it.quantity)))
     flows.push(Flow { heading: :back, date, quantity: credited })
     flows.push(Flow { heading: :extra, date, quantity: receipt.excess })
   }
 
-  for agreed in db.write_offs.all().values().filter(it => it.proposal.kind == kind) {
+  write_offs = db.write_offs.all().values()
+  for at, agreed in write_offs {
+    invariant flows.sum(change_in_debt)
+      == sent - account.credited() - write_offs[..at].sum(it => lost_in(it, kind))
+
+    if agreed.proposal.kind != kind { continue }
+
     // If the bag has since been given a later date, the months between would owe less than nothing.
     date = max(agreed.date, db.bag_of(agreed.proposal).tally.date)
     flows.push(Flow { heading: :written_off, date, quantity: agreed.acceptance.quantity })
@@ -82,6 +141,10 @@ fn flows_of(db: State, account: Ledger, kind: Kind) -> List<Flow> {
 
 // A change of time zone can put the guesthouse back before a date that's already in the log.
 fn latest_date(by_kind: [List<Flow>], today: time.Date) -> time.Date {
+  claim every flows in by_kind {
+    every flow in flows { flow.date <= result }
+  }
+
   var latest = today
   for flows in by_kind {
     for flow in flows { latest = max(latest, flow.date) }
@@ -91,6 +154,8 @@ fn latest_date(by_kind: [List<Flow>], today: time.Date) -> time.Date {
 }
 
 fn amount(flows: [Flow], heading: Heading, month: YearMonth) -> Int {
+  claim result == total_under(flows, heading, month)
+
   match heading {
     :opening => flows.filter(it => it.date < month.first_day()).sum(change_in_debt)
     :closing => flows.filter(it => it.date <= month.last_day()).sum(change_in_debt)
