@@ -7,6 +7,7 @@ import ./agreement
 import ./amending { cancel }
 import ./main { play }
 import ./people { head, housekeeper, laundry }
+import ./races { Lag }
 import ./story
 
 // A scene starts on this day.
@@ -68,15 +69,18 @@ test "a count is dated from 90 days ago to today, in the guesthouse's time zone"
   })
 }
 
-test "deliveries that are counted at once get their own numbers, and share what's owed"
-    with scenarios {
+test "deliveries that are counted at once get their own numbers, and share what's owed" (
+  lags: [Lag; 3],
+) with scenarios {
+  set_time_limit(5m)
   play(() => {
     counters = [head(), housekeeper("Ann"), housekeeper("Bo")]
     _ = send(counters[0], tally(2, towels: 10))
-    ids = simulate(
-      only: [],
-      () => tasks.map_index(3, i => receive(counters[i], tally(0, towels: 4))),
-    )
+    ids = simulate(only: [], () => tasks.map_index(3, i => {
+      wait(1ms * lags[i])
+      receive(counters[i], tally(0, towels: 4))
+    }))
+
     rows = ids.sorted().map(id => counters[0].send(Server.story.of_entry(id)).row)
     expect rows.map(row => row.title) == ["Delivery 1", "Delivery 2", "Delivery 3"]
     expect rows.map(row => row.remainder.total()) == [0, 0, 2]

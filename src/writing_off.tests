@@ -8,6 +8,7 @@ import ./counting { receive, send, tally }
 import ./figures
 import ./main { play }
 import ./people { head, housekeeper, invited, laundry }
+import ./races { Lag }
 import ./shortages
 
 with scenarios
@@ -154,14 +155,17 @@ test "a bag with a write-off can't be canceled, or corrected to fewer pieces tha
   })
 }
 
-test "if two contacts agree just as a delivery is counted, no sheet is settled twice" {
-  set_time_limit(2m)
+test "if two contacts agree just as a delivery is counted, no sheet is settled twice" (
+  lags: [Lag; 3],
+) {
+  set_time_limit(5m)
   play(() => {
     (hana, lee) = five_missing()
     contacts = [lee, invited("Max", :laundry).0]
     says(hana, 2)
     call = agreeing(hana, 2)
     statuses = simulate(only: [], () => tasks.map_index(3, i => {
+      scenarios.wait(1ms * lags[i])
       if i < 2 { return contacts[i].post_call(call).status() }
       hana.post_call(Server.counting.record(:delivery, tally(0, sheets: 4))).status()
     }))

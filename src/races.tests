@@ -1,0 +1,106 @@
+// People acting at the same moment, on the real server. Each drawn input is run in a different
+// order of its tasks, which tries many more orders than `simulate` can fit in for a whole scene.
+import calls { Edit, Seen }
+import tasks
+import server/scenarios { Call, TestClient }
+import ./amending { Revision }
+import ./counting { send, tally }
+import ./figures
+import ./main { play }
+import ./people { head }
+import ./story
+import ./writing_off { five_missing, oldest_shortage, says }
+
+with scenarios
+
+// How many milliseconds someone waits before they press the button.
+pub type Lag = Int where 0 <= it <= 20
+
+// Returns whether each call was accepted.
+fn race(racers: [Call], lags: [Lag]) -> List<Bool> {
+  statuses = tasks.map_index(racers.size, i => {
+    scenarios.wait(1ms * lags[i])
+    racers[i].send().status()
+  })
+
+  expect statuses.all(status => status < 500)
+  statuses.map(status => status < 300)
+}
+
+// What may happen just as Hana agrees to Lee's proposal to write off 3 of 5 sheets.
+type Rival =
+  | agreeing
+  | countering
+  | declining
+  | withdrawing
+  | delivering
+  | recounting
+  | canceling
+  | disabling
+
+fn Rival.call(self, hana: TestClient, lee: TestClient) -> Call {
+  seen = oldest_shortage(hana)
+  match self {
+    :agreeing => hana.new_call(Server.writing_off.agree(seen, 3))
+    :countering => lee.new_call(Server.writing_off.agree(seen, 1))
+    :declining => hana.new_call(Server.writing_off.decline(seen, "No"))
+    :withdrawing => lee.new_call(Server.writing_off.withdraw(seen))
+    :delivering => hana.new_call(Server.counting.record(:delivery, tally(0, sheets: 4)))
+    :recounting => {
+      fewer = Edit.of(tally(20, sheets: 5), tally(20, sheets: 1))
+      hana.new_call(Server.amending.correct(1, fewer, "Miscounted"))
+    }
+    :canceling => {
+      bag = Seen.of(Revision { id: 1, number: 0 })
+      hana.new_call(Server.amending.set_canceled(bag, true, "Logged twice"))
+    }
+    :disabling => hana.new_call(Server.people.set_disabled(people.id_of(hana, "lee"), true))
+  }
+}
+
+// Whether Hana's call and the rival's are accepted, and then the sheets that are owed and extra.
+table outcome(rival: Rival, is_hana_first: Bool) -> (Bool, Bool, Int, Int) {
+  :delivering                | true  => (true, true, 0, 2)
+  :disabling                 | true  => (true, true, 2, 0)
+  _                          | true  => (true, false, 2, 0)
+  :agreeing                  | false => (false, true, 2, 0)
+  :delivering or :recounting | false => (false, true, 1, 0)
+  :canceling                 | false => (false, true, 0, 0)
+  _                          | false => (false, true, 5, 0)
+}
+
+fn agree_against(rival: Rival, lags: [Lag]) -> (Bool, Bool, Int, Int) {
+  (hana, lee) = five_missing()
+  says(lee, 3)
+  accepted = race([Rival.agreeing.call(hana, lee), rival.call(hana, lee)], lags)
+  sheets = copy hana.send(Server.figures.overview()).kinds[0]
+  (accepted[0], accepted[1], sheets.owed, sheets.extra)
+}
+
+test "whatever races an agreement, one of them wholly comes first" (rival: Rival, lags: [Lag; 2]) {
+  set_time_limit(5m)
+  play(() => {
+    expect [outcome(rival, true), outcome(rival, false)].has(agree_against(rival, lags))
+  })
+}
+
+test "each rival can come just before an agreement, or just after" {
+  (rival, is_hana_first) = (each(Rival.all), each(true, false))
+  play(() => {
+    expect agree_against(rival, if is_hana_first { [0, 20] } else { [20, 0] })
+      == outcome(rival, is_hana_first)
+  })
+}
+
+test "counts that race get their own numbers, and no towel is credited twice" (lags: [Lag; 4]) {
+  set_time_limit(5m)
+  play(() => {
+    hana = head()
+    bag = hana.new_call(Server.counting.record(:bag, tally(2, towels: 10)))
+    delivery = hana.new_call(Server.counting.record(:delivery, tally(0, towels: 4)))
+    expect race([bag, delivery, delivery, delivery], lags) == [true; 4]
+    rows = [1, 2, 3, 4].map(id => hana.send(Server.story.of_entry(id)).row)
+    expect rows.map(row => (row.title, row.remainder.total())).sorted()
+      == [("Bag 1", 0), ("Delivery 1", 0), ("Delivery 2", 0), ("Delivery 3", 2)]
+  })
+}
