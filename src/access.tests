@@ -1,9 +1,16 @@
+import calls { Edit, Seen }
 import server/access_test { Customer }
-import server/scenarios { anonymous }
+import server/scenarios { TestClient, anonymous }
 import server/two_worlds
+import ./account
+import ./amending
+import ./counting { days_ago, receive, send, tally }
 import ./main { play }
+import ./notes
 import ./people { head, housekeeper, invited, laundry }
-import ./writing_off { haggle }
+import ./statements
+import ./story
+import ./writing_off { Position, haggle, oldest_shortage }
 
 // Everyone works on the same log, so this doesn't keep users apart. It finds each export by itself,
 // and fails if a role can use one that isn't meant for it, or if someone who has left still can.
@@ -12,23 +19,55 @@ test "each role is kept to its own routes" with scenarios {
   access_test.run(play, set_up_users, [:shared("/*")])
 }
 
+test "someone who leaves loses their own records, and everyone else keeps them" with scenarios {
+  play(() => {
+    ((hana, lee), (dee, dee_id)) = ((head(), laundry()), with_records("Dee"))
+    retrying = dee.with_header("idempotency-key", "note")
+    calls_of_theirs = [
+      dee.new_call(Server.story.of_entry(1)),
+      dee.new_call(Server.notes.of_entry(1)),
+      dee.new_request("GET", "/linen-log.csv", ""),
+      retrying.new_call(Server.notes.write(1, Edit.of("A note by Dee", "Torn"))),
+    ]
+    for call in calls_of_theirs { expect call.send().status() == 200 }
+
+    hana.send(Server.people.set_disabled(dee_id, true))
+    for call in calls_of_theirs { expect call.send().status() == 401 }
+    expect anonymous().send(Server.account.sign_in("dee@example.com", "a-password")) fails _
+
+    expect lee.send(Server.story.of_entry(1)).counted.name == "Dee"
+    expect hana.send(Server.notes.of_entry(1)) == "Torn"
+    expect oldest_shortage(lee).value.proposal_id is none
+  })
+}
+
 // This plays a scene twice, changing only a secret, and fails if any route then sends an outsider
 // something different.
 test "only the head housekeeper can tell what someone's email address is" with scenarios {
   set_time_limit(5m)
   two_worlds.run(play, worlds => {
-    (hana, lee) = (head(), laundry())
+    (hana, lee, bo) = (head(), laundry(), housekeeper("bo"))
     _ = worlds.secretly_either(
       owner: hana,
-      outsiders: [housekeeper("bo"), copy lee, anonymous()],
+      outsiders: [copy bo, copy lee, anonymous()],
       () => hana.post_call(Server.people.invite("Ann", "ann@example.com", :housekeeper)),
       () => hana.post_call(Server.people.invite("Ann", "amy@example.com", :housekeeper)),
     )
 
     haggle(hana, lee)
+    for outsider in [bo, lee, anonymous()] { try_counting(outsider, 1) }
   })
 }
 
+// Makes two more calls that the tests for leaks can't make up, whether or not they're refused.
+pub fn try_counting(outsider: TestClient, id: Int) {
+  _ = outsider.post_call(Server.counting.day_so_far(:bag, days_ago(0)))
+  _ = outsider.post_call(Server.counting.day_so_far(:bag, days_ago(20)))
+  fewer = Edit.of(tally(0, towels: 3), tally(0, towels: 2))
+  _ = outsider.post_call(Server.amending.correct(id, fewer, "Miscounted"))
+}
+
+const not_for_visitors = "/_calls/* /linen-log.csv except /_calls/account/sign_in /_calls/reset/* /_calls/session /_calls/sign_out"
 const not_for_housekeepers = "/_calls/writing_off/*"
 const not_for_laundry = "/_calls/counting/* /_calls/amending/* /_calls/notes/write"
 
@@ -36,7 +75,13 @@ fn set_up_users(name: Str) -> Customer {
   (ann, signed_out, hana) = (housekeeper(name), housekeeper("old-{name}"), head())
   expect signed_out.post("/_calls/sign_out", "").status() == 204
   (lee, _) = invited("laundry-{name}", :laundry)
-  (leaver, leaver_id) = invited("left-{name}", :head)
+
+  // `leavers` tests that no more mail is sent, but skips shared routes, which here is all of them.
+  // So someone else has already gone, and has to be refused everywhere.
+  (leaver, leaver_id) = with_records("left-{name}")
+  (gone, gone_id) = with_records("gone-{name}")
+  hana.send(Server.people.set_disabled(gone_id, true))
+  _ = ann.send(Server.statements.of_month(days_ago(20).year_month()))
   Customer {
     people: [copy ann, copy lee],
     staff: [copy hana],
@@ -45,7 +90,19 @@ fn set_up_users(name: Str) -> Customer {
       (signed_out, "/_calls/account/me"),
       (ann, not_for_housekeepers),
       (lee, not_for_laundry),
+      (gone, not_for_visitors),
     ],
     leavers: [(leaver, hana.new_call(Server.people.set_disabled(leaver_id, true)))],
   }
+}
+
+// A head housekeeper who has counted a bag and a delivery, written a note and proposed a write-off.
+fn with_records(name: Str) -> (TestClient, Text) {
+  (person, id) = invited(name, :head)
+  bag = send(person, tally(20, sheets: 5))
+  _ = person.send(Server.notes.write(bag, Edit.of("", "A note by {name}")))
+  _ = receive(person, tally(1, towels: 1))
+  shortage = Position { bag_id: bag, kind: :sheets, owed: 5, proposal_id: none }
+  _ = person.send(Server.writing_off.agree(Seen.of(shortage), 2))
+  (person, id)
 }

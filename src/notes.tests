@@ -1,6 +1,7 @@
 import test_tabs
 import server/scenarios { anonymous }
 import server/two_worlds
+import ./access { try_counting }
 import ./counting { send, tally }
 import ./main { play }
 import ./people { head, housekeeper, laundry }
@@ -33,5 +34,6 @@ test "nothing tells the laundry that there's a note" with scenarios {
     })
 
     haggle(hana, lee)
+    for outsider in [lee, anonymous()] { try_counting(outsider, bag) }
   })
 }
