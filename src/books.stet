@@ -3,6 +3,7 @@ import time
 import tzdata
 import ../share/linen { Direction, Kind }
 import ../share/settling { Label, pieces_in }
+import ./entry { Entry }
 import ./ledger {
   Ledger, Movement, moved, moved_by, only_listing_is_its_share, share_of, times_listed,
 }
@@ -11,6 +12,8 @@ import ./on_record {
 }
 import ./portions { Portions }
 import ./state { State }
+
+part proofs/books
 
 // The date at the guesthouse.
 pub fn today(db: State, now: Moment) -> time.Date {
@@ -104,9 +107,11 @@ pub fn owed_to(db: State, bag_id: Int, kind: Kind) -> Int {
     result + written_off(db, bag_id, kind) <= counted(db, :bag, bag_id, kind)
   }
 
-  shortages = ledger_of(db, kind).shortages
-  proof only_listing_is_its_share(shortages, bag_id)
-  shortages.first_where(shortage => shortage.bag.id == bag_id)?.quantity else 0
+  account = ledger_of(db, kind)
+  prove every receipt in account.receipts { share_of(receipt.credits, bag_id) >= 0 }
+  prove account.credited_to(bag_id) >= 0
+  proof only_listing_is_its_share(account.shortages, bag_id)
+  account.shortages.first_where(shortage => shortage.bag.id == bag_id)?.quantity else 0
 }
 
 // A proposal lapses once its bag is owed less than that. Call this after any change to the log.
@@ -142,6 +147,8 @@ fn movements(db: State, kind: Kind) -> List<Movement> {
   found
 }
 
+// ## For the claims
+
 spec fn has_entry_once(found: [Movement], db: State, id: Int, kind: Kind) -> Bool {
   found.count(it => it.label.id == id) <= 1
     and if covers_write_offs(db) {
@@ -157,42 +164,4 @@ pub spec fn Books.are_of(self, db: State) -> Bool {
         and @owed.holds(kind, @ledgers[Int(kind)].shortages)
     }
     and every _, bag in @owed.by_id { is_logged(db, bag.label) }
-}
-
-proof fn movements_add_up(found: [Movement], db: State, kind: Kind) {
-  require covers_write_offs(db)
-  require every id: Int { has_entry_once(found, db, id, kind) }
-  require every movement in found { is_logged(db, movement.label) }
-  claim moved(found, :bag) == all_counted(db, :bag, kind) - all_written_off(db, kind)
-  claim moved(found, :delivery) == all_counted(db, :delivery, kind)
-
-  rows = db.entries.entries()
-  prove every direction: Direction {
-    moved(found, direction) == rows.sum(row => moved_by(found, direction, row.0))
-  } by {
-    on_record.sum_by_entry(
-      db,
-      found,
-      it => it.label.id,
-      it => if it.direction == direction { it.quantity } else { 0 },
-    )
-  }
-
-  prove all_written_off(db, kind) == rows.sum(row => written_off(db, row.0, kind)) by {
-    prove every (key, agreed) in db.write_offs.entries() {
-      on_record.lost_in(agreed, kind) <= written_off(db, key.0, kind)
-    }
-
-    on_record.sum_by_entry(
-      db,
-      db.write_offs.entries(),
-      row => row.0.0,
-      row => on_record.lost_in(row.1, kind),
-    )
-  }
-
-  prove every (id, entry) in rows {
-    moved_by(found, :bag, id) + written_off(db, id, kind) == on_record.pieces_of(entry, :bag, kind)
-      and moved_by(found, :delivery, id) == on_record.pieces_of(entry, :delivery, kind)
-  }
 }

@@ -53,42 +53,3 @@ pub spec fn all_counted(db: State, direction: Direction, kind: Kind) -> Int {
 pub spec fn all_written_off(db: State, kind: Kind) -> Int {
   db.write_offs.entries().sum(((_, agreed)) => lost_in(agreed, kind))
 }
-
-// Amounts that each belong to an entry can be added up an entry at a time.
-pub proof fn sum_by_entry<T: Exact>(
-  db: State,
-  items: [T],
-  id_of: fn(T) -> Int,
-  amount: fn(T) -> Int,
-) {
-  require every item in items {
-    amount(item) == 0 or any row in db.entries.entries() { row.0 == id_of(item) }
-  }
-
-  claim items.sum(amount)
-    == db.entries.entries()
-      .sum(row => items.sum(item => if id_of(item) == row.0 { amount(item) } else { 0 }))
-
-  rows = db.entries.entries()
-  prove every item in items {
-    amount(item) == rows.sum(row => if id_of(item) == row.0 { amount(item) } else { 0 })
-  } by {
-    only_one_row_matches(rows, id_of(item), amount(item))
-  }
-
-  sum_by_rows_or_columns(
-    items,
-    rows,
-    (item, row) => if id_of(item) == row.0 { amount(item) } else { 0 },
-    amount,
-    row => items.sum(item => if id_of(item) == row.0 { amount(item) } else { 0 }),
-  )
-}
-
-proof fn only_one_row_matches(rows: [(Int, Entry)], id: Int, amount: Int) {
-  require rows.strictly_sorted((a, b) => a.0 < b.0)
-  claim rows.sum(row => if id == row.0 { amount } else { 0 })
-    == if any row in rows { row.0 == id } { amount } else { 0 }
-
-  if rows.size > 0 { only_one_row_matches(rows[..rows.size - 1], id, amount) }
-}

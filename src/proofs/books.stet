@@ -1,0 +1,69 @@
+// Why the log's totals balance if each of its entries does. Nothing runs any of this.
+part of books
+
+proof fn movements_add_up(found: [Movement], db: State, kind: Kind) {
+  require covers_write_offs(db)
+  require every id: Int { has_entry_once(found, db, id, kind) }
+  require every movement in found { is_logged(db, movement.label) }
+  claim moved(found, :bag) == all_counted(db, :bag, kind) - all_written_off(db, kind)
+  claim moved(found, :delivery) == all_counted(db, :delivery, kind)
+
+  rows = db.entries.entries()
+  prove every direction: Direction {
+    moved(found, direction) == rows.sum(row => moved_by(found, direction, row.0))
+  } by {
+    sum_by_entry(
+      db,
+      found,
+      it => it.label.id,
+      it => if it.direction == direction { it.quantity } else { 0 },
+    )
+  }
+
+  prove all_written_off(db, kind) == rows.sum(row => written_off(db, row.0, kind)) by {
+    prove every (key, agreed) in db.write_offs.entries() {
+      on_record.lost_in(agreed, kind) <= written_off(db, key.0, kind)
+    }
+
+    sum_by_entry(db, db.write_offs.entries(), row => row.0.0, row => on_record.lost_in(row.1, kind))
+  }
+
+  prove every (id, entry) in rows {
+    moved_by(found, :bag, id) + written_off(db, id, kind) == on_record.pieces_of(entry, :bag, kind)
+      and moved_by(found, :delivery, id) == on_record.pieces_of(entry, :delivery, kind)
+  }
+}
+
+// Amounts that each belong to an entry can be added up an entry at a time.
+proof fn sum_by_entry<T: Exact>(db: State, items: [T], id_of: fn(T) -> Int, amount: fn(T) -> Int) {
+  require every item in items {
+    amount(item) == 0 or any row in db.entries.entries() { row.0 == id_of(item) }
+  }
+
+  claim items.sum(amount)
+    == db.entries.entries()
+      .sum(row => items.sum(item => if id_of(item) == row.0 { amount(item) } else { 0 }))
+
+  rows = db.entries.entries()
+  prove every item in items {
+    amount(item) == rows.sum(row => if id_of(item) == row.0 { amount(item) } else { 0 })
+  } by {
+    only_one_row_matches(rows, id_of(item), amount(item))
+  }
+
+  sum_by_rows_or_columns(
+    items,
+    rows,
+    (item, row) => if id_of(item) == row.0 { amount(item) } else { 0 },
+    amount,
+    row => items.sum(item => if id_of(item) == row.0 { amount(item) } else { 0 }),
+  )
+}
+
+proof fn only_one_row_matches(rows: [(Int, Entry)], id: Int, amount: Int) {
+  require rows.strictly_sorted((a, b) => a.0 < b.0)
+  claim rows.sum(row => if id == row.0 { amount } else { 0 })
+    == if any row in rows { row.0 == id } { amount } else { 0 }
+
+  if rows.size > 0 { only_one_row_matches(rows[..rows.size - 1], id, amount) }
+}
