@@ -3,7 +3,6 @@ import time
 import tzdata
 import ../share/linen { Direction, Kind }
 import ../share/settling { Label, pieces_in }
-import ./entry { Entry }
 import ./ledger {
   Ledger, Movement, moved, moved_by, only_listing_is_its_share, share_of, times_listed,
 }
@@ -79,6 +78,7 @@ pub fn ledger_of(db: State, kind: Kind) -> Ledger {
       and every credit in receipt.credits { is_logged(db, credit.bag) }
   }
 
+  // No bag is listed as short twice.
   claim every id: Int { times_listed(result.shortages, id) <= 1 }
 
   found = movements(db, kind)
@@ -109,7 +109,6 @@ pub fn owed_to(db: State, bag_id: Int, kind: Kind) -> Int {
 
   account = ledger_of(db, kind)
   prove every receipt in account.receipts { share_of(receipt.credits, bag_id) >= 0 }
-  prove account.credited_to(bag_id) >= 0
   proof only_listing_is_its_share(account.shortages, bag_id)
   account.shortages.first_where(shortage => shortage.bag.id == bag_id)?.quantity else 0
 }

@@ -72,10 +72,6 @@ fn Statement.new(db: State, today: time.Date, wanted: YearMonth?) -> Statement {
 
   prove every kind: Kind {
     total_under(by_kind[Int(kind)], :closing, this_month) == by_kind[Int(kind)].sum(change_in_debt)
-  } by {
-    prove every flow in by_kind[Int(kind)] {
-      part_under(flow, :closing, this_month) == change_in_debt(flow)
-    }
   }
 
   has_earlier = by_kind.any(flows => flows.any(flow => flow.date < month.first_day()))

@@ -45,11 +45,6 @@ proof fn sum_by_entry<T: Exact>(db: State, items: [T], id_of: fn(T) -> Int, amou
       .sum(row => items.sum(item => if id_of(item) == row.0 { amount(item) } else { 0 }))
 
   rows = db.entries.entries()
-  prove every item in items {
-    amount(item) == rows.sum(row => if id_of(item) == row.0 { amount(item) } else { 0 })
-  } by {
-    only_one_row_matches(rows, id_of(item), amount(item))
-  }
 
   sum_by_rows_or_columns(
     items,
@@ -58,12 +53,4 @@ proof fn sum_by_entry<T: Exact>(db: State, items: [T], id_of: fn(T) -> Int, amou
     amount,
     row => items.sum(item => if id_of(item) == row.0 { amount(item) } else { 0 }),
   )
-}
-
-proof fn only_one_row_matches(rows: [(Int, Entry)], id: Int, amount: Int) {
-  require rows.strictly_sorted((a, b) => a.0 < b.0)
-  claim rows.sum(row => if id == row.0 { amount } else { 0 })
-    == if any row in rows { row.0 == id } { amount } else { 0 }
-
-  if rows.size > 0 { only_one_row_matches(rows[..rows.size - 1], id, amount) }
 }
