@@ -37,7 +37,7 @@ export query overview(_user: User, db: State, now: Now) -> Overview {
 }
 
 pub fn Overview.new(db: State, today: time.Date) -> Overview {
-  claim result.kinds.map(row => row.kind) == Kind.all
+  claim result.today == today and result.kinds.map(row => row.kind) == Kind.all
 
   // Every piece that was sent is back, written off or shown as owed, and every piece that was
   // delivered is back or shown as extra.
