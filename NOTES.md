@@ -33,11 +33,11 @@ Nobody joins without an invitation, and a visitor sees nothing.
 
 ### The log
 - No count is ever erased. A correction or a cancellation keeps what was there, and says who changed it and why.
-- No count is empty, or given a date that hasn't come yet.
+- No count is empty, or dated in the future.
 
 ## Other rules that a user would notice
 - Counts take effect in the order of their dates, and within a day in the order that they were entered.
-- A bag's age is in calendar days, in the guesthouse's time zone.
+- A bag's age is in calendar days, in the guesthouse's time zone. Counts keep their dates if that zone is changed, even one whose day hasn't yet begun there.
 - Pieces are in the wash until the laundry's usual days have passed, and then running late until they're missing. Those limits start at 3 and 14 days, and a change also applies to bags that are already out.
 - A count has up to 999 of each kind, and can be dated up to 90 days back. Entering or correcting one late changes the credits and statements that follow it.
 - Either side can propose a write-off, for one bag's shortage of one kind. A different number from either side replaces the proposal.

@@ -12,29 +12,37 @@ Open http://127.0.0.1:8081 and sign in with those, as the head housekeeper. From
 To check it, run `stet prove --thorough` and `stet test --thorough --scripts`, which need Node 22.15 or later, Chromium and Python 3.
 
 ## What's proved and what's tested
-Proved, for every input:
-- The function that settles a delivery gives no bag a piece while an older one is short, and calls nothing extra while any bag is short. It's handed the bags oldest first, and only those that had been sent by then.
-- In each kind's ledger, every piece that's due is either back or still owed, and every piece that came back is either credited or extra.
-- An age counts as missing exactly when it's over the agreed days.
-- The one function that can open a house note never opens it for the laundry.
+**Proved of the figures,** for any saved log and write-offs, including counts that were canceled, corrected or entered late:
+- Each piece in a bag is back, written off or still out, and each piece in a delivery is credited or extra. That holds for each kind by itself, so a towel never settles a sheet.
+- No delivery gives a bag a piece while an older one is short, or has any extra while a bag that had left by then is short. None settles a bag that left after it.
+- The overview's totals account for every piece in that way, and each bag that it lists has what it's still owed. Its pieces are missing exactly when their bag's date is more than the agreed days ago.
+- A statement adds up, and begins where the month before ended. The latest one ends at the overview's total.
 
-Reading the saved log into those ledgers, working out a bag's age, and turning the ledgers into figures are only tested.
-
-Proved for every mutation, and also checked on every save:
-- A write-off is made from one side's open proposal and the other side's consent to the same quantity, and uses that proposal up.
+**Proved for every mutation,** and also checked on every save:
+- A write-off is made from one side's open proposal and the other side's consent to the same quantity, given from a different account. It uses that proposal up.
 - People only count and agree in their own name, and only agree for their own side.
-- A write-off is for no more than the app then finds the bag to be owed, and is never changed or removed.
+- A write-off is for no more than its bag took, less what has come back or been written off already.
+- A write-off is never changed or removed, and its bag is never canceled or left with fewer pieces than were written off. The server won't start on data from another release whose bags lack those pieces.
 - No count is erased. A change to one keeps what it said, and who changed it.
 
-Checked on every save, but not proved: who may count, correct, write notes and set the terms; that a write-off's two consents are from different accounts; that no count is empty or in the future; and that a bag keeps the pieces that were written off.
+It's also proved that the one function that can open a house note never opens it for the laundry.
 
-Everything else is only tested, including the page, the statement, the warning of a carried loss, the mail, and that a valid request is accepted. The tests compare the ledger with a piece-by-piece model, and cover stale screens, people acting at once, lost replies, crashes, leaks of notes and email addresses, and a log of 7,300 counts.
+**Where the proofs stop.** They take the store's word for its rows, say nothing of a call that panics, and end at the figures that the server sends. They're given today's date, so finding that from the clock and the time zone is only tested. So is which month a statement puts each count and write-off in, and its line of extras.
+
+**Checked on every save, but not proved:** who may count, correct, write notes, set names and set the terms, and that no count is empty or in the future.
+
+**Everything else is only tested,** including the page, the log's rows and each entry's story, the list of shortages, the delivery form's preview, the lapsing of proposals, the warning of a carried loss, the spreadsheet, the mail, and that a valid request is accepted.
+- Drawn histories go through the real mutations and through a piece-by-piece model. The two have to agree on each refusal, and on the overview, the shortages, the stories, the preview and the statements. They use the starting terms, and up to five pieces of a kind in each count.
+- People act at once in some 200 orders for each of four races. One sets an agreement against eight things that could overtake it.
+- Someone who has left is refused by every route that needs an account, and is sent no more mail.
+- Other tests cover stale screens, lost replies, crashes, leaks of notes and email addresses, and a log of 7,300 counts.
 
 The head housekeeper manages accounts and names, so could invite a second address of their own as the laundry's contact. The real contact would see such a write-off in the list, but the app can't prevent it.
 
 ## Finding your way around
-- share/settling.stet and src/ledger.stet work out what's owed. No figure is saved, only the log and the write-offs.
+- share/settling.stet, src/ledger.stet and src/books.stet work out what's owed. No figure is saved, only the log and the write-offs.
 - src/state.stet has the data and its rules, and src/access.stet says who may do what.
+- src/on_record.stet says what the saved rows mean to the claims, and src/model.tests is the tests' plain version of the app.
 - site/src/ has a file for each screen.
 
 The page uses Stet's look, data table, dialogs, menus, tabs, toasts, combobox, avatars and icons. It leaves out tooltips, since housekeepers use phones and every figure is labeled. The washing line and the counters are its own, as Stet has no such parts.
