@@ -2,7 +2,7 @@
 // order of its tasks, which tries many more orders than `simulate` can fit in for a whole scene.
 import calls { Edit, Seen }
 import tasks
-import server/scenarios { Call, TestClient }
+import server/scenarios { Call, Reply, TestClient }
 import ./amending { Revision }
 import ./counting { send, tally }
 import ./figures
@@ -102,5 +102,33 @@ test "counts that race get their own numbers, and no towel is credited twice" (l
     rows = [1, 2, 3, 4].map(id => hana.send(Server.story.of_entry(id)).row)
     expect rows.map(row => (row.title, row.remainder.total())).sorted()
       == [("Bag 1", 0), ("Delivery 1", 0), ("Delivery 2", 0), ("Delivery 3", 2)]
+  })
+}
+
+// ## Calls that are overtaken by a change of role
+
+// The call begins before `meanwhile` is sent, but its body only arrives afterward.
+fn overtaken(call: Call, meanwhile: Call) -> Reply {
+  slow = Call { ..call, send_duration: 5s }
+  replies = tasks.map_index(2, i => {
+    if i == 0 { return slow.send() }
+    scenarios.wait(1s)
+    meanwhile.send()
+  })
+
+  expect replies[1].status() == 200
+  copy replies[0]
+}
+
+test "a contact who becomes a head housekeeper mid-call doesn't speak for the laundry" {
+  play(() => {
+    (hana, lee) = five_missing()
+    _ = overtaken(
+      lee.new_call(Server.writing_off.agree(oldest_shortage(lee), 5)),
+      hana.new_call(Server.people.set_role(people.id_of(hana, "lee"), :head)),
+    )
+
+    says(hana, 5)
+    expect hana.send(Server.figures.overview()).kinds[0].owed == 5
   })
 }
