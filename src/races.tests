@@ -3,11 +3,15 @@
 import calls { Edit, Seen }
 import tasks
 import server/scenarios { Call, Reply, TestClient }
+import ../share/roles { Role }
+import ../share/terms { Terms }
+import ./agreement
 import ./amending { Revision }
 import ./counting { send, tally }
 import ./figures
 import ./main { play }
-import ./people { head }
+import ./notes
+import ./people { head, invited }
 import ./story
 import ./writing_off { five_missing, oldest_shortage, says }
 
@@ -130,5 +134,52 @@ test "a contact who becomes a head housekeeper mid-call doesn't speak for the la
 
     says(hana, 5)
     expect hana.send(Server.figures.overview()).kinds[0].owed == 5
+  })
+}
+
+// Each kind of change, and who may make it when Max has a proposal open for the laundry.
+table Deed    | housekeeper: Bool | laundry: Bool | head: Bool {
+  counting    | true              | false         | true
+  correcting  | true              | false         | true
+  canceling   | true              | false         | true
+  noting      | true              | false         | true
+  agreeing    | false             | true          | true
+  declining   | false             | false         | true
+  withdrawing | false             | true          | false
+  set_terms   | false             | false         | true
+  inviting    | false             | false         | true
+}
+
+fn Deed.call(self, doer: TestClient) -> Call {
+  seen = oldest_shortage(doer)
+  match self {
+    :counting => Rival.delivering.call(doer, doer)
+    :correcting => Rival.recounting.call(doer, doer)
+    :canceling => Rival.canceling.call(doer, doer)
+    :noting => doer.new_call(Server.notes.write(1, Edit.of("", "Torn")))
+    :agreeing => doer.new_call(Server.writing_off.agree(seen, 3))
+    :declining => doer.new_call(Server.writing_off.decline(seen, "No"))
+    :withdrawing => doer.new_call(Server.writing_off.withdraw(seen))
+    :set_terms => doer.new_call(Server.agreement.change(Edit.of(Terms {}, Terms { due_days: 1 })))
+    :inviting => doer.new_call(Server.people.invite("Cy", "cy@example.com", :head))
+  }
+}
+
+test "nothing is saved in a role that its caller has lost, whatever their new one is" {
+  set_time_limit(5m)
+  (deed, was, becomes) = (each(Deed.all), each(Role.all), each(Role.all))
+  play(() => {
+    (hana, (dee, dee_id)) = (head(), invited("Dee", :head))
+    _ = send(dee, tally(20, sheets: 5))
+    says(invited("Max", :laundry).0, 3)
+    hana.send(Server.people.set_role(dee_id, was))
+
+    reply = overtaken(deed.call(dee), hana.new_call(Server.people.set_role(dee_id, becomes)))
+    was_allowed = [deed.housekeeper, deed.laundry, deed.head][Int(was)]
+    expect if was_allowed and becomes == was {
+      reply.status() == 200
+    } else {
+      reply.status() is 403 | 409
+    }
   })
 }
