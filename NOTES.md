@@ -17,7 +17,7 @@
 | Propose, agree to or decline a write-off | no | for the guesthouse | for the laundry |
 | Set the agreed days, see email addresses, invite people and give roles | no | yes | no |
 
-Nobody joins without an invitation, and a visitor sees nothing.
+Nobody joins without an invitation, and a visitor sees nothing. Nothing is saved in a role that its author has lost, even if it was already on its way.
 
 ### Returns
 - A return always settles the oldest bag that's still owed that kind. A towel never settles a sheet.

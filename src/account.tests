@@ -1,7 +1,8 @@
 import test_tabs { BrowserTab, open_tab }
 import server/scenarios { Checkpoint, TestClient, anonymous, as_user, becomes_true, last_as_reply }
 import ./main { play }
-import ./people { housekeeper }
+import ./people { head, housekeeper, laundry }
+import ./reset
 
 // Returns the code at the end of the link in the newest mail to them.
 pub fn mailed_code(name: Str, since: Checkpoint) -> Text {
@@ -33,5 +34,20 @@ test "signing in takes the right password, which its owner can change" with scen
     tab.type("New password", "another-password")
     tab.click("Change password")
     expect tab.is_visible("Your password has been changed.")
+  })
+}
+
+// These changes aren't made in the role of whoever is signed in, which mustn't count as losing it.
+test "anyone can reset a password or sign in on a browser that's already signed in" with scenarios {
+  play(() => {
+    (hana, lee) = (head(), laundry())
+    scenarios.wait(11m)  // An address is sent at most one link in ten minutes.
+    (browser, name, since) = ([hana, lee][each(0, 1)], each("hana", "lee"), scenarios.checkpoint())
+    browser.send(Server.reset.send_link("{name}@example.com"))
+    if each(true, false) {
+      browser.send(Server.reset.set_password(mailed_code(name, since), "a-password"))
+    }
+
+    browser.send(Server.account.sign_in("{name}@example.com", "a-password"))
   })
 }

@@ -10,6 +10,13 @@ import ./write_off { Pending, shortage_key }
 // A job or a visitor has no user id, but has a housekeeper's rank.
 pub fn is_from_guesthouse(tx: Tx) -> Bool { tx.user_id != "" and tx.role != Role.laundry.rank }
 
+// `tx.role` is from when the call began. The store refuses a caller whose rank has since been
+// lowered, but here a higher rank takes rights away too.
+pub fn role_is_current(tx: Tx) -> Bool {
+  caller = tx.members.get(tx.caller_id) else return true
+  caller.role == tx.role
+}
+
 // ## Counts
 
 pub fn counts_are_own(before: State, after: State, tx: Tx) -> Bool {

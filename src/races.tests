@@ -165,6 +165,11 @@ fn Deed.call(self, doer: TestClient) -> Call {
   }
 }
 
+fn saved_rows() -> List<scenarios.StoredRow> {
+  // Giving a role changes the library's own tables.
+  scenarios.stored_rows().filter(row => not row.table.starts_with("kit_"))
+}
+
 test "nothing is saved in a role that its caller has lost, whatever their new one is" {
   set_time_limit(5m)
   (deed, was, becomes) = (each(Deed.all), each(Role.all), each(Role.all))
@@ -174,12 +179,10 @@ test "nothing is saved in a role that its caller has lost, whatever their new on
     says(invited("Max", :laundry).0, 3)
     hana.send(Server.people.set_role(dee_id, was))
 
+    before = saved_rows()
     reply = overtaken(deed.call(dee), hana.new_call(Server.people.set_role(dee_id, becomes)))
     was_allowed = [deed.housekeeper, deed.laundry, deed.head][Int(was)]
-    expect if was_allowed and becomes == was {
-      reply.status() == 200
-    } else {
-      reply.status() is 403 | 409
-    }
+    is_saved = was_allowed and becomes == was
+    expect (saved_rows() != before) == is_saved and (reply.status() == 200) == is_saved
   })
 }

@@ -112,6 +112,13 @@ pub State is saved_state.Stored {
     // A new table won't compile until it's listed here. Give it a rule, or write `name: _`.
     State { names, notes, agreement, entries: _, pending: _, write_offs } = after
 
+    // The other rules go by `tx.role`. No mutation tests this one, so it has its own message.
+    tx.guard_rule(
+      "nobody acts in a role that they've lost",
+      house_rules.role_is_current(tx),
+      message: "Your role has just been changed, so that wasn't saved.",
+    )
+
     only_own_name = names.all_changes(before.names, (member_id, _, _) => member_id == tx.user_id)
     tx.guard_rule(
       "only the head housekeeper can set someone else's name",
