@@ -112,8 +112,8 @@ test "counts that race get their own numbers, and no towel is credited twice" (l
 // ## Calls that are overtaken by a change of role
 
 // The call begins before `meanwhile` is sent, but its body only arrives afterward.
-fn overtaken(call: Call, meanwhile: Call) -> Reply {
-  slow = Call { ..call, send_duration: 5s }
+fn overtaken(call: Call, meanwhile: Call, held: Duration = 5s) -> Reply {
+  slow = Call { ..call, send_duration: held }
   replies = tasks.map_index(2, i => {
     if i == 0 { return slow.send() }
     scenarios.wait(1s)
@@ -184,5 +184,20 @@ test "nothing is saved in a role that its caller has lost, whatever their new on
     was_allowed = [deed.housekeeper, deed.laundry, deed.head][Int(was)]
     is_saved = was_allowed and becomes == was
     expect (saved_rows() != before) == is_saved and (reply.status() == 200) == is_saved
+  })
+}
+
+test "a housekeeper who joins the laundry can't hold a query open to read a note" {
+  play(() => {
+    (hana, (ann, ann_id)) = (head(), invited("Ann", :housekeeper))
+    bag = send(hana, tally(0, sheets: 5))
+    _ = hana.send(Server.notes.write(bag, Edit.of("", "Room 4")))
+    reply = overtaken(
+      ann.new_call(Server.notes.of_entry(bag)),
+      hana.new_call(Server.people.set_role(ann_id, :laundry)),
+      held: 50s,
+    )
+
+    expect not reply.contains("Room 4")
   })
 }
