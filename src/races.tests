@@ -201,3 +201,26 @@ test "a housekeeper who joins the laundry can't hold a query open to read a note
     expect not reply.contains("Room 4")
   })
 }
+
+test "a held query only shows what its caller may still see" {
+  // A new role of none stands for being disabled.
+  (was, becomes) = (each(Role.all), each(Role.all.map(role => some(role)) + [none]))
+  play(() => {
+    (hana, (dee, dee_id)) = (head(), invited("Dee", was))
+    bag = send(hana, tally(0, sheets: 5))
+    _ = hana.send(Server.notes.write(bag, Edit.of("", "Room 4")))
+    readings: List<(Call, Text, List<Role>)> = [
+      (dee.new_call(Server.story.of_entry(bag)), "Bag 1", Role.all),
+      (dee.new_call(Server.notes.of_entry(bag)), "Room 4", [:housekeeper, :head]),
+      (dee.new_call(Server.people.list()), "hana@example.com", [:head]),
+    ]
+    change = match becomes {
+      some(role) => hana.new_call(Server.people.set_role(dee_id, role))
+      none => hana.new_call(Server.people.set_disabled(dee_id, true))
+    }
+
+    (reading, secret, readers) = readings[each(0..readings.size)]
+    expect overtaken(reading, change, held: 10s).contains(secret)
+      == (readers.has(was) and readers.any(role => becomes == role))
+  })
+}
