@@ -47,4 +47,5 @@ Nobody joins without an invitation, and a visitor sees nothing. Nothing is saved
 - The latest statement ends at the overview's total. If a change of time zone takes the guesthouse back into last month, it's still for the newest month that has a count or a write-off.
 - The overview warns of a likely loss when the last three bags to get a kind back were each left short of it.
 - The other side is emailed when a write-off is proposed, agreed or declined, but not when a proposal is withdrawn or lapses.
+- A screen that was already loading when someone was disabled or demoted may still be answered, for up to about five seconds. Even then, the laundry gets no note.
 - The spreadsheet leaves out canceled counts, and a printout leaves out the house note.

@@ -2,6 +2,7 @@
 // Everyone who is signed in has been invited, and may see the figures.
 import calls
 import server/backend { Tx, User }
+import server/members { Members }
 import server/private_rows { Private }
 import ../share/roles { Role }
 import ./entry { Entry }
@@ -54,11 +55,19 @@ pub fn own_side(tx: Tx) -> Side {
     else fail calls.forbidden("Write-offs are for the head housekeeper and the laundry to agree.")
 }
 
-pub fn open_note(user: User, stored: Private<Note>) -> read Note? {
+// `user.role` is from when the call began, and a caller can hold a query open. The server only
+// stops that if their rank has been lowered, and the laundry's is above a housekeeper's.
+pub fn may_read_notes(accounts: Members, user: User) -> Bool {
+  account = accounts.get(user.id) else return false
+  may(user, :use_notes) and role_may(roles.with_rank(account.role), :use_notes)
+}
+
+pub fn open_note(accounts: Members, user: User, stored: Private<Note>) -> read Note? {
   from stored
 
   claim if user.role == Role.laundry.rank { result is none }
+  claim if accounts.get(user.id)?.role == Role.laundry.rank { result is none }
 
-  if not may(user, :use_notes) { return none }
+  if not may_read_notes(accounts, user) { return none }
   stored.read(private_rows.read_as(stored.owner))
 }

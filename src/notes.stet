@@ -1,22 +1,34 @@
 // The guesthouse's own note on a bag or a delivery. It may name a room or a guest, so the laundry
 // doesn't see it.
 import calls { Edit }
-import server/backend { User }
+import server/backend { Request, Tx, User }
+import server/members { Members }
 import server/private_rows { Private }
 import ./access
-import ./state { Note, NoteText, State }
+import ./state { database, Note, NoteText, State }
 
 // This is none for someone who may not read notes, whether or not there is one.
-export query of_entry(user: User, db: State, id: Int) -> NoteText? {
-  if not access.may(user, :use_notes) { return none }
-  stored = db.notes.get(id) else return ""
-  access.open_note(user, stored)?.text
+export query of_entry(user: User, request: Request, id: Int) -> NoteText? {
+  accounts = database.members()
+  database.read(request, db => text_for(user, db, accounts, id))
 }
 
-export mutation write(user: User, edit db: State, id: Int, change: Edit<NoteText>) -> NoteText {
+fn text_for(user: User, db: State, accounts: Members, id: Int) -> NoteText? {
+  if not access.may_read_notes(accounts, user) { return none }
+  stored = db.notes.get(id) else return ""
+  access.open_note(accounts, user, stored)?.text
+}
+
+export mutation write(
+  user: User,
+  edit db: State,
+  edit tx: Tx,
+  id: Int,
+  change: Edit<NoteText>,
+) -> NoteText {
   access.permit(user, :use_notes)
   _ = access.entry_to_read(db, user, id)
-  text = change.over(of_entry(user, db, id) else "")
+  text = change.over(text_for(user, db, tx.members, id) else "")
   db.notes.put(id, Private("guesthouse", Note { text }))
   text
 }

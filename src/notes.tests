@@ -1,5 +1,5 @@
 import test_tabs
-import server/scenarios { anonymous }
+import server/scenarios { anonymous, becomes_true }
 import server/two_worlds
 import ./access { try_counting }
 import ./counting { send, tally }
@@ -12,9 +12,10 @@ test "housekeepers share a note on a bag, and the laundry isn't offered it"
   play(() => {
     (hana, lee) = (head(), laundry())
     bag = send(hana, tally(0, towels: 3))
-    tab = housekeeper("Ann").open_tab("/log/{bag}")
+    (tab, office) = (housekeeper("Ann").open_tab("/log/{bag}"), hana.open_tab("/log/{bag}"))
     tab.type("House note", "Room 4, wine stain")
     tab.click("Save the note")
+    expect becomes_true(5s, () => office.value("House note") == "Room 4, wine stain")
     expect hana.open_tab("/log/{bag}").value("House note") == "Room 4, wine stain"
     expect not lee.open_tab("/log/{bag}").is_visible("Save the note")
 

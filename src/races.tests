@@ -220,7 +220,12 @@ test "a held query only shows what its caller may still see" {
     }
 
     (reading, secret, readers) = readings[each(0..readings.size)]
-    expect overtaken(reading, change, held: 10s).contains(secret)
-      == (readers.has(was) and readers.any(role => becomes == role))
+    reply = overtaken(reading, change, held: 10s)
+    if readers.has(was) and readers.any(role => becomes == role) {
+      // After a rank is lowered, the server has the page ask again.
+      expect (if reply.status() == 503 { reading.send() } else { reply }).contains(secret)
+    } else {
+      expect not reply.contains(secret)
+    }
   })
 }
