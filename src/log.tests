@@ -32,6 +32,19 @@ test "the log can be searched, filtered, turned round and paged" with scenarios 
   })
 }
 
+test "every box can be checked, but a far longer filter is refused" with scenarios {
+  play(() => {
+    hana = head()
+    _ = send(hana, tally(0, towels: 1))
+    every_box = Status.all.map(it => Text("status:{it.name}"))
+      + Direction.all.map(it => Text("direction:{it.name}"))
+    expect titles(hana, Query { filter: every_box.join(",") }) == ["Bag 1"]
+
+    made_up = List.filled_by(1_000, i => Text("status:{i}"))
+    expect titles(hana, Query { filter: made_up.join(",") }) fails e and e.kind is :invalid
+  })
+}
+
 fn titles(reader: scenarios.TestClient, query: Query) -> List<Text> {
   reader.send(Server.log.page(query)).rows.map(row => row.title)
 }
