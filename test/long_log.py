@@ -7,6 +7,7 @@ import os
 import subprocess
 import tempfile
 import time
+import urllib.error
 import urllib.request
 import uuid
 from contextlib import contextmanager
@@ -64,6 +65,25 @@ def check_the_figures():
     assert len(browser.open(f"{URL}/linen-log.csv", timeout=30).readlines()) == 2 * BAGS + 1
 
 
+def check_the_largest_queries():
+    """Each is answered or refused in a few hundredths of a second, unless the work outgrows its length."""
+    words = [f"w{number}" for number in range(100_000)]
+    for query in [
+        {"filter": ",".join(f"status:{word}" for word in words)},
+        {"filter": ",".join(f"direction:{word}" for word in words)},
+        {"search": "e " * 500_000},
+        {"search": "e" * 1_000_000},
+        {"sort": ",".join(words)},
+    ]:
+        started = time.monotonic()
+        try:
+            call("log/page", query=query)
+        except urllib.error.HTTPError as refusal:
+            assert refusal.code == 400
+        took = time.monotonic() - started
+        assert took < 3, f"{str(query)[:40]} took {took:.0f} s"
+
+
 with tempfile.TemporaryDirectory() as folder:
     with server(folder):
         fill_the_log()
@@ -71,3 +91,4 @@ with tempfile.TemporaryDirectory() as folder:
         started = time.monotonic()
         check_the_figures()
         print(f"Three screens and the spreadsheet took {time.monotonic() - started:.2f} s.")
+        check_the_largest_queries()
