@@ -48,4 +48,5 @@ Nobody joins without an invitation, and a visitor sees nothing. Nothing is saved
 - The overview warns of a likely loss when the last three bags to get a kind back were each left short of it.
 - The other side is emailed when a write-off is proposed, agreed or declined, but not when a proposal is withdrawn or lapses.
 - A screen that was already loading when someone was disabled or demoted may still be answered, for up to about five seconds. Even then, the laundry gets no note.
+- A search of the log, with its filters, is refused if it's over 2,000 bytes.
 - The spreadsheet leaves out canceled counts, and a printout leaves out the house note.

@@ -1,4 +1,5 @@
 // The list of every bag and delivery.
+import calls
 import fields
 import text_search
 import time
@@ -66,7 +67,14 @@ pub fn all_rows(db: State, now: Moment) -> List<LogRow> {
   rows
 }
 
+// A very long search or filter takes seconds. Checking every box takes under 150 bytes.
+const max_query_bytes = 2_000
+
 export query page(_user: User, db: State, now: Now, query: Query) -> ServerPage<LogRow> {
+  if query.search.size + query.filter.size + query.sort.size > max_query_bytes {
+    fail calls.invalid("That search is too long.")
+  }
+
   (words, directions, statuses) =
     (query.search_words(), query.filter_values("direction"), query.filter_values("status"))
   var rows = all_rows(db, now)
