@@ -89,6 +89,18 @@ test "nothing is agreed if the number changes while the question is open" with t
   })
 }
 
+test "asking for another number doesn't agree to the one that was proposed" with test_tabs {
+  play(() => {
+    (hana, lee) = five_missing()
+    says(hana, 5)
+    tab = lee.open_tab("/write-offs")
+    tab.click("Another number of sheets from Bag 1")
+    tab.type("Message (optional)", "We only lost three")
+    tab.click("Propose")
+    expect lee.send(Server.shortages.written_off()).is_empty()
+  })
+}
+
 test "only agreed write-offs are on record, with who agreed for each side" with test_tabs {
   play(() => {
     (hana, lee) = five_missing()
