@@ -101,6 +101,38 @@ test "asking for another number doesn't agree to the one that was proposed" with
   })
 }
 
+test "whatever number is named, the page asks before it writes anything off" with test_tabs {
+  set_time_limit(5m)
+  (proposed, named, is_own) = (each(2, 5), each(2, 5), each(false, true))
+  play(() => {
+    (hana, lee) = five_missing()
+    says(if is_own { lee } else { hana }, proposed)
+    tab = lee.open_tab("/write-offs")
+    tab.click(
+      "{if is_own { "Change the proposal for" } else { "Another number of" }} sheets from Bag 1"
+    )
+    began_as = tab.value("How many, out of 5")
+    tab.type("How many, out of 5", "{named}")
+    tab.click("Propose")
+    expect lee.send(Server.shortages.written_off()).is_empty()
+
+    // The field never puts a number in their mouth.
+    expect began_as == if is_own { "{proposed}" } else { "" }
+    if is_own or named != proposed {
+      expect tab.texts(css(".word strong")) == ["Yet to answer", "Proposed {named}"]
+      return
+    }
+
+    tab.press("escape")
+    expect lee.send(Server.shortages.written_off()).is_empty()
+    tab.type("Message (optional)", "Sorry")
+    tab.click("Propose")
+    tab.click("Write off")
+    expect lee.send(Server.shortages.written_off()).map(it => Text("{it.pieces}: {it.remarks}"))
+      == ["{named} sheets: Sorry"]
+  })
+}
+
 test "only agreed write-offs are on record, with who agreed for each side" with test_tabs {
   play(() => {
     (hana, lee) = five_missing()
