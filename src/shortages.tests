@@ -80,7 +80,14 @@ test "nothing is agreed if the number changes while the question is open" with t
     (hana, lee) = five_missing()
     says(hana, 1)
     tab = lee.open_tab("/write-offs")
-    tab.click("Agree to 1 of the sheets from Bag 1")
+    if each(true, false) {
+      tab.click("Agree to 1 of the sheets from Bag 1")
+    } else {
+      tab.click("Another number of sheets from Bag 1")
+      tab.type("How many, out of 5", "1")
+      tab.click("Propose")
+    }
+
     says(hana, 5)
     wait(3s)
     tab.click("Write off")

@@ -2,8 +2,8 @@
 import calls
 import widgets/dialog
 import widgets/toasts
-import ../../src/shortages { Shortage }
-import ../../src/write_off { Side }
+import ../../src/shortages { Offer, Shortage }
+import ../../src/write_off { Quantity, Remark, Side }
 import ../../src/writing_off { Position }
 import ./layout { Field }
 
@@ -13,18 +13,16 @@ pub view Answers(shortage: Shortage, my_side: Side) {
   live position = shortage.position
   live decision = calls.deciding_on(@position)
   live subject: Text = "{@position.kind.name} from Bag {shortage.bag.label.number}"
-  live open_offer = if @position.proposal_id is none { none } else { shortage.offer }
   var asking: Asking? = none
 
   fn accept(quantity: Int) {
-    question = "Write off {@position.kind.counted(quantity)} from Bag {shortage.bag.label.number}?"
-    if await dialog.confirm(question, detail: "This can't be undone.", accept: "Write off") {
+    if await confirm_write_off(shortage, quantity) {
       announce(await Server.writing_off.agree(@decision.seen, quantity))
     }
   }
 
   <div class="row">
-    match @open_offer {
+    match open_offer(shortage) {
       none => <button aria-label="Propose a write-off of {@subject}" on.click={@asking = :quantity}>
         "Propose a write-off"
       </button>
@@ -62,30 +60,48 @@ pub view Answers(shortage: Shortage, my_side: Side) {
     }
   </div>
   if @asking == :quantity {
-    <ProposeDialog position={@position} subject={@subject} on.close={@asking = none}/>
+    <ProposeDialog shortage={shortage} my_side={my_side} subject={@subject} on.close={@asking = none}/>
   }
   if @asking == :reason {
     <DeclineDialog position={@position} subject={@subject} on.close={@asking = none}/>
   }
 }
 
+fn open_offer(shortage: Shortage) -> Offer? {
+  if shortage.position.proposal_id is none { none } else { shortage.offer }
+}
+
+fn confirm_write_off(shortage: Shortage, quantity: Int) -> Bool {
+  pieces = shortage.position.kind.counted(quantity)
+  question = "Write off {pieces} from Bag {shortage.bag.label.number}?"
+  await dialog.confirm(question, detail: "This can't be undone.", accept: "Write off")
+}
+
 // The person names their own number here, so only a change since this opened has to stop them.
-view ProposeDialog(position: Position, subject: Str, on.close) {
-  live decision = calls.deciding_on(position)
+view ProposeDialog(shortage: Shortage, my_side: Side, subject: Str, on.close) {
+  live decision = calls.deciding_on(shortage.position)
+  live suggested: Text = match open_offer(shortage) {
+    none => "{shortage.position.owed}"
+    some(own) if own.side == my_side => "{own.quantity}"
+    some(_) => ""
+  }
+
+  fn propose(quantity: Quantity, remark: Remark) {
+    is_final =
+      open_offer(shortage) is some(offer) and offer.side != my_side and offer.quantity == quantity
+    if is_final and not await confirm_write_off(shortage, quantity) { return }
+    announce(await Server.writing_off.agree(@decision.seen, quantity, remark))
+    await on.close()
+  }
 
   <dialog.Dialog aria-label="Proposal" on.close={on.close()}>
-    <form
-      on.submit={
-        announce(await Server.writing_off.agree(@decision.seen, form))
-        await on.close()
-      }
-    >
+    <form on.submit={await propose(form)}>
       <h2>"Write off {subject}"</h2>
       <Field
-        label="How many, out of {position.owed}"
+        label="How many, out of {shortage.position.owed}"
         name="quantity"
         inputmode="numeric"
-        value="{position.owed}"
+        value={@suggested}
         required
       />
       <Field label="Message (optional)" name="remark" autocomplete="off"/>
