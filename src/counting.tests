@@ -146,3 +146,12 @@ test "the form only mentions that day's bags that still stand" with scenarios, t
     expect hana.open_tab("/send").count(css(".alert")) == 0
   })
 }
+
+test "a count that was tapped out is still there after a reload" with scenarios, test_tabs {
+  play(() => {
+    tab = housekeeper("Ann").open_tab("/send")
+    for _ in 0..3 { tab.click("One more towel") }
+    tab.reload()
+    expect tab.value("Towels") == "3"
+  })
+}
