@@ -155,3 +155,41 @@ test "a count that was tapped out is still there after a reload" with scenarios,
     expect tab.value("Towels") == "3"
   })
 }
+
+type Interruption = reload | link_and_back | link_and_link
+
+test "an unfinished count outlasts an interruption, until it's logged or canceled"
+    with scenarios, test_tabs {
+  set_time_limit(5m)
+  (direction, interruption) = (each(Direction.all), each(Interruption.all))
+  play(() => {
+    (hana, address) = (head(), if direction is :bag { "/send" } else { "/receive" })
+    tab = hana.open_tab(address)
+    tab.type("Sheets", "12")
+    tab.click("One sheet fewer")
+    tab.click("One more towel")
+    tab.type("Pillowcases", "7")
+    match interruption {
+      :reload => tab.reload()
+      :link_and_back => {
+        tab.click("Log")
+        tab.back()
+      }
+      :link_and_link => {
+        tab.click("Back From the Laundry")
+        tab.click(if direction is :bag { "Send a bag" } else { "Count a delivery" })
+      }
+    }
+
+    expect Kind.all.map(kind => tab.value(kind.title)) == ["11", "1", "7"]
+    if each(true, false) {
+      tab.click("Log this {direction.name}")
+      expect hana.send(Server.story.of_entry(1)).row.counts == tally(0, 11, 1, 7).counts
+    } else {
+      tab.click("Cancel")
+    }
+
+    tab.visit(address)
+    expect Kind.all.map(kind => tab.value(kind.title)) == ["0", "0", "0"]
+  })
+}
