@@ -40,6 +40,7 @@ Nobody joins without an invitation, and a visitor sees nothing. Nothing is saved
 - A bag's age is in calendar days, in the guesthouse's time zone. Counts keep their dates if that zone is changed, even one whose day hasn't yet begun there.
 - Pieces are in the wash until the laundry's usual days have passed, and then running late until they're missing. Those limits start at 3 and 14 days, and a change also applies to bags that are already out.
 - A count has up to 999 of each kind, and can be dated up to 90 days back. Entering or correcting one late changes the credits and statements that follow it.
+- An unfinished count or correction stays on the device, for that account, until it's saved or discarded. A count from an earlier day waits for "Continue here", and keeps that day's date.
 - Either side can propose a write-off, for one bag's shortage of one kind. A different number from either side replaces the proposal. Whoever names the other side's number is asked to confirm, since that's final.
 - A proposal lapses if its bag is no longer owed that many, or if its author is disabled or given another role.
 - A write-off stands even if an earlier delivery is entered afterward. Those pieces settle the next bag, or are extra.

@@ -36,6 +36,21 @@ test "a correction changes the credits, and the laundry sees what it was"
   })
 }
 
+test "a tapped correction outlasts a reload, until it's left" with scenarios, test_tabs {
+  play(() => {
+    hana = head()
+    tab = hana.open_tab("/log/{send(hana, tally(5, sheets: 10))}")
+    tab.click("Correct")
+    tab.click("One more sheet")
+    tab.reload()
+    tab.click("Correct")
+    expect tab.value("Sheets") == "11"
+    tab.click("Leave it")
+    tab.click("Correct")
+    expect tab.value("Sheets") == "10"
+  })
+}
+
 test "a canceled delivery settles nothing until it's restored" with scenarios, test_tabs {
   play(() => {
     ann = housekeeper("Ann")

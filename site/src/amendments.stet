@@ -1,5 +1,6 @@
 // Correcting, canceling and restoring a count, and the record of that.
 import calls
+import drafts
 import editing { Draft }
 import icons { Icon }
 import locale
@@ -36,8 +37,17 @@ view CorrectionDialog(row: LogRow, on.close) {
       <h2>"Correct {row.title}"</h2>
       <TallyFields tally={edit @draft} direction={row.direction}/>
       <ReasonField/>
+      <drafts.Autosave name="correction"/>
       <footer>
-        <button type="button" on.click={on.close()}>"Leave it"</button>
+        <button
+          type="button"
+          on.click={
+            form.reset()
+            on.close()
+          }
+        >
+          "Leave it"
+        </button>
         <button class="primary">"Save the correction"</button>
       </footer>
     </form>

@@ -1,4 +1,5 @@
 // Counting a bag out, and counting a delivery in.
+import drafts
 import editing { Draft }
 import router
 import time
@@ -55,6 +56,8 @@ view CountForm(direction: Direction, today: time.Date) {
         }
       }
     </TallyFields>
+    // By itself the page keeps what's typed, but not what's tapped.
+    <drafts.Autosave name="count"/>
     <footer>
       <button
         type="button"

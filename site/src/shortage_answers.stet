@@ -60,7 +60,12 @@ pub view Answers(shortage: Shortage, my_side: Side) {
     }
   </div>
   if @asking == :quantity {
-    <ProposeDialog shortage={shortage} my_side={my_side} subject={@subject} on.close={@asking = none}/>
+    <ProposeDialog
+      shortage={shortage}
+      my_side={my_side}
+      subject={@subject}
+      on.close={@asking = none}
+    />
   }
   if @asking == :reason {
     <DeclineDialog position={@position} subject={@subject} on.close={@asking = none}/>
