@@ -1,5 +1,5 @@
-import server/scenarios { anonymous }
-import ./amending { cancel }
+import server/scenarios { anonymous, wait }
+import ./amending { cancel, recount }
 import ./counting { receive, send, tally }
 import ./main { play }
 import ./writing_off { five_missing, says }
@@ -17,5 +17,18 @@ test "the spreadsheet has each count and write-off that stands, by date" with sc
       "2027-03-01,Written off,Bag 1,2,0,0,Head housekeeper and Lee",
     ]
     expect anonymous().get("/linen-log.csv").status() == 401
+  })
+}
+
+test "a write-off isn't listed before its bag was sent" with scenarios {
+  play(() => {
+    (hana, lee) = five_missing()
+    for person in [copy lee, copy hana] { says(person, 2) }
+    wait(24h)
+    recount(hana, 1, tally(-1, sheets: 5))
+    expect lee.get("/linen-log.csv").body.replace("\"", "").lines()[1..] == [
+      "2027-03-02,Sent,Bag 1,5,0,0,Head housekeeper",
+      "2027-03-02,Written off,Bag 1,2,0,0,Head housekeeper and Lee",
+    ]
   })
 }
