@@ -12,6 +12,7 @@ import ./entry { Tally }
 import ./figures { KindRow }
 import ./model { Count, Fate, Model, Request, Target, counts_with, other }
 import ./shortages
+import ./spreadsheet { month_total }
 import ./statements
 import ./story
 import ./write_off { Side }
@@ -305,10 +306,20 @@ fn check_statements(app: App, expected: Model) {
     expect shown.lines.map(line => line.counts.towels) == expected.statement(:towels, month)
     expect shown.lines.map(line => line.counts.pillowcases)
       == expected.statement(:pillowcases, month)
+    check_spreadsheet(app, expected, month)
     expect (shown.previous is not none)
       == expected.standing_counts().any(it => it.tally.date.year_month() < month)
     if shown.previous is none { return }
     shown = statements.of_month(ann(), app.db, app.now, shown.previous)
     expect shown.next == month
+  }
+}
+
+fn check_spreadsheet(app: App, expected: Model, month: time.YearMonth) {
+  for kind in Kind.all {
+    [_, sent, back, lost, _, extra] = expected.statement(kind, month) else panic("it has six lines")
+    expect month_total(app.db, month, "Sent", kind) == sent
+    expect month_total(app.db, month, "Delivered", kind) == back + extra
+    expect month_total(app.db, month, "Written off", kind) == lost
   }
 }

@@ -1,8 +1,22 @@
+import time
 import server/scenarios { anonymous, wait }
 import ./amending { cancel, recount }
 import ./counting { receive, send, tally }
 import ./main { play }
 import ./writing_off { five_missing, says }
+
+// Adds up one kind's column, as a bookkeeper would, over the rows of that month that say `what`.
+pub fn month_total(db: State, month: time.YearMonth, what: Str, kind: Kind) -> Int {
+  var sheet = sheet_of(db), total = 0
+  for line in sheet.take_text().replace("\"", "").lines() {
+    cells = line.split(',').list()
+    if cells[0].starts_with(month.text()) and cells[1] == what {
+      total += cells[3 + Int(kind)].to_int() else panic("not a number")
+    }
+  }
+
+  total
+}
 
 test "the spreadsheet has each count and write-off that stands, by date" with scenarios {
   play(() => {
