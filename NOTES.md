@@ -44,7 +44,7 @@ Nobody joins without an invitation, and a visitor sees nothing. Nothing is saved
 - Either side can propose a write-off, for one bag's shortage of one kind. A different number from either side replaces the proposal. Whoever names the other side's number is asked to confirm, since that's final.
 - A proposal lapses if its bag is no longer owed that many, or if its author is disabled or given another role.
 - A write-off stands even if an earlier delivery is entered afterward. Those pieces settle the next bag, or are extra.
-- A statement puts a write-off in the month that it was agreed, but never before its bag's date.
+- Statements and the spreadsheet date a write-off by the day that it was agreed, but never before its bag's date.
 - The latest statement ends at the overview's total. If a change of time zone takes the guesthouse back into last month, it's still for the newest month that has a count or a write-off.
 - The overview warns of a likely loss when the last three bags to get a kind back were each left short of it.
 - The other side is emailed when a write-off is proposed, agreed or declined, but not when a proposal is withdrawn or lapses.

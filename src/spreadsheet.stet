@@ -48,7 +48,7 @@ fn write_off_row(db: State, agreed: WriteOff) -> Row {
   Row {
     what: "Written off",
     title: db.bag_of(agreed.proposal).title(),
-    tally: Tally { date: agreed.date, counts },
+    tally: Tally { date: db.date_in_accounts(agreed), counts },
     by: Side.all.map(side => Text(account.name_of(db, agreed.signer(side)))).join(" and "),
   }
 }

@@ -1,5 +1,6 @@
 // What the server saves, and the rules that it follows. Rows are held in memory, and each change is
 // synced to a log on disk before the reply is sent.
+import time
 import server/members
 import server/private_rows { Private }
 import server/saved_state
@@ -72,6 +73,11 @@ pub fn State.written_off(self, bag_id: Int, kind: Kind) -> Int {
 
 pub fn State.bag_of(self, proposal: Proposal) -> Entry {
   @entries.get(proposal.bag_id) else panic("a bag is never removed")
+}
+
+// A write-off follows its bag to a later date, or the months between would owe less than nothing.
+pub fn State.date_in_accounts(self, agreed: WriteOff) -> time.Date {
+  max(agreed.date, @bag_of(agreed.proposal).tally.date)
 }
 
 pub fn State.open_proposal(self, bag_id: Int, kind: Kind) -> Proposal? {

@@ -126,9 +126,7 @@ fn flows_of(db: State, kind: Kind) -> List<Flow> {
       == sent - account.credited() - write_offs[..at].sum(it => lost_in(it, kind))
 
     if agreed.proposal.kind != kind { continue }
-
-    // If the bag has since been given a later date, the months between would owe less than nothing.
-    date = max(agreed.date, db.bag_of(agreed.proposal).tally.date)
+    date = db.date_in_accounts(agreed)
     flows.push(Flow { heading: :written_off, date, quantity: agreed.acceptance.quantity })
   }
 
