@@ -90,6 +90,23 @@ test "a loss that never grows old gets a warning, until it's written off"
   })
 }
 
+test "the warning is still true if each delivery also brings one bag back in full"
+    with scenarios, test_tabs {
+  play(() => {
+    hana = head()
+    for age in [9, 6, 3] {
+      for _ in 0..2 { _ = send(hana, tally(age, towels: 10)) }
+      _ = receive(hana, tally(age - 2, towels: if age == 9 { 18 } else { 20 }))
+    }
+
+    // Those are Bags 2, 4 and 6, and not the last three.
+    expect hana.open_tab("/").has_text(
+      css(".alert.warning"),
+      "2 towels may be lost. The latest deliveries have left 3 different bags at least that short",
+    )
+  })
+}
+
 test "the newest five extras are listed, and the log has the rest" with scenarios, test_tabs {
   play(() => {
     hana = head()
