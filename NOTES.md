@@ -46,7 +46,7 @@ Nobody joins without an invitation, and a visitor sees nothing. Nothing is saved
 - A write-off stands even if an earlier delivery is entered afterward. Those pieces settle the next bag, or are extra.
 - Statements and the spreadsheet date a write-off by the day that it was agreed, but never before its bag's date.
 - The latest statement ends at the overview's total. If a change of time zone takes the guesthouse back into last month, it's still for the newest month that has a count or a write-off.
-- The overview warns of a likely loss when the last three bags to get a kind back were each left short of it.
+- The overview warns of a likely loss when the latest deliveries of a kind have each left a bag partly settled, and that has happened to three different bags.
 - The other side is emailed when a write-off is proposed, agreed or declined, but not when a proposal is withdrawn or lapses.
 - A screen that was already loading when someone was disabled or demoted may still be answered, for up to about five seconds. Even then, the laundry gets no note.
 - A search of the log, with its filters, is refused if it's over 2,000 bytes.

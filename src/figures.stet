@@ -17,7 +17,7 @@ pub data KindRow { kind: Kind, washing: Int, late: Int, missing: Int, owed: Int,
 
 pub KindRow is fields.Fields
 
-// Each of the last `bags` bags to come back was left at least `quantity` short.
+// The latest deliveries have left `bags` different bags at least `quantity` short.
 pub data Carried { key kind: Kind, quantity: Int, bags: Int }
 
 // The bags are oldest first, and the extras newest first.

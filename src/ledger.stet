@@ -86,14 +86,14 @@ fn Ledger.receive(edit self, delivery: Label, quantity: Pieces) {
 pub fn place(label: Label) -> (Int, Int) { (label.date.day_number(), label.id) }
 
 // Lost pieces are made up from the next bag, and so never grow old while deliveries keep coming.
-// What gives them away is that bag after bag is left short. This returns the least that the last
-// few were left short by, or 0 if there haven't been that many.
-pub fn Ledger.carried_shortfall(self, bags_in_a_row: Int) -> Int {
+// What gives them away is that bag after bag is left short. This goes back until the deliveries
+// have stopped at that many different bags, and returns the least that one was left short by, or 0.
+pub fn Ledger.carried_shortfall(self, bags: Int) -> Int {
   var by_bag = Map<Int, Int>()
   for receipt in reverse @receipts {
     last_credit = receipt.credits.last() else return 0
     if not by_bag.has(last_credit.bag.id) { by_bag[last_credit.bag.id] = receipt.left_short }
-    if by_bag.size == bags_in_a_row { return by_bag.values().min() else 0 }
+    if by_bag.size == bags { return by_bag.values().min() else 0 }
   }
 
   0

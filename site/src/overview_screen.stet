@@ -51,7 +51,7 @@ view CarriedWarning(carried: Carried) {
   <p class="alert warning">
     <span>
       <strong>"{carried.kind.counted(carried.quantity)} may be lost."</strong>
-      " The last {carried.bags} bags to come back were each left at least that short, and newer linen keeps covering the gap. "
+      " The latest deliveries have left {carried.bags} different bags at least that short, and newer linen keeps covering the gap. "
       <a href="/write-offs?show=early">"See the shortages"</a>
     </span>
   </p>
