@@ -208,6 +208,13 @@ fn check_overview(app: App, expected: Model) {
       .map(bag => (bag.id, standing_of(expected, bag.id), counts_with(pieces, :out(bag.id))))
       .filter(bag => bag.2 != Counts {})
 
+  var extras = expected.standing_counts()
+    .reversed()
+    .map(delivery => (delivery.id, counts_with(pieces, :extra(delivery.id))))
+    .filter(delivery => delivery.1 != Counts {})
+  extras.truncate(5)
+  expect shown.latest_extras.map(it => (it.label.id, it.counts)) == extras
+
   expect shown.kinds == Kind.all.map(kind => {
     fates = pieces.filter(piece => piece.kind == kind).map(piece => piece.fate)
     out = fates.filter_map(fate => if fate is :out(bag) {

@@ -58,11 +58,8 @@ pub fn Overview.new(db: State, today: time.Date) -> Overview {
     }
   }
 
-  // The missing pieces are just those whose bags were logged more than the agreed days ago.
-  claim every bag in result.bags {
-    is_logged(db, bag.label)
-      and (bag.standing is :missing) == is_overdue(db, bag.label, result.today)
-  }
+  // A bag's age, and whether it's late or missing, go by its date in the log.
+  claim every bag in result.bags { is_logged(db, bag.label) and bag.is_aged_on(db, result.today) }
 
   claim every row in result.kinds { row.sums_up(result.bags) }
 
@@ -96,9 +93,7 @@ pub fn open_bags(db: State, current: Books, today: time.Date) -> List<OpenBag> {
     )
   }
 
-  claim every bag in result {
-    (bag.standing is :missing) == is_overdue(db, bag.label, today)
-  }
+  claim every bag in result { bag.is_aged_on(db, today) }
 
   current.owed.oldest_first().map(bag => {
     age = books.age(bag.label, today)
@@ -126,12 +121,16 @@ fn owed_with(bags: [OpenBag], kind: Kind, standing: Standing) -> Int {
 
 // ## For the claims
 
-spec fn is_overdue(db: State, bag: Label, today: time.Date) -> Bool {
-  today.day_number() - bag.date.day_number() > db.agreement.terms.missing_days
+spec fn OpenBag.is_aged_on(self, db: State, today: time.Date) -> Bool {
+  (days_out, agreed) = (today.day_number() - @label.date.day_number(), db.agreement.terms)
+  @age == max(0, days_out)
+    and (@standing is :missing) == (days_out > agreed.missing_days)
+    and (@standing is :late) == (agreed.due_days < days_out <= agreed.missing_days)
 }
 
 spec fn KindRow.sums_up(self, bags: [OpenBag]) -> Bool {
   @owed == bags.sum(bag => bag.owed.get(@kind))
     and @missing == bags.sum(bag => if bag.standing is :missing { bag.owed.get(@kind) } else { 0 })
+    and @late == bags.sum(bag => if bag.standing is :late { bag.owed.get(@kind) } else { 0 })
     and @washing + @late + @missing == @owed
 }
