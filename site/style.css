@@ -22,6 +22,7 @@ main:has(> .short-form) { max-width: 38rem }
 main:has(> .docket) { max-width: 50rem }
 .docket + form, .docket + form textarea { max-width: none }
 
+.draft button + button { margin-inline-start: .5rem }
 .days-input { width: 8rem }
 .amendments p { margin: 0; overflow-wrap: anywhere }
 .shortages {

@@ -100,6 +100,7 @@ view ProposeDialog(shortage: Shortage, my_side: Side, subject: Str, on.close) {
   }
 
   <dialog.Dialog aria-label="Proposal" on.close={on.close()}>
+    // allow(unchecked-edit): `propose` sends a Seen, which stops it if the proposal has changed.
     <form on.submit={await propose(form)}>
       <h2>"Write off {subject}"</h2>
       <Field
