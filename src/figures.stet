@@ -59,7 +59,9 @@ pub fn Overview.new(db: State, today: time.Date) -> Overview {
   }
 
   // A bag's age, and whether it's late or missing, go by its date in the log.
-  claim every bag in result.bags { is_logged(db, bag.label) and bag.is_aged_on(db, result.today) }
+  claim every bag in result.bags {
+    is_logged(db, bag.label) and bag.is_aged_on(db, result.today)
+  }
 
   claim every row in result.kinds { row.sums_up(result.bags) }
 

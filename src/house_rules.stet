@@ -60,6 +60,18 @@ pub fn consents_are_own(before: State, after: State, tx: Tx) -> Bool {
     )
 }
 
+// Taking a refusal away would open the proposal again, which is only for its author to do.
+pub fn refusals_are_own(before: State, after: State, tx: Tx) -> Bool {
+  after.pending.all_changes(before.pending, (_, old_pending, new_pending) => {
+    Pending { proposal, refusal } = new_pending else return true
+    given = refusal else return proposal.consent.is_from(tx.user_id, tx.role)
+    old_pending == Pending { proposal }
+      and given.stamp.user_id == tx.user_id
+      and write_off.side_of(tx.role) is some(side)
+      and side != proposal.consent.side
+  })
+}
+
 pub fn proposals_were_someone_elses(before: State, after: State, tx: Tx) -> Bool {
   after.write_offs.all_new_values(
     before.write_offs,

@@ -160,6 +160,11 @@ pub State is saved_state.Stored {
       tx.keeps_rule("people only agree in their own name, for their own side", is_own_word)
     proved require kept_own_word
 
+    is_own_refusal = house_rules.refusals_are_own(before, after, tx)
+    kept_own_refusal =
+      tx.keeps_rule("only the other side declines, and only the author reopens", is_own_refusal)
+    proved require kept_own_refusal
+
     took_two = house_rules.proposals_were_someone_elses(before, after, tx)
     kept_two = tx.keeps_rule("nobody concludes their own proposal", took_two)
     proved require kept_two

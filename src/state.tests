@@ -126,6 +126,23 @@ test "people only agree in their own name, for their own side" {
     == (user_id == "lee" and role is :laundry)
 }
 
+fn lees_refusal() -> Refusal {
+  Refusal { reason: "No", stamp: Stamp { user_id: "lee", at: Moment.epoch() } }
+}
+
+test "only the other side declines, and only the author reopens" {
+  (user_id, role) = (each("hana", "lee"), each(Role.all))
+  (open, declined) = (proposed(2), proposed(2, lees_refusal()))
+  expect is_allowed_in(
+    open,
+    user_id,
+    role.rank,
+    current => propose(edit current, 2, lees_refusal()),
+  ) == (user_id == "lee" and role is :laundry)
+  expect is_allowed_in(declined, user_id, role.rank, current => propose(edit current, 2))
+    == (user_id == "hana" and role is :head)
+}
+
 // WriteOff's `where` keeps this rule from being broken alone, so it's called by itself.
 test "nobody concludes their own proposal" {
   (before, user_id) = (proposed(2), each("hana", "lee"))
@@ -136,9 +153,7 @@ test "nobody concludes their own proposal" {
 }
 
 test "a write-off uses up the other side's open proposal" {
-  declined =
-    proposed(2, Refusal { reason: "No", stamp: Stamp { user_id: "lee", at: Moment.epoch() } })
-  for before in [one_bag(), proposed(3), declined] {
+  for before in [one_bag(), proposed(3), proposed(2, lees_refusal())] {
     expect not lee_may(before, current => accept(edit current, 2))
   }
 
