@@ -28,18 +28,27 @@ pub fn permit(user: User, action: Action) {
   if not may(user, action) { fail calls.forbidden(action.refusal) }
 }
 
+// A mutation asks this one, since `State.rules` and its proofs go by the Tx. A job or a visitor has
+// no user id there, but has a housekeeper's rank.
+pub fn permit_change(tx: Tx, action: Action) {
+  if tx.user_id == "" or not role_may(roles.with_rank(tx.role), action) {
+    fail calls.forbidden(action.refusal)
+  }
+}
+
 pub fn entry_to_read(db: State, _user: User, id: Int) -> Entry {
   db.entries.get(id) else fail calls.not_found("There's no such bag or delivery.")
 }
 
-pub fn may_amend(user: User, saved: Entry) -> Bool {
-  may(user, :manage) or (may(user, :count) and saved.counted.user_id == user.id)
+pub fn may_amend(user_id: Str, rank: Int, saved: Entry) -> Bool {
+  role = roles.with_rank(rank)
+  role_may(role, :manage) or (role_may(role, :count) and saved.counted.user_id == user_id)
 }
 
-pub fn entry_to_amend(db: State, user: User, id: Int) -> Entry {
-  permit(user, :count)
+pub fn entry_to_amend(db: State, user: User, tx: Tx, id: Int) -> Entry {
+  permit_change(tx, :count)
   saved = entry_to_read(db, user, id)
-  if not may_amend(user, saved) {
+  if not may_amend(tx.user_id, tx.role, saved) {
     fail calls.forbidden(
       "Someone else counted that. Ask them or the head housekeeper to change it."
     )

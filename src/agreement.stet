@@ -17,8 +17,8 @@ export query current(_user: User, db: State) -> ShownTerms {
 
 export query time_zones(_user: User, _db: State) -> List<Text> { tzdata.names() }
 
-export mutation change(user: User, edit db: State, edit tx: Tx, change: Edit<Terms>) -> Terms {
-  access.permit(user, :manage)
+export mutation change(_user: User, edit db: State, edit tx: Tx, change: Edit<Terms>) -> Terms {
+  access.permit_change(tx, :manage)
   wanted = change.over(db.agreement.terms)
   if wanted.missing_days <= wanted.due_days {
     fail calls.invalid("Allow more days than the laundry usually takes.", field: "missing_days")

@@ -16,7 +16,7 @@ export mutation correct(
   change: Edit<Tally>,
   reason: Reason,
 ) -> Tally {
-  saved = access.entry_to_amend(db, user, id)
+  saved = access.entry_to_amend(db, user, tx, id)
   if saved.is_canceled() {
     fail calls.invalid("{saved.title()} has been canceled. Restore it first.")
   }
@@ -48,7 +48,7 @@ export mutation set_canceled(
   reason: Reason,
 ) {
   id = seen.value.id
-  saved = access.entry_to_amend(db, user, id)
+  saved = access.entry_to_amend(db, user, tx, id)
   seen.check_unchanged(Revision(id, saved))
   if saved.is_canceled() == is_canceled { return }
   change: Change = if is_canceled { :canceled } else { :restored }

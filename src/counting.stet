@@ -12,13 +12,13 @@ import ./state { State }
 
 // Returns the new entry's id.
 export mutation record(
-  user: User,
+  _user: User,
   edit db: State,
   edit tx: Tx,
   direction: Direction,
   tally: Tally,
 ) -> Int {
-  access.permit(user, :count)
+  access.permit_change(tx, :count)
   if tally.counts.total() == 0 { fail calls.invalid("Count at least one piece.") }
   check_date(tally.date, books.today(db, tx.now))
 

@@ -26,7 +26,7 @@ export mutation write(
   id: Int,
   change: Edit<NoteText>,
 ) -> NoteText {
-  access.permit(user, :use_notes)
+  access.permit_change(tx, :use_notes)
   _ = access.entry_to_read(db, user, id)
   text = change.over(text_for(user, db, tx.members, id) else "")
   db.notes.put(id, Private("guesthouse", Note { text }))

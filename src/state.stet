@@ -126,26 +126,28 @@ pub State is saved_state.Stored {
     )
 
     only_own_name = names.all_changes(before.names, (member_id, _, _) => member_id == tx.user_id)
-    tx.guard_rule(
-      "only the head housekeeper can set someone else's name",
-      only_own_name or tx.role >= Role.head.rank,
-    )
+    may_name = only_own_name or tx.role >= Role.head.rank
+    kept_names = tx.keeps_rule("only the head housekeeper can set someone else's name", may_name)
+    proved require kept_names
 
-    tx.guard_rule(
-      "only the head housekeeper sets the terms",
-      agreement == before.agreement or tx.role == Role.head.rank,
-    )
+    may_set_terms = agreement == before.agreement or tx.role == Role.head.rank
+    kept_terms = tx.keeps_rule("only the head housekeeper sets the terms", may_set_terms)
+    proved require kept_terms
 
-    tx.guard_rule(
+    kept_counters = tx.keeps_rule(
       "only the guesthouse counts, and only its head changes someone else's count",
       house_rules.counter_is_allowed(before, after, tx),
     )
+    proved require kept_counters
 
-    tx.guard_rule("no count is dated in the future", house_rules.dates_have_come(before, after, tx))
+    have_come = house_rules.dates_have_come(before, after, tx)
+    kept_dates = tx.keeps_rule("no count is dated in the future", have_come)
+    proved require kept_dates
 
     only_house_notes =
       notes.all_changes(before.notes, (_, _, _) => house_rules.is_from_guesthouse(tx))
-    tx.guard_rule("only the guesthouse writes its notes", only_house_notes)
+    kept_notes = tx.keeps_rule("only the guesthouse writes its notes", only_house_notes)
+    proved require kept_notes
 
     is_own_count = house_rules.counts_are_own(before, after, tx)
     kept_own_counts = tx.keeps_rule("nobody counts in someone else's name", is_own_count)

@@ -43,7 +43,7 @@ export query of_entry(user: User, db: State, now: Now, id: Int) -> Story {
       by: Byline(db, it.stamp),
     }),
     revision: Revision(id, entry),
-    may_amend: access.may_amend(user, entry),
+    may_amend: access.may_amend(user.id, user.role, entry),
   }
 }
 
