@@ -1,9 +1,11 @@
 # Notes
 
 ## Open questions for the owner
-- **A small loss may never become "missing".** Returns settle the oldest bag, so two lost sheets are made up from the next bag, and then from the one after. While deliveries keep coming, those two never grow old. The app follows the brief, but warns when deliveries keep leaving a bag short, and lets any shortage be written off, however young. Should only missing pieces be written off?
+- **A head housekeeper can write pieces off without the laundry. Please decide this before a release.** They can invite a second address of their own as a contact, under the real contact's name, or give a housekeeper that role. The list of write-offs shows only names, and renaming someone changes it for past write-offs too. The real contact gets an email, unless they've been disabled first. Is the head housekeeper trusted that far? If not, the laundry's address could be a setting of the server, or an existing contact could have to approve a new one.
+- **A small loss may never become "missing".** Returns settle the oldest bag, so two lost sheets are made up from the next bag, and then from the one after. While deliveries keep coming, those two never grow old. The app follows the brief, but warns when deliveries keep leaving a bag short, and lets any shortage be written off, however young. A loss of exactly one whole bag gets no warning if the bags are all one size, since it looks like a laundry that's a delivery behind. Should only missing pieces be written off?
 - **Who agrees the number of days?** The head housekeeper enters it, and the laundry can read it. Should the laundry confirm it in the app too?
 - **Should a write-off be undone if its pieces turn up?** Today it's final, and they're credited like any other return.
+- **Should an invited person have limits?** There are none. Each proposal emails the other side, even a repeat, so a script can send hundreds in a few seconds. A count can be amended thousands of times, and gets slower to save. The alternative is a daily quota for each account.
 - **Are there more than three kinds?** The app has the brief's sheets, towels and pillowcases, for one guesthouse and one laundry.
 
 ## Rules that must always hold
@@ -27,7 +29,7 @@ Nobody joins without an invitation, and a visitor sees nothing. Nothing is saved
 
 ### Write-offs
 - A write-off counts only when the laundry and the head housekeeper have agreed to the same quantity.
-- Nobody agrees in someone else's name, and one person can't agree for both sides.
+- Nobody agrees in someone else's name, and one account can't agree for both sides.
 - Nobody writes off more than a bag is still owed.
 - An agreed write-off is never changed or removed, and its bag can't be canceled or corrected to fewer pieces than were written off.
 

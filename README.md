@@ -15,29 +15,32 @@ To check it, run `stet prove --thorough` and `stet test --thorough --scripts`, w
 **Proved of the figures,** for any saved log and write-offs, including counts that were canceled, corrected or entered late:
 - Each piece in a bag is back, written off or still out, and each piece in a delivery is credited or extra. That holds for each kind by itself, so a towel never settles a sheet.
 - No delivery gives a bag a piece while an older one is short, or has any extra while a bag that had left by then is short. None settles a bag that left after it.
-- The overview's totals account for every piece in that way, and each bag that it lists has what it's still owed. Its pieces are missing exactly when their bag's date is more than the agreed days ago.
+- The overview's totals account for every piece in that way, and each bag that it lists has what it's still owed. Its age is the days since its date. Its pieces are missing exactly when that's more than the agreed days, and otherwise late exactly when it's more than the usual days.
 - A statement adds up, and begins where the month before ended. The latest one ends at the overview's total.
 
 **Proved for every mutation,** and also checked on every save:
 - A write-off is made from one side's open proposal and the other side's consent to the same quantity, given from a different account. It uses that proposal up.
-- People only count and agree in their own name, and only agree for their own side.
+- People only count and agree in their own name, and only agree for their own side. Only the other side declines a proposal, and then only its author could reopen it.
+- The laundry never counts or writes a note. Only a head housekeeper changes someone else's count or name, or sets the terms.
+- No count is given a date in the future.
 - A write-off is for no more than its bag took, less what has come back or been written off already.
 - A write-off is never changed or removed, and its bag is never canceled or left with fewer pieces than were written off. The server won't start on data from another release whose bags lack those pieces.
 - No count is erased. A change to one keeps what it said, and who changed it.
 
-It's also proved that the one function that can open a house note never opens it for the laundry.
+It's also proved that the one function that can open a house note never opens it for the laundry, whether that was the caller's role when they asked or is in the accounts that it's given.
 
 **Where the proofs stop.** They take the store's word for its rows, say nothing of a call that panics, and end at the figures that the server sends. They're given today's date, so finding that from the clock and the time zone is only tested. So is which month a statement puts each count and write-off in, and its line of extras.
 
-**Checked on every save, but not proved:** who may count, correct, write notes, set names and set the terms, and that no count is empty or in the future.
+**Checked on every save, but not proved:** that no count is empty, and that the caller still has the role that their call began with. The proofs above go by that role.
 
 **Everything else is only tested,** including the page, the log's rows and each entry's story, the list of shortages, the delivery form's preview, the lapsing of proposals, the warning of a carried loss, the spreadsheet, the mail, and that a valid request is accepted.
-- Drawn histories go through the real mutations and through a piece-by-piece model. The two have to agree on each refusal, and on the overview, the shortages, the stories, the preview and the statements. They use the starting terms, and up to five pieces of a kind in each count.
+- Drawn histories go through the real mutations and through a piece-by-piece model. The two have to agree on each refusal, and on the overview, the shortages, the stories, the preview, the statements and the spreadsheet's monthly totals. That leaves out the warning of a carried loss. They use the starting terms, and up to five pieces of a kind in each count.
 - People act at once in some 200 orders for each of four races. One sets an agreement against eight things that could overtake it.
+- Nine kinds of change and three of query are each overtaken by every change of role.
 - Someone who has left is refused by every route that needs an account, and is sent no more mail.
-- Other tests cover stale screens, lost replies, crashes, leaks of notes and email addresses, and a log of 7,300 counts.
+- Other tests cover stale screens, interrupted counts, lost replies, crashes, leaks of notes and email addresses, and a log of 7,300 counts.
 
-The head housekeeper manages accounts and names, so could invite a second address of their own as the laundry's contact. The real contact would see such a write-off in the list, but the app can't prevent it.
+**Two accounts needn't be two people.** The head housekeeper manages accounts and names, so can invite a second address of their own as the laundry's contact, and agree for both sides. That's the first question in NOTES.md.
 
 ## Finding your way around
 - share/settling.stet, src/ledger.stet and src/books.stet work out what's owed. No figure is saved, only the log and the write-offs.
