@@ -2,8 +2,11 @@
 import server/scenarios
 import ./people { head, housekeeper, laundry }  // so that stet eval has them
 
-// Starts the server and runs a scene. Put any settings that the server needs here, as in "LIMIT=5".
-pub fn play(scene: fn()) {
+// Starts the server and runs a scene.
+pub fn play(scene: fn()) { play_with([], scene) }
+
+// Put any settings that the server always needs here, as in "LIMIT=5".
+pub fn play_with(more_settings: [Str], scene: fn()) {
   settings: [Str] = [
     "ADMIN_EMAIL=hana@example.com",
     "ADMIN_PASSWORD=a-password",
@@ -12,5 +15,5 @@ pub fn play(scene: fn()) {
     "SITE_URL=https://app.example",
   ]
 
-  scenarios.run(main, settings: settings, scene)
+  scenarios.run(main, settings: settings + more_settings, scene)
 }

@@ -1,7 +1,7 @@
 // Scenes get their people from `head`, `housekeeper` and `laundry`.
 import test_tabs { css, open_tab }
 import server/scenarios { TestClient, anonymous, checkpoint }
-import ./account { mailed_code, signed_in }
+import ./account { address_of, mailed_code, signed_in }
 import ./main { play }
 import ./people
 import ./reset
@@ -13,15 +13,19 @@ pub fn laundry() -> TestClient { invited("Lee", :laundry).0 }
 
 // Returns someone whom the head housekeeper has invited, and their account's id.
 pub fn invited(name: Str, role: Role) -> (TestClient, Text) {
-  (hana, since, mailbox) = (head(), checkpoint(), name.lower_ascii())
-  hana.send(Server.people.invite(name, "{mailbox}@example.com", role))
+  invited_at(name.lower_ascii(), name, role)
+}
+
+pub fn invited_at(mailbox: Str, name: Str, role: Role) -> (TestClient, Text) {
+  (hana, since) = (head(), checkpoint())
+  hana.send(Server.people.invite(name, address_of(mailbox), role))
   anonymous().send(Server.reset.set_password(mailed_code(mailbox, since), "a-password"))
   (signed_in(mailbox), id_of(hana, mailbox))
 }
 
 pub fn id_of(staff: TestClient, mailbox: Str) -> Text {
   everyone = staff.send(Server.people.list())
-  copy (everyone.first_where(it => it.email == "{mailbox}@example.com") else panic("not listed")).id
+  copy (everyone.first_where(it => it.email == address_of(mailbox)) else panic("not listed")).id
 }
 
 test "the head housekeeper invites a deputy, demotes them, and disables them"
