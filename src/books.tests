@@ -138,7 +138,7 @@ fn short_targets(expected: Model) -> List<Target> {
 
 // ## The app
 
-data App { db: State = State {}, now: Moment = days_ago(0).start_of_day() + 9h }
+data App { db: State = state.with_lee_listed(), now: Moment = days_ago(0).start_of_day() + 9h }
 
 fn ann() -> User { backend.fake_user("ann") }
 

@@ -28,6 +28,9 @@ pub fn config() -> http.Config {
 
 // A file's add_routes serves its queries and mutations.
 pub fn add(edit router: backend.Router) {
+  // Nothing in the app changes the laundry's addresses.
+  claim never uses state.State.set_laundry_emails
+
   account.add_routes(edit router)
   agreement.add_routes(edit router)
   amending.add_routes(edit router)

@@ -10,6 +10,7 @@ import ../share/roles { Role }
 import ../share/terms { Terms }
 import ./entry { Entry, Stamp }
 import ./house_rules
+import ./laundry_emails { is_same_address }
 import ./on_record { covers_write_offs }
 import ./write_off { Pending, Proposal, WriteOff, shortage_key }
 
@@ -41,6 +42,8 @@ pub type State {
   pub pending: store.Table<(Int, Text), Pending> = store.Table(),
   // By the ids of the bag and the proposal.
   pub write_offs: store.Table<(Int, Text), WriteOff> = store.Table(),
+  // LAUNDRY_EMAILS, as it was when the server last started.
+  pub readonly laundry_emails: List<Text> = [],
 }
 
 pub State is store.Tables
@@ -95,6 +98,12 @@ pub fn State.drop_proposals(edit self, has_lapsed: fn(Proposal) -> Bool) {
   }
 }
 
+pub fn State.is_listed(self, address: Str) -> Bool {
+  @laundry_emails.any(listed => is_same_address(listed, address))
+}
+
+pub fn State.set_laundry_emails(edit self, addresses: [Text]) { @laundry_emails = addresses }
+
 pub const database = saved_state.Database<State>.new()
 
 // Users sign in with an email address that they've shown is theirs. Their session is in a cookie.
@@ -116,7 +125,7 @@ pub State is saved_state.Stored {
   // nothing is saved. Those that say `keeps_rule` are also proved for every mutation.
   fn rules(before: State, after: State, edit tx: saved_state.Tx) {
     // A new table won't compile until it's listed here. Give it a rule, or write `name: _`.
-    State { names, notes, agreement, entries: _, pending: _, write_offs } = after
+    State { names, notes, agreement, entries: _, pending: _, write_offs, laundry_emails: _ } = after
 
     // The other rules go by `tx.role`. No mutation tests this one, so it has its own message.
     tx.guard_rule(
@@ -133,6 +142,11 @@ pub State is saved_state.Stored {
     may_set_terms = agreement == before.agreement or tx.role == Role.head.rank
     kept_terms = tx.keeps_rule("only the head housekeeper sets the terms", may_set_terms)
     proved require kept_terms
+
+    // A visitor has no user id either. The claim on `routes.add` covers them.
+    may_list = after.laundry_emails == before.laundry_emails or tx.user_id == ""
+    kept_list = tx.keeps_rule("no account changes the laundry's addresses", may_list)
+    proved require kept_list
 
     kept_counters = tx.keeps_rule(
       "only the guesthouse counts, and only its head changes someone else's count",

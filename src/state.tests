@@ -9,9 +9,12 @@ fn bag_by(user_id: Str) -> Entry {
   Entry { direction: :bag, number: 1, tally: tally(20, sheets: 5), counted }
 }
 
+// A new State, in which Lee's address is the laundry's.
+pub fn with_lee_listed() -> State { State { laundry_emails: ["lee@example.com"] } }
+
 // Ann has sent one bag, of 5 sheets.
 fn one_bag() -> State {
-  var sample = State {}
+  var sample = with_lee_listed()
   sample.entries.insert(1, bag_by("ann"))
   sample
 }
@@ -47,6 +50,11 @@ test "only the head housekeeper sets the terms" {
   role = each(Role.all)
   expect is_allowed("bo", role.rank, current => { current.agreement.terms.missing_days = 30 })
     == (role is :head)
+}
+
+test "no account changes the laundry's addresses" {
+  role = each(Role.all)
+  expect not is_allowed("bo", role.rank, current => current.set_laundry_emails(["bo@example.com"]))
 }
 
 test "no count is dated in the future" {
