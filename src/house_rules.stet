@@ -80,6 +80,22 @@ pub fn proposals_were_someone_elses(before: State, after: State, tx: Tx) -> Bool
   )
 }
 
+// This goes by the address, since the guesthouse can give any account a name and a role.
+pub fn write_offs_have_a_listed_signer(before: State, after: State, tx: Tx) -> Bool {
+  after.write_offs.all_new_values(
+    before.write_offs,
+    it => it.signer(:laundry),
+    id => tx.members.get(id) is some(signer) and before.is_listed(signer.name),
+  )
+}
+
+// It covers proposing, agreeing, declining and withdrawing, since each changes `pending`.
+pub fn contact_is_listed(before: State, after: State, tx: Tx) -> Bool {
+  tx.role != Role.laundry.rank
+    or (tx.members.get(tx.user_id) is some(contact) and before.is_listed(contact.name))
+    or after.pending.all_changes(before.pending, (_, _, _) => false)
+}
+
 pub fn write_offs_were_proposed(before: State, after: State) -> Bool {
   after.write_offs.all_changes(before.write_offs, (key, _, agreed) => {
     proposal = agreed?.proposal else return true

@@ -185,6 +185,14 @@ pub State is saved_state.Stored {
     kept_two = tx.keeps_rule("nobody concludes their own proposal", took_two)
     proved require kept_two
 
+    is_signed = house_rules.write_offs_have_a_listed_signer(before, after, tx)
+    kept_signed = tx.keeps_rule("a write-off has the consent of a listed address", is_signed)
+    proved require kept_signed
+
+    has_a_say = house_rules.contact_is_listed(before, after, tx)
+    kept_say = tx.keeps_rule("a contact who isn't listed has no say in a proposal", has_a_say)
+    proved require kept_say
+
     was_proposed = house_rules.write_offs_were_proposed(before, after)
     kept_proposed =
       tx.keeps_rule("a write-off uses up the other side's open proposal", was_proposed)
