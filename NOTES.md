@@ -1,7 +1,6 @@
 # Notes
 
 ## Open questions for the owner
-- **A head housekeeper can write pieces off without the laundry. Please decide this before a release.** They can invite a second address of their own as a contact, under the real contact's name, or give a housekeeper that role. The list of write-offs shows only names, and renaming someone changes it for past write-offs too. The real contact gets an email, unless they've been disabled first. Is the head housekeeper trusted that far? If not, the laundry's address could be a setting of the server, or an existing contact could have to approve a new one.
 - **A small loss may never become "missing".** Returns settle the oldest bag, so two lost sheets are made up from the next bag, and then from the one after. While deliveries keep coming, those two never grow old. The app follows the brief, but warns when deliveries keep leaving a bag short, and lets any shortage be written off, however young. A loss of exactly one whole bag gets no warning if the bags are all one size, since it looks like a laundry that's a delivery behind. Should only missing pieces be written off?
 - **Who agrees the number of days?** The head housekeeper enters it, and the laundry can read it. Should the laundry confirm it in the app too?
 - **Should a write-off be undone if its pieces turn up?** Today it's final, and they're credited like any other return.
@@ -16,7 +15,7 @@
 | Count a bag out or a delivery in | yes | yes | no |
 | Correct or cancel a count | their own | any | no |
 | Read and write the guesthouse's notes | yes | yes | no |
-| Propose, agree to or decline a write-off | no | for the guesthouse | for the laundry |
+| Propose, agree to or decline a write-off | no | for the guesthouse | for the laundry, if listed |
 | Set the agreed days, see email addresses, invite people and give roles | no | yes | no |
 
 Nobody joins without an invitation, and a visitor sees nothing. Nothing is saved in a role that its author has lost, even if it was already on its way.
@@ -29,6 +28,9 @@ Nobody joins without an invitation, and a visitor sees nothing. Nothing is saved
 
 ### Write-offs
 - A write-off counts only when the laundry and the head housekeeper have agreed to the same quantity.
+- An account speaks for the laundry only if it has the contact's role, and its address is listed in the server's setting LAUNDRY_EMAILS. Nothing in the app changes that list, and being on it gives no role.
+- Nothing that the guesthouse's people can do in the app, with any number of accounts, makes a new write-off without the consent of an account whose address is listed.
+- Changing the list never changes an agreed write-off, or any count of pieces.
 - Nobody agrees in someone else's name, and one account can't agree for both sides.
 - Nobody writes off more than a bag is still owed.
 - An agreed write-off is never changed or removed, and its bag can't be canceled or corrected to fewer pieces than were written off.
@@ -44,7 +46,8 @@ Nobody joins without an invitation, and a visitor sees nothing. Nothing is saved
 - A count has up to 999 of each kind, and can be dated up to 90 days back. Entering or correcting one late changes the credits and statements that follow it.
 - An unfinished count or correction stays on the device, for that account, until it's saved or discarded. A count from an earlier day waits for "Continue here", and keeps that day's date.
 - Either side can propose a write-off, for one bag's shortage of one kind. A different number from either side replaces the proposal. Whoever names the other side's number is asked to confirm, since that's final.
-- A proposal lapses if its bag is no longer owed that many, or if its author is disabled or given another role.
+- A proposal lapses if its bag is no longer owed that many, or if its author is disabled or given another role. When the server starts, an open proposal by a contact who isn't listed lapses too, for good. A declined one stays, and so does a refusal that they gave.
+- An address is listed if it differs from an entry in nothing but capitals. A +tag or a look-alike letter makes it another address. A blank entry, as after a last comma, is skipped.
 - A write-off stands even if an earlier delivery is entered afterward. Those pieces settle the next bag, or are extra.
 - Statements and the spreadsheet date a write-off by the day that it was agreed, but never before its bag's date.
 - The latest statement ends at the overview's total. If a change of time zone takes the guesthouse back into last month, it's still for the newest month that has a count or a write-off.

@@ -59,9 +59,18 @@ pub fn entry_to_amend(db: State, user: User, tx: Tx, id: Int) -> Entry {
 
 pub fn side(user: User) -> Side? { write_off.side_of(user.role) }
 
-pub fn own_side(tx: Tx) -> Side {
-  write_off.side_of(tx.role)
+pub fn own_side(db: State, tx: Tx) -> Side {
+  own = write_off.side_of(tx.role)
     else fail calls.forbidden("Write-offs are for the head housekeeper and the laundry to agree.")
+  if own is :laundry and not has_listed_address(db, tx.members, tx.user_id) {
+    fail calls.forbidden("Your email address isn't listed as the laundry's.")
+  }
+
+  own
+}
+
+pub fn has_listed_address(db: State, accounts: Members, user_id: Str) -> Bool {
+  accounts.get(user_id) is some(member) and db.is_listed(member.name)
 }
 
 // `user.role` is from when the call began, and a caller can hold a query open. The server only

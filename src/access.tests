@@ -75,6 +75,7 @@ fn set_up_users(name: Str) -> Customer {
   (ann, signed_out, hana) = (housekeeper(name), housekeeper("old-{name}"), head())
   expect signed_out.post("/_calls/sign_out", "").status() == 204
   (lee, _) = invited("laundry-{name}", :laundry)
+  (unlisted, _) = invited("unlisted-{name}", :laundry)
 
   // `leavers` tests that no more mail is sent, but skips shared routes, which here is all of them.
   // So someone else has already gone, and has to be refused everywhere.
@@ -90,6 +91,7 @@ fn set_up_users(name: Str) -> Customer {
       (signed_out, "/_calls/account/me"),
       (ann, not_for_housekeepers),
       (lee, not_for_laundry),
+      (unlisted, "{not_for_laundry} {not_for_housekeepers}"),
       (gone, not_for_visitors),
     ],
     leavers: [(leaver, hana.new_call(Server.people.set_disabled(leaver_id, true)))],

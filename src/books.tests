@@ -144,9 +144,9 @@ fn ann() -> User { backend.fake_user("ann") }
 
 // Makes one change as the store would, and expects it to keep every rule.
 fn App.accepts(edit self, request: Request) -> Bool {
-  (name, role) = match request {
+  (name, role): (Text, Role) = match request {
     :agree(side, _, _) | :decline(side, _) | :withdraw(side, _) => if side is :laundry {
-      ("lee", Role.laundry)
+      (state.lee_id(), Role.laundry)
     } else {
       ("hana", Role.head)
     }
@@ -154,7 +154,7 @@ fn App.accepts(edit self, request: Request) -> Bool {
   }
 
   @now += 1s  // A fake Tx has no counter, so only the time keeps its ids apart.
-  var db = copy @db, tx = saved_state.fake_tx(name, @now, role.rank)
+  var db = copy @db, tx = state.tx_by(name, @now, role.rank)
   mutate(backend.fake_user(name), edit db, edit tx, request) catch _ { return false }
   saved_state.run_rules(@db, db, edit tx)
   expect tx.broken_rule is none

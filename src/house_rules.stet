@@ -91,7 +91,8 @@ pub fn write_offs_have_a_listed_signer(before: State, after: State, tx: Tx) -> B
 
 // It covers proposing, agreeing, declining and withdrawing, since each changes `pending`.
 pub fn contact_is_listed(before: State, after: State, tx: Tx) -> Bool {
-  tx.role != Role.laundry.rank
+  is_contact = tx.user_id != "" and tx.role == Role.laundry.rank
+  not is_contact
     or (tx.members.get(tx.user_id) is some(contact) and before.is_listed(contact.name))
     or after.pending.all_changes(before.pending, (_, _, _) => false)
 }

@@ -3,8 +3,10 @@
 import settings
 import unicode
 import server/account
+import server/members { Members }
 import server/rules
-import ./state { database }
+import ./access
+import ./state { database, State }
 
 pub fn from_settings() -> List<Text> {
   addresses = settings.list("LAUNDRY_EMAILS") else []
@@ -17,7 +19,24 @@ pub fn from_settings() -> List<Text> {
 
 // The list is kept in the State, where `State.rules` can see it.
 pub fn put_in_force(addresses: [Text]) {
-  database.change(rules.no_caller(), (db, _) => db.set_laundry_emails(addresses))
+  database.change(rules.no_caller(), (db, tx) => relist(edit db, tx.members, addresses))
+}
+
+// An open proposal by a contact who isn't on the new list lapses for good.
+pub fn relist(edit db: State, accounts: Members, addresses: [Text]) {
+  // No figure can change, since they're all worked out from these.
+  claim identical(db.entries, old db.entries) and identical(db.write_offs, old db.write_offs)
+  claim db.agreement == old db.agreement
+
+  db.set_laundry_emails(addresses)
+  for (key, pending) in db.pending.all().to_list() {
+    consent = pending.proposal.consent
+    if pending.refusal is none
+        and consent.side is :laundry
+        and not access.has_listed_address(db, accounts, consent.stamp.user_id) {
+      db.pending.remove(key)
+    }
+  }
 }
 
 // Only capitals may differ. Either test alone would let another mailbox pass for a listed one,

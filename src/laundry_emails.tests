@@ -1,8 +1,9 @@
-import server/scenarios { TestClient, run_command }
+import server/scenarios { TestClient, power_loss, run_command, start }
 import ./counting { receive, send, tally }
 import ./figures
 import ./main { play_with }
-import ./people { head, id_of, invited_at }
+import ./people { head, id_of, invited, invited_at }
+import ./shortages
 import ./writing_off { oldest_shortage, says }
 
 const lenas_address = "lena@laundry.example"
@@ -60,5 +61,71 @@ test "the head housekeeper's second address doesn't speak for the laundry" with 
     for quantity in [4, 3] { expect says(mine, quantity) fails e and e.kind is :forbidden }
     expect mine.send(declining) fails e and e.kind is :forbidden
     expect missing(mine) == 6 and oldest_shortage(hana).value.proposal_id is not none
+  })
+}
+
+test "a housekeeper who is made a contact can't touch the laundry's proposal" with scenarios {
+  play_with_lena(() => {
+    ((hana, lena), (ann, ann_id)) = (six_missing(), invited("Ann", :housekeeper))
+    hana.send(Server.people.set_role(ann_id, :laundry))
+    says(lena, 2)
+    withdrawing = Server.writing_off.withdraw(oldest_shortage(ann))
+    expect ann.send(withdrawing) fails e and e.kind is :forbidden
+    expect says(ann, 6) fails e and e.message == "Your email address isn't listed as the laundry's."
+    says(hana, 2)
+    expect missing(hana) == 4
+  })
+}
+
+test "being listed gives no role, and capitals and spaces don't matter" with scenarios {
+  play_with(["LAUNDRY_EMAILS= Lena@Laundry.example , omar@laundry.example"], () => {
+    (hana, lena) = six_missing()
+    (omar, omar_id) =
+      invited_at(each("omar@laundry.example", "OMAR@laundry.example"), "Omar", :housekeeper)
+    says(hana, 4)
+    expect says(omar, 4) fails e and e.kind is :forbidden
+    hana.send(Server.people.set_role(omar_id, :laundry))
+    says(omar, 4)
+    expect missing(hana) == 2
+    says(lena, 2)
+    says(hana, 2)
+    expect missing(hana) == 0
+  })
+}
+
+// ## Changing the list
+
+test "a proposal lapses for good when its author is taken off the list" with scenarios {
+  play_with_lena(() => {
+    (hana, lena) = six_missing()
+    says(lena, 2)
+    says(hana, 2)
+    says(lena, 1)
+    start(["LAUNDRY_EMAILS={each("omar@laundry.example", "")}"])
+    expect hana.send(Server.shortages.list())[0].offer is none and missing(hana) == 4
+    expect hana.send(Server.shortages.written_off()).map(it => it.pieces) == ["2 sheets"]
+
+    power_loss()
+    start(["LAUNDRY_EMAILS={lenas_address}"])
+    says(hana, 1)
+    expect missing(hana) == 4
+    says(lena, 1)
+    expect missing(hana) == 3
+  })
+}
+
+test "no other proposal lapses at a start, and a declined one can still be read" with scenarios {
+  play_with_lena(() => {
+    (hana, lena) = six_missing()
+    says(lena, 2)
+    start([])
+    hana.send(Server.writing_off.decline(oldest_shortage(hana), "Look again"))
+    start(["LAUNDRY_EMAILS="])
+    expect lena.send(Server.shortages.list())[0].offer?.refusal?.reason == "Look again"
+    says(hana, 3)
+    start([])
+    start(["LAUNDRY_EMAILS={lenas_address}"])
+    says(lena, 3)
+    expect missing(hana) == 3
   })
 }

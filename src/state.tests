@@ -1,5 +1,6 @@
 // These tests break each rule in `State.rules` on purpose. The mutations never do, so nothing else
 // would notice if a rule were weakened or removed.
+import clock
 import ./counting { days_ago, tally }
 import ./entry { Amendment }
 import ./write_off { Consent, Proposal, Refusal, Side }
@@ -11,6 +12,24 @@ fn bag_by(user_id: Str) -> Entry {
 
 // A new State, in which Lee's address is the laundry's.
 pub fn with_lee_listed() -> State { State { laundry_emails: ["lee@example.com"] } }
+
+// Only Lee has an account. A new FakeRandom gives it the same id each time.
+pub fn accounts(lees_role: Int = Role.laundry.rank) -> members.Members {
+  with Random = clock.FakeRandom.new() {
+    var tx = saved_state.fake_tx("", Moment.epoch())
+    lee = members.add_account(edit tx, "lee@example.com", members.no_password(), database)
+    members.set_role(edit tx, lee.id, lees_role, members.allowed_by_app(), database)
+    tx.members
+  }
+}
+
+pub fn lee_id() -> Text { copy accounts().list().items[0].id }
+
+pub fn tx_by(user_id: Str, now: Moment, role: Int) -> saved_state.Tx {
+  var tx = saved_state.fake_tx(user_id, now, role)
+  tx.members = if user_id == lee_id() { accounts(role) } else { accounts() }
+  tx
+}
 
 // Ann has sent one bag, of 5 sheets.
 fn one_bag() -> State {
@@ -24,7 +43,7 @@ fn is_allowed(user_id: Str, role: Int = 0, make_edit: fn(edit State)) -> Bool {
 }
 
 fn is_allowed_in(before: State, user_id: Str, role: Int, make_edit: fn(edit State)) -> Bool {
-  var after = copy before, tx = saved_state.fake_tx(user_id, days_ago(0).start_of_day(), role)
+  var after = copy before, tx = tx_by(user_id, days_ago(0).start_of_day(), role)
   make_edit(edit after)
   saved_state.run_rules(before, after, edit tx)
   tx.broken_rule is none
@@ -42,7 +61,11 @@ test "nobody counts in someone else's name" {
 }
 
 test "only the guesthouse enters or changes a count" {
-  expect not is_allowed("lee", Role.laundry.rank, current => current.entries.put(2, bag_by("lee")))
+  expect not is_allowed(
+    lee_id(),
+    Role.laundry.rank,
+    current => current.entries.put(2, bag_by(lee_id())),
+  )
   expect not is_allowed("", current => current.entries.put(2, bag_by("")))
 }
 
@@ -112,7 +135,7 @@ fn proposed(quantity: Int, refusal: Refusal? = none) -> State {
 
 // Records that Hana proposed this many and Lee agreed, whether or not they did.
 fn accept(edit current: State, quantity: Int) {
-  acceptance = consent("lee", :laundry, quantity)
+  acceptance = consent(lee_id(), :laundry, quantity)
   current.write_offs.put((1, "p"), WriteOff {
     proposal: hanas_proposal(quantity),
     acceptance,
@@ -123,41 +146,65 @@ fn accept(edit current: State, quantity: Int) {
 }
 
 fn lee_may(before: State, make_edit: fn(edit State)) -> Bool {
-  is_allowed_in(before, "lee", Role.laundry.rank, make_edit)
+  is_allowed_in(before, lee_id(), Role.laundry.rank, make_edit)
 }
 
 test "people only agree in their own name, for their own side" {
-  (user_id, role) = (each("hana", "lee"), each(Role.all))
+  (user_id, role) = (each("hana", lee_id()), each(Role.all))
   expect is_allowed(user_id, role.rank, current => propose(edit current, 2))
     == (user_id == "hana" and role is :head)
   expect is_allowed_in(proposed(2), user_id, role.rank, current => accept(edit current, 2))
-    == (user_id == "lee" and role is :laundry)
+    == (user_id == lee_id() and role is :laundry)
 }
 
 fn lees_refusal() -> Refusal {
-  Refusal { reason: "No", stamp: Stamp { user_id: "lee", at: Moment.epoch() } }
+  Refusal { reason: "No", stamp: Stamp { user_id: lee_id(), at: Moment.epoch() } }
 }
 
 test "only the other side declines, and only the author reopens" {
-  (user_id, role) = (each("hana", "lee"), each(Role.all))
+  (user_id, role) = (each("hana", lee_id()), each(Role.all))
   (open, declined) = (proposed(2), proposed(2, lees_refusal()))
   expect is_allowed_in(
     open,
     user_id,
     role.rank,
     current => propose(edit current, 2, lees_refusal()),
-  ) == (user_id == "lee" and role is :laundry)
+  ) == (user_id == lee_id() and role is :laundry)
   expect is_allowed_in(declined, user_id, role.rank, current => propose(edit current, 2))
     == (user_id == "hana" and role is :head)
 }
 
 // WriteOff's `where` keeps this rule from being broken alone, so it's called by itself.
 test "nobody concludes their own proposal" {
-  (before, user_id) = (proposed(2), each("hana", "lee"))
+  (before, user_id) = (proposed(2), each("hana", lee_id()))
   var after = copy before
   accept(edit after, 2)
   tx = saved_state.fake_tx(user_id, Moment.epoch())
-  expect house_rules.proposals_were_someone_elses(before, after, tx) == (user_id == "lee")
+  expect house_rules.proposals_were_someone_elses(before, after, tx) == (user_id == lee_id())
+}
+
+test "a write-off has the consent of a listed address, even if that came first" {
+  listed = each("lee@example.com", "max@example.com")
+  proposal = Proposal { ..hanas_proposal(2), consent: consent(lee_id(), :laundry, 2) }
+  agreed = WriteOff { proposal, acceptance: consent("hana", :guesthouse, 2), date: days_ago(0) }
+  var before = one_bag()
+  before.set_laundry_emails([listed])
+  before.pending.put((1, "sheets"), Pending { proposal })
+  expect is_allowed_in(before, "hana", Role.head.rank, current => {
+    current.write_offs.put((1, "p"), agreed)
+    current.pending.remove((1, "sheets"))
+  }) == (listed == "lee@example.com")
+}
+
+test "a contact who isn't listed has no say in a proposal" {
+  listed = each("lee@example.com", "max@example.com")
+  var before = proposed(2)
+  before.set_laundry_emails([listed])
+  expect [
+    lee_may(before, current => accept(edit current, 2)),
+    lee_may(before, current => propose(edit current, 2, lees_refusal())),
+    lee_may(before, current => current.pending.remove((1, "sheets"))),
+  ] == [listed == "lee@example.com"; 3]
 }
 
 test "a write-off uses up the other side's open proposal" {

@@ -37,7 +37,7 @@ export mutation agree(
 ) -> Bool {
   claim if covers_write_offs(old db) { covers_write_offs(db) }
 
-  consent = Consent { side: access.own_side(tx), quantity, remark, stamp: Stamp(tx) }
+  consent = Consent { side: access.own_side(db, tx), quantity, remark, stamp: Stamp(tx) }
   Position { bag_id, kind, owed, .. } = check_position(db, seen)
   if quantity > owed {
     fail calls.invalid("That bag is only owed {kind.counted(owed)}.", field: "quantity")
@@ -46,6 +46,11 @@ export mutation agree(
   if db.open_proposal(bag_id, kind) is some(theirs)
       and theirs.consent.side != consent.side
       and theirs.consent.quantity == quantity {
+    if theirs.consent.side is :laundry
+        and not access.has_listed_address(db, tx.members, theirs.consent.stamp.user_id) {
+      panic("an unlisted contact's proposal lapses when the server starts")
+    }
+
     conclude(edit db, theirs, consent)
     tell_other_side(db, edit tx, :agreed, theirs)
     return true
@@ -91,7 +96,7 @@ export mutation decline(
   seen: Seen<Position>,
   reason: Reason,
 ) {
-  side = access.own_side(tx)
+  side = access.own_side(db, tx)
   proposal = proposal_at(db, seen)
   if proposal.consent.side == side {
     fail calls.forbidden("That's your own side's proposal, so withdraw it instead.")
@@ -103,7 +108,7 @@ export mutation decline(
 }
 
 export mutation withdraw(_user: User, edit db: State, edit tx: Tx, seen: Seen<Position>) {
-  side = access.own_side(tx)
+  side = access.own_side(db, tx)
   proposal = proposal_at(db, seen)
   if proposal.consent.side != side {
     fail calls.forbidden("That's the other side's proposal, so decline it instead.")

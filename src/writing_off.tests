@@ -1,6 +1,5 @@
 import calls { ExportCall }
 import tasks
-import server/saved_state
 import server/scenarios { TestClient }
 import ../share/roles { Role }
 import ./amending { cancel, recount }
@@ -190,9 +189,9 @@ test "a write-off is made once, even if the server crashes or its disk fails" {
 
 // A change of role drops a person's proposals, so no scene gets this far.
 test "one account can't agree for both sides, even if its proposal outlives its role" {
-  (user, now) = (backend.fake_user("lee"), Clock.now())
-  var db = state.with_lee_listed(), as_head = saved_state.fake_tx("lee", now, Role.head.rank)
-  var as_laundry = saved_state.fake_tx("lee", now, Role.laundry.rank)
+  (user, now) = (backend.fake_user(state.lee_id()), Clock.now())
+  var db = state.with_lee_listed(), as_head = state.tx_by(user.id, now, Role.head.rank)
+  var as_laundry = state.tx_by(user.id, now, Role.laundry.rank)
   bag_id = counting.record(user, edit db, edit as_head, :bag, tally(20, sheets: 5))
   unanswered = Position { bag_id, kind: :sheets, owed: 5, proposal_id: none }
   expect not agree(user, edit db, edit as_head, Seen.of(unanswered), 5)
