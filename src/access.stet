@@ -2,7 +2,7 @@
 // Everyone who is signed in has been invited, and may see the figures.
 import calls
 import server/backend { Tx, User }
-import server/members { Members }
+import server/members { Member, Members }
 import server/private_rows { Private }
 import ../share/roles { Role }
 import ./entry { Entry }
@@ -71,6 +71,13 @@ pub fn own_side(db: State, tx: Tx) -> Side {
 
 pub fn has_listed_address(db: State, accounts: Members, user_id: Str) -> Bool {
   accounts.get(user_id) is some(member) and db.is_listed(member.name)
+}
+
+// An invitation that hasn't been accepted may have gone to a mistyped address.
+pub fn side_spoken_for(db: State, member: Member) -> Side? {
+  if member.disabled or member.invited { return none }
+  by_role = try write_off.side_of(member.role)
+  if by_role is :laundry and not db.is_listed(member.name) { none } else { by_role }
 }
 
 // `user.role` is from when the call began, and a caller can hold a query open. The server only

@@ -1,9 +1,10 @@
-import server/scenarios { TestClient, power_loss, run_command, start }
+import server/scenarios { TestClient, checkpoint, power_loss, run_command, start }
 import ./counting { receive, send, tally }
 import ./figures
 import ./main { play_with }
 import ./people { head, id_of, invited, invited_at }
 import ./shortages
+import ./write_off_mail { latest_news }
 import ./writing_off { oldest_shortage, says }
 
 const lenas_address = "lena@laundry.example"
@@ -56,11 +57,13 @@ test "the head housekeeper's second address doesn't speak for the laundry" with 
     (hana, _) = six_missing()
     hana.send(Server.people.set_disabled(id_of(hana, lenas_address), true))
     (mine, _) = invited_at("mine@example.com", "Lena", :laundry)
+    since = checkpoint()
     says(hana, 4)
     declining = Server.writing_off.decline(oldest_shortage(mine), "No")
     for quantity in [4, 3] { expect says(mine, quantity) fails e and e.kind is :forbidden }
     expect mine.send(declining) fails e and e.kind is :forbidden
     expect missing(mine) == 6 and oldest_shortage(hana).value.proposal_id is not none
+    expect latest_news(since, "mine") == ""
   })
 }
 
@@ -68,12 +71,16 @@ test "a housekeeper who is made a contact can't touch the laundry's proposal" wi
   play_with_lena(() => {
     ((hana, lena), (ann, ann_id)) = (six_missing(), invited("Ann", :housekeeper))
     hana.send(Server.people.set_role(ann_id, :laundry))
+    since = checkpoint()
     says(lena, 2)
     withdrawing = Server.writing_off.withdraw(oldest_shortage(ann))
     expect ann.send(withdrawing) fails e and e.kind is :forbidden
     expect says(ann, 6) fails e and e.message == "Your email address isn't listed as the laundry's."
     says(hana, 2)
     expect missing(hana) == 4
+    expect latest_news(since, lenas_address)
+      == "Head housekeeper has agreed to write off 2 sheets from Bag 1."
+    expect latest_news(since, "ann") == ""
   })
 }
 

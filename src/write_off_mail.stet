@@ -5,11 +5,11 @@ import smtp
 import server/backend { Tx }
 import server/jobs
 import server/mail
-import server/members { Member }
+import ./access
 import ./account
 import ./mail_settings { Mailer }
 import ./state { database, State }
-import ./write_off { Proposal, Side }
+import ./write_off { Proposal }
 
 pub table News | subject: Str                       | verb: Str {
   proposed     | "A write-off needs your answer"    | "proposes"
@@ -34,7 +34,7 @@ pub fn tell_other_side(db: State, edit tx: Tx, news: News, proposal: Proposal) {
     (account.name_of(db, tx.user_id), proposal.kind.counted(proposal.consent.quantity))
   text: Text = "{name} {news.verb} to write off {pieces} from {db.bag_of(proposal).title()}."
   for member in tx.members.list().items {
-    if side_spoken_for(member) is some(side) and write_off.side_of(tx.role) != side {
+    if access.side_spoken_for(db, member) is some(side) and write_off.side_of(tx.role) != side {
       Notices {}.add(edit tx, member.id, Notice {
         recipient_id: member.id,
         subject: news.subject,
@@ -42,11 +42,6 @@ pub fn tell_other_side(db: State, edit tx: Tx, news: News, proposal: Proposal) {
       })
     }
   }
-}
-
-// An invitation that hasn't been accepted may have gone to a mistyped address.
-fn side_spoken_for(member: Member) -> Side? {
-  if member.disabled or member.invited { none } else { write_off.side_of(member.role) }
 }
 
 // Runs until the server stops. `account_mail.send_links` logs what's wrong with the settings.
@@ -58,7 +53,7 @@ pub fn send_queued() {
 
 fn deliver(mailer: Mailer, site_url: Href, job: jobs.Job<Notice>) {
   member = database.members().get(job.value.recipient_id) else return
-  if side_spoken_for(member) is none { return }
+  if access.side_spoken_for(database.state(), member) is none { return }
   address =
     smtp.Address.parse_international(member.name) else fail jobs.give_up(error.other("bad address"))
   link: Href = "{site_url}/write-offs"

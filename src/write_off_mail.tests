@@ -1,11 +1,12 @@
-import server/scenarios { Checkpoint, checkpoint, last_as_reply, wait }
+import server/scenarios { Checkpoint, checkpoint, last_as_reply, set_peer, start, wait }
+import ./account { address_of }
 import ./main { play }
 import ./people { housekeeper, invited }
 import ./writing_off { five_missing, oldest_shortage, says }
 
-fn latest_news(since: Checkpoint, mailbox: Str) -> Text {
+pub fn latest_news(since: Checkpoint, mailbox: Str) -> Text {
   wait(5s)
-  mails = since.outgoing_calls("MAIL {mailbox}@example.com")
+  mails = since.outgoing_calls("MAIL {address_of(mailbox)}")
   if mails.is_empty() { "" } else { Text(last_as_reply(mails).body.lines()[0]) }
 }
 
@@ -23,5 +24,18 @@ test "only the other side's people are told of a proposal or an answer" with sce
     expect latest_news(since, "hana") == "Lee has declined to write off 5 sheets from Bag 1."
     for person in [hana, lee] { says(person, 1) }
     expect latest_news(since, "hana") == "Lee has agreed to write off 1 sheet from Bag 1."
+  })
+}
+
+test "mail that's still queued doesn't go to a contact who is no longer listed" with scenarios {
+  play(() => {
+    ((hana, _), _) = (five_missing(), invited("Max", :laundry))
+    set_peer("smtp", :down)
+    says(hana, 5)
+    start(["LAUNDRY_EMAILS=max@example.com"])
+    since = checkpoint()
+    set_peer("smtp", :ok)
+    wait(5m)
+    expect latest_news(since, "max") != "" and latest_news(since, "lee") == ""
   })
 }
