@@ -57,7 +57,9 @@ pub fn entry_to_amend(db: State, user: User, tx: Tx, id: Int) -> Entry {
   saved
 }
 
-pub fn side(user: User) -> Side? { write_off.side_of(user.role) }
+pub fn side(db: State, accounts: Members, user: User) -> Side? {
+  side_spoken_for(db, try accounts.get(user.id))
+}
 
 pub fn own_side(db: State, tx: Tx) -> Side {
   own = write_off.side_of(tx.role)
@@ -75,9 +77,22 @@ pub fn has_listed_address(db: State, accounts: Members, user_id: Str) -> Bool {
 
 // An invitation that hasn't been accepted may have gone to a mistyped address.
 pub fn side_spoken_for(db: State, member: Member) -> Side? {
-  if member.disabled or member.invited { return none }
-  by_role = try write_off.side_of(member.role)
-  if by_role is :laundry and not db.is_listed(member.name) { none } else { by_role }
+  if member.disabled or member.invited or is_unlisted_contact(db, member) { return none }
+  write_off.side_of(member.role)
+}
+
+pub fn is_unlisted_contact(db: State, member: Member) -> Bool {
+  member.role == Role.laundry.rank and not db.is_listed(member.name)
+}
+
+// Why someone whose role is to agree write-offs can't get one agreed.
+pub type Obstacle = not_listed | nobody_for_laundry
+
+pub fn obstacle(db: State, accounts: Members, user: User) -> Obstacle? {
+  if is_unlisted_contact(db, try accounts.get(user.id)) { return :not_listed }
+  if side(db, accounts, user) != :guesthouse { return none }
+  has_answerer = accounts.list().items.any(member => side_spoken_for(db, member) == :laundry)
+  if has_answerer { none } else { :nobody_for_laundry }
 }
 
 // `user.role` is from when the call began, and a caller can hold a query open. The server only

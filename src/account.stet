@@ -1,5 +1,5 @@
 // Signing in, and a user's own account.
-import server/backend { Password, Session, User }
+import server/backend { Password, Request, Session, User }
 import ../share/roles { Role }
 import ./access { Action }
 import ./entry { Stamp }
@@ -20,13 +20,14 @@ pub fn Byline.new(db: State, stamp: Stamp) -> Byline {
 // The page only offers what's in `allowed`, and only offers write-offs to someone who has a `side`.
 pub data Me { name: UserName, role: Role, allowed: List<Action>, side: Side? }
 
-export query me(user: User, db: State) -> Me {
-  Me {
+export query me(user: User, request: Request) -> Me {
+  accounts = database.members()
+  database.read(request, db => Me {
     name: name_of(db, user.id),
     role: roles.with_rank(user.role),
     allowed: Action.all.filter(action => access.may(user, action)),
-    side: access.side(user),
-  }
+    side: access.side(db, accounts, user),
+  })
 }
 
 export mutation sign_in(edit session: Session, email: Text, password: Password) by anyone {

@@ -1,4 +1,5 @@
-import server/scenarios { TestClient, checkpoint, power_loss, run_command, start }
+import test_tabs { css }
+import server/scenarios { TestClient, checkpoint, power_loss, run_command, start, wait }
 import ./counting { receive, send, tally }
 import ./figures
 import ./main { play_with }
@@ -134,5 +135,69 @@ test "no other proposal lapses at a start, and a declined one can still be read"
     start(["LAUNDRY_EMAILS={lenas_address}"])
     says(lena, 3)
     expect missing(hana) == 3
+  })
+}
+
+// ## The screens
+
+const nobody = "Nobody can answer for the laundry."
+
+test "an unlisted contact sees the shortage, is offered no answer, and is told why"
+    with scenarios, test_tabs {
+  play_with_lena(() => {
+    ((hana, lena), (mine, _)) = (six_missing(), invited_at("mine@example.com", "Lena", :laundry))
+    (tab, lenas) = (mine.open_tab("/write-offs"), lena.open_tab("/write-offs"))
+    expect tab.texts(css(".shortage h2")) == ["6 sheets"]
+      and tab.count(css(".shortage button")) == 0
+    for (author, quantity) in [(lena, 2), (hana, 4)] {
+      says(author, quantity)
+      wait(3s)
+      expect tab.texts(css(".word")) == lenas.texts(css(".word"))
+      expect tab.count(css(".shortage button")) == 0 and tab.count(css("nav .badge")) == 0
+    }
+
+    expect tab.texts(css(".alert strong")) == ["Your email address isn't listed as the laundry's,"]
+    expect lenas.count(css(".alert")) == 0 and lenas.texts(css("nav .badge")) == ["1"]
+  })
+}
+
+test "People marks each contact who isn't listed, and says what to do" with scenarios, test_tabs {
+  play_with_lena(() => {
+    ((hana, _), (_, ann_id)) = (six_missing(), invited("Ann", :housekeeper))
+    tab = hana.open_tab("/people")
+    expect not tab.has_text(css("main"), "Not listed")
+    hana.send(Server.people.set_role(ann_id, :laundry))
+    _ = invited_at("mine@example.com", "Lena", :laundry)
+    wait(3s)
+    expect tab.texts(css("tbody tr")).map(row => row.contains("Not listed"))
+      == [false, false, true, true]
+    expect tab.has_text(css(".alert"), "add it to the LAUNDRY_EMAILS setting and restart")
+  })
+}
+
+test "the head housekeeper is told whenever nobody who can sign in speaks for the laundry"
+    with scenarios, test_tabs {
+  play_with(["LAUNDRY_EMAILS={lenas_address},omar@laundry.example"], () => {
+    ((hana, _), (bea, _)) = (six_missing(), invited("Bea", :housekeeper))
+
+    // Neither of these counts, since one isn't listed and the other never accepts.
+    _ = invited_at("mine@example.com", "Lena", :laundry)
+    hana.send(Server.people.invite("Omar", "omar@laundry.example", :laundry))
+
+    (tab, lena_id) = (hana.open_tab("/write-offs"), id_of(hana, lenas_address))
+    for (change, is_told) in [
+      (Server.people.set_role(lena_id, :housekeeper), true),
+      (Server.people.set_role(lena_id, :laundry), false),
+      (Server.people.set_disabled(lena_id, true), true),
+    ] {
+      hana.send(change)
+      wait(3s)
+      expect tab.is_visible(nobody) == is_told
+    }
+
+    tab.click("Propose a write-off of sheets from Bag 1")
+    tab.click("Propose")
+    expect tab.texts(css(".word strong")) == ["Proposed 6", "Yet to answer"]
+    expect bea.open_tab("/write-offs").count(css(".alert")) == 0
   })
 }

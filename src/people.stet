@@ -9,6 +9,7 @@ import server/backend { After, Staff, Tx }
 import server/members
 import server/password_reset
 import ../share/roles { Role }
+import ./access
 import ./account { UserName }
 import ./account_mail
 import ./state { database, State }
@@ -32,6 +33,7 @@ pub data Person {
   role: Role,
   is_invited: Bool,
   is_disabled: Bool,
+  is_unlisted_contact: Bool,
   may_change: Bool,
 }
 
@@ -45,6 +47,7 @@ export query list(staff: Staff) -> List<Person> {
     role: roles.with_rank(member.role),
     is_invited: member.invited,
     is_disabled: member.disabled,
+    is_unlisted_contact: access.is_unlisted_contact(database.state(), member),
     may_change: member.id != staff.id,
   })
 }

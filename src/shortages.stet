@@ -1,13 +1,13 @@
 // The shortages that could be written off, and those that have been.
 import fields
 import time
-import server/backend { Now, User }
+import server/backend { Now, Request, User }
 import ../share/linen { Kind }
-import ./access
+import ./access { Obstacle }
 import ./account { Byline }
 import ./books { Books }
 import ./figures { OpenBag }
-import ./state { State }
+import ./state { database, State }
 import ./write_off { Pending, Side, WriteOff, shortage_key }
 import ./writing_off { Position }
 
@@ -23,9 +23,16 @@ export query list(_user: User, db: State, now: Now) -> List<Shortage> {
 }
 
 // How many proposals are waiting for this user's answer.
-export query awaiting_me(user: User, db: State) -> Int {
-  side = access.side(user) else return 0
-  db.pending.all().values().count(it => it.refusal is none and it.proposal.consent.side != side)
+export query awaiting_me(user: User, request: Request) -> Int {
+  accounts = database.members()
+  database.read(request, db => {
+    side = access.side(db, accounts, user) else return 0
+    db.pending.all().values().count(it => it.refusal is none and it.proposal.consent.side != side)
+  })
+}
+
+export query obstacle(user: User) -> Obstacle? {
+  access.obstacle(database.state(), database.members(), user)
 }
 
 fn Shortage.new(db: State, bag: OpenBag, kind: Kind) -> Shortage {

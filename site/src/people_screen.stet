@@ -35,6 +35,14 @@ view PeopleScreen() at "/people" in Shell {
       }
     }
   </data_table.Table>
+  if @everyone.any(person => person.is_unlisted_contact) {
+    <p class="alert">
+      <span>
+        <strong>"A contact who is marked Not listed can't answer for the laundry."</strong>
+        " If the address is the laundry's, ask whoever runs the server to add it to the LAUNDRY_EMAILS setting and restart. That can't be done in the app. Otherwise, disable the account or give it another role."
+      </span>
+    </p>
+  }
   if @is_inviting { <InviteDialog on.close={@is_inviting = false}/> }
 }
 
@@ -43,6 +51,7 @@ view NameAndStatus(person: Person) {
     {person.name}
     if person.is_invited { <span class="badge">"Invited"</span> }
     if person.is_disabled { <span class="badge danger">"Disabled"</span> }
+    if person.is_unlisted_contact { <span class="badge warning">"Not listed"</span> }
   </span>
 }
 
@@ -126,7 +135,7 @@ view InviteDialog(on.close) {
         </select>
       </label>
       <p class="muted">
-        "Housekeepers count the linen. The laundry's contact sees the figures and agrees write-offs with the head housekeeper. A head housekeeper can demote or disable any other, including you."
+        "Housekeepers count the linen. The laundry's contact sees the figures, and agrees write-offs with the head housekeeper if the server lists their address as the laundry's. A head housekeeper can demote or disable any other, including you."
       </p>
       <footer>
         <button type="button" on.click={on.close()}>"Cancel"</button>

@@ -1,5 +1,6 @@
 // Where the head housekeeper and the laundry settle what isn't coming back.
 import widgets/tabs
+import ../../src/access { Obstacle }
 import ../../src/account
 import ../../src/agreement
 import ../../src/shortages { Shortage }
@@ -19,6 +20,7 @@ fn shelf_of(shortage: Shortage) -> Shelf {
 view WriteOffsScreen(edit show: Shelf = :open) at "/write-offs" in Shell {
   live me = await Server.account.me()
   live agreed = await Server.agreement.current()
+  live obstacle = await Server.shortages.obstacle()
   live all = await Server.shortages.list()
   live written_off = await Server.shortages.written_off()
   live shown = @all.filter(shortage => shelf_of(shortage) == @show)
@@ -32,6 +34,7 @@ view WriteOffsScreen(edit show: Shelf = :open) at "/write-offs" in Shell {
       </p>
     </hgroup>
   </header>
+  if @obstacle is some(obstacle) { <ObstacleWarning obstacle={obstacle}/> }
   <tabs.Tabs
     id="shelves"
     aria-label="Write-offs"
@@ -52,4 +55,20 @@ view WriteOffsScreen(edit show: Shelf = :open) at "/write-offs" in Shell {
     </div>
   </tabs.Panel>
   <section><h2>"Written off"</h2><AgreedTable rows={@written_off}/></section>
+}
+
+view ObstacleWarning(obstacle: Obstacle) {
+  <p class="alert warning">
+    match obstacle {
+      :not_listed => <span>
+        <strong>"Your email address isn't listed as the laundry's,"</strong>
+        " so you can't propose, agree to, decline or withdraw a write-off. Whoever runs the server can add it to the list."
+      </span>
+      :nobody_for_laundry => <span>
+        <strong>"Nobody can answer for the laundry."</strong>
+        " That takes a contact who can sign in, and whose address is in the server's LAUNDRY_EMAILS setting. You can still propose. "
+        <a href="/people">"See People"</a>
+      </span>
+    }
+  </p>
 }
