@@ -16,7 +16,8 @@
 | Correct or cancel a count | their own | any | no |
 | Read and write the guesthouse's notes | yes | yes | no |
 | Propose, agree to or decline a write-off | no | for the guesthouse | for the laundry, if listed |
-| Set the agreed days, see email addresses, invite people and give roles | no | yes | no |
+| See the address that agreed a write-off for the laundry | no | yes | yes |
+| Set the agreed days, see other email addresses, invite people and give roles | no | yes | no |
 
 Nobody joins without an invitation, and a visitor sees nothing. Nothing is saved in a role that its author has lost, even if it was already on its way.
 

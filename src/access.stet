@@ -7,7 +7,7 @@ import server/private_rows { Private }
 import ../share/roles { Role }
 import ./entry { Entry }
 import ./state { Note, State }
-import ./write_off { Side }
+import ./write_off { Side, WriteOff }
 
 pub table Action | refusal: Str {
   count          | "Only the guesthouse's housekeepers can enter or change a count."
@@ -93,6 +93,17 @@ pub fn obstacle(db: State, accounts: Members, user: User) -> Obstacle? {
   if side(db, accounts, user) != :guesthouse { return none }
   has_answerer = accounts.list().items.any(member => side_spoken_for(db, member) == :laundry)
   if has_answerer { none } else { :nobody_for_laundry }
+}
+
+// The address that agreed for the laundry, which is the only one that a contact sees. An account
+// that has signed in is never removed and keeps its address, so this is what it was then.
+pub fn signer_address(accounts: Members, user: User, agreed: WriteOff) -> Text? {
+  claim if user.role == Role.housekeeper.rank { result is none }
+  claim if accounts.get(user.id)?.role == Role.housekeeper.rank { result is none }
+
+  reader = try accounts.get(user.id)
+  if [user.role, reader.role].any(rank => roles.with_rank(rank) is :housekeeper) { return none }
+  accounts.get(agreed.signer(:laundry))?.name
 }
 
 // `user.role` is from when the call began, and a caller can hold a query open. The server only

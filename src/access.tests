@@ -42,7 +42,7 @@ test "someone who leaves loses their own records, and everyone else keeps them" 
 }
 
 // This plays a scene twice, changing only a secret, and fails if any route then sends an outsider
-// something different.
+// something different. The one exception is an address that has agreed for the laundry.
 test "only the head housekeeper can tell what someone's email address is" with scenarios {
   set_time_limit(5m)
   two_worlds.run(play, worlds => {

@@ -1,4 +1,5 @@
-import test_tabs { css }
+import calls { Edit }
+import test_tabs { BrowserTab, css }
 import server/scenarios { TestClient, checkpoint, power_loss, run_command, start, wait }
 import ./counting { receive, send, tally }
 import ./figures
@@ -35,6 +36,15 @@ test "the server doesn't start if an entry isn't an address" with scenarios {
   })
 }
 
+test "with the setting empty or absent, nobody speaks for the laundry" with scenarios {
+  choices: List<List<Str>> = [[], ["LAUNDRY_EMAILS="], ["LAUNDRY_EMAILS= , "]]
+  play_with(each(choices), () => {
+    (hana, lena) = six_missing()
+    expect says(lena, 1) fails e and e.kind is :forbidden
+    expect hana.send(Server.shortages.obstacle()) == :nobody_for_laundry
+  })
+}
+
 test "two addresses are the same only if they differ in nothing but capitals" {
   expect is_same_address("kim@wash.example", "Kim@WASH.example")
   expect is_same_address("zoë@wäsche.example", "ZOË@WÄSCHE.example")
@@ -65,6 +75,8 @@ test "the head housekeeper's second address doesn't speak for the laundry" with 
     expect mine.send(declining) fails e and e.kind is :forbidden
     expect missing(mine) == 6 and oldest_shortage(hana).value.proposal_id is not none
     expect latest_news(since, "mine") == ""
+    expect hana.send(Server.people.list()).map(it => it.is_unlisted_contact) == [false, false, true]
+    expect hana.send(Server.shortages.obstacle()) == :nobody_for_laundry
   })
 }
 
@@ -199,5 +211,58 @@ test "the head housekeeper is told whenever nobody who can sign in speaks for th
     tab.click("Propose")
     expect tab.texts(css(".word strong")) == ["Proposed 6", "Yet to answer"]
     expect bea.open_tab("/write-offs").count(css(".alert")) == 0
+  })
+}
+
+fn signers(tab: BrowserTab) -> List<Text> { tab.texts(css("tbody tr > :nth-child(5)")) }
+
+test "heads and contacts see the address that agreed, and housekeepers see none"
+    with scenarios, test_tabs {
+  set_time_limit(2m)
+  play_with(["LAUNDRY_EMAILS={lenas_address},omar@laundry.example"], () => {
+    (hana, lena) = six_missing()
+    ((ann, _), (bea, _)) = (invited("Ann", :laundry), invited("Bea", :housekeeper))
+    says(lena, 2)
+    says(hana, 2)
+    _ = hana.send(Server.people.rename(id_of(hana, lenas_address), Edit.of("Lena", "Omar")))
+    for person in [hana, lena, ann] {
+      tab = person.open_tab("/write-offs")
+      expect signers(tab) == ["Omar lena@laundry.example"]
+      sent = tab.received_text()
+      expect sent.contains(lenas_address) and not has_address(sent.replace(lenas_address, ""))
+    }
+
+    beas = bea.open_tab("/write-offs")
+    expect signers(beas) == ["Omar"]
+    for screen in ["/", "/log", "/log/1", "/statement", "/terms", "/people"] { beas.visit(screen) }
+    expect not has_address(beas.received_text() + bea.get("/linen-log.csv").body)
+  })
+}
+
+fn has_address(text: Str) -> Bool {
+  text.contains("@laundry.example") or text.contains("@example.com")
+}
+
+// Listing the second address at first leaves the rows that were saved before there was a list.
+test "with no list, old write-offs stand and show their address, and counting goes on"
+    with scenarios, test_tabs {
+  play_with(["LAUNDRY_EMAILS=mine@example.com"], () => {
+    (hana, _) = six_missing()
+    hana.send(Server.people.set_disabled(id_of(hana, lenas_address), true))
+    (mine, mine_id) = invited_at("mine@example.com", "Lena", :laundry)
+    says(hana, 4)
+    says(mine, 4)
+
+    start(["LAUNDRY_EMAILS="])
+    expect missing(hana) == 2
+    expect says(mine, 1) fails e and e.kind is :forbidden
+    _ = receive(hana, tally(0, sheets: 1))
+    expect missing(hana) == 1
+
+    // Nor can the head housekeeper hide whose account it was.
+    hana.send(Server.people.set_role(mine_id, :housekeeper))
+    hana.send(Server.people.set_disabled(mine_id, true))
+    expect hana.send(Server.people.withdraw(mine_id)) fails e and e.code == "in_use"
+    expect signers(hana.open_tab("/write-offs")) == ["Lena mine@example.com"]
   })
 }

@@ -14,6 +14,7 @@ import ./notes
 import ./people { head, invited }
 import ./story
 import ./writing_off { five_missing, oldest_shortage, says }
+import ./shortages
 
 with scenarios
 
@@ -209,10 +210,13 @@ test "a held query only shows what its caller may still see" {
     (hana, (dee, dee_id)) = (head(), invited("Dee", was))
     bag = send(hana, tally(0, sheets: 5))
     _ = hana.send(Server.notes.write(bag, Edit.of("", "Room 4")))
+    says(people.laundry(), 1)
+    says(hana, 1)
     readings: List<(Call, Text, List<Role>)> = [
       (dee.new_call(Server.story.of_entry(bag)), "Bag 1", Role.all),
       (dee.new_call(Server.notes.of_entry(bag)), "Room 4", [:housekeeper, :head]),
       (dee.new_call(Server.people.list()), "hana@example.com", [:head]),
+      (dee.new_call(Server.shortages.written_off()), "lee@example.com", [:laundry, :head]),
     ]
     change = match becomes {
       some(role) => hana.new_call(Server.people.set_role(dee_id, role))

@@ -2,6 +2,7 @@
 import fields
 import time
 import server/backend { Now, Request, User }
+import server/members { Members }
 import ../share/linen { Kind }
 import ./access { Obstacle }
 import ./account { Byline }
@@ -68,18 +69,22 @@ pub data AgreedRow {
   pieces: Text,
   for_guesthouse: Text,
   for_laundry: Text,
+  laundry_email: Text?,  // none for a housekeeper
   remarks: Text,
 }
 
 pub AgreedRow is fields.Fields
 
 // The newest come first.
-export query written_off(_user: User, db: State) -> List<AgreedRow> {
-  in_order = db.write_offs.all().values().sorted_by(it => it.acceptance.stamp.at)
-  in_order.reversed().map(agreed => AgreedRow(db, agreed))
+export query written_off(user: User, request: Request) -> List<AgreedRow> {
+  accounts = database.members()
+  database.read(request, db => {
+    in_order = db.write_offs.all().values().sorted_by(it => it.acceptance.stamp.at)
+    in_order.reversed().map(agreed => AgreedRow(db, accounts, user, agreed))
+  })
 }
 
-fn AgreedRow.new(db: State, agreed: WriteOff) -> AgreedRow {
+fn AgreedRow.new(db: State, accounts: Members, user: User, agreed: WriteOff) -> AgreedRow {
   proposal = agreed.proposal
   remarks: List<Text> = [proposal.consent.remark, agreed.acceptance.remark]
   AgreedRow {
@@ -91,6 +96,7 @@ fn AgreedRow.new(db: State, agreed: WriteOff) -> AgreedRow {
     pieces: proposal.kind.counted(agreed.acceptance.quantity),
     for_guesthouse: account.name_of(db, agreed.signer(:guesthouse)),
     for_laundry: account.name_of(db, agreed.signer(:laundry)),
+    laundry_email: access.signer_address(accounts, user, agreed),
     remarks: remarks.filter(remark => not remark.is_blank()).join(" · "),
   }
 }

@@ -149,7 +149,7 @@ test "only agreed write-offs are on record, with who agreed for each side" with 
     tab = lee.open_tab("/write-offs")
     expect tab.texts(css("tbody .kind")) == ["2 sheets", "1 sheet"]
     expect tab.texts(css("tbody tr > :nth-child(4)")) == ["Head housekeeper", "Head housekeeper"]
-    expect tab.texts(css("tbody tr > :nth-child(5)")) == ["Lee", "Lee"]
+    expect tab.texts(css("tbody tr > :nth-child(5)")) == ["Lee lee@example.com"; 2]
     tab.visit("/log/1")
     expect story_lines(tab) == ["Sent: 5 0 0", "Written off: 3 0 0", "Still owed: 2 0 0"]
   })

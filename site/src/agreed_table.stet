@@ -20,6 +20,10 @@ pub view AgreedTable(rows: List<AgreedRow>) {
         "pieces" => <strong class="kind {row.kind.name}">{row.pieces}</strong>
         "bag" => <a href="/log/{row.bag_id}">{row.bag}</a>
         "date" => "{locale.date(row.date)}"
+        "for_laundry" => {
+          "{row.for_laundry}"
+          if row.laundry_email is some(email) { " " <small class="muted">{email}</small> }
+        }
         else => "{@table.cell_text(row, field)}"
       }
     }
