@@ -17,6 +17,7 @@ import ./statements
 import ./story
 import ./write_off { Side }
 import ./writing_off { Position }
+import ./laundry_emails
 
 test "whatever is counted, corrected and agreed, every figure is the model's" (steps: [Step; 24]) {
   set_time_limit(2m)
@@ -79,6 +80,7 @@ type Step =
   | answer(pick: u8, Side, Answer)
   | wait(Span)
   | change_zone
+  | restart(is_contact_listed: Bool)
 
 type Answer = agree | counter(Asked) | decline | withdraw
 
@@ -120,6 +122,7 @@ fn requests_for(step: Step, so_far: Model) -> List<Request> {
         :withdraw => [:withdraw(side, word.target)]
       }
     }
+    :restart(is_contact_listed) => [:restart(is_contact_listed)]
     :wait(_) | :change_zone => []
   }
 }
@@ -150,6 +153,7 @@ fn App.accepts(edit self, request: Request) -> Bool {
     } else {
       ("hana", Role.head)
     }
+    :restart(_) => ("", Role.housekeeper)
     else => ("ann", Role.housekeeper)
   }
 
@@ -184,6 +188,10 @@ fn mutate(user: User, edit db: State, edit tx: saved_state.Tx, request: Request)
     :withdraw(_, target) => {
       seen = seen_now(db, target)
       writing_off.withdraw(user, edit db, edit tx, seen)
+    }
+    :restart(is_contact_listed) => {
+      listed: Text = if is_contact_listed { "lee@example.com" } else { "max@example.com" }
+      laundry_emails.relist(edit db, tx.members, [listed])
     }
   }
 }

@@ -15,6 +15,7 @@ pub type Request =
   | agree(Side, Target, quantity: Int)
   | decline(Side, Target)
   | withdraw(Side, Target)
+  | restart(is_contact_listed: Bool)
 
 pub data Count { id: Int, direction: Direction, tally: Tally, is_canceled: Bool = false }
 pub data Word { target: Target, side: Side, quantity: Int }
@@ -26,6 +27,7 @@ pub data Model {
   counts: List<Count> = [],
   words: List<Word> = [],
   losses: List<Loss> = [],
+  is_contact_listed: Bool = true,
 }
 
 pub fn Model.date_of(self, id: Int) -> time.Date { @counts[id - 1].tally.date }
@@ -131,6 +133,8 @@ fn Model.month_of(self, id: Int) -> time.YearMonth { @date_of(id).year_month() }
 
 // Carries out the request, or returns false if the app should refuse it.
 pub fn Model.accepts(edit self, request: Request) -> Bool {
+  is_contacts = request is :agree(:laundry, _, _) | :decline(:laundry, _) | :withdraw(:laundry, _)
+  if is_contacts and not @is_contact_listed { return false }
   match request {
     :record(direction, tally) => {
       if tally.counts == Counts {} or not @is_recent(tally.date) { return false }
@@ -159,6 +163,10 @@ pub fn Model.accepts(edit self, request: Request) -> Bool {
     }
     :decline(side, target) => return @strikes_word(other(side), target)
     :withdraw(side, target) => return @strikes_word(side, target)
+    :restart(is_contact_listed) => {
+      @is_contact_listed = is_contact_listed
+      @words.retain(word => is_contact_listed or word.side is :guesthouse)
+    }
   }
 
   @words = @words.filter(word => word.quantity <= @owed(word.target))
