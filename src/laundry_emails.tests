@@ -113,6 +113,18 @@ test "being listed gives no role, and capitals and spaces don't matter" with sce
   })
 }
 
+// The first begins with the Kelvin sign, so these are two accounts, and may be two mailboxes.
+test "inviting a look-alike of a listed address doesn't make it the laundry's" with scenarios {
+  play_with(["LAUNDRY_EMAILS=kim@wash.example"], () => {
+    hana = head()
+    for address in ["\u{212A}im@wash.example", "kim@wash.example"] {
+      hana.send(Server.people.invite("Kim", address, :laundry))
+    }
+
+    expect hana.send(Server.people.list()).map(it => it.is_unlisted_contact) == [false, true, false]
+  })
+}
+
 // ## Changing the list
 
 test "a proposal lapses for good when its author is taken off the list" with scenarios {

@@ -10,6 +10,8 @@ import server/compression
 import server/config
 import server/earlier_pages
 import server/http
+import server/members
+import server/password_reset
 import server/private_rows
 import server/saved_state
 import ./access
@@ -20,6 +22,12 @@ import ./state { database }
 
 // Nothing else can look inside a saved note.
 claim never uses private_rows.read_as except [access.open_note]
+
+// A listed address only means something while its mail is the one way into its account.
+claim never uses members.set_name
+claim never uses members.set_password
+claim never uses members.change_name
+claim never uses password_reset.invite_by_hand
 
 fn main() {
   system.private_file_modes()  // so that this machine's other users can't read what it saves
