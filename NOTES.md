@@ -1,11 +1,7 @@
 # Notes
 
 ## Open questions for the owner
-- **A small loss may never become "missing".** Returns settle the oldest bag, so two lost sheets are made up from the next bag, and then from the one after. While deliveries keep coming, those two never grow old. The app follows the brief, but warns when deliveries keep leaving a bag short, and lets any shortage be written off, however young. A loss of exactly one whole bag gets no warning if the bags are all one size, since it looks like a laundry that's a delivery behind. Should only missing pieces be written off?
-- **Who agrees the number of days?** The head housekeeper enters it, and the laundry can read it. Should the laundry confirm it in the app too?
-- **Should a write-off be undone if its pieces turn up?** Today it's final, and they're credited like any other return.
-- **Should an invited person have limits?** There are none. Each proposal emails the other side, even a repeat, so a script can send hundreds in a few seconds. A count can be amended thousands of times, and gets slower to save. The alternative is a daily quota for each account.
-- **Are there more than three kinds?** The app has the brief's sheets, towels and pillowcases, for one guesthouse and one laundry.
+There are none.
 
 ## Rules that must always hold
 ### Who may see and do what
@@ -41,19 +37,22 @@ Nobody joins without an invitation, and a visitor sees nothing. Nothing is saved
 - No count is empty, or dated in the future.
 
 ## Other rules that a user would notice
+- There are three kinds (sheets, towels and pillowcases), one guesthouse and one laundry.
 - Counts take effect in the order of their dates, and within a day in the order that they were entered.
 - A bag's age is in calendar days, in the guesthouse's time zone. Counts keep their dates if that zone is changed, even one whose day hasn't yet begun there.
 - Pieces are in the wash until the laundry's usual days have passed, and then running late until they're missing. Those limits start at 3 and 14 days, and a change also applies to bags that are already out.
 - A count has up to 999 of each kind, and can be dated up to 90 days back. Entering or correcting one late changes the credits and statements that follow it.
 - An unfinished count or correction stays on the device, for that account, until it's saved or discarded. A count from an earlier day waits for "Continue here", and keeps that day's date.
-- Either side can propose a write-off, for one bag's shortage of one kind. A different number from either side replaces the proposal. Whoever names the other side's number is asked to confirm, since that's final.
+- Either side can propose a write-off, for one bag's shortage of one kind, however young. A different number from either side replaces the proposal. Whoever names the other side's number is asked to confirm, since that's final.
 - A proposal lapses if its bag is no longer owed that many, or if its author is disabled or given another role. When the server starts, an open proposal by a contact who isn't listed lapses too, for good. A declined one stays, and so does a refusal that they gave.
 - An address is listed if it differs from an entry in nothing but capitals. A +tag or a look-alike letter makes it another address. A blank entry, as after a last comma, is skipped.
-- A write-off stands even if an earlier delivery is entered afterward. Those pieces settle the next bag, or are extra.
+- A write-off is final, even if its pieces turn up or an earlier delivery is entered afterward. Those pieces settle the next bag, or are extra.
 - Statements and the spreadsheet date a write-off by the day that it was agreed, but never before its bag's date.
 - The latest statement ends at the overview's total. If a change of time zone takes the guesthouse back into last month, it's still for the newest month that has a count or a write-off.
-- The overview warns of a likely loss when the latest deliveries of a kind have each left a bag partly settled, and that has happened to three different bags.
+- A small loss may never become missing, since each newer bag makes it up while deliveries keep coming.
+- The overview warns of a likely loss when the latest deliveries of a kind have each left a bag partly settled, and that has happened to three different bags. A loss of exactly one whole bag gets no warning if the bags are all one size.
 - The other side is emailed when a write-off is proposed, agreed or declined, but not when a proposal is withdrawn or lapses.
+- There are no quotas on proposals, their mail or corrections. Everyone is invited, and a nuisance can be disabled.
 - A screen that was already loading when someone was disabled or demoted may still be answered, for up to about five seconds. Even then, the laundry gets no note.
 - A search of the log, with its filters, is refused if it's over 2,000 bytes.
 - The spreadsheet leaves out canceled counts, and a printout leaves out the house note.
