@@ -5,9 +5,9 @@ A guesthouse's linen log, which tells the pieces that are only late from those t
 Housekeepers count each bag out and each delivery in, and every return is credited to the oldest bag that's still owed that kind. What's still out hangs on a washing line by age: in the wash, running late, or missing. The head housekeeper and the laundry's contact settle shortages by agreeing write-offs, and each is emailed when the other answers. There's a monthly statement to print, and the log downloads as a spreadsheet. [NOTES.md](NOTES.md) has the rules.
 
 ## Starting it
-    ADMIN_EMAIL=you@example.com ADMIN_PASSWORD=choose-a-password stet run --watch
+    ADMIN_EMAIL=you@example.com ADMIN_PASSWORD=choose-a-password LAUNDRY_EMAILS=lena@laundry.example stet run --watch
 
-Open http://127.0.0.1:8081 and sign in with those, as the head housekeeper. From the menu under your name, enter the terms, and then go to People to put in your own name and invite the others. The invitations' links are printed in the terminal.
+Open http://127.0.0.1:8081 and sign in with those, as the head housekeeper. From the menu under your name, enter the terms, and then go to People to put in your own name and invite the others. Invite lena@laundry.example as the laundry contact, since only a contact whose address is in LAUNDRY_EMAILS can agree a write-off. The invitations' links are printed in the terminal.
 
 To check it, run `stet prove --thorough` and `stet test --thorough --scripts`, which need Node 22.15 or later, Chromium and Python 3.
 
@@ -20,6 +20,7 @@ To check it, run `stet prove --thorough` and `stet test --thorough --scripts`, w
 
 **Proved for every mutation,** and also checked on every save:
 - A write-off is made from one side's open proposal and the other side's consent to the same quantity, given from a different account. It uses that proposal up.
+- The account that consented for the laundry has a listed address, and a contact who isn't listed never makes, answers or withdraws a proposal. No account changes the list.
 - People only count and agree in their own name, and only agree for their own side. Only the other side declines a proposal, and then only its author could reopen it.
 - The laundry never counts or writes a note. Only a head housekeeper changes someone else's count or name, or sets the terms.
 - No count is given a date in the future.
@@ -27,24 +28,26 @@ To check it, run `stet prove --thorough` and `stet test --thorough --scripts`, w
 - A write-off is never changed or removed, and its bag is never canceled or left with fewer pieces than were written off. The server won't start on data from another release whose bags lack those pieces.
 - No count is erased. A change to one keeps what it said, and who changed it.
 
-It's also proved that the one function that can open a house note never opens it for the laundry, whether that was the caller's role when they asked or is in the accounts that it's given.
+It's also proved that the one function that can open a house note never opens it for the laundry, whether that was the caller's role when they asked or is in the accounts that it's given. In the same way, the function that gives a write-off's address never gives it to a housekeeper. And putting a new list in force leaves the log, the write-offs and the terms as they were.
 
-**Where the proofs stop.** They take the store's word for its rows, say nothing of a call that panics, and end at the figures that the server sends. They're given today's date, so finding that from the clock and the time zone is only tested. So is which month a statement puts each count and write-off in, and its line of extras.
+The compiler checks that no route sets the list, and that nothing calls the library to change an account's address, set its password for it, or hand over its invitation.
 
-**Checked on every save, but not proved:** that no count is empty, and that the caller still has the role that their call began with. The proofs above go by that role.
+**Where the proofs stop.** They take the store's word for its rows, say nothing of a call that panics, and end at the figures that the server sends. They're given today's date, so finding that from the clock and the time zone is only tested. So is which month a statement puts each count and write-off in, and its line of extras. Reading LAUNDRY_EMAILS and matching an address against it are only tested too.
+
+**Checked on every save, but not proved:** that no count is empty, and that the caller still has the role that their call began with. The proofs above go by that role. That the author of the laundry's proposal is still listed is checked each time that one is agreed, and the proof of consent rests on that check.
 
 **Everything else is only tested,** including the page, the log's rows and each entry's story, the list of shortages, the delivery form's preview, the lapsing of proposals, the warning of a carried loss, the spreadsheet, the mail, and that a valid request is accepted.
-- Drawn histories go through the real mutations and through a piece-by-piece model. The two have to agree on each refusal, and on the overview, the shortages, the stories, the preview, the statements and the spreadsheet's monthly totals. That leaves out the warning of a carried loss. They use the starting terms, and up to five pieces of a kind in each count.
+- Drawn histories, in which the contact also leaves the list and returns, go through the real mutations and through a piece-by-piece model. The two have to agree on each refusal, and on the overview, the shortages, the stories, the preview, the statements and the spreadsheet's monthly totals. That leaves out the warning of a carried loss. They use the starting terms, and up to five pieces of a kind in each count.
 - People act at once in some 200 orders for each of four races. One sets an agreement against eight things that could overtake it.
-- Nine kinds of change and three of query are each overtaken by every change of role.
+- Nine kinds of change and four of query are each overtaken by every change of role.
 - Someone who has left is refused by every route that needs an account, and is sent no more mail.
 - Other tests cover stale screens, interrupted counts, lost replies, crashes, leaks of notes and email addresses, and a log of 7,300 counts.
 
-**Two accounts needn't be two people.** The head housekeeper manages accounts and names, so can invite a second address of their own as the laundry's contact, and agree for both sides. That's the first question in NOTES.md.
+**Whoever runs the server, or can read the laundry's mail, is trusted.** The first can list any address, and the second can set the password of the laundry's account. Either could agree for the laundry. A write-off that's already agreed stands whoever agreed it, so check the address beside it.
 
 ## Finding your way around
 - share/settling.stet, src/ledger.stet and src/books.stet work out what's owed. No figure is saved, only the log and the write-offs.
-- src/state.stet has the data and its rules, and src/access.stet says who may do what.
+- src/state.stet has the data and its rules, and src/access.stet says who may do what. src/laundry_emails.stet reads the list of the laundry's addresses.
 - src/on_record.stet says what the saved rows mean to the claims, and src/model.tests is the tests' plain version of the app.
 - site/src/ has a file for each screen.
 
@@ -58,4 +61,5 @@ For a hosting service, run `stet release --verify --target x86_64-linux-gnu` and
 - STET_BEHIND_PROXY=https says that a proxy in front of it handles TLS. With no proxy, as on a local network, set it to `none`. Passwords and cookies then travel unencrypted.
 - DATA is the folder that it saves in, which has to be on a disk that lasts. After the first start, set DATA_THERE=1, so that it won't start empty if that disk is missing. Back it up with `out/backup --from FOLDER --to NEW_FOLDER`, and never with cp.
 - ADMIN_EMAIL and ADMIN_PASSWORD add the first head housekeeper. Use an address that's yours, since its mail can reset the password. If none can sign in, a new address adds another. Head housekeepers can demote or disable each other.
+- LAUNDRY_EMAILS lists the laundry's addresses, separated by commas. Without it, nobody can agree a write-off for the laundry, and if an entry isn't an address, the server doesn't start. Give it at every start, since that's when an open proposal by a contact who isn't listed lapses.
 - SMTP is the mail relay's HOST:PORT, and SMTP_LOGIN is user:password@HOST if it needs a login. MAIL_FROM is the sender's address, and SITE_URL is where a mail's links lead. Nobody can be invited without mail, so to try a built server with no relay, set SMTP=log.
