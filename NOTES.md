@@ -22,6 +22,7 @@ Nobody joins without an invitation, and a visitor sees nothing. Nothing is saved
 - What comes back beyond what was owed is shown separately, as extra. It never settles a bag that's sent later.
 - Every piece that was sent is back, written off or still out, and is only counted once.
 - A piece is missing once it has been out for more than the agreed number of days.
+- A kind's "Probably lost" figure is never less than what's missing, or more than what's owed.
 
 ### Write-offs
 - A write-off counts only when the laundry and the head housekeeper have agreed to the same quantity.
@@ -30,6 +31,8 @@ Nobody joins without an invitation, and a visitor sees nothing. Nothing is saved
 - Changing the list never changes an agreed write-off, or any count of pieces.
 - Nobody agrees in someone else's name, and one account can't agree for both sides.
 - Nobody writes off more than a bag is still owed.
+- No loss is written off twice. Settling one never takes more than the figure, and lowers both the figure and the total owed by exactly the agreed quantity.
+- A write-off is saved whole or not at all. Its shares add up to the quantity that both sides agreed.
 - An agreed write-off is never changed or removed, and its bag can't be canceled or corrected to fewer pieces than were written off.
 
 ### The log
@@ -43,14 +46,19 @@ Nobody joins without an invitation, and a visitor sees nothing. Nothing is saved
 - Pieces are in the wash until the laundry's usual days have passed, and then running late until they're missing. Those limits start at 3 and 14 days, and a change also applies to bags that are already out.
 - A count has up to 999 of each kind, and can be dated up to 90 days back. Entering or correcting one late changes the credits and statements that follow it.
 - An unfinished count or correction stays on the device, for that account, until it's saved or discarded. A count from an earlier day waits for "Continue here", and keeps that day's date.
-- Either side can propose a write-off, for one bag's shortage of one kind, however young. A different number from either side replaces the proposal. Whoever names the other side's number is asked to confirm, since that's final.
-- A proposal lapses if its bag is no longer owed that many, or if its author is disabled or given another role. When the server starts, an open proposal by a contact who isn't listed lapses too, for good. A declined one stays, and so does a refusal that they gave.
+- Either side can propose a write-off, for one bag's shortage of one kind, however young. They can also propose to settle a kind's loss, from 1 up to its figure and 999 at most, naming no bag. Each shortage and each kind's loss has one proposal at a time, and the two never answer each other. A different number from either side replaces the proposal. Whoever names the other side's number is asked to confirm, since that's final.
+- A proposal lapses for good if its bag is no longer owed that many. One that names no bag does so as soon as the figure is below it, whether through a count, the terms or another write-off. Either sort lapses if its author is disabled or given another role. When the server starts, an open proposal by a contact who isn't listed lapses too, for good. A declined one stays, and so does a refusal that they gave.
 - An address is listed if it differs from an entry in nothing but capitals. A +tag or a look-alike letter makes it another address. A blank entry, as after a last comma, is skipped.
+- A settled loss comes from the bags that are owed that kind when it's agreed, oldest first, and stays with them. It has one mail and one row in the list. Each bag's story has its share, and the spreadsheet has a row for each.
 - A write-off is final, even if its pieces turn up or an earlier delivery is entered afterward. Those pieces settle the next bag, or are extra.
-- Statements and the spreadsheet date a write-off by the day that it was agreed, but never before its bag's date.
+- Statements and the spreadsheet date a write-off by the day that it was agreed, but never date a share before its bag.
 - The latest statement ends at the overview's total. If a change of time zone takes the guesthouse back into last month, it's still for the newest month that has a count or a write-off.
 - A small loss may never become missing, since each newer bag makes it up while deliveries keep coming.
-- The overview warns of a likely loss when the latest deliveries of a kind have each left a bag partly settled, and that has happened to three different bags. A loss of exactly one whole bag gets no warning if the bags are all one size.
+- A kind's "Probably lost" figure is the smallest gap in the period, or the number missing if that's more. The period ends today, and its length is the agreed days less the usual days, plus 2.
+- A bag is due once it has been out the usual days or more. A day's gap is what the bags due by then were still owed at its end, going by the counts dated up to it. Today's is as things stand.
+- Every write-off counts in every day's gap, whenever it was agreed. Its pieces are left out of their bag, and if that bag wasn't yet due, or hadn't left, they come off the gap instead. No gap is below 0.
+- The overview says that linen is coming back early if a delivery in the period was credited to a bag that wasn't due by the delivery's date.
+- If a change of time zone leaves a delivery dated after today, the gaps and the period count it as today's. A bag that's dated after today isn't due, even with 0 usual days.
 - The other side is emailed when a write-off is proposed, agreed or declined, but not when a proposal is withdrawn or lapses.
 - There are no quotas on proposals, their mail or corrections. Everyone is invited, and a nuisance can be disabled.
 - A screen that was already loading when someone was disabled or demoted may still be answered, for up to about five seconds. Even then, the laundry gets no note.
