@@ -30,3 +30,8 @@ pub fn Terms.standing(self, age: Int) -> Standing {
 
 expect [0, 3, 4, 14, 15].map(age => Terms {}.standing(age))
   == [:washing, :washing, :late, :late, :missing]
+
+// How many days, up to and including today, a gap has to last for its pieces to be probably lost.
+pub fn Terms.period_days(self) -> Int { @missing_days - @due_days + 2 }
+
+expect Terms {}.period_days() == 13

@@ -5,7 +5,8 @@ import server/backend { User }
 import server/saved_state
 import ../share/linen { Counts }
 import ../share/roles { Role }
-import ../share/terms { Standing }
+import ../share/terms { Standing, Terms }
+import ./agreement
 import ./amending { Revision }
 import ./counting { days_ago }
 import ./entry { Tally }
@@ -46,6 +47,7 @@ test "whatever is counted, corrected and agreed, every figure is the model's" (s
 
   check_statements(app, expected)
   check_shortages(app, expected)
+  check_losses(app, expected)
   for count in expected.counts { check_story(app, expected, count) }
   for span in Span.all { check_preview(app, expected, span.before(expected.today)) }
 }
@@ -80,6 +82,7 @@ type Step =
   | answer(pick: u8, Side, Answer)
   | wait(Span)
   | change_zone
+  | set_days(usual: Few, more: Few)
   | restart(is_contact_listed: Bool)
 
 type Answer = agree | counter(Asked) | decline | withdraw
@@ -123,6 +126,7 @@ fn requests_for(step: Step, so_far: Model) -> List<Request> {
       }
     }
     :restart(is_contact_listed) => [:restart(is_contact_listed)]
+    :set_days(usual, more) => [:set_days(usual, usual + more)]
     :wait(_) | :change_zone => []
   }
 }
@@ -153,6 +157,7 @@ fn App.accepts(edit self, request: Request) -> Bool {
     } else {
       ("hana", Role.head)
     }
+    :set_days(_, _) => ("hana", Role.head)
     :restart(_) => ("", Role.housekeeper)
     else => ("ann", Role.housekeeper)
   }
@@ -193,6 +198,10 @@ fn mutate(user: User, edit db: State, edit tx: saved_state.Tx, request: Request)
       listed: Text = if is_contact_listed { "lee@example.com" } else { "max@example.com" }
       laundry_emails.relist(edit db, tx.members, [listed])
     }
+    :set_days(due_days, missing_days) => {
+      change = Edit.of(db.agreement.terms, Terms { ..db.agreement.terms, due_days, missing_days })
+      _ = agreement.change(user, edit db, edit tx, change)
+    }
   }
 }
 
@@ -206,7 +215,8 @@ fn seen_now(db: State, target: Target) -> Seen<Position> {
 
 fn standing_of(expected: Model, bag: Int) -> Standing {
   days_out = expected.today.day_number() - expected.date_of(bag).day_number()
-  if days_out <= 3 { :washing } else if days_out <= 14 { :late } else { :missing }
+  if days_out <= expected.usual_days { return :washing }
+  if days_out <= expected.agreed_days { :late } else { :missing }
 }
 
 fn check_overview(app: App, expected: Model) {
@@ -237,6 +247,7 @@ fn check_overview(app: App, expected: Model) {
       late: out.count(it => it is :late),
       missing: out.count(it => it is :missing),
       owed: out.size,
+      probably_lost: expected.probably_lost(kind),
       extra: fates.count(fate => fate is :extra(_)),
     }
   })
@@ -259,6 +270,17 @@ fn check_shortages(app: App, expected: Model) {
     for kind in Kind.all {
       expect owed_to(app.db, count.id, kind) == expected.owed(Target { bag: count.id, kind })
     }
+  }
+}
+
+fn check_losses(app: App, expected: Model) {
+  shown = shortages.probably_lost(ann(), app.db, app.now)
+  expect shown.map(it => it.kind) == Kind.all.filter(kind => expected.probably_lost(kind) > 0)
+  for loss in shown {
+    kind = loss.kind
+    expect loss.estimate.probably_lost == expected.probably_lost(kind)
+    expect loss.estimate.gaps.map(gap => (gap.date, gap.pieces))
+      == expected.period().map(day => (day, expected.gap(kind, day)))
   }
 }
 

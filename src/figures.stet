@@ -6,14 +6,16 @@ import ../share/linen { Counts, Kind }
 import ../share/settling { Label }
 import ../share/terms { Standing }
 import ./books { Books }
+import ./losses { Estimate }
 import ./on_record { all_counted, all_written_off, covers_write_offs, is_logged }
 import ./portions { Portion }
 import ./state { State }
 
 pub data OpenBag { label: Label, age: Int, standing: Standing, owed: Counts }
 
-// `owed` is the sum of the three before it. `extra` is since the log began, and isn't part of that.
-pub data KindRow { kind: Kind, washing: Int, late: Int, missing: Int, owed: Int, extra: Int }
+// `owed` is the sum of the three before it, and `probably_lost` is part of that. `extra` isn't, and
+// is since the log began.
+pub data KindRow { kind: Kind, washing: Int, late: Int, missing: Int, owed: Int, probably_lost: Int, extra: Int }
 
 pub KindRow is fields.Fields
 
@@ -71,7 +73,7 @@ pub fn Overview.new(db: State, today: time.Date) -> Overview {
   latest_extras.truncate(extras_shown)
   Overview {
     today,
-    kinds: Kind.all.map(kind => kind_row(current, bags, kind)),
+    kinds: Kind.all.map(kind => kind_row(db, current, today, bags, kind)),
     bags,
     latest_extras,
     carried: Kind.all.filter_map(kind => carried(current, kind)),
@@ -103,7 +105,7 @@ pub fn open_bags(db: State, current: Books, today: time.Date) -> List<OpenBag> {
   })
 }
 
-fn kind_row(current: Books, bags: [OpenBag], kind: Kind) -> KindRow {
+fn kind_row(db: State, current: Books, today: time.Date, bags: [OpenBag], kind: Kind) -> KindRow {
   claim result.kind == kind and result.sums_up(bags)
   claim result.extra == current.ledger(kind).excess()
 
@@ -113,6 +115,7 @@ fn kind_row(current: Books, bags: [OpenBag], kind: Kind) -> KindRow {
     late: owed_with(bags, kind, :late),
     missing: owed_with(bags, kind, :missing),
     owed: bags.sum(bag => Int(bag.owed.get(kind))),
+    probably_lost: Estimate(db, kind, current.ledger(kind), today).probably_lost,
     extra: current.ledger(kind).receipts.sum(receipt => Int(receipt.excess)),
   }
 }

@@ -9,9 +9,9 @@ import ./shortages
 import ./write_off_mail { latest_news }
 import ./writing_off { oldest_shortage, says }
 
-const lenas_address = "lena@laundry.example"
+pub const lenas_address = "lena@laundry.example"
 
-fn play_with_lena(scene: fn()) { play_with(["LAUNDRY_EMAILS={lenas_address}"], scene) }
+pub fn play_with_lena(scene: fn()) { play_with(["LAUNDRY_EMAILS={lenas_address}"], scene) }
 
 // Bag 1 took 10 sheets 20 days ago, and 4 came back. Returns the head housekeeper and Lena.
 fn six_missing() -> (TestClient, TestClient) {

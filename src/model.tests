@@ -16,6 +16,7 @@ pub type Request =
   | decline(Side, Target)
   | withdraw(Side, Target)
   | restart(is_contact_listed: Bool)
+  | set_days(usual: Int, agreed: Int)
 
 pub data Count { id: Int, direction: Direction, tally: Tally, is_canceled: Bool = false }
 pub data Word { target: Target, side: Side, quantity: Int }
@@ -28,6 +29,8 @@ pub data Model {
   words: List<Word> = [],
   losses: List<Loss> = [],
   is_contact_listed: Bool = true,
+  usual_days: Int = 3,
+  agreed_days: Int = 14,
 }
 
 pub fn Model.date_of(self, id: Int) -> time.Date { @counts[id - 1].tally.date }
@@ -129,6 +132,35 @@ data Trip { began: time.YearMonth, ended: time.YearMonth?, is_lost: Bool = false
 
 fn Model.month_of(self, id: Int) -> time.YearMonth { @date_of(id).year_month() }
 
+// ## What's probably lost
+
+fn Model.days_out(self, bag: Int, day: time.Date) -> Int {
+  day.day_number() - @date_of(bag).day_number()
+}
+
+fn Model.is_due(self, bag: Int, day: time.Date) -> Bool { @days_out(bag, day) >= @usual_days }
+
+pub fn Model.period(self) -> List<time.Date> {
+  length = @agreed_days - @usual_days + 2
+  List.filled_by(length, ago => @today.plus_days(-ago) else panic("too far")).reversed()
+}
+
+// Goes through the log afresh, with just the counts that are dated up to that day.
+pub fn Model.gap(self, kind: Kind, day: time.Date) -> Int {
+  then = Model { ..self, counts: @counts.filter(it => day == @today or it.tally.date <= day) }
+  owed = then.pieces().count(it => it.kind == kind and it.fate is :out(bag) and @is_due(bag, day))
+  not_yet_due = @losses.filter(it => it.target.kind == kind and not @is_due(it.target.bag, day))
+  max(0, owed - not_yet_due.sum(loss => loss.quantity))
+}
+
+pub fn Model.probably_lost(self, kind: Kind) -> Int {
+  missing = @pieces().count(it => {
+    it.kind == kind and it.fate is :out(bag) and @days_out(bag, @today) > @agreed_days
+  })
+
+  max(missing, @period().map(day => @gap(kind, day)).min() else panic("it has a day"))
+}
+
 // ## Requests
 
 // Carries out the request, or returns false if the app should refuse it.
@@ -166,6 +198,11 @@ pub fn Model.accepts(edit self, request: Request) -> Bool {
     :restart(is_contact_listed) => {
       @is_contact_listed = is_contact_listed
       @words.retain(word => is_contact_listed or word.side is :guesthouse)
+    }
+    :set_days(usual, agreed) => {
+      if agreed <= usual { return false }
+      @usual_days = usual
+      @agreed_days = agreed
     }
   }
 

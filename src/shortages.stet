@@ -8,6 +8,7 @@ import ./access { Obstacle }
 import ./account { Byline }
 import ./books { Books }
 import ./figures { OpenBag }
+import ./losses { Estimate }
 import ./state { database, State }
 import ./write_off { Pending, Side, WriteOff, shortage_key }
 import ./writing_off { Position }
@@ -21,6 +22,14 @@ export query list(_user: User, db: State, now: Now) -> List<Shortage> {
   figures.open_bags(db, Books(db), books.today(db, now)).flat_map(bag => {
     Kind.all.filter(kind => bag.owed.get(kind) > 0).map(kind => Shortage(db, bag, kind))
   })
+}
+
+pub data Loss { kind: Kind, estimate: Estimate }
+
+// Leaves out the kinds whose figure is 0.
+export query probably_lost(_user: User, db: State, now: Now) -> List<Loss> {
+  today = books.today(db, now)
+  Kind.all.map(kind => Loss(db, kind, today)).filter(loss => loss.estimate.probably_lost > 0)
 }
 
 // How many proposals are waiting for this user's answer.
@@ -44,6 +53,10 @@ fn Shortage.new(db: State, bag: OpenBag, kind: Kind) -> Shortage {
     position: Position { bag_id, kind, owed: bag.owed.get(kind), proposal_id },
     offer: db.pending.get(shortage_key(bag_id, kind)).map(pending => Offer(db, pending)),
   }
+}
+
+fn Loss.new(db: State, kind: Kind, today: time.Date) -> Loss {
+  Loss { kind, estimate: Estimate(db, kind, books.ledger_of(db, kind), today) }
 }
 
 fn Offer.new(db: State, pending: Pending) -> Offer {

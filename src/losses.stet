@@ -1,0 +1,59 @@
+// Estimates what the laundry has lost. Newer linen makes up a loss, so it may never grow old enough
+// to be missing. What gives it away is that the bags that are due stay short, day after day.
+import time
+import ../share/linen { Kind }
+import ./books
+import ./ledger { Ledger }
+import ./state { State }
+
+// What the bags that were due by this day were still owed at its end, after every write-off.
+pub data Gap { key date: time.Date, pieces: Int }
+
+// One kind's gaps, which end with today's, and the figure that they give.
+pub data Estimate { gaps: List<Gap>, smallest_gap: Int, probably_lost: Int }
+
+// `account` is that kind's ledger.
+pub fn Estimate.new(db: State, kind: Kind, account: Ledger, today: time.Date) -> Estimate {
+  gaps = gaps_of(db, kind, account, today)
+  smallest_gap = gaps.map(gap => gap.pieces).min() else panic("the period has today in it")
+  missing = account.shortages
+    .filter(it => db.agreement.terms.standing(books.age(it.bag, today)) is :missing)
+    .sum(it => Int(it.quantity))
+  Estimate { gaps, smallest_gap, probably_lost: max(smallest_gap, missing) }
+}
+
+// Once every bag is due, the gap is all that's owed. So an earlier day's is that total, with each
+// later shift undone. Returns go to the oldest bag, so if one had reached a bag that wasn't due,
+// those that were due had been settled, and the gap was 0.
+fn gaps_of(db: State, kind: Kind, account: Ledger, today: time.Date) -> List<Gap> {
+  days = db.agreement.terms.period_days()
+  owed = account.shortages.sum(it => Int(it.quantity))
+  recent = shifts(db, kind, account, today).filter(it => it.day > today.day_number() - days)
+  List.filled_by(days, i => {
+    date = today.plus_days(i + 1 - days) else panic("the clock is past the year 1")
+    day = date.day_number()
+    Gap { date, pieces: max(0, owed - recent.sum(it => if it.day > day { it.pieces } else { 0 })) }
+  })
+}
+
+// A bag widens the gap on the day that it falls due, and a delivery's credits narrow it.
+data Shift { day: Int, pieces: Int }
+
+fn shifts(db: State, kind: Kind, account: Ledger, today: time.Date) -> List<Shift> {
+  // This is all that the bag took, so until it's due, its write-offs come off the gap.
+  widening = db.entries.all()
+    .values()
+    .filter(entry => entry.direction is :bag and not entry.is_canceled())
+    .map(bag => Shift {
+      day: bag.tally.date.day_number() + db.agreement.terms.due_days,
+      pieces: bag.tally.counts.get(kind),
+    })
+
+  // Today's gap is as things stand, even if a new time zone has left a delivery dated tomorrow.
+  narrowing = account.receipts.map(receipt => Shift {
+    day: min(receipt.delivery.date.day_number(), today.day_number()),
+    pieces: -receipt.credits.sum(it => Int(it.quantity)),
+  })
+
+  widening + narrowing
+}
