@@ -15,12 +15,17 @@ pub data OpenBag { label: Label, age: Int, standing: Standing, owed: Counts }
 
 // `owed` is the sum of the three before it, and `probably_lost` is part of that. `extra` isn't, and
 // is since the log began.
-pub data KindRow { kind: Kind, washing: Int, late: Int, missing: Int, owed: Int, probably_lost: Int, extra: Int }
+pub data KindRow {
+  kind: Kind,
+  washing: Int,
+  late: Int,
+  missing: Int,
+  owed: Int,
+  probably_lost: Int,
+  extra: Int,
+}
 
 pub KindRow is fields.Fields
-
-// The latest deliveries have left `bags` different bags at least `quantity` short.
-pub data Carried { key kind: Kind, quantity: Int, bags: Int }
 
 // The bags are oldest first, and the extras newest first.
 pub data Overview {
@@ -28,11 +33,9 @@ pub data Overview {
   bags: List<OpenBag>,
   kinds: List<KindRow>,
   latest_extras: List<Portion>,
-  carried: List<Carried>,
 }
 
 const extras_shown = 5
-const short_bags_for_warning = 3
 
 export query overview(_user: User, db: State, now: Now) -> Overview {
   Overview(db, books.today(db, now))
@@ -76,13 +79,7 @@ pub fn Overview.new(db: State, today: time.Date) -> Overview {
     kinds: Kind.all.map(kind => kind_row(db, current, today, bags, kind)),
     bags,
     latest_extras,
-    carried: Kind.all.filter_map(kind => carried(current, kind)),
   }
-}
-
-fn carried(current: Books, kind: Kind) -> Carried? {
-  quantity = current.ledger(kind).carried_shortfall(short_bags_for_warning)
-  if quantity == 0 { none } else { Carried { kind, quantity, bags: short_bags_for_warning } }
 }
 
 pub fn open_bags(db: State, current: Books, today: time.Date) -> List<OpenBag> {

@@ -4,6 +4,7 @@ import server/scenarios { TestClient, becomes_true, wait }
 import ../share/terms { Terms }
 import ./agreement
 import ./counting { receive, send, tally }
+import ./losses { log_seven_bags }
 import ./main { play }
 import ./people { head, housekeeper, laundry }
 import ./writing_off { says }
@@ -73,37 +74,23 @@ test "a bag goes missing at midnight, and a late return still settles it first" 
   })
 }
 
-test "a loss that never grows old gets a warning, until it's written off"
+test "everyone sees what's probably lost as part of what's owed, until it's written off"
     with scenarios, test_tabs {
+  set_time_limit(2m)
   play(() => {
-    hana = head()
-    for age in [9, 6, 3] {
-      _ = send(hana, tally(age, sheets: 5, towels: 10))
-      _ = receive(hana, tally(age - 2, sheets: 5, towels: if age == 9 { 8 } else { 10 }))
-    }
-
-    tab = hana.open_tab("/")
-    expect tab.texts(css(".zone .total")) == ["2", "0", "0"]
-    expect tab.texts(css(".alert strong")) == ["2 towels may be lost."]
-    for person in [hana, laundry()] { says(person, 2) }
-    expect becomes_true(5s, () => tab.count(css(".alert strong")) == 0)
-  })
-}
-
-test "the warning is still true if each delivery also brings one bag back in full"
-    with scenarios, test_tabs {
-  play(() => {
-    hana = head()
-    for age in [9, 6, 3] {
-      for _ in 0..2 { _ = send(hana, tally(age, towels: 10)) }
-      _ = receive(hana, tally(age - 2, towels: if age == 9 { 18 } else { 20 }))
-    }
-
-    // Those are Bags 2, 4 and 6, and not the last three.
-    expect hana.open_tab("/").has_text(
-      css(".alert.warning"),
-      "2 towels may be lost. The latest deliveries have left 3 different bags at least that short",
+    (hana, lee) = (head(), laundry())
+    log_seven_bags(hana)
+    tab = [copy hana, copy lee, housekeeper("Ann")][each(0..3)].open_tab("/")
+    expect tab.texts(css(".zone .total")) == ["20", "5", "0"]
+    expect tab.texts(css(".probably-lost dd"))
+      == ["5", "of the 25 owed", "0", "none owed", "0", "none owed"]
+    expect tab.is_visible("See why")
+    for person in [hana, lee] { says(person, 5) }
+    expect becomes_true(
+      5s,
+      () => tab.texts(css(".probably-lost dd"))[..2] == ["0", "of the 20 owed"],
     )
+    expect not tab.is_visible("See why")
   })
 }
 

@@ -6,9 +6,8 @@ import ../share/settling { Label, Share, pieces_in }
 // The pieces of one kind that a bag is due to get back, or that a delivery brought.
 pub data Movement { label: Label, direction: Direction, quantity: Pieces }
 
-// Where one delivery's pieces went. `left_short` is what the last bag that it reached was still
-// owed.
-pub data Receipt { delivery: Label, credits: List<Share>, excess: Pieces, left_short: Pieces }
+// Where one delivery's pieces went.
+pub data Receipt { delivery: Label, credits: List<Share>, excess: Pieces }
 
 // One kind's account. It lists the bags that are still short, and the deliveries, oldest first.
 pub data Ledger { shortages: List<Share> = [], receipts: List<Receipt> = [] }
@@ -76,28 +75,12 @@ fn Ledger.receive(edit self, delivery: Label, quantity: Pieces) {
 
   settlement = settling.settle(edit @shortages, quantity)
   credits = settlement.credits.filter(credit => credit.quantity > 0)
-  last_reached = settlement.credits.find_last_where(credit => credit.quantity > 0)
-  left_short = if last_reached is some(i) { @shortages[i].quantity } else { 0 }
-  @receipts.push(Receipt { delivery, credits, excess: settlement.excess, left_short })
+  @receipts.push(Receipt { delivery, credits, excess: settlement.excess })
   @shortages.retain(shortage => shortage.quantity > 0)
 }
 
 // Counts go by their dates, and within a day by the order that they were entered in.
 pub fn place(label: Label) -> (Int, Int) { (label.date.day_number(), label.id) }
-
-// Lost pieces are made up from the next bag, and so never grow old while deliveries keep coming.
-// What gives them away is that bag after bag is left short. This goes back until the deliveries
-// have stopped at that many different bags, and returns the least that one was left short by, or 0.
-pub fn Ledger.carried_shortfall(self, bags: Int) -> Int {
-  var by_bag = Map<Int, Int>()
-  for receipt in reverse @receipts {
-    last_credit = receipt.credits.last() else return 0
-    if not by_bag.has(last_credit.bag.id) { by_bag[last_credit.bag.id] = receipt.left_short }
-    if by_bag.size == bags { return by_bag.values().min() else 0 }
-  }
-
-  0
-}
 
 // ## For the claims
 

@@ -31,17 +31,6 @@ test "a bag can come back on the day that it left" {
   expect owed(ledger_of([sent(0, 4), back(0, 3)])) == [(0, 1)]
 }
 
-test "a shortfall is carried when bag after bag is left short" {
-  two_bags: List<Step> = [sent(6, 6), back(5, 4), sent(4, 6), back(3, 5)]
-  expect ledger_of(two_bags).carried_shortfall(3) == 0
-  expect ledger_of(two_bags + [sent(2, 6), sent(2, 6), back(1, 6)]).carried_shortfall(3) == 2
-  expect ledger_of(two_bags + [sent(2, 6), back(1, 6), back(0, 3)]).carried_shortfall(3) == 0
-}
-
-test "one bag that comes back in dribs and drabs isn't a carried shortfall" {
-  expect ledger_of([sent(6, 6), back(5, 1), back(4, 1), back(3, 1)]).carried_shortfall(3) == 0
-}
-
 test "the ledger agrees with a queue that has a ticket for each piece" (steps: List<Step>) {
   // Each returned piece is noted with its delivery, and the bag whose ticket it took, if any.
   var tickets = Deque<Int>(), expected = List<(Int, Int?)>()

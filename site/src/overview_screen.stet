@@ -4,10 +4,11 @@ import locale
 import extra/data_table
 import ../../src/account
 import ../../src/agreement
-import ../../src/figures { Carried, KindRow }
+import ../../src/figures { KindRow }
 import ../../src/portions { Portion }
 import ./layout { Shell }
 import ./parts { Figure, KindName }
+import ./probably_lost { ProbablyLost }
 import ./washing_line { WashingLine }
 
 view OverviewScreen() at "/" in Shell {
@@ -37,7 +38,7 @@ view OverviewScreen() at "/" in Shell {
       </span>
     </p>
   }
-  for carried in @overview.carried { <CarriedWarning carried={carried}/> }
+  <ProbablyLost rows={@overview.kinds}/>
   <WashingLine bags={@overview.bags} terms={@agreed.terms}/>
   <div class="columns">
     <section class="wide"><h2>"By kind"</h2><KindTable rows={@overview.kinds}/></section>
@@ -45,16 +46,6 @@ view OverviewScreen() at "/" in Shell {
       <h2>"Latest extras"</h2><Extras extras={@overview.latest_extras}/>
     </section>
   </div>
-}
-
-view CarriedWarning(carried: Carried) {
-  <p class="alert warning">
-    <span>
-      <strong>"{carried.kind.counted(carried.quantity)} may be lost."</strong>
-      " The latest deliveries have left {carried.bags} different bags at least that short, and newer linen keeps covering the gap. "
-      <a href="/write-offs?show=early">"See the shortages"</a>
-    </span>
-  </p>
 }
 
 view KindTable(rows: List<KindRow>) {
