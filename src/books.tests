@@ -232,6 +232,7 @@ fn check_overview(app: App, expected: Model) {
     .filter(delivery => delivery.1 != Counts {})
   extras.truncate(5)
   expect shown.latest_extras.map(it => (it.label.id, it.counts)) == extras
+  expect shown.is_back_early == expected.is_back_early()
 
   expect shown.kinds == Kind.all.map(kind => {
     fates = pieces.filter(piece => piece.kind == kind).map(piece => piece.fate)

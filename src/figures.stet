@@ -33,6 +33,7 @@ pub data Overview {
   bags: List<OpenBag>,
   kinds: List<KindRow>,
   latest_extras: List<Portion>,
+  is_back_early: Bool,
 }
 
 const extras_shown = 5
@@ -79,6 +80,7 @@ pub fn Overview.new(db: State, today: time.Date) -> Overview {
     kinds: Kind.all.map(kind => kind_row(db, current, today, bags, kind)),
     bags,
     latest_extras,
+    is_back_early: Kind.all.any(kind => losses.has_early_return(current.ledger(kind), db.agreement.terms, today)),
   }
 }
 

@@ -2,6 +2,7 @@
 // to be missing. What gives it away is that the bags that are due stay short, day after day.
 import time
 import ../share/linen { Kind }
+import ../share/terms { Terms }
 import ./books
 import ./ledger { Ledger }
 import ./state { State }
@@ -20,6 +21,14 @@ pub fn Estimate.new(db: State, kind: Kind, account: Ledger, today: time.Date) ->
     .filter(it => db.agreement.terms.standing(books.age(it.bag, today)) is :missing)
     .sum(it => Int(it.quantity))
   Estimate { gaps, smallest_gap, probably_lost: max(smallest_gap, missing) }
+}
+
+// Linen that's back before it's due makes up for older pieces, and so can hide a loss.
+pub fn has_early_return(account: Ledger, agreed: Terms, today: time.Date) -> Bool {
+  account.receipts.any(receipt => {
+    books.age(receipt.delivery, today) < agreed.period_days()
+      and receipt.credits.any(it => books.age(it.bag, receipt.delivery.date) < agreed.due_days)
+  })
 }
 
 // Once every bag is due, the gap is all that's owed. So an earlier day's is that total, with each

@@ -1,11 +1,12 @@
 import calls { Edit }
+import test_tabs { css }
 import server/scenarios { TestClient, wait }
 import ../share/terms { Terms }
 import ./agreement
 import ./counting { receive, send, tally }
 import ./figures
 import ./laundry_emails { play_with_lena }
-import ./people { head }
+import ./people { head, housekeeper, laundry }
 import ./shortages
 
 with scenarios
@@ -31,6 +32,10 @@ pub fn gaps_shown(person: TestClient) -> List<Int> {
   person.send(Server.shortages.probably_lost())[0].estimate.gaps.map(gap => gap.pieces)
 }
 
+fn is_back_early(person: TestClient) -> Bool {
+  person.send(Server.figures.overview()).is_back_early
+}
+
 pub fn set_terms(hana: TestClient, wanted: Terms) {
   saved = hana.send(Server.agreement.current()).terms
   _ = hana.send(Server.agreement.change(Edit.of(saved, wanted)))
@@ -43,7 +48,7 @@ test "a loss that newer bags keep making up is probably lost, however the bags a
     kinds = hana.send(Server.figures.overview()).kinds
     expect kinds.map(row => (row.missing, row.probably_lost, row.owed))
       == [(0, 5, 25), (0, 0, 0), (0, 0, 0)]
-    expect gaps_shown(hana) == List.filled(12, 5) + [25]
+    expect gaps_shown(hana) == List.filled(12, 5) + [25] and not is_back_early(hana)
   })
 }
 
@@ -51,7 +56,7 @@ test "the loss of a whole bag shows too" {
   play_with_lena(() => {
     hana = head()
     log_seven_bags(hana, [0, 20, 20, 20, 20, 20])
-    expect sheets_lost(hana) == 20
+    expect sheets_lost(hana) == 20 and not is_back_early(hana)
   })
 }
 
@@ -84,5 +89,37 @@ test "if the time zone goes back a day, tomorrow's delivery counts and tomorrow'
     expect gaps_shown(hana) == [9, 9, 5] and sheets_lost(hana) == 5
     wait(1h)
     expect gaps_shown(hana) == [9, 9, 35] and sheets_lost(hana) == 9
+  })
+}
+
+// ## Linen that's back early
+
+test "an early delivery only counts while it's in the period" {
+  age = each(12, 13)
+  play_with_lena(() => {
+    hana = head()
+    _ = send(hana, tally(age + 2, pillowcases: 6))
+    _ = receive(hana, tally(age, pillowcases: 1))
+    expect is_back_early(hana) == (age == 12)
+  })
+}
+
+test "everyone is told of early linen, and the head housekeeper is led to the terms"
+    with test_tabs {
+  set_time_limit(2m)
+  play_with_lena(() => {
+    hana = head()
+    log_seven_bags(hana)
+    tab = hana.open_tab("/")
+    expect tab.count(css(".early")) == 0
+    set_terms(hana, Terms { due_days: 4 })
+    for other in [laundry(), housekeeper("Ann")] {
+      expect other.open_tab("/").texts(css(".early"))
+        == ["Linen is coming back early, which can hide a loss."]
+    }
+
+    wait(3s)
+    tab.click("Check the usual days in the terms")
+    expect tab.has_text(css("main"), "Enter the laundry's quickest regular turnaround")
   })
 }

@@ -161,6 +161,14 @@ pub fn Model.probably_lost(self, kind: Kind) -> Int {
   max(missing, @period().map(day => @gap(kind, day)).min() else panic("it has a day"))
 }
 
+pub fn Model.is_back_early(self) -> Bool {
+  first_day = @period()[0]
+  @pieces().any(piece => {
+    :back(bag, delivery) = piece.fate else return false
+    @date_of(delivery) >= first_day and not @is_due(bag, @date_of(delivery))
+  })
+}
+
 // ## Requests
 
 // Carries out the request, or returns false if the app should refuse it.

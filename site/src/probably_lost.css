@@ -19,5 +19,6 @@ dl > div { display: block }
 dt { color: var(--foreground); white-space: nowrap }
 .lost { font-size: 2.6rem; font-weight: 600; line-height: 1.15; overflow-wrap: anywhere }
 .some { color: var(--tone) }
+.early { grid-column: 1 / -1 }
 
 @media (width < 52rem) { .probably-lost { grid-template-columns: 1fr } }

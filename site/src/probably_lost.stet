@@ -2,7 +2,7 @@
 import ../../src/figures { KindRow }
 import ./parts { KindName }
 
-pub view ProbablyLost(rows: List<KindRow>) {
+pub view ProbablyLost(rows: List<KindRow>, is_back_early: Bool, may_set_terms: Bool) {
   live has_loss = rows.any(row => row.probably_lost > 0)
 
   <div class="probably-lost" class.has-loss={@has_loss}>
@@ -22,5 +22,11 @@ pub view ProbablyLost(rows: List<KindRow>) {
         </div>
       }
     </dl>
+    if is_back_early {
+      <p class="early">
+        "Linen is coming back early, which can hide a loss."
+        if may_set_terms { " " <a href="/terms">"Check the usual days in the terms"</a> }
+      </p>
+    }
   </div>
 }

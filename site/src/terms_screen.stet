@@ -39,10 +39,10 @@ view TermsScreen() at "/terms" in Shell {
       <Field label="Guesthouse" value={edit @draft.guesthouse} required/>
       <Field label="Laundry" value={edit @draft.laundry} required/>
       <DaysField label="Due back within" days={edit @draft.due_days}>
-        "Pieces that have been out for longer are running late."
+        "The usual days. Enter the laundry's quickest regular turnaround, since linen that's back sooner can hide a loss. Pieces that have been out for longer are running late."
       </DaysField>
       <DaysField label="Missing after" days={edit @draft.missing_days}>
-        "Pieces that have been out for longer are probably lost. This also applies to bags that are out now."
+        "The agreed days. Pieces that have been out for longer are missing. This also applies to bags that are out now."
       </DaysField>
       <ZoneField zone={edit @draft.time_zone}/>
     </fieldset>
