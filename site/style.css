@@ -33,6 +33,7 @@ main:has(> .docket) { max-width: 50rem }
 
 /* What's in a table's cells. */
 .when { display: block }
+.share { white-space: nowrap }
 .sum { font-weight: 700 }
 tr:has(.canceled) :is(.canceled, .figure), .canceled .figure {
   color: var(--muted-foreground);

@@ -7,6 +7,7 @@ import ./access
 import ./account { Byline }
 import ./entry { Stamp }
 import ./state { Agreement, State }
+import ./writing_off
 
 pub data ShownTerms { terms: Terms, last_set: Byline? }
 
@@ -29,5 +30,6 @@ export mutation change(_user: User, edit db: State, edit tx: Tx, change: Edit<Te
   }
 
   db.agreement = Agreement { terms: wanted, last_set: Stamp(tx) }
+  writing_off.drop_overtaken_proposals(edit db, tx.now)
   wanted
 }

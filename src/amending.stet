@@ -7,6 +7,7 @@ import ./books
 import ./counting
 import ./entry { Amendment, Change, Entry, Reason, Stamp, Tally }
 import ./state { State }
+import ./writing_off
 
 export mutation correct(
   user: User,
@@ -28,7 +29,7 @@ export mutation correct(
   }
 
   if tally.date != saved.tally.date { counting.check_date(tally.date, books.today(db, tx.now)) }
-  save(edit db, id, amended(saved, tx, :corrected, tally, reason))
+  save(edit db, tx.now, id, amended(saved, tx, :corrected, tally, reason))
   tally
 }
 
@@ -52,7 +53,7 @@ export mutation set_canceled(
   seen.check_unchanged(Revision(id, saved))
   if saved.is_canceled() == is_canceled { return }
   change: Change = if is_canceled { :canceled } else { :restored }
-  save(edit db, id, amended(saved, tx, change, saved.tally, reason))
+  save(edit db, tx.now, id, amended(saved, tx, change, saved.tally, reason))
 }
 
 fn amended(saved: Entry, tx: Tx, change: Change, tally: Tally, reason: Reason) -> Entry {
@@ -61,7 +62,7 @@ fn amended(saved: Entry, tx: Tx, change: Change, tally: Tally, reason: Reason) -
   Entry { ..saved, tally, amendments }
 }
 
-fn save(edit db: State, id: Int, entry: Entry) {
+fn save(edit db: State, now: Moment, id: Int, entry: Entry) {
   for kind in Kind.all {
     agreed = db.written_off(id, kind)
     kept = if entry.is_canceled() { 0 } else { entry.tally.counts.get(kind) }
@@ -73,5 +74,5 @@ fn save(edit db: State, id: Int, entry: Entry) {
   }
 
   db.entries.put(id, entry)
-  books.drop_overtaken_proposals(edit db)
+  writing_off.drop_overtaken_proposals(edit db, now)
 }

@@ -113,13 +113,6 @@ pub fn owed_to(db: State, bag_id: Int, kind: Kind) -> Int {
   account.shortages.first_where(shortage => shortage.bag.id == bag_id)?.quantity else 0
 }
 
-// A proposal lapses once its bag is owed less than that. Call this after any change to the log.
-pub fn drop_overtaken_proposals(edit db: State) {
-  if db.pending.size() == 0 { return }  // This saves going through the log for nothing.
-  current = Books(db)
-  db.drop_proposals(it => it.consent.quantity > current.owed.counts_for(it.bag_id).get(it.kind))
-}
-
 // A bag isn't due the pieces that were written off, so returns pass on to the next.
 fn movements(db: State, kind: Kind) -> List<Movement> {
   claim every id: Int { has_entry_once(result, db, id, kind) }

@@ -256,8 +256,8 @@ fn check_overview(app: App, expected: Model) {
 
 fn check_shortages(app: App, expected: Model) {
   shown = shortages.list(ann(), app.db, app.now)
-  expect shown.map(it => Target { bag: it.position.bag_id, kind: it.position.kind })
-    == short_targets(expected)
+  expect shown.map(it => (it.position.bag_id, it.position.kind))
+    == short_targets(expected).map(it => (some(it.bag), it.kind))
   for i, target in short_targets(expected) {
     expect shown[i].position.owed == expected.owed(target)
     word = expected.words.first_where(it => it.target == target)
@@ -276,9 +276,10 @@ fn check_shortages(app: App, expected: Model) {
 
 fn check_losses(app: App, expected: Model) {
   shown = shortages.probably_lost(ann(), app.db, app.now)
-  expect shown.map(it => it.kind) == Kind.all.filter(kind => expected.probably_lost(kind) > 0)
+  expect shown.map(it => it.position.kind)
+    == Kind.all.filter(kind => expected.probably_lost(kind) > 0)
   for loss in shown {
-    kind = loss.kind
+    kind = loss.position.kind
     expect loss.estimate.probably_lost == expected.probably_lost(kind)
     expect loss.estimate.gaps.map(gap => (gap.date, gap.pieces))
       == expected.period().map(day => (day, expected.gap(kind, day)))

@@ -9,6 +9,7 @@ import ./account
 import ./books
 import ./entry { Entry, Stamp, Tally }
 import ./state { State }
+import ./writing_off
 
 // Returns the new entry's id.
 export mutation record(
@@ -26,7 +27,7 @@ export mutation record(
   id = db.entries.size() + 1
   number = db.entries.count_by(it => it.direction, direction.name) + 1
   db.entries.insert(id, Entry { direction, number, tally, counted: Stamp(tx) })
-  books.drop_overtaken_proposals(edit db)
+  writing_off.drop_overtaken_proposals(edit db, tx.now)
   id
 }
 

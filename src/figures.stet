@@ -80,7 +80,9 @@ pub fn Overview.new(db: State, today: time.Date) -> Overview {
     kinds: Kind.all.map(kind => kind_row(db, current, today, bags, kind)),
     bags,
     latest_extras,
-    is_back_early: Kind.all.any(kind => losses.has_early_return(current.ledger(kind), db.agreement.terms, today)),
+    is_back_early: Kind.all.any(
+      kind => losses.has_early_return(current.ledger(kind), db.agreement.terms, today)
+    ),
   }
 }
 

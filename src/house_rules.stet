@@ -2,7 +2,8 @@
 import server/saved_state { Tx }
 import ../share/linen { Kind }
 import ../share/roles { Role }
-import ./books
+import ./books { Books }
+import ./losses
 import ./on_record
 import ./state { State }
 import ./write_off { Pending, shortage_key }
@@ -101,18 +102,45 @@ pub fn write_offs_were_proposed(before: State, after: State) -> Bool {
   after.write_offs.all_changes(before.write_offs, (key, _, agreed) => {
     proposal = agreed?.proposal else return true
     shortage = shortage_key(proposal.bag_id, proposal.kind)
-    key == (proposal.bag_id, proposal.id)
+    key == (proposal.bag_id else key.0, proposal.id)
       and before.pending.get(shortage) == Pending { proposal }
       and not after.pending.has(shortage)
   })
 }
 
+// This goes by each bag's total, so that two write-offs can't take the same pieces in one change.
 pub fn write_offs_were_owed(before: State, after: State) -> Bool {
-  after.write_offs.all_new_values(
-    before.write_offs,
-    it => it.proposal,
-    it => it.consent.quantity <= books.owed_to(before, it.bag_id, it.kind),
-  )
+  // This saves going through the log for nothing.
+  if after.write_offs.all_changes(before.write_offs, (_, _, _) => false) { return true }
+  owed = Books(before).owed
+  after.write_offs.all_changes(before.write_offs, (key, _, agreed) => {
+    kind = agreed?.proposal.kind else return true
+    after.written_off(key.0, kind) - before.written_off(key.0, kind)
+      <= owed.counts_for(key.0).get(kind)
+  })
+}
+
+// `write_offs_were_proposed` says that all of a kind's new shares are from this one proposal.
+pub fn shares_add_up(before: State, after: State) -> Bool {
+  Kind.all.all(kind => {
+    proposed = before.pending.get(shortage_key(none, kind))?.proposal.consent.quantity
+    settled = newly_settled(before, after, kind)
+    settled == 0 or (proposed is some(quantity) and settled == i128(quantity))
+  })
+}
+
+pub fn settled_were_probably_lost(before: State, after: State, tx: Tx) -> Bool {
+  Kind.all.all(kind => {
+    settled = newly_settled(before, after, kind)
+    settled == 0 or settled <= i128(losses.probably_lost(before, kind, books.today(before, tx.now)))
+  })
+}
+
+// How many of this kind a change writes off by a proposal that named no bag.
+fn newly_settled(before: State, after: State, kind: Kind) -> i128 {
+  after.write_offs.total_change(before.write_offs, it => {
+    if it.proposal.bag_id is none and it.proposal.kind == kind { it.from_its_bag() } else { 0 }
+  })
 }
 
 pub fn write_offs_are_covered(before: State, after: State) -> Bool {

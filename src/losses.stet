@@ -23,6 +23,10 @@ pub fn Estimate.new(db: State, kind: Kind, account: Ledger, today: time.Date) ->
   Estimate { gaps, smallest_gap, probably_lost: max(smallest_gap, missing) }
 }
 
+pub fn probably_lost(db: State, kind: Kind, today: time.Date) -> Int {
+  Estimate(db, kind, books.ledger_of(db, kind), today).probably_lost
+}
+
 // Linen that's back before it's due makes up for older pieces, and so can hide a loss.
 pub fn has_early_return(account: Ledger, agreed: Terms, today: time.Date) -> Bool {
   account.receipts.any(receipt => {

@@ -1,13 +1,18 @@
-import calls { Edit }
+import calls { Edit, Seen }
 import test_tabs { css }
-import server/scenarios { TestClient, wait }
+import server/scenarios { TestClient, checkpoint, start, wait }
 import ../share/terms { Terms }
 import ./agreement
+import ./amending { cancel, recount }
 import ./counting { receive, send, tally }
 import ./figures
-import ./laundry_emails { play_with_lena }
-import ./people { head, housekeeper, laundry }
+import ./laundry_emails { lenas_address, play_with_lena }
+import ./people { head, housekeeper, id_of, invited_at, laundry }
 import ./shortages
+import ./statements
+import ./story { story_lines }
+import ./write_off_mail { latest_news }
+import ./writing_off { Position, says }
 
 with scenarios
 
@@ -66,16 +71,22 @@ test "nothing is probably lost if the laundry caught up in the period" {
     log_seven_bags(hana, [15, 20, 20, 20, 25, 15])
     expect hana.send(Server.figures.overview()).bags.map(bag => bag.owed.sheets) == [5, 20]
     expect sheets_lost(hana) == 0 and hana.send(Server.shortages.probably_lost()).is_empty()
+    made_up = Seen.of(Position { bag_id: none, kind: :sheets, owed: 5, proposal_id: none })
+    expect hana.send(Server.writing_off.agree(made_up, 1)) fails e
+      and e.message == "No sheets are probably lost now."
   })
 }
 
-test "the terms set the period, and when each bag is due" {
+test "the terms set the period and when each bag is due, and so can lapse a proposal" {
   (due_days, missing_days, lost) = each((3, 20, 5), (3, 21, 0), (4, 14, 0), (0, 365, 0))
   play_with_lena(() => {
     hana = head()
     log_seven_bags(hana)
+    settles(hana, 5)
     set_terms(hana, Terms { due_days, missing_days })
     expect sheets_lost(hana) == lost
+    set_terms(hana, Terms {})
+    expect sheets_lost(hana) == 5 and is_proposed(hana) == (lost == 5)
   })
 }
 
@@ -121,5 +132,162 @@ test "everyone is told of early linen, and the head housekeeper is led to the te
     wait(3s)
     tab.click("Check the usual days in the terms")
     expect tab.has_text(css("main"), "Enter the laundry's quickest regular turnaround")
+  })
+}
+
+// ## Settling
+
+pub fn lena() -> TestClient { invited_at(lenas_address, "Lena", :laundry).0 }
+
+pub fn first_loss(person: TestClient) -> Seen<Position> {
+  Seen.of(person.send(Server.shortages.probably_lost())[0].position)
+}
+
+pub fn settles(person: TestClient, quantity: Int) {
+  _ = person.send(Server.writing_off.agree(first_loss(person), quantity))
+}
+
+fn is_proposed(person: TestClient) -> Bool { first_loss(person).value.proposal_id is not none }
+
+fn sheets_owed(person: TestClient) -> Int { person.send(Server.figures.overview()).kinds[0].owed }
+
+// Each write-off's bags, by number, with their shares. The newest write-off comes first.
+pub fn shares_shown(person: TestClient) -> List<List<(Int, Int)>> {
+  person.send(Server.shortages.written_off())
+    .map(row => row.shares.map(it => (it.bag.number, Int(it.quantity))))
+}
+
+test "a proposal outlives a delivery, and its pieces come from the bags that are owed by then" {
+  play_with_lena(() => {
+    (hana, contact) = (head(), lena())
+    log_seven_bags(hana)
+    settles(hana, 5)
+    _ = receive(hana, tally(0, sheets: 17))
+    expect sheets_lost(hana) == 5 and is_proposed(hana)
+    settles(contact, 5)
+    expect shares_shown(hana) == [[(7, 5)]] and sheets_lost(hana) == 0 and sheets_owed(hana) == 3
+    wait(24h * 11)
+    expect sheets_lost(hana) == 0
+    wait(24h)
+    expect sheets_lost(hana) == 3 and gaps_shown(hana) == List.filled(13, 3)
+  })
+}
+
+test "a loss that spans two bags is one write-off, with a share from each" with test_tabs {
+  set_time_limit(2m)
+  play_with_lena(() => {
+    (hana, contact) = (head(), lena())
+    log_seven_bags(hana, [0, 15, 20, 20, 20, 20])
+    says(hana, 2)
+    expect settles(contact, 26) fails e and e.message == "The probable loss is only 25 sheets."
+    settles(contact, 22)
+    wait(5s)
+    since = checkpoint()
+    settles(hana, 22)
+
+    expect latest_news(since, lenas_address)
+      == "Head housekeeper has agreed to write off 22 sheets as probably lost."
+    expect since.outgoing_calls("MAIL {lenas_address}").size == 1
+    tab = hana.open_tab("/write-offs")
+    expect tab.texts(css("tbody tr > :nth-child(1)")) == ["22 sheets"]
+    expect tab.texts(css("tbody tr > :nth-child(2)")) == ["5 from Bag 5, 17 from Bag 6"]
+    expect tab.texts(css("tbody tr > :nth-child(5)")) == ["Lena {lenas_address}"]
+    tab.click(css("tbody a", text: "Bag 6"))
+    expect story_lines(tab) == ["Sent: 20 0 0", "Written off: 17 0 0", "Still owed: 3 0 0"]
+    expect hana.send(Server.statements.of_month(none)).lines[3].counts.sheets == 22
+    expect hana.get("/linen-log.csv").body.replace("\"", "").lines()[13..] == [
+      "2027-03-01,Written off,Bag 5,5,0,0,Head housekeeper and Lena",
+      "2027-03-01,Written off,Bag 6,17,0,0,Head housekeeper and Lena",
+    ]
+
+    expect sheets_lost(hana) == 3 and sheets_owed(hana) == 23
+    expect contact.send(Server.shortages.awaiting_me()) == 0
+    refusal = "Both sides have agreed to write off 17 sheets from Bag 6, so it has to keep at least that many."
+    expect cancel(hana, 6) fails e and e.message == refusal
+    expect recount(hana, 6, tally(6, sheets: 16)) fails e and e.message == refusal
+  })
+}
+
+test "a proposal lapses for good when a count or another write-off lowers the figure" {
+  play_with_lena(() => {
+    (hana, contact) = (head(), lena())
+    log_seven_bags(hana)
+    settles(hana, 5)
+    delivery = receive(hana, tally(0, sheets: 22))
+    expect sheets_lost(hana) == 3 and not is_proposed(hana)
+    cancel(hana, delivery)
+    expect sheets_lost(hana) == 5 and not is_proposed(hana)
+
+    settles(hana, 5)
+    says(contact, 5)
+    expect shares_shown(hana).is_empty() and is_proposed(hana)
+    for person in [copy hana, contact] { says(person, 2) }
+    expect shares_shown(hana) == [[(6, 2)]] and sheets_lost(hana) == 3 and not is_proposed(hana)
+  })
+}
+
+test "what's missing is probably lost, even if a newer bag's write-off makes the gaps smaller" {
+  play_with_lena(() => {
+    (hana, contact) = (head(), lena())
+    _ = send(hana, tally(14, towels: 10))
+    _ = send(hana, tally(0, towels: 8))
+    expect hana.send(Server.shortages.probably_lost()).is_empty()
+    wait(24h)
+    expect first_loss(hana).value.owed == 10
+    for person in [copy hana, copy contact] {
+      newer = Seen.of(person.send(Server.shortages.list())[1].position)
+      _ = person.send(Server.writing_off.agree(newer, 2))
+    }
+
+    expect gaps_shown(hana) == List.filled(13, 8) and first_loss(hana).value.owed == 10
+    for person in [copy hana, contact] { settles(person, 10) }
+    towels = copy hana.send(Server.figures.overview()).kinds[1]
+    expect shares_shown(hana) == [[(1, 10)], [(2, 2)]]
+    expect towels.probably_lost == 0 and towels.owed == 6
+  })
+}
+
+test "only the two sides have a say in a loss, and a contact only while they're listed" {
+  play_with_lena(() => {
+    (hana, contact) = (head(), lena())
+    log_seven_bags(hana)
+    settles(contact, 5)
+    for other in [housekeeper("Ann"), laundry()] {
+      expect sheets_lost(other) == 5 and gaps_shown(other) == gaps_shown(hana)
+      seen = first_loss(other)
+      for quantity in [4, 5] {
+        expect settles(other, quantity) fails e and e.kind is :forbidden
+      }
+
+      expect other.send(Server.writing_off.decline(seen, "No")) fails e and e.kind is :forbidden
+      expect other.send(Server.writing_off.withdraw(seen)) fails e and e.kind is :forbidden
+    }
+
+    settles(hana, 4)
+    contact.send(Server.writing_off.decline(first_loss(contact), "It was five"))
+    offer = copy hana.send(Server.shortages.probably_lost())[0].offer
+    expect offer?.quantity == 4 and offer?.refusal?.reason == "It was five"
+
+    settles(contact, 3)
+    start(["LAUNDRY_EMAILS="])
+    expect not is_proposed(hana) and shares_shown(hana).is_empty()
+  })
+}
+
+test "a proposal to settle lapses if its author is disabled or given another role" {
+  is_disabled = each(true, false)
+  play_with_lena(() => {
+    (hana, contact) = (head(), lena())
+    log_seven_bags(hana)
+    settles(contact, 5)
+    id = id_of(hana, lenas_address)
+    hana.send(
+      if is_disabled {
+        Server.people.set_disabled(id, true)
+      } else {
+        Server.people.set_role(id, :head)
+      }
+    )
+    expect not is_proposed(hana)
   })
 }

@@ -4,10 +4,12 @@ import time
 import server/backend { Now, Request, User }
 import server/members { Members }
 import ../share/linen { Kind }
+import ../share/settling { Share }
 import ./access { Obstacle }
 import ./account { Byline }
 import ./books { Books }
 import ./figures { OpenBag }
+import ./ledger
 import ./losses { Estimate }
 import ./state { database, State }
 import ./write_off { Pending, Side, WriteOff, shortage_key }
@@ -24,7 +26,7 @@ export query list(_user: User, db: State, now: Now) -> List<Shortage> {
   })
 }
 
-pub data Loss { kind: Kind, estimate: Estimate }
+pub data Loss { estimate: Estimate, position: Position, offer: Offer? }
 
 // Leaves out the kinds whose figure is 0.
 export query probably_lost(_user: User, db: State, now: Now) -> List<Loss> {
@@ -56,7 +58,13 @@ fn Shortage.new(db: State, bag: OpenBag, kind: Kind) -> Shortage {
 }
 
 fn Loss.new(db: State, kind: Kind, today: time.Date) -> Loss {
-  Loss { kind, estimate: Estimate(db, kind, books.ledger_of(db, kind), today) }
+  estimate = Estimate(db, kind, books.ledger_of(db, kind), today)
+  proposal_id = db.open_proposal(none, kind)?.id
+  Loss {
+    position: Position { bag_id: none, kind, owed: estimate.probably_lost, proposal_id },
+    estimate,
+    offer: db.pending.get(shortage_key(none, kind)).map(pending => Offer(db, pending)),
+  }
 }
 
 fn Offer.new(db: State, pending: Pending) -> Offer {
@@ -76,8 +84,7 @@ fn Offer.new(db: State, pending: Pending) -> Offer {
 pub data AgreedRow {
   id: Text,
   date: time.Date,
-  bag_id: Int,
-  bag: Text,
+  shares: List<Share>,  // oldest bag first
   kind: Kind,
   pieces: Text,
   for_guesthouse: Text,
@@ -92,19 +99,28 @@ pub AgreedRow is fields.Fields
 export query written_off(user: User, request: Request) -> List<AgreedRow> {
   accounts = database.members()
   database.read(request, db => {
-    in_order = db.write_offs.all().values().sorted_by(it => it.acceptance.stamp.at)
-    in_order.reversed().map(agreed => AgreedRow(db, accounts, user, agreed))
+    by_proposal = db.write_offs.all().to_list().group_by(((key, _)) => key.1).values()
+    in_order = by_proposal.sorted_by(saved => saved[0].1.acceptance.stamp.at)
+    in_order.reversed().map(saved => AgreedRow(db, accounts, user, saved))
   })
 }
 
-fn AgreedRow.new(db: State, accounts: Members, user: User, agreed: WriteOff) -> AgreedRow {
+// `saved` is one write-off's rows, which differ only in their bags and shares.
+fn AgreedRow.new(
+  db: State,
+  accounts: Members,
+  user: User,
+  saved: [((Int, Text), WriteOff)],
+) -> AgreedRow {
+  shares =
+    saved.map(((key, it)) => Share { bag: db.bag(key.0).label(key.0), quantity: it.from_its_bag() })
+  (_, agreed) = saved[0]
   proposal = agreed.proposal
   remarks: List<Text> = [proposal.consent.remark, agreed.acceptance.remark]
   AgreedRow {
     id: proposal.id,
     date: agreed.date,
-    bag_id: proposal.bag_id,
-    bag: db.bag_of(proposal).title(),
+    shares: shares.sorted_by(share => ledger.place(share.bag)),
     kind: proposal.kind,
     pieces: proposal.kind.counted(agreed.acceptance.quantity),
     for_guesthouse: account.name_of(db, agreed.signer(:guesthouse)),

@@ -26,7 +26,7 @@ fn sheet_of(db: State) -> csv.Writer {
     by: account.name_of(db, it.counted.user_id),
   })
 
-  rows.append(db.write_offs.all().values().map(agreed => write_off_row(db, agreed)))
+  rows.append(db.write_offs.all().map(row => write_off_row(db, row.key().0, row.value())))
 
   var sheet = csv.Writer.for_people(',')
   sheet.write_row(["Date", "What", "Entry", "Sheets", "Towels", "Pillowcases", "By"])
@@ -42,13 +42,13 @@ fn sheet_of(db: State) -> csv.Writer {
   sheet
 }
 
-fn write_off_row(db: State, agreed: WriteOff) -> Row {
+fn write_off_row(db: State, bag_id: Int, agreed: WriteOff) -> Row {
   var counts = Counts {}
-  counts.set(agreed.proposal.kind, agreed.acceptance.quantity)
+  counts.set(agreed.proposal.kind, agreed.from_its_bag())
   Row {
     what: "Written off",
-    title: db.bag_of(agreed.proposal).title(),
-    tally: Tally { date: db.date_in_accounts(agreed), counts },
+    title: db.bag(bag_id).title(),
+    tally: Tally { date: db.date_in_accounts(bag_id, agreed), counts },
     by: Side.all.map(side => Text(account.name_of(db, agreed.signer(side)))).join(" and "),
   }
 }

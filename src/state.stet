@@ -71,19 +71,17 @@ pub fn State.written_off(self, bag_id: Int, kind: Kind) -> Int {
     same_members_sorted(rows, its_rows, (a, b) => a.0 < b.0)
   }
 
-  rows.sum(((_, it)) => if it.proposal.kind == kind { Int(it.acceptance.quantity) } else { 0 })
+  rows.sum(((_, it)) => if it.proposal.kind == kind { Int(it.from_its_bag()) } else { 0 })
 }
 
-pub fn State.bag_of(self, proposal: Proposal) -> Entry {
-  @entries.get(proposal.bag_id) else panic("a bag is never removed")
-}
+pub fn State.bag(self, id: Int) -> Entry { @entries.get(id) else panic("a bag is never removed") }
 
 // A write-off follows its bag to a later date, or the months between would owe less than nothing.
-pub fn State.date_in_accounts(self, agreed: WriteOff) -> time.Date {
-  max(agreed.date, @bag_of(agreed.proposal).tally.date)
+pub fn State.date_in_accounts(self, bag_id: Int, agreed: WriteOff) -> time.Date {
+  max(agreed.date, @bag(bag_id).tally.date)
 }
 
-pub fn State.open_proposal(self, bag_id: Int, kind: Kind) -> Proposal? {
+pub fn State.open_proposal(self, bag_id: Int?, kind: Kind) -> Proposal? {
   Pending { proposal, refusal } = try @pending.get(shortage_key(bag_id, kind))
   if proposal.bag_id != bag_id or proposal.kind != kind {
     panic("it's saved under its own shortage")
@@ -201,6 +199,14 @@ pub State is saved_state.Stored {
     was_owed = house_rules.write_offs_were_owed(before, after)
     kept_owed = tx.keeps_rule("nobody writes off more than a bag is still owed", was_owed)
     proved require kept_owed
+
+    is_whole = house_rules.shares_add_up(before, after)
+    kept_whole = tx.keeps_rule("a write-off's shares add up to what was agreed", is_whole)
+    proved require kept_whole
+
+    was_lost = house_rules.settled_were_probably_lost(before, after, tx)
+    kept_lost = tx.keeps_rule("settling a loss takes no more than the figure", was_lost)
+    proved require kept_lost
 
     is_final = write_offs.all_old_rows(before.write_offs, _ => false)
     kept_final = tx.keeps_rule("an agreed write-off is never changed or removed", is_final)

@@ -225,6 +225,62 @@ test "nobody writes off more than a bag is still owed" {
   expect lee_may(before, current => accept(edit current, quantity)) == (quantity == 2)
 }
 
+// Bags 1 and 2 are each missing 5 sheets, and Bag 3 took 5 today. Hana has proposed to settle some.
+fn loss_proposed(quantity: Int) -> State {
+  var sample = one_bag()
+  sample.entries.put(2, bag_by("ann"))
+  sample.entries.put(3, Entry { ..bag_by("ann"), tally: tally(0, sheets: 5) })
+  sample.pending.put((0, "sheets"), Pending { proposal: hanas_settlement(quantity) })
+  sample
+}
+
+fn hanas_settlement(quantity: Int) -> Proposal {
+  Proposal { ..hanas_proposal(quantity), id: "s", bag_id: none }
+}
+
+// Records that Lee agreed to settle this many, with these shares for Bags 1, 2 and 3.
+fn settle(edit current: State, quantity: Int, shares: [Int]) {
+  agreed = WriteOff {
+    proposal: hanas_settlement(quantity),
+    acceptance: consent(lee_id(), :laundry, quantity),
+    date: days_ago(0),
+  }
+
+  for i, share in shares {
+    current.write_offs.put((i + 1, "s"), WriteOff { ..agreed, share })
+  }
+
+  current.pending.remove((0, "sheets"))
+}
+
+test "a write-off's shares add up to what was agreed, and none is more than its bag was owed" {
+  expect lee_may(loss_proposed(7), current => settle(edit current, 7, [5, 2]))
+  wrong: List<List<Int>> = [[5], [5, 1], [5, 3], [6, 1]]
+  for shares in wrong {
+    expect not lee_may(loss_proposed(7), current => settle(edit current, 7, shares))
+  }
+}
+
+test "settling a loss takes no more than the figure" {
+  expect lee_may(loss_proposed(10), current => settle(edit current, 10, [5, 5]))
+  expect not lee_may(loss_proposed(11), current => settle(edit current, 11, [5, 5, 1]))
+}
+
+test "a bag's proposal doesn't settle a loss, and the two can't take the same pieces" {
+  expect not lee_may(proposed(3), current => {
+    settle(edit current, 3, [3])
+    current.pending.remove((1, "sheets"))
+  })
+
+  quantity = each(2, 3)
+  var before = loss_proposed(3)
+  propose(edit before, quantity)
+  expect lee_may(before, current => {
+    settle(edit current, 3, [3])
+    accept(edit current, quantity)
+  }) == (quantity == 2)
+}
+
 test "an agreed write-off stays, and so do the pieces that it's for" {
   var before = one_bag()
   accept(edit before, 2)

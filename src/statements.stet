@@ -120,14 +120,14 @@ fn flows_of(db: State, kind: Kind) -> List<Flow> {
     flows.push(Flow { heading: :extra, date, quantity: receipt.excess })
   }
 
-  write_offs = db.write_offs.all().values()
-  for at, agreed in write_offs {
+  write_offs = db.write_offs.all().to_list()
+  for at, (key, agreed) in write_offs {
     invariant flows.sum(change_in_debt)
-      == sent - account.credited() - write_offs[..at].sum(it => lost_in(it, kind))
+      == sent - account.credited() - write_offs[..at].sum(it => lost_in(it.1, kind))
 
     if agreed.proposal.kind != kind { continue }
-    date = db.date_in_accounts(agreed)
-    flows.push(Flow { heading: :written_off, date, quantity: agreed.acceptance.quantity })
+    date = db.date_in_accounts(key.0, agreed)
+    flows.push(Flow { heading: :written_off, date, quantity: agreed.from_its_bag() })
   }
 
   flows

@@ -28,21 +28,30 @@ pub fn Consent.is_from(self, user_id: Str, rank: Int) -> Bool {
   @stamp.user_id == user_id and side_of(rank) == @side
 }
 
-// The first side's consent, for one bag's shortage of one kind. It changes no figure by itself.
-pub data Proposal { id: Text, bag_id: Int, kind: Kind, consent: Consent }
+// The first side's consent, for one bag's shortage of one kind, or with no bag, for what's probably
+// lost of that kind. It changes no figure by itself.
+pub data Proposal { id: Text, bag_id: Int?, kind: Kind, consent: Consent }
 
 pub data Refusal { reason: Reason, stamp: Stamp }
 
 // A shortage's latest proposal. One that's declined stays, so that its side can read why.
 pub data Pending { proposal: Proposal, refusal: Refusal? = none }
 
-pub fn shortage_key(bag_id: Int, kind: Kind) -> (Int, Text) { (bag_id, kind.name) }
+// Entries' ids begin at 1, which leaves 0 for a proposal that names no bag.
+pub fn shortage_key(bag_id: Int?, kind: Kind) -> (Int, Text) { (bag_id else 0, kind.name) }
 
-// `date` is the day that the second side agreed.
-pub data WriteOff { proposal: Proposal, acceptance: Consent, date: time.Date }
+// `date` is the day that the second side agreed. If the proposal named no bag, the write-off is
+// saved under each bag that it came from, with that bag's `share`.
+pub data WriteOff {
+  proposal: Proposal,
+  acceptance: Consent,
+  date: time.Date,
+  share: Quantity? = none,
+}
   where acceptance.quantity == proposal.consent.quantity
     and acceptance.side != proposal.consent.side
     and acceptance.stamp.user_id != proposal.consent.stamp.user_id
+    and (share is none or proposal.bag_id is none)
 
 // Callers prove what the `where` tests, so a user is refused before it could panic.
 pub fn WriteOff.new(proposal: Proposal, acceptance: Consent, date: time.Date) -> WriteOff {
@@ -52,6 +61,9 @@ pub fn WriteOff.new(proposal: Proposal, acceptance: Consent, date: time.Date) ->
 
   WriteOff { proposal, acceptance, date }
 }
+
+// How many come from the bag that this is saved under.
+pub fn WriteOff.from_its_bag(self) -> Quantity { @share else @acceptance.quantity }
 
 // The id of the person who agreed for this side.
 pub fn WriteOff.signer(self, side: Side) -> Text {

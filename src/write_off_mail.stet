@@ -32,7 +32,13 @@ Notices is jobs.Queue {
 pub fn tell_other_side(db: State, edit tx: Tx, news: News, proposal: Proposal) {
   (name, pieces) =
     (account.name_of(db, tx.user_id), proposal.kind.counted(proposal.consent.quantity))
-  text: Text = "{name} {news.verb} to write off {pieces} from {db.bag_of(proposal).title()}."
+  source: Text = if proposal.bag_id is some(id) {
+    "from {db.bag(id).title()}"
+  } else {
+    "as probably lost"
+  }
+
+  text: Text = "{name} {news.verb} to write off {pieces} {source}."
   for member in tx.members.list().items {
     if access.side_spoken_for(db, member) is some(side) and write_off.side_of(tx.role) != side {
       Notices {}.add(edit tx, member.id, Notice {

@@ -2,21 +2,29 @@
 import calls { Seen }
 import server/backend { Tx, User }
 import ../share/linen { Kind }
+import ../share/settling
 import ./access
-import ./books
+import ./books { Books }
 import ./entry { Reason, Stamp }
+import ./losses
 import ./on_record { covers_write_offs, written_off }
 import ./state { State }
 import ./write_off { Consent, Pending, Proposal, Quantity, Refusal, Remark, WriteOff, shortage_key }
 import ./write_off_mail { tell_other_side }
 
 // All that a decision about a shortage depends on. A proposal never changes, so its id is enough.
-pub data Position { bag_id: Int, kind: Kind, owed: Int, proposal_id: Text? }
+// With no bag, the shortage is the kind's loss, and `owed` is just the part that's probably lost.
+pub data Position { bag_id: Int?, kind: Kind, owed: Int, proposal_id: Text? }
 
-fn check_position(db: State, seen: Seen<Position>) -> Position {
+fn check_position(db: State, now: Moment, seen: Seen<Position>) -> Position {
   Position { bag_id, kind, .. } = seen.value
-  owed = books.owed_to(db, bag_id, kind)
+  owed = match bag_id {
+    some(id) => books.owed_to(db, id, kind)
+    none => losses.probably_lost(db, kind, books.today(db, now))
+  }
+
   if owed == 0 {
+    if bag_id is none { fail calls.invalid("No {kind.name} are probably lost now.") }
     fail calls.invalid("That bag is no longer owed any {kind.name}.")
   }
 
@@ -38,9 +46,10 @@ export mutation agree(
   claim if covers_write_offs(old db) { covers_write_offs(db) }
 
   consent = Consent { side: access.own_side(db, tx), quantity, remark, stamp: Stamp(tx) }
-  Position { bag_id, kind, owed, .. } = check_position(db, seen)
+  Position { bag_id, kind, owed, .. } = check_position(db, tx.now, seen)
   if quantity > owed {
-    fail calls.invalid("That bag is only owed {kind.counted(owed)}.", field: "quantity")
+    limit = if bag_id is none { "The probable loss is only" } else { "That bag is only owed" }
+    fail calls.invalid("{limit} {kind.counted(owed)}.", field: "quantity")
   }
 
   if db.open_proposal(bag_id, kind) is some(theirs)
@@ -52,6 +61,7 @@ export mutation agree(
     }
 
     conclude(edit db, theirs, consent)
+    drop_overtaken_proposals(edit db, tx.now)
     tell_other_side(db, edit tx, :agreed, theirs)
     return true
   }
@@ -67,7 +77,7 @@ fn conclude(edit db: State, proposal: Proposal, acceptance: Consent) {
   proved require acceptance.side != proposal.consent.side
 
   // It writes off just what was proposed.
-  claim if succeeds {
+  claim if succeeds and proposal.bag_id is not none {
     every id: Int {
       every kind: Kind {
         written_off(db, id, kind) - written_off(old db, id, kind)
@@ -85,8 +95,25 @@ fn conclude(edit db: State, proposal: Proposal, acceptance: Consent) {
   }
 
   date = books.today(db, acceptance.stamp.at)
-  db.write_offs.insert((proposal.bag_id, proposal.id), WriteOff(proposal, acceptance, date))
+  agreed = WriteOff(proposal, acceptance, date)
+  match proposal.bag_id {
+    some(bag_id) => db.write_offs.insert((bag_id, proposal.id), agreed)
+    none => share_out(edit db, agreed)
+  }
+
   db.pending.remove(shortage_key(proposal.bag_id, proposal.kind))
+}
+
+// The pieces come from the bags that a delivery of that many would settle.
+fn share_out(edit db: State, agreed: WriteOff) {
+  var shortages = books.ledger_of(db, agreed.proposal.kind).shortages
+  for share in settling.settle(edit shortages, agreed.acceptance.quantity).credits {
+    if share.quantity == 0 { continue }
+    db.write_offs.insert((share.bag.id, agreed.proposal.id), WriteOff {
+      ..agreed,
+      share: share.quantity,
+    })
+  }
 }
 
 export mutation decline(
@@ -97,7 +124,7 @@ export mutation decline(
   reason: Reason,
 ) {
   side = access.own_side(db, tx)
-  proposal = proposal_at(db, seen)
+  proposal = proposal_at(db, tx.now, seen)
   if proposal.consent.side == side {
     fail calls.forbidden("That's your own side's proposal, so withdraw it instead.")
   }
@@ -109,7 +136,7 @@ export mutation decline(
 
 export mutation withdraw(_user: User, edit db: State, edit tx: Tx, seen: Seen<Position>) {
   side = access.own_side(db, tx)
-  proposal = proposal_at(db, seen)
+  proposal = proposal_at(db, tx.now, seen)
   if proposal.consent.side != side {
     fail calls.forbidden("That's the other side's proposal, so decline it instead.")
   }
@@ -117,8 +144,26 @@ export mutation withdraw(_user: User, edit db: State, edit tx: Tx, seen: Seen<Po
   db.pending.remove(shortage_key(proposal.bag_id, proposal.kind))
 }
 
-fn proposal_at(db: State, seen: Seen<Position>) -> Proposal {
-  position = check_position(db, seen)
+fn proposal_at(db: State, now: Moment, seen: Seen<Position>) -> Proposal {
+  position = check_position(db, now, seen)
   db.open_proposal(position.bag_id, position.kind)
     else fail calls.invalid("There's no proposal to answer.")
+}
+
+// A proposal lapses once its bag is owed less than that, or if it names no bag, once less than that
+// is probably lost. Call this after any change to the log, the terms or the write-offs. Time alone
+// lowers neither figure.
+pub fn drop_overtaken_proposals(edit db: State, now: Moment) {
+  if db.pending.size() == 0 { return }  // This saves going through the log for nothing.
+  current = Books(db)
+  db.drop_proposals(it => {
+    it.bag_id is some(id) and it.consent.quantity > current.owed.counts_for(id).get(it.kind)
+  })
+
+  for kind in Kind.all {
+    key = shortage_key(none, kind)
+    proposed = db.pending.get(key)?.proposal.consent.quantity else continue
+    estimate = losses.Estimate(db, kind, current.ledger(kind), books.today(db, now))
+    if proposed > estimate.probably_lost { db.pending.remove(key) }
+  }
 }

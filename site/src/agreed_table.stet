@@ -1,12 +1,13 @@
 // The write-offs that both sides have agreed to.
 import locale
 import extra/data_table
+import ../../share/settling { Share }
 import ../../src/shortages { AgreedRow }
 
 pub view AgreedTable(rows: List<AgreedRow>) {
   live columns = [
     data_table.column("pieces", "Pieces", sortable: false),
-    data_table.column("bag", "From", sortable: false),
+    data_table.column("shares", "From", sortable: false, cell_class: "wrap"),
     data_table.column("date", "Agreed on"),
     data_table.column("for_guesthouse", "For the guesthouse"),
     data_table.column("for_laundry", "For the laundry"),
@@ -18,7 +19,7 @@ pub view AgreedTable(rows: List<AgreedRow>) {
     view cell(row, field) {
       match field {
         "pieces" => <strong class="kind {row.kind.name}">{row.pieces}</strong>
-        "bag" => <a href="/log/{row.bag_id}">{row.bag}</a>
+        "shares" => <Shares shares={row.shares}/>
         "date" => "{locale.date(row.date)}"
         "for_laundry" => {
           "{row.for_laundry}"
@@ -29,4 +30,17 @@ pub view AgreedTable(rows: List<AgreedRow>) {
     }
   </data_table.Table>
   if @table.page_count > 1 { <data_table.Footer table={@table}/> }
+}
+
+// A lone bag's share is the whole write-off, which its row already gives.
+view Shares(shares: List<Share>) {
+  <span>
+    for i, share in shares key share.bag.id {
+      if i > 0 { ", " }
+      <span class="share">
+        if shares.size > 1 { "{share.quantity} from " }
+        <a href="/log/{share.bag.id}">"Bag {share.bag.number}"</a>
+      </span>
+    }
+  </span>
 }

@@ -38,7 +38,11 @@ view OverviewScreen() at "/" in Shell {
       </span>
     </p>
   }
-  <ProbablyLost rows={@overview.kinds} is_back_early={@overview.is_back_early} may_set_terms={@me.allowed.has(:manage)}/>
+  <ProbablyLost
+    rows={@overview.kinds}
+    is_back_early={@overview.is_back_early}
+    may_set_terms={@me.allowed.has(:manage)}
+  />
   <WashingLine bags={@overview.bags} terms={@agreed.terms}/>
   <div class="columns">
     <section class="wide"><h2>"By kind"</h2><KindTable rows={@overview.kinds}/></section>

@@ -18,7 +18,9 @@ pub view ProbablyLost(rows: List<KindRow>, is_back_early: Bool, may_set_terms: B
         <div>
           <dt><KindName kind={row.kind}/></dt>
           <dd class="lost" class.some={row.probably_lost > 0}>"{row.probably_lost}"</dd>
-          <dd>if row.owed == 0 { "none owed" } else { "of the {row.owed} owed" }</dd>
+          <dd>
+            if row.owed == 0 { "none owed" } else { "of the {row.owed} owed" }
+          </dd>
         </div>
       }
     </dl>

@@ -49,7 +49,7 @@ view WriteOffsScreen(edit show: Shelf = :open) at "/write-offs" in Shell {
   <tabs.Panel id="shelves">
     if @shown.is_empty() { <p class="empty">{@show.when_empty}</p> }
     <div class="shortages">
-      for shortage in @shown key "{shortage.position.bag_id} {shortage.position.kind.name}" {
+      for shortage in @shown key "{shortage.bag.label.id} {shortage.position.kind.name}" {
         <ShortageCard shortage={shortage} my_side={@me.side} terms={@agreed.terms}/>
       }
     </div>
