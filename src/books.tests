@@ -11,7 +11,7 @@ import ./amending { Revision }
 import ./counting { days_ago }
 import ./entry { Tally }
 import ./figures { KindRow }
-import ./model { Count, Fate, Model, Request, Target, counts_with, other }
+import ./model { Count, Fate, Model, Request, Subject, Target, counts_with, other }
 import ./shortages
 import ./spreadsheet { month_total }
 import ./statements
@@ -20,34 +20,52 @@ import ./write_off { Side }
 import ./writing_off { Position }
 import ./laundry_emails
 
-test "whatever is counted, corrected and agreed, every figure is the model's" (steps: [Step; 24]) {
+test "whatever is counted, corrected and agreed, every figure is the model's" (steps: [Step; 28]) {
   set_time_limit(2m)
+  play_both(steps)
+}
+
+// Few of those histories have a loss that isn't simply missing, so these begin with steady traffic.
+test "after weeks of bags and deliveries, losses are settled as in the model" (
+  rounds: [Round; 7],
+  steps: [(Step, Settling); 6],
+) {
+  set_time_limit(2m)
+  weeks = rounds.flat_map(round => [
+    Step.send(Drawn { age: :no_time, sheets: 5, towels: 2, pillowcases: 0 }),
+    :wait(:due),
+    :receive(Drawn { age: :no_time, sheets: round.sheets, towels: round.towels, pillowcases: 0 }),
+  ])
+
+  play_both(weeks + steps.flat_map(((step, settling)) => [Step.settle(settling), step]))
+}
+
+fn play_both(steps: [Step]) {
   var app = App {}, expected = Model { today: days_ago(0) }
   for step in steps {
     if step is :wait(span) {
       app.now += 24h * span.days
-      expected.today = expected.today.plus_days(span.days) else panic("too far")
+      expected.wait(span.days)
     }
 
     if step is :change_zone {
-      // At nine in the morning in UTC, it's still the day before in Honolulu.
-      is_going_west = app.db.agreement.terms.time_zone == "UTC"
-      app.db.agreement.terms.time_zone = if is_going_west { "Pacific/Honolulu" } else { "UTC" }
-      expected.today =
-        expected.today.plus_days(if is_going_west { -1 } else { 1 }) else panic("too far")
+      request = Request.change_zone(app.db.agreement.terms.time_zone == "UTC")
+      expect app.accepts(request) and expected.accepts(request)
     }
 
     for request in requests_for(step, expected) {
+      before = copy app
       expect app.accepts(request) == expected.accepts(request)
+      check_settling(before, app, request)
     }
 
     check_overview(app, expected)
+    check_losses(app, expected)
     check_latest_statement(app)
   }
 
   check_statements(app, expected)
   check_shortages(app, expected)
-  check_losses(app, expected)
   for count in expected.counts { check_story(app, expected, count) }
   for span in Span.all { check_preview(app, expected, span.before(expected.today)) }
 }
@@ -71,6 +89,12 @@ type Few = Int where 0 <= it <= 5
 type Asked = Int where 1 <= it <= 3
 data Drawn { age: Span, sheets: Few, towels: Few, pillowcases: Few }
 
+// What comes back of a bag of 5 sheets and 2 towels.
+data Round { sheets: Few, towels: Few } where sheets >= 3 and towels <= 3
+
+// One side proposes to settle a loss, and the other may agree at once.
+data Settling { pick: u8, side: Side, quantity: Few, is_agreed: Bool } where quantity > 0
+
 // `pick` chooses among the counts, the pieces that are out or the proposals.
 type Step =
   | send(Drawn)
@@ -79,6 +103,7 @@ type Step =
   | cancel_or_restore(pick: u8)
   | propose(pick: u8, Side, Asked)
   | write_off(pick: u8, Side, Asked)
+  | settle(Settling)
   | answer(pick: u8, Side, Answer)
   | wait(Span)
   | change_zone
@@ -109,20 +134,26 @@ fn requests_for(step: Step, so_far: Model) -> List<Request> {
       [:set_canceled(count.id, not count.is_canceled)]
     }
     :propose(pick, side, quantity) => {
-      target = picked(short_targets(so_far), pick) else return []
-      [:agree(side, target, quantity)]
+      Target { bag, kind } = picked(short_targets(so_far), pick) else return []
+      [:agree(side, Subject { bag, kind }, quantity)]
     }
     :write_off(pick, side, quantity) => {
       target = picked(short_targets(so_far), pick) else return []
-      [:agree(side, target, quantity), :agree(other(side), target, quantity)]
+      subject = Subject { bag: target.bag, kind: target.kind }
+      [:agree(side, subject, quantity), :agree(other(side), subject, quantity)]
+    }
+    :settle(Settling { pick, side, quantity, is_agreed }) => {
+      target = picked(short_targets(so_far), pick) else return []
+      sides: List<Side> = if is_agreed { [side, other(side)] } else { [side] }
+      sides.map(it => Request.agree(it, Subject { bag: none, kind: target.kind }, quantity))
     }
     :answer(pick, side, answer) => {
       word = picked(so_far.words, pick) else return []
       match answer {
-        :agree => [:agree(side, word.target, word.quantity)]
-        :counter(quantity) => [:agree(side, word.target, quantity)]
-        :decline => [:decline(side, word.target)]
-        :withdraw => [:withdraw(side, word.target)]
+        :agree => [:agree(side, word.subject, word.quantity)]
+        :counter(quantity) => [:agree(side, word.subject, quantity)]
+        :decline => [:decline(side, word.subject)]
+        :withdraw => [:withdraw(side, word.subject)]
       }
     }
     :restart(is_contact_listed) => [:restart(is_contact_listed)]
@@ -157,7 +188,7 @@ fn App.accepts(edit self, request: Request) -> Bool {
     } else {
       ("hana", Role.head)
     }
-    :set_days(_, _) => ("hana", Role.head)
+    :set_days(_, _) | :change_zone(_) => ("hana", Role.head)
     :restart(_) => ("", Role.housekeeper)
     else => ("ann", Role.housekeeper)
   }
@@ -182,16 +213,16 @@ fn mutate(user: User, edit db: State, edit tx: saved_state.Tx, request: Request)
       seen = Seen.of(Revision(id, db.entries.get(id) else panic("no such count")))
       amending.set_canceled(user, edit db, edit tx, seen, is_canceled, "A slip")
     }
-    :agree(_, target, quantity) => {
-      seen = seen_now(db, target)
+    :agree(_, subject, quantity) => {
+      seen = seen_now(db, tx.now, subject)
       _ = writing_off.agree(user, edit db, edit tx, seen, quantity)
     }
-    :decline(_, target) => {
-      seen = seen_now(db, target)
+    :decline(_, subject) => {
+      seen = seen_now(db, tx.now, subject)
       writing_off.decline(user, edit db, edit tx, seen, "No")
     }
-    :withdraw(_, target) => {
-      seen = seen_now(db, target)
+    :withdraw(_, subject) => {
+      seen = seen_now(db, tx.now, subject)
       writing_off.withdraw(user, edit db, edit tx, seen)
     }
     :restart(is_contact_listed) => {
@@ -202,12 +233,22 @@ fn mutate(user: User, edit db: State, edit tx: saved_state.Tx, request: Request)
       change = Edit.of(db.agreement.terms, Terms { ..db.agreement.terms, due_days, missing_days })
       _ = agreement.change(user, edit db, edit tx, change)
     }
+    :change_zone(is_going_west) => {
+      // At nine in the morning in UTC, it's still the day before in Honolulu.
+      time_zone: Text = if is_going_west { "Pacific/Honolulu" } else { "UTC" }
+      change = Edit.of(db.agreement.terms, Terms { ..db.agreement.terms, time_zone })
+      _ = agreement.change(user, edit db, edit tx, change)
+    }
   }
 }
 
-fn seen_now(db: State, target: Target) -> Seen<Position> {
-  Target { bag: bag_id, kind } = target
-  owed = Books(db).owed.counts_for(bag_id).get(kind)
+fn seen_now(db: State, now: Moment, subject: Subject) -> Seen<Position> {
+  Subject { bag: bag_id, kind } = subject
+  owed = match bag_id {
+    some(id) => Int(Books(db).owed.counts_for(id).get(kind))
+    none => figures.overview(ann(), db, now).kinds[Int(kind)].probably_lost
+  }
+
   Seen.of(Position { bag_id, kind, owed, proposal_id: db.open_proposal(bag_id, kind)?.id })
 }
 
@@ -260,7 +301,8 @@ fn check_shortages(app: App, expected: Model) {
     == short_targets(expected).map(it => (some(it.bag), it.kind))
   for i, target in short_targets(expected) {
     expect shown[i].position.owed == expected.owed(target)
-    word = expected.words.first_where(it => it.target == target)
+    word =
+      expected.words.first_where(it => it.subject == Subject { bag: target.bag, kind: target.kind })
     expect (shown[i].position.proposal_id is none) == (word is none)
     if word is some(open) {
       expect shown[i].offer?.side == open.side and shown[i].offer?.quantity == open.quantity
@@ -283,7 +325,24 @@ fn check_losses(app: App, expected: Model) {
     expect loss.estimate.probably_lost == expected.probably_lost(kind)
     expect loss.estimate.gaps.map(gap => (gap.date, gap.pieces))
       == expected.period().map(day => (day, expected.gap(kind, day)))
+    word = expected.words.first_where(it => it.subject == Subject { bag: none, kind })
+    expect (loss.position.proposal_id is none) == (word is none)
+    if word is some(open) {
+      expect loss.offer?.side == open.side and loss.offer?.quantity == open.quantity
+    }
   }
+
+  // Nor is any proposal left open that the screen has no place for.
+  expect app.db.pending.all().values().count(it => it.refusal is none) == expected.words.size
+}
+
+// This doesn't go by the model, which could share a mistake in the rules for the gaps.
+fn check_settling(before: App, after: App, request: Request) {
+  :agree(_, Subject { bag: none, kind }, quantity) = request else return
+  if after.db.write_offs.size() == before.db.write_offs.size() { return }
+  was = copy figures.overview(ann(), before.db, before.now).kinds[Int(kind)]
+  now = copy figures.overview(ann(), after.db, after.now).kinds[Int(kind)]
+  expect (was.probably_lost - now.probably_lost, was.owed - now.owed) == (quantity, quantity)
 }
 
 fn check_story(app: App, expected: Model, count: Count) {

@@ -8,21 +8,25 @@ import ./write_off { Side }
 // One bag's shortage of one kind.
 pub data Target { bag: Int, kind: Kind }
 
+// What a proposal is about. With no bag, that's what's probably lost of the kind.
+pub data Subject { bag: Int?, kind: Kind }
+
 pub type Request =
   | record(Direction, Tally)
   | correct(id: Int, Tally)
   | set_canceled(id: Int, Bool)
-  | agree(Side, Target, quantity: Int)
-  | decline(Side, Target)
-  | withdraw(Side, Target)
+  | agree(Side, Subject, quantity: Int)
+  | decline(Side, Subject)
+  | withdraw(Side, Subject)
   | restart(is_contact_listed: Bool)
   | set_days(usual: Int, agreed: Int)
+  | change_zone(is_going_west: Bool)
 
 pub data Count { id: Int, direction: Direction, tally: Tally, is_canceled: Bool = false }
-pub data Word { target: Target, side: Side, quantity: Int }
+pub data Word { subject: Subject, side: Side, quantity: Int }
 pub data Loss { target: Target, quantity: Int, date: time.Date }
 
-// `words` are the open proposals, and `losses` the agreed write-offs.
+// `words` are the open proposals, and `losses` each bag's part in the agreed write-offs.
 pub data Model {
   today: time.Date,
   counts: List<Count> = [],
@@ -191,18 +195,21 @@ pub fn Model.accepts(edit self, request: Request) -> Bool {
       if is_canceled and not @would_keep_losses(id, Counts {}) { return false }
       @counts[id - 1].is_canceled = is_canceled
     }
-    :agree(side, target, quantity) => {
-      if quantity > @owed(target) { return false }
-      is_agreed = @words.has(Word { target, side: other(side), quantity })
-      @words.retain(word => word.target != target)
+    :agree(side, subject, quantity) => {
+      if quantity > @most_for(subject) { return false }
+      is_agreed = @words.has(Word { subject, side: other(side), quantity })
+      @words.retain(word => word.subject != subject)
       if is_agreed {
-        @losses.push(Loss { target, quantity, date: @today })
+        for _ in 0..quantity {
+          target = Target { bag: subject.bag else @oldest_bag_owed(subject.kind), kind: subject.kind }
+          @losses.push(Loss { target, quantity: 1, date: @today })
+        }
       } else {
-        @words.push(Word { target, side, quantity })
+        @words.push(Word { subject, side, quantity })
       }
     }
-    :decline(side, target) => return @strikes_word(other(side), target)
-    :withdraw(side, target) => return @strikes_word(side, target)
+    :decline(side, subject) => return @strikes_word(other(side), subject)
+    :withdraw(side, subject) => return @strikes_word(side, subject)
     :restart(is_contact_listed) => {
       @is_contact_listed = is_contact_listed
       @words.retain(word => is_contact_listed or word.side is :guesthouse)
@@ -212,10 +219,35 @@ pub fn Model.accepts(edit self, request: Request) -> Bool {
       @usual_days = usual
       @agreed_days = agreed
     }
+    :change_zone(is_going_west) => {
+      @today = @today.plus_days(if is_going_west { -1 } else { 1 }) else panic("too far")
+    }
   }
 
-  @words = @words.filter(word => word.quantity <= @owed(word.target))
+  @drop_lapsed_words()
   true
+}
+
+pub fn Model.wait(edit self, days: Int) {
+  @today = @today.plus_days(days) else panic("too far")
+  @drop_lapsed_words()
+}
+
+fn Model.drop_lapsed_words(edit self) {
+  @words = @words.filter(word => word.quantity <= @most_for(word.subject))
+}
+
+fn Model.most_for(self, subject: Subject) -> Int {
+  bag = subject.bag else return @probably_lost(subject.kind)
+  @owed(Target { bag, kind: subject.kind })
+}
+
+fn Model.oldest_bag_owed(self, kind: Kind) -> Int {
+  for piece in @pieces() {
+    if piece.kind == kind and piece.fate is :out(bag) { return bag }
+  }
+
+  panic("more was probably lost than was owed")
 }
 
 pub fn other(side: Side) -> Side {
@@ -230,8 +262,8 @@ fn Model.would_keep_losses(self, bag: Int, counts: Counts) -> Bool {
   Kind.all.all(kind => @lost(Target { bag, kind }) <= one_by_one(counts).count(it => it == kind))
 }
 
-fn Model.strikes_word(edit self, side: Side, target: Target) -> Bool {
-  at = @words.find_where(word => word.target == target and word.side == side) else return false
+fn Model.strikes_word(edit self, side: Side, subject: Subject) -> Bool {
+  at = @words.find_where(word => word.subject == subject and word.side == side) else return false
   @words.remove(at)
   true
 }
