@@ -221,7 +221,7 @@ test "the head housekeeper is told whenever nobody who can sign in speaks for th
 
     tab.click("Propose a write-off of sheets from Bag 1")
     tab.click("Propose")
-    expect tab.texts(css(".word strong")) == ["Proposed 6", "Yet to answer"]
+    expect tab.texts(css(".shortage .word strong")) == ["Proposed 6", "Yet to answer"]
     expect bea.open_tab("/write-offs").count(css(".alert")) == 0
   })
 }

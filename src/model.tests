@@ -201,7 +201,11 @@ pub fn Model.accepts(edit self, request: Request) -> Bool {
       @words.retain(word => word.subject != subject)
       if is_agreed {
         for _ in 0..quantity {
-          target = Target { bag: subject.bag else @oldest_bag_owed(subject.kind), kind: subject.kind }
+          target = Target {
+            bag: subject.bag else @oldest_bag_owed(subject.kind),
+            kind: subject.kind,
+          }
+
           @losses.push(Loss { target, quantity: 1, date: @today })
         }
       } else {

@@ -1,8 +1,11 @@
+import calls { Seen }
 import test_tabs { css }
 import server/scenarios { becomes_true, wait }
+import ./counting { receive, send, tally }
 import ./figures { log_a_fortnight }
+import ./losses { first_loss, log_seven_bags, settles, shares_shown }
 import ./main { play }
-import ./people { housekeeper, laundry }
+import ./people { head, housekeeper, invited, laundry }
 import ./story { story_lines }
 import ./writing_off { five_missing, says }
 
@@ -12,7 +15,7 @@ test "missing pieces and proposals are listed apart from other shortages" with t
   play(() => {
     (ann, lee) = (housekeeper("Ann"), laundry())
     tab = ann.open_tab("/write-offs")
-    expect tab.is_visible("Nothing is missing, and no proposal is waiting.")
+    expect tab.is_visible("Nothing is missing or probably lost, and no proposal is waiting.")
     log_a_fortnight(ann)
     theirs = lee.open_tab("/write-offs?show=early")
     theirs.click("Propose a write-off of sheets from Bag 4")
@@ -35,7 +38,7 @@ test "the two sides haggle until they agree" with test_tabs {
     ours.click("Propose a write-off of sheets from Bag 1")
     ours.click("Propose")
     wait(3s)
-    expect theirs.texts(css(".word strong")) == ["Proposed 5", "Yet to answer"]
+    expect theirs.texts(css(".shortage .word strong")) == ["Proposed 5", "Yet to answer"]
     expect theirs.texts(css("nav .badge")) == ["1"] and ours.count(css("nav .badge")) == 0
 
     theirs.click("Another number of sheets from Bag 1")
@@ -43,7 +46,7 @@ test "the two sides haggle until they agree" with test_tabs {
     theirs.type("Message (optional)", "We found two")
     theirs.click("Propose")
     wait(3s)
-    expect ours.texts(css(".word strong")) == ["Yet to answer", "Proposed 3"]
+    expect ours.texts(css(".shortage .word strong")) == ["Yet to answer", "Proposed 3"]
     expect ours.is_visible("We found two") and ours.texts(css(".shortage h2")) == ["5 sheets"]
 
     ours.click("Agree to 3 of the sheets from Bag 1")
@@ -51,7 +54,7 @@ test "the two sides haggle until they agree" with test_tabs {
     ours.click("Write off")
     wait(45s)
     expect theirs.texts(css(".shortage h2")) == ["2 sheets"]
-    expect ours.texts(css(".word strong")) == ["No proposal", "No proposal"]
+    expect ours.texts(css(".shortage .word strong")) == ["No proposal", "No proposal"]
   })
 }
 
@@ -66,12 +69,12 @@ test "a side reads why it was declined, and can propose again or withdraw" with 
     expect theirs.count(css("nav .badge")) == 0
 
     ours = hana.open_tab("/write-offs")
-    expect ours.texts(css(".word strong")) == ["Proposed 5", "Declined"]
+    expect ours.texts(css(".shortage .word strong")) == ["Proposed 5", "Declined"]
     expect ours.is_visible("They're on Friday's van")
     ours.click("Propose a write-off of sheets from Bag 1")
     ours.click("Propose")
     ours.click("Withdraw the proposal for sheets from Bag 1")
-    expect ours.texts(css(".word strong")) == ["No proposal", "No proposal"]
+    expect ours.texts(css(".shortage .word strong")) == ["No proposal", "No proposal"]
   })
 }
 
@@ -92,7 +95,7 @@ test "nothing is agreed if the number changes while the question is open" with t
     wait(3s)
     tab.click("Write off")
     expect becomes_true(3s, () => tab.has_text(css("body"), "has changed since"))
-    expect tab.texts(css(".word strong")) == ["Proposed 5", "Yet to answer"]
+    expect tab.texts(css(".shortage .word strong")) == ["Proposed 5", "Yet to answer"]
   })
 }
 
@@ -126,7 +129,7 @@ test "whatever number is named, the page asks before it writes anything off" wit
     // The field never puts a number in their mouth.
     expect began_as == if is_own { "{proposed}" } else { "" }
     if is_own or named != proposed {
-      expect tab.texts(css(".word strong")) == ["Yet to answer", "Proposed {named}"]
+      expect tab.texts(css(".shortage .word strong")) == ["Yet to answer", "Proposed {named}"]
       return
     }
 
@@ -152,5 +155,97 @@ test "only agreed write-offs are on record, with who agreed for each side" with 
     expect tab.texts(css("tbody tr > :nth-child(5)")) == ["Lee lee@example.com"; 2]
     tab.visit("/log/1")
     expect story_lines(tab) == ["Sent: 5 0 0", "Written off: 3 0 0", "Still owed: 2 0 0"]
+  })
+}
+
+// ## What's probably lost
+
+test "someone with no say still sees a loss, why it's thought lost, and each day's gap"
+    with test_tabs {
+  set_time_limit(2m)
+  play(() => {
+    log_seven_bags(head())
+    settles(laundry(), 5)
+    tab = (if each(true, false) {
+      housekeeper("Ann")
+    } else {
+      invited("Una", :laundry).0
+    }).open_tab("/")
+
+    tab.click("See why")
+    expect tab.is_visible("To settle (1)") and tab.texts(css(".loss h2")) == ["5 sheets"]
+    expect tab.has_text(
+      css(".loss"),
+      "On each of the last 13 days, the bags that were due back were at least 5 sheets short.",
+    )
+    expect tab.texts(css(".gaps dd")) == List.filled(12, Text("5")) + ["25"]
+    days = tab.texts(css(".gaps dt"))
+    expect days[0] == "Feb 17" and days[11..] == ["Feb 28", "Today"]
+    expect tab.texts(css(".word strong")) == ["Yet to answer", "Proposed 5"]
+    expect tab.count(css(".loss button")) == 0
+    tab.click("Not missing yet (2)")
+    expect tab.count(css(".loss")) == 0
+  })
+}
+
+test "the two sides settle a loss on the screen, while deliveries go on" with test_tabs {
+  set_time_limit(2m)
+  play(() => {
+    (hana, lee) = (head(), laundry())
+    log_seven_bags(hana)
+    (ours, theirs) = (hana.open_tab("/write-offs"), lee.open_tab("/write-offs"))
+    settles(hana, 4)
+    wait(3s)
+    theirs.click("Decline the proposal for sheets that are probably lost")
+    theirs.type("Reason", "It was five")
+    theirs.click("Send answer")
+    wait(3s)
+    expect ours.is_visible("It was five")
+
+    ours.click("Propose a write-off of sheets that are probably lost")
+    ours.click("Propose")
+    wait(3s)
+    expect theirs.texts(css("nav .badge")) == ["1"]
+    theirs.click("Agree to 5 of the sheets that are probably lost")
+    expect theirs.is_visible("Write off 5 sheets as probably lost?")
+    _ = receive(hana, tally(0, sheets: 17))
+    wait(3s)
+    theirs.click("Write off")
+    wait(3s)
+    expect ours.is_visible("To settle (0)")
+    expect ours.texts(css("tbody tr > *"))[..2] == ["5 sheets", "Bag 7"]
+  })
+}
+
+test "a loss comes before the bags, and says when it's what's missing that sets it" with test_tabs {
+  play(() => {
+    (hana, lee) = five_missing()
+    _ = send(hana, tally(0, sheets: 8))
+    for person in [copy hana, lee] {
+      newer = Seen.of(person.send(Server.shortages.list())[1].position)
+      _ = person.send(Server.writing_off.agree(newer, 2))
+    }
+
+    tab = hana.open_tab("/write-offs")
+    expect tab.texts(css(".shortages .badge")) == ["Probably lost", "Missing"]
+    expect tab.has_text(
+      css(".loss"),
+      "The bags that have been out for over 14 days are missing 5 sheets, which is more than the smallest gap of 3.",
+    )
+  })
+}
+
+test "a loss of over 999 is settled 999 at a time" with test_tabs {
+  play(() => {
+    (hana, lee) = (head(), laundry())
+    for age in [20, 30] { _ = send(hana, tally(age, towels: 600)) }
+    tab = hana.open_tab("/write-offs")
+    tab.click("Propose a write-off of towels that are probably lost")
+    expect tab.value("How many, out of 1200") == "999"
+    tab.type("How many, out of 1200", "1000")
+    tab.click("Propose")
+    expect tab.is_visible("Enter a whole number from 1 to 999.")
+    for person in [copy hana, lee] { settles(person, 999) }
+    expect shares_shown(hana) == [[(2, 600), (1, 399)]] and first_loss(hana).value.owed == 201
   })
 }

@@ -2,27 +2,34 @@
 import calls
 import widgets/dialog
 import widgets/toasts
-import ../../src/shortages { Offer, Shortage }
+import ../../src/shortages { Offer }
 import ../../src/write_off { Quantity, Remark, Side }
 import ../../src/writing_off { Position }
 import ./layout { Field }
 
+// A bag's shortage, or with no bag, a kind's loss.
+pub data Matter { position: Position, offer: Offer?, bag_number: Int? }
+
 type Asking = quantity | reason
 
-pub view Answers(shortage: Shortage, my_side: Side) {
-  live position = shortage.position
+pub view Answers(matter: Matter, my_side: Side) {
+  live position = matter.position
   live decision = calls.deciding_on(@position)
-  live subject: Text = "{@position.kind.name} from Bag {shortage.bag.label.number}"
+  live subject: Text = match matter.bag_number {
+    some(number) => "{@position.kind.name} from Bag {number}"
+    none => "{@position.kind.name} that are probably lost"
+  }
+
   var asking: Asking? = none
 
   fn accept(quantity: Int) {
-    if await confirm_write_off(shortage, quantity) {
+    if await confirm_write_off(matter, quantity) {
       announce(await Server.writing_off.agree(@decision.seen, quantity))
     }
   }
 
   <div class="row">
-    match open_offer(shortage) {
+    match open_offer(matter) {
       none => <button aria-label="Propose a write-off of {@subject}" on.click={@asking = :quantity}>
         "Propose a write-off"
       </button>
@@ -60,41 +67,40 @@ pub view Answers(shortage: Shortage, my_side: Side) {
     }
   </div>
   if @asking == :quantity {
-    <ProposeDialog
-      shortage={shortage}
-      my_side={my_side}
-      subject={@subject}
-      on.close={@asking = none}
-    />
+    <ProposeDialog matter={matter} my_side={my_side} subject={@subject} on.close={@asking = none}/>
   }
   if @asking == :reason {
     <DeclineDialog position={@position} subject={@subject} on.close={@asking = none}/>
   }
 }
 
-fn open_offer(shortage: Shortage) -> Offer? {
-  if shortage.position.proposal_id is none { none } else { shortage.offer }
+fn open_offer(matter: Matter) -> Offer? {
+  if matter.position.proposal_id is none { none } else { matter.offer }
 }
 
-fn confirm_write_off(shortage: Shortage, quantity: Int) -> Bool {
-  pieces = shortage.position.kind.counted(quantity)
-  question = "Write off {pieces} from Bag {shortage.bag.label.number}?"
+fn confirm_write_off(matter: Matter, quantity: Int) -> Bool {
+  pieces = matter.position.kind.counted(quantity)
+  question: Text = match matter.bag_number {
+    some(number) => "Write off {pieces} from Bag {number}?"
+    none => "Write off {pieces} as probably lost?"
+  }
+
   await dialog.confirm(question, detail: "This can't be undone.", accept: "Write off")
 }
 
 // The person names their own number here, so only a change since this opened has to stop them.
-view ProposeDialog(shortage: Shortage, my_side: Side, subject: Str, on.close) {
-  live decision = calls.deciding_on(shortage.position)
-  live suggested: Text = match open_offer(shortage) {
-    none => "{shortage.position.owed}"
+view ProposeDialog(matter: Matter, my_side: Side, subject: Str, on.close) {
+  live decision = calls.deciding_on(matter.position)
+  live suggested: Text = match open_offer(matter) {
+    none => "{min(matter.position.owed, 999)}"  // A loss can be more than one write-off takes.
     some(own) if own.side == my_side => "{own.quantity}"
     some(_) => ""
   }
 
   fn propose(quantity: Quantity, remark: Remark) {
     is_final =
-      open_offer(shortage) is some(offer) and offer.side != my_side and offer.quantity == quantity
-    if is_final and not await confirm_write_off(shortage, quantity) { return }
+      open_offer(matter) is some(offer) and offer.side != my_side and offer.quantity == quantity
+    if is_final and not await confirm_write_off(matter, quantity) { return }
     announce(await Server.writing_off.agree(@decision.seen, quantity, remark))
     await on.close()
   }
@@ -104,7 +110,7 @@ view ProposeDialog(shortage: Shortage, my_side: Side, subject: Str, on.close) {
     <form on.submit={await propose(form)}>
       <h2>"Write off {subject}"</h2>
       <Field
-        label="How many, out of {shortage.position.owed}"
+        label="How many, out of {matter.position.owed}"
         name="quantity"
         inputmode="numeric"
         value={@suggested}
@@ -112,7 +118,12 @@ view ProposeDialog(shortage: Shortage, my_side: Side, subject: Str, on.close) {
       />
       <Field label="Message (optional)" name="remark" autocomplete="off"/>
       <small class="muted">
-        "This is your side's word. It's final once both sides have named the same number, and lapses if the pieces come back first."
+        "This is your side's word. It's final once both sides have named the same number, and lapses if "
+        if matter.bag_number is none {
+          "fewer than that are probably lost. The pieces come from the oldest bags that are owed them."
+        } else {
+          "the pieces come back first."
+        }
       </small>
       <DialogButtons send="Propose" on.cancel={on.close()}/>
     </form>

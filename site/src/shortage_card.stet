@@ -4,7 +4,7 @@ import ../../share/terms { Terms }
 import ../../src/account { Byline }
 import ../../src/shortages { Offer, Shortage }
 import ../../src/write_off { Side }
-import ./shortage_answers { Answers }
+import ./shortage_answers { Answers, Matter }
 import ./wording
 
 pub view ShortageCard(shortage: Shortage, my_side: Side?, terms: Terms) {
@@ -28,12 +28,25 @@ pub view ShortageCard(shortage: Shortage, my_side: Side?, terms: Terms) {
         " · sent {locale.date(@bag.label.date, :month_and_day)} · out {wording.days(@bag.age)}"
       </small>
     </div>
-    <div class="sides">
-      <Word side={:guesthouse} name={terms.guesthouse} offer={shortage.offer}/>
-      <Word side={:laundry} name={terms.laundry} offer={shortage.offer}/>
-    </div>
-    if my_side is some(side) { <Answers shortage={shortage} my_side={side}/> }
+    <Sides
+      matter={Matter {
+        position: shortage.position,
+        offer: shortage.offer,
+        bag_number: @bag.label.number,
+      }}
+      my_side={my_side}
+      terms={terms}
+    />
   </article>
+}
+
+// What each side has said, and this person's ways to answer.
+pub view Sides(matter: Matter, my_side: Side?, terms: Terms) {
+  <div class="sides">
+    <Word side={:guesthouse} name={terms.guesthouse} offer={matter.offer}/>
+    <Word side={:laundry} name={terms.laundry} offer={matter.offer}/>
+  </div>
+  if my_side is some(side) { <Answers matter={matter} my_side={side}/> }
 }
 
 view Word(side: Side, name: Str, offer: Offer?) {

@@ -3,13 +3,14 @@ import widgets/tabs
 import ../../src/access { Obstacle }
 import ../../src/account
 import ../../src/agreement
-import ../../src/shortages { Shortage }
+import ../../src/shortages { Loss, Shortage }
 import ./agreed_table { AgreedTable }
 import ./layout { Shell }
+import ./loss_card { LossCard }
 import ./shortage_card { ShortageCard }
 
 table Shelf | title: Str        | when_empty: Str {
-  open      | "To settle"       | "Nothing is missing, and no proposal is waiting."
+  open      | "To settle"       | "Nothing is missing or probably lost, and no proposal is waiting."
   early     | "Not missing yet" | "There are no other shortages."
 }
 
@@ -21,9 +22,11 @@ view WriteOffsScreen(edit show: Shelf = :open) at "/write-offs" in Shell {
   live me = await Server.account.me()
   live agreed = await Server.agreement.current()
   live obstacle = await Server.shortages.obstacle()
+  live losses = await Server.shortages.probably_lost()
   live all = await Server.shortages.list()
   live written_off = await Server.shortages.written_off()
   live shown = @all.filter(shortage => shelf_of(shortage) == @show)
+  live shown_losses: List<Loss> = if @show is :open { @losses } else { [] }
 
   <title>"Write-offs"</title>
   <header>
@@ -43,12 +46,16 @@ view WriteOffsScreen(edit show: Shelf = :open) at "/write-offs" in Shell {
     on.select={@show = value}
   >
     view label(shelf) {
-      "{shelf.title} ({@all.count(shortage => shelf_of(shortage) == shelf)})"
+      kinds = if shelf is :open { @losses.size } else { 0 }
+      "{shelf.title} ({kinds + @all.count(shortage => shelf_of(shortage) == shelf)})"
     }
   </tabs.Tabs>
   <tabs.Panel id="shelves">
-    if @shown.is_empty() { <p class="empty">{@show.when_empty}</p> }
+    if @shown.is_empty() and @shown_losses.is_empty() { <p class="empty">{@show.when_empty}</p> }
     <div class="shortages">
+      for loss in @shown_losses key loss.position.kind {
+        <LossCard loss={loss} my_side={@me.side} terms={@agreed.terms}/>
+      }
       for shortage in @shown key "{shortage.bag.label.id} {shortage.position.kind.name}" {
         <ShortageCard shortage={shortage} my_side={@me.side} terms={@agreed.terms}/>
       }
