@@ -291,3 +291,18 @@ test "a proposal to settle lapses if its author is disabled or given another rol
     expect not is_proposed(hana)
   })
 }
+
+test "a loss is settled whole and once, even if the server crashes or its disk fails" {
+  set_time_limit(5m)
+  play_with_lena(() => {
+    (hana, contact) = (head(), lena())
+    for age in [22, 21, 20] { _ = send(hana, tally(age, sheets: 5)) }
+    settles(hana, 7)
+    same_call = contact.with_header("idempotency-key", "settling")
+    call = Server.writing_off.agree(first_loss(contact), 7)
+    _ = simulate(() => same_call.post_call(call))
+    expect sheets_owed(hana) is 15 | 8
+    expect same_call.send(call)
+    expect shares_shown(hana) == [[(1, 5), (2, 2)]] and not is_proposed(hana)
+  })
+}

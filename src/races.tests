@@ -9,6 +9,7 @@ import ./agreement
 import ./amending { Revision }
 import ./counting { send, tally }
 import ./figures
+import ./losses { first_loss, log_seven_bags, settles, shares_shown }
 import ./main { play }
 import ./notes
 import ./people { head, invited }
@@ -97,6 +98,71 @@ test "each rival can come just before an agreement, or just after" {
   })
 }
 
+// What may happen just as Hana agrees to Lee's proposal to settle the 5 sheets that are probably
+// lost. Lee has also proposed the same 5 from Bag 6.
+type LossRival =
+  | settling
+  | from_the_bag
+  | small_delivery
+  | large_delivery
+  | longer_terms
+  | withdrawing
+
+fn LossRival.call(self, hana: TestClient, lee: TestClient) -> Call {
+  match self {
+    :settling => hana.new_call(Server.writing_off.agree(first_loss(hana), 5))
+    :from_the_bag => hana.new_call(Server.writing_off.agree(oldest_shortage(hana), 5))
+    :small_delivery => hana.new_call(Server.counting.record(:delivery, tally(0, sheets: 2)))
+    :large_delivery => hana.new_call(Server.counting.record(:delivery, tally(0, sheets: 22)))
+    :longer_terms =>
+      hana.new_call(Server.agreement.change(Edit.of(Terms {}, Terms { missing_days: 21 })))
+    :withdrawing => lee.new_call(Server.writing_off.withdraw(first_loss(lee)))
+  }
+}
+
+// `shares` has each bag's number, with how many were written off from it.
+data Ending { accepted: List<Bool>, shares: List<(Int, Int)> }
+
+fn LossRival.ending(self, is_hana_first: Bool) -> Ending {
+  match (self, is_hana_first) {
+    (:settling | :from_the_bag | :withdrawing, true) => Ending {
+      accepted: [true, false],
+      shares: [(6, 5)],
+    }
+    (_, true) => Ending { accepted: [true, true], shares: [(6, 5)] }
+    (:settling | :from_the_bag, false) => Ending { accepted: [false, true], shares: [(6, 5)] }
+    (:small_delivery, false) => Ending { accepted: [true, true], shares: [(6, 3), (7, 2)] }
+    (_, false) => Ending { accepted: [false, true], shares: [] }
+  }
+}
+
+fn settle_against(rival: LossRival, lags: [Lag]) -> Ending {
+  (hana, lee) = (head(), people.laundry())
+  log_seven_bags(hana)
+  settles(lee, 5)
+  says(lee, 5)
+  accepted = race([LossRival.settling.call(hana, lee), rival.call(hana, lee)], lags)
+  Ending { accepted, shares: shares_shown(hana).flat_map(shares => copy shares) }
+}
+
+test "whatever races the settling of a loss, it's never written off twice" (
+  rival: LossRival,
+  lags: [Lag; 2],
+) {
+  set_time_limit(5m)
+  play(() => {
+    expect [rival.ending(true), rival.ending(false)].has(settle_against(rival, lags))
+  })
+}
+
+test "each rival can come just before a loss is settled, or just after" {
+  (rival, is_hana_first) = (each(LossRival.all), each(true, false))
+  play(() => {
+    expect settle_against(rival, if is_hana_first { [0, 20] } else { [20, 0] })
+      == rival.ending(is_hana_first)
+  })
+}
+
 test "counts that race get their own numbers, and no towel is credited twice" (lags: [Lag; 4]) {
   set_time_limit(5m)
   play(() => {
@@ -138,13 +204,14 @@ test "a contact who becomes a head housekeeper mid-call doesn't speak for the la
   })
 }
 
-// Each kind of change, and who may make it when Max has a proposal open for the laundry.
+// Each kind of change, and who may make it when Max has proposals open for the laundry.
 table Deed    | housekeeper: Bool | laundry: Bool | head: Bool {
   counting    | true              | false         | true
   correcting  | true              | false         | true
   canceling   | true              | false         | true
   noting      | true              | false         | true
   agreeing    | false             | true          | true
+  settling    | false             | true          | true
   declining   | false             | false         | true
   withdrawing | false             | true          | false
   set_terms   | false             | false         | true
@@ -159,6 +226,7 @@ fn Deed.call(self, doer: TestClient) -> Call {
     :canceling => Rival.canceling.call(doer, doer)
     :noting => doer.new_call(Server.notes.write(1, Edit.of("", "Torn")))
     :agreeing => doer.new_call(Server.writing_off.agree(seen, 3))
+    :settling => doer.new_call(Server.writing_off.agree(first_loss(doer), 3))
     :declining => doer.new_call(Server.writing_off.decline(seen, "No"))
     :withdrawing => doer.new_call(Server.writing_off.withdraw(seen))
     :set_terms => doer.new_call(Server.agreement.change(Edit.of(Terms {}, Terms { due_days: 1 })))
@@ -177,7 +245,9 @@ test "nothing is saved in a role that its caller has lost, whatever their new on
   play(() => {
     (hana, (dee, dee_id)) = (head(), invited("Dee", :head))
     _ = send(dee, tally(20, sheets: 5))
-    says(invited("Max", :laundry).0, 3)
+    (contact, _) = invited("Max", :laundry)
+    says(contact, 3)
+    settles(contact, 3)
     hana.send(Server.people.set_role(dee_id, was))
 
     before = saved_rows()

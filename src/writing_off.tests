@@ -192,7 +192,8 @@ test "one account can't agree for both sides, even if its proposal outlives its 
   (user, now) = (backend.fake_user(state.lee_id()), Clock.now())
   var db = state.with_lee_listed(), as_head = state.tx_by(user.id, now, Role.head.rank)
   var as_laundry = state.tx_by(user.id, now, Role.laundry.rank)
-  bag_id = counting.record(user, edit db, edit as_head, :bag, tally(20, sheets: 5))
+  bag = counting.record(user, edit db, edit as_head, :bag, tally(20, sheets: 5))
+  bag_id = each(some(bag), none)
   unanswered = Position { bag_id, kind: :sheets, owed: 5, proposal_id: none }
   expect not agree(user, edit db, edit as_head, Seen.of(unanswered), 5)
 
