@@ -13,6 +13,7 @@ import uuid
 from contextlib import contextmanager
 
 BAGS = 3650
+FIRST_DAY = datetime.date.today() - datetime.timedelta(days=80)
 URL = os.environ["URL"]
 HEAD = {"email": "hana@example.com", "password": "a-long-enough-password"}
 browser = urllib.request.build_opener(urllib.request.HTTPCookieProcessor(http.cookiejar.CookieJar()))
@@ -48,9 +49,8 @@ def server(data):
 
 def fill_the_log():
     """Each bag comes back one towel short."""
-    first_day = datetime.date.today() - datetime.timedelta(days=80)
     for bag in range(BAGS):
-        date = str(first_day + datetime.timedelta(days=bag // 50))
+        date = str(FIRST_DAY + datetime.timedelta(days=bag // 50))
         for direction, towels in [("bag", 999), ("delivery", 998)]:
             counts = {"sheets": 999, "towels": towels, "pillowcases": 999}
             call("counting/record", direction=direction, tally={"date": date, "counts": counts})
@@ -63,6 +63,32 @@ def check_the_figures():
     assert call("statements/of_month", wanted=None)["lines"][4]["counts"]["towels"] == BAGS
     assert call("log/page", query={})["total"] == 2 * BAGS
     assert len(browser.open(f"{URL}/linen-log.csv", timeout=30).readlines()) == 2 * BAGS + 1
+
+
+def set_days(usual, agreed):
+    terms = call("agreement/current")["terms"]
+    call("agreement/change", change={"was": terms, "now": terms | {"due_days": usual, "missing_days": agreed}})
+
+
+def check_the_gaps():
+    """Each day's bags lose 50 towels between them."""
+    set_days(0, 14)
+    [towels] = call("shortages/probably_lost")
+    gaps = towels["estimate"]["gaps"]
+    assert len(gaps) == 16 and towels["estimate"]["probably_lost"] == gaps[0]["pieces"]
+    for gap in gaps:
+        days = (datetime.date.fromisoformat(gap["date"]) - FIRST_DAY).days + 1
+        assert gap["pieces"] == min(50 * days, BAGS)
+
+
+def check_the_longest_period():
+    """Every count is in it, and each of its 367 days has a gap."""
+    set_days(0, 365)
+    started = time.monotonic()
+    assert [row["probably_lost"] for row in call("figures/overview")["kinds"]] == [0, 0, 0]
+    assert call("shortages/probably_lost") == []
+    took = time.monotonic() - started
+    assert took < 1, f"the longest period took {took:.1f} s"
 
 
 def check_the_largest_queries():
@@ -91,4 +117,6 @@ with tempfile.TemporaryDirectory() as folder:
         started = time.monotonic()
         check_the_figures()
         print(f"Three screens and the spreadsheet took {time.monotonic() - started:.2f} s.")
+        check_the_gaps()
+        check_the_longest_period()
         check_the_largest_queries()
