@@ -2,7 +2,7 @@
 import time
 import tzdata
 import ../share/linen { Direction, Kind }
-import ../share/settling { Label, pieces_in }
+import ../share/settling { Label, Share, pieces_in }
 import ./ledger {
   Ledger, Movement, moved, moved_by, only_listing_is_its_share, share_of, times_listed,
 }
@@ -100,6 +100,7 @@ pub fn ledger_through(db: State, kind: Kind, last_day: time.Date) -> Ledger {
 }
 
 pub fn owed_to(db: State, bag_id: Int, kind: Kind) -> Int {
+  claim result == share_of(ledger_of(db, kind).shortages, bag_id)
   claim if covers_write_offs(db) { result == still_out(db, bag_id, kind) }
 
   // So no piece can be written off twice, or without having been sent.
@@ -156,4 +157,15 @@ pub spec fn Books.are_of(self, db: State) -> Bool {
         and @owed.holds(kind, @ledgers[Int(kind)].shortages)
     }
     and every _, bag in @owed.by_id { is_logged(db, bag.label) }
+}
+
+// No bag has more of this kind written off than it has in `owed`, and none has any of another kind.
+pub spec fn takes_at_most(before: State, after: State, kind: Kind, owed: [Share]) -> Bool {
+  every id: Int {
+    every other: Kind {
+      0
+        <= on_record.taken(before, after, id, other)
+        <= if other == kind { share_of(owed, id) } else { 0 }
+    }
+  }
 }

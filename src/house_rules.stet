@@ -110,6 +110,10 @@ pub fn write_offs_were_proposed(before: State, after: State) -> Bool {
 
 // This goes by each bag's total, so that two write-offs can't take the same pieces in one change.
 pub fn write_offs_were_owed(before: State, after: State) -> Bool {
+  claim every kind: Kind {
+    if books.takes_at_most(before, after, kind, books.ledger_of(before, kind).shortages) { result }
+  }
+
   // This saves going through the log for nothing.
   if after.write_offs.all_changes(before.write_offs, (_, _, _) => false) { return true }
   owed = Books(before).owed
@@ -136,11 +140,10 @@ pub fn settled_were_probably_lost(before: State, after: State, tx: Tx) -> Bool {
   })
 }
 
-// How many of this kind a change writes off by a proposal that named no bag.
 fn newly_settled(before: State, after: State, kind: Kind) -> i128 {
-  after.write_offs.total_change(before.write_offs, it => {
-    if it.proposal.bag_id is none and it.proposal.kind == kind { it.from_its_bag() } else { 0 }
-  })
+  claim if on_record.settled_between(before, after, kind) is some(pieces) { result == pieces }
+
+  after.write_offs.total_change(before.write_offs, it => it.settled(kind))
 }
 
 pub fn write_offs_are_covered(before: State, after: State) -> Bool {

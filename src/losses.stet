@@ -2,6 +2,7 @@
 // to be missing. What gives it away is that the bags that are due stay short, day after day.
 import time
 import ../share/linen { Kind }
+import ../share/settling { pieces_in }
 import ../share/terms { Terms }
 import ./books
 import ./ledger { Ledger }
@@ -15,6 +16,8 @@ pub data Estimate { gaps: List<Gap>, smallest_gap: Int, probably_lost: Int }
 
 // `account` is that kind's ledger.
 pub fn Estimate.new(db: State, kind: Kind, account: Ledger, today: time.Date) -> Estimate {
+  claim 0 <= result.probably_lost <= pieces_in(account.shortages)
+
   gaps = gaps_of(db, kind, account, today)
   smallest_gap = gaps.map(gap => gap.pieces).min() else panic("the period has today in it")
   missing = account.shortages
@@ -24,6 +27,8 @@ pub fn Estimate.new(db: State, kind: Kind, account: Ledger, today: time.Date) ->
 }
 
 pub fn probably_lost(db: State, kind: Kind, today: time.Date) -> Int {
+  claim 0 <= result <= pieces_in(books.ledger_of(db, kind).shortages)
+
   Estimate(db, kind, books.ledger_of(db, kind), today).probably_lost
 }
 
@@ -39,6 +44,9 @@ pub fn has_early_return(account: Ledger, agreed: Terms, today: time.Date) -> Boo
 // later shift undone. Returns go to the oldest bag, so if one had reached a bag that wasn't due,
 // those that were due had been settled, and the gap was 0.
 fn gaps_of(db: State, kind: Kind, account: Ledger, today: time.Date) -> List<Gap> {
+  claim every gap in result { gap.pieces >= 0 }
+  claim if result.last() is some(todays) { todays.pieces <= pieces_in(account.shortages) }
+
   days = db.agreement.terms.period_days()
   owed = account.shortages.sum(it => Int(it.quantity))
   recent = shifts(db, kind, account, today).filter(it => it.day > today.day_number() - days)
@@ -53,6 +61,8 @@ fn gaps_of(db: State, kind: Kind, account: Ledger, today: time.Date) -> List<Gap
 data Shift { day: Int, pieces: Int }
 
 fn shifts(db: State, kind: Kind, account: Ledger, today: time.Date) -> List<Shift> {
+  claim every it in result { it.pieces >= 0 or it.day <= today.day_number() }
+
   // This is all that the bag took, so until it's due, its write-offs come off the gap.
   widening = db.entries.all()
     .values()

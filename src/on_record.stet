@@ -25,8 +25,9 @@ pub spec fn is_logged(db: State, label: Label) -> Bool {
   db.entries.row(label.id) is some(entry) and entry.tally.date == label.date
 }
 
+// How many of this kind one row writes off from its bag.
 pub spec fn lost_in(agreed: WriteOff, kind: Kind) -> Int {
-  if agreed.proposal.kind == kind { agreed.acceptance.quantity } else { 0 }
+  if agreed.proposal.kind == kind { agreed.share else agreed.acceptance.quantity } else { 0 }
 }
 
 pub spec fn written_off(db: State, bag_id: Int, kind: Kind) -> Int {
@@ -44,6 +45,10 @@ pub spec fn covers_write_offs(db: State) -> Bool {
   }
 }
 
+pub spec fn taken(before: State, after: State, bag_id: Int, kind: Kind) -> Int {
+  written_off(after, bag_id, kind) - written_off(before, bag_id, kind)
+}
+
 // ## Totals
 
 pub spec fn all_counted(db: State, direction: Direction, kind: Kind) -> Int {
@@ -52,4 +57,10 @@ pub spec fn all_counted(db: State, direction: Direction, kind: Kind) -> Int {
 
 pub spec fn all_written_off(db: State, kind: Kind) -> Int {
   db.write_offs.entries().sum(((_, agreed)) => lost_in(agreed, kind))
+}
+
+// How many of this kind were written off by a proposal that named no bag. It's none unless the two
+// are from the same change.
+pub spec fn settled_between(before: State, after: State, kind: Kind) -> Int? {
+  after.write_offs.sum_change(before.write_offs, it => it.settled(kind))
 }

@@ -65,6 +65,11 @@ pub fn WriteOff.new(proposal: Proposal, acceptance: Consent, date: time.Date) ->
 // How many come from the bag that this is saved under.
 pub fn WriteOff.from_its_bag(self) -> Quantity { @share else @acceptance.quantity }
 
+// How many of those settle a loss of this kind, by a proposal that named no bag.
+pub fn WriteOff.settled(self, kind: Kind) -> Int {
+  if @proposal.bag_id is none and @proposal.kind == kind { @from_its_bag() } else { 0 }
+}
+
 // The id of the person who agreed for this side.
 pub fn WriteOff.signer(self, side: Side) -> Text {
   if @acceptance.side == side { @acceptance.stamp.user_id } else { @proposal.consent.stamp.user_id }

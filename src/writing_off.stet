@@ -2,12 +2,13 @@
 import calls { Seen }
 import server/backend { Tx, User }
 import ../share/linen { Kind }
-import ../share/settling
+import ../share/settling { Share, pieces_in }
 import ./access
-import ./books { Books }
+import ./books { Books, takes_at_most }
 import ./entry { Reason, Stamp }
+import ./ledger { share_of }
 import ./losses
-import ./on_record { covers_write_offs, written_off }
+import ./on_record { covers_write_offs, settled_between, taken }
 import ./state { State }
 import ./write_off { Consent, Pending, Proposal, Quantity, Refusal, Remark, WriteOff, shortage_key }
 import ./write_off_mail { tell_other_side }
@@ -17,6 +18,12 @@ import ./write_off_mail { tell_other_side }
 pub data Position { bag_id: Int?, kind: Kind, owed: Int, proposal_id: Text? }
 
 fn check_position(db: State, now: Moment, seen: Seen<Position>) -> Position {
+  claim if succeeds {
+    result.bag_id == seen.value.bag_id and result.kind == seen.value.kind
+  }
+
+  claim if succeeds { result.owed == most_for(db, now, result.bag_id, result.kind) }
+
   Position { bag_id, kind, .. } = seen.value
   owed = match bag_id {
     some(id) => books.owed_to(db, id, kind)
@@ -44,6 +51,24 @@ export mutation agree(
   remark: Remark = "",
 ) -> Bool {
   claim if covers_write_offs(old db) { covers_write_offs(db) }
+  claim if succeeds {
+    takes_at_most(old db, db, seen.value.kind, books.ledger_of(old db, seen.value.kind).shortages)
+  }
+
+  claim if succeeds {
+    settles(
+      old db,
+      db,
+      seen.value.kind,
+      if result and seen.value.bag_id is none { quantity } else { 0 },
+    )
+  }
+
+  claim if succeeds and result {
+    quantity <= most_for(old db, old tx.now, seen.value.bag_id, seen.value.kind)
+      and (old db).pending.row(shortage_key(seen.value.bag_id, seen.value.kind)) is some(open)
+      and open.proposal.consent.quantity == quantity
+  }
 
   consent = Consent { side: access.own_side(db, tx), quantity, remark, stamp: Stamp(tx) }
   Position { bag_id, kind, owed, .. } = check_position(db, tx.now, seen)
@@ -75,12 +100,16 @@ export mutation agree(
 fn conclude(edit db: State, proposal: Proposal, acceptance: Consent) {
   proved require acceptance.quantity == proposal.consent.quantity
   proved require acceptance.side != proposal.consent.side
+  proved require acceptance.quantity
+    <= most_for(db, acceptance.stamp.at, proposal.bag_id, proposal.kind)
+  claim takes_at_most(old db, db, proposal.kind, books.ledger_of(old db, proposal.kind).shortages)
+  claim if proposal.bag_id is none and covers_write_offs(old db) { covers_write_offs(db) }
 
   // It writes off just what was proposed.
   claim if succeeds and proposal.bag_id is not none {
     every id: Int {
       every kind: Kind {
-        written_off(db, id, kind) - written_off(old db, id, kind)
+        taken(old db, db, id, kind)
           == if id == proposal.bag_id and kind == proposal.kind {
             proposal.consent.quantity
           } else {
@@ -88,6 +117,15 @@ fn conclude(edit db: State, proposal: Proposal, acceptance: Consent) {
           }
       }
     }
+  }
+
+  claim if succeeds {
+    settles(
+      old db,
+      db,
+      proposal.kind,
+      if proposal.bag_id is none { proposal.consent.quantity } else { 0 },
+    )
   }
 
   if acceptance.stamp.user_id == proposal.consent.stamp.user_id {
@@ -106,8 +144,31 @@ fn conclude(edit db: State, proposal: Proposal, acceptance: Consent) {
 
 // The pieces come from the bags that a delivery of that many would settle.
 fn share_out(edit db: State, agreed: WriteOff) {
-  var shortages = books.ledger_of(db, agreed.proposal.kind).shortages
-  for share in settling.settle(edit shortages, agreed.acceptance.quantity).credits {
+  spec owed = books.ledger_of(old db, agreed.proposal.kind).shortages
+  proved require agreed.proposal.bag_id is none
+  proved require agreed.acceptance.quantity
+    <= pieces_in(books.ledger_of(db, agreed.proposal.kind).shortages)
+  claim adds_shares_of(old db, db, agreed, agreed.acceptance.quantity)
+  claim takes_at_most(old db, db, agreed.proposal.kind, owed)
+  claim if covers_write_offs(old db) { covers_write_offs(db) }
+
+  account = books.ledger_of(db, agreed.proposal.kind)
+  var shortages = copy account.shortages
+  shares = settling.settle(edit shortages, agreed.acceptance.quantity).credits
+  prove every id: Int { 0 <= share_of(shares, id) <= share_of(owed, id) }
+  prove every id: Int { account.credited_to(id) >= 0 }
+  save_shares(edit db, agreed, shares)
+}
+
+fn save_shares(edit db: State, agreed: WriteOff, shares: [Share]) {
+  proved require agreed.proposal.bag_id is none
+  claim adds_shares_of(old db, db, agreed, pieces_in(shares))
+  claim takes(old db, db, agreed.proposal.kind, shares)
+
+  for at, share in shares {
+    invariant adds_shares_of(old db, db, agreed, pieces_in(shares[..at]))
+    invariant takes(old db, db, agreed.proposal.kind, shares[..at])
+
     if share.quantity == 0 { continue }
     db.write_offs.insert((share.bag.id, agreed.proposal.id), WriteOff {
       ..agreed,
@@ -154,6 +215,8 @@ fn proposal_at(db: State, now: Moment, seen: Seen<Position>) -> Proposal {
 // is probably lost. Call this after any change to the log, the terms or the write-offs. Time alone
 // lowers neither figure.
 pub fn drop_overtaken_proposals(edit db: State, now: Moment) {
+  claim identical(db.entries, old db.entries) and identical(db.write_offs, old db.write_offs)
+
   if db.pending.size() == 0 { return }  // This saves going through the log for nothing.
   current = Books(db)
   db.drop_proposals(it => {
@@ -165,5 +228,38 @@ pub fn drop_overtaken_proposals(edit db: State, now: Moment) {
     proposed = db.pending.get(key)?.proposal.consent.quantity else continue
     estimate = losses.Estimate(db, kind, current.ledger(kind), books.today(db, now))
     if proposed > estimate.probably_lost { db.pending.remove(key) }
+  }
+}
+
+// ## For the claims
+
+// The only change to the write-offs is new shares of this one, which come to `total`.
+spec fn adds_shares_of(before: State, after: State, agreed: WriteOff, total: Int) -> Bool {
+  every key: (Int, Text) {
+    identical(after.write_offs.row(key), before.write_offs.row(key))
+      or (before.write_offs.row(key) is none
+        and key.1 == agreed.proposal.id
+        and after.write_offs.row(key) is some(added)
+        and identical(added.proposal, agreed.proposal)
+        and identical(added.acceptance, agreed.acceptance))
+  } and settles(before, after, agreed.proposal.kind, total)
+}
+
+spec fn settles(before: State, after: State, kind: Kind, total: Int) -> Bool {
+  every other: Kind {
+    settled_between(before, after, other) == if other == kind { total } else { 0 }
+  }
+}
+
+spec fn most_for(db: State, now: Moment, bag_id: Int?, kind: Kind) -> Int {
+  id = bag_id else return losses.probably_lost(db, kind, books.today(db, now))
+  share_of(books.ledger_of(db, kind).shortages, id)
+}
+
+spec fn takes(before: State, after: State, kind: Kind, shares: [Share]) -> Bool {
+  every id: Int {
+    every other: Kind {
+      taken(before, after, id, other) == if other == kind { share_of(shares, id) } else { 0 }
+    }
   }
 }
