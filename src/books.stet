@@ -81,6 +81,8 @@ pub fn ledger_of(db: State, kind: Kind) -> Ledger {
   // No bag is listed as short twice.
   claim every id: Int { times_listed(result.shortages, id) <= 1 }
 
+  claim if covers_write_offs(db) { is_ledger_of(result, db, kind) }
+
   found = movements(db, kind)
   proof {
     if covers_write_offs(db) { movements_add_up(found, db, kind) }
@@ -147,6 +149,24 @@ spec fn has_entry_once(found: [Movement], db: State, id: Int, kind: Kind) -> Boo
     and if covers_write_offs(db) {
       moved_by(found, :bag, id) == counted(db, :bag, id, kind) - written_off(db, id, kind)
         and moved_by(found, :delivery, id) == counted(db, :delivery, id, kind)
+    }
+}
+
+// What `ledger_of` claims, for a lemma to require.
+pub spec fn is_ledger_of(account: Ledger, db: State, kind: Kind) -> Bool {
+  covers_write_offs(db)
+    and every id: Int {
+      account.credited_to(id) + written_off(db, id, kind) + share_of(account.shortages, id)
+          == counted(db, :bag, id, kind)
+        and account.brought_by(id) == counted(db, :delivery, id, kind)
+    }
+    and account.credited() + all_written_off(db, kind) + pieces_in(account.shortages)
+      == all_counted(db, :bag, kind)
+    and account.settles_oldest_first()
+    and every shortage in account.shortages { is_logged(db, shortage.bag) }
+    and every receipt in account.receipts {
+      is_logged(db, receipt.delivery)
+        and every credit in receipt.credits { is_logged(db, credit.bag) }
     }
 }
 

@@ -3,12 +3,14 @@ import fields
 import time
 import server/backend { Now, User }
 import ../share/linen { Counts, Kind }
-import ../share/settling { Label }
+import ../share/settling { Label, pieces_in }
 import ../share/terms { Standing }
 import ./books { Books }
+import ./ledger { Ledger, share_of }
 import ./losses { Estimate }
 import ./on_record { all_counted, all_written_off, covers_write_offs, is_logged }
 import ./portions { Portion }
+import ./running_totals { end_of, shares_by_entry }
 import ./state { State }
 
 pub data OpenBag { label: Label, age: Int, standing: Standing, owed: Counts }
@@ -71,8 +73,22 @@ pub fn Overview.new(db: State, today: time.Date) -> Overview {
 
   claim every row in result.kinds { row.sums_up(result.bags) }
 
+  // What's probably lost is never less than what's missing, or more than what's owed.
+  claim every row in result.kinds { row.missing <= row.probably_lost <= row.owed }
+  claim if covers_write_offs(db) {
+    every row in result.kinds {
+      losses.is_the_figure(row.probably_lost, db, row.kind, books.ledger_of(db, row.kind), today)
+    }
+  }
+
   current = Books(db)
   bags = open_bags(db, current, today)
+  prove every kind: Kind {
+    missing_in(bags, kind) == losses.missing_on(db, current.ledger(kind), today)
+  } by {
+    bags_agree_on_missing(db, bags, current.ledger(kind), kind, today)
+  }
+
   var latest_extras = current.excess.oldest_first().reversed()
   latest_extras.truncate(extras_shown)
   Overview {
@@ -99,6 +115,13 @@ pub fn open_bags(db: State, current: Books, today: time.Date) -> List<OpenBag> {
   }
 
   claim every bag in result { bag.is_aged_on(db, today) }
+  claim every kind: Kind {
+    every id: Int {
+      owed_to(result, id, kind) == current.owed.counts_for(id).get(kind)
+    }
+  } by {
+    portions.each_is_listed_once(current.owed, id, kind)
+  }
 
   current.owed.oldest_first().map(bag => {
     age = books.age(bag.label, today)
@@ -109,6 +132,12 @@ pub fn open_bags(db: State, current: Books, today: time.Date) -> List<OpenBag> {
 fn kind_row(db: State, current: Books, today: time.Date, bags: [OpenBag], kind: Kind) -> KindRow {
   claim result.kind == kind and result.sums_up(bags)
   claim result.extra == current.ledger(kind).excess()
+  claim losses.missing_on(db, current.ledger(kind), today)
+    <= result.probably_lost
+    <= pieces_in(current.ledger(kind).shortages)
+  claim if books.is_ledger_of(current.ledger(kind), db, kind) {
+    losses.is_the_figure(result.probably_lost, db, kind, current.ledger(kind), today)
+  }
 
   KindRow {
     kind,
@@ -136,7 +165,49 @@ spec fn OpenBag.is_aged_on(self, db: State, today: time.Date) -> Bool {
 
 spec fn KindRow.sums_up(self, bags: [OpenBag]) -> Bool {
   @owed == bags.sum(bag => bag.owed.get(@kind))
-    and @missing == bags.sum(bag => if bag.standing is :missing { bag.owed.get(@kind) } else { 0 })
+    and @missing == missing_in(bags, @kind)
     and @late == bags.sum(bag => if bag.standing is :late { bag.owed.get(@kind) } else { 0 })
     and @washing + @late + @missing == @owed
+}
+
+spec fn missing_in(bags: [OpenBag], kind: Kind) -> Int {
+  bags.sum(bag => if bag.standing is :missing { bag.owed.get(kind) } else { 0 })
+}
+
+spec fn owed_to(bags: [OpenBag], id: Int, kind: Kind) -> Int {
+  bags.sum(bag => if bag.label.id == id { bag.owed.get(kind) } else { 0 })
+}
+
+proof fn bags_agree_on_missing(
+  db: State,
+  bags: [OpenBag],
+  account: Ledger,
+  kind: Kind,
+  today: time.Date,
+) {
+  require every bag in bags { is_logged(db, bag.label) and bag.is_aged_on(db, today) }
+  require every shortage in account.shortages { is_logged(db, shortage.bag) }
+  require every id: Int { owed_to(bags, id, kind) == share_of(account.shortages, id) }
+  claim missing_in(bags, kind) == losses.missing_on(db, account, today)
+
+  sent = end_of(today.day_number() - db.agreement.terms.missing_days - 1)
+  shares_by_entry(db, account.shortages, sent)
+  books.sum_by_entry(
+    db,
+    bags,
+    bag => bag.label.id,
+    bag => if bag.standing is :missing { bag.owed.get(kind) } else { 0 },
+  )
+  prove every row in db.entries.entries() {
+    bags.sum(bag => if bag.label.id == row.0 {
+      if bag.standing is :missing { bag.owed.get(kind) } else { 0 }
+    } else {
+      0
+    }) == if sent.has(row.1.tally.date, row.0) { share_of(account.shortages, row.0) } else { 0 }
+  } by {
+    prove owed_to(bags, row.0, kind) == share_of(account.shortages, row.0)
+    prove every bag in bags {
+      bag.label.id != row.0 or (bag.standing is :missing) == sent.has(row.1.tally.date, row.0)
+    }
+  }
 }

@@ -4,9 +4,16 @@ import time
 import ../share/linen { Kind }
 import ../share/settling { pieces_in }
 import ../share/terms { Terms }
-import ./books
+import ./books { is_ledger_of, write_offs_by_entry }
 import ./ledger { Ledger }
+import ./on_record { all_counted, all_written_off, covers_write_offs }
+import ./running_totals {
+  Point, counted_by, credited_by, end_of, end_of_log, owed_at, owed_is_a_balance, pieces_by,
+  written_off_by,
+}
 import ./state { State }
+
+part proofs/losses
 
 // What the bags that were due by this day were still owed at its end, after every write-off.
 pub data Gap { key date: time.Date, pieces: Int }
@@ -16,13 +23,31 @@ pub data Estimate { gaps: List<Gap>, smallest_gap: Int, probably_lost: Int }
 
 // `account` is that kind's ledger.
 pub fn Estimate.new(db: State, kind: Kind, account: Ledger, today: time.Date) -> Estimate {
-  claim 0 <= result.probably_lost <= pieces_in(account.shortages)
+  // The figure is never less than what's missing, or more than what's owed.
+  claim missing_on(db, account, today) <= result.probably_lost <= pieces_in(account.shortages)
+
+  claim are_daily(result.gaps, db, today)
+  claim if is_ledger_of(account, db, kind) {
+    every gap in result.gaps {
+      gap.pieces == gap_on(db, kind, account, today, gap.date.day_number())
+    }
+  }
+
+  claim if is_ledger_of(account, db, kind) {
+    is_the_figure(result.probably_lost, db, kind, account, today)
+  }
 
   gaps = gaps_of(db, kind, account, today)
   smallest_gap = gaps.map(gap => gap.pieces).min() else panic("the period has today in it")
   missing = account.shortages
     .filter(it => db.agreement.terms.standing(books.age(it.bag, today)) is :missing)
     .sum(it => Int(it.quantity))
+  prove every day in first_day(db, today)..=today.day_number() {
+    if is_ledger_of(account, db, kind) { smallest_gap <= gap_on(db, kind, account, today, day) }
+  } by {
+    prove gaps[day - first_day(db, today)].date.day_number() == day
+  }
+
   Estimate { gaps, smallest_gap, probably_lost: max(smallest_gap, missing) }
 }
 
@@ -44,7 +69,23 @@ pub fn has_early_return(account: Ledger, agreed: Terms, today: time.Date) -> Boo
 // later shift undone. Returns go to the oldest bag, so if one had reached a bag that wasn't due,
 // those that were due had been settled, and the gap was 0.
 fn gaps_of(db: State, kind: Kind, account: Ledger, today: time.Date) -> List<Gap> {
-  claim every gap in result { gap.pieces >= 0 }
+  claim are_daily(result, db, today)
+  claim if is_ledger_of(account, db, kind) {
+    every gap in result {
+      gap.pieces == gap_on(db, kind, account, today, gap.date.day_number())
+    }
+  } by {
+    prove every day: Int {
+      gap_on(db, kind, account, today, day) == max(0, balance_on(db, kind, account, today, day))
+    } by {
+      gap_is_a_balance(db, kind, account, today, day)
+    }
+
+    prove every gap in result {
+      gap.pieces == max(0, balance_on(db, kind, account, today, gap.date.day_number()))
+    }
+  }
+
   claim if result.last() is some(todays) { todays.pieces <= pieces_in(account.shortages) }
 
   days = db.agreement.terms.period_days()
@@ -63,6 +104,16 @@ data Shift { day: Int, pieces: Int }
 fn shifts(db: State, kind: Kind, account: Ledger, today: time.Date) -> List<Shift> {
   claim every it in result { it.pieces >= 0 or it.day <= today.day_number() }
 
+  claim every day: Int {
+    if day <= today.day_number() {
+      result.sum(it => if it.day > day { it.pieces } else { 0 })
+        == all_counted(db, :bag, kind)
+          - all_written_off(db, kind)
+          - account.credited()
+          - balance_on(db, kind, account, today, day)
+    }
+  }
+
   // This is all that the bag took, so until it's due, its write-offs come off the gap.
   widening = db.entries.all()
     .values()
@@ -77,6 +128,19 @@ fn shifts(db: State, kind: Kind, account: Ledger, today: time.Date) -> List<Shif
     day: min(receipt.delivery.date.day_number(), today.day_number()),
     pieces: -receipt.credits.sum(it => Int(it.quantity)),
   })
+
+  prove every day: Int {
+    widening.sum(it => if it.day > day { it.pieces } else { 0 })
+      == all_counted(db, :bag, kind)
+        - counted_by(db, :bag, kind, end_of(day - db.agreement.terms.due_days))
+  }
+
+  prove every day: Int {
+    if day <= today.day_number() {
+      narrowing.sum(it => if it.day > day { it.pieces } else { 0 })
+        == credited_by(account, as_of(day, today)) - account.credited()
+    }
+  }
 
   widening + narrowing
 }

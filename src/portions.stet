@@ -58,3 +58,14 @@ pub fn Portions.counts_for(self, id: Int) -> Counts { @by_id.get(id)?.counts els
 pub fn Portions.oldest_first(self) -> List<Portion> {
   @by_id.values().sorted_by(portion => ledger.place(portion.label))
 }
+
+pub proof fn each_is_listed_once(portions: Portions, id: Int, kind: Kind) {
+  claim portions.by_id.values().sum(it => if it.label.id == id { it.counts.get(kind) } else { 0 })
+    == portions.counts_for(id).get(kind)
+
+  map_sum_without(portions.by_id.entry_list(), id, it => if it.value.label.id == id {
+    it.value.counts.get(kind)
+  } else {
+    0
+  })
+}

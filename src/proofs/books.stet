@@ -20,22 +20,31 @@ proof fn movements_add_up(found: [Movement], db: State, kind: Kind) {
     )
   }
 
-  prove all_written_off(db, kind) == rows.sum(row => written_off(db, row.0, kind)) by {
-    prove every (key, agreed) in db.write_offs.entries() {
-      on_record.lost_in(agreed, kind) <= written_off(db, key.0, kind)
-    }
-
-    sum_by_entry(db, db.write_offs.entries(), row => row.0.0, row => on_record.lost_in(row.1, kind))
-  }
-
+  write_offs_by_entry(db, kind)
   prove every (id, entry) in rows {
     moved_by(found, :bag, id) + written_off(db, id, kind) == on_record.pieces_of(entry, :bag, kind)
       and moved_by(found, :delivery, id) == on_record.pieces_of(entry, :delivery, kind)
   }
 }
 
+pub proof fn write_offs_by_entry(db: State, kind: Kind) {
+  require covers_write_offs(db)
+  claim all_written_off(db, kind) == db.entries.entries().sum(row => written_off(db, row.0, kind))
+
+  prove every (key, agreed) in db.write_offs.entries() {
+    on_record.lost_in(agreed, kind) <= written_off(db, key.0, kind)
+  }
+
+  sum_by_entry(db, db.write_offs.entries(), row => row.0.0, row => on_record.lost_in(row.1, kind))
+}
+
 // Amounts that each belong to an entry can be added up an entry at a time.
-proof fn sum_by_entry<T: Exact>(db: State, items: [T], id_of: fn(T) -> Int, amount: fn(T) -> Int) {
+pub proof fn sum_by_entry<T: Exact>(
+  db: State,
+  items: [T],
+  id_of: fn(T) -> Int,
+  amount: fn(T) -> Int,
+) {
   require every item in items {
     amount(item) == 0 or any row in db.entries.entries() { row.0 == id_of(item) }
   }
