@@ -2,10 +2,10 @@
 // to be missing. What gives it away is that the bags that are due stay short, day after day.
 import time
 import ../share/linen { Kind }
-import ../share/settling { pieces_in }
+import ../share/settling { Share, pieces_in }
 import ../share/terms { Terms }
 import ./books { is_ledger_of, write_offs_by_entry }
-import ./ledger { Ledger }
+import ./ledger { Ledger, share_of }
 import ./on_record { all_counted, all_written_off, covers_write_offs }
 import ./running_totals {
   Point, counted_by, credited_by, end_of, end_of_log, owed_at, owed_is_a_balance, pieces_by,
@@ -53,6 +53,9 @@ pub fn Estimate.new(db: State, kind: Kind, account: Ledger, today: time.Date) ->
 
 pub fn probably_lost(db: State, kind: Kind, today: time.Date) -> Int {
   claim 0 <= result <= pieces_in(books.ledger_of(db, kind).shortages)
+  claim if covers_write_offs(db) {
+    is_the_figure(result, db, kind, books.ledger_of(db, kind), today)
+  }
 
   Estimate(db, kind, books.ledger_of(db, kind), today).probably_lost
 }
@@ -91,8 +94,15 @@ fn gaps_of(db: State, kind: Kind, account: Ledger, today: time.Date) -> List<Gap
   days = db.agreement.terms.period_days()
   owed = account.shortages.sum(it => Int(it.quantity))
   recent = shifts(db, kind, account, today).filter(it => it.day > today.day_number() - days)
+  prove every day in first_day(db, today)..=today.day_number() {
+    if is_ledger_of(account, db, kind) {
+      owed - recent.sum(it => if it.day > day { it.pieces } else { 0 })
+        == balance_on(db, kind, account, today, day)
+    }
+  }
+
   List.filled_by(days, i => {
-    date = today.plus_days(i + 1 - days) else panic("the clock is past the year 1")
+    date = today.plus_days(i + 1 - days) else panic("the period is within the calendar")
     day = date.day_number()
     Gap { date, pieces: max(0, owed - recent.sum(it => if it.day > day { it.pieces } else { 0 })) }
   })

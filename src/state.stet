@@ -40,7 +40,7 @@ pub type State {
   pub agreement: Agreement = Agreement {},
   // By `shortage_key`.
   pub pending: store.Table<(Int, Text), Pending> = store.Table(),
-  // By the ids of the bag and the proposal.
+  // By the ids of the bag and the proposal. A settled loss has a row for each bag's share.
   pub write_offs: store.Table<(Int, Text), WriteOff> = store.Table(),
   // LAUNDRY_EMAILS, as it was when the server last started.
   pub readonly laundry_emails: List<Text> = [],

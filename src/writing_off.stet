@@ -1,17 +1,22 @@
 // Proposing a write-off, and answering one.
 import calls { Seen }
+import time
 import server/backend { Tx, User }
 import ../share/linen { Kind }
 import ../share/settling { Share, pieces_in }
 import ./access
 import ./books { Books, takes_at_most }
 import ./entry { Reason, Stamp }
-import ./ledger { share_of }
-import ./losses
-import ./on_record { covers_write_offs, settled_between, taken }
+import ./figures { KindRow, Overview }
+import ./ledger { Ledger, share_of }
+import ./losses { is_shared_out }
+import ./on_record { covers_write_offs, is_logged, settled_between, taken }
+import ./running_totals { Point, pieces_by, written_off_by }
 import ./state { State }
 import ./write_off { Consent, Pending, Proposal, Quantity, Refusal, Remark, WriteOff, shortage_key }
 import ./write_off_mail { tell_other_side }
+
+part proofs/writing_off
 
 // All that a decision about a shortage depends on. A proposal never changes, so its id is enough.
 // With no bag, the shortage is the kind's loss, and `owed` is just the part that's probably lost.
@@ -51,22 +56,14 @@ export mutation agree(
   remark: Remark = "",
 ) -> Bool {
   claim if covers_write_offs(old db) { covers_write_offs(db) }
-  claim if succeeds {
-    takes_at_most(old db, db, seen.value.kind, books.ledger_of(old db, seen.value.kind).shortages)
-  }
+  claim if succeeds and not result { identical(db.write_offs, old db.write_offs) }
 
-  claim if succeeds {
-    settles(
-      old db,
-      db,
-      seen.value.kind,
-      if result and seen.value.bag_id is none { quantity } else { 0 },
-    )
-  }
-
+  // A write-off is for the number that was proposed, and no more than was owed or probably lost.
   claim if succeeds and result {
-    quantity <= most_for(old db, old tx.now, seen.value.bag_id, seen.value.kind)
-      and (old db).pending.row(shortage_key(seen.value.bag_id, seen.value.kind)) is some(open)
+    Position { bag_id, kind, .. } = seen.value
+    writes_off(old db, db, bag_id, kind, quantity)
+      and quantity <= most_for(old db, old tx.now, bag_id, kind)
+      and (old db).pending.row(shortage_key(bag_id, kind)) is some(open)
       and open.proposal.consent.quantity == quantity
   }
 
@@ -102,7 +99,10 @@ fn conclude(edit db: State, proposal: Proposal, acceptance: Consent) {
   proved require acceptance.side != proposal.consent.side
   proved require acceptance.quantity
     <= most_for(db, acceptance.stamp.at, proposal.bag_id, proposal.kind)
-  claim takes_at_most(old db, db, proposal.kind, books.ledger_of(old db, proposal.kind).shortages)
+  claim if succeeds {
+    writes_off(old db, db, proposal.bag_id, proposal.kind, acceptance.quantity)
+  }
+
   claim if proposal.bag_id is none and covers_write_offs(old db) { covers_write_offs(db) }
 
   // It writes off just what was proposed.
@@ -117,15 +117,6 @@ fn conclude(edit db: State, proposal: Proposal, acceptance: Consent) {
           }
       }
     }
-  }
-
-  claim if succeeds {
-    settles(
-      old db,
-      db,
-      proposal.kind,
-      if proposal.bag_id is none { proposal.consent.quantity } else { 0 },
-    )
   }
 
   if acceptance.stamp.user_id == proposal.consent.stamp.user_id {
@@ -149,7 +140,7 @@ fn share_out(edit db: State, agreed: WriteOff) {
   proved require agreed.acceptance.quantity
     <= pieces_in(books.ledger_of(db, agreed.proposal.kind).shortages)
   claim adds_shares_of(old db, db, agreed, agreed.acceptance.quantity)
-  claim takes_at_most(old db, db, agreed.proposal.kind, owed)
+  claim is_shared_out(old db, db, agreed.proposal.kind, owed, agreed.acceptance.quantity)
   claim if covers_write_offs(old db) { covers_write_offs(db) }
 
   account = books.ledger_of(db, agreed.proposal.kind)
@@ -158,6 +149,14 @@ fn share_out(edit db: State, agreed: WriteOff) {
   prove every id: Int { 0 <= share_of(shares, id) <= share_of(owed, id) }
   prove every id: Int { account.credited_to(id) >= 0 }
   save_shares(edit db, agreed, shares)
+  prove every sent: Point {
+    written_off_by(db, agreed.proposal.kind, sent)
+        - written_off_by(old db, agreed.proposal.kind, sent)
+      == min(pieces_in(shares), pieces_by(owed, sent))
+  } by {
+    oldest_are_first(account, shares, shortages, sent)
+    shares_are_written_off(old db, db, agreed.proposal.kind, shares, sent)
+  }
 }
 
 fn save_shares(edit db: State, agreed: WriteOff, shares: [Share]) {
@@ -233,6 +232,14 @@ pub fn drop_overtaken_proposals(edit db: State, now: Moment) {
 
 // ## For the claims
 
+// Only pieces that were owed are written off. With no bag named, that many are shared out.
+spec fn writes_off(before: State, after: State, bag_id: Int?, kind: Kind, quantity: Int) -> Bool {
+  owed = books.ledger_of(before, kind).shortages
+  takes_at_most(before, after, kind, owed)
+    and settles(before, after, kind, if bag_id is none { quantity } else { 0 })
+    and if bag_id is none { is_shared_out(before, after, kind, owed, quantity) }
+}
+
 // The only change to the write-offs is new shares of this one, which come to `total`.
 spec fn adds_shares_of(before: State, after: State, agreed: WriteOff, total: Int) -> Bool {
   every key: (Int, Text) {
@@ -256,6 +263,7 @@ spec fn most_for(db: State, now: Moment, bag_id: Int?, kind: Kind) -> Int {
   share_of(books.ledger_of(db, kind).shortages, id)
 }
 
+// Each bag has just its share written off.
 spec fn takes(before: State, after: State, kind: Kind, shares: [Share]) -> Bool {
   every id: Int {
     every other: Kind {

@@ -62,3 +62,97 @@ spec fn balance_on(db: State, kind: Kind, account: Ledger, today: time.Date, day
     - all_written_off(db, kind)
     - credited_by(account, then)
 }
+
+// ## Settling
+
+// That many have been written off from the bags in `owed`, oldest first, and none has given more
+// than it was owed. The log and the terms are as they were.
+pub spec fn is_shared_out(
+  before: State,
+  after: State,
+  kind: Kind,
+  owed: [Share],
+  quantity: Int,
+) -> Bool {
+  identical(after.entries, before.entries)
+    and identical(after.agreement, before.agreement)
+    and books.takes_at_most(before, after, kind, owed)
+    and every sent: Point {
+      written_off_by(after, kind, sent) - written_off_by(before, kind, sent)
+        == min(quantity, pieces_by(owed, sent))
+    }
+}
+
+// Only pieces that were still out are written off, so each delivery is credited as much as before.
+proof fn settling_moves_no_credit(
+  earlier: Ledger,
+  before: State,
+  later: Ledger,
+  after: State,
+  kind: Kind,
+  then: Point,
+) {
+  require is_ledger_of(earlier, before, kind) and is_ledger_of(later, after, kind)
+  require identical(after.entries, before.entries)
+    and books.takes_at_most(before, after, kind, earlier.shortages)
+  claim credited_by(later, then) == credited_by(earlier, then)
+
+  prove every id: Int { share_of(later.shortages, id) >= 0 }
+
+  running_totals.nothing_credits_more(earlier, before, later, after, kind, then)
+  running_totals.nothing_credits_more(later, after, earlier, before, kind, then)
+}
+
+// Every gap falls by that many, or to 0, and so does what's missing.
+pub proof fn settling_lowers_the_figure(
+  earlier: Ledger,
+  before: State,
+  was: Int,
+  later: Ledger,
+  after: State,
+  now: Int,
+  kind: Kind,
+  today: time.Date,
+  quantity: Int,
+) {
+  require is_ledger_of(earlier, before, kind) and is_the_figure(was, before, kind, earlier, today)
+  require is_ledger_of(later, after, kind) and is_the_figure(now, after, kind, later, today)
+  require 0 <= quantity <= was <= pieces_in(earlier.shortages)
+  require is_shared_out(before, after, kind, earlier.shortages, quantity)
+  claim now == was - quantity
+  claim pieces_in(later.shortages) == pieces_in(earlier.shortages) - quantity
+
+  prove every then: Point { credited_by(later, then) == credited_by(earlier, then) } by {
+    settling_moves_no_credit(earlier, before, later, after, kind, then)
+  }
+
+  prove later.credited() == earlier.credited() by {
+    prove credited_by(later, end_of_log()) == later.credited()
+      and credited_by(earlier, end_of_log()) == earlier.credited()
+  }
+
+  prove all_written_off(after, kind) == all_written_off(before, kind) + quantity by {
+    write_offs_by_entry(before, kind)
+    write_offs_by_entry(after, kind)
+    prove pieces_by(earlier.shortages, end_of_log()) == pieces_in(earlier.shortages)
+    prove written_off_by(before, kind, end_of_log()) == all_written_off(before, kind)
+    prove written_off_by(after, kind, end_of_log()) == all_written_off(after, kind)
+  }
+
+  prove every day: Int {
+    gap_on(after, kind, later, today, day)
+      == max(0, gap_on(before, kind, earlier, today, day) - quantity)
+  } by {
+    gap_is_a_balance(before, kind, earlier, today, day)
+    gap_is_a_balance(after, kind, later, today, day)
+  }
+
+  prove missing_on(after, later, today)
+      == max(0, missing_on(before, earlier, today) - quantity) by {
+    sent = end_of(today.day_number() - before.agreement.terms.missing_days - 1)
+    owed_is_a_balance(earlier, before, kind, sent, end_of_log())
+    owed_is_a_balance(later, after, kind, sent, end_of_log())
+    prove owed_at(earlier, sent, end_of_log()) == pieces_by(earlier.shortages, sent)
+    prove owed_at(later, sent, end_of_log()) == pieces_by(later.shortages, sent)
+  }
+}

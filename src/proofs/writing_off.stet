@@ -1,0 +1,100 @@
+// What settling a loss does to the overview. Nothing runs any of this.
+part of writing_off
+
+pub fn no_loss_is_written_off_twice(
+  user: User,
+  edit db: State,
+  edit tx: Tx,
+  seen: Seen<Position>,
+  quantity: Quantity,
+  remark: Remark,
+) -> ProofOnly<Bool> {
+  claim if succeeds and covers_write_offs(old db) { result }
+
+  (before, kind, today) = (copy db, seen.value.kind, books.today(db, tx.now))
+  is_agreed = agree(user, edit db, edit tx, seen, quantity, remark)
+  if not is_agreed or seen.value.bag_id is not none { return proof_only(true) }
+  both_fall_by(before, db, kind, today, quantity)
+}
+
+fn both_fall_by(
+  before: State,
+  after: State,
+  kind: Kind,
+  today: time.Date,
+  quantity: Quantity,
+) -> ProofOnly<Bool> {
+  claim if covers_write_offs(before)
+      and covers_write_offs(after)
+      and quantity <= losses.probably_lost(before, kind, today)
+      and is_shared_out(before, after, kind, books.ledger_of(before, kind).shortages, quantity) {
+    result
+  }
+
+  (was, now) = (row_of(before, kind, today), row_of(after, kind, today))
+  (earlier, later) = (books.ledger_of(before, kind), books.ledger_of(after, kind))
+  proof {
+    if covers_write_offs(before)
+        and covers_write_offs(after)
+        and quantity <= was.probably_lost
+        and is_shared_out(before, after, kind, earlier.shortages, quantity) {
+      losses.settling_lowers_the_figure(
+        earlier, before, was.probably_lost, later, after, now.probably_lost, kind, today, quantity,
+      )
+    }
+  }
+
+  proof_only(now.probably_lost == was.probably_lost - quantity and now.owed == was.owed - quantity)
+}
+
+fn row_of(db: State, kind: Kind, today: time.Date) -> KindRow {
+  claim if covers_write_offs(db) {
+    result.owed == pieces_in(books.ledger_of(db, kind).shortages)
+      and result.probably_lost == losses.probably_lost(db, kind, today)
+      and losses.is_the_figure(result.probably_lost, db, kind, books.ledger_of(db, kind), today)
+  }
+
+  copy Overview(db, today).kinds[Int(kind)]
+}
+
+// `shares` and `left` are what `settling.settle` makes of the shortages.
+proof fn oldest_are_first(account: Ledger, shares: [Share], left: [Share], sent: Point) {
+  spec owed = account.shortages
+
+  require account.settles_oldest_first() and shares.size == owed.size and left.size == owed.size
+  require every i in 0..owed.size {
+    identical(shares[i].bag, owed[i].bag)
+      and identical(left[i].bag, owed[i].bag)
+      and left[i].quantity + shares[i].quantity == owed[i].quantity
+  }
+
+  require every newer in 0..owed.size {
+    every older in 0..newer { shares[newer].quantity == 0 or left[older].quantity == 0 }
+  }
+
+  claim pieces_by(shares, sent) == min(pieces_in(shares), pieces_by(owed, sent))
+
+  prove pieces_by(shares, sent) + pieces_by(left, sent) == pieces_by(owed, sent)
+  if shares.find_where(it => it.quantity > 0 and not sent.has(it.bag.date, it.bag.id))
+      is some(newer) {
+    prove every i in 0..left.size { i < newer or not sent.has(left[i].bag.date, left[i].bag.id) }
+    prove pieces_by(left, sent) == 0
+  } else {
+    prove pieces_by(shares, sent) == pieces_in(shares)
+  }
+}
+
+proof fn shares_are_written_off(
+  before: State,
+  after: State,
+  kind: Kind,
+  shares: [Share],
+  sent: Point,
+) {
+  require identical(after.entries, before.entries) and takes(before, after, kind, shares)
+  require every share in shares { is_logged(before, share.bag) }
+  claim written_off_by(after, kind, sent) - written_off_by(before, kind, sent)
+    == pieces_by(shares, sent)
+
+  running_totals.shares_by_entry(before, shares, sent)
+}
