@@ -57,6 +57,7 @@ Nobody joins without an invitation, and a visitor sees nothing. Nothing is saved
 - A kind's "Probably lost" figure is the smallest gap in the period, or the number missing if that's more. The period ends today, and its length is the agreed days less the usual days, plus 2.
 - A bag is due once it has been out the usual days or more. A day's gap is what the bags due by then were still owed at its end, going by the counts dated up to it. Today's is as things stand.
 - Every write-off counts in every day's gap, whenever it was agreed. Its pieces are left out of their bag, and if that bag wasn't yet due, or hadn't left, they come off the gap instead. No gap is below 0.
+- If the period is over 31 days, its gaps are folded away until someone opens them.
 - The overview says that linen is coming back early if a delivery in the period was credited to a bag that wasn't due by the delivery's date.
 - If a change of time zone leaves a delivery dated after today, the gaps and the period count it as today's. A bag that's dated after today isn't due, even with 0 usual days.
 - The other side is emailed when a write-off is proposed, agreed or declined, but not when a proposal is withdrawn or lapses.

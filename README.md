@@ -2,7 +2,7 @@
 
 A guesthouse's linen log, which tells the pieces that are only late from those that the laundry has probably lost.
 
-Housekeepers count each bag out and each delivery in, and every return is credited to the oldest bag that's still owed that kind. What's still out hangs on a washing line by age: in the wash, running late, or missing. The head housekeeper and the laundry's contact settle shortages by agreeing write-offs, and each is emailed when the other answers. There's a monthly statement to print, and the log downloads as a spreadsheet. [NOTES.md](NOTES.md) has the rules.
+Housekeepers count each bag out and each delivery in, and every return is credited to the oldest bag that's still owed that kind. What's still out hangs on a washing line by age: in the wash, running late, or missing. Newer linen can keep making up a loss, so each kind also has a figure for what's probably lost. The head housekeeper and the laundry's contact settle that, or a single bag's shortage, by agreeing a write-off, and each is emailed when the other answers. There's a monthly statement to print, and the log downloads as a spreadsheet. [NOTES.md](NOTES.md) has the rules.
 
 ## Starting it
     ADMIN_EMAIL=you@example.com ADMIN_PASSWORD=choose-a-password LAUNDRY_EMAILS=lena@laundry.example stet run --watch
@@ -11,11 +11,21 @@ Open http://127.0.0.1:8081 and sign in with those, as the head housekeeper. From
 
 To check it, run `stet prove --thorough` and `stet test --thorough --scripts`, which need Node 22.15 or later, Chromium and Python 3.
 
+## What's probably lost
+A bag is due once it has been out the usual days, and a day's gap is what the due bags were still owed at its end, after every write-off. The figure is the smallest gap of the last 13 days, with the starting terms, or the number missing if that's more. It's part of the total owed. Write-offs shows each day's gap, so that the laundry can check it.
+
+The figure is an estimate, with these limits:
+- A laundry that's always a few pieces behind looks as if it had lost them.
+- A new loss takes the whole period to show.
+- Linen that's back sooner than the usual days can hide a loss. So enter the laundry's quickest regular turnaround as the usual days. The overview says when linen is coming back early.
+
 ## What's proved and what's tested
 **Proved of the figures,** for any saved log and write-offs, including counts that were canceled, corrected or entered late:
 - Each piece in a bag is back, written off or still out, and each piece in a delivery is credited or extra. That holds for each kind by itself, so a towel never settles a sheet.
 - No delivery gives a bag a piece while an older one is short, or has any extra while a bag that had left by then is short. None settles a bag that left after it.
 - The overview's totals account for every piece in that way, and each bag that it lists has what it's still owed. Its age is the days since its date. Its pieces are missing exactly when that's more than the agreed days, and otherwise late exactly when it's more than the usual days.
+- Each day's gap, and the overview's figure for what's probably lost, are as NOTES.md defines them. The figure is never less than what's missing, or more than what's owed.
+- Settling a loss takes its pieces from the oldest bags that are owed them, and lowers both the overview's figure and its total owed by exactly the agreed quantity.
 - A statement adds up, and begins where the month before ended. The latest one ends at the overview's total.
 
 **Proved for every mutation,** and also checked on every save:
@@ -24,8 +34,9 @@ To check it, run `stet prove --thorough` and `stet test --thorough --scripts`, w
 - People only count and agree in their own name, and only agree for their own side. Only the other side declines a proposal, and then only its author could reopen it.
 - The laundry never counts or writes a note. Only a head housekeeper changes someone else's count or name, or sets the terms.
 - No count is given a date in the future.
-- A write-off is for no more than its bag took, less what has come back or been written off already.
-- A write-off is never changed or removed, and its bag is never canceled or left with fewer pieces than were written off. The server won't start on data from another release whose bags lack those pieces.
+- A write-off takes no more from a bag than that bag took, less what has come back or been written off already.
+- A settled loss is for no more than the figure, and its shares are all saved in one change, and add up to the agreed quantity.
+- A write-off is never changed or removed, and its bags are never canceled or left with fewer pieces than were written off. The server won't start on data from another release whose bags lack those pieces.
 - No count is erased. A change to one keeps what it said, and who changed it.
 
 It's also proved that the one function that can open a house note never opens it for the laundry, whether that was the caller's role when they asked or is in the accounts that it's given. In the same way, the function that gives a write-off's address never gives it to a housekeeper. And putting a new list in force leaves the log, the write-offs and the terms as they were.
@@ -36,22 +47,22 @@ The compiler checks that no route sets the list, and that nothing calls the libr
 
 **Checked on every save, but not proved:** that no count is empty, and that the caller still has the role that their call began with. The proofs above go by that role. That the author of the laundry's proposal is still listed is checked each time that one is agreed, and the proof of consent rests on that check.
 
-**Everything else is only tested,** including the page, the log's rows and each entry's story, the list of shortages, the delivery form's preview, the lapsing of proposals, the warning of a carried loss, the spreadsheet, the mail, and that a valid request is accepted.
-- Drawn histories, in which the contact also leaves the list and returns, go through the real mutations and through a piece-by-piece model. The two have to agree on each refusal, and on the overview, the shortages, the stories, the preview, the statements and the spreadsheet's monthly totals. That leaves out the warning of a carried loss. They use the starting terms, and up to five pieces of a kind in each count.
-- People act at once in some 200 orders for each of four races. One sets an agreement against eight things that could overtake it.
-- Nine kinds of change and four of query are each overtaken by every change of role.
+**Everything else is only tested,** including the page, the log's rows and each entry's story, the lists of shortages, losses and write-offs, the delivery form's preview, the lapsing of proposals, the note that linen is back early, the spreadsheet, the mail, and that a valid request is accepted.
+- Drawn histories, in which the terms change and the contact leaves the list and returns, go through the real mutations and through a piece-by-piece model. The two have to agree on each refusal, and on the overview, the shortages, the losses with their gaps, the open proposals, the stories, the preview, the statements and the spreadsheet's monthly totals. They use up to 14 agreed days, and up to five pieces of a kind in each count.
+- People act at once in some 200 orders for each of five races. One sets an agreement against eight things that could overtake it, and another the settling of a loss against six.
+- Ten kinds of change and four of query are each overtaken by every change of role.
 - Someone who has left is refused by every route that needs an account, and is sent no more mail.
-- Other tests cover stale screens, interrupted counts, lost replies, crashes, leaks of notes and email addresses, and a log of 7,300 counts.
+- Other tests cover stale screens, interrupted counts, lost replies, crashes, leaks of notes and email addresses, and a log of 7,300 counts with up to 365 agreed days.
 
 **Whoever runs the server, or can read the laundry's mail, is trusted.** The first can list any address, and the second can set the password of the laundry's account. Either could agree for the laundry. A write-off that's already agreed stands whoever agreed it, so check the address beside it.
 
 ## Finding your way around
-- share/settling.stet, src/ledger.stet and src/books.stet work out what's owed. No figure is saved, only the log and the write-offs.
+- share/settling.stet, src/ledger.stet and src/books.stet work out what's owed, and src/losses.stet what's probably lost. No figure is saved, only the log and the write-offs.
 - src/state.stet has the data and its rules, and src/access.stet says who may do what. src/laundry_emails.stet reads the list of the laundry's addresses.
-- src/on_record.stet says what the saved rows mean to the claims, and src/model.tests is the tests' plain version of the app.
+- src/on_record.stet says what the saved rows mean to the claims, src/running_totals.stet has the lemmas behind the gaps, and src/model.tests is the tests' plain version of the app.
 - site/src/ has a file for each screen.
 
-The page uses Stet's look, data table, dialogs, menus, tabs, toasts, combobox, avatars and icons. It leaves out tooltips, since housekeepers use phones and every figure is labeled. The washing line and the counters are its own, as Stet has no such parts.
+The page uses Stet's look, data table, dialogs, menus, tabs, toasts, combobox, avatars and icons. It leaves out tooltips, since housekeepers use phones and every figure is labeled. The washing line and the counters are its own, as Stet has no such parts. The daily gaps are tiles and not a data table, whose row for each day would take four times the room on a phone.
 
 ## Putting it online
 Stet's pages are experimental, and `stet doc KNOWN.pages` lists their known bugs.
