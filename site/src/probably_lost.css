@@ -14,10 +14,10 @@
 h2 { margin: 0; font-size: 1.25rem }
 p, dd { margin: 0; color: var(--muted-foreground); font-size: .85rem }
 
-dl { display: grid; grid-template-columns: repeat(3, auto); gap: .5rem; margin: 0 }
-dl > div { display: block }
+dl { display: flex; flex-wrap: wrap; gap: .75rem; margin: 0 }
+dl > div { display: block; flex: 1 }
 dt { color: var(--foreground); white-space: nowrap }
-.lost { font-size: 2.6rem; font-weight: 600; line-height: 1.15; overflow-wrap: anywhere }
+.lost { font-size: 2.6rem; font-weight: 600; line-height: 1.15 }
 .some { color: var(--tone) }
 .early { grid-column: 1 / -1 }
 
