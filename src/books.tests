@@ -11,6 +11,7 @@ import ./amending { Revision }
 import ./counting { days_ago }
 import ./entry { Tally }
 import ./figures { KindRow }
+import ./losses { Estimate }
 import ./model { Count, Fate, Model, Request, Subject, Target, counts_with, other }
 import ./shortages
 import ./spreadsheet { month_total }
@@ -68,6 +69,39 @@ fn play_both(steps: [Step]) {
   check_shortages(app, expected)
   for count in expected.counts { check_story(app, expected, count) }
   for span in Span.all { check_preview(app, expected, span.before(expected.today)) }
+}
+
+// ## Gaps that no screen shows, since the figure is 0
+
+// This is the log that src/losses.tests begins with.
+fn seven_bags(brought: [Int]) -> List<Request> {
+  List.filled_by(7, i => Request.record(:bag, counting.tally(21 - 3 * i, sheets: 20)))
+    + List.filled_by(
+      6,
+      i => Request.record(:delivery, counting.tally(18 - 3 * i, sheets: brought[i])),
+    )
+}
+
+fn sheets_gaps_after(requests: [Request]) -> List<Int> {
+  var app = App {}
+  for request in requests { expect app.accepts(request) }
+  Estimate(app.db, :sheets, ledger_of(app.db, :sheets), days_ago(0)).gaps.map(gap => gap.pieces)
+}
+
+test "the gap is 0 on the days that the laundry had caught up" {
+  expect sheets_gaps_after(seven_bags([15, 20, 20, 20, 25, 15]))
+    == [5, 5, 5, 5, 5, 5, 0, 0, 0, 5, 5, 5, 25]
+}
+
+test "a share from the newest bag also comes off the gaps from before it left" {
+  loss = Subject { bag: none, kind: :sheets }
+  settling: List<Request> = [
+    :agree(:guesthouse, loss, 5),
+    :record(:delivery, counting.tally(0, sheets: 17)),
+    :agree(:laundry, loss, 5),
+  ]
+  expect sheets_gaps_after(seven_bags([15, 20, 20, 20, 20, 20]) + settling)
+    == List.filled(12, 0) + [3]
 }
 
 // ## Drawing a history
