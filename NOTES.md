@@ -1,7 +1,7 @@
 # Notes
 
 ## Open questions for the owner
-There are none.
+- Should the laundry see the house notes in the log? The ticket that put them there doesn't say, and the rule below keeps them for the guesthouse, since they may name a room or a guest. So the laundry's rows show no note, its search doesn't look in them, and its spreadsheet's "Note" column is empty.
 
 ## Rules that must always hold
 ### Who may see and do what
@@ -38,6 +38,9 @@ Nobody joins without an invitation, and a visitor sees nothing. Nothing is saved
 ### The log
 - No count is ever erased. A correction or a cancellation keeps what was there, and says who changed it and why.
 - No count is empty, or dated in the future.
+- A note that's shown or matched in the log is that count's own, as it's saved now.
+- A note never hides a count from a search. One that has each word in its title or its counter's name is always found.
+- Nothing tells the laundry what a note says, or that there is one: not a row, a search, the number found or the spreadsheet.
 
 ## Other rules that a user would notice
 - There are three kinds (sheets, towels and pillowcases), one guesthouse and one laundry.
@@ -63,5 +66,8 @@ Nobody joins without an invitation, and a visitor sees nothing. Nothing is saved
 - The other side is emailed when a write-off is proposed, agreed or declined, but not when a proposal is withdrawn or lapses.
 - There are no quotas on proposals, their mail or corrections. Everyone is invited, and a nuisance can be disabled.
 - A screen that was already loading when someone was disabled or demoted may still be answered, for up to about five seconds. Even then, the laundry gets no note.
+- A count's row in the log shows two lines of its note at most, skipping blank ones. A note that's all blank counts as none.
+- A search finds a count, even a canceled one, if each word is somewhere in its title, its counter's name or its whole note. Capitals and accents are ignored, and part of a word is enough.
 - A search of the log, with its filters, is refused if it's over 2,000 bytes.
-- The spreadsheet leaves out canceled counts, and a printout leaves out the house note.
+- The spreadsheet leaves out canceled counts. Its last column has each count's whole note, and is empty for a write-off. A ' is put before whatever a spreadsheet would run as a formula or change as a number, such as =2+2 or 007.
+- A printout, of a count or of the log, leaves out the house notes.
