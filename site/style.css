@@ -35,6 +35,19 @@ main:has(> .docket) { max-width: 50rem }
 .when { display: block }
 .share { white-space: nowrap }
 .sum { font-weight: 700 }
+@media screen {
+  .note-start {
+    display: -webkit-box;
+    -webkit-box-orient: vertical;
+    -webkit-line-clamp: 2;
+    overflow: hidden;
+    overflow-wrap: anywhere;
+    white-space: pre-line;
+    margin: 0;
+    font-size: .85rem;
+    font-weight: 400;
+  }
+}
 tr:has(.canceled) :is(.canceled, .figure), .canceled .figure {
   color: var(--muted-foreground);
   text-decoration: line-through;

@@ -4,13 +4,15 @@ import fields
 import text_search
 import time
 import extra/data_table { Query, ServerPage }
-import server/backend { Now, User }
+import server/backend { Now, Request, User }
+import server/members { Members }
 import ../share/linen { Counts, Direction }
 import ../share/terms { Standing }
 import ./account
 import ./books { Books }
 import ./entry { Entry }
-import ./state { State }
+import ./notes
+import ./state { database, State }
 
 // The first four are for bags, and the next two for deliveries.
 pub type Status = washing | late | missing | settled | credited | extra | canceled
@@ -25,6 +27,7 @@ pub data LogRow {
   counter: Text,
   status: Status,
   remainder: Counts,
+  note: Text = "",  // Only `page` fills this in, since it depends on who is looking.
 }
 
 pub LogRow is fields.Fields
@@ -70,11 +73,22 @@ pub fn all_rows(db: State, now: Moment) -> List<LogRow> {
 // A very long search or filter takes seconds. Checking every box takes under 150 bytes.
 const max_query_bytes = 2_000
 
-export query page(_user: User, db: State, now: Now, query: Query) -> ServerPage<LogRow> {
+export query page(user: User, request: Request, now: Now, query: Query) -> ServerPage<LogRow> {
   if query.search.size + query.filter.size + query.sort.size > max_query_bytes {
     fail calls.invalid("That search is too long.")
   }
 
+  accounts = database.members()
+  database.read(request, db => page_for(user, db, accounts, now, query))
+}
+
+fn page_for(
+  user: User,
+  db: State,
+  accounts: Members,
+  now: Moment,
+  query: Query,
+) -> ServerPage<LogRow> {
   (words, directions, statuses) =
     (query.search_words(), query.filter_values("direction"), query.filter_values("status"))
   var rows = all_rows(db, now)
@@ -82,5 +96,7 @@ export query page(_user: User, db: State, now: Now, query: Query) -> ServerPage<
   rows.retain(row => directions.is_empty() or directions.has(row.direction.name))
   rows.retain(row => statuses.is_empty() or statuses.has(row.status.name))
   if query.order("-date").is_descending { rows.reverse() }
-  query.page_of(rows)
+  var shown = query.page_of(rows)
+  for edit row in shown.rows { row.note = notes.in_log(user, db, accounts, row.id) }
+  shown
 }

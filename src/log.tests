@@ -1,8 +1,9 @@
-import test_tabs { css }
-import server/scenarios
+import test_tabs { BrowserTab, css }
+import server/scenarios { becomes_true, kill, start }
 import ./counting { send, tally }
 import ./figures { log_a_fortnight, row_figures }
 import ./main { play }
+import ./notes { log_with_notes, longest_note, tricky_note, write_note }
 import ./people { head, housekeeper, laundry }
 
 test "the log lists every count, newest first, with what became of it" with scenarios, test_tabs {
@@ -42,6 +43,92 @@ test "every box can be checked, but a far longer filter is refused" with scenari
 
     made_up = List.filled_by(1_000, i => Text("status:{i}"))
     expect titles(hana, Query { filter: made_up.join(",") }) fails e and e.kind is :invalid
+  })
+}
+
+// ## Notes
+
+const note_start = css(".note-start")
+
+// Each row's title, and then any note that it shows.
+fn headings(tab: BrowserTab) -> List<Text> { tab.texts(css(".row-link, .note-start")) }
+
+test "each row shows its own note, which was saved before a restart" with scenarios, test_tabs {
+  play(() => {
+    (ann, _) = log_with_notes()
+    kill()
+    start([])
+    for reader in [ann, head()] {
+      expect headings(reader.open_tab("/log")) == [
+        "Delivery 1",
+        "Stain still there. Café napkin mixed in",
+        "Bag 3",
+        "Bag 2",
+        "Room 7, torn hem",
+        "Bag 1",
+        "Room 12, wine stain",
+      ]
+    }
+  })
+}
+
+test "an open log follows a note, and shows nothing for a blank one" with scenarios, test_tabs {
+  play(() => {
+    (ann, bo) = log_with_notes()
+    tab = ann.open_tab("/log")
+    for blank in ["", " \n\u{a0}\t"] {
+      write_note(bo, 1, "Room 12, candle wax")
+      expect becomes_true(5s, () => headings(tab).last() == "Room 12, candle wax")
+      write_note(bo, 1, blank)
+      expect becomes_true(5s, () => tab.count(note_start) == 2)
+      expect headings(tab).last() == "Bag 1"
+    }
+  })
+}
+
+test "a row has two lines of a long note, and its page has it all" with scenarios, test_tabs {
+  play(() => {
+    (ann, _) = log_with_notes()
+    tab = ann.open_tab("/log")
+    for note in [longest_note("a torn "), longest_note("W")] {
+      expect note.char_count() == 1_000
+      write_note(ann, 3, note)
+      tab.visit("/log")
+      for width in [1280, 390, 320] {
+        tab.resize(width, 800)
+        [_, long, short, _] = tab.bounding_boxes(note_start) else panic("each row has a note")
+        expect (long.height / short.height).round() == 2.0 and long.x + long.width <= F64(width)
+        expect not tab.overflows_horizontally(css("html"))
+      }
+
+      tab.click("Bag 3")
+      expect tab.value("House note") == note
+    }
+  })
+}
+
+test "a note is shown as it was typed, without its blank lines" with scenarios, test_tabs {
+  play(() => {
+    (ann, _) = log_with_notes()
+    write_note(ann, 3, tricky_note)
+    write_note(ann, 2, "\n \nTorn hem\n\n")
+    tab = ann.open_tab("/log")
+    expect tab.texts(note_start)[1..3] == ["=2+2, \"blue\" set <b>Room 9</b>", "Torn hem"]
+    heights = tab.bounding_boxes(note_start).map(box => box.height)
+    expect heights.map(height => (height / heights[0]).round()) == [1.0, 2.0, 1.0, 1.0]
+  })
+}
+
+test "no note is on a printout of the log, or sent to the laundry" with scenarios, test_tabs {
+  play(() => {
+    (ann, _) = log_with_notes()
+    (printed, theirs) = (ann.open_tab("/log"), laundry().open_tab("/log"))
+    printed.set_printing(true)
+    for tab in [printed, theirs] {
+      expect headings(tab) == ["Delivery 1", "Bag 3", "Bag 2", "Bag 1"]
+    }
+
+    expect not theirs.received_text().contains("wine stain")
   })
 }
 

@@ -19,6 +19,13 @@ fn text_for(user: User, db: State, accounts: Members, id: Int) -> NoteText? {
   access.open_note(accounts, user, stored)?.text
 }
 
+// What the log has for a count. It's empty if the note is blank, or if this user may not read
+// notes.
+pub fn in_log(user: User, db: State, accounts: Members, id: Int) -> Text {
+  text = text_for(user, db, accounts, id) else ""
+  if text.is_blank() { "" } else { text }
+}
+
 export mutation write(
   user: User,
   edit db: State,

@@ -2,6 +2,7 @@
 // order of its tasks, which tries many more orders than `simulate` can fit in for a whole scene.
 import calls { Edit, Seen }
 import tasks
+import extra/data_table { Query }
 import server/scenarios { Call, Reply, TestClient }
 import ../share/roles { Role }
 import ../share/terms { Terms }
@@ -9,6 +10,7 @@ import ./agreement
 import ./amending { Revision }
 import ./counting { send, tally }
 import ./figures
+import ./log
 import ./losses { first_loss, log_seven_bags, settles, shares_shown }
 import ./main { play }
 import ./notes
@@ -263,8 +265,9 @@ test "a housekeeper who joins the laundry can't hold a query open to read a note
     (hana, (ann, ann_id)) = (head(), invited("Ann", :housekeeper))
     bag = send(hana, tally(0, sheets: 5))
     _ = hana.send(Server.notes.write(bag, Edit.of("", "Room 4")))
+    readings = [ann.new_call(Server.notes.of_entry(bag)), ann.new_call(Server.log.page(Query {}))]
     reply = overtaken(
-      ann.new_call(Server.notes.of_entry(bag)),
+      readings[each(0..readings.size)],
       hana.new_call(Server.people.set_role(ann_id, :laundry)),
       held: 50s,
     )
@@ -285,6 +288,7 @@ test "a held query only shows what its caller may still see" {
     readings: List<(Call, Text, List<Role>)> = [
       (dee.new_call(Server.story.of_entry(bag)), "Bag 1", Role.all),
       (dee.new_call(Server.notes.of_entry(bag)), "Room 4", [:housekeeper, :head]),
+      (dee.new_call(Server.log.page(Query {})), "Room 4", [:housekeeper, :head]),
       (dee.new_call(Server.people.list()), "hana@example.com", [:head]),
       (dee.new_call(Server.shortages.written_off()), "lee@example.com", [:laundry, :head]),
     ]

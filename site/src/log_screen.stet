@@ -53,13 +53,12 @@ view LogScreen(
   <DataTable table={@table} label="Log" empty="No bags have been sent yet.">
     view cell(row, field) {
       match field {
-        "title" => <a
-          class="row-link"
-          class.canceled={row.status is :canceled}
-          href="/log/{row.id}"
-        >
-          {row.title}
-        </a>
+        "title" => {
+          <a class="row-link" class.canceled={row.status is :canceled} href="/log/{row.id}">
+            {row.title}
+          </a>
+          if row.note != "" { <NoteStart note={row.note}/> }
+        }
         "direction" => <Way direction={row.direction}/>
         "status" => <StatusBadge row={row}/>
         "date" => "{locale.date(row.date)}"
@@ -68,6 +67,14 @@ view LogScreen(
       }
     }
   </DataTable>
+}
+
+// The style sheet cuts it to two lines, which blank ones mustn't use up. A printout may go to the
+// laundry, so it leaves this out.
+view NoteStart(note: Str) {
+  <p class="note-start muted screen-only">
+    {note.lines().filter(line => not line.is_blank()).join("\n")}
+  </p>
 }
 
 view Way(direction: Direction) {
