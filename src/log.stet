@@ -92,11 +92,20 @@ fn page_for(
   (words, directions, statuses) =
     (query.search_words(), query.filter_values("direction"), query.filter_values("status"))
   var rows = all_rows(db, now)
-  rows.retain(row => words.all(word => text_search.contains("{row.title} {row.counter}", word)))
   rows.retain(row => directions.is_empty() or directions.has(row.direction.name))
   rows.retain(row => statuses.is_empty() or statuses.has(row.status.name))
+  if not words.is_empty() {
+    rows.retain(row => has_words(row, notes.in_log(user, db, accounts, row.id), words))
+  }
+
   if query.order("-date").is_descending { rows.reverse() }
   var shown = query.page_of(rows)
   for edit row in shown.rows { row.note = notes.in_log(user, db, accounts, row.id) }
   shown
+}
+
+// The words are already folded. A note can be long, so it's folded once, and not for each word.
+fn has_words(row: LogRow, note: Str, words: [Text]) -> Bool {
+  (heading, folded_note) = ("{row.title} {row.counter}", text_search.fold(note))
+  words.all(word => folded_note.contains(word) or text_search.contains(heading, word))
 }

@@ -1,5 +1,6 @@
 import test_tabs { BrowserTab, css }
 import server/scenarios { becomes_true, kill, start }
+import ./amending { cancel }
 import ./counting { send, tally }
 import ./figures { log_a_fortnight, row_figures }
 import ./main { play }
@@ -130,6 +131,105 @@ test "no note is on a printout of the log, or sent to the laundry" with scenario
 
     expect not theirs.received_text().contains("wine stain")
   })
+}
+
+test "a search looks in the notes, and the filters and order apply to it" with scenarios {
+  play(() => {
+    (ann, _) = log_with_notes()
+    for reader in [ann, head()] {
+      expect found(reader, "STAIN") == ["Delivery 1", "Bag 1"]
+      expect titles(reader, Query { search: "STAIN", sort: "date" }) == ["Bag 1", "Delivery 1"]
+      expect titles(reader, Query { search: "STAIN", filter: "direction:bag" }) == ["Bag 1"]
+      expect titles(reader, Query { search: "STAIN", filter: "status:credited" }) == ["Delivery 1"]
+    }
+  })
+}
+
+test "each word has to be in a count's own title, counter or note" with scenarios {
+  play(() => {
+    (ann, _) = log_with_notes()
+    for search in ["cafe", "CAFÉ", "napk", "stain bo", "delivery bo napkin"] {
+      expect found(ann, search) == ["Delivery 1"]
+    }
+
+    expect found(ann, "room 12") == ["Bag 1"] and found(ann, "ann") == ["Bag 3", "Bag 1"]
+    expect found(ann, "wine hem").is_empty() and found(ann, "annroom").is_empty()
+    write_note(ann, 3, longest_note("a torn "))
+    expect found(ann, "zipper") == ["Bag 3"]
+  })
+}
+
+test "a search goes by the note as it is now, even on a canceled count" with scenarios, test_tabs {
+  play(() => {
+    (ann, bo) = log_with_notes()
+    write_note(bo, 1, "Room 12, candle wax")
+    expect found(ann, "wine").is_empty() and found(ann, "wax") == ["Bag 1"]
+    write_note(bo, 1, "")
+    expect found(ann, "wax").is_empty()
+
+    cancel(bo, 2)
+    tab = ann.open_tab("/log")
+    tab.type(css("input[type=search]"), "hem")
+    expect becomes_true(5s, () => headings(tab) == ["Bag 2", "Room 7, torn hem"])
+    expect tab.texts(css("tbody .badge")) == ["Canceled"]
+  })
+}
+
+test "what a search finds is counted and paged" with scenarios {
+  play(() => {
+    (ann, _) = log_with_notes()
+    for _ in 0..30 { write_note(ann, send(ann, tally(0, towels: 1)), "Attic") }
+    for (page, size, first) in [(1, 25, "Bag 33"), (2, 5, "Bag 8")] {
+      shown = ann.send(Server.log.page(Query { search: "attic", page }))
+      expect shown.total == 30 and shown.rows.size == size and shown.rows[0].title == first
+      expect shown.rows.all(row => row.note == "Attic")
+    }
+  })
+}
+
+test "the laundry's search only looks in titles and names" with scenarios {
+  play(() => {
+    _ = log_with_notes()
+    lee = laundry()
+    for search in ["stain", "stain bo", "room 12"] {
+      expect lee.send(Server.log.page(Query { search })).total == 0
+    }
+
+    expect found(lee, "ann") == ["Bag 3", "Bag 1"]
+  })
+}
+
+// A few letters, so that words often match. Some fold to another letter, to two, or to none.
+const letters: [Str] = ["a", "N", "é", "E", "\u{301}", "ß", "s", "İ", "i", "Σ", "ς", "1", " ", "\n"]
+
+fn spelled(picks: [u8]) -> Text {
+  picks.map(pick => Text(letters[pick % letters.size])).join("")
+}
+
+test "a note is matched just as a title or a name is" (
+  name: List<u8>,
+  note: List<u8>,
+  typed: [u8; 3],
+) {
+  row = LogRow {
+    id: 1,
+    title: "Bag 1",
+    direction: :bag,
+    date: tally(0).date,
+    counts: tally(0, towels: 1).counts,
+    counter: spelled(name),
+    status: :settled,
+    remainder: Counts {},
+  }
+
+  (words, text) = (Query { search: spelled(typed) }.search_words(), spelled(note))
+  places: List<Text> = [row.title, row.counter, text]
+  expect has_words(row, text, words)
+    == words.all(word => places.any(place => text_search.contains(place, word)))
+}
+
+fn found(reader: scenarios.TestClient, search: Str) -> List<Text> {
+  titles(reader, Query { search })
 }
 
 fn titles(reader: scenarios.TestClient, query: Query) -> List<Text> {

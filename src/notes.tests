@@ -1,8 +1,10 @@
 import test_tabs
+import extra/data_table { Query }
 import server/scenarios { TestClient, anonymous, becomes_true }
 import server/two_worlds
 import ./access { try_counting }
 import ./counting { receive, send, tally }
+import ./log
 import ./main { play }
 import ./people { head, housekeeper, laundry }
 import ./writing_off { haggle }
@@ -55,6 +57,9 @@ test "nothing tells the laundry that there's a note" with scenarios {
     })
 
     haggle(hana, lee)
-    for outsider in [lee, anonymous()] { try_counting(outsider, bag) }
+    for outsider in [lee, anonymous()] {
+      try_counting(outsider, bag)
+      _ = outsider.post_call(Server.log.page(Query { search: "lipstick" }))
+    }
   })
 }
