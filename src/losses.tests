@@ -196,8 +196,8 @@ test "a loss that spans two bags is one write-off, with a share from each" with 
     expect story_lines(tab) == ["Sent: 20 0 0", "Written off: 17 0 0", "Still owed: 3 0 0"]
     expect hana.send(Server.statements.of_month(none)).lines[3].counts.sheets == 22
     expect hana.get("/linen-log.csv").body.replace("\"", "").lines()[13..] == [
-      "2027-03-01,Written off,Bag 5,5,0,0,Head housekeeper and Lena",
-      "2027-03-01,Written off,Bag 6,17,0,0,Head housekeeper and Lena",
+      "2027-03-01,Written off,Bag 5,5,0,0,Head housekeeper and Lena,",
+      "2027-03-01,Written off,Bag 6,17,0,0,Head housekeeper and Lena,",
     ]
 
     expect sheets_lost(hana) == 3 and sheets_owed(hana) == 23

@@ -289,6 +289,7 @@ test "a held query only shows what its caller may still see" {
       (dee.new_call(Server.story.of_entry(bag)), "Bag 1", Role.all),
       (dee.new_call(Server.notes.of_entry(bag)), "Room 4", [:housekeeper, :head]),
       (dee.new_call(Server.log.page(Query {})), "Room 4", [:housekeeper, :head]),
+      (dee.new_request("GET", "/linen-log.csv", "a body to hold"), "Room 4", [:housekeeper, :head]),
       (dee.new_call(Server.people.list()), "hana@example.com", [:head]),
       (dee.new_call(Server.shortages.written_off()), "lee@example.com", [:laundry, :head]),
     ]

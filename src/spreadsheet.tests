@@ -1,13 +1,15 @@
 import time
-import server/scenarios { anonymous, wait }
+import server/scenarios { TestClient, anonymous, wait }
 import ./amending { cancel, recount }
 import ./counting { receive, send, tally }
 import ./main { play }
+import ./notes { log_with_notes, longest_note, tricky_note, write_note }
+import ./people { head, laundry }
 import ./writing_off { five_missing, says }
 
 // Adds up one kind's column, as a bookkeeper would, over the rows of that month that say `what`.
 pub fn month_total(db: State, month: time.YearMonth, what: Str, kind: Kind) -> Int {
-  var sheet = sheet_of(db), total = 0
+  var sheet = sheet_of(db, _ => ""), total = 0
   for line in sheet.take_text().replace("\"", "").lines() {
     cells = line.split(',').list()
     if cells[0].starts_with(month.text()) and cells[1] == what {
@@ -25,10 +27,10 @@ test "the spreadsheet has each count and write-off that stands, by date" with sc
     _ = receive(hana, tally(21, towels: 4, pillowcases: 1))
     cancel(hana, send(hana, tally(0, towels: 9)))
     expect lee.get("/linen-log.csv").body.replace("\"", "").lines() == [
-      "Date,What,Entry,Sheets,Towels,Pillowcases,By",
-      "2027-02-08,Delivered,Delivery 1,0,4,1,Head housekeeper",
-      "2027-02-09,Sent,Bag 1,5,0,0,Head housekeeper",
-      "2027-03-01,Written off,Bag 1,2,0,0,Head housekeeper and Lee",
+      "Date,What,Entry,Sheets,Towels,Pillowcases,By,Note",
+      "2027-02-08,Delivered,Delivery 1,0,4,1,Head housekeeper,",
+      "2027-02-09,Sent,Bag 1,5,0,0,Head housekeeper,",
+      "2027-03-01,Written off,Bag 1,2,0,0,Head housekeeper and Lee,",
     ]
     expect anonymous().get("/linen-log.csv").status() == 401
   })
@@ -41,8 +43,65 @@ test "a write-off isn't listed before its bag was sent" with scenarios {
     wait(24h)
     recount(hana, 1, tally(-1, sheets: 5))
     expect lee.get("/linen-log.csv").body.replace("\"", "").lines()[1..] == [
-      "2027-03-02,Sent,Bag 1,5,0,0,Head housekeeper",
-      "2027-03-02,Written off,Bag 1,2,0,0,Head housekeeper and Lee",
+      "2027-03-02,Sent,Bag 1,5,0,0,Head housekeeper,",
+      "2027-03-02,Written off,Bag 1,2,0,0,Head housekeeper and Lee,",
     ]
+  })
+}
+
+// The spreadsheet's last column, with its heading.
+fn note_column(reader: TestClient) -> List<Text> {
+  rows = csv.rows(reader.get("/linen-log.csv").body, ',')
+  expect rows.all(row => row.size == 8) and rows[0][6] == "By"
+  rows.map(row => row[7])
+}
+
+test "the last column has each count's note, but not for a write-off or the laundry"
+    with scenarios {
+  play(() => {
+    ((ann, _), hana, lee) = (log_with_notes(), head(), laundry())
+    for person in [copy lee, copy hana] { says(person, 2) }
+    for reader in [hana, ann] {
+      expect note_column(reader) == [
+        "Note",
+        "Room 12, wine stain",
+        "Room 7, torn hem",
+        "",
+        "Stain still there. Café napkin mixed in",
+        "",
+      ]
+    }
+
+    expect lee.get("/linen-log.csv").body.contains("Written off,Bag 2,0,2,0")
+    expect note_column(lee) == ["Note", "", "", "", "", ""]
+  })
+}
+
+test "a note stays with its count when others are canceled or redated" with scenarios {
+  play(() => {
+    (ann, bo) = log_with_notes()
+    cancel(bo, 2)
+    recount(ann, 1, tally(1, sheets: 10))
+    expect note_column(ann)
+      == ["Note", "", "Stain still there. Café napkin mixed in", "Room 12, wine stain"]
+  })
+}
+
+test "a whole note is in one cell, which isn't run or converted" with scenarios {
+  play(() => {
+    (ann, _) = log_with_notes()
+    cells: List<(Text, Text)> = [
+      (longest_note("a torn "), longest_note("a torn ")),
+      (tricky_note, "'{tricky_note}"),
+      ("3-4", "'3-4"),
+      ("007", "'007"),
+      ("12", "12"),
+      (" \n", ""),
+    ]
+    for (note, cell) in cells {
+      write_note(ann, 3, note)
+      column = note_column(ann)
+      expect column.size == 5 and column[3] == cell
+    }
   })
 }
