@@ -1,7 +1,9 @@
 #!/usr/bin/env python3
-"""Gives the built server as many full bags as ten years would, restarts it, and reads the figures."""
+"""Gives the built server as many full bags and long notes as ten years would, restarts it, and reads them."""
+import csv
 import datetime
 import http.cookiejar
+import io
 import json
 import os
 import subprocess
@@ -47,13 +49,19 @@ def server(data):
         process.wait()
 
 
+def note_on(entry_id):
+    """It has 1,000 characters, and only its last word differs from the others'."""
+    return f" #{entry_id}#".rjust(1000, "É")
+
+
 def fill_the_log():
     """Each bag comes back one towel short."""
     for bag in range(BAGS):
         date = str(FIRST_DAY + datetime.timedelta(days=bag // 50))
         for direction, towels in [("bag", 999), ("delivery", 998)]:
             counts = {"sheets": 999, "towels": towels, "pillowcases": 999}
-            call("counting/record", direction=direction, tally={"date": date, "counts": counts})
+            entry_id = call("counting/record", direction=direction, tally={"date": date, "counts": counts})
+            call("notes/write", id=entry_id, change={"was": "", "now": note_on(entry_id)})
 
 
 def check_the_figures():
@@ -63,6 +71,27 @@ def check_the_figures():
     assert call("statements/of_month", wanted=None)["lines"][4]["counts"]["towels"] == BAGS
     assert call("log/page", query={})["total"] == 2 * BAGS
     assert len(browser.open(f"{URL}/linen-log.csv", timeout=30).readlines()) == 2 * BAGS + 1
+
+
+def check_the_notes():
+    """Each takes about a tenth of a second. The last two are near the limit, and match every note."""
+    for query, total in [
+        ({}, 2 * BAGS),
+        ({"page_size": 1000}, 2 * BAGS),
+        ({"search": "#4321#"}, 1),
+        ({"search": "zipper"}, 0),
+        ({"search": "# " * 1000}, 2 * BAGS),
+        ({"search": " ".join("e" * size for size in range(1, 62))}, 2 * BAGS),
+    ]:
+        started = time.monotonic()
+        page = call("log/page", query=query)
+        took = time.monotonic() - started
+        assert page["total"] == total and all(row["note"] == note_on(row["id"]) for row in page["rows"])
+        assert took < 2, f"{str(query)[:40]} took {took:.1f} s"
+
+    sheet = browser.open(f"{URL}/linen-log.csv", timeout=30).read().decode("utf-8-sig")
+    notes = [row["Note"] for row in csv.DictReader(io.StringIO(sheet))]
+    assert notes == [note_on(entry_id) for entry_id in range(1, 2 * BAGS + 1)]
 
 
 def set_days(usual, agreed):
@@ -117,6 +146,7 @@ with tempfile.TemporaryDirectory() as folder:
         started = time.monotonic()
         check_the_figures()
         print(f"Three screens and the spreadsheet took {time.monotonic() - started:.2f} s.")
+        check_the_notes()
         check_the_gaps()
         check_the_longest_period()
         check_the_largest_queries()
