@@ -89,19 +89,34 @@ fn page_for(
   now: Moment,
   query: Query,
 ) -> ServerPage<LogRow> {
-  (words, directions, statuses) =
-    (query.search_words(), query.filter_values("direction"), query.filter_values("status"))
+  claim every row in result.rows { row.note == notes.in_log(user, db, accounts, row.id) }
+
+  (directions, statuses) = (query.filter_values("direction"), query.filter_values("status"))
   var rows = all_rows(db, now)
   rows.retain(row => directions.is_empty() or directions.has(row.direction.name))
   rows.retain(row => statuses.is_empty() or statuses.has(row.status.name))
-  if not words.is_empty() {
-    rows.retain(row => has_words(row, notes.in_log(user, db, accounts, row.id), words))
-  }
-
+  keep_found(edit rows, user, db, accounts, query.search_words())
   if query.order("-date").is_descending { rows.reverse() }
   var shown = query.page_of(rows)
   for edit row in shown.rows { row.note = notes.in_log(user, db, accounts, row.id) }
   shown
+}
+
+fn keep_found(edit rows: List<LogRow>, user: User, db: State, accounts: Members, words: [Text]) {
+  claim every row in old rows {
+    rows.has(row) == every word in words {
+      text_search.contains("{row.title} {row.counter}", word)
+        or text_search.fold(notes.in_log(user, db, accounts, row.id)).contains(word)
+    }
+  }
+
+  // No note ever hides a count.
+  claim every row in old rows {
+    if words.all(word => text_search.contains("{row.title} {row.counter}", word)) { rows.has(row) }
+  }
+
+  if words.is_empty() { return }
+  rows.retain(row => has_words(row, notes.in_log(user, db, accounts, row.id), words))
 }
 
 // The words are already folded. A note can be long, so it's folded once, and not for each word.

@@ -4,7 +4,9 @@ import calls { Edit }
 import server/backend { Request, Tx, User }
 import server/members { Members }
 import server/private_rows { Private }
+import ../share/roles { Role }
 import ./access
+import ./on_record
 import ./state { database, Note, NoteText, State }
 
 // This is none for someone who may not read notes, whether or not there is one.
@@ -22,6 +24,15 @@ fn text_for(user: User, db: State, accounts: Members, id: Int) -> NoteText? {
 // What the log has for a count. It's empty if the note is blank, or if this user may not read
 // notes.
 pub fn in_log(user: User, db: State, accounts: Members, id: Int) -> Text {
+  spec saved = on_record.note_on(db, id)
+  spec is_laundry =
+    user.role == Role.laundry.rank or accounts.get(user.id)?.role == Role.laundry.rank
+  claim if is_laundry or saved.is_blank() { result == "" }
+  claim if result != saved { result == "" }
+  claim if accounts.get(user.id) is not none and not is_laundry and not saved.is_blank() {
+    result == saved
+  }
+
   text = text_for(user, db, accounts, id) else ""
   if text.is_blank() { "" } else { text }
 }

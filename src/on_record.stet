@@ -1,5 +1,6 @@
 // What the saved rows say, in the plainest terms. Claims compare the app's figures with these, so
 // they mustn't call the code that works those out.
+import server/private_rows
 import ../share/linen { Direction, Kind }
 import ../share/settling { Label }
 import ./entry { Entry }
@@ -23,6 +24,11 @@ pub spec fn counted(db: State, direction: Direction, id: Int, kind: Kind) -> Int
 
 pub spec fn is_logged(db: State, label: Label) -> Bool {
   db.entries.row(label.id) is some(entry) and entry.tally.date == label.date
+}
+
+pub spec fn note_on(db: State, id: Int) -> Str {
+  stored = db.notes.row(id) else return ""
+  if stored.read(private_rows.read_as(stored.owner)) is some(note) { note.text } else { "" }
 }
 
 // How many of this kind one row writes off from its bag.
