@@ -2,7 +2,7 @@
 
 A guesthouse's linen log, which tells the pieces that are only late from those that the laundry has probably lost.
 
-Housekeepers count each bag out and each delivery in, and every return is credited to the oldest bag that's still owed that kind. What's still out hangs on a washing line by age: in the wash, running late, or missing. Newer linen can keep making up a loss, so each kind also has a figure for what's probably lost. The head housekeeper and the laundry's contact settle that, or a single bag's shortage, by agreeing a write-off, and each is emailed when the other answers. There's a monthly statement to print, and the log downloads as a spreadsheet. [NOTES.md](NOTES.md) has the rules.
+Housekeepers count each bag out and each delivery in, and every return is credited to the oldest bag that's still owed that kind. What's still out hangs on a washing line by age: in the wash, running late, or missing. Newer linen can keep making up a loss, so each kind also has a figure for what's probably lost. The head housekeeper and the laundry's contact settle that, or a single bag's shortage, by agreeing a write-off, and each is emailed when the other answers. There's a monthly statement to print, and the log downloads as a spreadsheet. A count's house note is in its row of the log, in the search and in the spreadsheet, for the guesthouse's people only. [NOTES.md](NOTES.md) has the rules.
 
 ## Starting it
     ADMIN_EMAIL=you@example.com ADMIN_PASSWORD=choose-a-password LAUNDRY_EMAILS=lena@laundry.example stet run --watch
@@ -28,6 +28,10 @@ The figure is an estimate, with these limits:
 - Settling a loss takes its pieces from the oldest bags that are owed them, and lowers both the overview's figure and its total owed by exactly the agreed quantity.
 - A statement adds up, and begins where the month before ended. The latest one ends at the overview's total.
 
+**Proved of the notes in the log:**
+- Each row on a page of the log has that count's own note, whole and as it's saved. It has none if the note is blank, or if the laundry is looking.
+- The search keeps a row exactly when each word is in its title, its counter's name or that same note. So a note never hides a count, and the laundry's search never matches one. Splitting a search into words, and ignoring capitals and accents, are Stet's own and are only tested. So are the filters, the order, the paging and the number found.
+
 **Proved for every mutation,** and also checked on every save:
 - A write-off is made from one side's open proposal and the other side's consent to the same quantity, given from a different account. It uses that proposal up.
 - The account that consented for the laundry has a listed address, and a contact who isn't listed never makes, answers or withdraws a proposal. No account changes the list.
@@ -47,12 +51,12 @@ The compiler checks that no route sets the list, and that nothing calls the libr
 
 **Checked on every save, but not proved:** that no count is empty, and that the caller still has the role that their call began with. The proofs above go by that role. That the author of the laundry's proposal is still listed is checked each time that one is agreed, and the proof of consent rests on that check.
 
-**Everything else is only tested,** including the page, the log's rows and each entry's story, the lists of shortages, losses and write-offs, the delivery form's preview, the lapsing of proposals, the note that linen is back early, the spreadsheet, the mail, and that a valid request is accepted.
+**Everything else is only tested,** including the page, the rest of the log's rows, each entry's story, the lists of shortages, losses and write-offs, the delivery form's preview, the lapsing of proposals, the note that linen is back early, the spreadsheet and its notes, the mail, and that a valid request is accepted.
 - Drawn histories, in which the terms change and the contact leaves the list and returns, go through the real mutations and through a piece-by-piece model. The two have to agree on each refusal, and on the overview, the shortages, the losses with their gaps, the open proposals, the stories, the preview, the statements and the spreadsheet's monthly totals. They use up to 14 agreed days, and up to five pieces of a kind in each count.
 - People act at once in some 200 orders for each of five races. One sets an agreement against eight things that could overtake it, and another the settling of a loss against six.
-- Ten kinds of change and four of query are each overtaken by every change of role.
+- Ten kinds of change and six of query are each overtaken by every change of role.
 - Someone who has left is refused by every route that needs an account, and is sent no more mail.
-- Other tests cover stale screens, interrupted counts, lost replies, crashes, leaks of notes and email addresses, and a log of 7,300 counts with up to 365 agreed days.
+- Other tests cover stale screens, interrupted counts, lost replies, crashes, leaks of notes and email addresses, and a log of 7,300 counts with a note of 1,000 characters on each, and up to 365 agreed days.
 
 **Whoever runs the server, or can read the laundry's mail, is trusted.** The first can list any address, and the second can set the password of the laundry's account. Either could agree for the laundry. A write-off that's already agreed stands whoever agreed it, so check the address beside it.
 
