@@ -22,32 +22,33 @@ The figure is an estimate, with these limits:
 ## What's proved and what's tested
 **Proved of the figures,** for any saved log and write-offs, including counts that were canceled, corrected or entered late:
 - Each piece in a bag is back, written off or still out, and each piece in a delivery is credited or extra. That holds for each kind by itself, so a towel never settles a sheet.
-- No delivery gives a bag a piece while an older one is short, or has any extra while a bag that had left by then is short. None settles a bag that left after it.
-- The overview's totals account for every piece in that way, and each bag that it lists has what it's still owed. Its age is the days since its date. Its pieces are missing exactly when that's more than the agreed days, and otherwise late exactly when it's more than the usual days.
-- Each day's gap, and the overview's figure for what's probably lost, are as NOTES.md defines them. The figure is never less than what's missing, or more than what's owed.
+- A return goes to the oldest bag that's short, and never to a bag that left after it. It's only extra if no bag that had left by then is short.
+- The overview's totals account for every piece, and it shows what each bag is still owed. Those pieces are late once the bag has been out more than the usual days, and missing once it has been out more than the agreed days.
+- Each day's gap, and the overview's figure for what's probably lost, are as NOTES.md defines them. The figure is never less than what's missing, or more than what's owed. That the Write-offs screen is sent those same gaps and figures is only tested.
 - Settling a loss takes its pieces from the oldest bags that are owed them, and lowers both the overview's figure and its total owed by exactly the agreed quantity.
-- A statement adds up, and begins where the month before ended. The latest one ends at the overview's total.
+- A statement adds up, and begins where the month before ended. The latest one ends at the overview's total. Which month and which line each piece is put in is only tested, so "Came back", "Written off" and the extras aren't proved one by one.
 
 **Proved of the notes in the log:**
 - Each row on a page of the log has that count's own note, whole and as it's saved. It has none if the note is blank, or if the laundry is looking.
-- The search keeps a row exactly when each word is in its title, its counter's name or that same note. So a note never hides a count, and the laundry's search never matches one. Splitting a search into words, and ignoring capitals and accents, are Stet's own and are only tested. So are the filters, the order, the paging and the number found.
+- A count matches a search exactly when each word is in its title, its counter's name or that same note. So a note never stops a count from matching, and the laundry's search never matches a note. That the log then lists just the counts that matched is only tested, as are its filters, order, paging and number found. So are splitting a search into words, and ignoring capitals and accents.
 
-**Proved for every mutation,** and also checked on every save:
+**Proved of every change that a user can make,** and also checked on every save:
 - A write-off is made from one side's open proposal and the other side's consent to the same quantity, given from a different account. It uses that proposal up.
 - The account that consented for the laundry has a listed address, and a contact who isn't listed never makes, answers or withdraws a proposal. No account changes the list.
-- People only count and agree in their own name, and only agree for their own side. Only the other side declines a proposal, and then only its author could reopen it.
+- People only count and agree in their own name, and only agree for their own side. Only the other side declines a proposal, and nobody can revive it in its author's name. That only its own side withdraws one is only tested.
 - The laundry never counts or writes a note. Only a head housekeeper changes someone else's count or name, or sets the terms.
 - No count is given a date in the future.
-- A write-off takes no more from a bag than that bag took, less what has come back or been written off already.
+- A write-off takes no more than its bag is still owed, going by the counts that have been entered when it's agreed.
 - A settled loss is for no more than the figure, and its shares are all saved in one change, and add up to the agreed quantity.
 - A write-off is never changed or removed, and its bags are never canceled or left with fewer pieces than were written off. The server won't start on data from another release whose bags lack those pieces.
 - No count is erased. A change to one keeps what it said, and who changed it.
 
-It's also proved that the one function that can open a house note never opens it for the laundry, whether that was the caller's role when they asked or is in the accounts that it's given. In the same way, the function that gives a write-off's address never gives it to a housekeeper. And putting a new list in force leaves the log, the write-offs and the terms as they were.
+**Proved of privacy and the laundry's addresses:**
+- Only one function can open a house note, and it never does so for the laundry. The one that gives the address beside a write-off never gives it to a housekeeper. Both go by the caller's role when they asked, and by their account's role too. That they're given the current accounts, and that no address gets out another way, is only tested.
+- No request changes the list of the laundry's addresses. Starting with a new list leaves the log, the write-offs and the terms as they were.
+- The app never uses Stet's calls for changing an account's address, setting someone's password for them, or handing over an invitation without mailing it.
 
-The compiler checks that no route sets the list, and that nothing calls the library to change an account's address, set its password for it, or hand over its invitation.
-
-**Where the proofs stop.** They take the store's word for its rows, say nothing of a call that panics, and end at the figures that the server sends. They're given today's date, so finding that from the clock and the time zone is only tested. So is which month a statement puts each count and write-off in, and its line of extras. Reading LAUNDRY_EMAILS and matching an address against it are only tested too.
+**Where the proofs stop.** They assume that saved data is read back as it was saved. They say nothing of a call that ends in an internal error, or of how the page shows the server's answers. Finding today's date from the clock and the time zone is only tested. Reading LAUNDRY_EMAILS and matching an address against it are only tested too.
 
 **Checked on every save, but not proved:** that no count is empty, and that the caller still has the role that their call began with. The proofs above go by that role. That the author of the laundry's proposal is still listed is checked each time that one is agreed, and the proof of consent rests on that check.
 
