@@ -31,7 +31,7 @@ test "someone who leaves loses their own records, and everyone else keeps them" 
     ]
     for call in calls_of_theirs { expect call.send().status() == 200 }
 
-    hana.send(Server.people.set_disabled(dee_id, true))
+    _ = hana.send(Server.people.set_disabled(dee_id, true))
     for call in calls_of_theirs { expect call.send().status() == 401 }
     expect anonymous().send(Server.account.sign_in("dee@example.com", "a-password")) fails _
 
@@ -81,7 +81,7 @@ fn set_up_users(name: Str) -> Customer {
   // So someone else has already gone, and has to be refused everywhere.
   (leaver, leaver_id) = with_records("left-{name}")
   (gone, gone_id) = with_records("gone-{name}")
-  hana.send(Server.people.set_disabled(gone_id, true))
+  _ = hana.send(Server.people.set_disabled(gone_id, true))
   _ = ann.send(Server.statements.of_month(days_ago(20).year_month()))
   Customer {
     people: [copy ann, copy lee],

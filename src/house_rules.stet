@@ -18,6 +18,16 @@ pub fn role_is_current(tx: Tx) -> Bool {
   caller.role == tx.role
 }
 
+// Disabling someone changes no row of the State, so this looks at them all.
+pub fn inviters_are_heads(after: State, tx: Tx) -> Bool {
+  after.inviters.all().to_list().all(((invitee_id, sender_id)) => {
+    tx.members.get(invitee_id)?.invited != true
+      or (tx.members.get(sender_id) is some(sender)
+        and sender.role == Role.head.rank
+        and not sender.disabled)
+  })
+}
+
 // ## Counts
 
 pub fn counts_are_own(before: State, after: State, tx: Tx) -> Bool {

@@ -1,9 +1,14 @@
 // What becomes of a head housekeeper's invitations when they're disabled or given another role.
 import calls { Edit }
-import server/scenarios { TestClient, anonymous, checkpoint, kill, start }
+import test_tabs { css }
+import server/rules
+import server/saved_state
+import server/scenarios { TestClient, anonymous, checkpoint, kill, set_peer, start, wait }
 import ../share/roles { Role }
 import ./account { address_of, mailed_code, signed_in }
-import ./main { play }
+import ./main { play, usual_settings }
+import ./races { Lag, race }
+import ./state { database }
 import ./people { head, id_of, invited }
 import ./reset
 
@@ -38,7 +43,8 @@ test "a disabled head housekeeper's invitations are withdrawn for good" {
     eves = invite(hana, "eve")
     kill()
     start([])
-    _ = hana.send(Server.people.set_disabled(dee_id, true))
+    expect hana.send(Server.people.set_disabled(dee_id, true))
+      == ["dora@example.com", "bo@example.com"]
     expect not accepts(doras) and not accepts(bos)
     expect mailboxes(hana) == ["hana", "dee", "cy", "eve"]
 
@@ -55,7 +61,7 @@ test "an invitation belongs to whoever last sent it" {
     (hana, (dee, dee_id)) = (head(), invited("Dee", :head))
     (doras, _) = (invite(dee, "dora"), invite(dee, "bo"))
     bos = invite(hana, "bo")
-    _ = hana.send(Server.people.set_role(dee_id, :housekeeper))
+    expect hana.send(Server.people.set_role(dee_id, :housekeeper)) == ["dora@example.com"]
     expect not accepts(doras) and accepts(bos)
   })
 }
@@ -69,6 +75,97 @@ test "invitations stand if their sender is only renamed, or a housekeeper is dis
     _ = hana.send(Server.people.set_role(dee_id, :head))
     _ = hana.send(Server.people.set_disabled(ann_id, true))
     for code in codes { expect accepts(code) }
+  })
+}
+
+test "whoever disables or demotes them is told which invitations went" with test_tabs {
+  play(() => {
+    (tab, (dee, _)) = (head().open_tab("/people"), invited("Dee", :head))
+    _ = (invite(dee, "dora", :head), invite(dee, "bo"))
+    tab.click("Change dee@example.com")
+    for button in each<List<Str>>(["Disable"], ["Make laundry contact", "Change role"]) {
+      tab.click(button)
+    }
+
+    wait(1m)
+    expect tab.is_visible("Withdrew 2 invitations: dora@example.com, bo@example.com")
+    expect tab.count(css("tbody tr")) == 2
+  })
+}
+
+// Leaves the data as it was before senders were saved.
+fn forget_senders() {
+  with saved_state.Store = database.open(state.store_options) {
+    database.change(rules.no_caller(), (db, _) => {
+      for id in db.inviters.all().keys() { db.inviters.remove(id) }
+    })
+  }
+}
+
+fn forgetful_main() -> u8 {
+  if Env.get("FORGET") == "senders" {
+    forget_senders() catch e { panic("{e}") }
+  }
+
+  main.main()
+}
+
+test "an invitation with no known sender goes with any head housekeeper, and nobody else" {
+  scenarios.run(forgetful_main, settings: usual_settings(), () => {
+    (hana, (_, dee_id), (_, ann_id)) = (head(), invited("Dee", :head), invited("Ann", :housekeeper))
+    (doras, _) = (invite(hana, "dora", :head), invite(hana, "bo"))
+    start(["FORGET=senders"])
+    bos = invite(hana, "bo")
+    for change in [
+      Server.people.set_role(ann_id, :laundry),
+      Server.people.set_disabled(ann_id, true),
+      Server.people.set_disabled(dee_id, false),
+    ] {
+      expect hana.send(change).is_empty()
+    }
+
+    // Dora has the role too, though she hasn't accepted.
+    id = each(dee_id, id_of(hana, "dora"))
+    leaving = each(Server.people.set_disabled(id, true), Server.people.set_role(id, :laundry))
+    expect hana.send(leaving) == ["dora@example.com"]
+    expect not accepts(doras) and accepts(bos)
+    expect mailboxes(hana) == ["hana", "dee", "ann", "bo"]
+  })
+}
+
+test "an invitation that's still waiting for the mail relay is never sent" {
+  play(() => {
+    (hana, (dee, dee_id)) = (head(), invited("Dee", :head))
+    set_peer("smtp", :down)
+    for (sender, name) in [(dee, "dora"), (hana, "eve")] {
+      sender.send(Server.people.invite(name, address_of(name), :head))
+    }
+
+    _ = hana.send(Server.people.set_disabled(dee_id, true))
+    since = checkpoint()
+    set_peer("smtp", :ok)
+    wait(5m)
+    expect accepts(mailed_code("eve", since)) and since.outgoing_calls("MAIL").size == 1
+  })
+}
+
+test "an invitation that's sent or accepted as its sender is disabled is never left open" (
+  lags: [Lag; 3],
+) {
+  set_time_limit(5m)
+  play(() => {
+    (hana, (dee, dee_id)) = (head(), invited("Dee", :head))
+    [is_disabled, _, has_joined] = race(
+      [
+        hana.new_call(Server.people.set_disabled(dee_id, true)),
+        dee.new_call(Server.people.invite("Bo", "bo@example.com", :head)),
+        anonymous().new_call(Server.reset.set_password(invite(dee, "dora", :head), "a-password")),
+      ],
+      lags,
+    ) else panic("each call has an answer")
+
+    expect is_disabled and not hana.send(Server.people.list()).any(person => person.is_invited)
+    expect mailboxes(hana).has("dora") == has_joined
   })
 }
 

@@ -66,7 +66,7 @@ test "two addresses are the same only if they differ in nothing but capitals" {
 test "the head housekeeper's second address doesn't speak for the laundry" with scenarios {
   play_with_lena(() => {
     (hana, _) = six_missing()
-    hana.send(Server.people.set_disabled(id_of(hana, lenas_address), true))
+    _ = hana.send(Server.people.set_disabled(id_of(hana, lenas_address), true))
     (mine, _) = invited_at("mine@example.com", "Lena", :laundry)
     since = checkpoint()
     says(hana, 4)
@@ -83,7 +83,7 @@ test "the head housekeeper's second address doesn't speak for the laundry" with 
 test "a housekeeper who is made a contact can't touch the laundry's proposal" with scenarios {
   play_with_lena(() => {
     ((hana, lena), (ann, ann_id)) = (six_missing(), invited("Ann", :housekeeper))
-    hana.send(Server.people.set_role(ann_id, :laundry))
+    _ = hana.send(Server.people.set_role(ann_id, :laundry))
     since = checkpoint()
     says(lena, 2)
     withdrawing = Server.writing_off.withdraw(oldest_shortage(ann))
@@ -104,7 +104,7 @@ test "being listed gives no role, and capitals and spaces don't matter" with sce
       invited_at(each("omar@laundry.example", "OMAR@laundry.example"), "Omar", :housekeeper)
     says(hana, 4)
     expect says(omar, 4) fails e and e.kind is :forbidden
-    hana.send(Server.people.set_role(omar_id, :laundry))
+    _ = hana.send(Server.people.set_role(omar_id, :laundry))
     says(omar, 4)
     expect missing(hana) == 2
     says(lena, 2)
@@ -190,7 +190,7 @@ test "People marks each contact who isn't listed, and says what to do" with scen
     ((hana, _), (_, ann_id)) = (six_missing(), invited("Ann", :housekeeper))
     tab = hana.open_tab("/people")
     expect not tab.has_text(css("main"), "Not listed")
-    hana.send(Server.people.set_role(ann_id, :laundry))
+    _ = hana.send(Server.people.set_role(ann_id, :laundry))
     _ = invited_at("mine@example.com", "Lena", :laundry)
     wait(3s)
     expect tab.texts(css("tbody tr")).map(row => row.contains("Not listed"))
@@ -214,7 +214,7 @@ test "the head housekeeper is told whenever nobody who can sign in speaks for th
       (Server.people.set_role(lena_id, :laundry), false),
       (Server.people.set_disabled(lena_id, true), true),
     ] {
-      hana.send(change)
+      _ = hana.send(change)
       wait(3s)
       expect tab.is_visible(nobody) == is_told
     }
@@ -260,7 +260,7 @@ test "with no list, old write-offs stand and show their address, and counting go
     with scenarios, test_tabs {
   play_with(["LAUNDRY_EMAILS=mine@example.com"], () => {
     (hana, _) = six_missing()
-    hana.send(Server.people.set_disabled(id_of(hana, lenas_address), true))
+    _ = hana.send(Server.people.set_disabled(id_of(hana, lenas_address), true))
     (mine, mine_id) = invited_at("mine@example.com", "Lena", :laundry)
     says(hana, 4)
     says(mine, 4)
@@ -272,8 +272,8 @@ test "with no list, old write-offs stand and show their address, and counting go
     expect missing(hana) == 1
 
     // Nor can the head housekeeper hide whose account it was.
-    hana.send(Server.people.set_role(mine_id, :housekeeper))
-    hana.send(Server.people.set_disabled(mine_id, true))
+    _ = hana.send(Server.people.set_role(mine_id, :housekeeper))
+    _ = hana.send(Server.people.set_disabled(mine_id, true))
     expect hana.send(Server.people.withdraw(mine_id)) fails e and e.code == "in_use"
     expect signers(hana.open_tab("/write-offs")) == ["Lena mine@example.com"]
   })

@@ -281,7 +281,7 @@ test "a proposal to settle lapses if its author is disabled or given another rol
     log_seven_bags(hana)
     settles(contact, 5)
     id = id_of(hana, lenas_address)
-    hana.send(
+    _ = hana.send(
       if is_disabled {
         Server.people.set_disabled(id, true)
       } else {

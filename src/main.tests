@@ -11,15 +11,17 @@ pub fn play(scene: fn()) {
   play_with(["LAUNDRY_EMAILS={contacts.map(address_of).join(",")}"], scene)
 }
 
-// Put any settings that the server always needs here, as in "LIMIT=5".
 pub fn play_with(more_settings: [Str], scene: fn()) {
-  settings: [Str] = [
+  scenarios.run(main, settings: usual_settings() + more_settings, scene)
+}
+
+// Put any settings that the server always needs here, as in "LIMIT=5".
+pub fn usual_settings() -> List<Text> {
+  [
     "ADMIN_EMAIL=hana@example.com",
     "ADMIN_PASSWORD=a-password",
     "SMTP={scenarios.mail_relay_address("smtp")}",
     "MAIL_FROM=app@example.com",
     "SITE_URL=https://app.example",
   ]
-
-  scenarios.run(main, settings: settings + more_settings, scene)
 }

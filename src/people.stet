@@ -67,6 +67,7 @@ Invitation is backend.Change {
     member = password_reset.invite(edit tx, @email, members.as_staff(staff), database)
     members.set_role(edit tx, member.id, @role.rank, members.as_staff(staff), database)
     db.names.put(member.id, @name)
+    db.inviters.put(member.id, tx.user_id)
   }
 }
 
@@ -74,6 +75,7 @@ Invitation is backend.Change {
 export mutation withdraw(staff: Staff, edit db: State, edit tx: Tx, id: Text) {
   members.withdraw_invitation(edit tx, id, members.as_staff(staff), database)
   db.names.remove(id)
+  db.inviters.remove(id)
 }
 
 export mutation rename(_: Staff, edit db: State, id: Text, name: Edit<UserName>) -> UserName {
@@ -83,9 +85,19 @@ export mutation rename(_: Staff, edit db: State, id: Text, name: Edit<UserName>)
   new_name
 }
 
-export mutation set_role(staff: Staff, edit db: State, edit tx: Tx, id: Text, role: Role) {
-  if tx.members.get(id)?.role != role.rank { drop_proposals_by(edit db, id) }
+// Returns the addresses whose invitations this has withdrawn, as `set_disabled` does.
+export mutation set_role(
+  staff: Staff,
+  edit db: State,
+  edit tx: Tx,
+  id: Text,
+  role: Role,
+) -> List<Text> {
+  old_rank = tx.members.get(id)?.role
   members.set_role(edit tx, id, role.rank, members.as_staff(staff), database)
+  if old_rank == role.rank { return [] }
+  drop_proposals_by(edit db, id)
+  if old_rank == Role.head.rank { withdraw_invitations_by(staff, edit db, edit tx, id) } else { [] }
 }
 
 // For someone who has left. They're signed out and can't sign in, and their rows stay.
@@ -95,13 +107,25 @@ export mutation set_disabled(
   edit tx: Tx,
   id: Text,
   is_disabled: Bool,
-) {
-  if is_disabled {
-    drop_proposals_by(edit db, id)
-    members.disable(edit tx, id, members.as_staff(staff), database)
-  } else {
+) -> List<Text> {
+  if not is_disabled {
     members.enable(edit tx, id, members.as_staff(staff), database)
+    return []
   }
+
+  is_head = tx.members.get(id)?.role == Role.head.rank
+  members.disable(edit tx, id, members.as_staff(staff), database)
+  drop_proposals_by(edit db, id)
+  if is_head { withdraw_invitations_by(staff, edit db, edit tx, id) } else { [] }
+}
+
+// An invitation may be to its sender's own second address, and one with no known sender may be
+// theirs. Returns the addresses.
+fn withdraw_invitations_by(staff: Staff, edit db: State, edit tx: Tx, head_id: Str) -> List<Text> {
+  invitees = tx.members.list().items
+    .filter(member => member.invited and (db.inviters.get(member.id) else head_id) == head_id)
+  for invitee in invitees { withdraw(staff, edit db, edit tx, invitee.id) }
+  invitees.map(invitee => invitee.name)
 }
 
 // Someone who no longer speaks for a side can't leave its word standing.

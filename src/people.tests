@@ -74,7 +74,7 @@ test "inviting someone who has joined doesn't change their role" with scenarios 
 test "a head housekeeper can disable another, even the first, but not themselves" with scenarios {
   play(() => {
     ((ann, ann_id), first) = (invited("ann", :head), head())
-    ann.send(Server.people.set_disabled(id_of(ann, "hana"), true))
+    _ = ann.send(Server.people.set_disabled(id_of(ann, "hana"), true))
     expect first.send(Server.people.list()) fails e and e.kind is :signed_out
     expect ann.send(Server.people.set_disabled(ann_id, true)) fails e and e.kind is :forbidden
   })

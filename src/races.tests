@@ -25,7 +25,7 @@ with scenarios
 pub type Lag = Int where 0 <= it <= 20
 
 // Returns whether each call was accepted.
-fn race(racers: [Call], lags: [Lag]) -> List<Bool> {
+pub fn race(racers: [Call], lags: [Lag]) -> List<Bool> {
   statuses = tasks.map_index(racers.size, i => {
     scenarios.wait(1ms * lags[i])
     racers[i].send().status()
@@ -250,7 +250,7 @@ test "nothing is saved in a role that its caller has lost, whatever their new on
     (contact, _) = invited("Max", :laundry)
     says(contact, 3)
     settles(contact, 3)
-    hana.send(Server.people.set_role(dee_id, was))
+    _ = hana.send(Server.people.set_role(dee_id, was))
 
     before = saved_rows()
     reply = overtaken(deed.call(dee), hana.new_call(Server.people.set_role(dee_id, becomes)))

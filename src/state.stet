@@ -44,6 +44,8 @@ pub type State {
   pub write_offs: store.Table<(Int, Text), WriteOff> = store.Table(),
   // LAUNDRY_EMAILS, as it was when the server last started.
   pub readonly laundry_emails: List<Text> = [],
+  // Who last sent each person's invitation, by user id. Older invitations have no row.
+  pub inviters: store.Table<Text, Text> = store.Table(),
 }
 
 pub State is store.Tables
@@ -123,7 +125,16 @@ pub State is saved_state.Stored {
   // nothing is saved. Those that say `keeps_rule` are also proved for every mutation.
   fn rules(before: State, after: State, edit tx: saved_state.Tx) {
     // A new table won't compile until it's listed here. Give it a rule, or write `name: _`.
-    State { names, notes, agreement, entries: _, pending: _, write_offs, laundry_emails: _ } = after
+    State {
+      names,
+      notes,
+      agreement,
+      entries: _,
+      pending: _,
+      write_offs,
+      laundry_emails: _,
+      inviters,
+    } = after
 
     // The other rules go by `tx.role`. No mutation tests this one, so it has its own message.
     tx.guard_rule(
@@ -136,6 +147,15 @@ pub State is saved_state.Stored {
     may_name = only_own_name or tx.role >= Role.head.rank
     kept_names = tx.keeps_rule("only the head housekeeper can set someone else's name", may_name)
     proved require kept_names
+
+    is_own_invitation = inviters.all_new_values(before.inviters, id => id, id => id == tx.user_id)
+    kept_inviters = tx.keeps_rule("nobody invites in someone else's name", is_own_invitation)
+    proved require kept_inviters
+
+    tx.guard_rule(
+      "an invitation ends when its sender stops being a head housekeeper",
+      house_rules.inviters_are_heads(after, tx),
+    )
 
     may_set_terms = agreement == before.agreement or tx.role == Role.head.rank
     kept_terms = tx.keeps_rule("only the head housekeeper sets the terms", may_set_terms)

@@ -55,6 +55,28 @@ test "only the head housekeeper can set someone else's name" {
   expect is_allowed("bo", Role.head.rank, current => current.names.put("ann", "Ann"))
 }
 
+test "nobody invites in someone else's name" {
+  expect is_allowed("hana", Role.head.rank, current => current.inviters.put("bo", "hana"))
+  expect not is_allowed("hana", Role.head.rank, current => current.inviters.put("bo", "dee"))
+}
+
+test "an open invitation's sender is a head housekeeper who isn't disabled" {
+  (role, is_disabled) = (each(Role.all), each(true, false))
+  with Random = clock.FakeRandom.new() {
+    var tx = saved_state.fake_tx("hana", Moment.epoch(), Role.head.rank), current = State {}
+    dee = members.add_account(edit tx, "dee@example.com", members.no_password(), database)
+    bo = members.add_account(edit tx, "bo@example.com", members.no_password(), database)
+    current.inviters.put(bo.id, dee.id)
+    members.set_role(edit tx, dee.id, role.rank, members.allowed_by_app(), database)
+    if is_disabled {
+      members.disable(edit tx, dee.id, members.allowed_by_app(), database)
+    }
+
+    saved_state.run_rules(current, current, edit tx)
+    expect (tx.broken_rule is none) == (role is :head and not is_disabled)
+  }
+}
+
 test "nobody counts in someone else's name" {
   expect is_allowed("ann", current => current.entries.put(2, bag_by("ann")))
   expect not is_allowed("bo", current => current.entries.put(2, bag_by("ann")))

@@ -13,7 +13,7 @@ pub fn latest_news(since: Checkpoint, mailbox: Str) -> Text {
 test "only the other side's people are told of a proposal or an answer" with scenarios {
   play(() => {
     ((hana, lee), _) = (five_missing(), housekeeper("Ann"))
-    hana.send(Server.people.set_disabled(invited("Max", :laundry).1, true))
+    _ = hana.send(Server.people.set_disabled(invited("Max", :laundry).1, true))
     since = checkpoint()
     says(hana, 5)
     expect latest_news(since, "lee")

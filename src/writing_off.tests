@@ -92,7 +92,7 @@ test "someone who changes sides can't agree to their own proposal" {
   play(() => {
     (hana, lee) = five_missing()
     says(lee, 5)
-    hana.send(Server.people.set_role(people.id_of(hana, "lee"), :head))
+    _ = hana.send(Server.people.set_role(people.id_of(hana, "lee"), :head))
     says(lee, 5)
     expect sheets_owed(hana) == 5
   })
@@ -112,7 +112,7 @@ test "a proposal stands while its bag is owed that many, and its author keeps th
     (hana, lee) = five_missing()
     says(lee, 3)
     _ = receive(hana, tally(0, sheets: 2))
-    hana.send(Server.people.set_disabled(invited("Max", :laundry).1, true))
+    _ = hana.send(Server.people.set_disabled(invited("Max", :laundry).1, true))
     says(hana, 3)
     expect sheets_owed(hana) == 0
   })
@@ -131,8 +131,8 @@ test "a proposal that no longer stands can't be agreed to" {
       :changed => says(lee, 1)
       :came_back => _ = receive(hana, tally(0, sheets: 2))
       :recounted => recount(hana, 1, tally(20, sheets: 3))
-      :demoted => hana.send(Server.people.set_role(lee_id, :housekeeper))
-      :disabled => hana.send(Server.people.set_disabled(lee_id, true))
+      :demoted => _ = hana.send(Server.people.set_role(lee_id, :housekeeper))
+      :disabled => _ = hana.send(Server.people.set_disabled(lee_id, true))
     }
 
     expect hana.send(stale) fails e and e.code == "changed_elsewhere"

@@ -59,13 +59,18 @@ view PersonMenu(person: Person) {
   var is_renaming = false
 
   fn give_role(role: Role) {
-    detail = "Any write-off that they've proposed will be withdrawn."
+    detail = if person.role is :head {
+      "Any write-off that they've proposed will be withdrawn, and so will their open invitations."
+    } else {
+      "Any write-off that they've proposed will be withdrawn."
+    }
+
     if await dialog.confirm(
       "Make {person.name} a {role.title.lower_ascii()}?",
       detail: detail,
       accept: "Change role",
     ) {
-      await Server.people.set_role(person.id, role)
+      tell_of_withdrawn(await Server.people.set_role(person.id, role))
     }
   }
 
@@ -79,7 +84,9 @@ view PersonMenu(person: Person) {
         </menus.MenuItem>
       }
       <menus.MenuItem
-        on.click={await Server.people.set_disabled(person.id, not person.is_disabled)}
+        on.click={tell_of_withdrawn(
+          await Server.people.set_disabled(person.id, not person.is_disabled)
+        )}
       >
         if person.is_disabled { "Enable" } else { "Disable" }
       </menus.MenuItem>
@@ -93,6 +100,15 @@ view PersonMenu(person: Person) {
   if @is_renaming {
     <RenameDialog person={person} on.close={@is_renaming = false}/>
   }
+}
+
+// It stays until it's dismissed, since the addresses are no longer anywhere else.
+fn tell_of_withdrawn(addresses: [Text]) {
+  if addresses.is_empty() { return }
+  toasts.show(
+    "Withdrew {addresses.size.with_noun("invitation", "invitations")}: {addresses.join(", ")}",
+    duration: 0s,
+  )
 }
 
 view RenameDialog(person: Person, on.close) {
