@@ -22,8 +22,8 @@ pub fn signed_in(mailbox: Str) -> TestClient {
   as_user(mailbox).with_login(anonymous().post_call(signing_in))
 }
 
-pub fn sign_in_by_form(tab: BrowserTab, name: Str, password: Str) {
-  tab.type("Email", "{name}@example.com")
+pub fn sign_in_by_form(tab: BrowserTab, mailbox: Str, password: Str) {
+  tab.type("Email", address_of(mailbox))
   tab.type("Password", password)
   tab.click("Sign in")
 }

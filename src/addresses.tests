@@ -1,0 +1,109 @@
+import test_tabs { BrowserTab, css, open_tab }
+import server/scenarios { Checkpoint, anonymous, checkpoint, start, wait }
+import ./account { mailed_code, sign_in_by_form, signed_in }
+import ./counting { send, tally }
+import ./main { play_with }
+import ./people { head }
+import ./reset
+import ./shortages
+import ./write_off_mail { latest_news }
+import ./writing_off { says }
+
+with scenarios
+
+const hanas: [Str] = ["hana@gästehaus.example", "hana@xn--gstehaus-0za.example"]
+
+// Only a real browser rewrites what's typed, and measuring something moves a test to one.
+fn real_tab(browser: Str) -> BrowserTab {
+  tab = open_tab("/", browser: browser)
+  _ = tab.bounding_box("Email")
+  tab
+}
+
+fn recipients(since: Checkpoint) -> List<Text> {
+  wait(5s)
+  since.outgoing_calls("MAIL").map(mail => Text(mail.text.words().list()[1]))
+}
+
+test "the first head housekeeper signs in and resets by either spelling" with test_tabs {
+  set_time_limit(3m)
+  (saved, typed) = (each(hanas), each(hanas))
+  play_with(["ADMIN_EMAIL={saved}"], () => {
+    for setting in hanas { start(["ADMIN_EMAIL={setting}"]) }
+    (tab, since) = (real_tab("office"), checkpoint())
+    sign_in_by_form(tab, "hana@gastehaus.example", "a-password")
+    expect tab.is_visible("Those details don't match an account.")
+    tab.click("Forgot your password?")
+    for address in ["hana@gastehaus.example", typed] {
+      tab.type("Email", address)
+      tab.click("Send a link")
+      wait(1s)
+    }
+
+    expect recipients(since) == [hanas[1]]
+    tab.visit("/people")
+    sign_in_by_form(tab, typed, "a-password")
+    expect tab.count(css("tbody tr")) == 1 and tab.has_text(css("tbody"), saved)
+  })
+}
+
+const accented = "LAUNDRY_EMAILS=lena@wäscherei.example,max@weiß.example,josé@laundry.example"
+
+fn invite_by_form(office: BrowserTab, address: Str) {
+  office.click("Invite someone")
+  office.type("Their name", "Contact")
+  office.type("Their email", address)
+  office.type("Their role", "Laundry contact")
+  office.click("Invite")
+}
+
+test "a contact with an accent is invited, mailed, listed and can agree" with test_tabs {
+  set_time_limit(3m)
+  (address, mailbox) = each(
+    ("lena@wäscherei.example", "lena@xn--wscherei-0za.example"),
+    ("max@weiß.example", "max@xn--wei-7ka.example"),
+    ("josé@laundry.example", "josé@laundry.example"),
+  )
+  play_with([accented], () => {
+    (hana, since) = (head(), checkpoint())
+    office = hana.open_tab("/people")
+    invite_by_form(office, address)
+    expect recipients(since) == [mailbox]
+    expect office.has_text(css("tbody"), address) and not office.is_visible("Not listed")
+    anonymous().send(Server.reset.set_password(mailed_code(mailbox, since), "a-password"))
+
+    tab = real_tab("laundry")
+    sign_in_by_form(tab, address, "a-password")
+    expect tab.is_visible("Account menu")
+    _ = send(hana, tally(20, sheets: 5))
+    says(hana, 5)
+    expect latest_news(since, mailbox).contains("proposes to write off 5 sheets")
+    says(signed_in(address), 5)
+    expect hana.send(Server.shortages.written_off()).size == 1
+  })
+}
+
+test "the other spelling makes no second account, and a look-alike isn't listed" with test_tabs {
+  set_time_limit(2m)
+  play_with([accented], () => {
+    hana = head()
+    office = hana.open_tab("/people")
+    others: List<Text> = ["lena@wascherei.example", "max@weiss.example", "jose@laundry.example"]
+    for address in [
+      "lena@wäscherei.example",
+      "lena@xn--wscherei-0za.example",
+      others[0],
+      others[1],
+      others[2],
+      "lena",
+    ] {
+      invite_by_form(office, address)
+      wait(1s)
+    }
+
+    expect office.count(css(".field-error")) == 1
+    everyone = hana.send(Server.people.list())
+    expect everyone.size == 5
+    expect everyone.filter(it => it.is_unlisted_contact).map(it => it.email) == others
+  })
+}
