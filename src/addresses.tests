@@ -1,4 +1,5 @@
 import test_tabs { BrowserTab, css, open_tab }
+import unicode
 import server/scenarios { Checkpoint, anonymous, checkpoint, start, wait }
 import ./account { mailed_code, sign_in_by_form, signed_in }
 import ./counting { send, tally }
@@ -105,5 +106,43 @@ test "the other spelling makes no second account, and a look-alike isn't listed"
     everyone = hana.send(Server.people.list())
     expect everyone.size == 5
     expect everyone.filter(it => it.is_unlisted_contact).map(it => it.email) == others
+  })
+}
+
+// Each address, and the mailbox that it names. The xn-- spellings are from Python's punycode.
+const spellings: [(Str, Str)] = [
+  ("kim@wäsche.example", "kim@xn--wsche-gra.example"),
+  ("KIM@WÄSCHE.example", "kim@xn--wsche-gra.example"),
+  ("kim@xn--wsche-gra.example", "kim@xn--wsche-gra.example"),
+  ("Kim@XN--WSCHE-GRA.example", "kim@xn--wsche-gra.example"),
+  ("kim@wasche.example", "kim@wasche.example"),
+  ("kím@wäsche.example", "kím@xn--wsche-gra.example"),
+  ("KÍM@xn--wsche-gra.example", "kím@xn--wsche-gra.example"),
+  ("kim@weiß.wäsche.example", "kim@xn--wei-7ka.xn--wsche-gra.example"),
+  ("kim@xn--wei-7ka.wäsche.example", "kim@xn--wei-7ka.xn--wsche-gra.example"),
+  ("kim@WEISS.wäsche.example", "kim@weiss.xn--wsche-gra.example"),
+]
+
+test "the list, signing in, resets and invitations all go by the mailbox" {
+  set_time_limit(5m)
+  ((saved, mailbox), (other, others_mailbox)) = (each(spellings), each(spellings))
+  is_same = mailbox == others_mailbox
+  play_with(["LAUNDRY_EMAILS={other}"], () => {
+    (hana, inviting) = (head(), checkpoint())
+    hana.send(Server.people.invite("Kim", saved, :laundry))
+    [sent_to] = recipients(inviting) else panic("an invitation is one mail")
+    expect spellings.any(
+      it => it.1 == mailbox and (sent_to == it.0 or unicode.lower(sent_to) == it.1)
+    )
+    anonymous().send(Server.reset.set_password(mailed_code(sent_to, inviting), "a-password"))
+    expect hana.send(Server.people.list())[1].is_unlisted_contact == not is_same
+    expect (anonymous().post_call(Server.account.sign_in(other, "a-password")).status() == 200)
+      == is_same
+
+    resetting = checkpoint()
+    anonymous().send(Server.reset.send_link(other))
+    expect recipients(resetting) == if is_same { [sent_to] } else { [] }
+    _ = hana.post_call(Server.people.invite("Kim", other, :laundry))
+    expect hana.send(Server.people.list()).size == if is_same { 2 } else { 3 }
   })
 }
