@@ -18,6 +18,7 @@
 Nobody joins without an invitation, and a visitor sees nothing. Nothing is saved in a role that its author has lost, even if it was already on its way.
 
 - Disabling or demoting a head housekeeper ends every unaccepted invitation of theirs, for good.
+- An invitation or a reset link goes only to the address that it's for, and no other mailbox passes for a listed one.
 
 ### Returns
 - A return always settles the oldest bag that's still owed that kind. A towel never settles a sheet.
@@ -53,7 +54,8 @@ Nobody joins without an invitation, and a visitor sees nothing. Nothing is saved
 - An unfinished count or correction stays on the device, for that account, until it's saved or discarded. A count from an earlier day waits for "Continue here", and keeps that day's date.
 - Either side can propose a write-off, for one bag's shortage of one kind, however young. They can also propose to settle a kind's loss, from 1 up to its figure and 999 at most, naming no bag. Each shortage and each kind's loss has one proposal at a time, and the two never answer each other. A different number from either side replaces the proposal. Whoever names the other side's number is asked to confirm, since that's final.
 - A proposal lapses for good if its bag is no longer owed that many. One that names no bag does so as soon as the figure is below it, whether through a count, the terms or another write-off. Either sort lapses if its author is disabled or given another role. When the server starts, an open proposal by a contact who isn't listed lapses too, for good. A declined one stays, and so does a refusal that they gave.
-- An address is listed if it differs from an entry in nothing but capitals. A +tag or a look-alike letter makes it another address. A blank entry, as after a last comma, is skipped.
+- Two addresses are the same, for signing in, resets, invitations and the laundry's list, if they differ in nothing but capitals and whether the domain has its xn-- spelling. A +tag or a look-alike letter makes another address, and weiß isn't weiss. Spaces round an address are dropped, and a blank entry in the list, as after a last comma, is skipped.
+- An account shows its address as it was first typed. If older data has an account in each spelling, the password says which is meant. Where that doesn't settle it, as for a reset, it's the one that can sign in, and then the one that's spelled as typed.
 - A settled loss comes from the bags that are owed that kind when it's agreed, oldest first, and stays with them. It has one mail and one row in the list. Each bag's story has its share, and the spreadsheet has a row for each.
 - A write-off is final, even if its pieces turn up or an earlier delivery is entered afterward. Those pieces settle the next bag, or are extra.
 - Statements and the spreadsheet date a write-off by the day that it was agreed, but never date a share before its bag.

@@ -78,4 +78,4 @@ For a hosting service, run `stet release --verify --target x86_64-linux-gnu` and
 - DATA is the folder that it saves in, which has to be on a disk that lasts. After the first start, set DATA_THERE=1, so that it won't start empty if that disk is missing. Back it up with `out/backup --from FOLDER --to NEW_FOLDER`, and never with cp.
 - ADMIN_EMAIL and ADMIN_PASSWORD add the first head housekeeper. Use an address that's yours, since its mail can reset the password. If none can sign in, a new address adds another. Head housekeepers can demote or disable each other, which withdraws that person's open invitations. Anyone whom they invited and who has already accepted stays, so look over People afterward.
 - LAUNDRY_EMAILS lists the laundry's addresses, separated by commas. Without it, nobody can agree a write-off for the laundry, and if an entry isn't an address, the server doesn't start. Give it at every start, since that's when an open proposal by a contact who isn't listed lapses. A changed list is saved before anything is served, so that start needs room on the disk.
-- SMTP is the mail relay's HOST:PORT, and SMTP_LOGIN is user:password@HOST if it needs a login. MAIL_FROM is the sender's address, and SITE_URL is where a mail's links lead. Nobody can be invited without mail, so to try a built server with no relay, set SMTP=log.
+- SMTP is the mail relay's HOST:PORT, and SMTP_LOGIN is user:password@HOST if it needs a login. MAIL_FROM is the sender's address, and SITE_URL is where a mail's links lead. Any address can have an accent in its domain. One with an accent before its @ can only be mailed if the relay offers SMTPUTF8, and can't be MAIL_FROM. Nobody can be invited without mail, so to try a built server with no relay, set SMTP=log.

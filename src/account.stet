@@ -2,6 +2,7 @@
 import server/backend { Password, Request, Session, User }
 import ../share/roles { Role }
 import ./access { Action }
+import ./addresses
 import ./entry { Stamp }
 import ./state { database, State }
 import ./write_off { Side }
@@ -33,7 +34,15 @@ export query me(user: User, request: Request) -> Me {
 export mutation sign_in(edit session: Session, email: Text, password: Password) by anyone {
   safe to repeat
 
-  backend.sign_in(edit session, email, password, database)
+  names = addresses.names_for(database.members(), addresses.from_field(email))
+  for i, name in names {
+    backend.sign_in(edit session, name, password, database) catch e {
+      if i + 1 < names.size { continue }
+      fail e
+    }
+
+    return
+  }
 }
 
 export mutation change_password(

@@ -1,14 +1,16 @@
 import test_tabs { BrowserTab, css, open_tab }
-import unicode
-import server/scenarios { Checkpoint, anonymous, checkpoint, start, wait }
+import server/saved_state
+import server/scenarios { Checkpoint, anonymous, as_user, checkpoint, start, wait }
+import ../share/roles { Role }
 import ./account { mailed_code, sign_in_by_form, signed_in }
 import ./counting { send, tally }
-import ./main { play_with }
-import ./people { head }
+import ./main { play_with, usual_settings }
+import ./people { head, id_of }
 import ./reset
 import ./shortages
+import ./state { database }
 import ./write_off_mail { latest_news }
-import ./writing_off { says }
+import ./writing_off { five_missing, says }
 
 with scenarios
 
@@ -144,5 +146,122 @@ test "the list, signing in, resets and invitations all go by the mailbox" {
     expect recipients(resetting) == if is_same { [sent_to] } else { [] }
     _ = hana.post_call(Server.people.invite("Kim", other, :laundry))
     expect hana.send(Server.people.list()).size == if is_same { 2 } else { 3 }
+  })
+}
+
+test "two addresses are the same only if they differ in capitals or a domain's spelling" {
+  expect is_same_address("kim@wash.example", "Kim@WASH.example")
+  expect is_same_address("zoë@wäsche.example", "ZOË@WÄSCHE.example")
+  expect is_same_address("max@WEIẞ.example", "max@xn--wei-7ka.example")
+  expect not is_same_address("kim@küche.example", "kim@\u{212A}üche.example")
+  for other in [
+    "\u{212A}im@wash.example",  // the Kelvin sign
+    "kim@wa\u{17F}h.example",   // a long s
+    "k\u{131}m@wash.example",   // an i with no dot
+    "k\u{130}m@wash.example",   // an I with one
+    "kim+1@wash.example",
+    "akim@wash.example",
+    "kim@wash.example.com",
+  ] {
+    expect not is_same_address("kim@wash.example", other)
+  }
+}
+
+// server/members takes these for one name, though they're two domains.
+test "an invitation isn't sent to an earlier one whose name is nearly the same" {
+  play_with([], () => {
+    (hana, since) = (head(), checkpoint())
+    hana.send(Server.people.invite("Al", "al@οδος.example", :laundry))
+    expect recipients(since).size == 1
+    expect hana.send(Server.people.invite("Al", "al@οδοσ.example", :head)) fails e
+      and e.field == "email"
+    expect recipients(since).size == 1
+  })
+}
+
+test "spaces round an address are dropped, and what isn't one is refused" {
+  play_with([], () => {
+    (hana, since) = (head(), checkpoint())
+    hana.send(Server.people.invite("Al", " al@example.com ", :laundry))
+    anonymous().send(Server.reset.send_link(" hana@example.com "))
+    anonymous().send(Server.account.sign_in(" hana@example.com ", "a-password"))
+    for text in [
+      "",
+      "lena",
+      "lena@",
+      "lena@laundry",
+      "a b@x.example",
+      "a@x.example,b@x.example",
+      "a@{"ä".repeat(50_000)}.example",
+    ] {
+      for call in [
+        Server.people.invite("Al", text, :laundry),
+        Server.reset.send_link(text),
+        Server.account.sign_in(text, "a-password"),
+      ] {
+        expect hana.send(call) fails e and e.field == "email"
+      }
+    }
+
+    // These have an address's shape, but can't be mailed.
+    for text in ["a@-x.example", "a@x。y.example", "a%evil.example@x.example"] {
+      expect hana.send(Server.people.invite("Al", text, :laundry)) fails e and e.field == "email"
+    }
+
+    expect recipients(since).sorted() == ["al@example.com", "hana@example.com"]
+  })
+}
+
+test "the sender's domain can have an accent, and an accent before the @ is refused" {
+  play_with(["MAIL_FROM={hanas[0]}", "LAUNDRY_EMAILS=lee@example.com"], () => {
+    since = checkpoint()
+    says(five_missing().0, 5)
+    wait(5s)
+    expect since.outgoing_calls("MAIL").map(mail => mail.header("from").contains(hanas[1]))
+      == [true, true]
+    start(["MAIL_FROM=büro@example.com"])
+    expect head().send(Server.people.invite("Al", "al@example.com", :laundry)) fails e
+      and e.message == "This site can't send email yet."
+  })
+}
+
+// An earlier release added a second account when ADMIN_EMAIL had the other spelling.
+fn add_twin() {
+  with saved_state.Store = database.open(state.store_options) {
+    members.add_admin_from_env("TWIN_EMAIL", "TWIN_PASSWORD", database, Role.head.rank)
+  }
+}
+
+fn main_with_twin() -> u8 {
+  add_twin() catch e { panic("{e}") }
+  main.main()
+}
+
+// Returns the address of the account that this signs in to.
+fn account_reached(address: Str, password: Str) -> Text {
+  client =
+    as_user("hana").with_login(anonymous().post_call(Server.account.sign_in(address, password)))
+  copy client.send(Server.people.list()).filter(it => not it.may_change)[0].email
+}
+
+test "if an account was saved in each spelling, both keep their passwords" {
+  twins_password = each("a-password", "another-password")
+  settings = usual_settings() + ["ADMIN_EMAIL={hanas[0]}"]
+  scenarios.run(main_with_twin, settings: settings, () => {
+    start(["TWIN_EMAIL={hanas[1]}", "TWIN_PASSWORD={twins_password}"])
+    for typed in hanas {
+      reached = ["a-password", twins_password].map(password => account_reached(typed, password))
+      expect reached
+        == if twins_password == "a-password" { [typed, typed] } else { [hanas[0], hanas[1]] }
+      expect anonymous().send(Server.account.sign_in(typed, "a-wrong-one")) fails _
+    }
+
+    // Once one is disabled, either spelling means the other.
+    hana = signed_in(hanas[0])
+    _ = hana.send(Server.people.set_disabled(id_of(hana, hanas[1]), true))
+    since = checkpoint()
+    anonymous().send(Server.reset.send_link(hanas[1]))
+    anonymous().send(Server.reset.set_password(mailed_code(hanas[1], since), "a-third-password"))
+    expect account_reached(hanas[1], "a-third-password") == hanas[0]
   })
 }

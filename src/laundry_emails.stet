@@ -1,7 +1,6 @@
 // The laundry's addresses, from the setting LAUNDRY_EMAILS. The head housekeeper gives out names
 // and roles, but can't join at an address without reading its mail.
 import settings
-import unicode
 import server/account
 import server/members { Members }
 import server/rules
@@ -37,10 +36,4 @@ pub fn relist(edit db: State, accounts: Members, addresses: [Text]) {
       db.pending.remove(key)
     }
   }
-}
-
-// Only capitals may differ. Either test alone would let another mailbox pass for a listed one,
-// since the Kelvin sign's lower case is k, and the long s's capital is S.
-pub fn is_same_address(a: Str, b: Str) -> Bool {
-  unicode.lower(a) == unicode.lower(b) and unicode.upper(a) == unicode.upper(b)
 }

@@ -45,22 +45,6 @@ test "with the setting empty or absent, nobody speaks for the laundry" with scen
   })
 }
 
-test "two addresses are the same only if they differ in nothing but capitals" {
-  expect is_same_address("kim@wash.example", "Kim@WASH.example")
-  expect is_same_address("zoë@wäsche.example", "ZOË@WÄSCHE.example")
-  for other in [
-    "\u{212A}im@wash.example",  // the Kelvin sign
-    "kim@wa\u{17F}h.example",   // a long s
-    "k\u{131}m@wash.example",   // an i with no dot
-    "k\u{130}m@wash.example",   // an I with one
-    "kim+1@wash.example",
-    "akim@wash.example",
-    "kim@wash.example.com",
-  ] {
-    expect not is_same_address("kim@wash.example", other)
-  }
-}
-
 // ## Who speaks for the laundry
 
 test "the head housekeeper's second address doesn't speak for the laundry" with scenarios {

@@ -3,7 +3,7 @@
 //   address, such as 10.0.0.5 or mail.internal. To print each mail instead, on your own machine,
 //   set it to log. `stet run` does that by itself if none of these is set.
 // - SMTP_LOGIN: user:password@HOST, if the relay needs a login.
-// - MAIL_FROM: the sender's address.
+// - MAIL_FROM: the sender's address, which has to be ASCII before its @.
 // - SITE_URL: where links lead, if a mail has any, such as https://app.example.com. To use it in
 //   place of HOSTS as well, pass it as `public_url` in `http.Config`.
 //
@@ -13,6 +13,7 @@ import settings
 import smtp
 import web
 import server/mail
+import ./addresses
 
 pub type Mailer { pub readonly relay: mail.Relay, pub readonly sender: smtp.Address }
 
@@ -20,7 +21,9 @@ pub type Mailer { pub readonly relay: mail.Relay, pub readonly sender: smtp.Addr
 pub fn mailer() -> Mailer {
   relay = relay_from_settings()
   sender = Env.get("MAIL_FROM") else if prints_mail() { "app@example.com" } else { "" }
-  address = smtp.Address.parse(sender)
+
+  // `password_reset.mail_codes` only sends from an address that comes out as ASCII.
+  address = smtp.Address.parse(addresses.for_mail(sender)?.as_str() else "")
     else fail error.new(500, "mail: set MAIL_FROM to the sender's address, such as app@example.com")
 
   Mailer { relay, sender: address }

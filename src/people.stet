@@ -12,11 +12,16 @@ import ../share/roles { Role }
 import ./access
 import ./account { UserName }
 import ./account_mail
+import ./addresses
 import ./state { database, State }
 
 // The first head housekeeper comes from the settings. If none can sign in, a new ADMIN_EMAIL adds
 // another, who can then disable the old ones.
 pub fn add_first_head() {
+  // The call below only finds an account that's spelled as the setting is.
+  address = (Env.get("ADMIN_EMAIL") else "").trim()
+  if addresses.names_for(database.members(), address).any(name => name != address) { return }
+
   members.add_admin_from_env_with(
     "ADMIN_EMAIL",
     "ADMIN_PASSWORD",
@@ -57,14 +62,23 @@ export query list(staff: Staff) -> List<Person> {
 // and Invitation's `save` is the transaction.
 export mutation invite(_: Staff, name: UserName, email: Text, role: Role) -> After<Invitation, ()> {
   account_mail.check_can_send()
-  After(Invitation { name, email, role })
+  address = addresses.from_field(email)
+  if addresses.for_mail(address) is none { fail addresses.not_an_address() }
+  After(Invitation { name, email: address, role })
 }
 
 data Invitation { name: UserName, email: Text, role: Role }
 
 Invitation is backend.Change {
   fn save(self, staff: Staff, edit db: State, edit tx: Tx) {
-    member = password_reset.invite(edit tx, @email, members.as_staff(staff), database)
+    names = addresses.names_for(tx.members, @email)
+    member = password_reset.invite(edit tx, names[0], members.as_staff(staff), database)
+
+    // server/members takes a few different letters for the same, such as σ and ς.
+    if not addresses.is_same_address(member.name, @email) {
+      fail calls.invalid("That's too like {member.name}, which has been invited.", field: "email")
+    }
+
     members.set_role(edit tx, member.id, @role.rank, members.as_staff(staff), database)
     db.names.put(member.id, @name)
     db.inviters.put(member.id, tx.user_id)

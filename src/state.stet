@@ -8,9 +8,9 @@ import server/store
 import ../share/linen { Kind }
 import ../share/roles { Role }
 import ../share/terms { Terms }
+import ./addresses { is_same_address }
 import ./entry { Entry, Stamp }
 import ./house_rules
-import ./laundry_emails { is_same_address }
 import ./on_record { covers_write_offs }
 import ./write_off { Pending, Proposal, WriteOff, shortage_key }
 

@@ -7,6 +7,7 @@ import server/jobs
 import server/mail
 import ./access
 import ./account
+import ./addresses
 import ./mail_settings { Mailer }
 import ./state { database, State }
 import ./write_off { Proposal }
@@ -60,8 +61,7 @@ pub fn send_queued() {
 fn deliver(mailer: Mailer, site_url: Href, job: jobs.Job<Notice>) {
   member = database.members().get(job.value.recipient_id) else return
   if access.side_spoken_for(database.state(), member) is none { return }
-  address =
-    smtp.Address.parse_international(member.name) else fail jobs.give_up(error.other("bad address"))
+  address = addresses.for_mail(member.name) else fail jobs.give_up(error.other("bad address"))
   link: Href = "{site_url}/write-offs"
   message = smtp.Mail {
     sender: smtp.Mailbox { name: "Back From the Laundry", address: mailer.sender },

@@ -91,3 +91,18 @@ pub view Porch(children: view()) {
 // An input and its label. If what's typed is refused, Stet puts the reason after the label, inside
 // the div.
 pub view Field(label: Str, ...input) {<div><label>{label} <input .../></label></div>}
+
+// This isn't type="email", since a browser refuses josé@ there, and turns weiß.example into
+// weiss.example. The server checks the address.
+pub view EmailField(label: Str, ...Field) {
+  <Field
+    label={label}
+    name="email"
+    inputmode="email"
+    autocapitalize="none"
+    autocorrect="off"
+    spellcheck="false"
+    required
+    ...
+  />
+}

@@ -7,7 +7,7 @@ import widgets/menus
 import widgets/toasts
 import ../../share/roles { Role }
 import ../../src/people { Person }
-import ./layout { Field, Shell }
+import ./layout { EmailField, Field, Shell }
 
 view PeopleScreen() at "/people" in Shell {
   live everyone = await Server.people.list()
@@ -143,7 +143,7 @@ view InviteDialog(on.close) {
     >
       <h2>"Invite someone"</h2>
       <Field label="Their name" name="name" required autocomplete="off"/>
-      <Field label="Their email" name="email" type="email" required autocomplete="off"/>
+      <EmailField label="Their email" data-never-store="" autocomplete="off"/>
       <label>
         "Their role"
         <select name="role">

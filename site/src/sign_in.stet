@@ -1,12 +1,12 @@
 // Signing in, which loads the page afresh at the same address.
 import ../../src/account
-import ./layout { Field }
+import ./layout { EmailField, Field }
 
 pub view SignInForm() {
   <div class="card stack sign-in">
     <h2>"Welcome"</h2>
     <form on.submit={await Server.account.sign_in(form)}>
-      <Field label="Email" name="email" type="email" required autocomplete="username"/>
+      <EmailField label="Email" autocomplete="username"/>
       <Field
         label="Password"
         name="password"
