@@ -4,7 +4,7 @@ import server/scenarios { TestClient, checkpoint, start, wait }
 import ../share/terms { Terms }
 import ./agreement
 import ./amending { cancel, recount }
-import ./counting { receive, send, tally }
+import ./counting { days_ago, receive, send, tally }
 import ./figures
 import ./laundry_emails { lenas_address, play_with_lena }
 import ./people { head, housekeeper, id_of, invited_at, laundry }
@@ -304,5 +304,56 @@ test "a loss is settled whole and once, even if the server crashes or its disk f
     expect sheets_owed(hana) is 15 | 8
     expect same_call.send(call)
     expect shares_shown(hana) == [[(1, 5), (2, 2)]] and not is_proposed(hana)
+  })
+}
+
+// ## Linen that was out before the log began
+
+const already_out = "linen that's already at the laundry"
+
+test "those who count are told to enter what's already out, until the first count" with test_tabs {
+  set_time_limit(2m)
+  play_with_lena(() => {
+    (hana, ann, lee) = (head(), housekeeper("Ann"), laundry())
+    if each(true, false) { set_terms(hana, Terms { due_days: 2 }) }
+    for is_empty in [true, false] {
+      for (person, counts) in [(hana, true), (ann, true), (lee, false)] {
+        tab = person.open_tab("/")
+        expect tab.screen().contains(already_out) == (counts and is_empty)
+        tab.visit("/receive")
+        expect tab.screen().contains(already_out) == (counts and is_empty)
+        tab.close()
+      }
+
+      if is_empty { _ = receive(ann, tally(0, towels: 1)) }
+    }
+  })
+}
+
+// The towels that are owed, extra and probably lost.
+fn towel_figures(person: TestClient) -> (Int, Int, Int) {
+  towels = copy person.send(Server.figures.overview()).kinds[1]
+  (towels.owed, towels.extra, towels.probably_lost)
+}
+
+test "the note about early linen leads to entering what was out, which shows the loss"
+    with test_tabs {
+  play_with_lena(() => {
+    ann = housekeeper("Ann")
+    for age in reverse 0..=40 {
+      _ = receive(ann, tally(age, towels: if age == 30 { 2 } else { 10 }))
+      _ = send(ann, tally(age, towels: 10))
+    }
+
+    tab = ann.open_tab("/")
+    expect towel_figures(ann) == (18, 10, 0)
+    expect tab.has_text(css(".early"), "Linen that was out before the log began can cause this.")
+    tab.click("enter it as bags dated the day that they left")
+    tab.type("Towels", "30")
+    tab.type("Sent on", "{days_ago(41)}")
+    tab.click("Log this bag")
+    tab.click("Overview")
+    expect towel_figures(ann) == (38, 0, 8)
+    expect tab.texts(css(".lost")) == ["0", "8", "0"] and tab.count(css(".early")) == 0
   })
 }
