@@ -65,7 +65,8 @@ Nobody joins without an invitation, and a visitor sees nothing. Nothing is saved
 - A bag is due once it has been out the usual days or more. A day's gap is what the bags due by then were still owed at its end, going by the counts dated up to it. Today's is as things stand.
 - Every write-off counts in every day's gap, whenever it was agreed. Its pieces are left out of their bag, and if that bag wasn't yet due, or hadn't left, they come off the gap instead. No gap is below 0.
 - If the period is over 31 days, its gaps are folded away until someone opens them.
-- The overview says that linen is coming back early if a delivery in the period was credited to a bag that wasn't due by the delivery's date.
+- The overview says that linen is coming back early if a delivery in the period was credited to a bag that wasn't due by the delivery's date. It names linen that was out before the log began as a possible cause, and tells those who count to enter it.
+- Until the first count, even one that's later canceled, the overview and the delivery form tell those who count to enter the linen that's already out.
 - If a change of time zone leaves a delivery dated after today, the gaps and the period count it as today's. A bag that's dated after today isn't due, even with 0 usual days.
 - The other side is emailed when a write-off is proposed, agreed or declined, but not when a proposal is withdrawn or lapses.
 - An invitation belongs to whoever last sent it. One from before senders were saved goes when any head housekeeper is disabled or given another role, even one who is only invited. Whoever did that is told the addresses, and accepted accounts stay.

@@ -9,6 +9,8 @@ Housekeepers count each bag out and each delivery in, and every return is credit
 
 Open http://127.0.0.1:8081 and sign in with those, as the head housekeeper. From the menu under your name, enter the terms, and then go to People to put in your own name and invite the others. Invite lena@laundry.example as the laundry contact, since only a contact whose address is in LAUNDRY_EMAILS can agree a write-off. The invitations' links are printed in the terminal.
 
+**Before counting the first delivery, enter any linen that's already at the laundry,** as bags dated the day that they left.
+
 To check it, run `stet prove --thorough` and `stet test --thorough --scripts`, which need Node 22.15 or later, Chromium and Python 3.
 
 ## What's probably lost
@@ -16,6 +18,7 @@ A bag is due once it has been out the usual days, and a day's gap is what the du
 
 The figure is an estimate, with these limits:
 - A laundry that's always a few pieces behind looks as if it had lost them.
+- The app only knows the linen that's in the log. If some was out before the log began and isn't entered, its return settles newer bags or shows as extra. Too little is then owed, a loss can be hidden, and linen seems to come back early. Entering it later puts the figures right, but a bag can only be dated 90 days back.
 - A new loss takes the whole period to show.
 - Linen that's back sooner than the usual days can hide a loss. So enter the laundry's quickest regular turnaround as the usual days. The overview says when linen is coming back early.
 

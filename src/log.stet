@@ -70,6 +70,9 @@ pub fn all_rows(db: State, now: Moment) -> List<LogRow> {
   rows
 }
 
+// A canceled count is still in the log.
+export query is_empty(_user: User, db: State) -> Bool { db.entries.size() == 0 }
+
 // A very long search or filter takes seconds. Checking every box takes under 150 bytes.
 const max_query_bytes = 2_000
 

@@ -124,10 +124,10 @@ test "everyone is told of early linen, and the head housekeeper is led to the te
     tab = hana.open_tab("/")
     expect tab.count(css(".early")) == 0
     set_terms(hana, Terms { due_days: 4 })
-    for other in [laundry(), housekeeper("Ann")] {
-      expect other.open_tab("/").texts(css(".early"))
-        == ["Linen is coming back early, which can hide a loss."]
-    }
+    note = "Linen is coming back early, which can hide a loss. Linen that was out before the log began can cause this."
+    expect laundry().open_tab("/").texts(css(".early")) == [note]
+    expect housekeeper("Ann").open_tab("/").texts(css(".early"))
+      == ["{note} If there was any, enter it as bags dated the day that they left."]
 
     wait(3s)
     tab.click("Check the usual days in the terms")
@@ -352,7 +352,7 @@ test "the note about early linen leads to entering what was out, which shows the
     tab.type("Towels", "30")
     tab.type("Sent on", "{days_ago(41)}")
     tab.click("Log this bag")
-    tab.click("Overview")
+    tab.click("Back From the Laundry")
     expect towel_figures(ann) == (38, 0, 8)
     expect tab.texts(css(".lost")) == ["0", "8", "0"] and tab.count(css(".early")) == 0
   })

@@ -8,7 +8,9 @@ import ../../share/linen { Direction, Pieces }
 import ../../share/settling { Share }
 import ../../src/counting { SameDayEntry }
 import ../../src/entry { Tally }
+import ../../src/log
 import ./layout { Shell }
+import ./parts { AlreadyOutAlert }
 import ./tally_fields { TallyFields }
 
 view SendScreen() at "/send" in Shell {
@@ -21,12 +23,14 @@ view SendScreen() at "/send" in Shell {
 
 view ReceiveScreen() at "/receive" in Shell {
   live today = await Server.counting.today()
+  live is_log_empty = await Server.log.is_empty()
 
   <title>"Count a delivery"</title>
   <hgroup>
     <h1>"Count a delivery"</h1>
     <p>"Just count what came back. Each piece settles the oldest bag that's owed one."</p>
   </hgroup>
+  if @is_log_empty { <AlreadyOutAlert/> }
   <CountForm direction={:delivery} today={@today}/>
 }
 

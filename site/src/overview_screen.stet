@@ -5,9 +5,10 @@ import extra/data_table
 import ../../src/account
 import ../../src/agreement
 import ../../src/figures { KindRow }
+import ../../src/log
 import ../../src/portions { Portion }
 import ./layout { Shell }
-import ./parts { Figure, KindName }
+import ./parts { AlreadyOutAlert, Figure, KindName }
 import ./probably_lost { ProbablyLost }
 import ./washing_line { WashingLine }
 
@@ -15,6 +16,7 @@ view OverviewScreen() at "/" in Shell {
   live me = await Server.account.me()
   live agreed = await Server.agreement.current()
   live overview = await Server.figures.overview()
+  live is_log_empty = await Server.log.is_empty()
 
   <header>
     <hgroup>
@@ -38,10 +40,11 @@ view OverviewScreen() at "/" in Shell {
       </span>
     </p>
   }
+  if @is_log_empty and @me.allowed.has(:count) { <AlreadyOutAlert/> }
   <ProbablyLost
     rows={@overview.kinds}
     is_back_early={@overview.is_back_early}
-    may_set_terms={@me.allowed.has(:manage)}
+    allowed={@me.allowed}
   />
   <WashingLine bags={@overview.bags} terms={@agreed.terms}/>
   <div class="columns">

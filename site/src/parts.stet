@@ -55,3 +55,14 @@ pub view StatusBadge(row: LogRow) {
 pub view PrintButton() {
   <button class="wide-only" on.click={Window.print()}><Icon name={icons.printer}/>"Print"</button>
 }
+
+// For those who count, while the log is empty.
+pub view AlreadyOutAlert() {
+  <p class="alert primary">
+    <span>
+      "Before you count a delivery, "
+      <a href="/send">"enter any linen that's already at the laundry"</a>
+      ", as bags dated the day that they left. Otherwise its return can hide a loss."
+    </span>
+  </p>
+}

@@ -1,8 +1,9 @@
 // The overview's figures for what's probably lost.
+import ../../src/access { Action }
 import ../../src/figures { KindRow }
 import ./parts { KindName }
 
-pub view ProbablyLost(rows: List<KindRow>, is_back_early: Bool, may_set_terms: Bool) {
+pub view ProbablyLost(rows: List<KindRow>, is_back_early: Bool, allowed: List<Action>) {
   live has_loss = rows.any(row => row.probably_lost > 0)
 
   <div class="probably-lost" class.has-loss={@has_loss}>
@@ -26,8 +27,11 @@ pub view ProbablyLost(rows: List<KindRow>, is_back_early: Bool, may_set_terms: B
     </dl>
     if is_back_early {
       <p class="early">
-        "Linen is coming back early, which can hide a loss."
-        if may_set_terms { " " <a href="/terms">"Check the usual days in the terms"</a> }
+        "Linen is coming back early, which can hide a loss. Linen that was out before the log began can cause this."
+        if allowed.has(:count) {
+          " If there was any, " <a href="/send">"enter it as bags dated the day that they left"</a> "."
+        }
+        if allowed.has(:manage) { " " <a href="/terms">"Check the usual days in the terms"</a> }
       </p>
     }
   </div>
