@@ -352,7 +352,7 @@ test "the note about early linen leads to entering what was out, which shows the
     tab.type("Towels", "30")
     tab.type("Sent on", "{days_ago(41)}")
     tab.click("Log this bag")
-    tab.click("Back From the Laundry")
+    tab.click("Overview")
     expect towel_figures(ann) == (38, 0, 8)
     expect tab.texts(css(".lost")) == ["0", "8", "0"] and tab.count(css(".early")) == 0
   })

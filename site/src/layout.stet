@@ -56,7 +56,7 @@ view Brand() {
 view SectionLink(section: Str, children: view()) {
   live is_current = (router.segments().first() else "") == section
 
-  <a href="/{section}" aria-current={if @is_current { "page" }}>
+  <a href={if section == "" { "/" } else { "/{section}" }} aria-current={if @is_current { "page" }}>
     children()
   </a>
 }
