@@ -1,0 +1,67 @@
+// A search of the log may be for a guest's name, which is as private as the note that has it.
+import test_tabs { BrowserTab, css, open_tab }
+import server/scenarios { TestClient, wait }
+import ./account { sign_in_by_form }
+import ./counting { send, tally }
+import ./main { play }
+import ./notes { write_note }
+import ./people { housekeeper, laundry }
+
+with scenarios, test_tabs
+
+const search_box = css("input[type=search]")
+
+// Ann signs in, and opens the log. Only Bag 1 has a note.
+fn anns_log() -> BrowserTab {
+  (ann, _) = (housekeeper("Ann"), laundry())
+  write_note(ann, send(ann, tally(2, sheets: 4)), "Mrs Okafor, wine stain")
+  _ = send(ann, tally(1, sheets: 4))
+  tab = open_tab("/")
+  sign_in_by_form(tab, "ann", "a-password")
+  tab.click("Log")
+  tab
+}
+
+fn search(tab: BrowserTab, words: Str) {
+  tab.type(search_box, words)
+  wait(2s)
+}
+
+fn titles(tab: BrowserTab) -> List<Text> { tab.texts(css(".row-link")) }
+
+// This has the address and the title too, as a browser's printout does.
+fn printout(tab: BrowserTab) -> Text {
+  tab.set_printing(true)
+  printed: Text = "{tab.title()} {tab.screen()}"
+  tab.set_printing(false)
+  printed
+}
+
+fn sign_out(tab: BrowserTab) {
+  tab.click("Account menu")
+  tab.click("Sign out")
+}
+
+test "a search outlasts opening a count, but isn't printed or left for the laundry" {
+  set_time_limit(2m)
+  play(() => {
+    tab = anns_log()
+    expect not printout(tab).contains("part of the log")
+    search(tab, "Okafor")
+    expect titles(tab) == ["Bag 1"] and not tab.address().contains("Okafor")
+    printed = printout(tab)
+    expect printed.contains("Bag 1") and printed.contains("part of the log")
+    expect not printed.contains("Okafor") and not printed.contains("Every bag")
+
+    tab.click("Bag 1")
+    tab.back()
+    expect tab.value(search_box) == "Okafor" and titles(tab) == ["Bag 1"]
+
+    sign_out(tab)
+    sign_in_by_form(tab, "lee", "a-password")
+    tab.back()
+    expect titles(tab) == ["Bag 2", "Bag 1"] and not tab.screen().contains("Okafor")
+    tab.back()
+    expect tab.address() == "/" and not tab.screen().contains("Okafor")
+  })
+}
