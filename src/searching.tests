@@ -1,11 +1,11 @@
 // A search of the log may be for a guest's name, which is as private as the note that has it.
-import test_tabs { BrowserTab, css, open_tab }
-import server/scenarios { TestClient, wait }
+import test_tabs { BrowserTab, TabStorageArea, css, open_tab }
+import server/scenarios { becomes_true, wait }
 import ./account { sign_in_by_form }
 import ./counting { send, tally }
 import ./main { play }
 import ./notes { write_note }
-import ./people { housekeeper, laundry }
+import ./people { head, housekeeper, id_of, laundry }
 
 with scenarios, test_tabs
 
@@ -63,5 +63,72 @@ test "a search outlasts opening a count, but isn't printed or left for the laund
     expect titles(tab) == ["Bag 2", "Bag 1"] and not tab.screen().contains("Okafor")
     tab.back()
     expect tab.address() == "/" and not tab.screen().contains("Okafor")
+  })
+}
+
+// What Ann does next.
+type Sequel =
+  | nothing
+  | opening
+  | sorting
+  | finding_none
+  | overfilling
+  | reloading
+  | leaving
+  | losing_the_network
+
+fn Sequel.play(self, tab: BrowserTab) {
+  match self {
+    :nothing => {}
+    :opening => tab.click("Bag 1")
+    :sorting => tab.click("Date")
+    :finding_none => search(tab, "Okafor zipper")
+    :overfilling => search(tab, "Okafor ".repeat(300))
+    :reloading => tab.reload()
+    :leaving => tab.click("Statement")
+    :losing_the_network => {
+      tab.set_network(:offline)
+      search(tab, "Okafor wine")
+      wait(1m)
+      tab.set_network(:ok)
+    }
+  }
+}
+
+// All that's printed or stored, or that anyone sees in the address.
+fn traces(tab: BrowserTab) -> Text {
+  var found = printout(tab)
+  for area in TabStorageArea.all {
+    for key in tab.stored_keys(area) { found.add(" {key} {tab.stored(area, key) else ""}") }
+  }
+
+  found
+}
+
+test "whatever follows a search, its words aren't printed, stored or shown to the next account" {
+  set_time_limit(10m)
+  (sequel, signs_out) = (each(Sequel.all), each(true, false))
+  play(() => {
+    tab = anns_log()
+    search(tab, "Okafor")
+    sequel.play(tab)
+    expect not traces(tab).contains("Okafor")
+    if signs_out {
+      sign_out(tab)
+    } else {
+      hana = head()
+      _ = hana.send(Server.people.set_disabled(id_of(hana, "ann"), true))
+      expect becomes_true(2m, () => tab.is_visible("Your session has ended."))
+      expect not traces(tab).contains("Okafor")
+    }
+
+    sign_in_by_form(tab, "lee", "a-password")
+    var has_seen_log = false
+    loop {
+      expect not "{tab.screen()} {traces(tab)}".contains("Okafor")
+      if tab.title() == "Log" { has_seen_log = true }
+      if has_seen_log and tab.address() == "/" { break }
+      tab.back()
+    }
   })
 }
