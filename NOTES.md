@@ -44,6 +44,7 @@ Nobody joins without an invitation, and a visitor sees nothing. Nothing is saved
 - A note that's shown or matched in the log is that count's own, as it's saved now.
 - A note never hides a count from a search. One that has each word in its title or its counter's name is always found.
 - Nothing tells the laundry what a note says, or that there is one: not a row, a search, the number found or the spreadsheet.
+- Nothing that's printed, or left in the browser for the next account, shows a word that was searched for.
 
 ## Other rules that a user would notice
 - There are three kinds (sheets, towels and pillowcases), one guesthouse and one laundry.
@@ -76,4 +77,5 @@ Nobody joins without an invitation, and a visitor sees nothing. Nothing is saved
 - A search finds a count, even a canceled one, if each word is somewhere in its title, its counter's name or its whole note. Capitals and accents are ignored, and part of a word is enough.
 - A search of the log, with its filters, is refused if it's over 2,000 bytes.
 - The spreadsheet leaves out canceled counts. Its last column has each count's whole note, and is empty for a write-off. A ' is put before whatever a spreadsheet would run as a formula or change as a number, such as =2+2 or 007.
-- A printout, of a count or of the log, leaves out the house notes.
+- A printout, of a count or of the log, leaves out the house notes. A printout of a search says only that it's part of the log.
+- A search's words are never in the page's address, and an older address that has them loses them. Back returns to a search, but a reload or a sign-out forgets it.

@@ -27,6 +27,12 @@ fn search(tab: BrowserTab, words: Str) {
   wait(2s)
 }
 
+// Typing it would send a query for each key.
+fn paste_too_much(tab: BrowserTab) {
+  tab.paste(search_box, "Okafor ".repeat(300))
+  wait(2s)
+}
+
 fn titles(tab: BrowserTab) -> List<Text> { tab.texts(css(".row-link")) }
 
 // This has the address and the title too, as a browser's printout does.
@@ -57,6 +63,8 @@ test "a search outlasts opening a count, but isn't printed or left for the laund
     tab.back()
     expect tab.value(search_box) == "Okafor" and titles(tab) == ["Bag 1"]
 
+    // Signing out replaces the screen that it's on, so this leaves the search in the history.
+    tab.click("Bag 1")
     sign_out(tab)
     sign_in_by_form(tab, "lee", "a-password")
     tab.back()
@@ -83,7 +91,7 @@ fn Sequel.play(self, tab: BrowserTab) {
     :opening => tab.click("Bag 1")
     :sorting => tab.click("Date")
     :finding_none => search(tab, "Okafor zipper")
-    :overfilling => search(tab, "Okafor ".repeat(300))
+    :overfilling => paste_too_much(tab)
     :reloading => tab.reload()
     :leaving => tab.click("Statement")
     :losing_the_network => {
@@ -123,12 +131,51 @@ test "whatever follows a search, its words aren't printed, stored or shown to th
     }
 
     sign_in_by_form(tab, "lee", "a-password")
-    var has_seen_log = false
-    loop {
-      expect not "{tab.screen()} {traces(tab)}".contains("Okafor")
-      if tab.title() == "Log" { has_seen_log = true }
-      if has_seen_log and tab.address() == "/" { break }
+    expect not "{tab.screen()} {traces(tab)}".contains("Okafor")
+    for _ in 0..if sequel is :opening | :leaving { 2 } else { 1 } {
       tab.back()
+      expect not "{tab.screen()} {traces(tab)}".contains("Okafor")
     }
+
+    expect tab.address() == "/"
+  })
+}
+
+test "Back finds each search again, and a link to the log begins with none" {
+  set_time_limit(2m)
+  play(() => {
+    tab = anns_log()
+    expect tab.attribute(search_box, "autocomplete") == "off"
+    search(tab, "Okafor")
+    tab.click("Bag 1")
+    tab.click("Log")
+    expect tab.value(search_box) == "" and titles(tab) == ["Bag 2", "Bag 1"]
+    search(tab, "bag 2")
+    for _ in 0..2 { tab.back() }
+    expect tab.value(search_box) == "Okafor" and titles(tab) == ["Bag 1"]
+    for _ in 0..2 { tab.forward() }
+    expect tab.value(search_box) == "bag 2" and titles(tab) == ["Bag 2"]
+    tab.click("Reset")
+    expect tab.address() == "/log" and titles(tab) == ["Bag 2", "Bag 1"]
+  })
+}
+
+test "a search that's too long says so, and can be shortened" {
+  play(() => {
+    tab = anns_log()
+    paste_too_much(tab)
+    expect tab.is_visible("That search is too long.")
+    search(tab, "wine")
+    expect titles(tab) == ["Bag 1"] and tab.count(css(".alert")) == 0
+  })
+}
+
+test "an older address loses its words, and keeps its order and page" {
+  play(() => {
+    tab = anns_log()
+    tab.visit("/log?search=Okafor&sort=date&page=2&page_size=1")
+    wait(1s)
+    expect not tab.screen().contains("Okafor") and titles(tab) == ["Bag 2"]
+    expect tab.address() == "/log?sort=date&page=2&page_size=1"
   })
 }

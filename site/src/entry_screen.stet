@@ -67,7 +67,8 @@ view LineName(line: Line) {
 view NoteForm(id: Int, note: NoteText) {
   var draft = Draft.of(note)
 
-  // The printout may go to the laundry, so it leaves this out.
+  // The printout may go to the laundry, so it leaves this out. With autocomplete on, the browser
+  // would save the note with the tab's history.
   <form
     class="screen-only"
     edits={edit @draft}
@@ -81,6 +82,7 @@ view NoteForm(id: Int, note: NoteText) {
       "House note"
       <textarea
         value={edit @draft}
+        autocomplete="off"
         placeholder="Rooms, stains or damage. The laundry can't see this."
       ></textarea>
     </label>

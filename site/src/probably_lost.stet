@@ -29,7 +29,8 @@ pub view ProbablyLost(rows: List<KindRow>, is_back_early: Bool, allowed: List<Ac
       <p class="early">
         "Linen is coming back early, which can hide a loss. Linen that was out before the log began can cause this."
         if allowed.has(:count) {
-          " If there was any, " <a href="/send">"enter it as bags dated the day that they left"</a> "."
+          " If there was any, "
+          <a href="/send">"enter it as bags dated the day that they left"</a> "."
         }
         if allowed.has(:manage) { " " <a href="/terms">"Check the usual days in the terms"</a> }
       </p>
