@@ -1,8 +1,5 @@
 # Notes
 
-## Open questions for the owner
-- Should the laundry see the house notes in the log? The ticket that put them there doesn't say, and the rule below keeps them for the guesthouse, since they may name a room or a guest. So the laundry's rows show no note, its search doesn't look in them, and its spreadsheet's "Note" column is empty.
-
 ## Rules that must always hold
 ### Who may see and do what
 | | Housekeeper | Head housekeeper | Laundry contact |
