@@ -1,5 +1,6 @@
-import test_tabs { css }
+import test_tabs { BrowserTab, css }
 import server/scenarios { TestClient, wait }
+import ./account { sign_in_by_form }
 import ./counting { receive, send, tally }
 import ./figures
 import ./main { play }
@@ -48,6 +49,51 @@ test "a tapped correction outlasts a reload, until it's left" with scenarios, te
     tab.click("Leave it")
     tab.click("Correct")
     expect tab.value("Sheets") == "10"
+  })
+}
+
+const reason = "Two were still in room 4"
+
+// What's in the open correction's fields.
+fn entered(tab: BrowserTab) -> List<Text> {
+  ["Sheets", "Sent on", "Reason"].map(label => tab.value(label))
+}
+
+test "an unfinished correction keeps its reason, for that bag and that account"
+    with scenarios, test_tabs {
+  set_time_limit(2m)
+  play(() => {
+    ann = housekeeper("Ann")
+    for _ in 0..2 { _ = send(ann, tally(5, sheets: 10)) }
+    tab = ann.open_tab("/log/1")
+    tab.click("Correct")
+    tab.type("Sheets", "8")
+    tab.type("Reason", reason)
+    tab.press("escape")
+    tab.click("Correct")
+    expect entered(tab) == ["8", "2027-02-24", reason]
+    tab.reload()
+    tab.click("Correct")
+    expect entered(tab) == ["8", "2027-02-24", reason]
+      and not tab.screen().contains("may not have been saved")
+
+    tab.visit("/log/2")
+    tab.click("Correct")
+    expect entered(tab) == ["10", "2027-02-24", ""]
+    for (name, expected) in [("hana", ""), ("ann", reason)] {
+      tab.press("escape")
+      tab.click("Account menu")
+      tab.click("Sign out")
+      sign_in_by_form(tab, name, "a-password")
+      tab.visit("/log/1")
+      tab.click("Correct")
+      expect tab.value("Reason") == expected
+    }
+
+    tab.click("Save the correction")
+    expect tab.texts(css(".amendments p"))[0] == "Corrected: {reason}"
+    tab.click("Correct")
+    expect entered(tab) == ["8", "2027-02-24", ""]
   })
 }
 
