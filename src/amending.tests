@@ -97,6 +97,35 @@ test "an unfinished correction keeps its reason, for that bag and that account"
   })
 }
 
+// This finds the fields by itself, so that it covers any that's added.
+test "each field of a correction is kept by itself, and goes when that's left or discarded"
+    with scenarios, test_tabs {
+  set_time_limit(5m)
+  (reloads, ending) = (each(true, false), each("Leave it", "Discard"))
+  play(() => {
+    hana = head()
+    tab = hana.open_tab("/log/{send(hana, tally(5, sheets: 10))}")
+    tab.click("Correct")
+    var labels = tab.screen().split('<').list()[1..].map(field => Text(field.cut(':').0))
+    labels.retain(label => label != "House note")  // which is behind the dialog
+    expect labels.size == tab.count(css("dialog :is(input, textarea, select)"))
+    saved = labels.map(label => tab.value(label))
+    for i, label in labels {
+      var typed = copy saved
+      typed[i] = if tab.attribute(label, "type") == "date" { "2027-02-20" } else { "7" }
+      tab.type(label, typed[i])
+      if reloads { tab.reload() } else { tab.press("escape") }
+      tab.click("Correct")
+      expect labels.map(it => tab.value(it)) == typed
+
+      tab.click(ending)
+      if reloads { tab.reload() } else { tab.press("escape") }
+      tab.click("Correct")
+      expect labels.map(it => tab.value(it)) == saved
+    }
+  })
+}
+
 test "a canceled delivery settles nothing until it's restored" with scenarios, test_tabs {
   play(() => {
     ann = housekeeper("Ann")
