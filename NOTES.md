@@ -49,7 +49,7 @@ Nobody joins without an invitation, and a visitor sees nothing. Nothing is saved
 - A bag's age is in calendar days, in the guesthouse's time zone. Counts keep their dates if that zone is changed, even one whose day hasn't yet begun there.
 - Pieces are in the wash until the laundry's usual days have passed, and then running late until they're missing. Those limits start at 3 and 14 days, and a change also applies to bags that are already out.
 - A count has up to 999 of each kind, and can be dated up to 90 days back. Entering or correcting one late changes the credits and statements that follow it.
-- An unfinished count or correction stays on the device, for that account, until it's saved or discarded. A count from an earlier day waits for "Continue here", and keeps that day's date.
+- An unfinished count or correction stays on the device, for that account, until it's saved or discarded. That includes a correction's reason. A count from an earlier day waits for "Continue here", and keeps that day's date.
 - Either side can propose a write-off, for one bag's shortage of one kind, however young. They can also propose to settle a kind's loss, from 1 up to its figure and 999 at most, naming no bag. Each shortage and each kind's loss has one proposal at a time, and the two never answer each other. A different number from either side replaces the proposal. Whoever names the other side's number is asked to confirm, since that's final.
 - A proposal lapses for good if its bag is no longer owed that many. One that names no bag does so as soon as the figure is below it, whether through a count, the terms or another write-off. Either sort lapses if its author is disabled or given another role. When the server starts, an open proposal by a contact who isn't listed lapses too, for good. A declined one stays, and so does a refusal that they gave.
 - Two addresses are the same, for signing in, resets, invitations and the laundry's list, if they differ in nothing but capitals and whether the domain has its xn-- spelling. A +tag or a look-alike letter makes another address, and weiß isn't weiss. Spaces round an address are dropped, and a blank entry in the list, as after a last comma, is skipped.

@@ -3,7 +3,7 @@ import server/access_test { Customer }
 import server/scenarios { TestClient, anonymous }
 import server/two_worlds
 import ./account
-import ./amending
+import ./amending { miscounted }
 import ./counting { days_ago, receive, send, tally }
 import ./main { play }
 import ./notes
@@ -63,8 +63,8 @@ test "only the head housekeeper can tell what someone's email address is" with s
 pub fn try_counting(outsider: TestClient, id: Int) {
   _ = outsider.post_call(Server.counting.day_so_far(:bag, days_ago(0)))
   _ = outsider.post_call(Server.counting.day_so_far(:bag, days_ago(20)))
-  fewer = Edit.of(tally(0, towels: 3), tally(0, towels: 2))
-  _ = outsider.post_call(Server.amending.correct(id, fewer, "Miscounted"))
+  fewer = miscounted(tally(0, towels: 3), tally(0, towels: 2))
+  _ = outsider.post_call(Server.amending.correct(id, fewer))
 }
 
 const not_for_visitors = "/_calls/* /linen-log.csv except /_calls/account/sign_in /_calls/reset/* /_calls/session /_calls/sign_out"

@@ -1,7 +1,8 @@
 // Putting a wrong count right. The entry keeps what it said before.
 import calls { Edit, Seen }
+import time
 import server/backend { Tx, User }
-import ../share/linen { Kind }
+import ../share/linen { Counts, Kind }
 import ./access
 import ./books
 import ./counting
@@ -9,20 +10,28 @@ import ./entry { Amendment, Change, Entry, Reason, Stamp, Tally }
 import ./state { State }
 import ./writing_off
 
+// All that the form has, so that the page keeps the reason with the numbers. It begins with none.
+pub data Correction { date: time.Date, counts: Counts, reason: Reason? = none }
+
+pub fn Correction.new(tally: Tally) -> Correction {
+  Correction { date: tally.date, counts: tally.counts }
+}
+
 export mutation correct(
   user: User,
   edit db: State,
   edit tx: Tx,
   id: Int,
-  change: Edit<Tally>,
-  reason: Reason,
-) -> Tally {
+  change: Edit<Correction>,
+) -> Correction {
   saved = access.entry_to_amend(db, user, tx, id)
   if saved.is_canceled() {
     fail calls.invalid("{saved.title()} has been canceled. Restore it first.")
   }
 
-  tally = change.over(saved.tally)
+  wanted = change.over(Correction(saved.tally))
+  reason = wanted.reason else fail calls.invalid("Give a reason.", field: "reason")
+  tally = Tally { date: wanted.date, counts: wanted.counts }
   if tally == saved.tally { fail calls.invalid("Change a number or the date first.") }
   if tally.counts.total() == 0 {
     fail calls.invalid("That leaves no pieces. Cancel the count instead.")
@@ -30,7 +39,7 @@ export mutation correct(
 
   if tally.date != saved.tally.date { counting.check_date(tally.date, books.today(db, tx.now)) }
   save(edit db, tx.now, id, amended(saved, tx, :corrected, tally, reason))
-  tally
+  Correction(tally)
 }
 
 // An entry as someone saw it. Every amendment adds 1 to `number`.

@@ -7,10 +7,14 @@ import ./main { play }
 import ./people { head, housekeeper, laundry }
 import ./story { story_lines }
 
+pub fn miscounted(was: Tally, now: Tally) -> Edit<Correction> {
+  Edit.of(Correction(was), Correction { ..Correction(now), reason: "Miscounted" })
+}
+
 pub fn recount(person: TestClient, id: Int, counted: Tally) {
   row = person.send(Server.story.of_entry(id)).row
-  change = Edit.of(Tally { date: row.date, counts: row.counts }, counted)
-  _ = person.send(Server.amending.correct(id, change, "Miscounted"))
+  change = miscounted(Tally { date: row.date, counts: row.counts }, counted)
+  _ = person.send(Server.amending.correct(id, change))
 }
 
 pub fn cancel(person: TestClient, id: Int) {
@@ -164,9 +168,8 @@ test "a screen that's out of date can't undo someone else's correction" with sce
     ann = housekeeper("Ann")
     bag = send(ann, tally(5, sheets: 10))
     recount(head(), bag, tally(5, sheets: 12))
-    stale = Edit.of(tally(5, sheets: 10), tally(5, sheets: 11))
-    expect ann.send(Server.amending.correct(bag, stale, "One more")) fails e
-      and e.code == "changed_elsewhere"
+    stale = miscounted(tally(5, sheets: 10), tally(5, sheets: 11))
+    expect ann.send(Server.amending.correct(bag, stale)) fails e and e.code == "changed_elsewhere"
     canceling =
       Server.amending.set_canceled(Seen.of(Revision { id: bag, number: 0 }), true, "Wrong")
     expect ann.send(canceling) fails e and e.code == "changed_elsewhere"
@@ -182,5 +185,24 @@ test "a correction can keep an old date, but can't be empty or in the future" wi
     expect recount(ann, bag, tally(90, sheets: 9)) fails e and e.message.contains("Change a number")
     expect recount(ann, bag, tally(90)) fails e and e.message.contains("Cancel the count instead")
     expect recount(ann, bag, tally(-2, sheets: 9)) fails e and e.message.contains("hasn't come yet")
+  })
+}
+
+test "a correction needs a reason, and a refusal is shown at its field" with scenarios, test_tabs {
+  play(() => {
+    ann = housekeeper("Ann")
+    bag = send(ann, tally(5, sheets: 10))
+    unexplained = Edit.of(Correction(tally(5, sheets: 10)), Correction(tally(5, sheets: 8)))
+    expect ann.send(Server.amending.correct(bag, unexplained)) fails e and e.field == "reason"
+
+    tab = ann.open_tab("/log/{bag}")
+    tab.click("Correct")
+    tab.type("Sent on", "2027-03-02")
+    for (typed, field) in [(" ", "Reason"), ("x".repeat(201)[..], "Reason"), (reason, "Sent on")] {
+      tab.type("Reason", typed)
+      tab.click("Save the correction")
+      wait(1s)
+      expect tab.count(css(".field-error")) == 1 and tab.attribute(field, "aria-invalid") == "true"
+    }
   })
 }

@@ -240,8 +240,8 @@ fn mutate(user: User, edit db: State, edit tx: saved_state.Tx, request: Request)
   match request {
     :record(direction, tally) => _ = counting.record(user, edit db, edit tx, direction, tally)
     :correct(id, tally) => {
-      change = Edit.of(db.entries.get(id)?.tally else panic("no such count"), tally)
-      _ = amending.correct(user, edit db, edit tx, id, change, "Miscounted")
+      change = amending.miscounted(db.entries.get(id)?.tally else panic("no such count"), tally)
+      _ = amending.correct(user, edit db, edit tx, id, change)
     }
     :set_canceled(id, is_canceled) => {
       seen = Seen.of(Revision(id, db.entries.get(id) else panic("no such count")))

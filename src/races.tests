@@ -7,7 +7,7 @@ import server/scenarios { Call, Reply, TestClient }
 import ../share/roles { Role }
 import ../share/terms { Terms }
 import ./agreement
-import ./amending { Revision }
+import ./amending { Revision, miscounted }
 import ./counting { send, tally }
 import ./figures
 import ./log
@@ -55,8 +55,8 @@ fn Rival.call(self, hana: TestClient, lee: TestClient) -> Call {
     :withdrawing => lee.new_call(Server.writing_off.withdraw(seen))
     :delivering => hana.new_call(Server.counting.record(:delivery, tally(0, sheets: 4)))
     :recounting => {
-      fewer = Edit.of(tally(20, sheets: 5), tally(20, sheets: 1))
-      hana.new_call(Server.amending.correct(1, fewer, "Miscounted"))
+      fewer = miscounted(tally(20, sheets: 5), tally(20, sheets: 1))
+      hana.new_call(Server.amending.correct(1, fewer))
     }
     :canceling => {
       bag = Seen.of(Revision { id: 1, number: 0 })

@@ -5,8 +5,7 @@ import editing { Draft }
 import icons { Icon }
 import locale
 import widgets/dialog
-import ../../src/amending
-import ../../src/entry { Tally }
+import ../../src/amending { Correction }
 import ../../src/log { LogRow }
 import ../../src/story { ShownAmendment, Story }
 import ./layout { Field }
@@ -23,7 +22,7 @@ pub view CorrectButton(row: LogRow) {
 }
 
 view CorrectionDialog(row: LogRow, on.close) {
-  var draft = Draft.of(Tally { date: row.date, counts: row.counts })
+  var draft = Draft.of(Correction { date: row.date, counts: row.counts })
 
   <dialog.Dialog aria-label="Correct {row.title}" on.close={on.close()}>
     <form
@@ -35,8 +34,8 @@ view CorrectionDialog(row: LogRow, on.close) {
       }
     >
       <h2>"Correct {row.title}"</h2>
-      <TallyFields tally={edit @draft} direction={row.direction}/>
-      <ReasonField/>
+      <TallyFields counts={edit @draft.counts} date={edit @draft.date} direction={row.direction}/>
+      <ReasonField value={edit @draft.reason}/>
       <drafts.Autosave name="correction"/>
       <footer>
         <button
@@ -72,7 +71,7 @@ pub view CancelButton(told: Story) {
       >
         <h2>"{@verb} this count?"</h2>
         <p>"A canceled count stays in the log, but is left out of every figure."</p>
-        <ReasonField/>
+        <ReasonField name="reason"/>
         <footer>
           <button type="button" on.click={@is_open = false}>"Leave it"</button>
           <button class={if @is_canceling { "danger" } else { "primary" }}>
@@ -84,13 +83,13 @@ pub view CancelButton(told: Story) {
   }
 }
 
-view ReasonField() {
+view ReasonField(...Field) {
   <Field
     label="Reason"
-    name="reason"
     placeholder="The laundry can read this too"
     autocomplete="off"
     required
+    ...
   />
 }
 

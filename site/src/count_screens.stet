@@ -53,7 +53,7 @@ view CountForm(direction: Direction, today: time.Date) {
     if @day is some(day) {
       for earlier in day.logged { <AlreadyLogged earlier={earlier}/> }
     }
-    <TallyFields tally={edit @draft} direction={direction}>
+    <TallyFields counts={edit @draft.counts} date={edit @draft.date} direction={direction}>
       view hint(kind) {
         if direction is :delivery and @day?.owed.get(Int(kind)) is some(shortages) {
           "{preview(shortages, tally_fields.typed(@draft, kind))}"

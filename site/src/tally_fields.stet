@@ -2,24 +2,28 @@
 import browser
 import editing { Draft }
 import icons { Icon }
-import ../../share/linen { Direction, Kind, Pieces }
+import time
+import ../../share/linen { Counts, Direction, Kind, Pieces }
 import ../../src/entry { Tally }
 import ./layout { Field }
 import ./parts { KindName }
 
 // `hint` is drawn under each kind's name.
-pub view TallyFields(edit tally: Draft<Tally>, direction: Direction, hint: view(Kind)) {
+pub view TallyFields(
+  edit counts: Draft<Counts>,
+  edit date: Draft<time.Date>,
+  direction: Direction,
+  hint: view(Kind),
+) {
   <div class="counters">
-    <Counter kind={:sheets} pieces={edit @tally.counts.sheets}>hint(Kind.sheets)</Counter>
-    <Counter kind={:towels} pieces={edit @tally.counts.towels}>hint(Kind.towels)</Counter>
-    <Counter kind={:pillowcases} pieces={edit @tally.counts.pillowcases}>
-      hint(Kind.pillowcases)
-    </Counter>
+    <Counter kind={:sheets} pieces={edit @counts.sheets}>hint(Kind.sheets)</Counter>
+    <Counter kind={:towels} pieces={edit @counts.towels}>hint(Kind.towels)</Counter>
+    <Counter kind={:pillowcases} pieces={edit @counts.pillowcases}>hint(Kind.pillowcases)</Counter>
   </div>
   <Field
     label={if direction is :bag { "Sent on" } else { "Delivered on" }}
     type="date"
-    value={edit @tally.date}
+    value={edit @date}
     required
   />
 }
