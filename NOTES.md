@@ -67,7 +67,7 @@ Nobody joins without an invitation, and a visitor sees nothing. Nothing is saved
 - Until the first count, even one that's later canceled, the overview and the delivery form tell those who count to enter the linen that's already out.
 - If a change of time zone leaves a delivery dated after today, the gaps and the period count it as today's. A bag that's dated after today isn't due, even with 0 usual days.
 - The other side is emailed when a write-off is proposed, agreed or declined, but not when a proposal is withdrawn or lapses.
-- An invitation belongs to whoever last sent it. One from before senders were saved goes when any head housekeeper is disabled or given another role, even one who is only invited. Whoever did that is told the addresses, and accepted accounts stay.
+- An invitation belongs to whoever last sent it. One from before senders were saved goes when "Disable" or a change of role is used on any head housekeeper, even one who is only invited. Whoever did that is told the addresses, and accepted accounts stay.
 - There are no quotas on proposals, their mail or corrections. Everyone is invited, and a nuisance can be disabled.
 - A screen that was already loading when someone was disabled or demoted may still be answered, for up to about five seconds. Even then, the laundry gets no note.
 - A count's row in the log shows two lines of its note at most, skipping blank ones. A note that's all blank counts as none.

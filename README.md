@@ -40,6 +40,7 @@ The figure is an estimate, with these limits:
 - The account that consented for the laundry has a listed address, and a contact who isn't listed never makes, answers or withdraws a proposal. No account changes the list.
 - People only count and agree in their own name, and only agree for their own side. Only the other side declines a proposal, and nobody can revive it in its author's name. That only its own side withdraws one is only tested.
 - The laundry never counts or writes a note. Only a head housekeeper changes someone else's count or name, or sets the terms.
+- Nobody is saved as an invitation's sender but whoever made that change. That inviting someone saves a sender is only tested.
 - No count is given a date in the future.
 - A write-off takes no more than its bag is still owed, going by the counts that have been entered when it's agreed.
 - A settled loss is for no more than the figure, and its shares are all saved in one change, and add up to the agreed quantity.
@@ -51,22 +52,24 @@ The figure is an estimate, with these limits:
 - No request changes the list of the laundry's addresses. Starting with a new list leaves the log, the write-offs and the terms as they were.
 - The app never uses Stet's calls for changing an account's address, setting someone's password for them, or handing over an invitation without mailing it.
 
-**Where the proofs stop.** They assume that saved data is read back as it was saved. They say nothing of a call that ends in an internal error, or of how the page shows the server's answers. Finding today's date from the clock and the time zone is only tested. Reading LAUNDRY_EMAILS and matching an address against it are only tested too.
+**Where the proofs stop.** They assume that saved data is read back as it was saved. They say nothing of a call that ends in an internal error, or of how the page shows the server's answers. Finding today's date from the clock and the time zone is only tested. Reading LAUNDRY_EMAILS and telling whether two addresses are the same are only tested too.
 
-**Checked on every save, but not proved:** that no count is empty, and that the caller still has the role that their call began with. The proofs above go by that role. That the author of the laundry's proposal is still listed is checked each time that one is agreed, and the proof of consent rests on that check.
+**Checked on every save, but not proved:** that no count is empty, that an open invitation's sender, if known, is a head housekeeper who isn't disabled, and that the caller still has the role that their call began with. The proofs above go by that role. That the author of the laundry's proposal is still listed is checked each time that one is agreed, and the proof of consent rests on that check.
 
 **Everything else is only tested,** including the page, the rest of the log's rows, each entry's story, the lists of shortages, losses and write-offs, the delivery form's preview, the lapsing of proposals, the note that linen is back early, the spreadsheet and its notes, the mail, and that a valid request is accepted.
 - Drawn histories, in which the terms change and the contact leaves the list and returns, go through the real mutations and through a piece-by-piece model. The two have to agree on each refusal, and on the overview, the shortages, the losses with their gaps, the open proposals, the stories, the preview, the statements and the spreadsheet's monthly totals. They use up to 14 agreed days, and up to five pieces of a kind in each count.
-- People act at once in some 200 orders for each of five races. One sets an agreement against eight things that could overtake it, and another the settling of a loss against six.
+- People act at once in some 200 orders for each of six races. One sets an agreement against eight things that could overtake it, another the settling of a loss against six, and a third the disabling of a head housekeeper against her invitations.
 - Ten kinds of change and six of query are each overtaken by every change of role.
 - Someone who has left is refused by every route that needs an account, and is sent no more mail.
+- Drawn histories of invitations, roles and disabling say which links should still work. Every pair of ten spellings of an address goes through the list, signing in, resets and invitations.
+- A search's words are looked for on the printout, in the address, in the page's storage and on the next account's screens, in Chromium.
 - Other tests cover stale screens, interrupted counts, lost replies, crashes, leaks of notes and email addresses, and a log of 7,300 counts with a note of 1,000 characters on each, and up to 365 agreed days.
 
 **Whoever runs the server, or can read the laundry's mail, is trusted.** The first can list any address, and the second can set the password of the laundry's account. Either could agree for the laundry. A write-off that's already agreed stands whoever agreed it, so check the address beside it.
 
 ## Finding your way around
 - share/settling.stet, src/ledger.stet and src/books.stet work out what's owed, and src/losses.stet what's probably lost. No figure is saved, only the log and the write-offs.
-- src/state.stet has the data and its rules, and src/access.stet says who may do what. src/laundry_emails.stet reads the list of the laundry's addresses.
+- src/state.stet has the data and its rules, and src/access.stet says who may do what. src/laundry_emails.stet reads the list of the laundry's addresses, and src/addresses.stet says when two are the same.
 - src/on_record.stet says what the saved rows mean to the claims, src/running_totals.stet has the lemmas behind the gaps, and src/model.tests is the tests' plain version of the app.
 - site/src/ has a file for each screen.
 
