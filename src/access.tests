@@ -3,14 +3,14 @@ import server/access_test { Customer }
 import server/scenarios { TestClient, anonymous }
 import server/two_worlds
 import ./account
-import ./amending { miscounted }
-import ./counting { days_ago, receive, send, tally }
-import ./main { play }
 import ./notes
-import ./people { head, housekeeper, invited, laundry }
+import ./people
 import ./statements
 import ./story
-import ./writing_off { Position, haggle, oldest_shortage }
+import ./writing_off { Position }
+import ./helpers/cast { head, housekeeper, invited, laundry, play }
+import ./helpers/readings { oldest_shortage }
+import ./helpers/steps { days_ago, haggle, receive, send, tally, try_counting }
 
 // Everyone works on the same log, so this doesn't keep users apart. It finds each export by itself,
 // and fails if a role can use one that isn't meant for it, or if someone who has left still can.
@@ -57,14 +57,6 @@ test "only the head housekeeper can tell what someone's email address is" with s
     haggle(hana, lee)
     for outsider in [bo, lee, anonymous()] { try_counting(outsider, 1) }
   })
-}
-
-// Makes two more calls that the tests for leaks can't make up, whether or not they're refused.
-pub fn try_counting(outsider: TestClient, id: Int) {
-  _ = outsider.post_call(Server.counting.day_so_far(:bag, days_ago(0)))
-  _ = outsider.post_call(Server.counting.day_so_far(:bag, days_ago(20)))
-  fewer = miscounted(tally(0, towels: 3), tally(0, towels: 2))
-  _ = outsider.post_call(Server.amending.correct(id, fewer))
 }
 
 const not_for_visitors = "/_calls/* /linen-log.csv except /_calls/account/sign_in /_calls/reset/* /_calls/session /_calls/sign_out"

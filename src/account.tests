@@ -1,32 +1,7 @@
-import test_tabs { BrowserTab, open_tab }
-import server/scenarios { Checkpoint, TestClient, anonymous, as_user, becomes_true, last_as_reply }
-import ./main { play }
-import ./people { head, housekeeper, laundry }
+import test_tabs { open_tab }
+import server/scenarios
 import ./reset
-
-// A mailbox is a whole address, or else a name at example.com.
-pub fn address_of(mailbox: Str) -> Text {
-  if mailbox.has('@') { Text(mailbox) } else { "{mailbox.lower_ascii()}@example.com" }
-}
-
-// Returns the code at the end of the link in the newest mail to them.
-pub fn mailed_code(mailbox: Str, since: Checkpoint) -> Text {
-  to_them: Text = "MAIL {address_of(mailbox)}"
-  expect becomes_true(20s, () => not since.outgoing_calls(to_them).is_empty())
-  line = copy last_as_reply(since.outgoing_calls(to_them)).body.lines()[0]
-  Text(line.cut('#').1 else line)
-}
-
-pub fn signed_in(mailbox: Str) -> TestClient {
-  signing_in = Server.account.sign_in(address_of(mailbox), "a-password")
-  as_user(mailbox).with_login(anonymous().post_call(signing_in))
-}
-
-pub fn sign_in_by_form(tab: BrowserTab, mailbox: Str, password: Str) {
-  tab.type("Email", address_of(mailbox))
-  tab.type("Password", password)
-  tab.click("Sign in")
-}
+import ./helpers/cast { head, housekeeper, laundry, mailed_code, play, sign_in_by_form }
 
 test "signing in takes the right password, which its owner can change" with scenarios, test_tabs {
   play(() => {

@@ -2,15 +2,17 @@ import test_tabs { BrowserTab, css, open_tab }
 import server/saved_state
 import server/scenarios { Checkpoint, anonymous, as_user, checkpoint, start, wait }
 import ../share/roles { Role }
-import ./account { mailed_code, sign_in_by_form, signed_in }
-import ./counting { send, tally }
-import ./main { play_with, usual_settings }
-import ./people { head, id_of }
+import ./account
+import ./main
+import ./people
 import ./reset
 import ./shortages
 import ./state { database }
-import ./write_off_mail { latest_news }
-import ./writing_off { five_missing, says }
+import ./helpers/cast {
+  head, id_of, latest_news, mailed_code, play_with, sign_in_by_form, signed_in, usual_settings,
+}
+import ./helpers/samples { five_missing }
+import ./helpers/steps { says, send, tally }
 
 with scenarios
 

@@ -1,7 +1,6 @@
 import test_tabs { css }
 import server/scenarios
-import ./main { play }
-import ./people { head, housekeeper, laundry }
+import ./helpers/cast { head, housekeeper, laundry, play }
 
 test "the head housekeeper sets the terms, and the laundry reads them" with scenarios, test_tabs {
   play(() => {

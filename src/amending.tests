@@ -1,26 +1,10 @@
 import test_tabs { BrowserTab, css }
-import server/scenarios { TestClient, wait }
-import ./account { sign_in_by_form }
-import ./counting { receive, send, tally }
+import server/scenarios { wait }
 import ./figures
-import ./main { play }
-import ./people { head, housekeeper, laundry }
-import ./story { story_lines }
-
-pub fn miscounted(was: Tally, now: Tally) -> Edit<Correction> {
-  Edit.of(Correction(was), Correction { ..Correction(now), reason: "Miscounted" })
-}
-
-pub fn recount(person: TestClient, id: Int, counted: Tally) {
-  row = person.send(Server.story.of_entry(id)).row
-  change = miscounted(Tally { date: row.date, counts: row.counts }, counted)
-  _ = person.send(Server.amending.correct(id, change))
-}
-
-pub fn cancel(person: TestClient, id: Int) {
-  seen = Seen.of(person.send(Server.story.of_entry(id)).revision)
-  person.send(Server.amending.set_canceled(seen, true, "Logged twice"))
-}
+import ./story
+import ./helpers/cast { head, housekeeper, laundry, play, sign_in_by_form }
+import ./helpers/readings { story_lines }
+import ./helpers/steps { cancel, miscounted, receive, recount, send, tally }
 
 test "a correction changes the credits, and the laundry sees what it was"
     with scenarios, test_tabs {

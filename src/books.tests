@@ -8,7 +8,7 @@ import ../share/roles { Role }
 import ../share/terms { Standing, Terms }
 import ./agreement
 import ./amending { Revision }
-import ./counting { days_ago }
+import ./counting
 import ./entry { Tally }
 import ./figures { KindRow }
 import ./losses { Estimate }
@@ -20,6 +20,8 @@ import ./story
 import ./write_off { Side }
 import ./writing_off { Position }
 import ./laundry_emails
+import ./helpers/fakes { lee_id, tx_by }
+import ./helpers/steps { days_ago, miscounted, receive, send, tally }
 
 test "whatever is counted, corrected and agreed, every figure is the model's" (steps: [Step; 28]) {
   set_time_limit(2m)
@@ -75,11 +77,8 @@ fn play_both(steps: [Step]) {
 
 // This is the log that src/losses.tests begins with.
 fn seven_bags(brought: [Int]) -> List<Request> {
-  List.filled_by(7, i => Request.record(:bag, counting.tally(21 - 3 * i, sheets: 20)))
-    + List.filled_by(
-      6,
-      i => Request.record(:delivery, counting.tally(18 - 3 * i, sheets: brought[i])),
-    )
+  List.filled_by(7, i => Request.record(:bag, tally(21 - 3 * i, sheets: 20)))
+    + List.filled_by(6, i => Request.record(:delivery, tally(18 - 3 * i, sheets: brought[i])))
 }
 
 fn sheets_gaps_after(requests: [Request]) -> List<Int> {
@@ -97,7 +96,7 @@ test "a share from the newest bag also comes off the gaps from before it left" {
   loss = Subject { bag: none, kind: :sheets }
   settling: List<Request> = [
     :agree(:guesthouse, loss, 5),
-    :record(:delivery, counting.tally(0, sheets: 17)),
+    :record(:delivery, tally(0, sheets: 17)),
     :agree(:laundry, loss, 5),
   ]
   expect sheets_gaps_after(seven_bags([15, 20, 20, 20, 20, 20]) + settling)
@@ -218,7 +217,7 @@ fn ann() -> User { backend.fake_user("ann") }
 fn App.accepts(edit self, request: Request) -> Bool {
   (name, role): (Text, Role) = match request {
     :agree(side, _, _) | :decline(side, _) | :withdraw(side, _) => if side is :laundry {
-      (state.lee_id(), Role.laundry)
+      (lee_id(), Role.laundry)
     } else {
       ("hana", Role.head)
     }
@@ -228,7 +227,7 @@ fn App.accepts(edit self, request: Request) -> Bool {
   }
 
   @now += 1s  // A fake Tx has no counter, so only the time keeps its ids apart.
-  var db = copy @db, tx = state.tx_by(name, @now, role.rank)
+  var db = copy @db, tx = tx_by(name, @now, role.rank)
   mutate(backend.fake_user(name), edit db, edit tx, request) catch _ { return false }
   saved_state.run_rules(@db, db, edit tx)
   expect tx.broken_rule is none
@@ -240,7 +239,7 @@ fn mutate(user: User, edit db: State, edit tx: saved_state.Tx, request: Request)
   match request {
     :record(direction, tally) => _ = counting.record(user, edit db, edit tx, direction, tally)
     :correct(id, tally) => {
-      change = amending.miscounted(db.entries.get(id)?.tally else panic("no such count"), tally)
+      change = miscounted(db.entries.get(id)?.tally else panic("no such count"), tally)
       _ = amending.correct(user, edit db, edit tx, id, change)
     }
     :set_canceled(id, is_canceled) => {

@@ -1,29 +1,13 @@
 import calls { Edit }
 import tasks
 import test_tabs { css }
-import server/scenarios { TestClient, anonymous, kill, start, wait }
+import server/scenarios { anonymous, kill, start, wait }
 import ../share/terms { Terms }
 import ./agreement
-import ./amending { cancel }
-import ./main { play }
-import ./people { head, housekeeper, laundry }
-import ./races { Lag }
 import ./story
-
-// A scene starts on this day.
-pub fn days_ago(days: Int) -> time.Date { time.Date.of(2027, 3, 1)?.plus_days(-days) else never }
-
-pub fn tally(age: Int, sheets: Int = 0, towels: Int = 0, pillowcases: Int = 0) -> Tally {
-  Tally { date: days_ago(age), counts: Counts { sheets, towels, pillowcases } }
-}
-
-pub fn send(counter: TestClient, counted: Tally) -> Int {
-  counter.send(Server.counting.record(:bag, counted))
-}
-
-pub fn receive(counter: TestClient, counted: Tally) -> Int {
-  counter.send(Server.counting.record(:delivery, counted))
-}
+import ./helpers/cast { head, housekeeper, laundry, play }
+import ./helpers/racing { Lag }
+import ./helpers/steps { cancel, days_ago, receive, send, tally }
 
 test "a bag is logged once, even if it's sent again after the server is killed" with scenarios {
   play(() => {

@@ -1,29 +1,12 @@
 import calls { Edit }
-import test_tabs { BrowserTab, css }
-import server/scenarios { TestClient, becomes_true, wait }
+import test_tabs { css }
+import server/scenarios { becomes_true, wait }
 import ../share/terms { Terms }
 import ./agreement
-import ./counting { receive, send, tally }
-import ./losses { log_seven_bags }
-import ./main { play }
-import ./people { head, housekeeper, laundry }
-import ./writing_off { says }
-
-// With 3 days to come back and 14 until they're missing, this leaves a bag on each side of both
-// limits, and 2 extra pillowcases that don't settle Bag 4. The deliveries' ids are 3 and 5.
-pub fn log_a_fortnight(ann: TestClient) {
-  _ = send(ann, tally(15, sheets: 10, towels: 8))
-  _ = send(ann, tally(14, sheets: 6, towels: 7, pillowcases: 4))
-  _ = receive(ann, tally(10, sheets: 11, towels: 4, pillowcases: 1))
-  _ = send(ann, tally(4, sheets: 20))
-  _ = receive(ann, tally(4, towels: 1, pillowcases: 5))
-  _ = send(ann, tally(3, sheets: 1, pillowcases: 30))
-}
-
-// The figures in one row of the screen's table, counting from 1.
-pub fn row_figures(tab: BrowserTab, row: Int) -> Text {
-  tab.texts(css("tbody tr:nth-of-type({row}) .figure")).join(" ")
-}
+import ./helpers/cast { head, housekeeper, laundry, play }
+import ./helpers/readings { row_figures }
+import ./helpers/samples { log_a_fortnight, log_seven_bags }
+import ./helpers/steps { receive, says, send, tally }
 
 test "the overview sorts what's owed by age, and keeps the extras apart" with scenarios, test_tabs {
   play(() => {

@@ -5,12 +5,15 @@ import server/rules
 import server/saved_state
 import server/scenarios { TestClient, anonymous, checkpoint, kill, set_peer, start, wait }
 import ../share/roles { Role }
-import ./account { address_of, mailed_code, signed_in }
-import ./main { play, usual_settings }
-import ./races { Lag, race }
+import ./account
+import ./main
 import ./state { database }
-import ./people { head, id_of, invited }
+import ./people
 import ./reset
+import ./helpers/cast {
+  address_of, head, id_of, invited, mailed_code, play, signed_in, usual_settings,
+}
+import ./helpers/racing { Lag, race }
 
 with scenarios
 

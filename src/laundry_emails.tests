@@ -1,17 +1,16 @@
 import calls { Edit }
 import test_tabs { BrowserTab, css }
 import server/scenarios { TestClient, checkpoint, power_loss, run_command, start, wait }
-import ./counting { receive, send, tally }
 import ./figures
-import ./main { play_with }
-import ./people { head, id_of, invited, invited_at }
+import ./main
+import ./people
 import ./shortages
-import ./write_off_mail { latest_news }
-import ./writing_off { oldest_shortage, says }
-
-pub const lenas_address = "lena@laundry.example"
-
-pub fn play_with_lena(scene: fn()) { play_with(["LAUNDRY_EMAILS={lenas_address}"], scene) }
+import ./writing_off
+import ./helpers/cast {
+  head, id_of, invited, invited_at, latest_news, lenas_address, play_with, play_with_lena,
+}
+import ./helpers/readings { oldest_shortage }
+import ./helpers/steps { receive, says, send, tally }
 
 // Bag 1 took 10 sheets 20 days ago, and 4 came back. Returns the head housekeeper and Lena.
 fn six_missing() -> (TestClient, TestClient) {

@@ -1,4 +1,4 @@
-import ./counting { days_ago }
+import ./helpers/steps { days_ago }
 
 type Few = Int where 0 <= it <= 6
 data Step { direction: Direction, age: Few, quantity: Few }

@@ -1,11 +1,9 @@
 import test_tabs { BrowserTab, css }
 import server/scenarios { becomes_true, kill, start }
-import ./amending { cancel }
-import ./counting { send, tally }
-import ./figures { log_a_fortnight, row_figures }
-import ./main { play }
-import ./notes { log_with_notes, longest_note, tricky_note, write_note }
-import ./people { head, housekeeper, laundry }
+import ./helpers/cast { head, housekeeper, laundry, play }
+import ./helpers/readings { row_figures }
+import ./helpers/samples { log_a_fortnight, log_with_notes, longest_note, tricky_note }
+import ./helpers/steps { cancel, send, tally, write_note }
 
 test "the log lists every count, newest first, with what became of it" with scenarios, test_tabs {
   play(() => {

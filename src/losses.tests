@@ -1,49 +1,23 @@
-import calls { Edit, Seen }
+import calls { Seen }
 import test_tabs { css }
 import server/scenarios { TestClient, checkpoint, start, wait }
 import ../share/terms { Terms }
-import ./agreement
-import ./amending { cancel, recount }
-import ./counting { days_ago, receive, send, tally }
 import ./figures
-import ./laundry_emails { lenas_address, play_with_lena }
-import ./people { head, housekeeper, id_of, invited_at, laundry }
+import ./people
 import ./shortages
 import ./statements
-import ./story { story_lines }
-import ./write_off_mail { latest_news }
-import ./writing_off { Position, says }
+import ./writing_off { Position }
+import ./helpers/cast {
+  head, housekeeper, id_of, latest_news, laundry, lena, lenas_address, play_with_lena,
+}
+import ./helpers/readings { first_loss, gaps_shown, shares_shown, sheets_lost, story_lines }
+import ./helpers/samples { log_seven_bags }
+import ./helpers/steps { cancel, days_ago, receive, recount, says, send, set_terms, settles, tally }
 
 with scenarios
 
-// A bag of 20 sheets left every third day, from 21 days ago until 3 days ago. Each but the last was
-// followed 3 days later by a delivery, unless that's 0 here. `parts` splits each bag into several.
-pub fn log_seven_bags(hana: TestClient, brought: [Int] = [15, 20, 20, 20, 20, 20], parts: Int = 1) {
-  for age in [21, 18, 15, 12, 9, 6, 3] {
-    for _ in 0..parts { _ = send(hana, tally(age, sheets: 20 / parts)) }
-  }
-
-  for i, sheets in brought {
-    if sheets > 0 { _ = receive(hana, tally(18 - 3 * i, sheets: sheets)) }
-  }
-}
-
-pub fn sheets_lost(person: TestClient) -> Int {
-  person.send(Server.figures.overview()).kinds[0].probably_lost
-}
-
-// These are for the first kind that has a loss, and end with today's.
-pub fn gaps_shown(person: TestClient) -> List<Int> {
-  person.send(Server.shortages.probably_lost())[0].estimate.gaps.map(gap => gap.pieces)
-}
-
 fn is_back_early(person: TestClient) -> Bool {
   person.send(Server.figures.overview()).is_back_early
-}
-
-pub fn set_terms(hana: TestClient, wanted: Terms) {
-  saved = hana.send(Server.agreement.current()).terms
-  _ = hana.send(Server.agreement.change(Edit.of(saved, wanted)))
 }
 
 test "a loss that newer bags keep making up is probably lost, however the bags are split" {
@@ -137,25 +111,9 @@ test "everyone is told of early linen, and the head housekeeper is led to the te
 
 // ## Settling
 
-pub fn lena() -> TestClient { invited_at(lenas_address, "Lena", :laundry).0 }
-
-pub fn first_loss(person: TestClient) -> Seen<Position> {
-  Seen.of(person.send(Server.shortages.probably_lost())[0].position)
-}
-
-pub fn settles(person: TestClient, quantity: Int) {
-  _ = person.send(Server.writing_off.agree(first_loss(person), quantity))
-}
-
 fn is_proposed(person: TestClient) -> Bool { first_loss(person).value.proposal_id is not none }
 
 fn sheets_owed(person: TestClient) -> Int { person.send(Server.figures.overview()).kinds[0].owed }
-
-// Each write-off's bags, by number, with their shares. The newest write-off comes first.
-pub fn shares_shown(person: TestClient) -> List<List<(Int, Int)>> {
-  person.send(Server.shortages.written_off())
-    .map(row => row.shares.map(it => (it.bag.number, Int(it.quantity))))
-}
 
 test "a proposal outlives a delivery, and its pieces come from the bags that are owed by then" {
   play_with_lena(() => {

@@ -1,32 +1,7 @@
-// Scenes run the real main on a simulated network, disk and clock.
 import test_tabs { css }
 import server/scenarios
-import ./account { address_of }
-import ./people { head, housekeeper, laundry }  // so that stet eval has them
-import ./writing_off { five_missing }
-
-// Whoever a scene makes a contact at one of these mailboxes speaks for the laundry.
-const contacts: [Str] = ["lee", "max", "dee", "laundry-avocet", "laundry-bittern"]
-
-// Starts the server and runs a scene.
-pub fn play(scene: fn()) {
-  play_with(["LAUNDRY_EMAILS={contacts.map(address_of).join(",")}"], scene)
-}
-
-pub fn play_with(more_settings: [Str], scene: fn()) {
-  scenarios.run(main, settings: usual_settings() + more_settings, scene)
-}
-
-// Put any settings that the server always needs here, as in "LIMIT=5".
-pub fn usual_settings() -> List<Text> {
-  [
-    "ADMIN_EMAIL=hana@example.com",
-    "ADMIN_PASSWORD=a-password",
-    "SMTP={scenarios.mail_relay_address("smtp")}",
-    "MAIL_FROM=app@example.com",
-    "SITE_URL=https://app.example",
-  ]
-}
+import ./helpers/cast { play }
+import ./helpers/samples { five_missing }
 
 test "each link in the bar leads to its screen, and no screen has a dead link"
     with scenarios, test_tabs {

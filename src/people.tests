@@ -1,32 +1,9 @@
-// Scenes get their people from `head`, `housekeeper` and `laundry`.
-import test_tabs { css, open_tab }
-import server/scenarios { TestClient, anonymous, checkpoint }
-import ./account { address_of, mailed_code, signed_in }
-import ./main { play }
+import test_tabs { css }
+import server/scenarios { anonymous, checkpoint }
+import ./account
 import ./people
 import ./reset
-
-// The settings in `play` add the first head housekeeper.
-pub fn head() -> TestClient { signed_in("hana") }
-pub fn housekeeper(name: Str) -> TestClient { invited(name, :housekeeper).0 }
-pub fn laundry() -> TestClient { invited("Lee", :laundry).0 }
-
-// Returns someone whom the head housekeeper has invited, and their account's id.
-pub fn invited(name: Str, role: Role) -> (TestClient, Text) {
-  invited_at(name.lower_ascii(), name, role)
-}
-
-pub fn invited_at(mailbox: Str, name: Str, role: Role) -> (TestClient, Text) {
-  (hana, since) = (head(), checkpoint())
-  hana.send(Server.people.invite(name, address_of(mailbox), role))
-  anonymous().send(Server.reset.set_password(mailed_code(mailbox, since), "a-password"))
-  (signed_in(mailbox), id_of(hana, mailbox))
-}
-
-pub fn id_of(staff: TestClient, mailbox: Str) -> Text {
-  everyone = staff.send(Server.people.list())
-  copy (everyone.first_where(it => it.email == address_of(mailbox)) else panic("not listed")).id
-}
+import ./helpers/cast { head, id_of, invited, laundry, mailed_code, play, signed_in }
 
 test "the head housekeeper invites a deputy, demotes them, and disables them"
     with scenarios, test_tabs {

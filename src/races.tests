@@ -7,33 +7,22 @@ import server/scenarios { Call, Reply, TestClient }
 import ../share/roles { Role }
 import ../share/terms { Terms }
 import ./agreement
-import ./amending { Revision, miscounted }
-import ./counting { send, tally }
+import ./amending { Revision }
+import ./counting
 import ./figures
 import ./log
-import ./losses { first_loss, log_seven_bags, settles, shares_shown }
-import ./main { play }
 import ./notes
-import ./people { head, invited }
+import ./people
 import ./story
-import ./writing_off { five_missing, oldest_shortage, says }
+import ./writing_off
 import ./shortages
+import ./helpers/cast { head, id_of, invited, laundry, play }
+import ./helpers/racing { Lag, race }
+import ./helpers/readings { first_loss, oldest_shortage, shares_shown }
+import ./helpers/samples { five_missing, log_seven_bags }
+import ./helpers/steps { miscounted, says, send, settles, tally }
 
 with scenarios
-
-// How many milliseconds someone waits before they press the button.
-pub type Lag = Int where 0 <= it <= 20
-
-// Returns whether each call was accepted.
-pub fn race(racers: [Call], lags: [Lag]) -> List<Bool> {
-  statuses = tasks.map_index(racers.size, i => {
-    scenarios.wait(1ms * lags[i])
-    racers[i].send().status()
-  })
-
-  expect statuses.all(status => status < 500)
-  statuses.map(status => status < 300)
-}
 
 // What may happen just as Hana agrees to Lee's proposal to write off 3 of 5 sheets.
 type Rival =
@@ -62,7 +51,7 @@ fn Rival.call(self, hana: TestClient, lee: TestClient) -> Call {
       bag = Seen.of(Revision { id: 1, number: 0 })
       hana.new_call(Server.amending.set_canceled(bag, true, "Logged twice"))
     }
-    :disabling => hana.new_call(Server.people.set_disabled(people.id_of(hana, "lee"), true))
+    :disabling => hana.new_call(Server.people.set_disabled(id_of(hana, "lee"), true))
   }
 }
 
@@ -139,7 +128,7 @@ fn LossRival.ending(self, is_hana_first: Bool) -> Ending {
 }
 
 fn settle_against(rival: LossRival, lags: [Lag]) -> Ending {
-  (hana, lee) = (head(), people.laundry())
+  (hana, lee) = (head(), laundry())
   log_seven_bags(hana)
   settles(lee, 5)
   says(lee, 5)
@@ -198,7 +187,7 @@ test "a contact who becomes a head housekeeper mid-call doesn't speak for the la
     (hana, lee) = five_missing()
     _ = overtaken(
       lee.new_call(Server.writing_off.agree(oldest_shortage(lee), 5)),
-      hana.new_call(Server.people.set_role(people.id_of(hana, "lee"), :head)),
+      hana.new_call(Server.people.set_role(id_of(hana, "lee"), :head)),
     )
 
     says(hana, 5)
@@ -283,7 +272,7 @@ test "a held query only shows what its caller may still see" {
     (hana, (dee, dee_id)) = (head(), invited("Dee", was))
     bag = send(hana, tally(0, sheets: 5))
     _ = hana.send(Server.notes.write(bag, Edit.of("", "Room 4")))
-    says(people.laundry(), 1)
+    says(laundry(), 1)
     says(hana, 1)
     readings: List<(Call, Text, List<Role>)> = [
       (dee.new_call(Server.story.of_entry(bag)), "Bag 1", Role.all),

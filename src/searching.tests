@@ -1,11 +1,9 @@
 // A search of the log may be for a guest's name, which is as private as the note that has it.
 import test_tabs { BrowserTab, TabStorageArea, css, open_tab }
 import server/scenarios { becomes_true, wait }
-import ./account { sign_in_by_form }
-import ./counting { send, tally }
-import ./main { play }
-import ./notes { write_note }
-import ./people { head, housekeeper, id_of, laundry }
+import ./people
+import ./helpers/cast { head, housekeeper, id_of, laundry, play, sign_in_by_form }
+import ./helpers/steps { send, tally, write_note }
 
 with scenarios, test_tabs
 

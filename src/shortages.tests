@@ -1,13 +1,11 @@
 import calls { Seen }
 import test_tabs { css }
 import server/scenarios { becomes_true, wait }
-import ./counting { receive, send, tally }
-import ./figures { log_a_fortnight }
-import ./losses { first_loss, log_seven_bags, settles, shares_shown }
-import ./main { play }
-import ./people { head, housekeeper, invited, laundry }
-import ./story { story_lines }
-import ./writing_off { five_missing, says }
+import ./writing_off
+import ./helpers/cast { head, housekeeper, invited, laundry, play }
+import ./helpers/readings { first_loss, shares_shown, story_lines }
+import ./helpers/samples { five_missing, log_a_fortnight, log_seven_bags }
+import ./helpers/steps { receive, says, send, settles, tally }
 
 with scenarios
 

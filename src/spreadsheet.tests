@@ -1,13 +1,11 @@
 import time
 import server/scenarios { TestClient, anonymous, wait }
-import ./amending { cancel, recount }
-import ./counting { receive, send, tally }
-import ./main { play }
-import ./notes { log_with_notes, longest_note, tricky_note, write_note }
-import ./people { head, laundry }
-import ./writing_off { five_missing, says }
+import ./helpers/cast { head, laundry, play }
+import ./helpers/samples { five_missing, log_with_notes, longest_note, tricky_note }
+import ./helpers/steps { cancel, receive, recount, says, send, tally, write_note }
 
 // Adds up one kind's column, as a bookkeeper would, over the rows of that month that say `what`.
+// This isn't among the helpers, since `sheet_of` is private.
 pub fn month_total(db: State, month: time.YearMonth, what: Str, kind: Kind) -> Int {
   var sheet = sheet_of(db, _ => ""), total = 0
   for line in sheet.take_text().replace("\"", "").lines() {

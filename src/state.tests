@@ -1,35 +1,19 @@
 // These tests break each rule in `State.rules` on purpose. The mutations never do, so nothing else
 // would notice if a rule were weakened or removed.
 import clock
-import ./counting { days_ago, tally }
 import ./entry { Amendment }
 import ./write_off { Consent, Proposal, Refusal, Side }
+import ./helpers/fakes { lee_id, tx_by }
+import ./helpers/steps { days_ago, tally }
 
 fn bag_by(user_id: Str) -> Entry {
   counted = Stamp { user_id, at: Moment.epoch() }
   Entry { direction: :bag, number: 1, tally: tally(20, sheets: 5), counted }
 }
 
-// A new State, in which Lee's address is the laundry's.
+// A new State, in which Lee's address is the laundry's. This isn't among the helpers, since only
+// this module can build a State.
 pub fn with_lee_listed() -> State { State { laundry_emails: ["lee@example.com"] } }
-
-// Only Lee has an account. A new FakeRandom gives it the same id each time.
-pub fn accounts(lees_role: Int = Role.laundry.rank) -> members.Members {
-  with Random = clock.FakeRandom.new() {
-    var tx = saved_state.fake_tx("", Moment.epoch())
-    lee = members.add_account(edit tx, "lee@example.com", members.no_password(), database)
-    members.set_role(edit tx, lee.id, lees_role, members.allowed_by_app(), database)
-    tx.members
-  }
-}
-
-pub fn lee_id() -> Text { copy accounts().list().items[0].id }
-
-pub fn tx_by(user_id: Str, now: Moment, role: Int) -> saved_state.Tx {
-  var tx = saved_state.fake_tx(user_id, now, role)
-  tx.members = if user_id == lee_id() { accounts(role) } else { accounts() }
-  tx
-}
 
 // Ann has sent one bag, of 5 sheets.
 fn one_bag() -> State {

@@ -3,12 +3,10 @@ import test_tabs { BrowserTab, css }
 import server/scenarios
 import ../share/terms { Terms }
 import ./agreement
-import ./amending { cancel, recount }
-import ./counting { receive, send, tally }
-import ./figures { log_a_fortnight, row_figures }
-import ./main { play }
-import ./people { head, laundry }
-import ./writing_off { five_missing, says }
+import ./helpers/cast { head, laundry, play }
+import ./helpers/readings { row_figures }
+import ./helpers/samples { five_missing, log_a_fortnight }
+import ./helpers/steps { cancel, receive, recount, says, send, tally }
 
 // These are what was owed, sent, returned, written off and owed in the end, and then the extras.
 fn rows(tab: BrowserTab) -> List<Text> { List.filled_by(6, i => row_figures(tab, i + 1)) }

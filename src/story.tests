@@ -1,14 +1,8 @@
-import test_tabs { BrowserTab, css }
+import test_tabs
 import server/scenarios
-import ./figures { log_a_fortnight, row_figures }
-import ./main { play }
-import ./people { housekeeper }
-
-// Each line of the entry's table, without its date.
-pub fn story_lines(tab: BrowserTab) -> List<Text> {
-  names = tab.texts(css(".what"))
-  List.filled_by(names.size, i => Text("{names[i]}: {row_figures(tab, i + 1)}"))
-}
+import ./helpers/cast { housekeeper, play }
+import ./helpers/readings { story_lines }
+import ./helpers/samples { log_a_fortnight }
 
 test "a bag shows which deliveries settled it, and a delivery which bags"
     with scenarios, test_tabs {

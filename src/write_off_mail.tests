@@ -1,14 +1,10 @@
-import server/scenarios { Checkpoint, checkpoint, last_as_reply, set_peer, start, wait }
-import ./account { address_of }
-import ./main { play }
-import ./people { housekeeper, invited }
-import ./writing_off { five_missing, oldest_shortage, says }
-
-pub fn latest_news(since: Checkpoint, mailbox: Str) -> Text {
-  wait(5s)
-  mails = since.outgoing_calls("MAIL {address_of(mailbox)}")
-  if mails.is_empty() { "" } else { Text(last_as_reply(mails).body.lines()[0]) }
-}
+import server/scenarios { checkpoint, set_peer, start, wait }
+import ./people
+import ./writing_off
+import ./helpers/cast { housekeeper, invited, latest_news, play }
+import ./helpers/readings { oldest_shortage }
+import ./helpers/samples { five_missing }
+import ./helpers/steps { says }
 
 test "only the other side's people are told of a proposal or an answer" with scenarios {
   play(() => {

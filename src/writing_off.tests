@@ -1,42 +1,19 @@
-import calls { ExportCall }
+import calls
 import tasks
 import server/scenarios { TestClient }
 import ../share/roles { Role }
-import ./amending { cancel, recount }
-import ./counting { receive, send, tally }
+import ./counting
 import ./figures
-import ./main { play }
-import ./people { head, housekeeper, invited, laundry }
-import ./races { Lag }
+import ./people
 import ./shortages
+import ./helpers/cast { housekeeper, id_of, invited, play }
+import ./helpers/fakes { lee_id, tx_by }
+import ./helpers/racing { Lag }
+import ./helpers/readings { oldest_shortage }
+import ./helpers/samples { five_missing }
+import ./helpers/steps { agreeing, cancel, receive, recount, says, send, tally }
 
 with scenarios
-
-// Sends 5 sheets 20 days ago, and returns the head housekeeper and the laundry's contact.
-pub fn five_missing() -> (TestClient, TestClient) {
-  hana = head()
-  _ = send(hana, tally(20, sheets: 5))
-  (hana, laundry())
-}
-
-pub fn oldest_shortage(person: TestClient) -> Seen<Position> {
-  Seen.of(person.send(Server.shortages.list())[0].position)
-}
-
-fn agreeing(person: TestClient, quantity: Int) -> ExportCall<Bool> {
-  Server.writing_off.agree(oldest_shortage(person), quantity)
-}
-
-pub fn says(person: TestClient, quantity: Int) { _ = person.send(agreeing(person, quantity)) }
-
-// Has the laundry make each of its calls, which the tests for leaks can't make up by themselves.
-pub fn haggle(hana: TestClient, lee: TestClient) {
-  _ = send(hana, tally(20, sheets: 5))
-  says(hana, 5)
-  lee.send(Server.writing_off.decline(oldest_shortage(lee), "No"))
-  says(lee, 1)
-  lee.send(Server.writing_off.withdraw(oldest_shortage(lee)))
-}
 
 fn sheets_owed(person: TestClient) -> Int { person.send(Server.figures.overview()).kinds[0].owed }
 
@@ -92,7 +69,7 @@ test "someone who changes sides can't agree to their own proposal" {
   play(() => {
     (hana, lee) = five_missing()
     says(lee, 5)
-    _ = hana.send(Server.people.set_role(people.id_of(hana, "lee"), :head))
+    _ = hana.send(Server.people.set_role(id_of(hana, "lee"), :head))
     says(lee, 5)
     expect sheets_owed(hana) == 5
   })
@@ -124,7 +101,7 @@ test "a proposal that no longer stands can't be agreed to" {
   play(() => {
     (hana, lee) = five_missing()
     says(lee, 4)
-    (stale, lee_id) = (agreeing(hana, 4), people.id_of(hana, "lee"))
+    (stale, lee_id) = (agreeing(hana, 4), id_of(hana, "lee"))
     match each(Meanwhile.all) {
       :withdrawn => lee.send(Server.writing_off.withdraw(oldest_shortage(lee)))
       :declined => hana.send(Server.writing_off.decline(oldest_shortage(hana), "Look again"))
@@ -189,9 +166,9 @@ test "a write-off is made once, even if the server crashes or its disk fails" {
 
 // A change of role drops a person's proposals, so no scene gets this far.
 test "one account can't agree for both sides, even if its proposal outlives its role" {
-  (user, now) = (backend.fake_user(state.lee_id()), Clock.now())
-  var db = state.with_lee_listed(), as_head = state.tx_by(user.id, now, Role.head.rank)
-  var as_laundry = state.tx_by(user.id, now, Role.laundry.rank)
+  (user, now) = (backend.fake_user(lee_id()), Clock.now())
+  var db = state.with_lee_listed(), as_head = tx_by(user.id, now, Role.head.rank)
+  var as_laundry = tx_by(user.id, now, Role.laundry.rank)
   bag = counting.record(user, edit db, edit as_head, :bag, tally(20, sheets: 5))
   bag_id = each(some(bag), none)
   unanswered = Position { bag_id, kind: :sheets, owed: 5, proposal_id: none }

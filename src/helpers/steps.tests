@@ -1,0 +1,89 @@
+// What people do in a scene, without opening the page.
+import calls { Edit, ExportCall, Seen }
+import time
+import server/scenarios { TestClient }
+import ../../share/linen { Counts }
+import ../../share/terms { Terms }
+import ../agreement
+import ../amending { Correction }
+import ../counting
+import ../entry { Tally }
+import ../notes
+import ../story
+import ../writing_off
+import ./readings { first_loss, oldest_shortage }
+
+// ## Counts
+
+// A scene starts on this day.
+pub fn days_ago(days: Int) -> time.Date { time.Date.of(2027, 3, 1)?.plus_days(-days) else never }
+
+pub fn tally(age: Int, sheets: Int = 0, towels: Int = 0, pillowcases: Int = 0) -> Tally {
+  Tally { date: days_ago(age), counts: Counts { sheets, towels, pillowcases } }
+}
+
+pub fn send(counter: TestClient, counted: Tally) -> Int {
+  counter.send(Server.counting.record(:bag, counted))
+}
+
+pub fn receive(counter: TestClient, counted: Tally) -> Int {
+  counter.send(Server.counting.record(:delivery, counted))
+}
+
+pub fn miscounted(was: Tally, now: Tally) -> Edit<Correction> {
+  Edit.of(Correction(was), Correction { ..Correction(now), reason: "Miscounted" })
+}
+
+pub fn recount(person: TestClient, id: Int, counted: Tally) {
+  row = person.send(Server.story.of_entry(id)).row
+  change = miscounted(Tally { date: row.date, counts: row.counts }, counted)
+  _ = person.send(Server.amending.correct(id, change))
+}
+
+pub fn cancel(person: TestClient, id: Int) {
+  seen = Seen.of(person.send(Server.story.of_entry(id)).revision)
+  person.send(Server.amending.set_canceled(seen, true, "Logged twice"))
+}
+
+// ## Notes and terms
+
+pub fn write_note(writer: TestClient, id: Int, text: Str) {
+  saved = writer.send(Server.notes.of_entry(id)) else panic("they may not read notes")
+  _ = writer.send(Server.notes.write(id, Edit.of(saved, text)))
+}
+
+pub fn set_terms(hana: TestClient, wanted: Terms) {
+  saved = hana.send(Server.agreement.current()).terms
+  _ = hana.send(Server.agreement.change(Edit.of(saved, wanted)))
+}
+
+// ## Write-offs
+
+pub fn agreeing(person: TestClient, quantity: Int) -> ExportCall<Bool> {
+  Server.writing_off.agree(oldest_shortage(person), quantity)
+}
+
+pub fn says(person: TestClient, quantity: Int) { _ = person.send(agreeing(person, quantity)) }
+
+pub fn settles(person: TestClient, quantity: Int) {
+  _ = person.send(Server.writing_off.agree(first_loss(person), quantity))
+}
+
+// ## For the tests of leaks
+
+// Has the laundry make each of its calls, which the tests for leaks can't make up by themselves.
+pub fn haggle(hana: TestClient, lee: TestClient) {
+  _ = send(hana, tally(20, sheets: 5))
+  says(hana, 5)
+  lee.send(Server.writing_off.decline(oldest_shortage(lee), "No"))
+  says(lee, 1)
+  lee.send(Server.writing_off.withdraw(oldest_shortage(lee)))
+}
+
+// Makes two more calls that the tests for leaks can't make up, whether or not they're refused.
+pub fn try_counting(outsider: TestClient, id: Int) {
+  _ = outsider.post_call(Server.counting.day_so_far(:bag, days_ago(0)))
+  _ = outsider.post_call(Server.counting.day_so_far(:bag, days_ago(20)))
+  fewer = miscounted(tally(0, towels: 3), tally(0, towels: 2))
+  _ = outsider.post_call(Server.amending.correct(id, fewer))
+}
