@@ -8,7 +8,7 @@ import ./people
 import ./statements
 import ./story
 import ./writing_off { Position }
-import ./helpers/cast { head, housekeeper, invited, laundry, play }
+import ./helpers/cast { head, housekeeper, invited, laundry, play, unlisted_contact }
 import ./helpers/readings { oldest_shortage }
 import ./helpers/steps { days_ago, haggle, receive, send, tally, try_counting }
 
@@ -21,7 +21,7 @@ test "each role is kept to its own routes" with scenarios {
 
 test "someone who leaves loses their own records, and everyone else keeps them" with scenarios {
   play(() => {
-    ((hana, lee), (dee, dee_id)) = ((head(), laundry()), with_records("Dee"))
+    ((hana, lena), (dee, dee_id)) = ((head(), laundry()), with_records("Dee"))
     retrying = dee.with_header("idempotency-key", "note")
     calls_of_theirs = [
       dee.new_call(Server.story.of_entry(1)),
@@ -35,9 +35,9 @@ test "someone who leaves loses their own records, and everyone else keeps them" 
     for call in calls_of_theirs { expect call.send().status() == 401 }
     expect anonymous().send(Server.account.sign_in("dee@example.com", "a-password")) fails _
 
-    expect lee.send(Server.story.of_entry(1)).counted.name == "Dee"
+    expect lena.send(Server.story.of_entry(1)).counted.name == "Dee"
     expect hana.send(Server.notes.of_entry(1)) == "Torn"
-    expect oldest_shortage(lee).value.proposal_id is none
+    expect oldest_shortage(lena).value.proposal_id is none
   })
 }
 
@@ -46,16 +46,16 @@ test "someone who leaves loses their own records, and everyone else keeps them" 
 test "only the head housekeeper can tell what someone's email address is" with scenarios {
   set_time_limit(5m)
   two_worlds.run(play, worlds => {
-    (hana, lee, bo) = (head(), laundry(), housekeeper("bo"))
+    (hana, lena, bo) = (head(), laundry(), housekeeper("bo"))
     _ = worlds.secretly_either(
       owner: hana,
-      outsiders: [copy bo, copy lee, anonymous()],
+      outsiders: [copy bo, copy lena, anonymous()],
       () => hana.post_call(Server.people.invite("Ann", "ann@example.com", :housekeeper)),
       () => hana.post_call(Server.people.invite("Ann", "amy@example.com", :housekeeper)),
     )
 
-    haggle(hana, lee)
-    for outsider in [bo, lee, anonymous()] { try_counting(outsider, 1) }
+    haggle(hana, lena)
+    for outsider in [bo, lena, anonymous()] { try_counting(outsider, 1) }
   })
 }
 
@@ -66,8 +66,8 @@ const not_for_laundry = "/_calls/counting/* /_calls/amending/* /_calls/notes/wri
 fn set_up_users(name: Str) -> Customer {
   (ann, signed_out, hana) = (housekeeper(name), housekeeper("old-{name}"), head())
   expect signed_out.post("/_calls/sign_out", "").status() == 204
-  (lee, _) = invited("laundry-{name}", :laundry)
-  (unlisted, _) = invited("unlisted-{name}", :laundry)
+  (contact, _) = invited("laundry-{name}", :laundry)
+  unlisted = unlisted_contact("unlisted-{name}")
 
   // `leavers` tests that no more mail is sent, but skips shared routes, which here is all of them.
   // So someone else has already gone, and has to be refused everywhere.
@@ -76,13 +76,13 @@ fn set_up_users(name: Str) -> Customer {
   _ = hana.send(Server.people.set_disabled(gone_id, true))
   _ = ann.send(Server.statements.of_month(days_ago(20).year_month()))
   Customer {
-    people: [copy ann, copy lee],
+    people: [copy ann, copy contact],
     staff: [copy hana],
     staff_only: ["/_calls/people/*", "/_calls/agreement/change"],
     refused: [
       (signed_out, "/_calls/account/me"),
       (ann, not_for_housekeepers),
-      (lee, not_for_laundry),
+      (contact, not_for_laundry),
       (unlisted, "{not_for_laundry} {not_for_housekeepers}"),
       (gone, not_for_visitors),
     ],

@@ -20,9 +20,10 @@ test "signing in takes the right password, which its owner can change" with scen
 // These changes aren't made in the role of whoever is signed in, which mustn't count as losing it.
 test "anyone can reset a password or sign in on a browser that's already signed in" with scenarios {
   play(() => {
-    (hana, lee) = (head(), laundry())
+    (hana, lena) = (head(), laundry())
     scenarios.wait(11m)  // An address is sent at most one link in ten minutes.
-    (browser, name, since) = ([hana, lee][each(0, 1)], each("hana", "lee"), scenarios.checkpoint())
+    (browser, name, since) =
+      ([hana, lena][each(0, 1)], each("hana", "lena"), scenarios.checkpoint())
     browser.send(Server.reset.send_link("{name}@example.com"))
     if each(true, false) {
       browser.send(Server.reset.set_password(mailed_code(name, since), "a-password"))

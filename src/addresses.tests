@@ -9,7 +9,8 @@ import ./reset
 import ./shortages
 import ./state { database }
 import ./helpers/cast {
-  head, id_of, latest_news, mailed_code, play_with, sign_in_by_form, signed_in, usual_settings,
+  head, id_of, latest_news, mailed_code, play, play_with, sign_in_by_form, signed_in,
+  usual_settings,
 }
 import ./helpers/samples { five_missing }
 import ./helpers/steps { says, send, tally }
@@ -171,7 +172,7 @@ test "two addresses are the same only if they differ in capitals or a domain's s
 
 // server/members takes these for one name, though they're two domains.
 test "an invitation isn't sent to an earlier one whose name is nearly the same" {
-  play_with([], () => {
+  play(() => {
     (hana, since) = (head(), checkpoint())
     hana.send(Server.people.invite("Al", "al@οδος.example", :laundry))
     expect recipients(since).size == 1
@@ -182,7 +183,7 @@ test "an invitation isn't sent to an earlier one whose name is nearly the same" 
 }
 
 test "spaces round an address are dropped, and what isn't one is refused" {
-  play_with([], () => {
+  play(() => {
     (hana, since) = (head(), checkpoint())
     hana.send(Server.people.invite("Al", " al@example.com ", :laundry))
     anonymous().send(Server.reset.send_link(" hana@example.com "))
@@ -215,7 +216,7 @@ test "spaces round an address are dropped, and what isn't one is refused" {
 }
 
 test "the sender's domain can have an accent, and an accent before the @ is refused" {
-  play_with(["MAIL_FROM={hanas[0]}", "LAUNDRY_EMAILS=lee@example.com"], () => {
+  play_with(["MAIL_FROM={hanas[0]}"], () => {
     since = checkpoint()
     says(five_missing().0, 5)
     wait(5s)

@@ -20,7 +20,7 @@ import ./story
 import ./write_off { Side }
 import ./writing_off { Position }
 import ./laundry_emails
-import ./helpers/fakes { lee_id, tx_by }
+import ./helpers/fakes { lena_id, tx_by }
 import ./helpers/steps { days_ago, miscounted, receive, send, tally }
 
 test "whatever is counted, corrected and agreed, every figure is the model's" (steps: [Step; 28]) {
@@ -209,7 +209,7 @@ fn short_targets(expected: Model) -> List<Target> {
 
 // ## The app
 
-data App { db: State = state.with_lee_listed(), now: Moment = days_ago(0).start_of_day() + 9h }
+data App { db: State = state.with_lena_listed(), now: Moment = days_ago(0).start_of_day() + 9h }
 
 fn ann() -> User { backend.fake_user("ann") }
 
@@ -217,7 +217,7 @@ fn ann() -> User { backend.fake_user("ann") }
 fn App.accepts(edit self, request: Request) -> Bool {
   (name, role): (Text, Role) = match request {
     :agree(side, _, _) | :decline(side, _) | :withdraw(side, _) => if side is :laundry {
-      (lee_id(), Role.laundry)
+      (lena_id(), Role.laundry)
     } else {
       ("hana", Role.head)
     }
@@ -259,7 +259,7 @@ fn mutate(user: User, edit db: State, edit tx: saved_state.Tx, request: Request)
       writing_off.withdraw(user, edit db, edit tx, seen)
     }
     :restart(is_contact_listed) => {
-      listed: Text = if is_contact_listed { "lee@example.com" } else { "max@example.com" }
+      listed: Text = if is_contact_listed { "lena@example.com" } else { "max@example.com" }
       laundry_emails.relist(edit db, tx.members, [listed])
     }
     :set_days(due_days, missing_days) => {

@@ -61,14 +61,14 @@ test "everyone sees what's probably lost as part of what's owed, until it's writ
     with scenarios, test_tabs {
   set_time_limit(2m)
   play(() => {
-    (hana, lee) = (head(), laundry())
+    (hana, lena) = (head(), laundry())
     log_seven_bags(hana)
-    tab = [copy hana, copy lee, housekeeper("Ann")][each(0..3)].open_tab("/")
+    tab = [copy hana, copy lena, housekeeper("Ann")][each(0..3)].open_tab("/")
     expect tab.texts(css(".zone .total")) == ["20", "5", "0"]
     expect tab.texts(css(".probably-lost dd"))
       == ["5", "of the 25 owed", "0", "none owed", "0", "none owed"]
     expect tab.is_visible("See why")
-    for person in [hana, lee] { says(person, 5) }
+    for person in [hana, lena] { says(person, 5) }
     expect becomes_true(
       5s,
       () => tab.texts(css(".probably-lost dd"))[..2] == ["0", "of the 20 owed"],

@@ -7,7 +7,8 @@ import ./people
 import ./shortages
 import ./writing_off
 import ./helpers/cast {
-  head, id_of, invited, invited_at, latest_news, lenas_address, play_with, play_with_lena,
+  head, id_of, invited, invited_at, latest_news, laundry, lenas_address, play, play_with,
+  unlisted_contact, usual_settings,
 }
 import ./helpers/readings { oldest_shortage }
 import ./helpers/steps { receive, says, send, tally }
@@ -17,7 +18,7 @@ fn six_missing() -> (TestClient, TestClient) {
   hana = head()
   _ = send(hana, tally(20, sheets: 10))
   _ = receive(hana, tally(1, sheets: 4))
-  (hana, invited_at(lenas_address, "Lena", :laundry).0)
+  (hana, laundry())
 }
 
 fn missing(person: TestClient) -> Int { person.send(Server.figures.overview()).kinds[0].missing }
@@ -37,8 +38,10 @@ test "the server doesn't start if an entry isn't an address" with scenarios {
 
 test "with the setting empty or absent, nobody speaks for the laundry" with scenarios {
   choices: List<List<Str>> = [[], ["LAUNDRY_EMAILS="], ["LAUNDRY_EMAILS= , "]]
-  play_with(each(choices), () => {
-    (hana, lena) = six_missing()
+  others = usual_settings().filter(it => not it.starts_with("LAUNDRY_EMAILS="))
+  scenarios.run(main.main, settings: others + each(choices), () => {
+    (hana, lena) = (head(), unlisted_contact("Lena"))
+    _ = send(hana, tally(20, sheets: 6))
     expect says(lena, 1) fails e and e.kind is :forbidden
     expect hana.send(Server.shortages.obstacle()) == :nobody_for_laundry
   })
@@ -47,7 +50,7 @@ test "with the setting empty or absent, nobody speaks for the laundry" with scen
 // ## Who speaks for the laundry
 
 test "the head housekeeper's second address doesn't speak for the laundry" with scenarios {
-  play_with_lena(() => {
+  play(() => {
     (hana, _) = six_missing()
     _ = hana.send(Server.people.set_disabled(id_of(hana, lenas_address), true))
     (mine, _) = invited_at("mine@example.com", "Lena", :laundry)
@@ -64,7 +67,7 @@ test "the head housekeeper's second address doesn't speak for the laundry" with 
 }
 
 test "a housekeeper who is made a contact can't touch the laundry's proposal" with scenarios {
-  play_with_lena(() => {
+  play(() => {
     ((hana, lena), (ann, ann_id)) = (six_missing(), invited("Ann", :housekeeper))
     _ = hana.send(Server.people.set_role(ann_id, :laundry))
     since = checkpoint()
@@ -81,7 +84,7 @@ test "a housekeeper who is made a contact can't touch the laundry's proposal" wi
 }
 
 test "being listed gives no role, and capitals and spaces don't matter" with scenarios {
-  play_with(["LAUNDRY_EMAILS= Lena@Laundry.example , omar@laundry.example"], () => {
+  play_with(["LAUNDRY_EMAILS= Lena@Example.com , omar@laundry.example"], () => {
     (hana, lena) = six_missing()
     (omar, omar_id) =
       invited_at(each("omar@laundry.example", "OMAR@laundry.example"), "Omar", :housekeeper)
@@ -111,7 +114,7 @@ test "inviting a look-alike of a listed address doesn't make it the laundry's" w
 // ## Changing the list
 
 test "a proposal lapses for good when its author is taken off the list" with scenarios {
-  play_with_lena(() => {
+  play(() => {
     (hana, lena) = six_missing()
     says(lena, 2)
     says(hana, 2)
@@ -130,7 +133,7 @@ test "a proposal lapses for good when its author is taken off the list" with sce
 }
 
 test "no other proposal lapses at a start, and a declined one can still be read" with scenarios {
-  play_with_lena(() => {
+  play(() => {
     (hana, lena) = six_missing()
     says(lena, 2)
     start([])
@@ -151,7 +154,7 @@ const nobody = "Nobody can answer for the laundry."
 
 test "an unlisted contact sees the shortage, is offered no answer, and is told why"
     with scenarios, test_tabs {
-  play_with_lena(() => {
+  play(() => {
     ((hana, lena), (mine, _)) = (six_missing(), invited_at("mine@example.com", "Lena", :laundry))
     (tab, lenas) = (mine.open_tab("/write-offs"), lena.open_tab("/write-offs"))
     expect tab.texts(css(".shortage h2")) == ["6 sheets"]
@@ -169,7 +172,7 @@ test "an unlisted contact sees the shortage, is offered no answer, and is told w
 }
 
 test "People marks each contact who isn't listed, and says what to do" with scenarios, test_tabs {
-  play_with_lena(() => {
+  play(() => {
     ((hana, _), (_, ann_id)) = (six_missing(), invited("Ann", :housekeeper))
     tab = hana.open_tab("/people")
     expect not tab.has_text(css("main"), "Not listed")
@@ -222,7 +225,7 @@ test "heads and contacts see the address that agreed, and housekeepers see none"
     _ = hana.send(Server.people.rename(id_of(hana, lenas_address), Edit.of("Lena", "Omar")))
     for person in [hana, lena, ann] {
       tab = person.open_tab("/write-offs")
-      expect signers(tab) == ["Omar lena@laundry.example"]
+      expect signers(tab) == ["Omar {lenas_address}"]
       sent = tab.received_text()
       expect sent.contains(lenas_address) and not has_address(sent.replace(lenas_address, ""))
     }
@@ -241,7 +244,7 @@ fn has_address(text: Str) -> Bool {
 // Listing the second address at first leaves the rows that were saved before there was a list.
 test "with no list, old write-offs stand and show their address, and counting goes on"
     with scenarios, test_tabs {
-  play_with(["LAUNDRY_EMAILS=mine@example.com"], () => {
+  play_with(["LAUNDRY_EMAILS={lenas_address},mine@example.com"], () => {
     (hana, _) = six_missing()
     _ = hana.send(Server.people.set_disabled(id_of(hana, lenas_address), true))
     (mine, mine_id) = invited_at("mine@example.com", "Lena", :laundry)

@@ -188,12 +188,12 @@ test "what a search finds is counted and paged" with scenarios {
 test "the laundry's search only looks in titles and names" with scenarios {
   play(() => {
     _ = log_with_notes()
-    lee = laundry()
+    lena = laundry()
     for search in ["stain", "stain bo", "room 12"] {
-      expect lee.send(Server.log.page(Query { search })).total == 0
+      expect lena.send(Server.log.page(Query { search })).total == 0
     }
 
-    expect found(lee, "ann") == ["Bag 3", "Bag 1"]
+    expect found(lena, "ann") == ["Bag 3", "Bag 1"]
   })
 }
 

@@ -8,7 +8,7 @@ import ./shortages
 import ./statements
 import ./writing_off { Position }
 import ./helpers/cast {
-  head, housekeeper, id_of, latest_news, laundry, lena, lenas_address, play_with_lena,
+  head, housekeeper, id_of, latest_news, laundry, lenas_address, play, unlisted_contact,
 }
 import ./helpers/readings { first_loss, gaps_shown, shares_shown, sheets_lost, story_lines }
 import ./helpers/samples { log_seven_bags }
@@ -21,7 +21,7 @@ fn is_back_early(person: TestClient) -> Bool {
 }
 
 test "a loss that newer bags keep making up is probably lost, however the bags are split" {
-  play_with_lena(() => {
+  play(() => {
     hana = head()
     log_seven_bags(hana, parts: each(1, 4))
     kinds = hana.send(Server.figures.overview()).kinds
@@ -32,7 +32,7 @@ test "a loss that newer bags keep making up is probably lost, however the bags a
 }
 
 test "the loss of a whole bag shows too" {
-  play_with_lena(() => {
+  play(() => {
     hana = head()
     log_seven_bags(hana, [0, 20, 20, 20, 20, 20])
     expect sheets_lost(hana) == 20 and not is_back_early(hana)
@@ -40,7 +40,7 @@ test "the loss of a whole bag shows too" {
 }
 
 test "nothing is probably lost if the laundry caught up in the period" {
-  play_with_lena(() => {
+  play(() => {
     hana = head()
     log_seven_bags(hana, [15, 20, 20, 20, 25, 15])
     expect hana.send(Server.figures.overview()).bags.map(bag => bag.owed.sheets) == [5, 20]
@@ -53,7 +53,7 @@ test "nothing is probably lost if the laundry caught up in the period" {
 
 test "the terms set the period and when each bag is due, and so can lapse a proposal" {
   (due_days, missing_days, lost) = each((3, 20, 5), (3, 21, 0), (4, 14, 0), (0, 365, 0))
-  play_with_lena(() => {
+  play(() => {
     hana = head()
     log_seven_bags(hana)
     settles(hana, 5)
@@ -65,7 +65,7 @@ test "the terms set the period and when each bag is due, and so can lapse a prop
 }
 
 test "if the time zone goes back a day, tomorrow's delivery counts and tomorrow's bag isn't due" {
-  play_with_lena(() => {
+  play(() => {
     hana = head()
     _ = send(hana, tally(20, sheets: 9))
     _ = receive(hana, tally(0, sheets: 4))
@@ -81,7 +81,7 @@ test "if the time zone goes back a day, tomorrow's delivery counts and tomorrow'
 
 test "an early delivery only counts while it's in the period" {
   age = each(12, 13)
-  play_with_lena(() => {
+  play(() => {
     hana = head()
     _ = send(hana, tally(age + 2, pillowcases: 6))
     _ = receive(hana, tally(age, pillowcases: 1))
@@ -92,14 +92,17 @@ test "an early delivery only counts while it's in the period" {
 test "everyone is told of early linen, and the head housekeeper is led to the terms"
     with test_tabs {
   set_time_limit(2m)
-  play_with_lena(() => {
+  play(() => {
     hana = head()
     log_seven_bags(hana)
     tab = hana.open_tab("/")
     expect tab.count(css(".early")) == 0
     set_terms(hana, Terms { due_days: 4 })
     note = "Linen is coming back early, which can hide a loss. Linen that was out before the log began can cause this."
-    expect laundry().open_tab("/").texts(css(".early")) == [note]
+    for contact in [laundry(), unlisted_contact()] {
+      expect contact.open_tab("/").texts(css(".early")) == [note]
+    }
+
     expect housekeeper("Ann").open_tab("/").texts(css(".early"))
       == ["{note} If there was any, enter it as bags dated the day that they left."]
 
@@ -116,13 +119,13 @@ fn is_proposed(person: TestClient) -> Bool { first_loss(person).value.proposal_i
 fn sheets_owed(person: TestClient) -> Int { person.send(Server.figures.overview()).kinds[0].owed }
 
 test "a proposal outlives a delivery, and its pieces come from the bags that are owed by then" {
-  play_with_lena(() => {
-    (hana, contact) = (head(), lena())
+  play(() => {
+    (hana, lena) = (head(), laundry())
     log_seven_bags(hana)
     settles(hana, 5)
     _ = receive(hana, tally(0, sheets: 17))
     expect sheets_lost(hana) == 5 and is_proposed(hana)
-    settles(contact, 5)
+    settles(lena, 5)
     expect shares_shown(hana) == [[(7, 5)]] and sheets_lost(hana) == 0 and sheets_owed(hana) == 3
     wait(24h * 11)
     expect sheets_lost(hana) == 0
@@ -133,12 +136,12 @@ test "a proposal outlives a delivery, and its pieces come from the bags that are
 
 test "a loss that spans two bags is one write-off, with a share from each" with test_tabs {
   set_time_limit(2m)
-  play_with_lena(() => {
-    (hana, contact) = (head(), lena())
+  play(() => {
+    (hana, lena) = (head(), laundry())
     log_seven_bags(hana, [0, 15, 20, 20, 20, 20])
     says(hana, 2)
-    expect settles(contact, 26) fails e and e.message == "The probable loss is only 25 sheets."
-    settles(contact, 22)
+    expect settles(lena, 26) fails e and e.message == "The probable loss is only 25 sheets."
+    settles(lena, 22)
     wait(5s)
     since = checkpoint()
     settles(hana, 22)
@@ -159,7 +162,7 @@ test "a loss that spans two bags is one write-off, with a share from each" with 
     ]
 
     expect sheets_lost(hana) == 3 and sheets_owed(hana) == 23
-    expect contact.send(Server.shortages.awaiting_me()) == 0
+    expect lena.send(Server.shortages.awaiting_me()) == 0
     refusal = "Both sides have agreed to write off 17 sheets from Bag 6, so it has to keep at least that many."
     expect cancel(hana, 6) fails e and e.message == refusal
     expect recount(hana, 6, tally(6, sheets: 16)) fails e and e.message == refusal
@@ -167,8 +170,8 @@ test "a loss that spans two bags is one write-off, with a share from each" with 
 }
 
 test "a proposal lapses for good when a count or another write-off lowers the figure" {
-  play_with_lena(() => {
-    (hana, contact) = (head(), lena())
+  play(() => {
+    (hana, lena) = (head(), laundry())
     log_seven_bags(hana)
     settles(hana, 5)
     delivery = receive(hana, tally(0, sheets: 22))
@@ -177,28 +180,28 @@ test "a proposal lapses for good when a count or another write-off lowers the fi
     expect sheets_lost(hana) == 5 and not is_proposed(hana)
 
     settles(hana, 5)
-    says(contact, 5)
+    says(lena, 5)
     expect shares_shown(hana).is_empty() and is_proposed(hana)
-    for person in [copy hana, contact] { says(person, 2) }
+    for person in [copy hana, lena] { says(person, 2) }
     expect shares_shown(hana) == [[(6, 2)]] and sheets_lost(hana) == 3 and not is_proposed(hana)
   })
 }
 
 test "what's missing is probably lost, even if a newer bag's write-off makes the gaps smaller" {
-  play_with_lena(() => {
-    (hana, contact) = (head(), lena())
+  play(() => {
+    (hana, lena) = (head(), laundry())
     _ = send(hana, tally(14, towels: 10))
     _ = send(hana, tally(0, towels: 8))
     expect hana.send(Server.shortages.probably_lost()).is_empty()
     wait(24h)
     expect first_loss(hana).value.owed == 10
-    for person in [copy hana, copy contact] {
+    for person in [copy hana, copy lena] {
       newer = Seen.of(person.send(Server.shortages.list())[1].position)
       _ = person.send(Server.writing_off.agree(newer, 2))
     }
 
     expect gaps_shown(hana) == List.filled(13, 8) and first_loss(hana).value.owed == 10
-    for person in [copy hana, contact] { settles(person, 10) }
+    for person in [copy hana, lena] { settles(person, 10) }
     towels = copy hana.send(Server.figures.overview()).kinds[1]
     expect shares_shown(hana) == [[(1, 10)], [(2, 2)]]
     expect towels.probably_lost == 0 and towels.owed == 6
@@ -206,11 +209,11 @@ test "what's missing is probably lost, even if a newer bag's write-off makes the
 }
 
 test "only the two sides have a say in a loss, and a contact only while they're listed" {
-  play_with_lena(() => {
-    (hana, contact) = (head(), lena())
+  play(() => {
+    (hana, lena) = (head(), laundry())
     log_seven_bags(hana)
-    settles(contact, 5)
-    for other in [housekeeper("Ann"), laundry()] {
+    settles(lena, 5)
+    for other in [housekeeper("Ann"), unlisted_contact()] {
       expect sheets_lost(other) == 5 and gaps_shown(other) == gaps_shown(hana)
       seen = first_loss(other)
       for quantity in [4, 5] {
@@ -222,11 +225,11 @@ test "only the two sides have a say in a loss, and a contact only while they're 
     }
 
     settles(hana, 4)
-    contact.send(Server.writing_off.decline(first_loss(contact), "It was five"))
+    lena.send(Server.writing_off.decline(first_loss(lena), "It was five"))
     offer = copy hana.send(Server.shortages.probably_lost())[0].offer
     expect offer?.quantity == 4 and offer?.refusal?.reason == "It was five"
 
-    settles(contact, 3)
+    settles(lena, 3)
     start(["LAUNDRY_EMAILS="])
     expect not is_proposed(hana) and shares_shown(hana).is_empty()
   })
@@ -234,10 +237,10 @@ test "only the two sides have a say in a loss, and a contact only while they're 
 
 test "a proposal to settle lapses if its author is disabled or given another role" {
   is_disabled = each(true, false)
-  play_with_lena(() => {
-    (hana, contact) = (head(), lena())
+  play(() => {
+    (hana, lena) = (head(), laundry())
     log_seven_bags(hana)
-    settles(contact, 5)
+    settles(lena, 5)
     id = id_of(hana, lenas_address)
     _ = hana.send(
       if is_disabled {
@@ -252,12 +255,12 @@ test "a proposal to settle lapses if its author is disabled or given another rol
 
 test "a loss is settled whole and once, even if the server crashes or its disk fails" {
   set_time_limit(5m)
-  play_with_lena(() => {
-    (hana, contact) = (head(), lena())
+  play(() => {
+    (hana, lena) = (head(), laundry())
     for age in [22, 21, 20] { _ = send(hana, tally(age, sheets: 5)) }
     settles(hana, 7)
-    same_call = contact.with_header("idempotency-key", "settling")
-    call = Server.writing_off.agree(first_loss(contact), 7)
+    same_call = lena.with_header("idempotency-key", "settling")
+    call = Server.writing_off.agree(first_loss(lena), 7)
     _ = simulate(() => same_call.post_call(call))
     expect sheets_owed(hana) is 15 | 8
     expect same_call.send(call)
@@ -271,11 +274,11 @@ const already_out = "linen that's already at the laundry"
 
 test "those who count are told to enter what's already out, until the first count" with test_tabs {
   set_time_limit(2m)
-  play_with_lena(() => {
-    (hana, ann, lee) = (head(), housekeeper("Ann"), laundry())
+  play(() => {
+    (hana, ann, lena, una) = (head(), housekeeper("Ann"), laundry(), unlisted_contact())
     if each(true, false) { set_terms(hana, Terms { due_days: 2 }) }
     for is_empty in [true, false] {
-      for (person, counts) in [(hana, true), (ann, true), (lee, false)] {
+      for (person, counts) in [(hana, true), (ann, true), (lena, false), (una, false)] {
         tab = person.open_tab("/")
         expect tab.screen().contains(already_out) == (counts and is_empty)
         tab.visit("/receive")
@@ -296,7 +299,7 @@ fn towel_figures(person: TestClient) -> (Int, Int, Int) {
 
 test "the note about early linen leads to entering what was out, which shows the loss"
     with test_tabs {
-  play_with_lena(() => {
+  play(() => {
     ann = housekeeper("Ann")
     for age in reverse 0..=40 {
       _ = receive(ann, tally(age, towels: if age == 30 { 2 } else { 10 }))

@@ -42,9 +42,9 @@ test "nobody else can invite someone, give a role or disable an account" with sc
 // Only `set_role` drops a person's proposals, so there mustn't be another way to change a role.
 test "inviting someone who has joined doesn't change their role" with scenarios {
   play(() => {
-    (hana, lee) = (head(), laundry())
-    expect hana.send(Server.people.invite("Lee", "lee@example.com", :housekeeper)) fails _
-    expect lee.send(Server.account.me()).role is :laundry
+    (hana, lena) = (head(), laundry())
+    expect hana.send(Server.people.invite("Lena", "lena@example.com", :housekeeper)) fails _
+    expect lena.send(Server.account.me()).role is :laundry
   })
 }
 

@@ -24,7 +24,7 @@ import ./helpers/steps { miscounted, says, send, settles, tally }
 
 with scenarios
 
-// What may happen just as Hana agrees to Lee's proposal to write off 3 of 5 sheets.
+// What may happen just as Hana agrees to Lena's proposal to write off 3 of 5 sheets.
 type Rival =
   | agreeing
   | countering
@@ -35,13 +35,13 @@ type Rival =
   | canceling
   | disabling
 
-fn Rival.call(self, hana: TestClient, lee: TestClient) -> Call {
+fn Rival.call(self, hana: TestClient, lena: TestClient) -> Call {
   seen = oldest_shortage(hana)
   match self {
     :agreeing => hana.new_call(Server.writing_off.agree(seen, 3))
-    :countering => lee.new_call(Server.writing_off.agree(seen, 1))
+    :countering => lena.new_call(Server.writing_off.agree(seen, 1))
     :declining => hana.new_call(Server.writing_off.decline(seen, "No"))
-    :withdrawing => lee.new_call(Server.writing_off.withdraw(seen))
+    :withdrawing => lena.new_call(Server.writing_off.withdraw(seen))
     :delivering => hana.new_call(Server.counting.record(:delivery, tally(0, sheets: 4)))
     :recounting => {
       fewer = miscounted(tally(20, sheets: 5), tally(20, sheets: 1))
@@ -51,7 +51,7 @@ fn Rival.call(self, hana: TestClient, lee: TestClient) -> Call {
       bag = Seen.of(Revision { id: 1, number: 0 })
       hana.new_call(Server.amending.set_canceled(bag, true, "Logged twice"))
     }
-    :disabling => hana.new_call(Server.people.set_disabled(id_of(hana, "lee"), true))
+    :disabling => hana.new_call(Server.people.set_disabled(id_of(hana, "lena"), true))
   }
 }
 
@@ -67,9 +67,9 @@ table outcome(rival: Rival, is_hana_first: Bool) -> (Bool, Bool, Int, Int) {
 }
 
 fn agree_against(rival: Rival, lags: [Lag]) -> (Bool, Bool, Int, Int) {
-  (hana, lee) = five_missing()
-  says(lee, 3)
-  accepted = race([Rival.agreeing.call(hana, lee), rival.call(hana, lee)], lags)
+  (hana, lena) = five_missing()
+  says(lena, 3)
+  accepted = race([Rival.agreeing.call(hana, lena), rival.call(hana, lena)], lags)
   sheets = copy hana.send(Server.figures.overview()).kinds[0]
   (accepted[0], accepted[1], sheets.owed, sheets.extra)
 }
@@ -89,8 +89,8 @@ test "each rival can come just before an agreement, or just after" {
   })
 }
 
-// What may happen just as Hana agrees to Lee's proposal to settle the 5 sheets that are probably
-// lost. Lee has also proposed the same 5 from Bag 6.
+// What may happen just as Hana agrees to Lena's proposal to settle the 5 sheets that are probably
+// lost. Lena has also proposed the same 5 from Bag 6.
 type LossRival =
   | settling
   | from_the_bag
@@ -99,7 +99,7 @@ type LossRival =
   | longer_terms
   | withdrawing
 
-fn LossRival.call(self, hana: TestClient, lee: TestClient) -> Call {
+fn LossRival.call(self, hana: TestClient, lena: TestClient) -> Call {
   match self {
     :settling => hana.new_call(Server.writing_off.agree(first_loss(hana), 5))
     :from_the_bag => hana.new_call(Server.writing_off.agree(oldest_shortage(hana), 5))
@@ -107,7 +107,7 @@ fn LossRival.call(self, hana: TestClient, lee: TestClient) -> Call {
     :large_delivery => hana.new_call(Server.counting.record(:delivery, tally(0, sheets: 22)))
     :longer_terms =>
       hana.new_call(Server.agreement.change(Edit.of(Terms {}, Terms { missing_days: 21 })))
-    :withdrawing => lee.new_call(Server.writing_off.withdraw(first_loss(lee)))
+    :withdrawing => lena.new_call(Server.writing_off.withdraw(first_loss(lena)))
   }
 }
 
@@ -128,11 +128,11 @@ fn LossRival.ending(self, is_hana_first: Bool) -> Ending {
 }
 
 fn settle_against(rival: LossRival, lags: [Lag]) -> Ending {
-  (hana, lee) = (head(), laundry())
+  (hana, lena) = (head(), laundry())
   log_seven_bags(hana)
-  settles(lee, 5)
-  says(lee, 5)
-  accepted = race([LossRival.settling.call(hana, lee), rival.call(hana, lee)], lags)
+  settles(lena, 5)
+  says(lena, 5)
+  accepted = race([LossRival.settling.call(hana, lena), rival.call(hana, lena)], lags)
   Ending { accepted, shares: shares_shown(hana).flat_map(shares => copy shares) }
 }
 
@@ -184,10 +184,10 @@ fn overtaken(call: Call, meanwhile: Call, held: Duration = 5s) -> Reply {
 
 test "a contact who becomes a head housekeeper mid-call doesn't speak for the laundry" {
   play(() => {
-    (hana, lee) = five_missing()
+    (hana, lena) = five_missing()
     _ = overtaken(
-      lee.new_call(Server.writing_off.agree(oldest_shortage(lee), 5)),
-      hana.new_call(Server.people.set_role(id_of(hana, "lee"), :head)),
+      lena.new_call(Server.writing_off.agree(oldest_shortage(lena), 5)),
+      hana.new_call(Server.people.set_role(id_of(hana, "lena"), :head)),
     )
 
     says(hana, 5)
@@ -280,7 +280,7 @@ test "a held query only shows what its caller may still see" {
       (dee.new_call(Server.log.page(Query {})), "Room 4", [:housekeeper, :head]),
       (dee.new_request("GET", "/linen-log.csv", "a body to hold"), "Room 4", [:housekeeper, :head]),
       (dee.new_call(Server.people.list()), "hana@example.com", [:head]),
-      (dee.new_call(Server.shortages.written_off()), "lee@example.com", [:laundry, :head]),
+      (dee.new_call(Server.shortages.written_off()), "lena@example.com", [:laundry, :head]),
     ]
     change = match becomes {
       some(role) => hana.new_call(Server.people.set_role(dee_id, role))

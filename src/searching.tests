@@ -64,7 +64,7 @@ test "a search outlasts opening a count, but isn't printed or left for the laund
     // Signing out replaces the screen that it's on, so this leaves the search in the history.
     tab.click("Bag 1")
     sign_out(tab)
-    sign_in_by_form(tab, "lee", "a-password")
+    sign_in_by_form(tab, "lena", "a-password")
     tab.back()
     expect titles(tab) == ["Bag 2", "Bag 1"] and not tab.screen().contains("Okafor")
     tab.back()
@@ -128,7 +128,7 @@ test "whatever follows a search, its words aren't printed, stored or shown to th
       expect not traces(tab).contains("Okafor")
     }
 
-    sign_in_by_form(tab, "lee", "a-password")
+    sign_in_by_form(tab, "lena", "a-password")
     expect not "{tab.screen()} {traces(tab)}".contains("Okafor")
     for _ in 0..if sequel is :opening | :leaving { 2 } else { 1 } {
       tab.back()

@@ -2,7 +2,7 @@ import calls { Seen }
 import test_tabs { css }
 import server/scenarios { becomes_true, wait }
 import ./writing_off
-import ./helpers/cast { head, housekeeper, invited, laundry, play }
+import ./helpers/cast { head, housekeeper, laundry, play, unlisted_contact }
 import ./helpers/readings { first_loss, shares_shown, story_lines }
 import ./helpers/samples { five_missing, log_a_fortnight, log_seven_bags }
 import ./helpers/steps { receive, says, send, settles, tally }
@@ -11,11 +11,11 @@ with scenarios
 
 test "missing pieces and proposals are listed apart from other shortages" with test_tabs {
   play(() => {
-    (ann, lee) = (housekeeper("Ann"), laundry())
+    (ann, lena) = (housekeeper("Ann"), laundry())
     tab = ann.open_tab("/write-offs")
     expect tab.is_visible("Nothing is missing or probably lost, and no proposal is waiting.")
     log_a_fortnight(ann)
-    theirs = lee.open_tab("/write-offs?show=early")
+    theirs = lena.open_tab("/write-offs?show=early")
     theirs.click("Propose a write-off of sheets from Bag 4")
     theirs.click("Propose")
 
@@ -31,8 +31,8 @@ test "missing pieces and proposals are listed apart from other shortages" with t
 test "the two sides haggle until they agree" with test_tabs {
   set_time_limit(2m)
   play(() => {
-    (hana, lee) = five_missing()
-    (ours, theirs) = (hana.open_tab("/write-offs"), lee.open_tab("/write-offs"))
+    (hana, lena) = five_missing()
+    (ours, theirs) = (hana.open_tab("/write-offs"), lena.open_tab("/write-offs"))
     ours.click("Propose a write-off of sheets from Bag 1")
     ours.click("Propose")
     wait(3s)
@@ -58,9 +58,9 @@ test "the two sides haggle until they agree" with test_tabs {
 
 test "a side reads why it was declined, and can propose again or withdraw" with test_tabs {
   play(() => {
-    (hana, lee) = five_missing()
+    (hana, lena) = five_missing()
     says(hana, 5)
-    theirs = lee.open_tab("/write-offs")
+    theirs = lena.open_tab("/write-offs")
     theirs.click("Decline the proposal for sheets from Bag 1")
     theirs.type("Reason", "They're on Friday's van")
     theirs.click("Send answer")
@@ -78,9 +78,9 @@ test "a side reads why it was declined, and can propose again or withdraw" with 
 
 test "nothing is agreed if the number changes while the question is open" with test_tabs {
   play(() => {
-    (hana, lee) = five_missing()
+    (hana, lena) = five_missing()
     says(hana, 1)
-    tab = lee.open_tab("/write-offs")
+    tab = lena.open_tab("/write-offs")
     if each(true, false) {
       tab.click("Agree to 1 of the sheets from Bag 1")
     } else {
@@ -99,13 +99,13 @@ test "nothing is agreed if the number changes while the question is open" with t
 
 test "asking for another number doesn't agree to the one that was proposed" with test_tabs {
   play(() => {
-    (hana, lee) = five_missing()
+    (hana, lena) = five_missing()
     says(hana, 5)
-    tab = lee.open_tab("/write-offs")
+    tab = lena.open_tab("/write-offs")
     tab.click("Another number of sheets from Bag 1")
     tab.type("Message (optional)", "We only lost three")
     tab.click("Propose")
-    expect lee.send(Server.shortages.written_off()).is_empty()
+    expect lena.send(Server.shortages.written_off()).is_empty()
   })
 }
 
@@ -113,16 +113,16 @@ test "whatever number is named, the page asks before it writes anything off" wit
   set_time_limit(5m)
   (proposed, named, is_own) = (each(2, 5), each(2, 5), each(false, true))
   play(() => {
-    (hana, lee) = five_missing()
-    says(if is_own { lee } else { hana }, proposed)
-    tab = lee.open_tab("/write-offs")
+    (hana, lena) = five_missing()
+    says(if is_own { lena } else { hana }, proposed)
+    tab = lena.open_tab("/write-offs")
     tab.click(
       "{if is_own { "Change the proposal for" } else { "Another number of" }} sheets from Bag 1"
     )
     began_as = tab.value("How many, out of 5")
     tab.type("How many, out of 5", "{named}")
     tab.click("Propose")
-    expect lee.send(Server.shortages.written_off()).is_empty()
+    expect lena.send(Server.shortages.written_off()).is_empty()
 
     // The field never puts a number in their mouth.
     expect began_as == if is_own { "{proposed}" } else { "" }
@@ -132,25 +132,25 @@ test "whatever number is named, the page asks before it writes anything off" wit
     }
 
     tab.press("escape")
-    expect lee.send(Server.shortages.written_off()).is_empty()
+    expect lena.send(Server.shortages.written_off()).is_empty()
     tab.type("Message (optional)", "Sorry")
     tab.click("Propose")
     tab.click("Write off")
-    expect lee.send(Server.shortages.written_off()).map(it => Text("{it.pieces}: {it.remarks}"))
+    expect lena.send(Server.shortages.written_off()).map(it => Text("{it.pieces}: {it.remarks}"))
       == ["{named} sheets: Sorry"]
   })
 }
 
 test "only agreed write-offs are on record, with who agreed for each side" with test_tabs {
   play(() => {
-    (hana, lee) = five_missing()
-    for person in [copy hana, copy lee] { says(person, 1) }
-    for person in [copy lee, copy hana] { says(person, 2) }
+    (hana, lena) = five_missing()
+    for person in [copy hana, copy lena] { says(person, 1) }
+    for person in [copy lena, copy hana] { says(person, 2) }
     says(hana, 2)
-    tab = lee.open_tab("/write-offs")
+    tab = lena.open_tab("/write-offs")
     expect tab.texts(css("tbody .kind")) == ["2 sheets", "1 sheet"]
     expect tab.texts(css("tbody tr > :nth-child(4)")) == ["Head housekeeper", "Head housekeeper"]
-    expect tab.texts(css("tbody tr > :nth-child(5)")) == ["Lee lee@example.com"; 2]
+    expect tab.texts(css("tbody tr > :nth-child(5)")) == ["Lena lena@example.com"; 2]
     tab.visit("/log/1")
     expect story_lines(tab) == ["Sent: 5 0 0", "Written off: 3 0 0", "Still owed: 2 0 0"]
   })
@@ -164,12 +164,7 @@ test "someone with no say still sees a loss, why it's thought lost, and each day
   play(() => {
     log_seven_bags(head())
     settles(laundry(), 5)
-    tab = (if each(true, false) {
-      housekeeper("Ann")
-    } else {
-      invited("Una", :laundry).0
-    }).open_tab("/")
-
+    tab = [housekeeper("Ann"), unlisted_contact()][each(0, 1)].open_tab("/")
     tab.click("See why")
     expect tab.is_visible("To settle (1)") and tab.texts(css(".loss h2")) == ["5 sheets"]
     expect tab.has_text(
@@ -189,9 +184,9 @@ test "someone with no say still sees a loss, why it's thought lost, and each day
 test "the two sides settle a loss on the screen, while deliveries go on" with test_tabs {
   set_time_limit(2m)
   play(() => {
-    (hana, lee) = (head(), laundry())
+    (hana, lena) = (head(), laundry())
     log_seven_bags(hana)
-    (ours, theirs) = (hana.open_tab("/write-offs"), lee.open_tab("/write-offs"))
+    (ours, theirs) = (hana.open_tab("/write-offs"), lena.open_tab("/write-offs"))
     settles(hana, 4)
     wait(3s)
     theirs.click("Decline the proposal for sheets that are probably lost")
@@ -217,9 +212,9 @@ test "the two sides settle a loss on the screen, while deliveries go on" with te
 
 test "a loss comes before the bags, and says when it's what's missing that sets it" with test_tabs {
   play(() => {
-    (hana, lee) = five_missing()
+    (hana, lena) = five_missing()
     _ = send(hana, tally(0, sheets: 8))
-    for person in [copy hana, lee] {
+    for person in [copy hana, lena] {
       newer = Seen.of(person.send(Server.shortages.list())[1].position)
       _ = person.send(Server.writing_off.agree(newer, 2))
     }
@@ -235,7 +230,7 @@ test "a loss comes before the bags, and says when it's what's missing that sets 
 
 test "a loss of over 999 is settled 999 at a time" with test_tabs {
   play(() => {
-    (hana, lee) = (head(), laundry())
+    (hana, lena) = (head(), laundry())
     for age in [20, 30] { _ = send(hana, tally(age, towels: 600)) }
     tab = hana.open_tab("/write-offs")
     tab.click("Propose a write-off of towels that are probably lost")
@@ -243,7 +238,7 @@ test "a loss of over 999 is settled 999 at a time" with test_tabs {
     tab.type("How many, out of 1200", "1000")
     tab.click("Propose")
     expect tab.is_visible("Enter a whole number from 1 to 999.")
-    for person in [copy hana, lee] { settles(person, 999) }
+    for person in [copy hana, lena] { settles(person, 999) }
     expect shares_shown(hana) == [[(2, 600), (1, 399)]] and first_loss(hana).value.owed == 201
   })
 }

@@ -20,15 +20,15 @@ pub fn month_total(db: State, month: time.YearMonth, what: Str, kind: Kind) -> I
 
 test "the spreadsheet has each count and write-off that stands, by date" with scenarios {
   play(() => {
-    (hana, lee) = five_missing()
-    for person in [copy lee, copy hana] { says(person, 2) }
+    (hana, lena) = five_missing()
+    for person in [copy lena, copy hana] { says(person, 2) }
     _ = receive(hana, tally(21, towels: 4, pillowcases: 1))
     cancel(hana, send(hana, tally(0, towels: 9)))
-    expect lee.get("/linen-log.csv").body.replace("\"", "").lines() == [
+    expect lena.get("/linen-log.csv").body.replace("\"", "").lines() == [
       "Date,What,Entry,Sheets,Towels,Pillowcases,By,Note",
       "2027-02-08,Delivered,Delivery 1,0,4,1,Head housekeeper,",
       "2027-02-09,Sent,Bag 1,5,0,0,Head housekeeper,",
-      "2027-03-01,Written off,Bag 1,2,0,0,Head housekeeper and Lee,",
+      "2027-03-01,Written off,Bag 1,2,0,0,Head housekeeper and Lena,",
     ]
     expect anonymous().get("/linen-log.csv").status() == 401
   })
@@ -36,13 +36,13 @@ test "the spreadsheet has each count and write-off that stands, by date" with sc
 
 test "a write-off isn't listed before its bag was sent" with scenarios {
   play(() => {
-    (hana, lee) = five_missing()
-    for person in [copy lee, copy hana] { says(person, 2) }
+    (hana, lena) = five_missing()
+    for person in [copy lena, copy hana] { says(person, 2) }
     wait(24h)
     recount(hana, 1, tally(-1, sheets: 5))
-    expect lee.get("/linen-log.csv").body.replace("\"", "").lines()[1..] == [
+    expect lena.get("/linen-log.csv").body.replace("\"", "").lines()[1..] == [
       "2027-03-02,Sent,Bag 1,5,0,0,Head housekeeper,",
-      "2027-03-02,Written off,Bag 1,2,0,0,Head housekeeper and Lee,",
+      "2027-03-02,Written off,Bag 1,2,0,0,Head housekeeper and Lena,",
     ]
   })
 }
@@ -57,8 +57,8 @@ fn note_column(reader: TestClient) -> List<Text> {
 test "the last column has each count's note, but not for a write-off or the laundry"
     with scenarios {
   play(() => {
-    ((ann, _), hana, lee) = (log_with_notes(), head(), laundry())
-    for person in [copy lee, copy hana] { says(person, 2) }
+    ((ann, _), hana, lena) = (log_with_notes(), head(), laundry())
+    for person in [copy lena, copy hana] { says(person, 2) }
     for reader in [hana, ann] {
       expect note_column(reader) == [
         "Note",
@@ -70,8 +70,8 @@ test "the last column has each count's note, but not for a write-off or the laun
       ]
     }
 
-    expect lee.get("/linen-log.csv").body.contains("Written off,Bag 2,0,2,0")
-    expect note_column(lee) == ["Note", "", "", "", "", ""]
+    expect lena.get("/linen-log.csv").body.contains("Written off,Bag 2,0,2,0")
+    expect note_column(lena) == ["Note", "", "", "", "", ""]
   })
 }
 

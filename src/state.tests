@@ -3,7 +3,7 @@
 import clock
 import ./entry { Amendment }
 import ./write_off { Consent, Proposal, Refusal, Side }
-import ./helpers/fakes { lee_id, tx_by }
+import ./helpers/fakes { lena_id, tx_by }
 import ./helpers/steps { days_ago, tally }
 
 fn bag_by(user_id: Str) -> Entry {
@@ -11,13 +11,13 @@ fn bag_by(user_id: Str) -> Entry {
   Entry { direction: :bag, number: 1, tally: tally(20, sheets: 5), counted }
 }
 
-// A new State, in which Lee's address is the laundry's. This isn't among the helpers, since only
+// A new State, in which Lena's address is the laundry's. This isn't among the helpers, since only
 // this module can build a State.
-pub fn with_lee_listed() -> State { State { laundry_emails: ["lee@example.com"] } }
+pub fn with_lena_listed() -> State { State { laundry_emails: ["lena@example.com"] } }
 
 // Ann has sent one bag, of 5 sheets.
 fn one_bag() -> State {
-  var sample = with_lee_listed()
+  var sample = with_lena_listed()
   sample.entries.insert(1, bag_by("ann"))
   sample
 }
@@ -68,9 +68,9 @@ test "nobody counts in someone else's name" {
 
 test "only the guesthouse enters or changes a count" {
   expect not is_allowed(
-    lee_id(),
+    lena_id(),
     Role.laundry.rank,
-    current => current.entries.put(2, bag_by(lee_id())),
+    current => current.entries.put(2, bag_by(lena_id())),
   )
   expect not is_allowed("", current => current.entries.put(2, bag_by("")))
 }
@@ -139,9 +139,9 @@ fn proposed(quantity: Int, refusal: Refusal? = none) -> State {
   sample
 }
 
-// Records that Hana proposed this many and Lee agreed, whether or not they did.
+// Records that Hana proposed this many and Lena agreed, whether or not they did.
 fn accept(edit current: State, quantity: Int) {
-  acceptance = consent(lee_id(), :laundry, quantity)
+  acceptance = consent(lena_id(), :laundry, quantity)
   current.write_offs.put((1, "p"), WriteOff {
     proposal: hanas_proposal(quantity),
     acceptance,
@@ -151,47 +151,47 @@ fn accept(edit current: State, quantity: Int) {
   current.pending.remove((1, "sheets"))
 }
 
-fn lee_may(before: State, make_edit: fn(edit State)) -> Bool {
-  is_allowed_in(before, lee_id(), Role.laundry.rank, make_edit)
+fn lena_may(before: State, make_edit: fn(edit State)) -> Bool {
+  is_allowed_in(before, lena_id(), Role.laundry.rank, make_edit)
 }
 
 test "people only agree in their own name, for their own side" {
-  (user_id, role) = (each("hana", lee_id()), each(Role.all))
+  (user_id, role) = (each("hana", lena_id()), each(Role.all))
   expect is_allowed(user_id, role.rank, current => propose(edit current, 2))
     == (user_id == "hana" and role is :head)
   expect is_allowed_in(proposed(2), user_id, role.rank, current => accept(edit current, 2))
-    == (user_id == lee_id() and role is :laundry)
+    == (user_id == lena_id() and role is :laundry)
 }
 
-fn lees_refusal() -> Refusal {
-  Refusal { reason: "No", stamp: Stamp { user_id: lee_id(), at: Moment.epoch() } }
+fn lenas_refusal() -> Refusal {
+  Refusal { reason: "No", stamp: Stamp { user_id: lena_id(), at: Moment.epoch() } }
 }
 
 test "only the other side declines, and only the author reopens" {
-  (user_id, role) = (each("hana", lee_id()), each(Role.all))
-  (open, declined) = (proposed(2), proposed(2, lees_refusal()))
+  (user_id, role) = (each("hana", lena_id()), each(Role.all))
+  (open, declined) = (proposed(2), proposed(2, lenas_refusal()))
   expect is_allowed_in(
     open,
     user_id,
     role.rank,
-    current => propose(edit current, 2, lees_refusal()),
-  ) == (user_id == lee_id() and role is :laundry)
+    current => propose(edit current, 2, lenas_refusal()),
+  ) == (user_id == lena_id() and role is :laundry)
   expect is_allowed_in(declined, user_id, role.rank, current => propose(edit current, 2))
     == (user_id == "hana" and role is :head)
 }
 
 // WriteOff's `where` keeps this rule from being broken alone, so it's called by itself.
 test "nobody concludes their own proposal" {
-  (before, user_id) = (proposed(2), each("hana", lee_id()))
+  (before, user_id) = (proposed(2), each("hana", lena_id()))
   var after = copy before
   accept(edit after, 2)
   tx = saved_state.fake_tx(user_id, Moment.epoch())
-  expect house_rules.proposals_were_someone_elses(before, after, tx) == (user_id == lee_id())
+  expect house_rules.proposals_were_someone_elses(before, after, tx) == (user_id == lena_id())
 }
 
 test "a write-off has the consent of a listed address, even if that came first" {
-  listed = each("lee@example.com", "max@example.com")
-  proposal = Proposal { ..hanas_proposal(2), consent: consent(lee_id(), :laundry, 2) }
+  listed = each("lena@example.com", "max@example.com")
+  proposal = Proposal { ..hanas_proposal(2), consent: consent(lena_id(), :laundry, 2) }
   agreed = WriteOff { proposal, acceptance: consent("hana", :guesthouse, 2), date: days_ago(0) }
   var before = one_bag()
   before.set_laundry_emails([listed])
@@ -199,26 +199,26 @@ test "a write-off has the consent of a listed address, even if that came first" 
   expect is_allowed_in(before, "hana", Role.head.rank, current => {
     current.write_offs.put((1, "p"), agreed)
     current.pending.remove((1, "sheets"))
-  }) == (listed == "lee@example.com")
+  }) == (listed == "lena@example.com")
 }
 
 test "a contact who isn't listed has no say in a proposal" {
-  listed = each("lee@example.com", "max@example.com")
+  listed = each("lena@example.com", "max@example.com")
   var before = proposed(2)
   before.set_laundry_emails([listed])
   expect [
-    lee_may(before, current => accept(edit current, 2)),
-    lee_may(before, current => propose(edit current, 2, lees_refusal())),
-    lee_may(before, current => current.pending.remove((1, "sheets"))),
-  ] == [listed == "lee@example.com"; 3]
+    lena_may(before, current => accept(edit current, 2)),
+    lena_may(before, current => propose(edit current, 2, lenas_refusal())),
+    lena_may(before, current => current.pending.remove((1, "sheets"))),
+  ] == [listed == "lena@example.com"; 3]
 }
 
 test "a write-off uses up the other side's open proposal" {
-  for before in [one_bag(), proposed(3), proposed(2, lees_refusal())] {
-    expect not lee_may(before, current => accept(edit current, 2))
+  for before in [one_bag(), proposed(3), proposed(2, lenas_refusal())] {
+    expect not lena_may(before, current => accept(edit current, 2))
   }
 
-  expect not lee_may(proposed(2), current => {
+  expect not lena_may(proposed(2), current => {
     accept(edit current, 2)
     propose(edit current, 2)
   })
@@ -228,7 +228,7 @@ test "nobody writes off more than a bag is still owed" {
   quantity = each(2, 3)
   var before = proposed(quantity)
   before.entries.put(2, Entry { ..bag_by("ann"), direction: :delivery, tally: tally(1, sheets: 3) })
-  expect lee_may(before, current => accept(edit current, quantity)) == (quantity == 2)
+  expect lena_may(before, current => accept(edit current, quantity)) == (quantity == 2)
 }
 
 // Bags 1 and 2 are each missing 5 sheets, and Bag 3 took 5 today. Hana has proposed to settle some.
@@ -244,11 +244,11 @@ fn hanas_settlement(quantity: Int) -> Proposal {
   Proposal { ..hanas_proposal(quantity), id: "s", bag_id: none }
 }
 
-// Records that Lee agreed to settle this many, with these shares for Bags 1, 2 and 3.
+// Records that Lena agreed to settle this many, with these shares for Bags 1, 2 and 3.
 fn settle(edit current: State, quantity: Int, shares: [Int]) {
   agreed = WriteOff {
     proposal: hanas_settlement(quantity),
-    acceptance: consent(lee_id(), :laundry, quantity),
+    acceptance: consent(lena_id(), :laundry, quantity),
     date: days_ago(0),
   }
 
@@ -260,20 +260,20 @@ fn settle(edit current: State, quantity: Int, shares: [Int]) {
 }
 
 test "a write-off's shares add up to what was agreed, and none is more than its bag was owed" {
-  expect lee_may(loss_proposed(7), current => settle(edit current, 7, [5, 2]))
+  expect lena_may(loss_proposed(7), current => settle(edit current, 7, [5, 2]))
   wrong: List<List<Int>> = [[5], [5, 1], [5, 3], [6, 1]]
   for shares in wrong {
-    expect not lee_may(loss_proposed(7), current => settle(edit current, 7, shares))
+    expect not lena_may(loss_proposed(7), current => settle(edit current, 7, shares))
   }
 }
 
 test "settling a loss takes no more than the figure" {
-  expect lee_may(loss_proposed(10), current => settle(edit current, 10, [5, 5]))
-  expect not lee_may(loss_proposed(11), current => settle(edit current, 11, [5, 5, 1]))
+  expect lena_may(loss_proposed(10), current => settle(edit current, 10, [5, 5]))
+  expect not lena_may(loss_proposed(11), current => settle(edit current, 11, [5, 5, 1]))
 }
 
 test "a bag's proposal doesn't settle a loss, and the two can't take the same pieces" {
-  expect not lee_may(proposed(3), current => {
+  expect not lena_may(proposed(3), current => {
     settle(edit current, 3, [3])
     current.pending.remove((1, "sheets"))
   })
@@ -281,7 +281,7 @@ test "a bag's proposal doesn't settle a loss, and the two can't take the same pi
   quantity = each(2, 3)
   var before = loss_proposed(3)
   propose(edit before, quantity)
-  expect lee_may(before, current => {
+  expect lena_may(before, current => {
     settle(edit current, 3, [3])
     accept(edit current, quantity)
   }) == (quantity == 2)
@@ -290,7 +290,7 @@ test "a bag's proposal doesn't settle a loss, and the two can't take the same pi
 test "an agreed write-off stays, and so do the pieces that it's for" {
   var before = one_bag()
   accept(edit before, 2)
-  expect not lee_may(before, current => current.write_offs.remove((1, "p")))
+  expect not lena_may(before, current => current.write_offs.remove((1, "p")))
   expect not is_allowed_in(before, "ann", 0, current => current.entries.put(1, corrected_by("ann")))
 }
 

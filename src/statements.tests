@@ -13,15 +13,15 @@ fn rows(tab: BrowserTab) -> List<Text> { List.filled_by(6, i => row_figures(tab,
 
 test "each month begins where the last one ended" with scenarios, test_tabs {
   play(() => {
-    (hana, lee) = (head(), laundry())
+    (hana, lena) = (head(), laundry())
     log_a_fortnight(hana)
     _ = send(hana, tally(1, sheets: 999))
     cancel(hana, send(hana, tally(0, sheets: 50)))
     _ = send(hana, tally(0, towels: 9))
-    for person in [copy hana, copy lee] { says(person, 2) }
+    for person in [copy hana, copy lena] { says(person, 2) }
     _ = receive(hana, tally(0, sheets: 5, pillowcases: 34))
 
-    tab = lee.open_tab("/statement")
+    tab = lena.open_tab("/statement")
     expect tab.texts(css("h1")) == ["March 2027"] and not tab.is_visible("Next month")
     expect rows(tab) == ["1025 10 30", "0 9 0", "5 0 30", "0 2 0", "1020 17 0", "0 0 4"]
     tab.click("Previous month")
@@ -32,13 +32,13 @@ test "each month begins where the last one ended" with scenarios, test_tabs {
 
 test "a write-off moves with its bag if that's given a date in a later month" with scenarios {
   play(() => {
-    (hana, lee) = five_missing()
+    (hana, lena) = five_missing()
 
     // It's February 28 there for one more hour.
     _ = hana.send(
       Server.agreement.change(Edit.of(Terms {}, Terms { time_zone: "Pacific/Honolulu" }))
     )
-    for person in [copy hana, lee] { says(person, 2) }
+    for person in [copy hana, lena] { says(person, 2) }
     scenarios.wait(1h)
     recount(hana, 1, tally(0, sheets: 5))
     march = hana.send(Server.statements.of_month(none))

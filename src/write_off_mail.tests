@@ -8,18 +8,18 @@ import ./helpers/steps { says }
 
 test "only the other side's people are told of a proposal or an answer" with scenarios {
   play(() => {
-    ((hana, lee), _) = (five_missing(), housekeeper("Ann"))
+    ((hana, lena), _) = (five_missing(), housekeeper("Ann"))
     _ = hana.send(Server.people.set_disabled(invited("Max", :laundry).1, true))
     since = checkpoint()
     says(hana, 5)
-    expect latest_news(since, "lee")
+    expect latest_news(since, "lena")
       == "Head housekeeper proposes to write off 5 sheets from Bag 1."
     for other in ["hana", "ann", "max"] { expect latest_news(since, other) == "" }
 
-    lee.send(Server.writing_off.decline(oldest_shortage(lee), "Too many"))
-    expect latest_news(since, "hana") == "Lee has declined to write off 5 sheets from Bag 1."
-    for person in [hana, lee] { says(person, 1) }
-    expect latest_news(since, "hana") == "Lee has agreed to write off 1 sheet from Bag 1."
+    lena.send(Server.writing_off.decline(oldest_shortage(lena), "Too many"))
+    expect latest_news(since, "hana") == "Lena has declined to write off 5 sheets from Bag 1."
+    for person in [hana, lena] { says(person, 1) }
+    expect latest_news(since, "hana") == "Lena has agreed to write off 1 sheet from Bag 1."
   })
 }
 
@@ -32,6 +32,6 @@ test "mail that's still queued doesn't go to a contact who is no longer listed" 
     since = checkpoint()
     set_peer("smtp", :ok)
     wait(5m)
-    expect latest_news(since, "max") != "" and latest_news(since, "lee") == ""
+    expect latest_news(since, "max") != "" and latest_news(since, "lena") == ""
   })
 }

@@ -7,7 +7,7 @@ import ./figures
 import ./people
 import ./shortages
 import ./helpers/cast { housekeeper, id_of, invited, play }
-import ./helpers/fakes { lee_id, tx_by }
+import ./helpers/fakes { lena_id, tx_by }
 import ./helpers/racing { Lag }
 import ./helpers/readings { oldest_shortage }
 import ./helpers/samples { five_missing }
@@ -19,24 +19,24 @@ fn sheets_owed(person: TestClient) -> Int { person.send(Server.figures.overview(
 
 test "nothing is written off until both sides name the same quantity" {
   play(() => {
-    (hana, lee) = five_missing()
+    (hana, lena) = five_missing()
     says(hana, 5)
     says(invited("Deputy", :head).0, 5)
-    says(lee, 2)
+    says(lena, 2)
     says(hana, 3)
-    says(lee, 5)  // Hana no longer stands by that.
-    says(lee, 3)  // Nor by this, which Lee has answered.
+    says(lena, 5)  // Hana no longer stands by that.
+    says(lena, 3)  // Nor by this, which Lena has answered.
     expect sheets_owed(hana) == 5
     says(hana, 3)
     expect sheets_owed(hana) == 2
-    expect says(lee, 3) fails e and e.message == "That bag is only owed 2 sheets."
+    expect says(lena, 3) fails e and e.message == "That bag is only owed 2 sheets."
   })
 }
 
 test "returns pass over what's written off, and pieces that turn up after all are extra" {
   play(() => {
-    (hana, lee) = five_missing()
-    says(lee, 3)
+    (hana, lena) = five_missing()
+    says(lena, 3)
     says(hana, 3)
     newer = send(hana, tally(2, sheets: 10))
     _ = receive(hana, tally(0, sheets: 6))
@@ -49,13 +49,13 @@ test "returns pass over what's written off, and pieces that turn up after all ar
 
 test "a housekeeper has no say, and each side only withdraws its own or declines the other's" {
   play(() => {
-    ((hana, lee), ann) = (five_missing(), housekeeper("Ann"))
-    says(lee, 3)
+    ((hana, lena), ann) = (five_missing(), housekeeper("Ann"))
+    says(lena, 3)
     seen = oldest_shortage(ann)
     (declining, withdrawing) =
       (Server.writing_off.decline(seen, "No"), Server.writing_off.withdraw(seen))
     expect says(ann, 3) fails e and e.kind is :forbidden
-    for person in [copy ann, copy lee] {
+    for person in [copy ann, copy lena] {
       expect person.send(declining) fails e and e.kind is :forbidden
     }
 
@@ -67,18 +67,18 @@ test "a housekeeper has no say, and each side only withdraws its own or declines
 
 test "someone who changes sides can't agree to their own proposal" {
   play(() => {
-    (hana, lee) = five_missing()
-    says(lee, 5)
-    _ = hana.send(Server.people.set_role(id_of(hana, "lee"), :head))
-    says(lee, 5)
+    (hana, lena) = five_missing()
+    says(lena, 5)
+    _ = hana.send(Server.people.set_role(id_of(hana, "lena"), :head))
+    says(lena, 5)
     expect sheets_owed(hana) == 5
   })
 }
 
 test "a write-off stands if an earlier delivery is only entered afterward" {
   play(() => {
-    (hana, lee) = five_missing()
-    for person in [copy hana, lee] { says(person, 3) }
+    (hana, lena) = five_missing()
+    for person in [copy hana, lena] { says(person, 3) }
     _ = receive(hana, tally(15, sheets: 5))
     expect sheets_owed(hana) == 0 and hana.send(Server.figures.overview()).kinds[0].extra == 3
   })
@@ -86,8 +86,8 @@ test "a write-off stands if an earlier delivery is only entered afterward" {
 
 test "a proposal stands while its bag is owed that many, and its author keeps their role" {
   play(() => {
-    (hana, lee) = five_missing()
-    says(lee, 3)
+    (hana, lena) = five_missing()
+    says(lena, 3)
     _ = receive(hana, tally(0, sheets: 2))
     _ = hana.send(Server.people.set_disabled(invited("Max", :laundry).1, true))
     says(hana, 3)
@@ -99,17 +99,17 @@ type Meanwhile = withdrawn | declined | changed | came_back | recounted | demote
 
 test "a proposal that no longer stands can't be agreed to" {
   play(() => {
-    (hana, lee) = five_missing()
-    says(lee, 4)
-    (stale, lee_id) = (agreeing(hana, 4), id_of(hana, "lee"))
+    (hana, lena) = five_missing()
+    says(lena, 4)
+    (stale, lena_id) = (agreeing(hana, 4), id_of(hana, "lena"))
     match each(Meanwhile.all) {
-      :withdrawn => lee.send(Server.writing_off.withdraw(oldest_shortage(lee)))
+      :withdrawn => lena.send(Server.writing_off.withdraw(oldest_shortage(lena)))
       :declined => hana.send(Server.writing_off.decline(oldest_shortage(hana), "Look again"))
-      :changed => says(lee, 1)
+      :changed => says(lena, 1)
       :came_back => _ = receive(hana, tally(0, sheets: 2))
       :recounted => recount(hana, 1, tally(20, sheets: 3))
-      :demoted => _ = hana.send(Server.people.set_role(lee_id, :housekeeper))
-      :disabled => _ = hana.send(Server.people.set_disabled(lee_id, true))
+      :demoted => _ = hana.send(Server.people.set_role(lena_id, :housekeeper))
+      :disabled => _ = hana.send(Server.people.set_disabled(lena_id, true))
     }
 
     expect hana.send(stale) fails e and e.code == "changed_elsewhere"
@@ -120,9 +120,9 @@ test "a proposal that no longer stands can't be agreed to" {
 
 test "a bag with a write-off can't be canceled, or corrected to fewer pieces than that" {
   play(() => {
-    (hana, lee) = five_missing()
+    (hana, lena) = five_missing()
     says(hana, 3)
-    says(lee, 3)
+    says(lena, 3)
     refusal = "Both sides have agreed to write off 3 sheets from Bag 1, so it has to keep at least that many."
     expect cancel(hana, 1) fails e and e.message == refusal
     expect recount(hana, 1, tally(20, sheets: 2)) fails e and e.message == refusal
@@ -136,8 +136,8 @@ test "if two contacts agree just as a delivery is counted, no sheet is settled t
 ) {
   set_time_limit(5m)
   play(() => {
-    (hana, lee) = five_missing()
-    contacts = [lee, invited("Max", :laundry).0]
+    (hana, lena) = five_missing()
+    contacts = [lena, invited("Max", :laundry).0]
     says(hana, 2)
     call = agreeing(hana, 2)
     statuses = simulate(only: [], () => tasks.map_index(3, i => {
@@ -155,9 +155,9 @@ test "if two contacts agree just as a delivery is counted, no sheet is settled t
 test "a write-off is made once, even if the server crashes or its disk fails" {
   set_time_limit(2m)
   play(() => {
-    (hana, lee) = five_missing()
+    (hana, lena) = five_missing()
     says(hana, 2)
-    (same_call, call) = (lee.with_header("idempotency-key", "agreeing"), agreeing(lee, 2))
+    (same_call, call) = (lena.with_header("idempotency-key", "agreeing"), agreeing(lena, 2))
     _ = simulate(() => same_call.post_call(call))
     expect same_call.send(call)
     expect sheets_owed(hana) == 3 and oldest_shortage(hana).value.proposal_id is none
@@ -166,8 +166,8 @@ test "a write-off is made once, even if the server crashes or its disk fails" {
 
 // A change of role drops a person's proposals, so no scene gets this far.
 test "one account can't agree for both sides, even if its proposal outlives its role" {
-  (user, now) = (backend.fake_user(lee_id()), Clock.now())
-  var db = state.with_lee_listed(), as_head = tx_by(user.id, now, Role.head.rank)
+  (user, now) = (backend.fake_user(lena_id()), Clock.now())
+  var db = state.with_lena_listed(), as_head = tx_by(user.id, now, Role.head.rank)
   var as_laundry = tx_by(user.id, now, Role.laundry.rank)
   bag = counting.record(user, edit db, edit as_head, :bag, tally(20, sheets: 5))
   bag_id = each(some(bag), none)

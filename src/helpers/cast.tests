@@ -10,43 +10,51 @@ import ../main
 import ../people
 import ../reset
 
-// Whoever a scene makes a contact at one of these mailboxes speaks for the laundry.
-const contacts: [Str] = ["lee", "max", "dee", "laundry-avocet", "laundry-bittern"]
+pub const lenas_address = "lena@example.com"
 
-// Starts the server and runs a scene.
-pub fn play(scene: fn()) {
-  play_with(["LAUNDRY_EMAILS={contacts.map(address_of).join(",")}"], scene)
-}
+// The mailboxes in LAUNDRY_EMAILS. Max is a second contact, Dee is given every role in turn, and
+// the last two are src/access.tests's.
+const listed: [Str] = ["lena", "max", "dee", "laundry-avocet", "laundry-bittern"]
 
-pub fn play_with(more_settings: [Str], scene: fn()) {
-  scenarios.run(main.main, settings: usual_settings() + more_settings, scene)
-}
-
-// Put any settings that the server always needs here, as in "LIMIT=5".
 pub fn usual_settings() -> List<Text> {
   [
     "ADMIN_EMAIL=hana@example.com",
     "ADMIN_PASSWORD=a-password",
+    "LAUNDRY_EMAILS={listed.map(address_of).join(",")}",
     "SMTP={scenarios.mail_relay_address("smtp")}",
     "MAIL_FROM=app@example.com",
     "SITE_URL=https://app.example",
   ]
 }
 
-pub const lenas_address = "lena@laundry.example"
+// Starts the server and runs a scene.
+pub fn play(scene: fn()) { play_with([], scene) }
 
-pub fn play_with_lena(scene: fn()) { play_with(["LAUNDRY_EMAILS={lenas_address}"], scene) }
+// These settings take the place of the usual ones that have their names.
+pub fn play_with(settings: [Str], scene: fn()) {
+  scenarios.run(main.main, settings: usual_settings() + settings, scene)
+}
 
 // ## People
 
-// The settings in `play` add the first head housekeeper.
+// Hana is the first head housekeeper, whom the settings add.
 pub fn head() -> TestClient { signed_in("hana") }
 
 pub fn housekeeper(name: Str) -> TestClient { invited(name, :housekeeper).0 }
 
-pub fn laundry() -> TestClient { invited("Lee", :laundry).0 }
+// Lena speaks for the laundry. This fails in a scene whose settings leave her off the list.
+pub fn laundry() -> TestClient {
+  (lena, _) = invited("Lena", :laundry)
+  expect lena.send(Server.account.me()).side == :laundry
+  lena
+}
 
-pub fn lena() -> TestClient { invited_at(lenas_address, "Lena", :laundry).0 }
+// Someone who has the contact's role, but doesn't speak for the laundry.
+pub fn unlisted_contact(name: Str = "Una") -> TestClient {
+  (contact, _) = invited(name, :laundry)
+  expect contact.send(Server.account.me()).side is none
+  contact
+}
 
 // Returns someone whom the head housekeeper has invited, and their account's id.
 pub fn invited(name: Str, role: Role) -> (TestClient, Text) {

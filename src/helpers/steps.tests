@@ -72,12 +72,12 @@ pub fn settles(person: TestClient, quantity: Int) {
 // ## For the tests of leaks
 
 // Has the laundry make each of its calls, which the tests for leaks can't make up by themselves.
-pub fn haggle(hana: TestClient, lee: TestClient) {
+pub fn haggle(hana: TestClient, lena: TestClient) {
   _ = send(hana, tally(20, sheets: 5))
   says(hana, 5)
-  lee.send(Server.writing_off.decline(oldest_shortage(lee), "No"))
-  says(lee, 1)
-  lee.send(Server.writing_off.withdraw(oldest_shortage(lee)))
+  lena.send(Server.writing_off.decline(oldest_shortage(lena), "No"))
+  says(lena, 1)
+  lena.send(Server.writing_off.withdraw(oldest_shortage(lena)))
 }
 
 // Makes two more calls that the tests for leaks can't make up, whether or not they're refused.
