@@ -12,8 +12,8 @@ import ./helpers/cast {
   head, id_of, latest_news, mailed_code, play, play_with, sign_in_by_form, signed_in,
   usual_settings,
 }
-import ./helpers/samples { five_missing }
-import ./helpers/steps { says, send, tally }
+import ./helpers/samples { missing_sheets }
+import ./helpers/steps { consent_for_bag, send, tally }
 
 with scenarios
 
@@ -82,9 +82,9 @@ test "a contact with an accent is invited, mailed, listed and can agree" with te
     sign_in_by_form(tab, address, "a-password")
     expect tab.is_visible("Account menu")
     _ = send(hana, tally(20, sheets: 5))
-    says(hana, 5)
+    consent_for_bag(hana, 5)
     expect latest_news(since, mailbox).contains("proposes to write off 5 sheets")
-    says(signed_in(address), 5)
+    consent_for_bag(signed_in(address), 5)
     expect hana.send(Server.shortages.written_off()).size == 1
   })
 }
@@ -218,7 +218,7 @@ test "spaces round an address are dropped, and what isn't one is refused" {
 test "the sender's domain can have an accent, and an accent before the @ is refused" {
   play_with(["MAIL_FROM={hanas[0]}"], () => {
     since = checkpoint()
-    says(five_missing().0, 5)
+    consent_for_bag(missing_sheets(5).0, 5)
     wait(5s)
     expect since.outgoing_calls("MAIL").map(mail => mail.header("from").contains(hanas[1]))
       == [true, true]

@@ -1,9 +1,8 @@
 import test_tabs { BrowserTab, css }
 import server/scenarios { wait }
-import ./figures
 import ./story
 import ./helpers/cast { head, housekeeper, laundry, play, sign_in_by_form }
-import ./helpers/readings { story_lines }
+import ./helpers/readings { figures_of, story_lines }
 import ./helpers/steps { cancel, miscounted, receive, recount, send, tally }
 
 test "a correction changes the credits, and the laundry sees what it was"
@@ -123,13 +122,13 @@ test "a canceled delivery settles nothing until it's restored" with scenarios, t
     tab.type("Reason", "Logged twice")
     tab.click("Cancel Delivery 1")
     expect tab.texts(css("h1 .badge")) == ["Canceled"]
-    expect ann.send(Server.figures.overview()).kinds[0].owed == 10
+    expect figures_of(ann, :sheets).owed == 10
     expect recount(ann, 2, tally(0, sheets: 5)) fails e and e.message.contains("Restore it first")
 
     tab.click("Restore count")
     tab.type("Reason", "It did come")
     tab.click("Restore Delivery 1")
-    expect ann.send(Server.figures.overview()).kinds[0].owed == 4
+    expect figures_of(ann, :sheets).owed == 4
   })
 }
 

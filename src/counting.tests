@@ -1,13 +1,11 @@
-import calls { Edit }
 import tasks
 import test_tabs { css }
 import server/scenarios { anonymous, kill, start, wait }
 import ../share/terms { Terms }
-import ./agreement
 import ./story
 import ./helpers/cast { head, housekeeper, laundry, play }
 import ./helpers/racing { Lag }
-import ./helpers/steps { cancel, days_ago, receive, send, tally }
+import ./helpers/steps { cancel, days_ago, receive, send, set_terms, tally }
 
 test "a bag is logged once, even if it's sent again after the server is killed" with scenarios {
   play(() => {
@@ -44,9 +42,7 @@ test "a count is dated from 90 days ago to today, in the guesthouse's time zone"
     expect send(hana, tally(-1, sheets: 1)) fails e and e.message == "That day hasn't come yet."
 
     // It's still eleven last night there.
-    _ = hana.send(
-      Server.agreement.change(Edit.of(Terms {}, Terms { time_zone: "Pacific/Honolulu" }))
-    )
+    set_terms(hana, Terms { time_zone: "Pacific/Honolulu" })
     expect send(hana, tally(0, sheets: 1)) fails e and e.message == "That day hasn't come yet."
     wait(1h)
     _ = send(hana, tally(0, sheets: 1))

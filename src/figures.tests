@@ -1,12 +1,10 @@
-import calls { Edit }
 import test_tabs { css }
 import server/scenarios { becomes_true, wait }
 import ../share/terms { Terms }
-import ./agreement
 import ./helpers/cast { head, housekeeper, laundry, play }
-import ./helpers/readings { row_figures }
+import ./helpers/readings { figures_of, row_figures }
 import ./helpers/samples { log_a_fortnight, log_seven_bags }
-import ./helpers/steps { receive, says, send, tally }
+import ./helpers/steps { consent_for_bag, receive, send, set_terms, tally }
 
 test "the overview sorts what's owed by age, and keeps the extras apart" with scenarios, test_tabs {
   play(() => {
@@ -37,7 +35,7 @@ test "an open overview follows other people's counts, and new terms" with scenar
     expect tab.texts(css(".zone .total")) == ["0", "0", "0"] and tab.is_visible("Send a bag")
     _ = send(hana, tally(8, towels: 6))
     expect becomes_true(5s, () => tab.texts(css(".zone .total")) == ["0", "6", "0"])
-    _ = hana.send(Server.agreement.change(Edit.of(Terms {}, Terms { missing_days: 7 })))
+    set_terms(hana, Terms { missing_days: 7 })
     expect becomes_true(5s, () => tab.texts(css(".zone .total")) == ["0", "0", "6"])
   })
 }
@@ -48,11 +46,11 @@ test "a bag goes missing at midnight, and a late return still settles it first" 
     _ = send(ann, tally(14, sheets: 3))
     _ = send(ann, tally(0, sheets: 5))
     wait(14h)
-    expect ann.send(Server.figures.overview()).kinds[0].missing == 0
+    expect figures_of(ann, :sheets).missing == 0
     wait(1h)
-    expect ann.send(Server.figures.overview()).kinds[0].missing == 3
+    expect figures_of(ann, :sheets).missing == 3
     _ = receive(ann, tally(-1, sheets: 4))
-    sheets = copy ann.send(Server.figures.overview()).kinds[0]
+    sheets = figures_of(ann, :sheets)
     expect sheets.missing == 0 and sheets.washing == 4
   })
 }
@@ -68,7 +66,7 @@ test "everyone sees what's probably lost as part of what's owed, until it's writ
     expect tab.texts(css(".probably-lost dd"))
       == ["5", "of the 25 owed", "0", "none owed", "0", "none owed"]
     expect tab.is_visible("See why")
-    for person in [hana, lena] { says(person, 5) }
+    for person in [hana, lena] { consent_for_bag(person, 5) }
     expect becomes_true(
       5s,
       () => tab.texts(css(".probably-lost dd"))[..2] == ["0", "of the 20 owed"],

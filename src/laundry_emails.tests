@@ -1,27 +1,17 @@
 import calls { Edit }
 import test_tabs { BrowserTab, css }
-import server/scenarios { TestClient, checkpoint, power_loss, run_command, start, wait }
-import ./figures
+import server/scenarios { checkpoint, power_loss, run_command, start, wait }
 import ./main
 import ./people
 import ./shortages
 import ./writing_off
 import ./helpers/cast {
-  head, id_of, invited, invited_at, latest_news, laundry, lenas_address, play, play_with,
-  unlisted_contact, usual_settings,
+  head, id_of, invited, invited_at, latest_news, lenas_address, play, play_with, unlisted_contact,
+  usual_settings,
 }
-import ./helpers/readings { oldest_shortage }
-import ./helpers/steps { receive, says, send, tally }
-
-// Bag 1 took 10 sheets 20 days ago, and 4 came back. Returns the head housekeeper and Lena.
-fn six_missing() -> (TestClient, TestClient) {
-  hana = head()
-  _ = send(hana, tally(20, sheets: 10))
-  _ = receive(hana, tally(1, sheets: 4))
-  (hana, laundry())
-}
-
-fn missing(person: TestClient) -> Int { person.send(Server.figures.overview()).kinds[0].missing }
+import ./helpers/readings { figures_of, oldest_shortage }
+import ./helpers/samples { missing_sheets }
+import ./helpers/steps { consent_for_bag, receive, send, tally }
 
 // ## The setting
 
@@ -42,7 +32,7 @@ test "with the setting empty or absent, nobody speaks for the laundry" with scen
   scenarios.run(main.main, settings: others + each(choices), () => {
     (hana, lena) = (head(), unlisted_contact("Lena"))
     _ = send(hana, tally(20, sheets: 6))
-    expect says(lena, 1) fails e and e.kind is :forbidden
+    expect consent_for_bag(lena, 1) fails e and e.kind is :forbidden
     expect hana.send(Server.shortages.obstacle()) == :nobody_for_laundry
   })
 }
@@ -51,15 +41,19 @@ test "with the setting empty or absent, nobody speaks for the laundry" with scen
 
 test "the head housekeeper's second address doesn't speak for the laundry" with scenarios {
   play(() => {
-    (hana, _) = six_missing()
+    (hana, _) = missing_sheets(6, out_of: 10)
     _ = hana.send(Server.people.set_disabled(id_of(hana, lenas_address), true))
     (mine, _) = invited_at("mine@example.com", "Lena", :laundry)
     since = checkpoint()
-    says(hana, 4)
+    consent_for_bag(hana, 4)
     declining = Server.writing_off.decline(oldest_shortage(mine), "No")
-    for quantity in [4, 3] { expect says(mine, quantity) fails e and e.kind is :forbidden }
+    for quantity in [4, 3] {
+      expect consent_for_bag(mine, quantity) fails e and e.kind is :forbidden
+    }
+
     expect mine.send(declining) fails e and e.kind is :forbidden
-    expect missing(mine) == 6 and oldest_shortage(hana).value.proposal_id is not none
+    expect figures_of(mine, :sheets).missing == 6
+      and oldest_shortage(hana).value.proposal_id is not none
     expect latest_news(since, "mine") == ""
     expect hana.send(Server.people.list()).map(it => it.is_unlisted_contact) == [false, false, true]
     expect hana.send(Server.shortages.obstacle()) == :nobody_for_laundry
@@ -68,15 +62,16 @@ test "the head housekeeper's second address doesn't speak for the laundry" with 
 
 test "a housekeeper who is made a contact can't touch the laundry's proposal" with scenarios {
   play(() => {
-    ((hana, lena), (ann, ann_id)) = (six_missing(), invited("Ann", :housekeeper))
+    ((hana, lena), (ann, ann_id)) = (missing_sheets(6, out_of: 10), invited("Ann", :housekeeper))
     _ = hana.send(Server.people.set_role(ann_id, :laundry))
     since = checkpoint()
-    says(lena, 2)
+    consent_for_bag(lena, 2)
     withdrawing = Server.writing_off.withdraw(oldest_shortage(ann))
     expect ann.send(withdrawing) fails e and e.kind is :forbidden
-    expect says(ann, 6) fails e and e.message == "Your email address isn't listed as the laundry's."
-    says(hana, 2)
-    expect missing(hana) == 4
+    expect consent_for_bag(ann, 6) fails e
+      and e.message == "Your email address isn't listed as the laundry's."
+    consent_for_bag(hana, 2)
+    expect figures_of(hana, :sheets).missing == 4
     expect latest_news(since, lenas_address)
       == "Head housekeeper has agreed to write off 2 sheets from Bag 1."
     expect latest_news(since, "ann") == ""
@@ -85,17 +80,17 @@ test "a housekeeper who is made a contact can't touch the laundry's proposal" wi
 
 test "being listed gives no role, and capitals and spaces don't matter" with scenarios {
   play_with(["LAUNDRY_EMAILS= Lena@Example.com , omar@laundry.example"], () => {
-    (hana, lena) = six_missing()
+    (hana, lena) = missing_sheets(6, out_of: 10)
     (omar, omar_id) =
       invited_at(each("omar@laundry.example", "OMAR@laundry.example"), "Omar", :housekeeper)
-    says(hana, 4)
-    expect says(omar, 4) fails e and e.kind is :forbidden
+    consent_for_bag(hana, 4)
+    expect consent_for_bag(omar, 4) fails e and e.kind is :forbidden
     _ = hana.send(Server.people.set_role(omar_id, :laundry))
-    says(omar, 4)
-    expect missing(hana) == 2
-    says(lena, 2)
-    says(hana, 2)
-    expect missing(hana) == 0
+    consent_for_bag(omar, 4)
+    expect figures_of(hana, :sheets).missing == 2
+    consent_for_bag(lena, 2)
+    consent_for_bag(hana, 2)
+    expect figures_of(hana, :sheets).missing == 0
   })
 }
 
@@ -115,36 +110,37 @@ test "inviting a look-alike of a listed address doesn't make it the laundry's" w
 
 test "a proposal lapses for good when its author is taken off the list" with scenarios {
   play(() => {
-    (hana, lena) = six_missing()
-    says(lena, 2)
-    says(hana, 2)
-    says(lena, 1)
+    (hana, lena) = missing_sheets(6, out_of: 10)
+    consent_for_bag(lena, 2)
+    consent_for_bag(hana, 2)
+    consent_for_bag(lena, 1)
     start(["LAUNDRY_EMAILS={each("omar@laundry.example", "")}"])
-    expect hana.send(Server.shortages.list())[0].offer is none and missing(hana) == 4
+    expect hana.send(Server.shortages.list())[0].offer is none
+      and figures_of(hana, :sheets).missing == 4
     expect hana.send(Server.shortages.written_off()).map(it => it.pieces) == ["2 sheets"]
 
     power_loss()
     start(["LAUNDRY_EMAILS={lenas_address}"])
-    says(hana, 1)
-    expect missing(hana) == 4
-    says(lena, 1)
-    expect missing(hana) == 3
+    consent_for_bag(hana, 1)
+    expect figures_of(hana, :sheets).missing == 4
+    consent_for_bag(lena, 1)
+    expect figures_of(hana, :sheets).missing == 3
   })
 }
 
 test "no other proposal lapses at a start, and a declined one can still be read" with scenarios {
   play(() => {
-    (hana, lena) = six_missing()
-    says(lena, 2)
+    (hana, lena) = missing_sheets(6, out_of: 10)
+    consent_for_bag(lena, 2)
     start([])
     hana.send(Server.writing_off.decline(oldest_shortage(hana), "Look again"))
     start(["LAUNDRY_EMAILS="])
     expect lena.send(Server.shortages.list())[0].offer?.refusal?.reason == "Look again"
-    says(hana, 3)
+    consent_for_bag(hana, 3)
     start([])
     start(["LAUNDRY_EMAILS={lenas_address}"])
-    says(lena, 3)
-    expect missing(hana) == 3
+    consent_for_bag(lena, 3)
+    expect figures_of(hana, :sheets).missing == 3
   })
 }
 
@@ -155,12 +151,13 @@ const nobody = "Nobody can answer for the laundry."
 test "an unlisted contact sees the shortage, is offered no answer, and is told why"
     with scenarios, test_tabs {
   play(() => {
-    ((hana, lena), (mine, _)) = (six_missing(), invited_at("mine@example.com", "Lena", :laundry))
+    ((hana, lena), (mine, _)) =
+      (missing_sheets(6, out_of: 10), invited_at("mine@example.com", "Lena", :laundry))
     (tab, lenas) = (mine.open_tab("/write-offs"), lena.open_tab("/write-offs"))
     expect tab.texts(css(".shortage h2")) == ["6 sheets"]
       and tab.count(css(".shortage button")) == 0
     for (author, quantity) in [(lena, 2), (hana, 4)] {
-      says(author, quantity)
+      consent_for_bag(author, quantity)
       wait(3s)
       expect tab.texts(css(".word")) == lenas.texts(css(".word"))
       expect tab.count(css(".shortage button")) == 0 and tab.count(css("nav .badge")) == 0
@@ -173,7 +170,7 @@ test "an unlisted contact sees the shortage, is offered no answer, and is told w
 
 test "People marks each contact who isn't listed, and says what to do" with scenarios, test_tabs {
   play(() => {
-    ((hana, _), (_, ann_id)) = (six_missing(), invited("Ann", :housekeeper))
+    ((hana, _), (_, ann_id)) = (missing_sheets(6, out_of: 10), invited("Ann", :housekeeper))
     tab = hana.open_tab("/people")
     expect not tab.has_text(css("main"), "Not listed")
     _ = hana.send(Server.people.set_role(ann_id, :laundry))
@@ -188,7 +185,7 @@ test "People marks each contact who isn't listed, and says what to do" with scen
 test "the head housekeeper is told whenever nobody who can sign in speaks for the laundry"
     with scenarios, test_tabs {
   play_with(["LAUNDRY_EMAILS={lenas_address},omar@laundry.example"], () => {
-    ((hana, _), (bea, _)) = (six_missing(), invited("Bea", :housekeeper))
+    ((hana, _), (bea, _)) = (missing_sheets(6, out_of: 10), invited("Bea", :housekeeper))
 
     // Neither of these counts, since one isn't listed and the other never accepts.
     _ = invited_at("mine@example.com", "Lena", :laundry)
@@ -218,10 +215,10 @@ test "heads and contacts see the address that agreed, and housekeepers see none"
     with scenarios, test_tabs {
   set_time_limit(2m)
   play_with(["LAUNDRY_EMAILS={lenas_address},omar@laundry.example"], () => {
-    (hana, lena) = six_missing()
+    (hana, lena) = missing_sheets(6, out_of: 10)
     ((ann, _), (bea, _)) = (invited("Ann", :laundry), invited("Bea", :housekeeper))
-    says(lena, 2)
-    says(hana, 2)
+    consent_for_bag(lena, 2)
+    consent_for_bag(hana, 2)
     _ = hana.send(Server.people.rename(id_of(hana, lenas_address), Edit.of("Lena", "Omar")))
     for person in [hana, lena, ann] {
       tab = person.open_tab("/write-offs")
@@ -245,17 +242,17 @@ fn has_address(text: Str) -> Bool {
 test "with no list, old write-offs stand and show their address, and counting goes on"
     with scenarios, test_tabs {
   play_with(["LAUNDRY_EMAILS={lenas_address},mine@example.com"], () => {
-    (hana, _) = six_missing()
+    (hana, _) = missing_sheets(6, out_of: 10)
     _ = hana.send(Server.people.set_disabled(id_of(hana, lenas_address), true))
     (mine, mine_id) = invited_at("mine@example.com", "Lena", :laundry)
-    says(hana, 4)
-    says(mine, 4)
+    consent_for_bag(hana, 4)
+    consent_for_bag(mine, 4)
 
     start(["LAUNDRY_EMAILS="])
-    expect missing(hana) == 2
-    expect says(mine, 1) fails e and e.kind is :forbidden
+    expect figures_of(hana, :sheets).missing == 2
+    expect consent_for_bag(mine, 1) fails e and e.kind is :forbidden
     _ = receive(hana, tally(0, sheets: 1))
-    expect missing(hana) == 1
+    expect figures_of(hana, :sheets).missing == 1
 
     // Nor can the head housekeeper hide whose account it was.
     _ = hana.send(Server.people.set_role(mine_id, :housekeeper))

@@ -2,7 +2,7 @@ import calls { Seen }
 import test_tabs { css }
 import server/scenarios { TestClient, checkpoint, start, wait }
 import ../share/terms { Terms }
-import ./figures
+import ./figures { KindRow }
 import ./people
 import ./shortages
 import ./statements
@@ -10,9 +10,11 @@ import ./writing_off { Position }
 import ./helpers/cast {
   head, housekeeper, id_of, latest_news, laundry, lenas_address, play, unlisted_contact,
 }
-import ./helpers/readings { first_loss, gaps_shown, shares_shown, sheets_lost, story_lines }
+import ./helpers/readings { figures_of, first_loss, gaps_shown, shares_shown, story_lines }
 import ./helpers/samples { log_seven_bags }
-import ./helpers/steps { cancel, days_ago, receive, recount, says, send, set_terms, settles, tally }
+import ./helpers/steps {
+  cancel, consent_for_bag, consent_for_loss, days_ago, receive, recount, send, set_terms, tally,
+}
 
 with scenarios
 
@@ -35,7 +37,7 @@ test "the loss of a whole bag shows too" {
   play(() => {
     hana = head()
     log_seven_bags(hana, [0, 20, 20, 20, 20, 20])
-    expect sheets_lost(hana) == 20 and not is_back_early(hana)
+    expect figures_of(hana, :sheets).probably_lost == 20 and not is_back_early(hana)
   })
 }
 
@@ -44,7 +46,8 @@ test "nothing is probably lost if the laundry caught up in the period" {
     hana = head()
     log_seven_bags(hana, [15, 20, 20, 20, 25, 15])
     expect hana.send(Server.figures.overview()).bags.map(bag => bag.owed.sheets) == [5, 20]
-    expect sheets_lost(hana) == 0 and hana.send(Server.shortages.probably_lost()).is_empty()
+    expect figures_of(hana, :sheets).probably_lost == 0
+      and hana.send(Server.shortages.probably_lost()).is_empty()
     made_up = Seen.of(Position { bag_id: none, kind: :sheets, owed: 5, proposal_id: none })
     expect hana.send(Server.writing_off.agree(made_up, 1)) fails e
       and e.message == "No sheets are probably lost now."
@@ -56,11 +59,11 @@ test "the terms set the period and when each bag is due, and so can lapse a prop
   play(() => {
     hana = head()
     log_seven_bags(hana)
-    settles(hana, 5)
+    consent_for_loss(hana, 5)
     set_terms(hana, Terms { due_days, missing_days })
-    expect sheets_lost(hana) == lost
+    expect figures_of(hana, :sheets).probably_lost == lost
     set_terms(hana, Terms {})
-    expect sheets_lost(hana) == 5 and is_proposed(hana) == (lost == 5)
+    expect figures_of(hana, :sheets).probably_lost == 5 and is_proposed(hana) == (lost == 5)
   })
 }
 
@@ -71,9 +74,9 @@ test "if the time zone goes back a day, tomorrow's delivery counts and tomorrow'
     _ = receive(hana, tally(0, sheets: 4))
     _ = send(hana, tally(0, sheets: 30))
     set_terms(hana, Terms { due_days: 0, missing_days: 1, time_zone: "Pacific/Honolulu" })
-    expect gaps_shown(hana) == [9, 9, 5] and sheets_lost(hana) == 5
+    expect gaps_shown(hana) == [9, 9, 5] and figures_of(hana, :sheets).probably_lost == 5
     wait(1h)
-    expect gaps_shown(hana) == [9, 9, 35] and sheets_lost(hana) == 9
+    expect gaps_shown(hana) == [9, 9, 35] and figures_of(hana, :sheets).probably_lost == 9
   })
 }
 
@@ -116,21 +119,21 @@ test "everyone is told of early linen, and the head housekeeper is led to the te
 
 fn is_proposed(person: TestClient) -> Bool { first_loss(person).value.proposal_id is not none }
 
-fn sheets_owed(person: TestClient) -> Int { person.send(Server.figures.overview()).kinds[0].owed }
-
 test "a proposal outlives a delivery, and its pieces come from the bags that are owed by then" {
   play(() => {
     (hana, lena) = (head(), laundry())
     log_seven_bags(hana)
-    settles(hana, 5)
+    consent_for_loss(hana, 5)
     _ = receive(hana, tally(0, sheets: 17))
-    expect sheets_lost(hana) == 5 and is_proposed(hana)
-    settles(lena, 5)
-    expect shares_shown(hana) == [[(7, 5)]] and sheets_lost(hana) == 0 and sheets_owed(hana) == 3
+    expect figures_of(hana, :sheets).probably_lost == 5 and is_proposed(hana)
+    consent_for_loss(lena, 5)
+    expect shares_shown(hana) == [[(7, 5)]]
+      and figures_of(hana, :sheets).probably_lost == 0
+      and figures_of(hana, :sheets).owed == 3
     wait(24h * 11)
-    expect sheets_lost(hana) == 0
+    expect figures_of(hana, :sheets).probably_lost == 0
     wait(24h)
-    expect sheets_lost(hana) == 3 and gaps_shown(hana) == List.filled(13, 3)
+    expect figures_of(hana, :sheets).probably_lost == 3 and gaps_shown(hana) == List.filled(13, 3)
   })
 }
 
@@ -139,12 +142,13 @@ test "a loss that spans two bags is one write-off, with a share from each" with 
   play(() => {
     (hana, lena) = (head(), laundry())
     log_seven_bags(hana, [0, 15, 20, 20, 20, 20])
-    says(hana, 2)
-    expect settles(lena, 26) fails e and e.message == "The probable loss is only 25 sheets."
-    settles(lena, 22)
+    consent_for_bag(hana, 2)
+    expect consent_for_loss(lena, 26) fails e
+      and e.message == "The probable loss is only 25 sheets."
+    consent_for_loss(lena, 22)
     wait(5s)
     since = checkpoint()
-    settles(hana, 22)
+    consent_for_loss(hana, 22)
 
     expect latest_news(since, lenas_address)
       == "Head housekeeper has agreed to write off 22 sheets as probably lost."
@@ -161,7 +165,7 @@ test "a loss that spans two bags is one write-off, with a share from each" with 
       "2027-03-01,Written off,Bag 6,17,0,0,Head housekeeper and Lena,",
     ]
 
-    expect sheets_lost(hana) == 3 and sheets_owed(hana) == 23
+    expect figures_of(hana, :sheets).probably_lost == 3 and figures_of(hana, :sheets).owed == 23
     expect lena.send(Server.shortages.awaiting_me()) == 0
     refusal = "Both sides have agreed to write off 17 sheets from Bag 6, so it has to keep at least that many."
     expect cancel(hana, 6) fails e and e.message == refusal
@@ -173,17 +177,19 @@ test "a proposal lapses for good when a count or another write-off lowers the fi
   play(() => {
     (hana, lena) = (head(), laundry())
     log_seven_bags(hana)
-    settles(hana, 5)
+    consent_for_loss(hana, 5)
     delivery = receive(hana, tally(0, sheets: 22))
-    expect sheets_lost(hana) == 3 and not is_proposed(hana)
+    expect figures_of(hana, :sheets).probably_lost == 3 and not is_proposed(hana)
     cancel(hana, delivery)
-    expect sheets_lost(hana) == 5 and not is_proposed(hana)
+    expect figures_of(hana, :sheets).probably_lost == 5 and not is_proposed(hana)
 
-    settles(hana, 5)
-    says(lena, 5)
+    consent_for_loss(hana, 5)
+    consent_for_bag(lena, 5)
     expect shares_shown(hana).is_empty() and is_proposed(hana)
-    for person in [copy hana, lena] { says(person, 2) }
-    expect shares_shown(hana) == [[(6, 2)]] and sheets_lost(hana) == 3 and not is_proposed(hana)
+    for person in [copy hana, lena] { consent_for_bag(person, 2) }
+    expect shares_shown(hana) == [[(6, 2)]]
+      and figures_of(hana, :sheets).probably_lost == 3
+      and not is_proposed(hana)
   })
 }
 
@@ -195,14 +201,11 @@ test "what's missing is probably lost, even if a newer bag's write-off makes the
     expect hana.send(Server.shortages.probably_lost()).is_empty()
     wait(24h)
     expect first_loss(hana).value.owed == 10
-    for person in [copy hana, copy lena] {
-      newer = Seen.of(person.send(Server.shortages.list())[1].position)
-      _ = person.send(Server.writing_off.agree(newer, 2))
-    }
+    for person in [copy hana, copy lena] { consent_for_bag(person, 2, index: 1) }
 
     expect gaps_shown(hana) == List.filled(13, 8) and first_loss(hana).value.owed == 10
-    for person in [copy hana, lena] { settles(person, 10) }
-    towels = copy hana.send(Server.figures.overview()).kinds[1]
+    for person in [copy hana, lena] { consent_for_loss(person, 10) }
+    towels = figures_of(hana, :towels)
     expect shares_shown(hana) == [[(1, 10)], [(2, 2)]]
     expect towels.probably_lost == 0 and towels.owed == 6
   })
@@ -212,24 +215,24 @@ test "only the two sides have a say in a loss, and a contact only while they're 
   play(() => {
     (hana, lena) = (head(), laundry())
     log_seven_bags(hana)
-    settles(lena, 5)
+    consent_for_loss(lena, 5)
     for other in [housekeeper("Ann"), unlisted_contact()] {
-      expect sheets_lost(other) == 5 and gaps_shown(other) == gaps_shown(hana)
+      expect figures_of(other, :sheets).probably_lost == 5 and gaps_shown(other) == gaps_shown(hana)
       seen = first_loss(other)
       for quantity in [4, 5] {
-        expect settles(other, quantity) fails e and e.kind is :forbidden
+        expect consent_for_loss(other, quantity) fails e and e.kind is :forbidden
       }
 
       expect other.send(Server.writing_off.decline(seen, "No")) fails e and e.kind is :forbidden
       expect other.send(Server.writing_off.withdraw(seen)) fails e and e.kind is :forbidden
     }
 
-    settles(hana, 4)
+    consent_for_loss(hana, 4)
     lena.send(Server.writing_off.decline(first_loss(lena), "It was five"))
     offer = copy hana.send(Server.shortages.probably_lost())[0].offer
     expect offer?.quantity == 4 and offer?.refusal?.reason == "It was five"
 
-    settles(lena, 3)
+    consent_for_loss(lena, 3)
     start(["LAUNDRY_EMAILS="])
     expect not is_proposed(hana) and shares_shown(hana).is_empty()
   })
@@ -240,7 +243,7 @@ test "a proposal to settle lapses if its author is disabled or given another rol
   play(() => {
     (hana, lena) = (head(), laundry())
     log_seven_bags(hana)
-    settles(lena, 5)
+    consent_for_loss(lena, 5)
     id = id_of(hana, lenas_address)
     _ = hana.send(
       if is_disabled {
@@ -258,11 +261,11 @@ test "a loss is settled whole and once, even if the server crashes or its disk f
   play(() => {
     (hana, lena) = (head(), laundry())
     for age in [22, 21, 20] { _ = send(hana, tally(age, sheets: 5)) }
-    settles(hana, 7)
+    consent_for_loss(hana, 7)
     same_call = lena.with_header("idempotency-key", "settling")
     call = Server.writing_off.agree(first_loss(lena), 7)
     _ = simulate(() => same_call.post_call(call))
-    expect sheets_owed(hana) is 15 | 8
+    expect figures_of(hana, :sheets).owed is 15 | 8
     expect same_call.send(call)
     expect shares_shown(hana) == [[(1, 5), (2, 2)]] and not is_proposed(hana)
   })
@@ -291,12 +294,6 @@ test "those who count are told to enter what's already out, until the first coun
   })
 }
 
-// The towels that are owed, extra and probably lost.
-fn towel_figures(person: TestClient) -> (Int, Int, Int) {
-  towels = copy person.send(Server.figures.overview()).kinds[1]
-  (towels.owed, towels.extra, towels.probably_lost)
-}
-
 test "the note about early linen leads to entering what was out, which shows the loss"
     with test_tabs {
   play(() => {
@@ -307,14 +304,14 @@ test "the note about early linen leads to entering what was out, which shows the
     }
 
     tab = ann.open_tab("/")
-    expect towel_figures(ann) == (18, 10, 0)
+    expect figures_of(ann, :towels) is KindRow { owed: 18, extra: 10, probably_lost: 0, .. }
     expect tab.has_text(css(".early"), "Linen that was out before the log began can cause this.")
     tab.click("enter it as bags dated the day that they left")
     tab.type("Towels", "30")
     tab.type("Sent on", "{days_ago(41)}")
     tab.click("Log this bag")
     tab.click("Overview")
-    expect towel_figures(ann) == (38, 0, 8)
+    expect figures_of(ann, :towels) is KindRow { owed: 38, extra: 0, probably_lost: 8, .. }
     expect tab.texts(css(".lost")) == ["0", "8", "0"] and tab.count(css(".early")) == 0
   })
 }

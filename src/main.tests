@@ -1,13 +1,13 @@
 import test_tabs { css }
 import server/scenarios
 import ./helpers/cast { play }
-import ./helpers/samples { five_missing }
+import ./helpers/samples { missing_sheets }
 
 test "each link in the bar leads to its screen, and no screen has a dead link"
     with scenarios, test_tabs {
   set_time_limit(2m)
   play(() => {
-    tab = five_missing().0.open_tab("/account")
+    tab = missing_sheets(5).0.open_tab("/account")
     for (label, address) in [
       ("Overview", "/"), ("Log", "/log"), ("Write-offs", "/write-offs"),
       ("Statement", "/statement"),

@@ -9,7 +9,6 @@ import ../share/terms { Terms }
 import ./agreement
 import ./amending { Revision }
 import ./counting
-import ./figures
 import ./log
 import ./notes
 import ./people
@@ -18,9 +17,9 @@ import ./writing_off
 import ./shortages
 import ./helpers/cast { head, id_of, invited, laundry, play }
 import ./helpers/racing { Lag, race }
-import ./helpers/readings { first_loss, oldest_shortage, shares_shown }
-import ./helpers/samples { five_missing, log_seven_bags }
-import ./helpers/steps { miscounted, says, send, settles, tally }
+import ./helpers/readings { figures_of, first_loss, oldest_shortage, shares_shown }
+import ./helpers/samples { log_seven_bags, missing_sheets }
+import ./helpers/steps { consent_for_bag, consent_for_loss, miscounted, send, tally }
 
 with scenarios
 
@@ -67,10 +66,10 @@ table outcome(rival: Rival, is_hana_first: Bool) -> (Bool, Bool, Int, Int) {
 }
 
 fn agree_against(rival: Rival, lags: [Lag]) -> (Bool, Bool, Int, Int) {
-  (hana, lena) = five_missing()
-  says(lena, 3)
+  (hana, lena) = missing_sheets(5)
+  consent_for_bag(lena, 3)
   accepted = race([Rival.agreeing.call(hana, lena), rival.call(hana, lena)], lags)
-  sheets = copy hana.send(Server.figures.overview()).kinds[0]
+  sheets = figures_of(hana, :sheets)
   (accepted[0], accepted[1], sheets.owed, sheets.extra)
 }
 
@@ -130,8 +129,8 @@ fn LossRival.ending(self, is_hana_first: Bool) -> Ending {
 fn settle_against(rival: LossRival, lags: [Lag]) -> Ending {
   (hana, lena) = (head(), laundry())
   log_seven_bags(hana)
-  settles(lena, 5)
-  says(lena, 5)
+  consent_for_loss(lena, 5)
+  consent_for_bag(lena, 5)
   accepted = race([LossRival.settling.call(hana, lena), rival.call(hana, lena)], lags)
   Ending { accepted, shares: shares_shown(hana).flat_map(shares => copy shares) }
 }
@@ -184,14 +183,14 @@ fn overtaken(call: Call, meanwhile: Call, held: Duration = 5s) -> Reply {
 
 test "a contact who becomes a head housekeeper mid-call doesn't speak for the laundry" {
   play(() => {
-    (hana, lena) = five_missing()
+    (hana, lena) = missing_sheets(5)
     _ = overtaken(
       lena.new_call(Server.writing_off.agree(oldest_shortage(lena), 5)),
       hana.new_call(Server.people.set_role(id_of(hana, "lena"), :head)),
     )
 
-    says(hana, 5)
-    expect hana.send(Server.figures.overview()).kinds[0].owed == 5
+    consent_for_bag(hana, 5)
+    expect figures_of(hana, :sheets).owed == 5
   })
 }
 
@@ -237,8 +236,8 @@ test "nothing is saved in a role that its caller has lost, whatever their new on
     (hana, (dee, dee_id)) = (head(), invited("Dee", :head))
     _ = send(dee, tally(20, sheets: 5))
     (contact, _) = invited("Max", :laundry)
-    says(contact, 3)
-    settles(contact, 3)
+    consent_for_bag(contact, 3)
+    consent_for_loss(contact, 3)
     _ = hana.send(Server.people.set_role(dee_id, was))
 
     before = saved_rows()
@@ -272,8 +271,8 @@ test "a held query only shows what its caller may still see" {
     (hana, (dee, dee_id)) = (head(), invited("Dee", was))
     bag = send(hana, tally(0, sheets: 5))
     _ = hana.send(Server.notes.write(bag, Edit.of("", "Room 4")))
-    says(laundry(), 1)
-    says(hana, 1)
+    consent_for_bag(laundry(), 1)
+    consent_for_bag(hana, 1)
     readings: List<(Call, Text, List<Role>)> = [
       (dee.new_call(Server.story.of_entry(bag)), "Bag 1", Role.all),
       (dee.new_call(Server.notes.of_entry(bag)), "Room 4", [:housekeeper, :head]),

@@ -1,11 +1,9 @@
-import calls { Seen }
 import test_tabs { css }
 import server/scenarios { becomes_true, wait }
-import ./writing_off
 import ./helpers/cast { head, housekeeper, laundry, play, unlisted_contact }
 import ./helpers/readings { first_loss, shares_shown, story_lines }
-import ./helpers/samples { five_missing, log_a_fortnight, log_seven_bags }
-import ./helpers/steps { receive, says, send, settles, tally }
+import ./helpers/samples { log_a_fortnight, log_seven_bags, missing_sheets }
+import ./helpers/steps { consent_for_bag, consent_for_loss, receive, send, tally }
 
 with scenarios
 
@@ -31,7 +29,7 @@ test "missing pieces and proposals are listed apart from other shortages" with t
 test "the two sides haggle until they agree" with test_tabs {
   set_time_limit(2m)
   play(() => {
-    (hana, lena) = five_missing()
+    (hana, lena) = missing_sheets(5)
     (ours, theirs) = (hana.open_tab("/write-offs"), lena.open_tab("/write-offs"))
     ours.click("Propose a write-off of sheets from Bag 1")
     ours.click("Propose")
@@ -58,8 +56,8 @@ test "the two sides haggle until they agree" with test_tabs {
 
 test "a side reads why it was declined, and can propose again or withdraw" with test_tabs {
   play(() => {
-    (hana, lena) = five_missing()
-    says(hana, 5)
+    (hana, lena) = missing_sheets(5)
+    consent_for_bag(hana, 5)
     theirs = lena.open_tab("/write-offs")
     theirs.click("Decline the proposal for sheets from Bag 1")
     theirs.type("Reason", "They're on Friday's van")
@@ -78,8 +76,8 @@ test "a side reads why it was declined, and can propose again or withdraw" with 
 
 test "nothing is agreed if the number changes while the question is open" with test_tabs {
   play(() => {
-    (hana, lena) = five_missing()
-    says(hana, 1)
+    (hana, lena) = missing_sheets(5)
+    consent_for_bag(hana, 1)
     tab = lena.open_tab("/write-offs")
     if each(true, false) {
       tab.click("Agree to 1 of the sheets from Bag 1")
@@ -89,7 +87,7 @@ test "nothing is agreed if the number changes while the question is open" with t
       tab.click("Propose")
     }
 
-    says(hana, 5)
+    consent_for_bag(hana, 5)
     wait(3s)
     tab.click("Write off")
     expect becomes_true(3s, () => tab.has_text(css("body"), "has changed since"))
@@ -99,8 +97,8 @@ test "nothing is agreed if the number changes while the question is open" with t
 
 test "asking for another number doesn't agree to the one that was proposed" with test_tabs {
   play(() => {
-    (hana, lena) = five_missing()
-    says(hana, 5)
+    (hana, lena) = missing_sheets(5)
+    consent_for_bag(hana, 5)
     tab = lena.open_tab("/write-offs")
     tab.click("Another number of sheets from Bag 1")
     tab.type("Message (optional)", "We only lost three")
@@ -113,8 +111,8 @@ test "whatever number is named, the page asks before it writes anything off" wit
   set_time_limit(5m)
   (proposed, named, is_own) = (each(2, 5), each(2, 5), each(false, true))
   play(() => {
-    (hana, lena) = five_missing()
-    says(if is_own { lena } else { hana }, proposed)
+    (hana, lena) = missing_sheets(5)
+    consent_for_bag(if is_own { lena } else { hana }, proposed)
     tab = lena.open_tab("/write-offs")
     tab.click(
       "{if is_own { "Change the proposal for" } else { "Another number of" }} sheets from Bag 1"
@@ -143,10 +141,10 @@ test "whatever number is named, the page asks before it writes anything off" wit
 
 test "only agreed write-offs are on record, with who agreed for each side" with test_tabs {
   play(() => {
-    (hana, lena) = five_missing()
-    for person in [copy hana, copy lena] { says(person, 1) }
-    for person in [copy lena, copy hana] { says(person, 2) }
-    says(hana, 2)
+    (hana, lena) = missing_sheets(5)
+    for person in [copy hana, copy lena] { consent_for_bag(person, 1) }
+    for person in [copy lena, copy hana] { consent_for_bag(person, 2) }
+    consent_for_bag(hana, 2)
     tab = lena.open_tab("/write-offs")
     expect tab.texts(css("tbody .kind")) == ["2 sheets", "1 sheet"]
     expect tab.texts(css("tbody tr > :nth-child(4)")) == ["Head housekeeper", "Head housekeeper"]
@@ -163,7 +161,7 @@ test "someone with no say still sees a loss, why it's thought lost, and each day
   set_time_limit(2m)
   play(() => {
     log_seven_bags(head())
-    settles(laundry(), 5)
+    consent_for_loss(laundry(), 5)
     tab = [housekeeper("Ann"), unlisted_contact()][each(0, 1)].open_tab("/")
     tab.click("See why")
     expect tab.is_visible("To settle (1)") and tab.texts(css(".loss h2")) == ["5 sheets"]
@@ -187,7 +185,7 @@ test "the two sides settle a loss on the screen, while deliveries go on" with te
     (hana, lena) = (head(), laundry())
     log_seven_bags(hana)
     (ours, theirs) = (hana.open_tab("/write-offs"), lena.open_tab("/write-offs"))
-    settles(hana, 4)
+    consent_for_loss(hana, 4)
     wait(3s)
     theirs.click("Decline the proposal for sheets that are probably lost")
     theirs.type("Reason", "It was five")
@@ -212,12 +210,9 @@ test "the two sides settle a loss on the screen, while deliveries go on" with te
 
 test "a loss comes before the bags, and says when it's what's missing that sets it" with test_tabs {
   play(() => {
-    (hana, lena) = five_missing()
+    (hana, lena) = missing_sheets(5)
     _ = send(hana, tally(0, sheets: 8))
-    for person in [copy hana, lena] {
-      newer = Seen.of(person.send(Server.shortages.list())[1].position)
-      _ = person.send(Server.writing_off.agree(newer, 2))
-    }
+    for person in [copy hana, lena] { consent_for_bag(person, 2, index: 1) }
 
     tab = hana.open_tab("/write-offs")
     expect tab.texts(css(".shortages .badge")) == ["Probably lost", "Missing"]
@@ -238,7 +233,7 @@ test "a loss of over 999 is settled 999 at a time" with test_tabs {
     tab.type("How many, out of 1200", "1000")
     tab.click("Propose")
     expect tab.is_visible("Enter a whole number from 1 to 999.")
-    for person in [copy hana, lena] { settles(person, 999) }
+    for person in [copy hana, lena] { consent_for_loss(person, 999) }
     expect shares_shown(hana) == [[(2, 600), (1, 399)]] and first_loss(hana).value.owed == 201
   })
 }

@@ -1,8 +1,8 @@
 import time
 import server/scenarios { TestClient, anonymous, wait }
 import ./helpers/cast { head, laundry, play }
-import ./helpers/samples { five_missing, log_with_notes, longest_note, tricky_note }
-import ./helpers/steps { cancel, receive, recount, says, send, tally, write_note }
+import ./helpers/samples { log_with_notes, longest_note, missing_sheets, tricky_note }
+import ./helpers/steps { cancel, consent_for_bag, receive, recount, send, tally, write_note }
 
 // Adds up one kind's column, as a bookkeeper would, over the rows of that month that say `what`.
 // This isn't among the helpers, since `sheet_of` is private.
@@ -20,8 +20,8 @@ pub fn month_total(db: State, month: time.YearMonth, what: Str, kind: Kind) -> I
 
 test "the spreadsheet has each count and write-off that stands, by date" with scenarios {
   play(() => {
-    (hana, lena) = five_missing()
-    for person in [copy lena, copy hana] { says(person, 2) }
+    (hana, lena) = missing_sheets(5)
+    for person in [copy lena, copy hana] { consent_for_bag(person, 2) }
     _ = receive(hana, tally(21, towels: 4, pillowcases: 1))
     cancel(hana, send(hana, tally(0, towels: 9)))
     expect lena.get("/linen-log.csv").body.replace("\"", "").lines() == [
@@ -36,8 +36,8 @@ test "the spreadsheet has each count and write-off that stands, by date" with sc
 
 test "a write-off isn't listed before its bag was sent" with scenarios {
   play(() => {
-    (hana, lena) = five_missing()
-    for person in [copy lena, copy hana] { says(person, 2) }
+    (hana, lena) = missing_sheets(5)
+    for person in [copy lena, copy hana] { consent_for_bag(person, 2) }
     wait(24h)
     recount(hana, 1, tally(-1, sheets: 5))
     expect lena.get("/linen-log.csv").body.replace("\"", "").lines()[1..] == [
@@ -58,7 +58,7 @@ test "the last column has each count's note, but not for a write-off or the laun
     with scenarios {
   play(() => {
     ((ann, _), hana, lena) = (log_with_notes(), head(), laundry())
-    for person in [copy lena, copy hana] { says(person, 2) }
+    for person in [copy lena, copy hana] { consent_for_bag(person, 2) }
     for reader in [hana, ann] {
       expect note_column(reader) == [
         "Note",

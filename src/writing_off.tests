@@ -1,60 +1,62 @@
-import calls
+import calls { ExportCall }
 import tasks
 import server/scenarios { TestClient }
 import ../share/roles { Role }
 import ./counting
-import ./figures
 import ./people
 import ./shortages
 import ./helpers/cast { housekeeper, id_of, invited, play }
 import ./helpers/fakes { lena_id, tx_by }
 import ./helpers/racing { Lag }
-import ./helpers/readings { oldest_shortage }
-import ./helpers/samples { five_missing }
-import ./helpers/steps { agreeing, cancel, receive, recount, says, send, tally }
+import ./helpers/readings { figures_of, oldest_shortage }
+import ./helpers/samples { missing_sheets }
+import ./helpers/steps { cancel, consent_for_bag, receive, recount, send, tally }
 
 with scenarios
 
-fn sheets_owed(person: TestClient) -> Int { person.send(Server.figures.overview()).kinds[0].owed }
+// The call that `consent_for_bag` makes, for sending later or twice.
+fn agreeing(person: TestClient, quantity: Int) -> ExportCall<Bool> {
+  Server.writing_off.agree(oldest_shortage(person), quantity)
+}
 
 test "nothing is written off until both sides name the same quantity" {
   play(() => {
-    (hana, lena) = five_missing()
-    says(hana, 5)
-    says(invited("Deputy", :head).0, 5)
-    says(lena, 2)
-    says(hana, 3)
-    says(lena, 5)  // Hana no longer stands by that.
-    says(lena, 3)  // Nor by this, which Lena has answered.
-    expect sheets_owed(hana) == 5
-    says(hana, 3)
-    expect sheets_owed(hana) == 2
-    expect says(lena, 3) fails e and e.message == "That bag is only owed 2 sheets."
+    (hana, lena) = missing_sheets(5)
+    consent_for_bag(hana, 5)
+    consent_for_bag(invited("Deputy", :head).0, 5)
+    consent_for_bag(lena, 2)
+    consent_for_bag(hana, 3)
+    consent_for_bag(lena, 5)  // Hana no longer stands by that.
+    consent_for_bag(lena, 3)  // Nor by this, which Lena has answered.
+    expect figures_of(hana, :sheets).owed == 5
+    consent_for_bag(hana, 3)
+    expect figures_of(hana, :sheets).owed == 2
+    expect consent_for_bag(lena, 3) fails e and e.message == "That bag is only owed 2 sheets."
   })
 }
 
 test "returns pass over what's written off, and pieces that turn up after all are extra" {
   play(() => {
-    (hana, lena) = five_missing()
-    says(lena, 3)
-    says(hana, 3)
+    (hana, lena) = missing_sheets(5)
+    consent_for_bag(lena, 3)
+    consent_for_bag(hana, 3)
     newer = send(hana, tally(2, sheets: 10))
     _ = receive(hana, tally(0, sheets: 6))
     expect oldest_shortage(hana).value
       == Position { bag_id: newer, kind: :sheets, owed: 6, proposal_id: none }
     _ = receive(hana, tally(0, sheets: 9))
-    expect hana.send(Server.figures.overview()).kinds[0].extra == 3
+    expect figures_of(hana, :sheets).extra == 3
   })
 }
 
 test "a housekeeper has no say, and each side only withdraws its own or declines the other's" {
   play(() => {
-    ((hana, lena), ann) = (five_missing(), housekeeper("Ann"))
-    says(lena, 3)
+    ((hana, lena), ann) = (missing_sheets(5), housekeeper("Ann"))
+    consent_for_bag(lena, 3)
     seen = oldest_shortage(ann)
     (declining, withdrawing) =
       (Server.writing_off.decline(seen, "No"), Server.writing_off.withdraw(seen))
-    expect says(ann, 3) fails e and e.kind is :forbidden
+    expect consent_for_bag(ann, 3) fails e and e.kind is :forbidden
     for person in [copy ann, copy lena] {
       expect person.send(declining) fails e and e.kind is :forbidden
     }
@@ -67,31 +69,31 @@ test "a housekeeper has no say, and each side only withdraws its own or declines
 
 test "someone who changes sides can't agree to their own proposal" {
   play(() => {
-    (hana, lena) = five_missing()
-    says(lena, 5)
+    (hana, lena) = missing_sheets(5)
+    consent_for_bag(lena, 5)
     _ = hana.send(Server.people.set_role(id_of(hana, "lena"), :head))
-    says(lena, 5)
-    expect sheets_owed(hana) == 5
+    consent_for_bag(lena, 5)
+    expect figures_of(hana, :sheets).owed == 5
   })
 }
 
 test "a write-off stands if an earlier delivery is only entered afterward" {
   play(() => {
-    (hana, lena) = five_missing()
-    for person in [copy hana, lena] { says(person, 3) }
+    (hana, lena) = missing_sheets(5)
+    for person in [copy hana, lena] { consent_for_bag(person, 3) }
     _ = receive(hana, tally(15, sheets: 5))
-    expect sheets_owed(hana) == 0 and hana.send(Server.figures.overview()).kinds[0].extra == 3
+    expect figures_of(hana, :sheets).owed == 0 and figures_of(hana, :sheets).extra == 3
   })
 }
 
 test "a proposal stands while its bag is owed that many, and its author keeps their role" {
   play(() => {
-    (hana, lena) = five_missing()
-    says(lena, 3)
+    (hana, lena) = missing_sheets(5)
+    consent_for_bag(lena, 3)
     _ = receive(hana, tally(0, sheets: 2))
     _ = hana.send(Server.people.set_disabled(invited("Max", :laundry).1, true))
-    says(hana, 3)
-    expect sheets_owed(hana) == 0
+    consent_for_bag(hana, 3)
+    expect figures_of(hana, :sheets).owed == 0
   })
 }
 
@@ -99,13 +101,13 @@ type Meanwhile = withdrawn | declined | changed | came_back | recounted | demote
 
 test "a proposal that no longer stands can't be agreed to" {
   play(() => {
-    (hana, lena) = five_missing()
-    says(lena, 4)
+    (hana, lena) = missing_sheets(5)
+    consent_for_bag(lena, 4)
     (stale, lena_id) = (agreeing(hana, 4), id_of(hana, "lena"))
     match each(Meanwhile.all) {
       :withdrawn => lena.send(Server.writing_off.withdraw(oldest_shortage(lena)))
       :declined => hana.send(Server.writing_off.decline(oldest_shortage(hana), "Look again"))
-      :changed => says(lena, 1)
+      :changed => consent_for_bag(lena, 1)
       :came_back => _ = receive(hana, tally(0, sheets: 2))
       :recounted => recount(hana, 1, tally(20, sheets: 3))
       :demoted => _ = hana.send(Server.people.set_role(lena_id, :housekeeper))
@@ -120,14 +122,14 @@ test "a proposal that no longer stands can't be agreed to" {
 
 test "a bag with a write-off can't be canceled, or corrected to fewer pieces than that" {
   play(() => {
-    (hana, lena) = five_missing()
-    says(hana, 3)
-    says(lena, 3)
+    (hana, lena) = missing_sheets(5)
+    consent_for_bag(hana, 3)
+    consent_for_bag(lena, 3)
     refusal = "Both sides have agreed to write off 3 sheets from Bag 1, so it has to keep at least that many."
     expect cancel(hana, 1) fails e and e.message == refusal
     expect recount(hana, 1, tally(20, sheets: 2)) fails e and e.message == refusal
     recount(hana, 1, tally(20, sheets: 3))
-    expect sheets_owed(hana) == 0
+    expect figures_of(hana, :sheets).owed == 0
   })
 }
 
@@ -136,9 +138,9 @@ test "if two contacts agree just as a delivery is counted, no sheet is settled t
 ) {
   set_time_limit(5m)
   play(() => {
-    (hana, lena) = five_missing()
+    (hana, lena) = missing_sheets(5)
     contacts = [lena, invited("Max", :laundry).0]
-    says(hana, 2)
+    consent_for_bag(hana, 2)
     call = agreeing(hana, 2)
     statuses = simulate(only: [], () => tasks.map_index(3, i => {
       scenarios.wait(1ms * lags[i])
@@ -146,7 +148,7 @@ test "if two contacts agree just as a delivery is counted, no sheet is settled t
       hana.post_call(Server.counting.record(:delivery, tally(0, sheets: 4))).status()
     }))
 
-    sheets = copy hana.send(Server.figures.overview()).kinds[0]
+    sheets = figures_of(hana, :sheets)
     agreements = statuses[..2].count(status => status == 200)
     expect (agreements, sheets.owed, sheets.extra) is (0, 1, 0) | (1, 0, 1)
   })
@@ -155,12 +157,12 @@ test "if two contacts agree just as a delivery is counted, no sheet is settled t
 test "a write-off is made once, even if the server crashes or its disk fails" {
   set_time_limit(2m)
   play(() => {
-    (hana, lena) = five_missing()
-    says(hana, 2)
+    (hana, lena) = missing_sheets(5)
+    consent_for_bag(hana, 2)
     (same_call, call) = (lena.with_header("idempotency-key", "agreeing"), agreeing(lena, 2))
     _ = simulate(() => same_call.post_call(call))
     expect same_call.send(call)
-    expect sheets_owed(hana) == 3 and oldest_shortage(hana).value.proposal_id is none
+    expect figures_of(hana, :sheets).owed == 3 and oldest_shortage(hana).value.proposal_id is none
   })
 }
 

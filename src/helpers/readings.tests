@@ -2,20 +2,26 @@
 import calls { Seen }
 import test_tabs { BrowserTab, css }
 import server/scenarios { TestClient }
-import ../figures
+import ../../share/linen { Kind }
+import ../figures { KindRow }
 import ../shortages
 import ../writing_off { Position }
 
-pub fn oldest_shortage(person: TestClient) -> Seen<Position> {
-  Seen.of(person.send(Server.shortages.list())[0].position)
+// One kind's row of the overview.
+pub fn figures_of(person: TestClient, kind: Kind) -> KindRow {
+  copy person.send(Server.figures.overview()).kinds[Int(kind)]
 }
 
+// Counts from 0, which is the oldest bag's shortage.
+pub fn shortage_at(person: TestClient, index: Int) -> Seen<Position> {
+  Seen.of(person.send(Server.shortages.list())[index].position)
+}
+
+pub fn oldest_shortage(person: TestClient) -> Seen<Position> { shortage_at(person, 0) }
+
+// The first kind that has any pieces probably lost.
 pub fn first_loss(person: TestClient) -> Seen<Position> {
   Seen.of(person.send(Server.shortages.probably_lost())[0].position)
-}
-
-pub fn sheets_lost(person: TestClient) -> Int {
-  person.send(Server.figures.overview()).kinds[0].probably_lost
 }
 
 // These are for the first kind that has a loss, and end with today's.

@@ -3,10 +3,12 @@ import server/scenarios { TestClient }
 import ./cast { head, housekeeper, laundry }
 import ./steps { receive, send, tally, write_note }
 
-// Sends 5 sheets 20 days ago, and returns the head housekeeper and the laundry's contact.
-pub fn five_missing() -> (TestClient, TestClient) {
-  hana = head()
-  _ = send(hana, tally(20, sheets: 5))
+// Bag 1 left 20 days ago, and is missing this many sheets. If it took more, the rest came back
+// yesterday. Returns Hana and Lena.
+pub fn missing_sheets(missing: Int, out_of: Int? = none) -> (TestClient, TestClient) {
+  (hana, sent) = (head(), out_of else missing)
+  _ = send(hana, tally(20, sheets: sent))
+  if sent > missing { _ = receive(hana, tally(1, sheets: sent - missing)) }
   (hana, laundry())
 }
 

@@ -1,5 +1,5 @@
 // What people do in a scene, without opening the page.
-import calls { Edit, ExportCall, Seen }
+import calls { Edit, Seen }
 import time
 import server/scenarios { TestClient }
 import ../../share/linen { Counts }
@@ -11,7 +11,7 @@ import ../entry { Tally }
 import ../notes
 import ../story
 import ../writing_off
-import ./readings { first_loss, oldest_shortage }
+import ./readings { first_loss, oldest_shortage, shortage_at }
 
 // ## Counts
 
@@ -58,14 +58,16 @@ pub fn set_terms(hana: TestClient, wanted: Terms) {
 }
 
 // ## Write-offs
+// Each of these gives a person's consent to a quantity. That makes a write-off if the other side
+// has proposed the same, and otherwise it's a proposal.
 
-pub fn agreeing(person: TestClient, quantity: Int) -> ExportCall<Bool> {
-  Server.writing_off.agree(oldest_shortage(person), quantity)
+// For one bag's shortage, which is the oldest unless `index` says otherwise.
+pub fn consent_for_bag(person: TestClient, quantity: Int, index: Int = 0) {
+  _ = person.send(Server.writing_off.agree(shortage_at(person, index), quantity))
 }
 
-pub fn says(person: TestClient, quantity: Int) { _ = person.send(agreeing(person, quantity)) }
-
-pub fn settles(person: TestClient, quantity: Int) {
+// For the first kind's loss, naming no bag.
+pub fn consent_for_loss(person: TestClient, quantity: Int) {
   _ = person.send(Server.writing_off.agree(first_loss(person), quantity))
 }
 
@@ -74,9 +76,9 @@ pub fn settles(person: TestClient, quantity: Int) {
 // Has the laundry make each of its calls, which the tests for leaks can't make up by themselves.
 pub fn haggle(hana: TestClient, lena: TestClient) {
   _ = send(hana, tally(20, sheets: 5))
-  says(hana, 5)
+  consent_for_bag(hana, 5)
   lena.send(Server.writing_off.decline(oldest_shortage(lena), "No"))
-  says(lena, 1)
+  consent_for_bag(lena, 1)
   lena.send(Server.writing_off.withdraw(oldest_shortage(lena)))
 }
 
