@@ -1,10 +1,8 @@
-import tasks
 import test_tabs { css }
 import server/scenarios { anonymous, kill, start, wait }
 import ../share/terms { Terms }
 import ./story
 import ./helpers/cast { head, housekeeper, laundry, play }
-import ./helpers/racing { Lag }
 import ./helpers/steps { cancel, days_ago, receive, send, set_terms, tally }
 
 test "a bag is logged once, even if it's sent again after the server is killed" with scenarios {
@@ -46,24 +44,6 @@ test "a count is dated from 90 days ago to today, in the guesthouse's time zone"
     expect send(hana, tally(0, sheets: 1)) fails e and e.message == "That day hasn't come yet."
     wait(1h)
     _ = send(hana, tally(0, sheets: 1))
-  })
-}
-
-test "deliveries that are counted at once get their own numbers, and share what's owed" (
-  lags: [Lag; 3],
-) with scenarios {
-  set_time_limit(5m)
-  play(() => {
-    counters = [head(), housekeeper("Ann"), housekeeper("Bo")]
-    _ = send(counters[0], tally(2, towels: 10))
-    ids = simulate(only: [], () => tasks.map_index(3, i => {
-      wait(1ms * lags[i])
-      receive(counters[i], tally(0, towels: 4))
-    }))
-
-    rows = ids.sorted().map(id => counters[0].send(Server.story.of_entry(id)).row)
-    expect rows.map(row => row.title) == ["Delivery 1", "Delivery 2", "Delivery 3"]
-    expect rows.map(row => row.remainder.total()) == [0, 0, 2]
   })
 }
 

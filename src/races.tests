@@ -15,16 +15,41 @@ import ./people
 import ./story
 import ./writing_off
 import ./shortages
-import ./helpers/cast { head, id_of, invited, laundry, play }
-import ./helpers/racing { Lag, race }
+import ./helpers/cast { head, housekeeper, id_of, invited, laundry, play }
+import ./helpers/racing { Lag, at_once, race }
 import ./helpers/readings { figures_of, first_loss, oldest_shortage, shares_shown }
 import ./helpers/samples { log_seven_bags, missing_sheets }
-import ./helpers/steps { consent_for_bag, consent_for_loss, miscounted, send, tally }
+import ./helpers/steps { consent_for_bag, consent_for_loss, miscounted, receive, send, tally }
 
 with scenarios
 
+// Whose call was accepted, in a race between Hana's and a rival's.
+type Accepted = hanas | rivals | both
+
+// How a race left the sheets. `shares` has each bag's number, with how many it had written off.
+data Outcome { accepted: Accepted, shares: List<(Int, Int)>, owed: Int, extra: Int }
+
+fn Outcome.new(accepted: Accepted, shares: [(Int, Int)], owed: Int, extra: Int = 0) -> Outcome {
+  Outcome { accepted, shares, owed, extra }
+}
+
+// Hana's call is the first of `racers`.
+fn outcome_of(hana: TestClient, racers: [Call], lags: [Lag]) -> Outcome {
+  accepted: Accepted = match race(racers, lags) {
+    [true, true] => :both
+    [true, false] => :hanas
+    [false, true] => :rivals
+    else => panic("both calls were refused")
+  }
+
+  sheets = figures_of(hana, :sheets)
+  Outcome(accepted, shares_shown(hana).flat_map(shares => copy shares), sheets.owed, sheets.extra)
+}
+
+// ## Racing a bag's write-off
+
 // What may happen just as Hana agrees to Lena's proposal to write off 3 of 5 sheets.
-type Rival =
+type BagRival =
   | agreeing
   | countering
   | declining
@@ -34,7 +59,7 @@ type Rival =
   | canceling
   | disabling
 
-fn Rival.call(self, hana: TestClient, lena: TestClient) -> Call {
+fn BagRival.call(self, hana: TestClient, lena: TestClient) -> Call {
   seen = oldest_shortage(hana)
   match self {
     :agreeing => hana.new_call(Server.writing_off.agree(seen, 3))
@@ -54,44 +79,46 @@ fn Rival.call(self, hana: TestClient, lena: TestClient) -> Call {
   }
 }
 
-// Whether Hana's call and the rival's are accepted, and then the sheets that are owed and extra.
-table outcome(rival: Rival, is_hana_first: Bool) -> (Bool, Bool, Int, Int) {
-  :delivering                | true  => (true, true, 0, 2)
-  :disabling                 | true  => (true, true, 2, 0)
-  _                          | true  => (true, false, 2, 0)
-  :agreeing                  | false => (false, true, 2, 0)
-  :delivering or :recounting | false => (false, true, 1, 0)
-  :canceling                 | false => (false, true, 0, 0)
-  _                          | false => (false, true, 5, 0)
+table bag_outcome(rival: BagRival, is_hana_first: Bool) -> Outcome {
+  :delivering                | true  => Outcome(:both, [(1, 3)], owed: 0, extra: 2)
+  :disabling                 | true  => Outcome(:both, [(1, 3)], owed: 2)
+  _                          | true  => Outcome(:hanas, [(1, 3)], owed: 2)
+  :agreeing                  | false => Outcome(:rivals, [(1, 3)], owed: 2)
+  :delivering or :recounting | false => Outcome(:rivals, [], owed: 1)
+  :canceling                 | false => Outcome(:rivals, [], owed: 0)
+  _                          | false => Outcome(:rivals, [], owed: 5)
 }
 
-fn agree_against(rival: Rival, lags: [Lag]) -> (Bool, Bool, Int, Int) {
+fn race_for_bag(rival: BagRival, lags: [Lag]) -> Outcome {
   (hana, lena) = missing_sheets(5)
   consent_for_bag(lena, 3)
-  accepted = race([Rival.agreeing.call(hana, lena), rival.call(hana, lena)], lags)
-  sheets = figures_of(hana, :sheets)
-  (accepted[0], accepted[1], sheets.owed, sheets.extra)
+  outcome_of(hana, [BagRival.agreeing.call(hana, lena), rival.call(hana, lena)], lags)
 }
 
-test "whatever races an agreement, one of them wholly comes first" (rival: Rival, lags: [Lag; 2]) {
+test "whatever races an agreement, one of them wholly comes first" (
+  rival: BagRival,
+  lags: [Lag; 2],
+) {
   set_time_limit(5m)
   play(() => {
-    expect [outcome(rival, true), outcome(rival, false)].has(agree_against(rival, lags))
+    expect [bag_outcome(rival, true), bag_outcome(rival, false)].has(race_for_bag(rival, lags))
   })
 }
 
 test "each rival can come just before an agreement, or just after" {
-  (rival, is_hana_first) = (each(Rival.all), each(true, false))
+  (rival, is_hana_first) = (each(BagRival.all), each(true, false))
   play(() => {
-    expect agree_against(rival, if is_hana_first { [0, 20] } else { [20, 0] })
-      == outcome(rival, is_hana_first)
+    expect race_for_bag(rival, if is_hana_first { [0, 20] } else { [20, 0] })
+      == bag_outcome(rival, is_hana_first)
   })
 }
 
-// What may happen just as Hana agrees to Lena's proposal to settle the 5 sheets that are probably
-// lost. Lena has also proposed the same 5 from Bag 6.
+// ## Racing a loss's write-off
+
+// What may happen just as Hana agrees to Lena's proposal to write off the 5 sheets that are
+// probably lost. Lena has also proposed the same 5 from Bag 6.
 type LossRival =
-  | settling
+  | agreeing
   | from_the_bag
   | small_delivery
   | large_delivery
@@ -100,7 +127,7 @@ type LossRival =
 
 fn LossRival.call(self, hana: TestClient, lena: TestClient) -> Call {
   match self {
-    :settling => hana.new_call(Server.writing_off.agree(first_loss(hana), 5))
+    :agreeing => hana.new_call(Server.writing_off.agree(first_loss(hana), 5))
     :from_the_bag => hana.new_call(Server.writing_off.agree(oldest_shortage(hana), 5))
     :small_delivery => hana.new_call(Server.counting.record(:delivery, tally(0, sheets: 2)))
     :large_delivery => hana.new_call(Server.counting.record(:delivery, tally(0, sheets: 22)))
@@ -110,58 +137,84 @@ fn LossRival.call(self, hana: TestClient, lena: TestClient) -> Call {
   }
 }
 
-// `shares` has each bag's number, with how many were written off from it.
-data Ending { accepted: List<Bool>, shares: List<(Int, Int)> }
-
-fn LossRival.ending(self, is_hana_first: Bool) -> Ending {
-  match (self, is_hana_first) {
-    (:settling | :from_the_bag | :withdrawing, true) => Ending {
-      accepted: [true, false],
-      shares: [(6, 5)],
-    }
-    (_, true) => Ending { accepted: [true, true], shares: [(6, 5)] }
-    (:settling | :from_the_bag, false) => Ending { accepted: [false, true], shares: [(6, 5)] }
-    (:small_delivery, false) => Ending { accepted: [true, true], shares: [(6, 3), (7, 2)] }
-    (_, false) => Ending { accepted: [false, true], shares: [] }
-  }
+table loss_outcome(rival: LossRival, is_hana_first: Bool) -> Outcome {
+  :small_delivery            | true  => Outcome(:both, [(6, 5)], owed: 18)
+  :large_delivery            | true  => Outcome(:both, [(6, 5)], owed: 0, extra: 2)
+  :longer_terms              | true  => Outcome(:both, [(6, 5)], owed: 20)
+  _                          | true  => Outcome(:hanas, [(6, 5)], owed: 20)
+  :agreeing or :from_the_bag | false => Outcome(:rivals, [(6, 5)], owed: 20)
+  :small_delivery            | false => Outcome(:both, [(6, 3), (7, 2)], owed: 18)
+  :large_delivery            | false => Outcome(:rivals, [], owed: 3)
+  _                          | false => Outcome(:rivals, [], owed: 25)
 }
 
-fn settle_against(rival: LossRival, lags: [Lag]) -> Ending {
+fn race_for_loss(rival: LossRival, lags: [Lag]) -> Outcome {
   (hana, lena) = (head(), laundry())
   log_seven_bags(hana)
   consent_for_loss(lena, 5)
   consent_for_bag(lena, 5)
-  accepted = race([LossRival.settling.call(hana, lena), rival.call(hana, lena)], lags)
-  Ending { accepted, shares: shares_shown(hana).flat_map(shares => copy shares) }
+  outcome_of(hana, [LossRival.agreeing.call(hana, lena), rival.call(hana, lena)], lags)
 }
 
-test "whatever races the settling of a loss, it's never written off twice" (
+test "whatever races a loss's write-off, it's never written off twice" (
   rival: LossRival,
   lags: [Lag; 2],
 ) {
   set_time_limit(5m)
   play(() => {
-    expect [rival.ending(true), rival.ending(false)].has(settle_against(rival, lags))
+    expect [loss_outcome(rival, true), loss_outcome(rival, false)].has(race_for_loss(rival, lags))
   })
 }
 
-test "each rival can come just before a loss is settled, or just after" {
+test "each rival can come just before a loss is written off, or just after" {
   (rival, is_hana_first) = (each(LossRival.all), each(true, false))
   play(() => {
-    expect settle_against(rival, if is_hana_first { [0, 20] } else { [20, 0] })
-      == rival.ending(is_hana_first)
+    expect race_for_loss(rival, if is_hana_first { [0, 20] } else { [20, 0] })
+      == loss_outcome(rival, is_hana_first)
   })
 }
+
+// ## More than two at once
+
+test "if two contacts agree just as a delivery is counted, no sheet is taken twice" (
+  lags: [Lag; 3],
+) {
+  set_time_limit(5m)
+  play(() => {
+    ((hana, lena), (other, _)) = (missing_sheets(5), invited("Max", :laundry))
+    consent_for_bag(hana, 2)
+    agreeing = Server.writing_off.agree(oldest_shortage(hana), 2)
+    racers = [
+      lena.new_call(agreeing),
+      other.new_call(agreeing),
+      BagRival.delivering.call(hana, lena),
+    ]
+    agreements = simulate(only: [], () => race(racers, lags))[..2].count(accepted => accepted)
+    sheets = figures_of(hana, :sheets)
+    expect (agreements, sheets.owed, sheets.extra) is (0, 1, 0) | (1, 0, 1)
+  })
+}
+
+// Who counts a bag and then three deliveries, as positions among Hana, Ann and Bo.
+const teams: [[Int; 4]] = [[0, 0, 0, 0], [0, 0, 1, 2]]
 
 test "counts that race get their own numbers, and no towel is credited twice" (lags: [Lag; 4]) {
   set_time_limit(5m)
+  team = each(teams)
   play(() => {
-    hana = head()
-    bag = hana.new_call(Server.counting.record(:bag, tally(2, towels: 10)))
-    delivery = hana.new_call(Server.counting.record(:delivery, tally(0, towels: 4)))
-    expect race([bag, delivery, delivery, delivery], lags) == [true; 4]
-    rows = [1, 2, 3, 4].map(id => hana.send(Server.story.of_entry(id)).row)
-    expect rows.map(row => (row.title, row.remainder.total())).sorted()
+    staff = [head(), housekeeper("Ann"), housekeeper("Bo")]
+    ids = simulate(only: [], () => at_once(lags, i => {
+      counter = staff[team[i]]
+      if i == 0 {
+        send(counter, tally(2, towels: 10))
+      } else {
+        receive(counter, tally(0, towels: 4))
+      }
+    }))
+
+    expect ids.sorted() == [1, 2, 3, 4]
+    rows = ([ids[0]] + ids[1..].sorted()).map(id => staff[0].send(Server.story.of_entry(id)).row)
+    expect rows.map(row => (row.title, row.remainder.total()))
       == [("Bag 1", 0), ("Delivery 1", 0), ("Delivery 2", 0), ("Delivery 3", 2)]
   })
 }
@@ -211,9 +264,9 @@ table Deed    | housekeeper: Bool | laundry: Bool | head: Bool {
 fn Deed.call(self, doer: TestClient) -> Call {
   seen = oldest_shortage(doer)
   match self {
-    :counting => Rival.delivering.call(doer, doer)
-    :correcting => Rival.recounting.call(doer, doer)
-    :canceling => Rival.canceling.call(doer, doer)
+    :counting => BagRival.delivering.call(doer, doer)
+    :correcting => BagRival.recounting.call(doer, doer)
+    :canceling => BagRival.canceling.call(doer, doer)
     :noting => doer.new_call(Server.notes.write(1, Edit.of("", "Torn")))
     :agreeing => doer.new_call(Server.writing_off.agree(seen, 3))
     :settling => doer.new_call(Server.writing_off.agree(first_loss(doer), 3))

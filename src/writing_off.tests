@@ -1,5 +1,4 @@
 import calls { ExportCall }
-import tasks
 import server/scenarios { TestClient }
 import ../share/roles { Role }
 import ./counting
@@ -7,7 +6,6 @@ import ./people
 import ./shortages
 import ./helpers/cast { housekeeper, id_of, invited, play }
 import ./helpers/fakes { lena_id, tx_by }
-import ./helpers/racing { Lag }
 import ./helpers/readings { figures_of, oldest_shortage }
 import ./helpers/samples { missing_sheets }
 import ./helpers/steps { cancel, consent_for_bag, receive, recount, send, tally }
@@ -130,27 +128,6 @@ test "a bag with a write-off can't be canceled, or corrected to fewer pieces tha
     expect recount(hana, 1, tally(20, sheets: 2)) fails e and e.message == refusal
     recount(hana, 1, tally(20, sheets: 3))
     expect figures_of(hana, :sheets).owed == 0
-  })
-}
-
-test "if two contacts agree just as a delivery is counted, no sheet is settled twice" (
-  lags: [Lag; 3],
-) {
-  set_time_limit(5m)
-  play(() => {
-    (hana, lena) = missing_sheets(5)
-    contacts = [lena, invited("Max", :laundry).0]
-    consent_for_bag(hana, 2)
-    call = agreeing(hana, 2)
-    statuses = simulate(only: [], () => tasks.map_index(3, i => {
-      scenarios.wait(1ms * lags[i])
-      if i < 2 { return contacts[i].post_call(call).status() }
-      hana.post_call(Server.counting.record(:delivery, tally(0, sheets: 4))).status()
-    }))
-
-    sheets = figures_of(hana, :sheets)
-    agreements = statuses[..2].count(status => status == 200)
-    expect (agreements, sheets.owed, sheets.extra) is (0, 1, 0) | (1, 0, 1)
   })
 }
 
