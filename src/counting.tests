@@ -153,3 +153,31 @@ test "an unfinished count outlasts an interruption, until it's logged or cancele
     expect Kind.all.map(kind => tab.value(kind.title)) == ["0", "0", "0"]
   })
 }
+
+test "yesterday's unfinished count keeps its date, and is the first count even once canceled"
+    with scenarios, test_tabs {
+  set_time_limit(2m)
+  play(() => {
+    ann = housekeeper("Ann")
+    yesterdays = ann.open_tab("/send")
+    yesterdays.type("Towels", "7")
+    wait(5s)
+    yesterdays.close()
+
+    wait(24h)
+    tab = ann.open_tab("/send")
+    expect tab.value("Towels") == "0" and tab.value("Sent on") == "2027-03-02"
+    tab.click("Continue here")
+    expect tab.value("Towels") == "7" and tab.value("Sent on") == "2027-03-01"
+    tab.click("Log this bag")
+    row = ann.send(Server.story.of_entry(1)).row
+    expect Tally { date: row.date, counts: row.counts } == tally(0, towels: 7)
+
+    cancel(ann, 1)
+    for (address, heading) in [("/", "At the laundry"), ("/receive", "Count a delivery")] {
+      tab.visit(address)
+      expect tab.texts(css("h1")) == [heading]
+      expect not tab.screen().contains("linen that's already at the laundry")
+    }
+  })
+}

@@ -1,4 +1,4 @@
-// What becomes of a head housekeeper's invitations when they're disabled or given another role.
+// What becomes of an invitation that's withdrawn, or whose sender is disabled or demoted.
 import calls { Edit }
 import test_tabs { css }
 import server/rules
@@ -56,6 +56,19 @@ test "a disabled head housekeeper's invitations are withdrawn for good" {
     expect signed_in("cy").send(Server.account.me()).name == "cy" and accepts(eves)
     newer = invite(hana, "bo")
     expect not accepts(bos) and accepts(newer)
+  })
+}
+
+test "a withdrawn invitation's link stays dead, even if they're invited again" with test_tabs {
+  play(() => {
+    hana = head()
+    (first, tab) = (invite(hana, "bo"), hana.open_tab("/people"))
+    tab.click("Change bo@example.com")
+    tab.click("Withdraw invitation")
+    expect not tab.has_text(css("tbody"), "bo@example.com") and mailboxes(hana) == ["hana"]
+    expect not accepts(first)
+    second = invite(hana, "bo")
+    expect not accepts(first) and accepts(second)
   })
 }
 

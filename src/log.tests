@@ -45,6 +45,15 @@ test "every box can be checked, but a far longer filter is refused" with scenari
   })
 }
 
+test "a search of 2,000 bytes is answered, and one of 2,001 is refused" with scenarios {
+  play(() => {
+    hana = head()
+    _ = send(hana, tally(0, towels: 1))
+    expect found(hana, "a".repeat(2_000)).is_empty()
+    expect found(hana, "a".repeat(2_001)) fails e and e.message == "That search is too long."
+  })
+}
+
 // ## Notes
 
 const note_start = css(".note-start")

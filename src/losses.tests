@@ -1,4 +1,4 @@
-import calls { Seen }
+import calls { Edit, Seen }
 import test_tabs { css }
 import server/scenarios { TestClient, checkpoint, start, wait }
 import ../share/terms { Terms }
@@ -268,6 +268,66 @@ test "a loss is settled whole and once, even if the server crashes or its disk f
     expect figures_of(hana, :sheets).owed is 15 | 8
     expect same_call.send(call)
     expect shares_shown(hana) == [[(1, 5), (2, 2)]] and not is_proposed(hana)
+  })
+}
+
+// Bag 1 came back 5 sheets short, and Bag 2's return made that up.
+fn log_two_rounds(hana: TestClient) {
+  _ = send(hana, tally(20, sheets: 20))
+  _ = receive(hana, tally(17, sheets: 15))
+  _ = send(hana, tally(10, sheets: 20))
+  _ = receive(hana, tally(7, sheets: 20))
+}
+
+// README.md has this as its example.
+test "five late sheets are written off as probably lost, under their signer's present name"
+    with test_tabs {
+  set_time_limit(2m)
+  play(() => {
+    (hana, lena) = (head(), laundry())
+    log_two_rounds(hana)
+    expect figures_of(hana, :sheets)
+      is KindRow { owed: 5, late: 5, missing: 0, probably_lost: 5, .. }
+
+    ours = hana.open_tab("/write-offs")
+    ours.click("Propose a write-off of sheets that are probably lost")
+    ours.click("Propose")
+    theirs = lena.open_tab("/write-offs")
+    theirs.click("Agree to 5 of the sheets that are probably lost")
+    theirs.click("Write off")
+    expect figures_of(hana, :sheets) is KindRow { owed: 0, probably_lost: 0, .. }
+
+    _ = hana.send(Server.people.rename(id_of(hana, "lena"), Edit.of("Lena", "Max")))
+    expect hana.get("/linen-log.csv").body.replace("\"", "").lines().last()
+      == "2027-03-01,Written off,Bag 2,5,0,0,Head housekeeper and Max,"
+    ours.reload()
+    expect ours.texts(css("tbody tr > :nth-child(5)")) == ["Max {lenas_address}"]
+  })
+}
+
+// ## The figure's limits
+
+test "a laundry that's always a day slow looks as if it had lost a bag" {
+  play(() => {
+    hana = head()
+    for age in reverse 0..=30 {
+      if age <= 26 { _ = receive(hana, tally(age, towels: 10)) }
+      _ = send(hana, tally(age, towels: 10))
+    }
+
+    expect figures_of(hana, :towels) is KindRow { owed: 40, washing: 40, probably_lost: 10, .. }
+  })
+}
+
+test "writing off pieces of a new bag lowers an older loss's figure" {
+  play(() => {
+    (hana, lena) = (head(), laundry())
+    log_two_rounds(hana)
+    _ = send(hana, tally(0, sheets: 10))
+    expect figures_of(hana, :sheets) is KindRow { owed: 15, probably_lost: 5, .. }
+    for person in [copy hana, lena] { consent_for_bag(person, 3, index: 1) }
+    expect shares_shown(hana) == [[(3, 3)]]
+    expect figures_of(hana, :sheets) is KindRow { owed: 12, late: 5, probably_lost: 2, .. }
   })
 }
 

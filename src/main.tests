@@ -1,6 +1,6 @@
 import test_tabs { css }
 import server/scenarios
-import ./helpers/cast { play }
+import ./helpers/cast { head, housekeeper, laundry, play }  // so that stet eval has them
 import ./helpers/samples { missing_sheets }
 
 test "each link in the bar leads to its screen, and no screen has a dead link"

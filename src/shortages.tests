@@ -1,9 +1,10 @@
 import test_tabs { css }
 import server/scenarios { becomes_true, wait }
+import ../share/terms { Terms }
 import ./helpers/cast { head, housekeeper, laundry, play, unlisted_contact }
 import ./helpers/readings { first_loss, shares_shown, story_lines }
 import ./helpers/samples { log_a_fortnight, log_seven_bags, missing_sheets }
-import ./helpers/steps { consent_for_bag, consent_for_loss, receive, send, tally }
+import ./helpers/steps { consent_for_bag, consent_for_loss, receive, send, set_terms, tally }
 
 with scenarios
 
@@ -235,5 +236,31 @@ test "a loss of over 999 is settled 999 at a time" with test_tabs {
     expect tab.is_visible("Enter a whole number from 1 to 999.")
     for person in [copy hana, lena] { consent_for_loss(person, 999) }
     expect shares_shown(hana) == [[(2, 600), (1, 399)]] and first_loss(hana).value.owed == 201
+  })
+}
+
+test "more than 31 gaps are folded away until someone opens them" with test_tabs {
+  (missing_days, gaps, is_folded) = each((32, 31, false), (33, 32, true))
+  play(() => {
+    hana = head()
+    _ = send(hana, tally(60, towels: 4))
+    set_terms(hana, Terms { missing_days })
+    tab = hana.open_tab("/write-offs")
+    expect tab.is_visible("Today") == not is_folded
+    if is_folded { tab.click("Each day's gap") }
+    expect tab.is_visible("Today") and tab.texts(css(".gaps dd")) == List.filled(gaps, Text("4"))
+  })
+}
+
+// A script or a tab from an earlier release goes by these names.
+test "a shortage and a loss keep their names in JSON" {
+  play(() => {
+    (hana, _) = missing_sheets(5)
+    consent_for_bag(hana, 2)
+    consent_for_loss(hana, 3)
+    for (call, quantity) in [("list", 2), ("probably_lost", 3)] {
+      listed = hana.post("/_calls/shortages/{call}", "\{}")
+      expect listed.int_at("0.position.owed") == 5 and listed.int_at("0.offer.quantity") == quantity
+    }
   })
 }

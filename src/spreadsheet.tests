@@ -91,6 +91,7 @@ test "a whole note is in one cell, which isn't run or converted" with scenarios 
     cells: List<(Text, Text)> = [
       (longest_note("a torn "), longest_note("a torn ")),
       (tricky_note, "'{tricky_note}"),
+      ("Room 12\n- wine stain\n- torn hem", "Room 12\n'- wine stain\n'- torn hem"),
       ("3-4", "'3-4"),
       ("007", "'007"),
       ("12", "12"),

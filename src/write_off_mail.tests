@@ -1,10 +1,12 @@
 import server/scenarios { checkpoint, set_peer, start, wait }
+import ../share/terms { Terms }
+import ./figures { KindRow }
 import ./people
 import ./writing_off
-import ./helpers/cast { housekeeper, invited, latest_news, play }
-import ./helpers/readings { oldest_shortage }
+import ./helpers/cast { head, housekeeper, invited, latest_news, laundry, lenas_address, play }
+import ./helpers/readings { figures_of, oldest_shortage }
 import ./helpers/samples { missing_sheets }
-import ./helpers/steps { consent_for_bag }
+import ./helpers/steps { consent_for_bag, receive, send, set_terms, tally }
 
 test "only the other side's people are told of a proposal or an answer" with scenarios {
   play(() => {
@@ -33,5 +35,24 @@ test "mail that's still queued doesn't go to a contact who is no longer listed" 
     set_peer("smtp", :ok)
     wait(5m)
     expect latest_news(since, "max") != "" and latest_news(since, "lena") == ""
+  })
+}
+
+test "no mail tells of a withdrawal, a lapse or new terms" with scenarios {
+  play(() => {
+    (hana, lena, since) = (head(), laundry(), checkpoint())
+    _ = send(hana, tally(2, towels: 40))
+    consent_for_bag(hana, 30)
+    hana.send(Server.writing_off.withdraw(oldest_shortage(hana)))
+    consent_for_bag(hana, 30)
+    _ = receive(hana, tally(0, towels: 15))
+    expect oldest_shortage(hana).value.proposal_id is none
+    set_terms(hana, Terms { due_days: 0, missing_days: 1 })
+    expect figures_of(lena, :towels) is KindRow { missing: 25, probably_lost: 25, .. }
+
+    wait(5m)
+    expect since.outgoing_calls("MAIL").map(mail => Text(mail.body.lines()[0]))
+      == ["Head housekeeper proposes to write off 30 towels from Bag 1."; 2]
+    expect since.outgoing_calls("MAIL {lenas_address}").size == 2
   })
 }
