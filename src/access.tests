@@ -96,7 +96,7 @@ fn with_records(name: Str) -> (TestClient, Text) {
   bag = send(person, tally(20, sheets: 5))
   _ = person.send(Server.notes.write(bag, Edit.of("", "A note by {name}")))
   _ = receive(person, tally(1, towels: 1))
-  shortage = Position { bag_id: bag, kind: :sheets, owed: 5, proposal_id: none }
+  shortage = Position { bag_id: bag, kind: :sheets, most: 5, proposal_id: none }
   _ = person.send(Server.writing_off.agree(Seen.of(shortage), 2))
   (person, id)
 }

@@ -277,12 +277,12 @@ fn mutate(user: User, edit db: State, edit tx: saved_state.Tx, request: Request)
 
 fn seen_now(db: State, now: Moment, subject: Subject) -> Seen<Position> {
   Subject { bag: bag_id, kind } = subject
-  owed = match bag_id {
+  most = match bag_id {
     some(id) => Int(Books(db).owed.counts_for(id).get(kind))
     none => figures.overview(ann(), db, now).kinds[Int(kind)].probably_lost
   }
 
-  Seen.of(Position { bag_id, kind, owed, proposal_id: db.open_proposal(bag_id, kind)?.id })
+  Seen.of(Position { bag_id, kind, most, proposal_id: db.open_proposal(bag_id, kind)?.id })
 }
 
 // ## What it shows
@@ -333,7 +333,7 @@ fn check_shortages(app: App, expected: Model) {
   expect shown.map(it => (it.position.bag_id, it.position.kind))
     == short_targets(expected).map(it => (some(it.bag), it.kind))
   for i, target in short_targets(expected) {
-    expect shown[i].position.owed == expected.owed(target)
+    expect shown[i].position.most == expected.owed(target)
     word =
       expected.words.first_where(it => it.subject == Subject { bag: target.bag, kind: target.kind })
     expect (shown[i].position.proposal_id is none) == (word is none)

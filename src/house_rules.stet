@@ -6,7 +6,7 @@ import ./books { Books }
 import ./losses
 import ./on_record
 import ./state { State }
-import ./write_off { Pending, shortage_key }
+import ./write_off { Pending, pending_key }
 
 // A job or a visitor has no user id, but has a housekeeper's rank.
 pub fn is_from_guesthouse(tx: Tx) -> Bool { tx.user_id != "" and tx.role != Role.laundry.rank }
@@ -111,7 +111,7 @@ pub fn contact_is_listed(before: State, after: State, tx: Tx) -> Bool {
 pub fn write_offs_were_proposed(before: State, after: State) -> Bool {
   after.write_offs.all_changes(before.write_offs, (key, _, agreed) => {
     proposal = agreed?.proposal else return true
-    shortage = shortage_key(proposal.bag_id, proposal.kind)
+    shortage = pending_key(proposal.bag_id, proposal.kind)
     key == (proposal.bag_id else key.0, proposal.id)
       and before.pending.get(shortage) == Pending { proposal }
       and not after.pending.has(shortage)
@@ -137,7 +137,7 @@ pub fn write_offs_were_owed(before: State, after: State) -> Bool {
 // `write_offs_were_proposed` says that all of a kind's new shares are from this one proposal.
 pub fn shares_add_up(before: State, after: State) -> Bool {
   Kind.all.all(kind => {
-    proposed = before.pending.get(shortage_key(none, kind))?.proposal.consent.quantity
+    proposed = before.pending.get(pending_key(none, kind))?.proposal.consent.quantity
     settled = newly_settled(before, after, kind)
     settled == 0 or (proposed is some(quantity) and settled == i128(quantity))
   })

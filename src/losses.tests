@@ -48,7 +48,7 @@ test "nothing is probably lost if the laundry caught up in the period" {
     expect hana.send(Server.figures.overview()).bags.map(bag => bag.owed.sheets) == [5, 20]
     expect figures_of(hana, :sheets).probably_lost == 0
       and hana.send(Server.shortages.probably_lost()).is_empty()
-    made_up = Seen.of(Position { bag_id: none, kind: :sheets, owed: 5, proposal_id: none })
+    made_up = Seen.of(Position { bag_id: none, kind: :sheets, most: 5, proposal_id: none })
     expect hana.send(Server.writing_off.agree(made_up, 1)) fails e
       and e.message == "No sheets are probably lost now."
   })
@@ -200,10 +200,10 @@ test "what's missing is probably lost, even if a newer bag's write-off makes the
     _ = send(hana, tally(0, towels: 8))
     expect hana.send(Server.shortages.probably_lost()).is_empty()
     wait(24h)
-    expect first_loss(hana).value.owed == 10
+    expect first_loss(hana).value.most == 10
     for person in [copy hana, copy lena] { consent_for_bag(person, 2, index: 1) }
 
-    expect gaps_shown(hana) == List.filled(13, 8) and first_loss(hana).value.owed == 10
+    expect gaps_shown(hana) == List.filled(13, 8) and first_loss(hana).value.most == 10
     for person in [copy hana, lena] { consent_for_loss(person, 10) }
     towels = figures_of(hana, :towels)
     expect shares_shown(hana) == [[(1, 10)], [(2, 2)]]

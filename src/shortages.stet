@@ -1,4 +1,4 @@
-// The shortages that could be written off, and those that have been.
+// What could be written off, which is a bag's shortage or a kind's loss, and what has been.
 import fields
 import time
 import server/backend { Now, Request, User }
@@ -12,12 +12,18 @@ import ./figures { OpenBag }
 import ./ledger
 import ./losses { Estimate }
 import ./state { database, State }
-import ./write_off { Pending, Side, WriteOff, shortage_key }
+import ./write_off { Side, WriteOff, pending_key }
 import ./writing_off { Position }
 
 pub data ShownRefusal { reason: Text, by: Byline }
 pub data Offer { side: Side, quantity: Int, remark: Text, by: Byline, refusal: ShownRefusal? }
+
+// What one bag is still owed of one kind. This and Loss each have a position and an offer, and not
+// one record with both, since a tab from an earlier release is refused if a result's names change.
 pub data Shortage { bag: OpenBag, position: Position, offer: Offer? }
+
+// What's probably lost of one kind, whichever bags it's from.
+pub data Loss { estimate: Estimate, position: Position, offer: Offer? }
 
 // The oldest come first.
 export query list(_user: User, db: State, now: Now) -> List<Shortage> {
@@ -25,8 +31,6 @@ export query list(_user: User, db: State, now: Now) -> List<Shortage> {
     Kind.all.filter(kind => bag.owed.get(kind) > 0).map(kind => Shortage(db, bag, kind))
   })
 }
-
-pub data Loss { estimate: Estimate, position: Position, offer: Offer? }
 
 // Leaves out the kinds whose figure is 0.
 export query probably_lost(_user: User, db: State, now: Now) -> List<Loss> {
@@ -48,26 +52,19 @@ export query obstacle(user: User) -> Obstacle? {
 }
 
 fn Shortage.new(db: State, bag: OpenBag, kind: Kind) -> Shortage {
-  bag_id = bag.label.id
-  proposal_id = db.open_proposal(bag_id, kind)?.id
-  Shortage {
-    bag,
-    position: Position { bag_id, kind, owed: bag.owed.get(kind), proposal_id },
-    offer: db.pending.get(shortage_key(bag_id, kind)).map(pending => Offer(db, pending)),
-  }
+  position = Position(db, bag.label.id, kind, most: bag.owed.get(kind))
+  Shortage { bag, offer: latest_offer(db, position), position }
 }
 
 fn Loss.new(db: State, kind: Kind, today: time.Date) -> Loss {
   estimate = Estimate(db, kind, books.ledger_of(db, kind), today)
-  proposal_id = db.open_proposal(none, kind)?.id
-  Loss {
-    position: Position { bag_id: none, kind, owed: estimate.probably_lost, proposal_id },
-    estimate,
-    offer: db.pending.get(shortage_key(none, kind)).map(pending => Offer(db, pending)),
-  }
+  position = Position(db, none, kind, most: estimate.probably_lost)
+  Loss { estimate, offer: latest_offer(db, position), position }
 }
 
-fn Offer.new(db: State, pending: Pending) -> Offer {
+// Unlike the position's open proposal, this may have been declined.
+fn latest_offer(db: State, position: Position) -> Offer? {
+  pending = try db.pending.get(pending_key(position.bag_id, position.kind))
   consent = pending.proposal.consent
   Offer {
     side: consent.side,

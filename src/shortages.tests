@@ -235,7 +235,7 @@ test "a loss of over 999 is settled 999 at a time" with test_tabs {
     tab.click("Propose")
     expect tab.is_visible("Enter a whole number from 1 to 999.")
     for person in [copy hana, lena] { consent_for_loss(person, 999) }
-    expect shares_shown(hana) == [[(2, 600), (1, 399)]] and first_loss(hana).value.owed == 201
+    expect shares_shown(hana) == [[(2, 600), (1, 399)]] and first_loss(hana).value.most == 201
   })
 }
 

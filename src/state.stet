@@ -12,7 +12,7 @@ import ./addresses { is_same_address }
 import ./entry { Entry, Stamp }
 import ./house_rules
 import ./on_record { covers_write_offs }
-import ./write_off { Pending, Proposal, WriteOff, shortage_key }
+import ./write_off { Pending, Proposal, WriteOff, pending_key }
 
 // A form shows the message that follows each `where`.
 pub type UserName = Text
@@ -38,7 +38,7 @@ pub type State {
   pub entries: store.Table<Int, Entry, store.InMemory, EntryIndexes> = store.Table(),
   pub notes: store.Table<Int, Private<Note>> = store.Table(),  // by entry id
   pub agreement: Agreement = Agreement {},
-  // By `shortage_key`.
+  // By `pending_key`.
   pub pending: store.Table<(Int, Text), Pending> = store.Table(),
   // By the ids of the bag and the proposal. A settled loss has a row for each bag's share.
   pub write_offs: store.Table<(Int, Text), WriteOff> = store.Table(),
@@ -84,10 +84,8 @@ pub fn State.date_in_accounts(self, bag_id: Int, agreed: WriteOff) -> time.Date 
 }
 
 pub fn State.open_proposal(self, bag_id: Int?, kind: Kind) -> Proposal? {
-  Pending { proposal, refusal } = try @pending.get(shortage_key(bag_id, kind))
-  if proposal.bag_id != bag_id or proposal.kind != kind {
-    panic("it's saved under its own shortage")
-  }
+  Pending { proposal, refusal } = try @pending.get(pending_key(bag_id, kind))
+  if proposal.bag_id != bag_id or proposal.kind != kind { panic("it's saved under its own key") }
 
   if refusal is none { proposal } else { none }
 }

@@ -34,11 +34,12 @@ pub data Proposal { id: Text, bag_id: Int?, kind: Kind, consent: Consent }
 
 pub data Refusal { reason: Reason, stamp: Stamp }
 
-// A shortage's latest proposal. One that's declined stays, so that its side can read why.
+// The latest proposal for a shortage or a loss. One that's declined stays, so that its side can
+// read why.
 pub data Pending { proposal: Proposal, refusal: Refusal? = none }
 
 // Entries' ids begin at 1, which leaves 0 for a proposal that names no bag.
-pub fn shortage_key(bag_id: Int?, kind: Kind) -> (Int, Text) { (bag_id else 0, kind.name) }
+pub fn pending_key(bag_id: Int?, kind: Kind) -> (Int, Text) { (bag_id else 0, kind.name) }
 
 // `date` is the day that the second side agreed. If the proposal named no bag, the write-off is
 // saved under each bag that it came from, with that bag's `share`.

@@ -1,5 +1,6 @@
 // Proposing a write-off, and answering one.
 import calls { Seen }
+import json { Json }
 import time
 import server/backend { Tx, User }
 import ../share/linen { Kind }
@@ -13,34 +14,42 @@ import ./losses { is_shared_out }
 import ./on_record { covers_write_offs, is_logged, settled_between, taken }
 import ./running_totals { Point, pieces_by, written_off_by }
 import ./state { State }
-import ./write_off { Consent, Pending, Proposal, Quantity, Refusal, Remark, WriteOff, shortage_key }
+import ./write_off { Consent, Pending, Proposal, Quantity, Refusal, Remark, WriteOff, pending_key }
 import ./write_off_mail { tell_other_side }
 
 part proofs/writing_off
 
-// All that a decision about a shortage depends on. A proposal never changes, so its id is enough.
-// With no bag, the shortage is the kind's loss, and `owed` is just the part that's probably lost.
-pub data Position { bag_id: Int?, kind: Kind, owed: Int, proposal_id: Text? }
+// All that a decision about a write-off depends on. `most` is how many it could take, which is what
+// the bag is owed, or with no bag, what's probably lost. A proposal never changes, so the open
+// one's id is enough.
+pub data Position { bag_id: Int?, kind: Kind, most: Int, proposal_id: Text? }
+
+// Scripts, and tabs from an earlier release, know it by this name.
+pub Position is Json { most as "owed" }
+
+pub fn Position.new(db: State, bag_id: Int?, kind: Kind, most: Int) -> Position {
+  Position { bag_id, kind, most, proposal_id: db.open_proposal(bag_id, kind)?.id }
+}
 
 fn check_position(db: State, now: Moment, seen: Seen<Position>) -> Position {
   claim if succeeds {
     result.bag_id == seen.value.bag_id and result.kind == seen.value.kind
   }
 
-  claim if succeeds { result.owed == most_for(db, now, result.bag_id, result.kind) }
+  claim if succeeds { result.most == most_for(db, now, result.bag_id, result.kind) }
 
   Position { bag_id, kind, .. } = seen.value
-  owed = match bag_id {
+  most = match bag_id {
     some(id) => books.owed_to(db, id, kind)
     none => losses.probably_lost(db, kind, books.today(db, now))
   }
 
-  if owed == 0 {
+  if most == 0 {
     if bag_id is none { fail calls.invalid("No {kind.name} are probably lost now.") }
     fail calls.invalid("That bag is no longer owed any {kind.name}.")
   }
 
-  position = Position { bag_id, kind, owed, proposal_id: db.open_proposal(bag_id, kind)?.id }
+  position = Position(db, bag_id, kind, most)
   seen.check_unchanged(position)
   position
 }
@@ -63,15 +72,15 @@ export mutation agree(
     Position { bag_id, kind, .. } = seen.value
     writes_off(old db, db, bag_id, kind, quantity)
       and quantity <= most_for(old db, old tx.now, bag_id, kind)
-      and (old db).pending.row(shortage_key(bag_id, kind)) is some(open)
+      and (old db).pending.row(pending_key(bag_id, kind)) is some(open)
       and open.proposal.consent.quantity == quantity
   }
 
   consent = Consent { side: access.own_side(db, tx), quantity, remark, stamp: Stamp(tx) }
-  Position { bag_id, kind, owed, .. } = check_position(db, tx.now, seen)
-  if quantity > owed {
+  Position { bag_id, kind, most, .. } = check_position(db, tx.now, seen)
+  if quantity > most {
     limit = if bag_id is none { "The probable loss is only" } else { "That bag is only owed" }
-    fail calls.invalid("{limit} {kind.counted(owed)}.", field: "quantity")
+    fail calls.invalid("{limit} {kind.counted(most)}.", field: "quantity")
   }
 
   if db.open_proposal(bag_id, kind) is some(theirs)
@@ -89,7 +98,7 @@ export mutation agree(
   }
 
   proposal = Proposal { id: tx.new_id(), bag_id, kind, consent }
-  db.pending.put(shortage_key(bag_id, kind), Pending { proposal })
+  db.pending.put(pending_key(bag_id, kind), Pending { proposal })
   tell_other_side(db, edit tx, :proposed, proposal)
   false
 }
@@ -130,7 +139,7 @@ fn conclude(edit db: State, proposal: Proposal, acceptance: Consent) {
     none => share_out(edit db, agreed)
   }
 
-  db.pending.remove(shortage_key(proposal.bag_id, proposal.kind))
+  db.pending.remove(pending_key(proposal.bag_id, proposal.kind))
 }
 
 // The pieces come from the bags that a delivery of that many would settle.
@@ -190,7 +199,7 @@ export mutation decline(
   }
 
   refusal = Refusal { reason, stamp: Stamp(tx) }
-  db.pending.put(shortage_key(proposal.bag_id, proposal.kind), Pending { proposal, refusal })
+  db.pending.put(pending_key(proposal.bag_id, proposal.kind), Pending { proposal, refusal })
   tell_other_side(db, edit tx, :declined, proposal)
 }
 
@@ -201,7 +210,7 @@ export mutation withdraw(_user: User, edit db: State, edit tx: Tx, seen: Seen<Po
     fail calls.forbidden("That's the other side's proposal, so decline it instead.")
   }
 
-  db.pending.remove(shortage_key(proposal.bag_id, proposal.kind))
+  db.pending.remove(pending_key(proposal.bag_id, proposal.kind))
 }
 
 fn proposal_at(db: State, now: Moment, seen: Seen<Position>) -> Proposal {
@@ -223,7 +232,7 @@ pub fn drop_overtaken_proposals(edit db: State, now: Moment) {
   })
 
   for kind in Kind.all {
-    key = shortage_key(none, kind)
+    key = pending_key(none, kind)
     proposed = db.pending.get(key)?.proposal.consent.quantity else continue
     estimate = losses.Estimate(db, kind, current.ledger(kind), books.today(db, now))
     if proposed > estimate.probably_lost { db.pending.remove(key) }

@@ -41,7 +41,7 @@ test "returns pass over what's written off, and pieces that turn up after all ar
     newer = send(hana, tally(2, sheets: 10))
     _ = receive(hana, tally(0, sheets: 6))
     expect oldest_shortage(hana).value
-      == Position { bag_id: newer, kind: :sheets, owed: 6, proposal_id: none }
+      == Position { bag_id: newer, kind: :sheets, most: 6, proposal_id: none }
     _ = receive(hana, tally(0, sheets: 9))
     expect figures_of(hana, :sheets).extra == 3
   })
@@ -150,7 +150,7 @@ test "one account can't agree for both sides, even if its proposal outlives its 
   var as_laundry = tx_by(user.id, now, Role.laundry.rank)
   bag = counting.record(user, edit db, edit as_head, :bag, tally(20, sheets: 5))
   bag_id = each(some(bag), none)
-  unanswered = Position { bag_id, kind: :sheets, owed: 5, proposal_id: none }
+  unanswered = Position { bag_id, kind: :sheets, most: 5, proposal_id: none }
   expect not agree(user, edit db, edit as_head, Seen.of(unanswered), 5)
 
   proposed = Position { ..unanswered, proposal_id: db.open_proposal(bag_id, :sheets)?.id }

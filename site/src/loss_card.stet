@@ -4,14 +4,19 @@ import ../../share/terms { Terms }
 import ../../src/losses { Estimate }
 import ../../src/shortages { Loss }
 import ../../src/write_off { Side }
-import ./shortage_answers { Matter }
-import ./shortage_card { Sides }
+import ./answers { Phrases }
+import ./sides { Sides }
 import ./wording
 
 pub view LossCard(loss: Loss, my_side: Side?, terms: Terms) {
   live estimate = loss.estimate
   live kind = loss.position.kind
   live pieces = @kind.counted(@estimate.probably_lost)
+  live phrases = Phrases {
+    subject: "{@kind.name} that are probably lost",
+    source: "as probably lost",
+    lapses_if: "fewer than that are probably lost. The pieces come from the oldest bags that are owed them.",
+  }
 
   <article class="card loss">
     <div class="stack">
@@ -30,7 +35,9 @@ pub view LossCard(loss: Loss, my_side: Side?, terms: Terms) {
         }
       </p>
       <Sides
-        matter={Matter { position: loss.position, offer: loss.offer, bag_number: none }}
+        position={loss.position}
+        offer={loss.offer}
+        phrases={@phrases}
         my_side={my_side}
         terms={terms}
       />

@@ -7,29 +7,29 @@ import ../../src/write_off { Quantity, Remark, Side }
 import ../../src/writing_off { Position }
 import ./layout { Field }
 
-// A bag's shortage, or with no bag, a kind's loss.
-pub data Matter { position: Position, offer: Offer?, bag_number: Int? }
+// How a card's buttons and dialogs speak of what would be written off. Each completes a sentence.
+pub data Phrases {
+  subject: Text,    // "Propose a write-off of …"
+  source: Text,     // "Write off 5 sheets …?"
+  lapses_if: Text,  // "It lapses if …"
+}
 
 type Asking = quantity | reason
 
-pub view Answers(matter: Matter, my_side: Side) {
-  live position = matter.position
-  live decision = calls.deciding_on(@position)
-  live subject: Text = match matter.bag_number {
-    some(number) => "{@position.kind.name} from Bag {number}"
-    none => "{@position.kind.name} that are probably lost"
-  }
-
+// `open_offer` is the proposal that's waiting for an answer.
+pub view Answers(position: Position, open_offer: Offer?, phrases: Phrases, my_side: Side) {
+  live decision = calls.deciding_on(position)
+  live subject = phrases.subject
   var asking: Asking? = none
 
   fn accept(quantity: Int) {
-    if await confirm_write_off(matter, quantity) {
+    if await confirm_write_off(position, phrases, quantity) {
       announce(await Server.writing_off.agree(@decision.seen, quantity))
     }
   }
 
   <div class="row">
-    match open_offer(matter) {
+    match open_offer {
       none => <button aria-label="Propose a write-off of {@subject}" on.click={@asking = :quantity}>
         "Propose a write-off"
       </button>
@@ -67,40 +67,42 @@ pub view Answers(matter: Matter, my_side: Side) {
     }
   </div>
   if @asking == :quantity {
-    <ProposeDialog matter={matter} my_side={my_side} subject={@subject} on.close={@asking = none}/>
+    <ProposeDialog
+      position={position}
+      open_offer={open_offer}
+      phrases={phrases}
+      my_side={my_side}
+      on.close={@asking = none}
+    />
   }
   if @asking == :reason {
-    <DeclineDialog position={@position} subject={@subject} on.close={@asking = none}/>
+    <DeclineDialog position={position} subject={@subject} on.close={@asking = none}/>
   }
 }
 
-fn open_offer(matter: Matter) -> Offer? {
-  if matter.position.proposal_id is none { none } else { matter.offer }
-}
-
-fn confirm_write_off(matter: Matter, quantity: Int) -> Bool {
-  pieces = matter.position.kind.counted(quantity)
-  question: Text = match matter.bag_number {
-    some(number) => "Write off {pieces} from Bag {number}?"
-    none => "Write off {pieces} as probably lost?"
-  }
-
+fn confirm_write_off(position: Position, phrases: Phrases, quantity: Int) -> Bool {
+  question: Text = "Write off {position.kind.counted(quantity)} {phrases.source}?"
   await dialog.confirm(question, detail: "This can't be undone.", accept: "Write off")
 }
 
 // The person names their own number here, so only a change since this opened has to stop them.
-view ProposeDialog(matter: Matter, my_side: Side, subject: Str, on.close) {
-  live decision = calls.deciding_on(matter.position)
-  live suggested: Text = match open_offer(matter) {
-    none => "{min(matter.position.owed, 999)}"  // A loss can be more than one write-off takes.
+view ProposeDialog(
+  position: Position,
+  open_offer: Offer?,
+  phrases: Phrases,
+  my_side: Side,
+  on.close,
+) {
+  live decision = calls.deciding_on(position)
+  live suggested: Text = match open_offer {
+    none => "{min(position.most, 999)}"  // A loss can be more than one write-off takes.
     some(own) if own.side == my_side => "{own.quantity}"
     some(_) => ""
   }
 
   fn propose(quantity: Quantity, remark: Remark) {
-    is_final =
-      open_offer(matter) is some(offer) and offer.side != my_side and offer.quantity == quantity
-    if is_final and not await confirm_write_off(matter, quantity) { return }
+    is_final = open_offer is some(offer) and offer.side != my_side and offer.quantity == quantity
+    if is_final and not await confirm_write_off(position, phrases, quantity) { return }
     announce(await Server.writing_off.agree(@decision.seen, quantity, remark))
     await on.close()
   }
@@ -108,9 +110,9 @@ view ProposeDialog(matter: Matter, my_side: Side, subject: Str, on.close) {
   <dialog.Dialog aria-label="Proposal" on.close={on.close()}>
     // allow(unchecked-edit): `propose` sends a Seen, which stops it if the proposal has changed.
     <form on.submit={await propose(form)}>
-      <h2>"Write off {subject}"</h2>
+      <h2>"Write off {phrases.subject}"</h2>
       <Field
-        label="How many, out of {matter.position.owed}"
+        label="How many, out of {position.most}"
         name="quantity"
         inputmode="numeric"
         value={@suggested}
@@ -118,12 +120,7 @@ view ProposeDialog(matter: Matter, my_side: Side, subject: Str, on.close) {
       />
       <Field label="Message (optional)" name="remark" autocomplete="off"/>
       <small class="muted">
-        "This is your side's word. It's final once both sides have named the same number, and lapses if "
-        if matter.bag_number is none {
-          "fewer than that are probably lost. The pieces come from the oldest bags that are owed them."
-        } else {
-          "the pieces come back first."
-        }
+        "This is your side's word. It's final once both sides have named the same number, and lapses if {phrases.lapses_if}"
       </small>
       <DialogButtons send="Propose" on.cancel={on.close()}/>
     </form>
