@@ -1,5 +1,5 @@
 // How one delivery settles what's owed of one kind. The server's ledger and the page's preview both
-// use this.
+// use this. In the code, only returns "settle", and a loss is "written off".
 import time
 import ./linen { Pieces }
 

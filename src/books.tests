@@ -29,9 +29,9 @@ test "whatever is counted, corrected and agreed, every figure is the model's" (s
 }
 
 // Few of those histories have a loss that isn't simply missing, so these begin with steady traffic.
-test "after weeks of bags and deliveries, losses are settled as in the model" (
+test "after weeks of bags and deliveries, losses are written off as in the model" (
   rounds: [Round; 7],
-  steps: [(Step, Settling); 6],
+  steps: [(Step, LossProposal); 6],
 ) {
   set_time_limit(2m)
   weeks = rounds.flat_map(round => [
@@ -40,7 +40,7 @@ test "after weeks of bags and deliveries, losses are settled as in the model" (
     :receive(Drawn { age: :no_time, sheets: round.sheets, towels: round.towels, pillowcases: 0 }),
   ])
 
-  play_both(weeks + steps.flat_map(((step, settling)) => [Step.settle(settling), step]))
+  play_both(weeks + steps.flat_map(((step, proposal)) => [Step.propose_loss(proposal), step]))
 }
 
 fn play_both(steps: [Step]) {
@@ -59,7 +59,7 @@ fn play_both(steps: [Step]) {
     for request in requests_for(step, expected) {
       before = copy app
       expect app.accepts(request) == expected.accepts(request)
-      check_settling(before, app, request)
+      check_loss_written_off(before, app, request)
     }
 
     check_overview(app, expected)
@@ -94,13 +94,12 @@ test "the gap is 0 on the days that the laundry had caught up" {
 
 test "a share from the newest bag also comes off the gaps from before it left" {
   loss = Subject { bag: none, kind: :sheets }
-  settling: List<Request> = [
+  then: List<Request> = [
     :agree(:guesthouse, loss, 5),
     :record(:delivery, tally(0, sheets: 17)),
     :agree(:laundry, loss, 5),
   ]
-  expect sheets_gaps_after(seven_bags([15, 20, 20, 20, 20, 20]) + settling)
-    == List.filled(12, 0) + [3]
+  expect sheets_gaps_after(seven_bags([15, 20, 20, 20, 20, 20]) + then) == List.filled(12, 0) + [3]
 }
 
 // ## Drawing a history
@@ -125,8 +124,8 @@ data Drawn { age: Span, sheets: Few, towels: Few, pillowcases: Few }
 // What comes back of a bag of 5 sheets and 2 towels.
 data Round { sheets: Few, towels: Few } where sheets >= 3 and towels <= 3
 
-// One side proposes to settle a loss, and the other may agree at once.
-data Settling { pick: u8, side: Side, quantity: Few, is_agreed: Bool } where quantity > 0
+// One side proposes to write off a loss, and the other may agree at once.
+data LossProposal { pick: u8, side: Side, quantity: Few, is_agreed: Bool } where quantity > 0
 
 // `pick` chooses among the counts, the pieces that are out or the proposals.
 type Step =
@@ -136,7 +135,7 @@ type Step =
   | cancel_or_restore(pick: u8)
   | propose(pick: u8, Side, Asked)
   | write_off(pick: u8, Side, Asked)
-  | settle(Settling)
+  | propose_loss(LossProposal)
   | answer(pick: u8, Side, Answer)
   | wait(Span)
   | change_zone
@@ -175,7 +174,7 @@ fn requests_for(step: Step, so_far: Model) -> List<Request> {
       subject = Subject { bag: target.bag, kind: target.kind }
       [:agree(side, subject, quantity), :agree(other(side), subject, quantity)]
     }
-    :settle(Settling { pick, side, quantity, is_agreed }) => {
+    :propose_loss(LossProposal { pick, side, quantity, is_agreed }) => {
       target = picked(short_targets(so_far), pick) else return []
       sides: List<Side> = if is_agreed { [side, other(side)] } else { [side] }
       sides.map(it => Request.agree(it, Subject { bag: none, kind: target.kind }, quantity))
@@ -370,7 +369,7 @@ fn check_losses(app: App, expected: Model) {
 }
 
 // This doesn't go by the model, which could share a mistake in the rules for the gaps.
-fn check_settling(before: App, after: App, request: Request) {
+fn check_loss_written_off(before: App, after: App, request: Request) {
   :agree(_, Subject { bag: none, kind }, quantity) = request else return
   if after.db.write_offs.size() == before.db.write_offs.size() { return }
   was = copy figures.overview(ann(), before.db, before.now).kinds[Int(kind)]

@@ -138,22 +138,22 @@ pub fn write_offs_were_owed(before: State, after: State) -> Bool {
 pub fn shares_add_up(before: State, after: State) -> Bool {
   Kind.all.all(kind => {
     proposed = before.pending.get(pending_key(none, kind))?.proposal.consent.quantity
-    settled = newly_settled(before, after, kind)
-    settled == 0 or (proposed is some(quantity) and settled == i128(quantity))
+    taken = newly_taken_from_loss(before, after, kind)
+    taken == 0 or (proposed is some(quantity) and taken == i128(quantity))
   })
 }
 
-pub fn settled_were_probably_lost(before: State, after: State, tx: Tx) -> Bool {
+pub fn losses_are_within_the_figure(before: State, after: State, tx: Tx) -> Bool {
   Kind.all.all(kind => {
-    settled = newly_settled(before, after, kind)
-    settled == 0 or settled <= i128(losses.probably_lost(before, kind, books.today(before, tx.now)))
+    taken = newly_taken_from_loss(before, after, kind)
+    taken == 0 or taken <= i128(losses.probably_lost(before, kind, books.today(before, tx.now)))
   })
 }
 
-fn newly_settled(before: State, after: State, kind: Kind) -> i128 {
-  claim if on_record.settled_between(before, after, kind) is some(pieces) { result == pieces }
+fn newly_taken_from_loss(before: State, after: State, kind: Kind) -> i128 {
+  claim if on_record.taken_from_loss(before, after, kind) is some(pieces) { result == pieces }
 
-  after.write_offs.total_change(before.write_offs, it => it.settled(kind))
+  after.write_offs.total_change(before.write_offs, it => it.from_loss(kind))
 }
 
 pub fn write_offs_are_covered(before: State, after: State) -> Bool {

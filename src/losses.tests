@@ -115,7 +115,7 @@ test "everyone is told of early linen, and the head housekeeper is led to the te
   })
 }
 
-// ## Settling
+// ## Writing off a loss
 
 fn is_proposed(person: TestClient) -> Bool { first_loss(person).value.proposal_id is not none }
 
@@ -238,7 +238,7 @@ test "only the two sides have a say in a loss, and a contact only while they're 
   })
 }
 
-test "a proposal to settle lapses if its author is disabled or given another role" {
+test "a loss's proposal lapses if its author is disabled or given another role" {
   is_disabled = each(true, false)
   play(() => {
     (hana, lena) = (head(), laundry())
@@ -256,13 +256,13 @@ test "a proposal to settle lapses if its author is disabled or given another rol
   })
 }
 
-test "a loss is settled whole and once, even if the server crashes or its disk fails" {
+test "a loss is written off whole and once, even if the server crashes or its disk fails" {
   set_time_limit(5m)
   play(() => {
     (hana, lena) = (head(), laundry())
     for age in [22, 21, 20] { _ = send(hana, tally(age, sheets: 5)) }
     consent_for_loss(hana, 7)
-    same_call = lena.with_header("idempotency-key", "settling")
+    same_call = lena.with_header("idempotency-key", "agreeing")
     call = Server.writing_off.agree(first_loss(lena), 7)
     _ = simulate(() => same_call.post_call(call))
     expect figures_of(hana, :sheets).owed is 15 | 8

@@ -67,6 +67,6 @@ pub spec fn all_written_off(db: State, kind: Kind) -> Int {
 
 // How many of this kind were written off by a proposal that named no bag. It's none unless the two
 // are from the same change.
-pub spec fn settled_between(before: State, after: State, kind: Kind) -> Int? {
-  after.write_offs.sum_change(before.write_offs, it => it.settled(kind))
+pub spec fn taken_from_loss(before: State, after: State, kind: Kind) -> Int? {
+  after.write_offs.sum_change(before.write_offs, it => it.from_loss(kind))
 }

@@ -248,17 +248,17 @@ test "a contact who becomes a head housekeeper mid-call doesn't speak for the la
 }
 
 // Each kind of change, and who may make it when Max has proposals open for the laundry.
-table Deed    | housekeeper: Bool | laundry: Bool | head: Bool {
-  counting    | true              | false         | true
-  correcting  | true              | false         | true
-  canceling   | true              | false         | true
-  noting      | true              | false         | true
-  agreeing    | false             | true          | true
-  settling    | false             | true          | true
-  declining   | false             | false         | true
-  withdrawing | false             | true          | false
-  set_terms   | false             | false         | true
-  inviting    | false             | false         | true
+table Deed          | housekeeper: Bool | laundry: Bool | head: Bool {
+  counting          | true              | false         | true
+  correcting        | true              | false         | true
+  canceling         | true              | false         | true
+  noting            | true              | false         | true
+  agreeing_for_bag  | false             | true          | true
+  agreeing_for_loss | false             | true          | true
+  declining         | false             | false         | true
+  withdrawing       | false             | true          | false
+  set_terms         | false             | false         | true
+  inviting          | false             | false         | true
 }
 
 fn Deed.call(self, doer: TestClient) -> Call {
@@ -268,8 +268,8 @@ fn Deed.call(self, doer: TestClient) -> Call {
     :correcting => BagRival.recounting.call(doer, doer)
     :canceling => BagRival.canceling.call(doer, doer)
     :noting => doer.new_call(Server.notes.write(1, Edit.of("", "Torn")))
-    :agreeing => doer.new_call(Server.writing_off.agree(seen, 3))
-    :settling => doer.new_call(Server.writing_off.agree(first_loss(doer), 3))
+    :agreeing_for_bag => doer.new_call(Server.writing_off.agree(seen, 3))
+    :agreeing_for_loss => doer.new_call(Server.writing_off.agree(first_loss(doer), 3))
     :declining => doer.new_call(Server.writing_off.decline(seen, "No"))
     :withdrawing => doer.new_call(Server.writing_off.withdraw(seen))
     :set_terms => doer.new_call(Server.agreement.change(Edit.of(Terms {}, Terms { due_days: 1 })))

@@ -180,7 +180,7 @@ test "someone with no say still sees a loss, why it's thought lost, and each day
   })
 }
 
-test "the two sides settle a loss on the screen, while deliveries go on" with test_tabs {
+test "the two sides write off a loss on the screen, while deliveries go on" with test_tabs {
   set_time_limit(2m)
   play(() => {
     (hana, lena) = (head(), laundry())
@@ -224,7 +224,7 @@ test "a loss comes before the bags, and says when it's what's missing that sets 
   })
 }
 
-test "a loss of over 999 is settled 999 at a time" with test_tabs {
+test "a loss of over 999 is written off 999 at a time" with test_tabs {
   play(() => {
     (hana, lena) = (head(), laundry())
     for age in [20, 30] { _ = send(hana, tally(age, towels: 600)) }

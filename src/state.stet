@@ -40,7 +40,7 @@ pub type State {
   pub agreement: Agreement = Agreement {},
   // By `pending_key`.
   pub pending: store.Table<(Int, Text), Pending> = store.Table(),
-  // By the ids of the bag and the proposal. A settled loss has a row for each bag's share.
+  // By the ids of the bag and the proposal. A loss's write-off has a row for each bag's share.
   pub write_offs: store.Table<(Int, Text), WriteOff> = store.Table(),
   // LAUNDRY_EMAILS, as it was when the server last started.
   pub readonly laundry_emails: List<Text> = [],
@@ -222,8 +222,8 @@ pub State is saved_state.Stored {
     kept_whole = tx.keeps_rule("a write-off's shares add up to what was agreed", is_whole)
     proved require kept_whole
 
-    was_lost = house_rules.settled_were_probably_lost(before, after, tx)
-    kept_lost = tx.keeps_rule("settling a loss takes no more than the figure", was_lost)
+    was_lost = house_rules.losses_are_within_the_figure(before, after, tx)
+    kept_lost = tx.keeps_rule("writing off a loss takes no more than the figure", was_lost)
     proved require kept_lost
 
     is_final = write_offs.all_old_rows(before.write_offs, _ => false)

@@ -231,23 +231,25 @@ test "nobody writes off more than a bag is still owed" {
   expect lena_may(before, current => accept(edit current, quantity)) == (quantity == 2)
 }
 
-// Bags 1 and 2 are each missing 5 sheets, and Bag 3 took 5 today. Hana has proposed to settle some.
+// Bags 1 and 2 are each missing 5 sheets, and Bag 3 took 5 today. Hana has proposed to write off
+// some as probably lost.
 fn loss_proposed(quantity: Int) -> State {
   var sample = one_bag()
   sample.entries.put(2, bag_by("ann"))
   sample.entries.put(3, Entry { ..bag_by("ann"), tally: tally(0, sheets: 5) })
-  sample.pending.put((0, "sheets"), Pending { proposal: hanas_settlement(quantity) })
+  sample.pending.put((0, "sheets"), Pending { proposal: hanas_loss_proposal(quantity) })
   sample
 }
 
-fn hanas_settlement(quantity: Int) -> Proposal {
+fn hanas_loss_proposal(quantity: Int) -> Proposal {
   Proposal { ..hanas_proposal(quantity), id: "s", bag_id: none }
 }
 
-// Records that Lena agreed to settle this many, with these shares for Bags 1, 2 and 3.
-fn settle(edit current: State, quantity: Int, shares: [Int]) {
+// Records that Lena agreed to write off this much of the loss, with these shares for Bags 1, 2
+// and 3.
+fn accept_loss(edit current: State, quantity: Int, shares: [Int]) {
   agreed = WriteOff {
-    proposal: hanas_settlement(quantity),
+    proposal: hanas_loss_proposal(quantity),
     acceptance: consent(lena_id(), :laundry, quantity),
     date: days_ago(0),
   }
@@ -260,21 +262,21 @@ fn settle(edit current: State, quantity: Int, shares: [Int]) {
 }
 
 test "a write-off's shares add up to what was agreed, and none is more than its bag was owed" {
-  expect lena_may(loss_proposed(7), current => settle(edit current, 7, [5, 2]))
+  expect lena_may(loss_proposed(7), current => accept_loss(edit current, 7, [5, 2]))
   wrong: List<List<Int>> = [[5], [5, 1], [5, 3], [6, 1]]
   for shares in wrong {
-    expect not lena_may(loss_proposed(7), current => settle(edit current, 7, shares))
+    expect not lena_may(loss_proposed(7), current => accept_loss(edit current, 7, shares))
   }
 }
 
-test "settling a loss takes no more than the figure" {
-  expect lena_may(loss_proposed(10), current => settle(edit current, 10, [5, 5]))
-  expect not lena_may(loss_proposed(11), current => settle(edit current, 11, [5, 5, 1]))
+test "writing off a loss takes no more than the figure" {
+  expect lena_may(loss_proposed(10), current => accept_loss(edit current, 10, [5, 5]))
+  expect not lena_may(loss_proposed(11), current => accept_loss(edit current, 11, [5, 5, 1]))
 }
 
-test "a bag's proposal doesn't settle a loss, and the two can't take the same pieces" {
+test "a bag's proposal doesn't write off a loss, and the two can't take the same pieces" {
   expect not lena_may(proposed(3), current => {
-    settle(edit current, 3, [3])
+    accept_loss(edit current, 3, [3])
     current.pending.remove((1, "sheets"))
   })
 
@@ -282,7 +284,7 @@ test "a bag's proposal doesn't settle a loss, and the two can't take the same pi
   var before = loss_proposed(3)
   propose(edit before, quantity)
   expect lena_may(before, current => {
-    settle(edit current, 3, [3])
+    accept_loss(edit current, 3, [3])
     accept(edit current, quantity)
   }) == (quantity == 2)
 }

@@ -66,8 +66,8 @@ pub fn WriteOff.new(proposal: Proposal, acceptance: Consent, date: time.Date) ->
 // How many come from the bag that this is saved under.
 pub fn WriteOff.from_its_bag(self) -> Quantity { @share else @acceptance.quantity }
 
-// How many of those settle a loss of this kind, by a proposal that named no bag.
-pub fn WriteOff.settled(self, kind: Kind) -> Int {
+// How many of those were written off from this kind's loss, by a proposal that named no bag.
+pub fn WriteOff.from_loss(self, kind: Kind) -> Int {
   if @proposal.bag_id is none and @proposal.kind == kind { @from_its_bag() } else { 0 }
 }
 

@@ -11,7 +11,7 @@ import ./entry { Reason, Stamp }
 import ./figures { KindRow, Overview }
 import ./ledger { Ledger, share_of }
 import ./losses { is_shared_out }
-import ./on_record { covers_write_offs, is_logged, settled_between, taken }
+import ./on_record { covers_write_offs, is_logged, taken_from_loss, taken }
 import ./running_totals { Point, pieces_by, written_off_by }
 import ./state { State }
 import ./write_off { Consent, Pending, Proposal, Quantity, Refusal, Remark, WriteOff, pending_key }
@@ -245,7 +245,7 @@ pub fn drop_overtaken_proposals(edit db: State, now: Moment) {
 spec fn writes_off(before: State, after: State, bag_id: Int?, kind: Kind, quantity: Int) -> Bool {
   owed = books.ledger_of(before, kind).shortages
   takes_at_most(before, after, kind, owed)
-    and settles(before, after, kind, if bag_id is none { quantity } else { 0 })
+    and takes_from_loss(before, after, kind, if bag_id is none { quantity } else { 0 })
     and if bag_id is none { is_shared_out(before, after, kind, owed, quantity) }
 }
 
@@ -258,12 +258,12 @@ spec fn adds_shares_of(before: State, after: State, agreed: WriteOff, total: Int
         and after.write_offs.row(key) is some(added)
         and identical(added.proposal, agreed.proposal)
         and identical(added.acceptance, agreed.acceptance))
-  } and settles(before, after, agreed.proposal.kind, total)
+  } and takes_from_loss(before, after, agreed.proposal.kind, total)
 }
 
-spec fn settles(before: State, after: State, kind: Kind, total: Int) -> Bool {
+spec fn takes_from_loss(before: State, after: State, kind: Kind, total: Int) -> Bool {
   every other: Kind {
-    settled_between(before, after, other) == if other == kind { total } else { 0 }
+    taken_from_loss(before, after, other) == if other == kind { total } else { 0 }
   }
 }
 

@@ -27,7 +27,7 @@
   text-align: center;
 }
 
-.settle { display: block; margin-top: 1.25rem; color: var(--tone); text-align: center }
+.to-write-offs { display: block; margin-top: 1.25rem; color: var(--tone); text-align: center }
 
 ul { display: flex; flex-wrap: wrap; row-gap: 1rem; margin: 0; padding: 0; list-style: none }
 li { flex: 1 0 6.9rem }

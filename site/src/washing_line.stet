@@ -33,7 +33,9 @@ view Zone(standing: Standing, ages: Str, bags: List<OpenBag>, fullest: Int) {
       <ul>
         for bag in bags key bag.label.id { <li><HangingBag bag={bag} fullest={fullest}/></li> }
       </ul>
-      if standing is :missing { <a class="settle" href="/write-offs">"Go to write-offs"</a> }
+      if standing is :missing {
+        <a class="to-write-offs" href="/write-offs">"Go to write-offs"</a>
+      }
     }
   </div>
 }

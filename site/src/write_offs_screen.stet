@@ -1,4 +1,4 @@
-// Where the head housekeeper and the laundry settle what isn't coming back.
+// Where the head housekeeper and the laundry write off what isn't coming back.
 import widgets/tabs
 import ../../src/access { Obstacle }
 import ../../src/account

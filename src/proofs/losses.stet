@@ -1,5 +1,5 @@
-// What the figure means, and why settling a loss lowers it by just that many. Nothing runs any of
-// this.
+// What the figure means, and why writing off a loss lowers it by just that many. Nothing runs any
+// of this.
 part of losses
 
 // ## The figure, in the words of NOTES.md
@@ -63,7 +63,7 @@ spec fn balance_on(db: State, kind: Kind, account: Ledger, today: time.Date, day
     - credited_by(account, then)
 }
 
-// ## Settling
+// ## Writing off a loss
 
 // That many have been written off from the bags in `owed`, oldest first, and none has given more
 // than it was owed. The log and the terms are as they were.
@@ -84,7 +84,7 @@ pub spec fn is_shared_out(
 }
 
 // Only pieces that were still out are written off, so each delivery is credited as much as before.
-proof fn settling_moves_no_credit(
+proof fn writing_off_moves_no_credit(
   earlier: Ledger,
   before: State,
   later: Ledger,
@@ -104,7 +104,7 @@ proof fn settling_moves_no_credit(
 }
 
 // Every gap falls by that many, or to 0, and so does what's missing.
-pub proof fn settling_lowers_the_figure(
+pub proof fn writing_off_lowers_the_figure(
   earlier: Ledger,
   before: State,
   was: Int,
@@ -123,7 +123,7 @@ pub proof fn settling_lowers_the_figure(
   claim pieces_in(later.shortages) == pieces_in(earlier.shortages) - quantity
 
   prove every then: Point { credited_by(later, then) == credited_by(earlier, then) } by {
-    settling_moves_no_credit(earlier, before, later, after, kind, then)
+    writing_off_moves_no_credit(earlier, before, later, after, kind, then)
   }
 
   prove later.credited() == earlier.credited() by {

@@ -1,4 +1,4 @@
-// What settling a loss does to the overview. Nothing runs any of this.
+// What writing off a loss does to the overview. Nothing runs any of this.
 part of writing_off
 
 pub fn no_loss_is_written_off_twice(
@@ -38,7 +38,7 @@ fn both_fall_by(
         and covers_write_offs(after)
         and quantity <= was.probably_lost
         and is_shared_out(before, after, kind, earlier.shortages, quantity) {
-      losses.settling_lowers_the_figure(
+      losses.writing_off_lowers_the_figure(
         earlier, before, was.probably_lost, later, after, now.probably_lost, kind, today, quantity,
       )
     }
