@@ -6,8 +6,8 @@ import ../share/terms { Terms }
 import ./access
 import ./account { Byline }
 import ./entry { Stamp }
+import ./lapsing
 import ./state { Agreement, State }
-import ./writing_off
 
 pub data ShownTerms { terms: Terms, last_set: Byline? }
 
@@ -30,6 +30,6 @@ export mutation change(_user: User, edit db: State, edit tx: Tx, change: Edit<Te
   }
 
   db.agreement = Agreement { terms: wanted, last_set: Stamp(tx) }
-  writing_off.drop_overtaken_proposals(edit db, tx.now)
+  lapsing.after_figures_change(edit db, tx.now)
   wanted
 }

@@ -7,8 +7,8 @@ import ./access
 import ./books
 import ./counting
 import ./entry { Amendment, Change, Entry, Reason, Stamp, Tally }
+import ./lapsing
 import ./state { State }
-import ./writing_off
 
 // All that the form has, so that the page keeps the reason with the numbers. It begins with none.
 pub data Correction { date: time.Date, counts: Counts, reason: Reason? = none }
@@ -83,5 +83,5 @@ fn save(edit db: State, now: Moment, id: Int, entry: Entry) {
   }
 
   db.entries.put(id, entry)
-  writing_off.drop_overtaken_proposals(edit db, now)
+  lapsing.after_figures_change(edit db, now)
 }

@@ -8,8 +8,8 @@ import ./access
 import ./account
 import ./books
 import ./entry { Entry, Stamp, Tally }
+import ./lapsing
 import ./state { State }
-import ./writing_off
 
 // Returns the new entry's id.
 export mutation record(
@@ -27,7 +27,7 @@ export mutation record(
   id = db.entries.size() + 1
   number = db.entries.count_by(it => it.direction, direction.name) + 1
   db.entries.insert(id, Entry { direction, number, tally, counted: Stamp(tx) })
-  writing_off.drop_overtaken_proposals(edit db, tx.now)
+  lapsing.after_figures_change(edit db, tx.now)
   id
 }
 

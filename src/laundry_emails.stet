@@ -4,7 +4,7 @@ import settings
 import server/account
 import server/members { Members }
 import server/rules
-import ./access
+import ./lapsing
 import ./state { database, State }
 
 pub fn from_settings() -> List<Text> {
@@ -21,19 +21,11 @@ pub fn put_in_force(addresses: [Text]) {
   database.change(rules.no_caller(), (db, tx) => relist(edit db, tx.members, addresses))
 }
 
-// An open proposal by a contact who isn't on the new list lapses for good.
 pub fn relist(edit db: State, accounts: Members, addresses: [Text]) {
   // No figure can change, since they're all worked out from these.
   claim identical(db.entries, old db.entries) and identical(db.write_offs, old db.write_offs)
   claim db.agreement == old db.agreement
 
   db.set_laundry_emails(addresses)
-  for (key, pending) in db.pending.all().to_list() {
-    consent = pending.proposal.consent
-    if pending.refusal is none
-        and consent.side is :laundry
-        and not access.has_listed_address(db, accounts, consent.stamp.user_id) {
-      db.pending.remove(key)
-    }
-  }
+  lapsing.after_relisting(edit db, accounts)
 }

@@ -13,6 +13,7 @@ import ./access
 import ./account { UserName }
 import ./account_mail
 import ./addresses
+import ./lapsing
 import ./state { database, State }
 
 // The first head housekeeper comes from the settings. If none can sign in, a new ADMIN_EMAIL adds
@@ -110,8 +111,7 @@ export mutation set_role(
   old_rank = tx.members.get(id)?.role
   members.set_role(edit tx, id, role.rank, members.as_staff(staff), database)
   if old_rank == role.rank { return [] }
-  drop_proposals_by(edit db, id)
-  if old_rank == Role.head.rank { withdraw_invitations_by(staff, edit db, edit tx, id) } else { [] }
+  lapsing.after_role_ends(staff, edit db, edit tx, id, old_rank)
 }
 
 // For someone who has left. They're signed out and can't sign in, and their rows stay.
@@ -127,22 +127,7 @@ export mutation set_disabled(
     return []
   }
 
-  is_head = tx.members.get(id)?.role == Role.head.rank
+  old_rank = tx.members.get(id)?.role
   members.disable(edit tx, id, members.as_staff(staff), database)
-  drop_proposals_by(edit db, id)
-  if is_head { withdraw_invitations_by(staff, edit db, edit tx, id) } else { [] }
-}
-
-// An invitation may be to its sender's own second address, and one with no known sender may be
-// theirs. Returns the addresses.
-fn withdraw_invitations_by(staff: Staff, edit db: State, edit tx: Tx, head_id: Str) -> List<Text> {
-  invitees = tx.members.list().items
-    .filter(member => member.invited and (db.inviters.get(member.id) else head_id) == head_id)
-  for invitee in invitees { withdraw(staff, edit db, edit tx, invitee.id) }
-  invitees.map(invitee => invitee.name)
-}
-
-// Someone who no longer speaks for a side can't leave its word standing.
-fn drop_proposals_by(edit db: State, user_id: Str) {
-  db.drop_proposals(proposal => proposal.consent.stamp.user_id == user_id)
+  lapsing.after_role_ends(staff, edit db, edit tx, id, old_rank)
 }

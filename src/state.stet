@@ -90,12 +90,6 @@ pub fn State.open_proposal(self, bag_id: Int?, kind: Kind) -> Proposal? {
   if refusal is none { proposal } else { none }
 }
 
-pub fn State.drop_proposals(edit self, has_lapsed: fn(Proposal) -> Bool) {
-  for (key, pending) in @pending.all().to_list() {
-    if has_lapsed(pending.proposal) { @pending.remove(key) }
-  }
-}
-
 pub fn State.is_listed(self, address: Str) -> Bool {
   @laundry_emails.any(listed => is_same_address(listed, address))
 }

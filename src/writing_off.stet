@@ -6,9 +6,10 @@ import server/backend { Tx, User }
 import ../share/linen { Kind }
 import ../share/settling { Share, pieces_in }
 import ./access
-import ./books { Books, takes_at_most }
+import ./books { takes_at_most }
 import ./entry { Reason, Stamp }
 import ./figures { KindRow, Overview }
+import ./lapsing
 import ./ledger { Ledger, share_of }
 import ./losses { is_shared_out }
 import ./on_record { covers_write_offs, is_logged, taken_from_loss, taken }
@@ -92,7 +93,7 @@ export mutation agree(
     }
 
     conclude(edit db, theirs, consent)
-    drop_overtaken_proposals(edit db, tx.now)
+    lapsing.after_figures_change(edit db, tx.now)
     tell_other_side(db, edit tx, :agreed, theirs)
     return true
   }
@@ -217,26 +218,6 @@ fn proposal_at(db: State, now: Moment, seen: Seen<Position>) -> Proposal {
   position = check_position(db, now, seen)
   db.open_proposal(position.bag_id, position.kind)
     else fail calls.invalid("There's no proposal to answer.")
-}
-
-// A proposal lapses once its bag is owed less than that, or if it names no bag, once less than that
-// is probably lost. Call this after any change to the log, the terms or the write-offs. Time alone
-// lowers neither figure.
-pub fn drop_overtaken_proposals(edit db: State, now: Moment) {
-  claim identical(db.entries, old db.entries) and identical(db.write_offs, old db.write_offs)
-
-  if db.pending.size() == 0 { return }  // This saves going through the log for nothing.
-  current = Books(db)
-  db.drop_proposals(it => {
-    it.bag_id is some(id) and it.consent.quantity > current.owed.counts_for(id).get(it.kind)
-  })
-
-  for kind in Kind.all {
-    key = pending_key(none, kind)
-    proposed = db.pending.get(key)?.proposal.consent.quantity else continue
-    estimate = losses.Estimate(db, kind, current.ledger(kind), books.today(db, now))
-    if proposed > estimate.probably_lost { db.pending.remove(key) }
-  }
 }
 
 // ## For the claims
