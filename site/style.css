@@ -76,10 +76,7 @@ tr:has(.canceled) :is(.canceled, .figure), .canceled .figure {
 }
 
 @media screen { .print-only { display: none } }
-@media print {
-  header :is(button, .button), .screen-only { display: none }
-  .log input[type=search], .log.searched .table-toolbar { display: none }
-}
+@media print { header :is(button, .button), .screen-only { display: none } }
 
 .porch { --gap: 1.5rem; max-width: 26rem; margin-inline: auto; padding: 10vh 1rem 2rem }
 .porch > hgroup { justify-items: center; text-align: center }
