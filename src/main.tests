@@ -1,7 +1,10 @@
 import test_tabs { css }
 import server/scenarios
-import ./helpers/cast { head, housekeeper, laundry, play }  // so that stet eval has them
+import ./helpers/cast { head, housekeeper, laundry, play, usual_settings }
 import ./helpers/samples { missing_sheets }
+
+// `stet eval src/main.stet` looks in this file for a way to start a scene, and for its people.
+pub fn play_for_eval(scene: fn()) { scenarios.run(main, settings: usual_settings(), scene) }
 
 test "each link in the bar leads to its screen, and no screen has a dead link"
     with scenarios, test_tabs {
