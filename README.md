@@ -70,7 +70,7 @@ The figure is an estimate, with these limits:
 ## Finding your way around
 - share/settling.stet, src/ledger.stet and src/books.stet work out what's owed, and src/losses.stet what's probably lost. No figure is saved, only the log and the write-offs.
 - src/state.stet has the data and its rules, and src/access.stet says who may do what. src/laundry_emails.stet reads the list of the laundry's addresses, and src/addresses.stet says when two are the same.
-- src/on_record.stet says what the saved rows mean to the claims, src/running_totals.stet has the lemmas behind the gaps, and src/model.tests is the tests' plain version of the app.
+- src/proofs/on_record.stet says what the saved rows mean to the claims, src/proofs/running_totals.stet has the lemmas behind the gaps, and src/model.tests is the tests' plain version of the app.
 - site/src/ has a file for each screen.
 
 The page uses Stet's look, data table, dialogs, menus, tabs, toasts, combobox, avatars and icons. It leaves out tooltips, since housekeepers use phones and every figure is labeled. The washing line and the counters are its own, as Stet has no such parts. The daily gaps are tiles and not a data table, whose row for each day would take four times the room on a phone.

@@ -4,9 +4,9 @@ import ../share/linen { Kind }
 import ../share/roles { Role }
 import ./books { Books }
 import ./losses
-import ./on_record
 import ./state { State }
 import ./write_off { Pending, pending_key }
+import ./proofs/on_record
 
 // A job or a visitor has no user id, but has a housekeeper's rank.
 pub fn is_from_guesthouse(tx: Tx) -> Bool { tx.user_id != "" and tx.role != Role.laundry.rank }

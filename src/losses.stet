@@ -6,12 +6,12 @@ import ../share/settling { Share, pieces_in }
 import ../share/terms { Terms }
 import ./books { is_ledger_of, write_offs_by_entry }
 import ./ledger { Ledger, share_of }
-import ./on_record { all_counted, all_written_off, covers_write_offs }
-import ./running_totals {
+import ./state { State }
+import ./proofs/on_record { all_counted, all_written_off, covers_write_offs }
+import ./proofs/running_totals {
   Point, counted_by, credited_by, end_of, end_of_log, owed_at, owed_is_a_balance, pieces_by,
   written_off_by,
 }
-import ./state { State }
 
 part proofs/losses
 

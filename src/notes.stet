@@ -6,8 +6,8 @@ import server/members { Members }
 import server/private_rows { Private }
 import ../share/roles { Role }
 import ./access
-import ./on_record
 import ./state { database, Note, NoteText, State }
+import ./proofs/on_record
 
 // This is none for someone who may not read notes, whether or not there is one.
 export query of_entry(user: User, request: Request, id: Int) -> NoteText? {

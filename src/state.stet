@@ -11,8 +11,10 @@ import ../share/terms { Terms }
 import ./addresses { is_same_address }
 import ./entry { Entry, Stamp }
 import ./house_rules
-import ./on_record { covers_write_offs }
 import ./write_off { Pending, Proposal, WriteOff, pending_key }
+import ./proofs/on_record { covers_write_offs }
+
+part proofs/state
 
 // A form shows the message that follows each `where`.
 pub type UserName = Text
@@ -54,25 +56,7 @@ pub fn State.written_off(self, bag_id: Int, kind: Kind) -> Int {
   claim result == on_record.written_off(self, bag_id, kind)
 
   rows = @write_offs.all().under(bag_id).to_list()
-
-  // The walk finds just this bag's rows, in the table's order.
-  spec its_rows = @write_offs.entries().filter(row => row.0.0 == bag_id)
-  prove identical(rows, its_rows) by {
-    prove every row in rows {
-      row.0.0 == bag_id and any it in @write_offs.entries() { identical(it, row) }
-    }
-
-    prove every row in rows {
-      any it in its_rows { identical(it, row) }
-    }
-
-    prove every it in its_rows {
-      any row in rows { identical(it, row) }
-    }
-
-    same_members_sorted(rows, its_rows, (a, b) => a.0 < b.0)
-  }
-
+  proof walk_finds_the_bags_rows(self, bag_id)
   rows.sum(((_, it)) => if it.proposal.kind == kind { Int(it.from_its_bag()) } else { 0 })
 }
 
@@ -235,5 +219,3 @@ pub State is saved_state.Stored {
     checks.guard_rule("a bag had at least as many pieces as were written off", is_covered)
   }
 }
-
-pub proof fn a_new_state_covers_its_write_offs() { claim covers_write_offs(State {}) }

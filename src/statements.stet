@@ -6,8 +6,8 @@ import ../share/linen { Kind }
 import ../share/settling { pieces_in }
 import ./books { ledger_of }
 import ./figures { Overview }
-import ./on_record { all_counted, all_written_off, covers_write_offs, lost_in, pieces_of }
 import ./state { State }
+import ./proofs/on_record { all_counted, all_written_off, covers_write_offs, lost_in, pieces_of }
 
 part proofs/statements
 

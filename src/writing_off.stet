@@ -12,11 +12,11 @@ import ./figures { KindRow, Overview }
 import ./lapsing
 import ./ledger { Ledger, share_of }
 import ./losses { is_shared_out }
-import ./on_record { covers_write_offs, is_logged, taken_from_loss, taken }
-import ./running_totals { Point, pieces_by, written_off_by }
 import ./state { State }
 import ./write_off { Consent, Pending, Proposal, Quantity, Refusal, Remark, WriteOff, pending_key }
 import ./write_off_mail { tell_other_side }
+import ./proofs/on_record { covers_write_offs, is_logged, taken_from_loss, taken }
+import ./proofs/running_totals { Point, pieces_by, written_off_by }
 
 part proofs/writing_off
 
@@ -218,46 +218,4 @@ fn proposal_at(db: State, now: Moment, seen: Seen<Position>) -> Proposal {
   position = check_position(db, now, seen)
   db.open_proposal(position.bag_id, position.kind)
     else fail calls.invalid("There's no proposal to answer.")
-}
-
-// ## For the claims
-
-// Only pieces that were owed are written off. With no bag named, that many are shared out.
-spec fn writes_off(before: State, after: State, bag_id: Int?, kind: Kind, quantity: Int) -> Bool {
-  owed = books.ledger_of(before, kind).shortages
-  takes_at_most(before, after, kind, owed)
-    and takes_from_loss(before, after, kind, if bag_id is none { quantity } else { 0 })
-    and if bag_id is none { is_shared_out(before, after, kind, owed, quantity) }
-}
-
-// The only change to the write-offs is new shares of this one, which come to `total`.
-spec fn adds_shares_of(before: State, after: State, agreed: WriteOff, total: Int) -> Bool {
-  every key: (Int, Text) {
-    identical(after.write_offs.row(key), before.write_offs.row(key))
-      or (before.write_offs.row(key) is none
-        and key.1 == agreed.proposal.id
-        and after.write_offs.row(key) is some(added)
-        and identical(added.proposal, agreed.proposal)
-        and identical(added.acceptance, agreed.acceptance))
-  } and takes_from_loss(before, after, agreed.proposal.kind, total)
-}
-
-spec fn takes_from_loss(before: State, after: State, kind: Kind, total: Int) -> Bool {
-  every other: Kind {
-    taken_from_loss(before, after, other) == if other == kind { total } else { 0 }
-  }
-}
-
-spec fn most_for(db: State, now: Moment, bag_id: Int?, kind: Kind) -> Int {
-  id = bag_id else return losses.probably_lost(db, kind, books.today(db, now))
-  share_of(books.ledger_of(db, kind).shortages, id)
-}
-
-// Each bag has just its share written off.
-spec fn takes(before: State, after: State, kind: Kind, shares: [Share]) -> Bool {
-  every id: Int {
-    every other: Kind {
-      taken(before, after, id, other) == if other == kind { share_of(shares, id) } else { 0 }
-    }
-  }
 }

@@ -1,5 +1,59 @@
-// Why the log's totals balance if each of its entries does. Nothing runs any of this.
+// What the books' claims mean, and why the log's totals balance if each of its entries does.
+// Nothing runs any of this.
 part of books
+
+// What a bag took, less what has been written off and what has come back.
+pub spec fn still_out(db: State, id: Int, kind: Kind) -> Int {
+  counted(db, :bag, id, kind) - written_off(db, id, kind) - ledger_of(db, kind).credited_to(id)
+}
+
+spec fn has_entry_once(found: [Movement], db: State, id: Int, kind: Kind) -> Bool {
+  found.count(it => it.label.id == id) <= 1
+    and if covers_write_offs(db) {
+      moved_by(found, :bag, id) == counted(db, :bag, id, kind) - written_off(db, id, kind)
+        and moved_by(found, :delivery, id) == counted(db, :delivery, id, kind)
+    }
+}
+
+// What `ledger_of` claims, for a lemma to require.
+pub spec fn is_ledger_of(account: Ledger, db: State, kind: Kind) -> Bool {
+  covers_write_offs(db)
+    and every id: Int {
+      account.credited_to(id) + written_off(db, id, kind) + share_of(account.shortages, id)
+          == counted(db, :bag, id, kind)
+        and account.brought_by(id) == counted(db, :delivery, id, kind)
+    }
+    and account.credited() + all_written_off(db, kind) + pieces_in(account.shortages)
+      == all_counted(db, :bag, kind)
+    and account.settles_oldest_first()
+    and every shortage in account.shortages { is_logged(db, shortage.bag) }
+    and every receipt in account.receipts {
+      is_logged(db, receipt.delivery)
+        and every credit in receipt.credits { is_logged(db, credit.bag) }
+    }
+}
+
+pub spec fn Books.are_of(self, db: State) -> Bool {
+  @ledgers.size == 3
+    and every kind: Kind {
+      identical(@ledgers[Int(kind)], ledger_of(db, kind))
+        and @owed.holds(kind, @ledgers[Int(kind)].shortages)
+    }
+    and every _, bag in @owed.by_id { is_logged(db, bag.label) }
+}
+
+// No bag has more of this kind written off than it has in `owed`, and none has any of another kind.
+pub spec fn takes_at_most(before: State, after: State, kind: Kind, owed: [Share]) -> Bool {
+  every id: Int {
+    every other: Kind {
+      0
+        <= on_record.taken(before, after, id, other)
+        <= if other == kind { share_of(owed, id) } else { 0 }
+    }
+  }
+}
+
+// ## Adding up the entries
 
 proof fn movements_add_up(found: [Movement], db: State, kind: Kind) {
   require covers_write_offs(db)

@@ -1,5 +1,48 @@
-// What writing off a loss does to the overview. Nothing runs any of this.
+// What the claims about a write-off mean, and what a loss's does to the overview. Nothing runs any
+// of this.
 part of writing_off
+
+// Only pieces that were owed are written off. With no bag named, that many are shared out.
+spec fn writes_off(before: State, after: State, bag_id: Int?, kind: Kind, quantity: Int) -> Bool {
+  owed = books.ledger_of(before, kind).shortages
+  takes_at_most(before, after, kind, owed)
+    and takes_from_loss(before, after, kind, if bag_id is none { quantity } else { 0 })
+    and if bag_id is none { is_shared_out(before, after, kind, owed, quantity) }
+}
+
+// The only change to the write-offs is new shares of this one, which come to `total`.
+spec fn adds_shares_of(before: State, after: State, agreed: WriteOff, total: Int) -> Bool {
+  every key: (Int, Text) {
+    identical(after.write_offs.row(key), before.write_offs.row(key))
+      or (before.write_offs.row(key) is none
+        and key.1 == agreed.proposal.id
+        and after.write_offs.row(key) is some(added)
+        and identical(added.proposal, agreed.proposal)
+        and identical(added.acceptance, agreed.acceptance))
+  } and takes_from_loss(before, after, agreed.proposal.kind, total)
+}
+
+spec fn takes_from_loss(before: State, after: State, kind: Kind, total: Int) -> Bool {
+  every other: Kind {
+    taken_from_loss(before, after, other) == if other == kind { total } else { 0 }
+  }
+}
+
+spec fn most_for(db: State, now: Moment, bag_id: Int?, kind: Kind) -> Int {
+  id = bag_id else return losses.probably_lost(db, kind, books.today(db, now))
+  share_of(books.ledger_of(db, kind).shortages, id)
+}
+
+// Each bag has just its share written off.
+spec fn takes(before: State, after: State, kind: Kind, shares: [Share]) -> Bool {
+  every id: Int {
+    every other: Kind {
+      taken(before, after, id, other) == if other == kind { share_of(shares, id) } else { 0 }
+    }
+  }
+}
+
+// ## Writing off a loss
 
 pub fn no_loss_is_written_off_twice(
   user: User,

@@ -1,11 +1,11 @@
 // What the claims know of a ledger's totals up to a point in the log. Nothing runs any of this.
 import time
-import ../share/linen { Direction, Kind }
-import ../share/settling { Label, Share, pieces_in }
-import ./books { is_ledger_of, sum_by_entry }
-import ./ledger { Ledger, Receipt, share_of }
+import ../../share/linen { Direction, Kind }
+import ../../share/settling { Label, Share, pieces_in }
+import ../books { is_ledger_of, sum_by_entry }
+import ../ledger { Ledger, Receipt, share_of }
 import ./on_record { counted, is_logged, pieces_of, written_off }
-import ./state { State }
+import ../state { State }
 
 // The log goes by date, and within a day by id.
 pub spec data Point { day: Int, id: Int }

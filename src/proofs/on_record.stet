@@ -1,11 +1,11 @@
 // What the saved rows say, in the plainest terms. Claims compare the app's figures with these, so
-// they mustn't call the code that works those out.
+// they mustn't call the code that works those out. Nothing runs any of this.
 import server/private_rows
-import ../share/linen { Direction, Kind }
-import ../share/settling { Label }
-import ./entry { Entry }
-import ./state { State }
-import ./write_off { WriteOff }
+import ../../share/linen { Direction, Kind }
+import ../../share/settling { Label }
+import ../entry { Entry }
+import ../state { State }
+import ../write_off { WriteOff }
 
 // How many of this kind an entry sent out or brought back.
 pub spec fn pieces_of(entry: Entry, direction: Direction, kind: Kind) -> Int {
