@@ -4,7 +4,7 @@ import tzdata
 import ../share/linen { Direction, Kind }
 import ../share/settling { Label, Share, pieces_in }
 import ./ledger {
-  Ledger, Movement, moved, moved_by, only_listing_is_its_share, share_of, times_listed,
+  Ledger, Movement, moved, moved_in_entry, only_listing_is_its_share, share_of, times_listed,
 }
 import ./portions { Portions }
 import ./state { State }
@@ -60,7 +60,9 @@ pub fn ledger_of(db: State, kind: Kind) -> Ledger {
 
   // A delivery's credits and excess come to just what it brought of this kind.
   claim if covers_write_offs(db) {
-    every id: Int { result.brought_by(id) == counted(db, :delivery, id, kind) }
+    every id: Int {
+      result.brought_in_delivery(id) == counted(db, :delivery, id, kind)
+    }
   }
 
   // So the same is true of the whole log.

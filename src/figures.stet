@@ -119,7 +119,7 @@ pub fn open_bags(db: State, current: Books, today: time.Date) -> List<OpenBag> {
   claim every bag in result { bag.is_aged_on(db, today) }
   claim every kind: Kind {
     every id: Int {
-      owed_to(result, id, kind) == current.owed.counts_for(id).get(kind)
+      shown_for_bag(result, id, kind) == current.owed.counts_for(id).get(kind)
     }
   } by {
     portions.each_is_listed_once(current.owed, id, kind)

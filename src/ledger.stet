@@ -44,7 +44,7 @@ pub fn Ledger.new(movements: [Movement]) -> Ledger {
 
     // The ledger stays in order, since nothing in it is newer than the next movement.
     invariant ledger.settles_oldest_first()
-    invariant at == in_order.size or ledger.ends_by(in_order[at].label)
+    invariant at == in_order.size or ledger.has_nothing_after(in_order[at].label)
 
     if movement.quantity == 0 { continue }
     match movement.direction {
@@ -58,8 +58,8 @@ pub fn Ledger.new(movements: [Movement]) -> Ledger {
 
 fn Ledger.receive(edit self, delivery: Label, quantity: Pieces) {
   // A delivery is offered to the bags in the order that they left, and only to those that had left.
-  proved require is_oldest_first(@shortages) and were_sent_by(@shortages, delivery)
-  claim is_oldest_first(@shortages) and were_sent_by(@shortages, delivery)
+  proved require is_oldest_first(@shortages) and are_no_newer(@shortages, delivery)
+  claim is_oldest_first(@shortages) and are_no_newer(@shortages, delivery)
   claim pieces_in(@shortages) + @credited() == pieces_in(old @shortages) + (old self).credited()
   claim @credited() + @excess() == (old self).credited() + (old self).excess() + quantity
 
@@ -72,7 +72,7 @@ fn Ledger.receive(edit self, delivery: Label, quantity: Pieces) {
 
   // If a bag is still short, no newer one was credited and nothing is excess.
   claim @receipts.last() is some(receipt) and every shortage in @shortages {
-    were_sent_by(receipt.credits, shortage.bag) and receipt.excess == 0
+    are_no_newer(receipt.credits, shortage.bag) and receipt.excess == 0
   }
 
   settlement = settling.settle(edit @shortages, quantity)

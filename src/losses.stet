@@ -9,8 +9,8 @@ import ./ledger { Ledger, share_of }
 import ./state { State }
 import ./proofs/on_record { all_counted, all_written_off, covers_write_offs }
 import ./proofs/running_totals {
-  Point, counted_by, credited_by, end_of, end_of_log, owed_at, owed_is_a_balance, pieces_by,
-  written_off_by,
+  Point, counted_up_to, credited_up_to, end_of, end_of_log, owed_at, owed_is_a_balance,
+  pieces_up_to, written_off_up_to,
 }
 
 part proofs/losses
@@ -142,13 +142,13 @@ fn shifts(db: State, kind: Kind, account: Ledger, today: time.Date) -> List<Shif
   prove every day: Int {
     widening.sum(it => if it.day > day { it.pieces } else { 0 })
       == all_counted(db, :bag, kind)
-        - counted_by(db, :bag, kind, end_of(day - db.agreement.terms.due_days))
+        - counted_up_to(db, :bag, kind, end_of(day - db.agreement.terms.due_days))
   }
 
   prove every day: Int {
     if day <= today.day_number() {
       narrowing.sum(it => if it.day > day { it.pieces } else { 0 })
-        == credited_by(account, as_of(day, today)) - account.credited()
+        == credited_up_to(account, as_of(day, today)) - account.credited()
     }
   }
 

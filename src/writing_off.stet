@@ -16,7 +16,7 @@ import ./state { State }
 import ./write_off { Consent, Pending, Proposal, Quantity, Refusal, Remark, WriteOff, pending_key }
 import ./write_off_mail { tell_other_side }
 import ./proofs/on_record { covers_write_offs, is_logged, taken_from_loss, taken }
-import ./proofs/running_totals { Point, pieces_by, written_off_by }
+import ./proofs/running_totals { Point, pieces_up_to, written_off_up_to }
 
 part proofs/writing_off
 
@@ -160,9 +160,9 @@ fn share_out(edit db: State, agreed: WriteOff) {
   prove every id: Int { account.credited_to(id) >= 0 }
   save_shares(edit db, agreed, shares)
   prove every sent: Point {
-    written_off_by(db, agreed.proposal.kind, sent)
-        - written_off_by(old db, agreed.proposal.kind, sent)
-      == min(pieces_in(shares), pieces_by(owed, sent))
+    written_off_up_to(db, agreed.proposal.kind, sent)
+        - written_off_up_to(old db, agreed.proposal.kind, sent)
+      == min(pieces_in(shares), pieces_up_to(owed, sent))
   } by {
     oldest_are_first(account, shares, shortages, sent)
     shares_are_written_off(old db, db, agreed.proposal.kind, shares, sent)

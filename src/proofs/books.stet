@@ -10,8 +10,8 @@ pub spec fn still_out(db: State, id: Int, kind: Kind) -> Int {
 spec fn has_entry_once(found: [Movement], db: State, id: Int, kind: Kind) -> Bool {
   found.count(it => it.label.id == id) <= 1
     and if covers_write_offs(db) {
-      moved_by(found, :bag, id) == counted(db, :bag, id, kind) - written_off(db, id, kind)
-        and moved_by(found, :delivery, id) == counted(db, :delivery, id, kind)
+      moved_in_entry(found, :bag, id) == counted(db, :bag, id, kind) - written_off(db, id, kind)
+        and moved_in_entry(found, :delivery, id) == counted(db, :delivery, id, kind)
     }
 }
 
@@ -21,7 +21,7 @@ pub spec fn is_ledger_of(account: Ledger, db: State, kind: Kind) -> Bool {
     and every id: Int {
       account.credited_to(id) + written_off(db, id, kind) + share_of(account.shortages, id)
           == counted(db, :bag, id, kind)
-        and account.brought_by(id) == counted(db, :delivery, id, kind)
+        and account.brought_in_delivery(id) == counted(db, :delivery, id, kind)
     }
     and account.credited() + all_written_off(db, kind) + pieces_in(account.shortages)
       == all_counted(db, :bag, kind)
@@ -64,7 +64,7 @@ proof fn movements_add_up(found: [Movement], db: State, kind: Kind) {
 
   rows = db.entries.entries()
   prove every direction: Direction {
-    moved(found, direction) == rows.sum(row => moved_by(found, direction, row.0))
+    moved(found, direction) == rows.sum(row => moved_in_entry(found, direction, row.0))
   } by {
     sum_by_entry(
       db,
@@ -76,8 +76,9 @@ proof fn movements_add_up(found: [Movement], db: State, kind: Kind) {
 
   write_offs_by_entry(db, kind)
   prove every (id, entry) in rows {
-    moved_by(found, :bag, id) + written_off(db, id, kind) == on_record.pieces_of(entry, :bag, kind)
-      and moved_by(found, :delivery, id) == on_record.pieces_of(entry, :delivery, kind)
+    moved_in_entry(found, :bag, id) + written_off(db, id, kind)
+        == on_record.pieces_of(entry, :bag, kind)
+      and moved_in_entry(found, :delivery, id) == on_record.pieces_of(entry, :delivery, kind)
   }
 }
 

@@ -20,7 +20,8 @@ spec fn missing_in(bags: [OpenBag], kind: Kind) -> Int {
   bags.sum(bag => if bag.standing is :missing { bag.owed.get(kind) } else { 0 })
 }
 
-spec fn owed_to(bags: [OpenBag], id: Int, kind: Kind) -> Int {
+// What this list says that the bag with this id is owed.
+spec fn shown_for_bag(bags: [OpenBag], id: Int, kind: Kind) -> Int {
   bags.sum(bag => if bag.label.id == id { bag.owed.get(kind) } else { 0 })
 }
 
@@ -33,7 +34,10 @@ proof fn bags_agree_on_missing(
 ) {
   require every bag in bags { is_logged(db, bag.label) and bag.is_aged_on(db, today) }
   require every shortage in account.shortages { is_logged(db, shortage.bag) }
-  require every id: Int { owed_to(bags, id, kind) == share_of(account.shortages, id) }
+  require every id: Int {
+    shown_for_bag(bags, id, kind) == share_of(account.shortages, id)
+  }
+
   claim missing_in(bags, kind) == losses.missing_on(db, account, today)
 
   sent = end_of(today.day_number() - db.agreement.terms.missing_days - 1)
@@ -51,7 +55,7 @@ proof fn bags_agree_on_missing(
       0
     }) == if sent.has(row.1.tally.date, row.0) { share_of(account.shortages, row.0) } else { 0 }
   } by {
-    prove owed_to(bags, row.0, kind) == share_of(account.shortages, row.0)
+    prove shown_for_bag(bags, row.0, kind) == share_of(account.shortages, row.0)
     prove every bag in bags {
       bag.label.id != row.0 or (bag.standing is :missing) == sent.has(row.1.tally.date, row.0)
     }

@@ -19,18 +19,18 @@ spec fn is_oldest_first(shortages: [Share]) -> Bool {
   }
 }
 
-spec fn were_sent_by(shortages: [Share], label: Label) -> Bool {
+spec fn are_no_newer(shortages: [Share], label: Label) -> Bool {
   every shortage in shortages { is_no_newer(shortage.bag, label) }
 }
 
-spec fn Ledger.ends_by(self, label: Label) -> Bool {
-  were_sent_by(@shortages, label) and every it in @receipts { is_no_newer(it.delivery, label) }
+spec fn Ledger.has_nothing_after(self, label: Label) -> Bool {
+  are_no_newer(@shortages, label) and every it in @receipts { is_no_newer(it.delivery, label) }
 }
 
 pub spec fn Ledger.settles_oldest_first(self) -> Bool {
   is_oldest_first(@shortages)
     and every receipt in @receipts {
-      were_sent_by(receipt.credits, receipt.delivery) and receipt.may_leave_short(@shortages)
+      are_no_newer(receipt.credits, receipt.delivery) and receipt.may_leave_short(@shortages)
     }
     // Whatever a later delivery was credited with, an earlier one had left short.
     and every later in 0..@receipts.size {
@@ -45,14 +45,14 @@ pub spec fn Ledger.settles_oldest_first(self) -> Bool {
 // came before that bag left.
 spec fn Receipt.may_leave_short(self, shares: [Share]) -> Bool {
   every share in shares {
-    were_sent_by(@credits, share.bag) and (@excess == 0 or is_no_newer(@delivery, share.bag))
+    are_no_newer(@credits, share.bag) and (@excess == 0 or is_no_newer(@delivery, share.bag))
   }
 }
 
 spec fn Ledger.balances_each_of(self, movements: [Movement]) -> Bool {
   every id: Int {
-    share_of(@shortages, id) + @credited_to(id) == moved_by(movements, :bag, id)
-      and @brought_by(id) == moved_by(movements, :delivery, id)
+    share_of(@shortages, id) + @credited_to(id) == moved_in_entry(movements, :bag, id)
+      and @brought_in_delivery(id) == moved_in_entry(movements, :delivery, id)
   }
 }
 
@@ -72,7 +72,7 @@ pub proof fn only_listing_is_its_share(shares: [Share], id: Int) {
   if shares.size > 0 { only_listing_is_its_share(shares[1..], id) }
 }
 
-pub spec fn moved_by(movements: [Movement], direction: Direction, id: Int) -> Int {
+pub spec fn moved_in_entry(movements: [Movement], direction: Direction, id: Int) -> Int {
   movements.sum(it => if it.direction == direction and it.label.id == id { it.quantity } else { 0 })
 }
 
@@ -80,7 +80,7 @@ pub spec fn Ledger.credited_to(self, id: Int) -> Int {
   @receipts.sum(receipt => share_of(receipt.credits, id))
 }
 
-pub spec fn Ledger.brought_by(self, id: Int) -> Int {
+pub spec fn Ledger.brought_in_delivery(self, id: Int) -> Int {
   @receipts.sum(it => if it.delivery.id == id { pieces_in(it.credits) + it.excess } else { 0 })
 }
 

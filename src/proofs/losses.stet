@@ -7,7 +7,7 @@ part of losses
 spec fn gap_on(db: State, kind: Kind, account: Ledger, today: time.Date, day: Int) -> Int {
   due = end_of(day - db.agreement.terms.due_days)
   then = as_of(day, today)
-  not_due_but_written_off = all_written_off(db, kind) - written_off_by(db, kind, due)
+  not_due_but_written_off = all_written_off(db, kind) - written_off_up_to(db, kind, due)
   max(0, owed_at(account, due, then) - not_due_but_written_off)
 }
 
@@ -17,7 +17,7 @@ spec fn as_of(day: Int, today: time.Date) -> Point {
 }
 
 pub spec fn missing_on(db: State, account: Ledger, today: time.Date) -> Int {
-  pieces_by(account.shortages, end_of(today.day_number() - db.agreement.terms.missing_days - 1))
+  pieces_up_to(account.shortages, end_of(today.day_number() - db.agreement.terms.missing_days - 1))
 }
 
 spec fn first_day(db: State, today: time.Date) -> Int {
@@ -53,14 +53,14 @@ proof fn gap_is_a_balance(db: State, kind: Kind, account: Ledger, today: time.Da
   due = end_of(day - db.agreement.terms.due_days)
   owed_is_a_balance(account, db, kind, due, as_of(day, today))
   write_offs_by_entry(db, kind)
-  prove written_off_by(db, kind, due) <= all_written_off(db, kind)
+  prove written_off_up_to(db, kind, due) <= all_written_off(db, kind)
 }
 
 spec fn balance_on(db: State, kind: Kind, account: Ledger, today: time.Date, day: Int) -> Int {
   then = as_of(day, today)
-  counted_by(db, :bag, kind, end_of(day - db.agreement.terms.due_days))
+  counted_up_to(db, :bag, kind, end_of(day - db.agreement.terms.due_days))
     - all_written_off(db, kind)
-    - credited_by(account, then)
+    - credited_up_to(account, then)
 }
 
 // ## Writing off a loss
@@ -78,8 +78,8 @@ pub spec fn is_shared_out(
     and identical(after.agreement, before.agreement)
     and books.takes_at_most(before, after, kind, owed)
     and every sent: Point {
-      written_off_by(after, kind, sent) - written_off_by(before, kind, sent)
-        == min(quantity, pieces_by(owed, sent))
+      written_off_up_to(after, kind, sent) - written_off_up_to(before, kind, sent)
+        == min(quantity, pieces_up_to(owed, sent))
     }
 }
 
@@ -95,7 +95,7 @@ proof fn writing_off_moves_no_credit(
   require is_ledger_of(earlier, before, kind) and is_ledger_of(later, after, kind)
   require identical(after.entries, before.entries)
     and books.takes_at_most(before, after, kind, earlier.shortages)
-  claim credited_by(later, then) == credited_by(earlier, then)
+  claim credited_up_to(later, then) == credited_up_to(earlier, then)
 
   prove every id: Int { share_of(later.shortages, id) >= 0 }
 
@@ -122,21 +122,21 @@ pub proof fn writing_off_lowers_the_figure(
   claim now == was - quantity
   claim pieces_in(later.shortages) == pieces_in(earlier.shortages) - quantity
 
-  prove every then: Point { credited_by(later, then) == credited_by(earlier, then) } by {
+  prove every then: Point { credited_up_to(later, then) == credited_up_to(earlier, then) } by {
     writing_off_moves_no_credit(earlier, before, later, after, kind, then)
   }
 
   prove later.credited() == earlier.credited() by {
-    prove credited_by(later, end_of_log()) == later.credited()
-      and credited_by(earlier, end_of_log()) == earlier.credited()
+    prove credited_up_to(later, end_of_log()) == later.credited()
+      and credited_up_to(earlier, end_of_log()) == earlier.credited()
   }
 
   prove all_written_off(after, kind) == all_written_off(before, kind) + quantity by {
     write_offs_by_entry(before, kind)
     write_offs_by_entry(after, kind)
-    prove pieces_by(earlier.shortages, end_of_log()) == pieces_in(earlier.shortages)
-    prove written_off_by(before, kind, end_of_log()) == all_written_off(before, kind)
-    prove written_off_by(after, kind, end_of_log()) == all_written_off(after, kind)
+    prove pieces_up_to(earlier.shortages, end_of_log()) == pieces_in(earlier.shortages)
+    prove written_off_up_to(before, kind, end_of_log()) == all_written_off(before, kind)
+    prove written_off_up_to(after, kind, end_of_log()) == all_written_off(after, kind)
   }
 
   prove every day: Int {
@@ -152,7 +152,7 @@ pub proof fn writing_off_lowers_the_figure(
     sent = end_of(today.day_number() - before.agreement.terms.missing_days - 1)
     owed_is_a_balance(earlier, before, kind, sent, end_of_log())
     owed_is_a_balance(later, after, kind, sent, end_of_log())
-    prove owed_at(earlier, sent, end_of_log()) == pieces_by(earlier.shortages, sent)
-    prove owed_at(later, sent, end_of_log()) == pieces_by(later.shortages, sent)
+    prove owed_at(earlier, sent, end_of_log()) == pieces_up_to(earlier.shortages, sent)
+    prove owed_at(later, sent, end_of_log()) == pieces_up_to(later.shortages, sent)
   }
 }

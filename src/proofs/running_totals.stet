@@ -7,7 +7,7 @@ import ../ledger { Ledger, Receipt, share_of }
 import ./on_record { counted, is_logged, pieces_of, written_off }
 import ../state { State }
 
-// The log goes by date, and within a day by id.
+// The log goes by date, and within a day by id. A name that ends in `up_to` takes one of these.
 pub spec data Point { day: Int, id: Int }
 
 pub spec fn end_of(day: Int) -> Point { Point { day, id: Int.max_value() } }
@@ -23,7 +23,7 @@ pub spec fn Point.has(self, date: time.Date, id: Int) -> Bool {
   date.day_number() < @day or (date.day_number() == @day and id <= @id)
 }
 
-pub spec fn counted_by(db: State, direction: Direction, kind: Kind, point: Point) -> Int {
+pub spec fn counted_up_to(db: State, direction: Direction, kind: Kind, point: Point) -> Int {
   db.entries.entries().sum(row => if point.has(row.1.tally.date, row.0) {
     pieces_of(row.1, direction, kind)
   } else {
@@ -32,18 +32,18 @@ pub spec fn counted_by(db: State, direction: Direction, kind: Kind, point: Point
 }
 
 // This goes by when the bags left, and not by when the write-offs were agreed.
-pub spec fn written_off_by(db: State, kind: Kind, sent: Point) -> Int {
+pub spec fn written_off_up_to(db: State, kind: Kind, sent: Point) -> Int {
   db.entries.entries()
     .sum(row => if sent.has(row.1.tally.date, row.0) { written_off(db, row.0, kind) } else { 0 })
 }
 
-pub spec fn pieces_by(shares: [Share], sent: Point) -> Int {
+pub spec fn pieces_up_to(shares: [Share], sent: Point) -> Int {
   claim 0 <= result <= pieces_in(shares)
 
   shares.sum(it => if sent.has(it.bag.date, it.bag.id) { it.quantity } else { 0 })
 }
 
-pub spec fn credited_by(account: Ledger, then: Point) -> Int {
+pub spec fn credited_up_to(account: Ledger, then: Point) -> Int {
   account.receipts.sum(it => if then.has(it.delivery.date, it.delivery.id) {
     pieces_in(it.credits)
   } else {
@@ -53,23 +53,23 @@ pub spec fn credited_by(account: Ledger, then: Point) -> Int {
 
 // What the bags that had left by `sent` were still owed `then`. It's either out now, or came later.
 pub spec fn owed_at(account: Ledger, sent: Point, then: Point) -> Int {
-  pieces_by(account.shortages, sent)
+  pieces_up_to(account.shortages, sent)
     + account.receipts.sum(it => if then.has(it.delivery.date, it.delivery.id) {
       0
     } else {
-      pieces_by(it.credits, sent)
+      pieces_up_to(it.credits, sent)
     })
 }
 
 spec fn back_to(account: Ledger, sent: Point) -> Int {
-  account.receipts.sum(it => pieces_by(it.credits, sent))
+  account.receipts.sum(it => pieces_up_to(it.credits, sent))
 }
 
-spec fn brought_by(account: Ledger, then: Point) -> Int {
-  account.receipts.sum(it => brought_in(it, then))
+spec fn brought_up_to(account: Ledger, then: Point) -> Int {
+  account.receipts.sum(it => receipt_up_to(it, then))
 }
 
-spec fn brought_in(receipt: Receipt, then: Point) -> Int {
+spec fn receipt_up_to(receipt: Receipt, then: Point) -> Int {
   if not then.has(receipt.delivery.date, receipt.delivery.id) { return 0 }
   pieces_in(receipt.credits) + receipt.excess
 }
@@ -78,7 +78,7 @@ spec fn brought_in(receipt: Receipt, then: Point) -> Int {
 
 pub proof fn shares_by_entry(db: State, shares: [Share], sent: Point) {
   require every share in shares { is_logged(db, share.bag) }
-  claim pieces_by(shares, sent)
+  claim pieces_up_to(shares, sent)
     == db.entries.entries()
       .sum(row => if sent.has(row.1.tally.date, row.0) { share_of(shares, row.0) } else { 0 })
 
@@ -98,7 +98,7 @@ proof fn credits_by_entry(account: Ledger, db: State, kind: Kind, sent: Point) {
 
   rows = db.entries.entries()
   prove every it in account.receipts {
-    pieces_by(it.credits, sent) == rows.sum(row => if sent.has(row.1.tally.date, row.0) {
+    pieces_up_to(it.credits, sent) == rows.sum(row => if sent.has(row.1.tally.date, row.0) {
       share_of(it.credits, row.0)
     } else {
       0
@@ -111,15 +111,17 @@ proof fn credits_by_entry(account: Ledger, db: State, kind: Kind, sent: Point) {
     account.receipts,
     rows,
     (it, row) => if sent.has(row.1.tally.date, row.0) { share_of(it.credits, row.0) } else { 0 },
-    it => pieces_by(it.credits, sent),
+    it => pieces_up_to(it.credits, sent),
     row => if sent.has(row.1.tally.date, row.0) { account.credited_to(row.0) } else { 0 },
   )
 }
 
 proof fn bags_balance(account: Ledger, db: State, kind: Kind, sent: Point) {
   require is_ledger_of(account, db, kind)
-  claim back_to(account, sent) + written_off_by(db, kind, sent) + pieces_by(account.shortages, sent)
-    == counted_by(db, :bag, kind, sent)
+  claim back_to(account, sent)
+      + written_off_up_to(db, kind, sent)
+      + pieces_up_to(account.shortages, sent)
+    == counted_up_to(db, :bag, kind, sent)
 
   shares_by_entry(db, account.shortages, sent)
   credits_by_entry(account, db, kind, sent)
@@ -127,19 +129,19 @@ proof fn bags_balance(account: Ledger, db: State, kind: Kind, sent: Point) {
 
 proof fn deliveries_balance(account: Ledger, db: State, kind: Kind, then: Point) {
   require is_ledger_of(account, db, kind)
-  claim brought_by(account, then) == counted_by(db, :delivery, kind, then)
+  claim brought_up_to(account, then) == counted_up_to(db, :delivery, kind, then)
 
   prove every row in db.entries.entries() {
-    account.receipts.sum(it => if it.delivery.id == row.0 { brought_in(it, then) } else { 0 })
+    account.receipts.sum(it => if it.delivery.id == row.0 { receipt_up_to(it, then) } else { 0 })
       == if then.has(row.1.tally.date, row.0) { pieces_of(row.1, :delivery, kind) } else { 0 }
   } by {
-    prove account.brought_by(row.0) == pieces_of(row.1, :delivery, kind)
+    prove account.brought_in_delivery(row.0) == pieces_of(row.1, :delivery, kind)
     prove every it in account.receipts {
       it.delivery.id != row.0 or it.delivery.date == row.1.tally.date
     }
   }
 
-  sum_by_entry(db, account.receipts, it => it.delivery.id, it => brought_in(it, then))
+  sum_by_entry(db, account.receipts, it => it.delivery.id, it => receipt_up_to(it, then))
 }
 
 // ## What follows from settling the oldest bag first
@@ -149,7 +151,9 @@ pub proof fn owed_is_a_balance(account: Ledger, db: State, kind: Kind, sent: Poi
   require is_ledger_of(account, db, kind)
   claim owed_at(account, sent, then) == max(
     0,
-    counted_by(db, :bag, kind, sent) - written_off_by(db, kind, sent) - credited_by(account, then),
+    counted_up_to(db, :bag, kind, sent)
+      - written_off_up_to(db, kind, sent)
+      - credited_up_to(account, then),
   )
 
   bags_balance(account, db, kind, sent)
@@ -160,21 +164,21 @@ proof fn short_bags_have_every_return(account: Ledger, sent: Point, then: Point)
   require account.settles_oldest_first()
   claim owed_at(account, sent, then) == max(
     0,
-    pieces_by(account.shortages, sent) + back_to(account, sent) - credited_by(account, then),
+    pieces_up_to(account.shortages, sent) + back_to(account, sent) - credited_up_to(account, then),
   )
 
   if account.receipts.find_where(
     it => then.has(it.delivery.date, it.delivery.id)
-      and pieces_by(it.credits, sent) < pieces_in(it.credits)
+      and pieces_up_to(it.credits, sent) < pieces_in(it.credits)
   ) is some(i) {
     prove any newer in account.receipts[i].credits { not sent.has(newer.bag.date, newer.bag.id) }
-    prove pieces_by(account.shortages, sent) == 0
+    prove pieces_up_to(account.shortages, sent) == 0
     prove every it in account.receipts {
-      then.has(it.delivery.date, it.delivery.id) or pieces_by(it.credits, sent) == 0
+      then.has(it.delivery.date, it.delivery.id) or pieces_up_to(it.credits, sent) == 0
     }
 
     prove owed_at(account, sent, then) == 0
-    prove back_to(account, sent) <= credited_by(account, then)
+    prove back_to(account, sent) <= credited_up_to(account, then)
   }
 }
 
@@ -191,7 +195,7 @@ pub proof fn nothing_credits_more(
   require is_ledger_of(ours, db, kind) and is_ledger_of(theirs, other, kind)
   require identical(db.entries, other.entries)
   require fits_within(theirs, ours)
-  claim credited_by(theirs, then) <= credited_by(ours, then)
+  claim credited_up_to(theirs, then) <= credited_up_to(ours, then)
 
   deliveries_balance(ours, db, kind, then)
   deliveries_balance(theirs, other, kind, then)
@@ -202,10 +206,10 @@ pub proof fn nothing_credits_more(
     last = ours.receipts[i].delivery
     (sent, spill) = (just_before(last), just_after(last))
     excess_leaves_no_bag_short(ours, i)
-    prove theirs.credited_to(last.id) <= 0 by { prove ours.brought_by(last.id) > 0 }
+    prove theirs.credited_to(last.id) <= 0 by { prove ours.brought_in_delivery(last.id) > 0 }
     returns_go_to_earlier_bags(theirs, last)
     bags_get_back_no_more(ours, db, theirs, other, kind, sent)
-    prove credited_by(theirs, spill) <= credited_by(ours, spill)
+    prove credited_up_to(theirs, spill) <= credited_up_to(ours, spill)
 
     deliveries_balance(ours, db, kind, spill)
     deliveries_balance(theirs, other, kind, spill)
@@ -213,8 +217,8 @@ pub proof fn nothing_credits_more(
     only_excess_is_not_credited(theirs, spill, then)
     prove has_no_excess_between(ours, spill, then)
   } else {
-    prove credited_by(ours, then) == brought_by(ours, then)
-    prove credited_by(theirs, then) <= brought_by(theirs, then)
+    prove credited_up_to(ours, then) == brought_up_to(ours, then)
+    prove credited_up_to(theirs, then) <= brought_up_to(theirs, then)
   }
 }
 
@@ -224,23 +228,23 @@ proof fn excess_leaves_no_bag_short(account: Ledger, i: Int) {
 
   spec sent = just_before(account.receipts[i].delivery)
   spec spill = just_after(account.receipts[i].delivery)
-  claim pieces_by(account.shortages, sent) == 0
-  claim back_to(account, sent) <= credited_by(account, spill)
+  claim pieces_up_to(account.shortages, sent) == 0
+  claim back_to(account, sent) <= credited_up_to(account, spill)
 
   prove every it in account.receipts {
-    spill.has(it.delivery.date, it.delivery.id) or pieces_by(it.credits, sent) == 0
+    spill.has(it.delivery.date, it.delivery.id) or pieces_up_to(it.credits, sent) == 0
   }
 }
 
 proof fn returns_go_to_earlier_bags(account: Ledger, last: Label) {
   require account.settles_oldest_first()
-  claim credited_by(account, just_after(last))
+  claim credited_up_to(account, just_after(last))
     <= back_to(account, just_before(last)) + account.credited_to(last.id)
 
   prove every it in account.receipts {
     if just_after(last).has(it.delivery.date, it.delivery.id) {
       pieces_in(it.credits)
-        <= pieces_by(it.credits, just_before(last)) + share_of(it.credits, last.id)
+        <= pieces_up_to(it.credits, just_before(last)) + share_of(it.credits, last.id)
     }
   } by {
     prove every credit in it.credits {
@@ -259,7 +263,7 @@ proof fn bags_get_back_no_more(
 ) {
   require is_ledger_of(ours, db, kind) and is_ledger_of(theirs, other, kind)
   require identical(db.entries, other.entries) and fits_within(theirs, ours)
-  claim back_to(theirs, sent) <= back_to(ours, sent) + pieces_by(ours.shortages, sent)
+  claim back_to(theirs, sent) <= back_to(ours, sent) + pieces_up_to(ours.shortages, sent)
 
   credits_by_entry(theirs, other, kind, sent)
   credits_by_entry(ours, db, kind, sent)
@@ -269,8 +273,8 @@ proof fn bags_get_back_no_more(
 proof fn only_excess_is_not_credited(account: Ledger, from: Point, to: Point) {
   require from.day < to.day or (from.day == to.day and from.id <= to.id)
 
-  spec credited = credited_by(account, to) - credited_by(account, from)
-  spec brought = brought_by(account, to) - brought_by(account, from)
+  spec credited = credited_up_to(account, to) - credited_up_to(account, from)
+  spec brought = brought_up_to(account, to) - brought_up_to(account, from)
   claim credited <= brought
   claim if has_no_excess_between(account, from, to) { credited == brought }
 }

@@ -115,15 +115,15 @@ proof fn oldest_are_first(account: Ledger, shares: [Share], left: [Share], sent:
     every older in 0..newer { shares[newer].quantity == 0 or left[older].quantity == 0 }
   }
 
-  claim pieces_by(shares, sent) == min(pieces_in(shares), pieces_by(owed, sent))
+  claim pieces_up_to(shares, sent) == min(pieces_in(shares), pieces_up_to(owed, sent))
 
-  prove pieces_by(shares, sent) + pieces_by(left, sent) == pieces_by(owed, sent)
+  prove pieces_up_to(shares, sent) + pieces_up_to(left, sent) == pieces_up_to(owed, sent)
   if shares.find_where(it => it.quantity > 0 and not sent.has(it.bag.date, it.bag.id))
       is some(newer) {
     prove every i in 0..left.size { i < newer or not sent.has(left[i].bag.date, left[i].bag.id) }
-    prove pieces_by(left, sent) == 0
+    prove pieces_up_to(left, sent) == 0
   } else {
-    prove pieces_by(shares, sent) == pieces_in(shares)
+    prove pieces_up_to(shares, sent) == pieces_in(shares)
   }
 }
 
@@ -136,8 +136,8 @@ proof fn shares_are_written_off(
 ) {
   require identical(after.entries, before.entries) and takes(before, after, kind, shares)
   require every share in shares { is_logged(before, share.bag) }
-  claim written_off_by(after, kind, sent) - written_off_by(before, kind, sent)
-    == pieces_by(shares, sent)
+  claim written_off_up_to(after, kind, sent) - written_off_up_to(before, kind, sent)
+    == pieces_up_to(shares, sent)
 
   running_totals.shares_by_entry(before, shares, sent)
 }
