@@ -4,10 +4,8 @@ import ../share/roles { Role }
 import ./access { Action }
 import ./addresses
 import ./entry { Stamp }
-import ./state { database, State }
+import ./state { database, State, UserName }
 import ./write_off { Side }
-
-pub type UserName = state.UserName
 
 pub fn name_of(db: State, user_id: Str) -> UserName { db.names.get(user_id) else "Someone" }
 
@@ -34,10 +32,12 @@ export query me(user: User, request: Request) -> Me {
 export mutation sign_in(edit session: Session, email: Text, password: Password) by anyone {
   safe to repeat
 
-  names = addresses.names_for(database.members(), addresses.from_field(email))
-  for i, name in names {
-    backend.sign_in(edit session, name, password, database) catch e {
-      if i + 1 < names.size { continue }
+  // If older data has an account in each spelling, only the password says which is meant. So each
+  // is tried in turn, and the caller is only refused if the last one fails too.
+  spellings = addresses.saved_spellings(database.members(), addresses.from_field(email))
+  for i, spelling in spellings {
+    backend.sign_in(edit session, spelling, password, database) catch e {
+      if i + 1 < spellings.size { continue }
       fail e
     }
 

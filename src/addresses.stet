@@ -1,5 +1,5 @@
 // Email addresses. An account keeps its address as it was first typed, and server/members takes a
-// domain's xn-- spelling for another name. So find an account by `names_for`.
+// domain's xn-- spelling for another address. So give it the spelling that's saved.
 import calls
 import smtp
 import unicode
@@ -40,16 +40,33 @@ fn with_ascii_domain(address: Str) -> Text {
   // Converting would turn a look-alike, such as the Kelvin sign, into the letter itself.
   if domain.chars.any(c => unicode.nfc("{c}") != "{c}") { return address }
 
-  // smtp only converts an address whose local part is ASCII.
-  converted = for_mail("x@{domain}") else return address
-  "{local_part}{converted.as_str()[1..]}"
+  "{local_part}@{ascii_spelling(domain) else domain}"
 }
 
-// The saved name of each account at this address, or else just the address. Older data can have an
-// account in each spelling. Then one that can sign in comes first, and next the one that was typed.
-pub fn names_for(accounts: Members, address: Str) -> List<Text> {
+// smtp only converts the domain of a whole address, and not if the part before the @ has an accent.
+// So this lends the domain a plain one.
+fn ascii_spelling(domain: Str) -> Text? {
+  converted = try for_mail("anyone@{domain}")
+  Text(try converted.as_str().cut('@').1)
+}
+
+// ## Finding an account
+
+// This address as each of its accounts spells it, or as it's given if it has none. Older data can
+// have an account in each spelling. Then one that can sign in comes first, and next the one that
+// was typed.
+pub fn saved_spellings(accounts: Members, address: Str) -> List<Text> {
   var found = accounts.list().items.filter(member => is_same_address(member.name, address))
   if found.is_empty() { return [address] }
   found.sort_by(it => (it.disabled, it.invited, not differ_only_in_capitals(it.name, address)))
   found.map(member => member.name)
+}
+
+// For when there's no password to say which account is meant.
+pub fn likeliest_spelling(accounts: Members, address: Str) -> Text {
+  copy saved_spellings(accounts, address)[0]
+}
+
+pub fn is_saved_in_another_spelling(accounts: Members, address: Str) -> Bool {
+  saved_spellings(accounts, address).any(spelling => spelling != address)
 }

@@ -10,18 +10,19 @@ import server/members
 import server/password_reset
 import ../share/roles { Role }
 import ./access
-import ./account { UserName }
+import ./account
 import ./account_mail
 import ./addresses
 import ./lapsing
-import ./state { database, State }
+import ./state { database, State, UserName }
 
 // The first head housekeeper comes from the settings. If none can sign in, a new ADMIN_EMAIL adds
 // another, who can then disable the old ones.
 pub fn add_first_head() {
-  // The call below only finds an account that's spelled as the setting is.
+  // The call below skips an account that's spelled as the setting is, but would add a second one
+  // beside any other spelling.
   address = (Env.get("ADMIN_EMAIL") else "").trim()
-  if addresses.names_for(database.members(), address).any(name => name != address) { return }
+  if addresses.is_saved_in_another_spelling(database.members(), address) { return }
 
   members.add_admin_from_env_with(
     "ADMIN_EMAIL",
@@ -72,8 +73,8 @@ data Invitation { name: UserName, email: Text, role: Role }
 
 Invitation is backend.Change {
   fn save(self, staff: Staff, edit db: State, edit tx: Tx) {
-    names = addresses.names_for(tx.members, @email)
-    member = password_reset.invite(edit tx, names[0], members.as_staff(staff), database)
+    address = addresses.likeliest_spelling(tx.members, @email)
+    member = password_reset.invite(edit tx, address, members.as_staff(staff), database)
 
     // server/members takes a few different letters for the same, such as σ and ς.
     if not addresses.is_same_address(member.name, @email) {

@@ -8,8 +8,8 @@ import ./state { database }
 // This succeeds whether or not the address has an account, so it can't be used to look for members.
 export mutation send_link(edit session: Session, email: Text) by anyone {
   account_mail.check_can_send()
-  names = addresses.names_for(database.members(), addresses.from_field(email))
-  backend_password_reset.request(session, names[0], database)
+  address = addresses.likeliest_spelling(database.members(), addresses.from_field(email))
+  backend_password_reset.request(session, address, database)
 }
 
 // A link works once. This signs the member out everywhere, and doesn't sign them in.
