@@ -36,7 +36,8 @@ pub fn permit_change(tx: Tx, action: Action) {
   }
 }
 
-pub fn entry_to_read(db: State, _user: User, id: Int) -> Entry {
+// Everyone who is signed in may read every entry.
+pub fn entry_to_read(db: State, id: Int) -> Entry {
   db.entries.get(id) else fail calls.not_found("There's no such bag or delivery.")
 }
 
@@ -45,9 +46,9 @@ pub fn may_amend(user_id: Str, rank: Int, saved: Entry) -> Bool {
   role_may(role, :manage) or (role_may(role, :count) and saved.counted.user_id == user_id)
 }
 
-pub fn entry_to_amend(db: State, user: User, tx: Tx, id: Int) -> Entry {
+pub fn entry_to_amend(db: State, tx: Tx, id: Int) -> Entry {
   permit_change(tx, :count)
-  saved = entry_to_read(db, user, id)
+  saved = entry_to_read(db, id)
   if not may_amend(tx.user_id, tx.role, saved) {
     fail calls.forbidden(
       "Someone else counted that. Ask them or the head housekeeper to change it."

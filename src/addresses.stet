@@ -44,9 +44,9 @@ fn with_ascii_domain(address: Str) -> Text {
 }
 
 // smtp only converts the domain of a whole address, and not if the part before the @ has an accent.
-// So this lends the domain a plain one.
+// So this lends the domain an x, which is plain and can't make the address too long.
 fn ascii_spelling(domain: Str) -> Text? {
-  converted = try for_mail("anyone@{domain}")
+  converted = try for_mail("x@{domain}")
   Text(try converted.as_str().cut('@').1)
 }
 

@@ -18,13 +18,13 @@ pub fn Correction.new(tally: Tally) -> Correction {
 }
 
 export mutation correct(
-  user: User,
+  _user: User,
   edit db: State,
   edit tx: Tx,
   id: Int,
   change: Edit<Correction>,
 ) -> Correction {
-  saved = access.entry_to_amend(db, user, tx, id)
+  saved = access.entry_to_amend(db, tx, id)
   if saved.is_canceled() {
     fail calls.invalid("{saved.title()} has been canceled. Restore it first.")
   }
@@ -50,7 +50,7 @@ pub fn Revision.new(id: Int, entry: Entry) -> Revision {
 }
 
 export mutation set_canceled(
-  user: User,
+  _user: User,
   edit db: State,
   edit tx: Tx,
   seen: Seen<Revision>,
@@ -58,7 +58,7 @@ export mutation set_canceled(
   reason: Reason,
 ) {
   id = seen.value.id
-  saved = access.entry_to_amend(db, user, tx, id)
+  saved = access.entry_to_amend(db, tx, id)
   seen.check_unchanged(Revision(id, saved))
   if saved.is_canceled() == is_canceled { return }
   change: Change = if is_canceled { :canceled } else { :restored }

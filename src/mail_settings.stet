@@ -4,10 +4,9 @@
 //   set it to log. `stet run` does that by itself if none of these is set.
 // - SMTP_LOGIN: user:password@HOST, if the relay needs a login.
 // - MAIL_FROM: the sender's address, which has to be ASCII before its @.
-// - SITE_URL: where links lead, if a mail has any, such as https://app.example.com. To use it in
-//   place of HOSTS as well, pass it as `public_url` in `http.Config`.
+// - SITE_URL: where a mail's links lead, such as https://linen.example.com.
 //
-// To have the server refuse to start without them, call `mailer` in main too.
+// The server starts even if these are wrong, but then sends no mail.
 import error
 import settings
 import smtp

@@ -45,7 +45,7 @@ export mutation write(
   change: Edit<NoteText>,
 ) -> NoteText {
   access.permit_change(tx, :use_notes)
-  _ = access.entry_to_read(db, user, id)
+  _ = access.entry_to_read(db, id)
   text = change.over(text_for(user, db, tx.members, id) else "")
   db.notes.put(id, Private("guesthouse", Note { text }))
   text

@@ -29,7 +29,7 @@ pub data Story {
 }
 
 export query of_entry(user: User, db: State, now: Now, id: Int) -> Story {
-  entry = access.entry_to_read(db, user, id)
+  entry = access.entry_to_read(db, id)
   current = Books(db)
   row = LogRow(db, current, books.today(db, now), id, entry)
   Story {
