@@ -1,5 +1,5 @@
-// A slow, plain version of the app, written from SPEC.md and NOTES.md. It follows each piece by
-// itself, with all the kinds in one heap. Keep it apart from the code that it checks.
+// A slow, plain version of the app, written from SPEC.md, README.md and NOTES.md. It follows each
+// piece by itself, with all the kinds in one heap. Keep it apart from the code that it checks.
 import time
 import ../share/linen { Counts, Direction, Kind }
 import ./entry { Tally }

@@ -2,7 +2,7 @@
 // of this.
 part of losses
 
-// ## The figure, in the words of NOTES.md
+// ## The figure, in the words of README.md and NOTES.md
 
 spec fn gap_on(db: State, kind: Kind, account: Ledger, today: time.Date, day: Int) -> Int {
   due = end_of(day - db.agreement.terms.due_days)
