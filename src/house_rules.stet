@@ -111,10 +111,10 @@ pub fn contact_is_listed(before: State, after: State, tx: Tx) -> Bool {
 pub fn write_offs_were_proposed(before: State, after: State) -> Bool {
   after.write_offs.all_changes(before.write_offs, (key, _, agreed) => {
     proposal = agreed?.proposal else return true
-    shortage = pending_key(proposal.bag_id, proposal.kind)
+    proposed_at = pending_key(proposal.bag_id, proposal.kind)
     key == (proposal.bag_id else key.0, proposal.id)
-      and before.pending.get(shortage) == Pending { proposal }
-      and not after.pending.has(shortage)
+      and before.pending.get(proposed_at) == Pending { proposal }
+      and not after.pending.has(proposed_at)
   })
 }
 
